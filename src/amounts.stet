@@ -1,0 +1,59 @@
+// Weights and money, and how they're written.
+
+pub type Kg = Decimal(2)
+
+// This is more than Colombia's yearly crop. It keeps a contract's value within an Int.
+pub const max_kg: Kg = 1_000_000_000
+
+// The weight of one delivery or one lot.
+pub type Weight = Kg where 0 < it <= max_kg
+
+type Number = Decimal(2)
+
+// Reads a number such as 1500, 1,500 or 12.5. In Colombia, 1.500 means fifteen hundred and 12,5
+// means twelve and a half, so both are refused rather than misread.
+fn read_number(word: Str) -> Number? {
+  (whole, fraction) = word.cut('.')
+  digits = whole.replace(",", "")
+  if not is_digits(digits) { return none }
+  if whole != digits and (whole != digits.with_commas() or whole.starts_with("0")) { return none }
+  if fraction is some(places) and not (is_digits(places) and places.size <= 2) { return none }
+  Number.read(word.replace(",", ""))
+}
+
+fn is_digits(word: Str) -> Bool {
+  not word.is_empty() and word.bytes.all(byte => byte.is_digit())
+}
+
+pub fn read_weight(word: Str) -> Weight? { Weight.of(Kg.units((try read_number(word)).units)) }
+
+pub fn kg_text(kg: Kg) -> Text { "{kg.text().without_trailing_zeros().with_commas()} kg" }
+
+test "weights are read with or without commas" {
+  expect read_weight("1,500") == 1500
+  expect read_weight("1500.25") == 1500.25
+  expect read_weight("1,000,000,000") == max_kg
+}
+
+test "a weight that could be misread, or is out of range, is refused" {
+  word = each(
+    "1.500",
+    "12,5",
+    "1,50",
+    "0,500",
+    ",500",
+    "0",
+    "-5",
+    "+5",
+    "1e3",
+    ".5",
+    "5.",
+    "",
+    "1000000000.01",
+  )
+  expect read_weight(word) is none
+}
+
+test "a weight reads back as it's written" (weight: Weight) {
+  expect read_weight(kg_text(weight).trim_suffix(" kg")) == weight
+}
