@@ -1,0 +1,123 @@
+// Reads a file of contracts. README.md has the grammar.
+import time { Date }
+import ./terms { Contract, Delivery, Kind, Piece, Term, Window }
+import ./words { Mistake, Words }
+
+// The heading of the contract that's being read, and the names that its pieces have taken.
+type Context { grower: Text, buyer: Text, signed: Date, names: Set<Text> = Set() }
+
+pub fn parse_contracts(text: Str) -> List<Contract> {
+  var input = Words(text), contracts = List<Contract>(), names = Set<Text>()
+  while not input.is_at_end() {
+    line = input.line()
+    contract = parse_contract(edit input) catch TooDeep {} {
+      fail Mistake { line: input.line(), message: "the braces are nested too deeply" }
+    }
+
+    if names.has(contract.name) {
+      fail Mistake { line, message: "there's already a contract named {contract.name}" }
+    }
+
+    names.add(contract.name)
+    contracts.push(contract)
+  }
+
+  contracts
+}
+
+fn parse_contract(edit input: Words) -> Contract {
+  input.skip("contract")
+  name = input.name("the contract's name")
+  input.skip("grower")
+  grower = input.name("the grower's name")
+  input.skip("buyer")
+  line = input.line()
+  buyer = input.name("the buyer's name")
+  if buyer == grower {
+    fail Mistake { line, message: "{buyer} can't be both grower and buyer" }
+  }
+
+  input.skip("signed")
+  signed = input.date()
+
+  var context = Context { grower, buyer, signed }
+  Contract { name, grower, buyer, signed, terms: parse_terms(edit input, edit context) }
+}
+
+// No connecting word binds tighter than another, so that a contract can be read in only one way.
+fn parse_terms(edit input: Words, edit context: Context) -> Term {
+  max_depth 200  // This keeps every walk over the terms within the stack.
+
+  is_both = not input.is_next(":", ahead: 1) and input.accept("both")
+  var parts: List<Term> = [parse_part(edit input, edit context)]
+  if is_both and not input.is_next("and") { fail input.expected("`and`") }
+  while input.accept(if is_both { "and" } else { "then" }) {
+    parts.push(parse_part(edit input, edit context))
+  }
+
+  if ["and", "then"].any(word => input.is_next(word)) {
+    message = "use braces to show what goes together, as in `both A and \{ B then C }`"
+    fail Mistake { line: input.line(), message }
+  }
+
+  join(parts, is_both)
+}
+
+// Joins by halves, so that a long list of stages makes a shallow tree.
+fn join(parts: [Term], is_both: Bool) -> Term {
+  if parts is [only] { return only }
+  left = join(parts[..parts.size / 2], is_both)
+  right = join(parts[parts.size / 2..], is_both)
+  if is_both { terms.both(left, right) } else { terms.then(left, right) }
+}
+
+fn parse_part(edit input: Words, edit context: Context) -> Term {
+  if input.is_next(":", ahead: 1) { return :piece(parse_piece(edit input, edit context)) }
+  if input.accept("nothing") { return :nothing }
+  if not input.accept("\{") { fail input.expected("a piece's name and a colon, or `\{`") }
+  inner = parse_terms(edit input, edit context)
+  input.skip("}")
+  inner
+}
+
+fn parse_piece(edit input: Words, edit context: Context) -> Piece {
+  line = input.line()
+  name = input.name("the piece's name")
+  if context.names.has(name) {
+    fail Mistake { line, message: "two pieces are named {name}" }
+  }
+
+  context.names.add(name)
+  input.skip(":")
+  party = input.name("a party's name")
+  input.skip("delivers")
+  if party != context.grower {
+    fail Mistake { line, message: "only the grower, {context.grower}, delivers coffee" }
+  }
+
+  agreed = input.weight()
+  window = parse_window(edit input, context.signed)
+  Piece { name, party, window, kind: :delivery(Delivery { agreed, outstanding: agreed }) }
+}
+
+fn parse_window(edit input: Words, signed: Date) -> Window {
+  line = input.line()
+  first = if input.accept("from") { parse_date(edit input, signed) } else { signed }
+  input.skip("by")
+  last = parse_date(edit input, signed)
+  if last < first {
+    fail Mistake { line, message: "the window closes before it opens" }
+  }
+
+  Window { first, last }
+}
+
+fn parse_date(edit input: Words, signed: Date) -> Date {
+  line = input.line()
+  date = input.date()
+  if date < signed {
+    fail Mistake { line, message: "{date} is before the contract was signed" }
+  }
+
+  date
+}

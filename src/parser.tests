@@ -1,0 +1,67 @@
+import ./writer
+
+const heading = "contract finca grower Luz buyer Andes signed 2026-09-01\n"
+
+fn rewritten(terms_text: Str) -> Text {
+  contract = parse_contracts(heading + terms_text)[0]
+  writer.lines(contract.terms, contract.signed).join("\n")
+}
+
+fn mistake_in(terms_text: Str) -> Text {
+  _ = parse_contracts(heading + terms_text) catch e { return "{e.line}: {e.message}" }
+  "no mistake"
+}
+
+fn delivery(name: Str) -> Text { "{name}: Luz delivers 100 kg by 2026-10-31" }
+
+test "terms are written back as they were read" {
+  text = """
+    both a: Luz delivers 1,250.5 kg by 2026-10-31
+    and \{
+      b: Luz delivers 100 kg from 2026-10-01 by 2026-10-31
+      then c: Luz delivers 100 kg by 2026-11-30
+      then d: Luz delivers 100 kg by 2026-12-31
+    }
+    and e: Luz delivers 100 kg by 2026-10-31
+    """
+  expect rewritten(text) == text
+}
+
+test "nothing and needless braces are left out" {
+  expect rewritten("both nothing and \{\{ {delivery("a")} then nothing }}") == delivery("a")
+  expect rewritten("nothing") == "nothing"
+}
+
+test "a piece may be named by one of the language's words" {
+  text = delivery(each("both", "nothing", "contract"))
+  expect rewritten(text) == text
+}
+
+test "connecting words can't be mixed without braces" {
+  expect mistake_in("both {delivery("a")} and {delivery("b")}\nthen {delivery("c")}")
+    .starts_with("3: use braces")
+  expect mistake_in("{delivery("a")} and {delivery("b")}").starts_with("2: use braces")
+  expect mistake_in("both {delivery("a")}") == "2: expected `and`, but found nothing more"
+}
+
+test "a name means one thing" {
+  expect mistake_in("{delivery("a")}\nthen {delivery("a")}") == "3: two pieces are named a"
+  expect mistake_in("nothing\n{heading} nothing") == "3: there's already a contract named finca"
+  expect parse_contracts("contract a grower Luz buyer Luz") fails Mistake {
+    line: 1,
+    message: "Luz can't be both grower and buyer",
+  }
+}
+
+test "a delivery that can't be made is refused" {
+  expect mistake_in("a: Andes delivers 1 kg by 2026-10-31")
+    == "2: only the grower, Luz, delivers coffee"
+  expect mistake_in("a: Luz delivers 1 kg from 2026-11-01 by 2026-10-31")
+    == "2: the window closes before it opens"
+  expect mistake_in("a: Luz delivers 1 kg by 2025-10-31")
+    == "2: 2025-10-31 is before the contract was signed"
+}
+
+test "endless braces are refused" {
+  expect mistake_in("\{".repeat(10_000)) == "2: the braces are nested too deeply"
+}
