@@ -1,6 +1,5 @@
+import ./helpers { heading }
 import ./writer
-
-const heading = "contract finca grower Luz buyer Andes signed 2026-09-01\n"
 
 fn rewritten(terms_text: Str) -> Text {
   contract = parse_contracts(heading + terms_text)[0]

@@ -28,3 +28,98 @@ pub fn both(take left: Term, take right: Term) -> Term {
 pub fn then(take first: Term, take second: Term) -> Term {
   if first is :nothing { second } else if second is :nothing { first } else { :then(first, second) }
 }
+
+// The kilograms that a term still owes, whether or not their turn has come.
+pub spec fn owed(term: Term) -> Kg {
+  match term {
+    :nothing => 0
+    :piece(piece) => piece.outstanding()
+    :both(left, right) | :then(left, right) => owed(left) + owed(right)
+  }
+}
+
+pub fn Piece.outstanding(self) -> Kg {
+  match @kind {
+    :delivery(delivery) => delivery.outstanding
+  }
+}
+
+pub fn Term.outstanding(self) -> Kg {
+  claim result == owed(self)
+
+  match self {
+    :nothing => 0
+    :piece(piece) => piece.outstanding()
+    :both(left, right) | :then(left, right) => left.outstanding() + right.outstanding()
+  }
+}
+
+// The piece with this name, if it's part of the term.
+pub spec fn named(term: Term, name: Str) -> Piece? {
+  claim if result is some(piece) { piece.name == name }
+
+  match term {
+    :nothing => none
+    :piece(piece) => if piece.name == name { piece } else { none }
+    :both(left, right) | :then(left, right) => named(left, name) else named(right, name)
+  }
+}
+
+// A piece is waiting if it comes after a `then` whose first side isn't finished.
+pub data Found { piece: read Piece, is_waiting: Bool }
+
+pub fn Term.find(self, name: Str) -> Found? {
+  from self
+  claim (result is none) == (named(self, name) is none)
+  claim if result is some(found) { named(self, name) == found.piece }
+
+  match self {
+    :nothing => none
+    :piece(piece) => if piece.name == name { Found { piece, is_waiting: false } } else { none }
+    :both(left, right) => left.find(name) else right.find(name)
+    :then(first, second) => first.find(name)
+      else Found { piece: (try second.find(name)).piece, is_waiting: true }
+  }
+}
+
+// Puts `replacement` in place of the named piece, and returns whether there was one.
+pub fn Term.rewrite(edit self, name: Str, replacement: Term) -> Bool {
+  claim result == (named(old self, name) is not none)
+  claim owed(self) == match named(old self, name) {
+    some(piece) => owed(old self) - piece.outstanding() + owed(replacement)
+    none => owed(old self)
+  }
+
+  if self is :piece(piece) and piece.name == name {
+    self = copy replacement
+    return true
+  }
+
+  is_found = match edit self {
+    :nothing | :piece(_) => false
+    :both(left, right) | :then(left, right) =>
+      left.rewrite(name, replacement) or right.rewrite(name, replacement)
+  }
+
+  if is_found { self = tidied(replace(edit self, :nothing)) }
+  is_found
+}
+
+fn tidied(take term: Term) -> Term {
+  match take term {
+    :nothing => :nothing
+    :piece(piece) => :piece(piece)
+    :both(left, right) => both(left, right)
+    :then(first, second) => then(first, second)
+  }
+}
+
+// The pieces that aren't waiting for another, in the order they were written.
+pub fn Term.pieces_in_turn(self) -> List<Piece> {
+  match self {
+    :nothing => []
+    :piece(piece) => [piece]
+    :both(left, right) => left.pieces_in_turn() + right.pieces_in_turn()
+    :then(first, _) => first.pieces_in_turn()
+  }
+}

@@ -1,0 +1,77 @@
+// One contract as it unfolds: each event rewrites its remainder, or is refused.
+import ./amounts { Kg, Weight, kg_text }
+import ./events { Event }
+import ./terms { Contract, Delivery, Piece, Term, owed }
+
+pub type Deal {
+  pub readonly contract: Contract,
+  pub readonly remainder: Term,
+  pub readonly delivered: Kg = 0,
+}
+  // Delivered and outstanding kilograms add up to the amount agreed.
+  claim @delivered + owed(@remainder) == owed(@contract.terms)
+
+// Why an event fits no obligation.
+pub data Refusal { reason: Text }
+
+pub fn Deal.new(take contract: Contract) -> Deal { Deal { remainder: contract.terms, contract } }
+
+pub fn Deal.agreed(self) -> Kg {
+  claim result == @delivered + owed(@remainder)
+
+  @contract.terms.outstanding()
+}
+
+pub fn Deal.apply(edit self, event: Event) fails Refusal {
+  // An event that's set aside changes nothing.
+  claim if fails { identical(self, old self) }
+
+  match event.action {
+    :deliver(name, kg) => @deliver(@piece_for(name, event), kg)
+  }
+}
+
+// Returns the named piece, if the event's party may act on it on the event's date.
+fn Deal.piece_for(self, name: Str, event: Event) -> Piece {
+  claim if succeeds { terms.named(@remainder, name) == result }
+
+  found = @remainder.find(name) else fail Refusal { reason: @why_absent(name) }
+  piece = found.piece
+  if event.party != piece.party {
+    fail Refusal { reason: "{name} belongs to {piece.party}, not to {event.party}" }
+  }
+
+  if event.date < piece.window.first {
+    fail Refusal { reason: "{name} doesn't open until {piece.window.first}" }
+  }
+
+  if found.is_waiting {
+    fail Refusal { reason: "{name} is waiting for an earlier piece" }
+  }
+
+  piece
+}
+
+fn Deal.why_absent(self, name: Str) -> Text {
+  if @contract.terms.find(name) is none { return "{@contract.name} has no piece named {name}" }
+  "{name} has been delivered in full"
+}
+
+fn Deal.deliver(edit self, piece: Piece, kg: Weight) {
+  proved require terms.named(@remainder, piece.name) == piece
+
+  :delivery(delivery) = piece.kind
+  if kg > delivery.outstanding {
+    fail Refusal { reason: "only {kg_text(delivery.outstanding)} of {piece.name} is outstanding" }
+  }
+
+  outstanding = delivery.outstanding - kg
+  rest: Term = if outstanding == 0 {
+    :nothing
+  } else {
+    :piece(Piece { ..piece, kind: :delivery(Delivery { ..delivery, outstanding }) })
+  }
+
+  _ = @remainder.rewrite(piece.name, rest)
+  @delivered += kg
+}
