@@ -39,20 +39,35 @@ pub fn unfold(take contracts: List<Contract>, events_text: Str, today: Date) -> 
   }
 
   for contract in take contracts {
-    own = by_contract[contract.name].sorted_by(numbered => numbered.event.date)
-    book.deals.push(replay(contract, own, edit book.set_aside))
+    book.deals.push(replay(contract, by_contract[contract.name], today, edit book.set_aside))
   }
 
   book.set_aside.sort_by(each => each.line)
   book
 }
 
-fn replay(take contract: Contract, own: [Numbered], edit set_aside: List<SetAside>) -> Deal {
+// Visits each day on which something can happen. Today hasn't ended, so it isn't closed.
+fn replay(
+  take contract: Contract,
+  own: [Numbered],
+  today: Date,
+  edit set_aside: List<SetAside>,
+) -> Deal {
+  by_day = own.group_by(numbered => numbered.event.date)
+  var days = (contract.terms.deadlines() + by_day.keys()).filter(day => day <= today).sorted()
+  days.dedup()
+
   var deal = Deal(contract)
-  for numbered in own {
-    deal.apply(numbered.event) catch refusal {
-      set_aside.push(SetAside { line: numbered.line, reason: refusal.reason })
+  for day in days {
+    if by_day.get(day) is some(of_day) {
+      for numbered in of_day {
+        deal.apply(numbered.event) catch refusal {
+          set_aside.push(SetAside { line: numbered.line, reason: refusal.reason })
+        }
+      }
     }
+
+    if day < today { deal.close_day(day) }
   }
 
   deal

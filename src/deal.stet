@@ -1,12 +1,16 @@
 // One contract as it unfolds: each event rewrites its remainder, or is refused.
+import time { Date }
 import ./amounts { Kg, Weight, kg_text }
+import ./closing
 import ./events { Event }
+import ./history { Entry }
 import ./terms { Contract, Delivery, Piece, Term, owed }
 
 pub type Deal {
   pub readonly contract: Contract,
   pub readonly remainder: Term,
   pub readonly delivered: Kg = 0,
+  pub readonly history: List<Entry> = [],
 }
   // Delivered and outstanding kilograms add up to the amount agreed.
   claim @delivered + owed(@remainder) == owed(@contract.terms)
@@ -27,8 +31,12 @@ pub fn Deal.apply(edit self, event: Event) fails Refusal {
   claim if fails { identical(self, old self) }
 
   match event.action {
-    :deliver(name, kg) => @deliver(@piece_for(name, event), kg)
+    :deliver(name, kg) => @deliver(@piece_for(name, event), kg, event.date)
   }
+}
+
+pub fn Deal.close_day(edit self, day: Date) {
+  @remainder = closing.close_day(replace(edit @remainder, :nothing), day, edit @history)
 }
 
 // Returns the named piece, if the event's party may act on it on the event's date.
@@ -57,7 +65,7 @@ fn Deal.why_absent(self, name: Str) -> Text {
   "{name} has been delivered in full"
 }
 
-fn Deal.deliver(edit self, piece: Piece, kg: Weight) {
+fn Deal.deliver(edit self, piece: Piece, kg: Weight, date: Date) {
   proved require terms.named(@remainder, piece.name) == piece
 
   :delivery(delivery) = piece.kind
@@ -74,4 +82,5 @@ fn Deal.deliver(edit self, piece: Piece, kg: Weight) {
 
   _ = @remainder.rewrite(piece.name, rest)
   @delivered += kg
+  if outstanding == 0 { @history.push(history.entry(piece, date, :completed)) }
 }

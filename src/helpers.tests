@@ -20,3 +20,7 @@ pub fn remainder(state: Book) -> Text {
 pub fn reasons(state: Book) -> List<Text> {
   state.set_aside.map(aside => "{aside.line}: {aside.reason}")
 }
+
+pub fn story(state: Book) -> List<Text> {
+  state.deals[0].history.map(entry => "{entry.date} {entry.sentence()}")
+}

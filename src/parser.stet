@@ -3,8 +3,16 @@ import time { Date }
 import ./terms { Contract, Delivery, Kind, Piece, Term, Window }
 import ./words { Mistake, Words }
 
-// The heading of the contract that's being read, and the names that its pieces have taken.
-type Context { grower: Text, buyer: Text, signed: Date, names: Set<Text> = Set() }
+// What's known about the contract that's being read.
+type Context {
+  grower: Text,
+  buyer: Text,
+  signed: Date,
+  names: Set<Text> = Set(),
+
+  // The number of the day by which the next piece has its turn, if everybody keeps their word.
+  turn_day: Int,
+}
 
 pub fn parse_contracts(text: Str) -> List<Contract> {
   var input = Words(text), contracts = List<Contract>(), names = Set<Text>()
@@ -40,7 +48,7 @@ fn parse_contract(edit input: Words) -> Contract {
   input.skip("signed")
   signed = input.date()
 
-  var context = Context { grower, buyer, signed }
+  var context = Context { grower, buyer, signed, turn_day: signed.day_number() }
   Contract { name, grower, buyer, signed, terms: parse_terms(edit input, edit context) }
 }
 
@@ -49,12 +57,16 @@ fn parse_terms(edit input: Words, edit context: Context) -> Term {
   max_depth 200  // This keeps every walk over the terms within the stack.
 
   is_both = not input.is_next(":", ahead: 1) and input.accept("both")
-  var parts: List<Term> = [parse_part(edit input, edit context)]
+  start_day = context.turn_day
+  var parts: List<Term> = [parse_part(edit input, edit context)], end_day = context.turn_day
   if is_both and not input.is_next("and") { fail input.expected("`and`") }
   while input.accept(if is_both { "and" } else { "then" }) {
+    if is_both { context.turn_day = start_day }
     parts.push(parse_part(edit input, edit context))
+    end_day = max(end_day, context.turn_day)
   }
 
+  context.turn_day = end_day
   if ["and", "then"].any(word => input.is_next(word)) {
     message = "use braces to show what goes together, as in `both A and \{ B then C }`"
     fail Mistake { line: input.line(), message }
@@ -96,19 +108,25 @@ fn parse_piece(edit input: Words, edit context: Context) -> Piece {
   }
 
   agreed = input.weight()
-  window = parse_window(edit input, context.signed)
+  window = parse_window(edit input, edit context)
   Piece { name, party, window, kind: :delivery(Delivery { agreed, outstanding: agreed }) }
 }
 
-fn parse_window(edit input: Words, signed: Date) -> Window {
+fn parse_window(edit input: Words, edit context: Context) -> Window {
   line = input.line()
-  first = if input.accept("from") { parse_date(edit input, signed) } else { signed }
+  first = if input.accept("from") { parse_date(edit input, context.signed) } else { context.signed }
   input.skip("by")
-  last = parse_date(edit input, signed)
+  last = parse_date(edit input, context.signed)
   if last < first {
     fail Mistake { line, message: "the window closes before it opens" }
   }
 
+  // Otherwise a party could miss a deadline without ever having had its turn.
+  if last.day_number() < context.turn_day {
+    fail Mistake { line, message: "{last} could pass while this waits for an earlier piece" }
+  }
+
+  context.turn_day = last.day_number()
   Window { first, last }
 }
 

@@ -64,3 +64,11 @@ test "a delivery that can't be made is refused" {
 test "endless braces are refused" {
   expect mistake_in("\{".repeat(10_000)) == "2: the braces are nested too deeply"
 }
+
+test "a piece can't be due before one that it waits for" {
+  late = "late: Luz delivers 1 kg by 2026-11-01"
+  refused = "2: 2026-10-31 could pass while this waits for an earlier piece"
+  expect mistake_in("{late} then {delivery("a")}") == refused
+  expect mistake_in("\{ both {late} and {delivery("a")} } then {delivery("b")}") == refused
+  expect mistake_in("both {late} and \{ {delivery("a")} then {delivery("b")} }") == "no mistake"
+}

@@ -18,7 +18,8 @@ pub data Window { first: Date, last: Date }
 
 pub type Kind = delivery(Delivery)
 
-pub data Delivery { agreed: Weight, outstanding: Kg } where 0 < outstanding <= agreed
+pub data Delivery { agreed: Weight, outstanding: Kg, is_overdue: Bool = false }
+  where 0 < outstanding <= agreed
 
 // `both` and `then` leave out a side of which nothing remains.
 pub fn both(take left: Term, take right: Term) -> Term {
@@ -121,5 +122,14 @@ pub fn Term.pieces_in_turn(self) -> List<Piece> {
     :piece(piece) => [piece]
     :both(left, right) => left.pieces_in_turn() + right.pieces_in_turn()
     :then(first, _) => first.pieces_in_turn()
+  }
+}
+
+// Every date at whose end the term can change by itself.
+pub fn Term.deadlines(self) -> List<Date> {
+  match self {
+    :nothing => []
+    :piece(piece) => [piece.window.last]
+    :both(left, right) | :then(left, right) => left.deadlines() + right.deadlines()
   }
 }
