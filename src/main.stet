@@ -2,16 +2,27 @@
 import cli
 import io
 import system
+import time { Date }
+import zone
+import ./book
 import ./parser
-import ./writer
+import ./report
 
-// Prints what remains owed under each coffee contract.
-data Options { contracts: cli.File }
+// Applies dated events to coffee contracts, and prints what remains owed.
+data Options {
+  contracts: cli.File,
+  events: cli.File?,
+  on: Date?,  // report as of this day, such as 2026-11-20, and not today
+}
 
-Options is cli.Cli { contracts as "CONTRACTS" }
+Options is cli.Cli {
+  contracts as "CONTRACTS", events as "EVENTS", on as "--on DATE"
+}
 
 // Some editors begin a file with a byte-order mark.
 fn read_text(file: cli.File) -> Text { io.read_text(file.path()).trim_prefix("\u{feff}") }
+
+fn local_date() -> Date { zone.local(system.time_zone()).to_local(Clock.now()).date }
 
 fn complain(exit_code: u8, message: Str) -> u8 {
   io.report(exit_code, "unfold: {system.unquoted_line(message)}")
@@ -24,9 +35,18 @@ fn main() -> u8 {
     return complain(2, "line {mistake.line} of the contracts: {mistake.message}")
   }
 
-  for contract in contracts {
-    Console.print(contract.name)
-    for line in writer.lines(contract.terms, contract.signed) { Console.print("  {line}") }
+  events_text = (if options.events is some(file) { read_text(file) } else { "" }) catch e {
+    return complain(2, "{e}")
+  }
+
+  today = (options.on else local_date()) catch e { return complain(2, "{e}") }
+  state = book.unfold(contracts, events_text, today)
+  io.write_stdout(report.text(state)) catch e {
+    return complain(3, "the report is incomplete: {e}")
+  }
+
+  if state.has_unreadable_line {
+    return complain(1, "some events can't be read: see Set aside")
   }
 
   0

@@ -10,10 +10,25 @@ fn with_tool(scene: fn()) {
   scenarios.run(main, autostart: false, files: [("contracts", contracts)], scene)
 }
 
-test "the contracts are printed" with scenarios {
+test "the report is as of today, or of the day that's asked for" with scenarios {
   with_tool(() => {
-    expect run_command("contracts")
-      == CommandResult { stdout: "finca\n  first: Luz delivers 500 kg by 2026-10-31\n" }
+    expect run_command("contracts").stdout.starts_with("As of {time.date(Clock.now())}\n")
+    write_file("events", "2026-10-05 finca: Luz delivers 100 kg for first")
+    result = run_command("contracts events --on 2026-10-05")
+    expect result.exit_code == 0
+    expect result.stdout.contains("2026-10-31  finca: Luz must deliver 400 kg for first\n")
+    expect run_command("contracts --on 2026-13-01").exit_code == 2
+  })
+}
+
+test "an unreadable event gives a report and exit code 1, and a refused one gives 0"
+    with scenarios {
+  with_tool(() => {
+    write_file("events", "2026-10-05 finca: Luz delivers 1.500 kg for first")
+    result = run_command("contracts events --on 2026-10-05")
+    expect result.exit_code == 1 and result.stdout.contains("line 1: can't be read")
+    write_file("events", "2026-10-05 finca: Luz delivers 1,500 kg for first")
+    expect run_command("contracts events --on 2026-10-05").exit_code == 0
   })
 }
 
@@ -29,7 +44,7 @@ test "a mistake in the contracts, or a missing file, stops the command" with sce
     write_file("bad", "\ncontract finca buyer")
     message = "unfold: line 2 of the contracts: expected `grower`, but found `buyer`\n"
     expect run_command("bad") == CommandResult { exit_code: 2, stderr: message }
-    expect run_command("x")
+    expect run_command(each("x", "contracts x"))
       == CommandResult { exit_code: 2, stderr: "unfold: \"x\": no such file or folder\n" }
   })
 }

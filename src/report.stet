@@ -1,0 +1,91 @@
+// Words the report. Its lists cover all of the contracts, and then each contract has its own part.
+import time { Date }
+import ./amounts { kg_text }
+import ./book { Book }
+import ./deal { Deal }
+import ./writer { indented }
+
+data Item { date: Date, text: Text }
+
+pub fn text(book: Book) -> Text {
+  var lines: List<Text> = ["As of {book.today}"]
+  lines += section("To do next", listed(book, deal => duties(deal, book.today)))
+  lines += section("Missed deadlines", listed(book, deal => missed_deadlines(deal)))
+  lines += section("Set aside", book.set_aside.map(aside => "line {aside.line}: {aside.reason}"))
+  if book.later_events > 0 {
+    lines.push("")
+    lines.push(
+      "Not applied yet: {book.later_events.with_noun("event", "events")} after {book.today}"
+    )
+  }
+
+  for deal in book.deals {
+    contract = deal.contract
+    title = "Contract {contract.name}: {contract.grower} sells to {contract.buyer}"
+    lines += section(title, statement(deal))
+  }
+
+  lines.join("\n") + "\n"
+}
+
+fn section(title: Str, body: [Text]) -> List<Text> {
+  var lines: List<Text> = ["", title]
+  if body.is_empty() { lines.push("  none") } else { lines += indented(body) }
+  lines
+}
+
+// Lists the items of all the contracts, earliest first.
+fn listed(book: Book, items_of: fn(Deal) -> List<Item>) -> List<Text> {
+  var items = List<Item>()
+  for deal in book.deals {
+    for item in items_of(deal) {
+      items.push(Item { date: item.date, text: "{deal.contract.name}: {item.text}" })
+    }
+  }
+
+  dated_lines(items)
+}
+
+fn dated_lines(take items: List<Item>) -> List<Text> {
+  items.sort_by(item => item.date)
+  items.map(item => "{item.date}  {item.text}")
+}
+
+fn duties(deal: Deal, today: Date) -> List<Item> {
+  var items = List<Item>()
+  for piece in deal.remainder.pieces_in_turn() {
+    :delivery(delivery) = piece.kind
+    duty = "{piece.party} must deliver {kg_text(delivery.outstanding)} for {piece.name}"
+    opening = if today < piece.window.first { ", not before {piece.window.first}" } else { "" }
+    items.push(due(piece.window.last, "{duty}{opening}", today))
+  }
+
+  items
+}
+
+fn due(deadline: Date, duty: Str, today: Date) -> Item {
+  days_late = time.days_between(deadline, today)
+  lateness = if days_late > 0 { " ({days_late.with_noun("day", "days")} overdue)" } else { "" }
+  Item { date: deadline, text: "{duty}{lateness}" }
+}
+
+fn missed_deadlines(deal: Deal) -> List<Item> {
+  deal.history
+    .filter(entry => entry.is_missed_deadline())
+    .map(entry => Item { date: entry.date, text: entry.sentence() })
+}
+
+fn statement(deal: Deal) -> List<Text> {
+  delivered = "{kg_text(deal.delivered)} delivered"
+  outstanding = "{kg_text(deal.remainder.outstanding())} outstanding"
+  var lines: List<Text> = ["Coffee: {kg_text(deal.agreed())} agreed = {delivered} + {outstanding}"]
+
+  story = deal.history.map(entry => Item { date: entry.date, text: entry.sentence() })
+  if not story.is_empty() {
+    lines.push("So far:")
+    lines += indented(dated_lines(story))
+  }
+
+  lines.push("Remainder:")
+  lines + indented(writer.lines(deal.remainder, deal.contract.signed))
+}

@@ -1,0 +1,46 @@
+import ./helpers { day }
+import ./parser
+
+test "the lists cover every contract, earliest first" {
+  contracts = parser.parse_contracts("""
+    contract finca grower Luz buyer Andes signed 2026-09-01
+      first: Luz delivers 1,500 kg from 2026-12-01 by 2026-12-31
+      then second: Luz delivers 300 kg by 2027-01-31
+    contract granja grower Ana buyer Andes signed 2026-09-01
+      all: Ana delivers 100 kg by 2026-10-31
+    """)
+  events_text = """
+    2026-10-05 granja: Ana delivers 40.5 kg for all
+    2026-10-06 finca: Luz delivers 10 kg for first
+    2026-12-06 finca: Luz delivers 10 kg for first
+    """
+  expect text(book.unfold(contracts, events_text, day("2026-11-01"))) == """
+    As of 2026-11-01
+
+    To do next
+      2026-10-31  granja: Ana must deliver 59.5 kg for all (1 day overdue)
+      2026-12-31  finca: Luz must deliver 1,500 kg for first, not before 2026-12-01
+
+    Missed deadlines
+      2026-10-31  granja: Ana missed the deadline for all, 59.5 kg short
+
+    Set aside
+      line 2: first doesn't open until 2026-12-01
+
+    Not applied yet: 1 event after 2026-11-01
+
+    Contract finca: Luz sells to Andes
+      Coffee: 1,800 kg agreed = 0 kg delivered + 1,800 kg outstanding
+      Remainder:
+        first: Luz delivers 1,500 kg from 2026-12-01 by 2026-12-31
+        then second: Luz delivers 300 kg by 2027-01-31
+
+    Contract granja: Ana sells to Andes
+      Coffee: 100 kg agreed = 40.5 kg delivered + 59.5 kg outstanding
+      So far:
+        2026-10-31  Ana missed the deadline for all, 59.5 kg short
+      Remainder:
+        all: Ana delivers 59.5 kg by 2026-10-31
+
+    """
+}
