@@ -54,7 +54,7 @@ test "a delivery that fits no obligation is set aside with a reason" {
     "3: only 500 kg of first is outstanding",
     "4: finca has no piece named third",
     "5: there's no contract named granja",
-    "7: first has been delivered in full",
+    "7: first is closed: on 2026-10-01, Luz finished delivering first",
     "8: can't be read: expected `kg`, but found `lb`",
   ]
   expect book.deals[0].delivered == 500

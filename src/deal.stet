@@ -13,7 +13,7 @@ pub type Deal {
   pub readonly history: List<Entry> = [],
 }
   // Delivered and outstanding kilograms add up to the amount agreed.
-  claim @delivered + owed(@remainder) == owed(@contract.terms)
+  claim @delivered + owed(@remainder) == owed(@contract.terms) + history.added(@history)
 
 // Why an event fits no obligation.
 pub data Refusal { reason: Text }
@@ -23,7 +23,7 @@ pub fn Deal.new(take contract: Contract) -> Deal { Deal { remainder: contract.te
 pub fn Deal.agreed(self) -> Kg {
   claim result == @delivered + owed(@remainder)
 
-  @contract.terms.outstanding()
+  @contract.terms.outstanding() + @history.sum(entry => entry.added_kg())
 }
 
 pub fn Deal.apply(edit self, event: Event) fails Refusal {
@@ -32,16 +32,21 @@ pub fn Deal.apply(edit self, event: Event) fails Refusal {
 
   match event.action {
     :deliver(name, kg) => @deliver(@piece_for(name, event), kg, event.date)
+    :choose(name, alternative) => @choose(@piece_for(name, event), alternative, event.date)
   }
 }
 
 pub fn Deal.close_day(edit self, day: Date) {
-  @remainder = closing.close_day(replace(edit @remainder, :nothing), day, edit @history)
+  @remainder = closing.close_day(replace(edit @remainder, :nothing), day, false, edit @history)
 }
 
 // Returns the named piece, if the event's party may act on it on the event's date.
 fn Deal.piece_for(self, name: Str, event: Event) -> Piece {
   claim if succeeds { terms.named(@remainder, name) == result }
+
+  if @history.first_where(entry => entry.piece == name and entry.is_final()) is some(entry) {
+    fail Refusal { reason: "{name} is closed: on {entry.date}, {entry.sentence()}" }
+  }
 
   found = @remainder.find(name) else fail Refusal { reason: @why_absent(name) }
   piece = found.piece
@@ -53,6 +58,11 @@ fn Deal.piece_for(self, name: Str, event: Event) -> Piece {
     fail Refusal { reason: "{name} doesn't open until {piece.window.first}" }
   }
 
+  // A late delivery is still wanted, but a right ends with its window.
+  if event.date > piece.window.last and piece.kind is not :delivery(_) {
+    fail Refusal { reason: "{name} closed on {piece.window.last}" }
+  }
+
   if found.is_waiting {
     fail Refusal { reason: "{name} is waiting for an earlier piece" }
   }
@@ -61,14 +71,14 @@ fn Deal.piece_for(self, name: Str, event: Event) -> Piece {
 }
 
 fn Deal.why_absent(self, name: Str) -> Text {
-  if @contract.terms.find(name) is none { return "{@contract.name} has no piece named {name}" }
-  "{name} has been delivered in full"
+  if not @contract.terms.mentions(name) { return "{@contract.name} has no piece named {name}" }
+  "{name} is in an alternative that isn't in force"
 }
 
 fn Deal.deliver(edit self, piece: Piece, kg: Weight, date: Date) {
   proved require terms.named(@remainder, piece.name) == piece
 
-  :delivery(delivery) = piece.kind
+  :delivery(delivery) = piece.kind else fail Refusal { reason: "{piece.name} isn't a delivery" }
   if kg > delivery.outstanding {
     fail Refusal { reason: "only {kg_text(delivery.outstanding)} of {piece.name} is outstanding" }
   }
@@ -83,4 +93,14 @@ fn Deal.deliver(edit self, piece: Piece, kg: Weight, date: Date) {
   _ = @remainder.rewrite(piece.name, rest)
   @delivered += kg
   if outstanding == 0 { @history.push(history.entry(piece, date, :completed)) }
+}
+
+fn Deal.choose(edit self, piece: Piece, name: Str, date: Date) {
+  proved require terms.named(@remainder, piece.name) == piece
+
+  :choice(choice) = piece.kind else fail Refusal { reason: "{piece.name} isn't a choice" }
+  alternative = choice.alternatives.first_where(each => each.name == name)
+    else fail Refusal { reason: "{piece.name} offers {choice.menu()}, but not {name}" }
+  _ = @remainder.rewrite(piece.name, alternative.terms)
+  @history.push(history.entry(piece, date, :chosen(history.selection(alternative))))
 }

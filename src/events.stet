@@ -6,7 +6,7 @@ import ./words { Words }
 // Something that a party did under a contract.
 pub data Event { date: Date, contract: Text, party: Text, action: Action }
 
-pub type Action = deliver(piece: Text, kg: Weight)
+pub type Action = deliver(piece: Text, kg: Weight) | choose(piece: Text, alternative: Text)
 
 // Returns none for a line that's blank or only a comment.
 pub fn parse_line(line: Str) -> Event? {
@@ -22,10 +22,17 @@ pub fn parse_line(line: Str) -> Event? {
 }
 
 fn parse_action(edit input: Words) -> Action {
-  input.skip("delivers")
-  kg = input.weight()
-  input.skip("for")
-  :deliver(input.name("a delivery's name"), kg)
+  if input.accept("delivers") {
+    kg = input.weight()
+    input.skip("for")
+    :deliver(input.name("a delivery's name"), kg)
+  } else if input.accept("chooses") {
+    alternative = input.name("an alternative's name")
+    input.skip("for")
+    :choose(input.name("a choice's name"), alternative)
+  } else {
+    fail input.expected("`delivers` or `chooses`")
+  }
 }
 
 test "a delivery is read" {

@@ -1,26 +1,68 @@
 // What has happened to a contract's pieces.
 import time { Date }
 import ./amounts { Kg, kg_text }
-import ./terms { Piece }
+import ./terms { Alternative, Piece }
 
 pub data Entry { date: Date, piece: Text, party: Text, outcome: Outcome }
 
-pub type Outcome = completed | missed(short: Kg)
+pub type Outcome =
+  | completed
+  | missed(short: Kg)
+  | chosen(Selection)
+  | lapsed(default: Selection?, was_waiting: Bool)
+
+// An alternative that has come into force, and the coffee that it adds to the amount agreed.
+pub data Selection { name: Text, kg: Kg }
+
+pub fn selection(alternative: Alternative) -> Selection {
+  Selection { name: alternative.name, kg: alternative.terms.outstanding() }
+}
 
 pub fn entry(piece: Piece, date: Date, take outcome: Outcome) -> Entry {
   Entry { date, piece: piece.name, party: piece.party, outcome }
 }
 
+// Whether the piece has left the remainder for good.
+pub fn Entry.is_final(self) -> Bool { @outcome is not :missed(_) }
+
+// Nobody is blamed for a window that closed before its turn came.
 pub fn Entry.is_missed_deadline(self) -> Bool {
   match @outcome {
     :missed(_) => true
-    :completed => false
+    :lapsed(_, was_waiting) => not was_waiting
+    :completed | :chosen(_) => false
   }
 }
+
+// How the entry changes the amount agreed.
+pub fn Entry.added_kg(self) -> Kg {
+  match @outcome {
+    :chosen(selected) | :lapsed(some(selected), _) => selected.kg
+    :completed | :missed(_) | :lapsed(none, _) => 0
+  }
+}
+
+pub spec fn added(entries: [Entry]) -> Kg { entries.sum(each => each.added_kg()) }
 
 pub fn Entry.sentence(self) -> Text {
   match @outcome {
     :completed => "{@party} finished delivering {@piece}"
     :missed(short) => "{@party} missed the deadline for {@piece}, {kg_text(short)} short"
+    :chosen(selected) => "{@party} chose {selected.name} for {@piece}{selected.addition()}"
+    :lapsed(none, was_waiting) => @lapse(was_waiting)
+    :lapsed(some(selected), was_waiting) =>
+      "{@lapse(was_waiting)}, so {selected.name} applies{selected.addition()}"
   }
+}
+
+fn Entry.lapse(self, was_waiting: Bool) -> Text {
+  if was_waiting {
+    "{@piece} closed before {@party} had a turn"
+  } else {
+    "{@party} let {@piece} lapse"
+  }
+}
+
+fn Selection.addition(self) -> Text {
+  if @kg == 0 { "" } else { " ({kg_text(@kg)} more agreed)" }
 }

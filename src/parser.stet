@@ -1,6 +1,6 @@
 // Reads a file of contracts. README.md has the grammar.
 import time { Date }
-import ./terms { Contract, Delivery, Kind, Piece, Term, Window }
+import ./terms { Alternative, Choice, Contract, Delivery, Kind, Piece, Term, Window }
 import ./words { Mistake, Words }
 
 // What's known about the contract that's being read.
@@ -86,7 +86,12 @@ fn join(parts: [Term], is_both: Bool) -> Term {
 fn parse_part(edit input: Words, edit context: Context) -> Term {
   if input.is_next(":", ahead: 1) { return :piece(parse_piece(edit input, edit context)) }
   if input.accept("nothing") { return :nothing }
-  if not input.accept("\{") { fail input.expected("a piece's name and a colon, or `\{`") }
+  if not input.is_next("\{") { fail input.expected("a piece's name and a colon, or `\{`") }
+  parse_braced(edit input, edit context)
+}
+
+fn parse_braced(edit input: Words, edit context: Context) -> Term {
+  input.skip("\{")
   inner = parse_terms(edit input, edit context)
   input.skip("}")
   inner
@@ -102,14 +107,49 @@ fn parse_piece(edit input: Words, edit context: Context) -> Piece {
   context.names.add(name)
   input.skip(":")
   party = input.name("a party's name")
-  input.skip("delivers")
-  if party != context.grower {
-    fail Mistake { line, message: "only the grower, {context.grower}, delivers coffee" }
+  if party != context.grower and party != context.buyer {
+    fail Mistake { line, message: "{party} is neither the grower nor the buyer" }
   }
 
-  agreed = input.weight()
+  if input.accept("delivers") {
+    if party != context.grower {
+      fail Mistake { line, message: "only the grower, {context.grower}, delivers coffee" }
+    }
+
+    agreed = input.weight()
+    window = parse_window(edit input, edit context)
+    return Piece { name, party, window, kind: :delivery(Delivery { agreed, outstanding: agreed }) }
+  }
+
+  if not input.accept("chooses") { fail input.expected("`delivers` or `chooses`") }
   window = parse_window(edit input, edit context)
-  Piece { name, party, window, kind: :delivery(Delivery { agreed, outstanding: agreed }) }
+  context.turn_day += 1  // Its holder may leave it open until its last day is over.
+  Piece { name, party, window, kind: :choice(parse_choice(edit input, edit context)) }
+}
+
+fn parse_choice(edit input: Words, edit context: Context) -> Choice {
+  start_day = context.turn_day
+  var alternatives = List<Alternative>(), end_day = start_day
+  input.skip("either")
+  loop {
+    line = input.line()
+    name = input.name("an alternative's name")
+    if alternatives.any(other => other.name == name) {
+      fail Mistake { line, message: "two alternatives are named {name}" }
+    }
+
+    context.turn_day = start_day
+    alternatives.push(Alternative { name, terms: parse_braced(edit input, edit context) })
+    end_day = max(end_day, context.turn_day)
+    if alternatives.size == 1 { input.skip("or") } else if not input.accept("or") { break }
+  }
+
+  context.turn_day = end_day
+  if not input.accept("otherwise") { return Choice { alternatives, otherwise: none } }
+  unknown = input.expected("one of the alternatives")
+  default = input.name("one of the alternatives")
+  otherwise = alternatives.find_where(each => each.name == default) else fail unknown
+  Choice { alternatives, otherwise }
 }
 
 fn parse_window(edit input: Words, edit context: Context) -> Window {

@@ -72,3 +72,32 @@ test "a piece can't be due before one that it waits for" {
   expect mistake_in("\{ both {late} and {delivery("a")} } then {delivery("b")}") == refused
   expect mistake_in("both {late} and \{ {delivery("a")} then {delivery("b")} }") == "no mistake"
 }
+
+fn choice(left: Str, right: Str) -> Text {
+  "c: Andes chooses by 2026-10-15 either x \{ {left} } or y \{ {right} }"
+}
+
+test "a choice is written back as it was read" {
+  text = """
+    both c: Andes chooses from 2026-10-01 by 2026-10-15
+      either more \{
+        a: Luz delivers 100 kg by 2026-10-31
+      }
+      or none \{
+        nothing
+      }
+      otherwise none
+    and b: Luz delivers 100 kg by 2026-10-31
+    """
+  expect rewritten(text) == text
+}
+
+test "a choice that can't be kept to is refused" {
+  expect mistake_in("c: Ana chooses") == "2: Ana is neither the grower nor the buyer"
+  expect mistake_in(choice("nothing", "nothing") + " or x") == "2: two alternatives are named x"
+  expect mistake_in(choice("nothing", "nothing") + " otherwise z")
+    == "2: expected one of the alternatives, but found `z`"
+  expect mistake_in(choice("nothing", "a: Luz delivers 1 kg by 2026-10-15"))
+    == "2: 2026-10-15 could pass while this waits for an earlier piece"
+  expect mistake_in(choice("a: Luz delivers 1 kg by 2026-12-15", delivery("b"))) == "no mistake"
+}

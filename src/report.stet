@@ -3,13 +3,14 @@ import time { Date }
 import ./amounts { kg_text }
 import ./book { Book }
 import ./deal { Deal }
-import ./writer { indented }
+import ./writer { headed }
 
 data Item { date: Date, text: Text }
 
 pub fn text(book: Book) -> Text {
   var lines: List<Text> = ["As of {book.today}"]
   lines += section("To do next", listed(book, deal => duties(deal, book.today)))
+  lines += section("Open options", listed(book, deal => open_options(deal, book.today)))
   lines += section("Missed deadlines", listed(book, deal => missed_deadlines(deal)))
   lines += section("Set aside", book.set_aside.map(aside => "line {aside.line}: {aside.reason}"))
   if book.later_events > 0 {
@@ -29,9 +30,8 @@ pub fn text(book: Book) -> Text {
 }
 
 fn section(title: Str, body: [Text]) -> List<Text> {
-  var lines: List<Text> = ["", title]
-  if body.is_empty() { lines.push("  none") } else { lines += indented(body) }
-  lines
+  blank: List<Text> = [""]
+  blank + if body.is_empty() { headed(title, ["none"]) } else { headed(title, body) }
 }
 
 // Lists the items of all the contracts, earliest first.
@@ -54,7 +54,7 @@ fn dated_lines(take items: List<Item>) -> List<Text> {
 fn duties(deal: Deal, today: Date) -> List<Item> {
   var items = List<Item>()
   for piece in deal.remainder.pieces_in_turn() {
-    :delivery(delivery) = piece.kind
+    :delivery(delivery) = piece.kind else continue
     duty = "{piece.party} must deliver {kg_text(delivery.outstanding)} for {piece.name}"
     opening = if today < piece.window.first { ", not before {piece.window.first}" } else { "" }
     items.push(due(piece.window.last, "{duty}{opening}", today))
@@ -69,6 +69,29 @@ fn due(deadline: Date, duty: Str, today: Date) -> Item {
   Item { date: deadline, text: "{duty}{lateness}" }
 }
 
+fn open_options(deal: Deal, today: Date) -> List<Item> {
+  var items = List<Item>()
+  for piece in deal.remainder.pieces_in_turn() {
+    if today < piece.window.first { continue }
+    right = match piece.kind {
+      :delivery(_) => continue
+      :choice(choice) => {
+        fallback = if choice.default() is some(default) {
+          "{default.name} applies"
+        } else {
+          "it lapses"
+        }
+
+        "choose {choice.menu()} for {piece.name}, or else {fallback}"
+      }
+    }
+
+    items.push(Item { date: piece.window.last, text: "{piece.party} may {right}" })
+  }
+
+  items
+}
+
 fn missed_deadlines(deal: Deal) -> List<Item> {
   deal.history
     .filter(entry => entry.is_missed_deadline())
@@ -81,11 +104,6 @@ fn statement(deal: Deal) -> List<Text> {
   var lines: List<Text> = ["Coffee: {kg_text(deal.agreed())} agreed = {delivered} + {outstanding}"]
 
   story = deal.history.map(entry => Item { date: entry.date, text: entry.sentence() })
-  if not story.is_empty() {
-    lines.push("So far:")
-    lines += indented(dated_lines(story))
-  }
-
-  lines.push("Remainder:")
-  lines + indented(writer.lines(deal.remainder, deal.contract.signed))
+  if not story.is_empty() { lines += headed("So far:", dated_lines(story)) }
+  lines + headed("Remainder:", writer.lines(deal.remainder, deal.contract.signed))
 }

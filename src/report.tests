@@ -21,6 +21,9 @@ test "the lists cover every contract, earliest first" {
       2026-10-31  granja: Ana must deliver 59.5 kg for all (1 day overdue)
       2026-12-31  finca: Luz must deliver 1,500 kg for first, not before 2026-12-01
 
+    Open options
+      none
+
     Missed deadlines
       2026-10-31  granja: Ana missed the deadline for all, 59.5 kg short
 

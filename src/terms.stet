@@ -16,10 +16,15 @@ pub data Piece { name: Text, party: Text, window: Window, kind: Kind }
 // Both days are included.
 pub data Window { first: Date, last: Date }
 
-pub type Kind = delivery(Delivery)
+pub type Kind = delivery(Delivery) | choice(Choice)
 
 pub data Delivery { agreed: Weight, outstanding: Kg, is_overdue: Bool = false }
   where 0 < outstanding <= agreed
+
+// `otherwise` is the position of the alternative that applies if the window closes unused.
+pub data Choice { alternatives: List<Alternative>, otherwise: Size? }
+
+pub data Alternative { name: Text, terms: Term }
 
 // `both` and `then` leave out a side of which nothing remains.
 pub fn both(take left: Term, take right: Term) -> Term {
@@ -39,9 +44,11 @@ pub spec fn owed(term: Term) -> Kg {
   }
 }
 
+// A choice owes no coffee until it's made.
 pub fn Piece.outstanding(self) -> Kg {
   match @kind {
     :delivery(delivery) => delivery.outstanding
+    :choice(_) => 0
   }
 }
 
@@ -129,7 +136,30 @@ pub fn Term.pieces_in_turn(self) -> List<Piece> {
 pub fn Term.deadlines(self) -> List<Date> {
   match self {
     :nothing => []
-    :piece(piece) => [piece.window.last]
+    :piece(piece) => {
+      var dates: List<Date> = [piece.window.last]
+      for alternative in piece.alternatives() { dates += alternative.terms.deadlines() }
+      dates
+    }
     :both(left, right) | :then(left, right) => left.deadlines() + right.deadlines()
   }
 }
+
+// Whether a piece has this name, even inside an alternative.
+pub fn Term.mentions(self, name: Str) -> Bool {
+  match self {
+    :nothing => false
+    :piece(piece) =>
+      piece.name == name or piece.alternatives().any(each => each.terms.mentions(name))
+    :both(left, right) | :then(left, right) => left.mentions(name) or right.mentions(name)
+  }
+}
+
+fn Piece.alternatives(self) -> [Alternative] {
+  if @kind is :choice(choice) { choice.alternatives } else { [] }
+}
+
+pub fn Choice.default(self) -> read Alternative? { @alternatives[try @otherwise] }
+
+// As in "washed or natural".
+pub fn Choice.menu(self) -> Text { @alternatives.map(each => each.name).join(" or ") }

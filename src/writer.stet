@@ -1,7 +1,7 @@
 // Writes terms in the language that the parser reads.
 import time { Date }
 import ./amounts { kg_text }
-import ./terms { Piece, Term }
+import ./terms { Choice, Piece, Term }
 
 // A window that opens on the day of signing is written without its first day.
 pub fn lines(term: Term, signed: Date) -> List<Text> {
@@ -13,7 +13,12 @@ pub fn lines(term: Term, signed: Date) -> List<Text> {
   }
 }
 
-pub fn indented(inner: [Text]) -> List<Text> { inner.map(line => "  {line}") }
+// A heading, with lines indented below it.
+pub fn headed(heading: Str, inner: [Text]) -> List<Text> {
+  var all: List<Text> = [heading]
+  for line in inner { all.push("  {line}") }
+  all
+}
 
 fn both_lines(lead: Str, term: Term, signed: Date) -> List<Text> {
   :both(left, right) = term else return part_lines(lead, term, signed)
@@ -26,16 +31,13 @@ fn then_lines(lead: Str, term: Term, signed: Date) -> List<Text> {
 }
 
 fn part_lines(lead: Str, term: Term, signed: Date) -> List<Text> {
-  inner = lines(term, signed)
-  if inner is [only] { ["{lead}{only}"] } else { braced(lead, inner) }
+  var inner = lines(term, signed)
+  if term is not :nothing | :piece(_) { return braced(lead, inner) }
+  inner[0].insert(0, lead)
+  inner
 }
 
-fn braced(lead: Str, inner: [Text]) -> List<Text> {
-  var all: List<Text> = ["{lead}\{"]
-  all += indented(inner)
-  all.push("}")
-  all
-}
+fn braced(lead: Str, inner: [Text]) -> List<Text> { headed("{lead}\{", inner) + ["}"] }
 
 fn piece_lines(piece: Piece, signed: Date) -> List<Text> {
   lead = "{piece.name}: {piece.party}"
@@ -43,5 +45,17 @@ fn piece_lines(piece: Piece, signed: Date) -> List<Text> {
   window = "{opening}by {piece.window.last}"
   match piece.kind {
     :delivery(delivery) => ["{lead} delivers {kg_text(delivery.outstanding)} {window}"]
+    :choice(choice) => headed("{lead} chooses {window}", choice_lines(choice, signed))
   }
+}
+
+fn choice_lines(choice: Choice, signed: Date) -> List<Text> {
+  var all = List<Text>()
+  for index, alternative in choice.alternatives {
+    lead = if index == 0 { "either" } else { "or" }
+    all += braced("{lead} {alternative.name} ", lines(alternative.terms, signed))
+  }
+
+  if choice.default() is some(default) { all.push("otherwise {default.name}") }
+  all
 }
