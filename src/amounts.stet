@@ -8,17 +8,25 @@ pub const max_kg: Kg = 1_000_000_000
 // The weight of one delivery or one lot.
 pub type Weight = Kg where 0 < it <= max_kg
 
+// A price, a premium or a bonus, in whole Colombian pesos for a kilogram.
+pub type PerKg = Int where 0 <= it <= 1_000_000_000
+
 type Number = Decimal(2)
 
 // Reads a number such as 1500, 1,500 or 12.5. In Colombia, 1.500 means fifteen hundred and 12,5
 // means twelve and a half, so both are refused rather than misread.
 fn read_number(word: Str) -> Number? {
   (whole, fraction) = word.cut('.')
-  digits = whole.replace(",", "")
-  if not is_digits(digits) { return none }
-  if whole != digits and (whole != digits.with_commas() or whole.starts_with("0")) { return none }
+  _ = try read_whole(whole)
   if fraction is some(places) and not (is_digits(places) and places.size <= 2) { return none }
   Number.read(word.replace(",", ""))
+}
+
+fn read_whole(word: Str) -> Int? {
+  digits = word.replace(",", "")
+  if not is_digits(digits) { return none }
+  if word != digits and (word != digits.with_commas() or word.starts_with("0")) { return none }
+  digits.to_int()
 }
 
 fn is_digits(word: Str) -> Bool {
@@ -26,6 +34,14 @@ fn is_digits(word: Str) -> Bool {
 }
 
 pub fn read_weight(word: Str) -> Weight? { Weight.of(Kg.units((try read_number(word)).units)) }
+
+pub fn read_per_kg(word: Str) -> PerKg? { PerKg.of(try read_pesos(word)) }
+
+// Reads a whole number of pesos, which is at least 1.
+pub fn read_pesos(word: Str) -> Int? {
+  pesos = try read_whole(word)
+  if pesos > 0 { pesos } else { none }
+}
 
 pub fn kg_text(kg: Kg) -> Text { "{kg.text().without_trailing_zeros().with_commas()} kg" }
 
@@ -56,4 +72,9 @@ test "a weight that could be misread, or is out of range, is refused" {
 
 test "a weight reads back as it's written" (weight: Weight) {
   expect read_weight(kg_text(weight).trim_suffix(" kg")) == weight
+}
+
+test "a price is a whole number of pesos" {
+  expect read_per_kg("24,000") == 24_000
+  expect read_per_kg(each("24.000", "24.5", "0", "-1", "1,000,000,001")) is none
 }

@@ -1,43 +1,49 @@
 // Rewrites a remainder at the end of a day, for what happens without anyone acting.
 import time { Date }
 import ./history { Entry }
-import ./terms { Delivery, Piece, Term, owed }
+import ./terms { Delivery, Formula, Piece, Term, owed }
+
+// The day that's ending, and what that has caused so far.
+pub data Closing {
+  day: Date,
+  entries: List<Entry> = [],
+  to_fix: List<(Text, Formula)> = [],  // the rights to fix a price that have ended unused
+}
 
 // `is_waiting` says whether the whole term is waiting for an earlier piece.
-pub fn close_day(take term: Term, day: Date, is_waiting: Bool, edit entries: List<Entry>) -> Term {
+pub fn Closing.close(edit self, take term: Term, is_waiting: Bool = false) -> Term {
   // What's owed changes only by what the history records.
-  claim owed(result) - history.added(entries) == owed(old term) - history.added(old entries)
+  claim owed(result) - history.added(@entries) == owed(old term) - history.added(old @entries)
 
   match take term {
     :nothing => :nothing
-    :piece(piece) if day < piece.window.last => :piece(piece)
-    :piece(piece) => expire(piece, day, is_waiting, edit entries)
-    :both(left, right) => {
-      rest = close_day(left, day, is_waiting, edit entries)
-      terms.both(rest, close_day(right, day, is_waiting, edit entries))
-    }
-    :then(first, second) => {
-      rest = close_day(first, day, is_waiting, edit entries)
-      terms.then(rest, close_day(second, day, true, edit entries))
-    }
+    :piece(piece) if @day < piece.window.last => :piece(piece)
+    :piece(piece) => @expire(piece, is_waiting)
+    :both(left, right) => terms.both(@close(left, is_waiting), @close(right, is_waiting))
+    :then(first, second) => terms.then(@close(first, is_waiting), @close(second, is_waiting: true))
   }
 }
 
-fn expire(take piece: Piece, day: Date, is_waiting: Bool, edit entries: List<Entry>) -> Term {
-  claim owed(result) - history.added(entries)
-    == (old piece).outstanding() - history.added(old entries)
+fn Closing.expire(edit self, take piece: Piece, is_waiting: Bool) -> Term {
+  claim owed(result) - history.added(@entries)
+    == (old piece).outstanding() - history.added(old @entries)
 
   match piece.kind {
     :delivery(delivery) => {
       if delivery.is_overdue { return :piece(piece) }
-      entries.push(history.entry(piece, day, :missed(delivery.outstanding)))
+      @entries.push(history.entry(piece, @day, :missed(delivery.outstanding)))
       :piece(Piece { ..piece, kind: :delivery(Delivery { ..delivery, is_overdue: true }) })
     }
     :choice(choice) => {
       selected = choice.default().map(default => history.selection(default))
-      entries.push(history.entry(piece, day, :lapsed(selected, is_waiting)))
+      @entries.push(history.entry(piece, @day, :lapsed(selected, is_waiting)))
       default = choice.default() else return :nothing
-      close_day(default.terms, day, is_waiting, edit entries)
+      @close(default.terms, is_waiting)
+    }
+    :fixing(formula) => {
+      @entries.push(history.entry(piece, @day, :lapsed(none, is_waiting)))
+      @to_fix.push((piece.name, formula))
+      :nothing
     }
   }
 }

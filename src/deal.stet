@@ -1,9 +1,11 @@
 // One contract as it unfolds: each event rewrites its remainder, or is refused.
 import time { Date }
 import ./amounts { Kg, Weight, kg_text }
-import ./closing
+import ./closing { Closing }
 import ./events { Event }
 import ./history { Entry }
+import ./market { Markets }
+import ./prices { Prices }
 import ./terms { Contract, Delivery, Piece, Term, owed }
 
 pub type Deal {
@@ -11,6 +13,7 @@ pub type Deal {
   pub readonly remainder: Term,
   pub readonly delivered: Kg = 0,
   pub readonly history: List<Entry> = [],
+  pub readonly prices: Prices = Prices.new(),
 }
   // Delivered and outstanding kilograms add up to the amount agreed.
   claim @delivered + owed(@remainder) == owed(@contract.terms) + history.added(@history)
@@ -26,18 +29,26 @@ pub fn Deal.agreed(self) -> Kg {
   @contract.terms.outstanding() + @history.sum(entry => entry.added_kg())
 }
 
-pub fn Deal.apply(edit self, event: Event) fails Refusal {
+pub fn Deal.apply(edit self, event: Event, markets: Markets) fails Refusal {
   // An event that's set aside changes nothing.
   claim if fails { identical(self, old self) }
 
   match event.action {
     :deliver(name, kg) => @deliver(@piece_for(name, event), kg, event.date)
     :choose(name, alternative) => @choose(@piece_for(name, event), alternative, event.date)
+    :fix(name) => @fix(@piece_for(name, event), event.date, markets)
   }
 }
 
-pub fn Deal.close_day(edit self, day: Date) {
-  @remainder = closing.close_day(replace(edit @remainder, :nothing), day, false, edit @history)
+// Fixes the prices that were waiting for a quote, if the day has one.
+pub fn Deal.observe(edit self, day: Date, markets: Markets) { @prices.observe(day, markets) }
+
+pub fn Deal.close_day(edit self, day: Date, markets: Markets) {
+  var ending = Closing { day }
+  @remainder = ending.close(replace(edit @remainder, :nothing))
+  @history += ending.entries
+  for (name, formula) in ending.to_fix { @prices.request(name, formula) }
+  @observe(day, markets)
 }
 
 // Returns the named piece, if the event's party may act on it on the event's date.
@@ -71,7 +82,7 @@ fn Deal.piece_for(self, name: Str, event: Event) -> Piece {
 }
 
 fn Deal.why_absent(self, name: Str) -> Text {
-  if not @contract.terms.mentions(name) { return "{@contract.name} has no piece named {name}" }
+  if not @contract.mentions.pieces.has(name) { return "{@contract.name} has no piece named {name}" }
   "{name} is in an alternative that isn't in force"
 }
 
@@ -103,4 +114,18 @@ fn Deal.choose(edit self, piece: Piece, name: Str, date: Date) {
     else fail Refusal { reason: "{piece.name} offers {choice.menu()}, but not {name}" }
   _ = @remainder.rewrite(piece.name, alternative.terms)
   @history.push(history.entry(piece, date, :chosen(history.selection(alternative))))
+}
+
+fn Deal.fix(edit self, piece: Piece, date: Date, markets: Markets) {
+  proved require terms.named(@remainder, piece.name) == piece
+
+  :fixing(formula) = piece.kind else fail Refusal { reason: "{piece.name} isn't a price" }
+  if markets.quote(formula.market, date) is none {
+    fail Refusal { reason: "{formula.market} has no quote for {date}" }
+  }
+
+  _ = @remainder.rewrite(piece.name, :nothing)
+  @history.push(history.entry(piece, date, :fixed))
+  @prices.request(piece.name, formula)
+  @observe(date, markets)
 }

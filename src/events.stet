@@ -1,24 +1,43 @@
 // Reads the lines of an events file. README.md has the grammar.
 import time { Date }
-import ./amounts { Weight }
+import ./amounts { PerKg, Weight }
 import ./words { Words }
+
+pub type Line = blank | quote(Quote) | event(Event)
+
+pub data Quote { date: Date, market: Text, price: PerKg }
 
 // Something that a party did under a contract.
 pub data Event { date: Date, contract: Text, party: Text, action: Action }
 
-pub type Action = deliver(piece: Text, kg: Weight) | choose(piece: Text, alternative: Text)
+pub type Action =
+  | deliver(piece: Text, kg: Weight)
+  | choose(piece: Text, alternative: Text)
+  | fix(piece: Text)
 
-// Returns none for a line that's blank or only a comment.
-pub fn parse_line(line: Str) -> Event? {
-  var input = Words(line)
-  if input.is_at_end() { return none }
+pub fn Line.date(self) -> Date? {
+  match self {
+    :blank => none
+    :quote(quote) => quote.date
+    :event(event) => event.date
+  }
+}
+
+pub fn parse_line(text: Str) -> Line {
+  var input = Words(text)
+  if input.is_at_end() { return :blank }
   date = input.date()
-  contract = input.name("a contract's name")
-  input.skip(":")
-  party = input.name("a party's name")
-  action = parse_action(edit input)
+  line: Line = if not input.is_next(":", ahead: 1) and input.accept("market") {
+    :quote(Quote { date, market: input.name("a market's name"), price: input.per_kg() })
+  } else {
+    contract = input.name("a contract's name, or `market`")
+    input.skip(":")
+    party = input.name("a party's name")
+    :event(Event { date, contract, party, action: parse_action(edit input) })
+  }
+
   if not input.is_at_end() { fail input.expected("the end of the line") }
-  Event { date, contract, party, action }
+  line
 }
 
 fn parse_action(edit input: Words) -> Action {
@@ -30,16 +49,21 @@ fn parse_action(edit input: Words) -> Action {
     alternative = input.name("an alternative's name")
     input.skip("for")
     :choose(input.name("a choice's name"), alternative)
+  } else if input.accept("fixes") {
+    :fix(input.name("a price's name"))
   } else {
-    fail input.expected("`delivers` or `chooses`")
+    fail input.expected("`delivers`, `chooses` or `fixes`")
   }
 }
 
 test "a delivery is read" {
-  event = try parse_line("2026-10-05 finca: Luz delivers 12.5 kg for first  # ticket 17")
+  line = parse_line("2026-10-05 finca: Luz delivers 12.5 kg for first  # ticket 17")
+  :event(event) = line else panic("that's an event")
   expect "{event.date} {event.contract} {event.party}" == "2026-10-05 finca Luz"
   expect event.action == :deliver("first", 12.5)
 }
 
-expect parse_line("  # a comment") is none
+expect parse_line("  # a comment") is :blank
+expect parse_line("2026-10-05 market FNC 24,000") is :quote(Quote { price: 24_000, .. })
+expect parse_line("2026-10-05 market: Luz fixes base") is :event(_)
 expect parse_line("2026-10-05 finca: Luz delivers 1 kg for first second") fails words.Mistake { .. }

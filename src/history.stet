@@ -9,6 +9,7 @@ pub type Outcome =
   | completed
   | missed(short: Kg)
   | chosen(Selection)
+  | fixed
   | lapsed(default: Selection?, was_waiting: Bool)
 
 // An alternative that has come into force, and the coffee that it adds to the amount agreed.
@@ -30,7 +31,7 @@ pub fn Entry.is_missed_deadline(self) -> Bool {
   match @outcome {
     :missed(_) => true
     :lapsed(_, was_waiting) => not was_waiting
-    :completed | :chosen(_) => false
+    :completed | :chosen(_) | :fixed => false
   }
 }
 
@@ -38,7 +39,7 @@ pub fn Entry.is_missed_deadline(self) -> Bool {
 pub fn Entry.added_kg(self) -> Kg {
   match @outcome {
     :chosen(selected) | :lapsed(some(selected), _) => selected.kg
-    :completed | :missed(_) | :lapsed(none, _) => 0
+    :completed | :missed(_) | :fixed | :lapsed(none, _) => 0
   }
 }
 
@@ -49,6 +50,7 @@ pub fn Entry.sentence(self) -> Text {
     :completed => "{@party} finished delivering {@piece}"
     :missed(short) => "{@party} missed the deadline for {@piece}, {kg_text(short)} short"
     :chosen(selected) => "{@party} chose {selected.name} for {@piece}{selected.addition()}"
+    :fixed => "{@party} fixed {@piece}"
     :lapsed(none, was_waiting) => @lapse(was_waiting)
     :lapsed(some(selected), was_waiting) =>
       "{@lapse(was_waiting)}, so {selected.name} applies{selected.addition()}"

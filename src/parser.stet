@@ -1,6 +1,9 @@
 // Reads a file of contracts. README.md has the grammar.
 import time { Date }
-import ./terms { Alternative, Choice, Contract, Delivery, Kind, Piece, Term, Window }
+import ./amounts { PerKg }
+import ./terms {
+  Alternative, Choice, Contract, Delivery, Formula, Kind, Mentions, Piece, Term, Window,
+}
 import ./words { Mistake, Words }
 
 // What's known about the contract that's being read.
@@ -8,7 +11,7 @@ type Context {
   grower: Text,
   buyer: Text,
   signed: Date,
-  names: Set<Text> = Set(),
+  mentions: Mentions = Mentions {},
 
   // The number of the day by which the next piece has its turn, if everybody keeps their word.
   turn_day: Int,
@@ -49,7 +52,8 @@ fn parse_contract(edit input: Words) -> Contract {
   signed = input.date()
 
   var context = Context { grower, buyer, signed, turn_day: signed.day_number() }
-  Contract { name, grower, buyer, signed, terms: parse_terms(edit input, edit context) }
+  body = parse_terms(edit input, edit context)
+  Contract { name, grower, buyer, signed, terms: body, mentions: context.mentions }
 }
 
 // No connecting word binds tighter than another, so that a contract can be read in only one way.
@@ -100,11 +104,11 @@ fn parse_braced(edit input: Words, edit context: Context) -> Term {
 fn parse_piece(edit input: Words, edit context: Context) -> Piece {
   line = input.line()
   name = input.name("the piece's name")
-  if context.names.has(name) {
+  if context.mentions.pieces.has(name) {
     fail Mistake { line, message: "two pieces are named {name}" }
   }
 
-  context.names.add(name)
+  context.mentions.pieces.add(name)
   input.skip(":")
   party = input.name("a party's name")
   if party != context.grower and party != context.buyer {
@@ -121,10 +125,22 @@ fn parse_piece(edit input: Words, edit context: Context) -> Piece {
     return Piece { name, party, window, kind: :delivery(Delivery { agreed, outstanding: agreed }) }
   }
 
-  if not input.accept("chooses") { fail input.expected("`delivers` or `chooses`") }
-  window = parse_window(edit input, edit context)
-  context.turn_day += 1  // Its holder may leave it open until its last day is over.
+  if input.accept("fixes") {
+    market = parse_market(edit input, edit context)
+    premium: PerKg = if input.accept("plus") { input.per_kg() } else { 0 }
+    window = parse_right_window(edit input, edit context)
+    return Piece { name, party, window, kind: :fixing(Formula { market, premium }) }
+  }
+
+  if not input.accept("chooses") { fail input.expected("`delivers`, `fixes` or `chooses`") }
+  window = parse_right_window(edit input, edit context)
   Piece { name, party, window, kind: :choice(parse_choice(edit input, edit context)) }
+}
+
+fn parse_right_window(edit input: Words, edit context: Context) -> Window {
+  window = parse_window(edit input, edit context)
+  context.turn_day += 1  // The holder may leave a right open until its last day is over.
+  window
 }
 
 fn parse_choice(edit input: Words, edit context: Context) -> Choice {
@@ -154,9 +170,9 @@ fn parse_choice(edit input: Words, edit context: Context) -> Choice {
 
 fn parse_window(edit input: Words, edit context: Context) -> Window {
   line = input.line()
-  first = if input.accept("from") { parse_date(edit input, context.signed) } else { context.signed }
+  first = if input.accept("from") { parse_date(edit input, edit context) } else { context.signed }
   input.skip("by")
-  last = parse_date(edit input, context.signed)
+  last = parse_date(edit input, edit context)
   if last < first {
     fail Mistake { line, message: "the window closes before it opens" }
   }
@@ -170,12 +186,19 @@ fn parse_window(edit input: Words, edit context: Context) -> Window {
   Window { first, last }
 }
 
-fn parse_date(edit input: Words, signed: Date) -> Date {
+fn parse_date(edit input: Words, edit context: Context) -> Date {
   line = input.line()
   date = input.date()
-  if date < signed {
+  if date < context.signed {
     fail Mistake { line, message: "{date} is before the contract was signed" }
   }
 
+  context.mentions.dates.push(date)
   date
+}
+
+fn parse_market(edit input: Words, edit context: Context) -> Text {
+  market = input.name("a market's name")
+  context.mentions.markets.add(market)
+  market
 }

@@ -3,6 +3,7 @@ import time { Date }
 import ./amounts { kg_text }
 import ./book { Book }
 import ./deal { Deal }
+import ./prices { Price }
 import ./writer { headed }
 
 data Item { date: Date, text: Text }
@@ -75,6 +76,7 @@ fn open_options(deal: Deal, today: Date) -> List<Item> {
     if today < piece.window.first { continue }
     right = match piece.kind {
       :delivery(_) => continue
+      :fixing(formula) => "fix {piece.name} at the day's {formula.wording()}"
       :choice(choice) => {
         fallback = if choice.default() is some(default) {
           "{default.name} applies"
@@ -102,8 +104,16 @@ fn statement(deal: Deal) -> List<Text> {
   delivered = "{kg_text(deal.delivered)} delivered"
   outstanding = "{kg_text(deal.remainder.outstanding())} outstanding"
   var lines: List<Text> = ["Coffee: {kg_text(deal.agreed())} agreed = {delivered} + {outstanding}"]
+  for name, price in deal.prices.by_name { lines.push("Price {name}: {price_text(price)}") }
 
   story = deal.history.map(entry => Item { date: entry.date, text: entry.sentence() })
   if not story.is_empty() { lines += headed("So far:", dated_lines(story)) }
   lines + headed("Remainder:", writer.lines(deal.remainder, deal.contract.signed))
+}
+
+fn price_text(price: Price) -> Text {
+  (some(fixed), some(per_kg)) =
+    (price.fixed, price.per_kg()) else return "will be fixed at the next {price.formula.wording()}"
+  source = "{price.formula.market} {fixed.quote.with_commas()} on {fixed.date}"
+  "{per_kg.with_commas()} COP/kg, from {source}"
 }

@@ -1,8 +1,18 @@
 // The contract language. A contract's terms and what remains of them have the same type.
 import time { Date }
-import ./amounts { Kg, Weight }
+import ./amounts { Kg, PerKg, Weight }
 
-pub data Contract { name: Text, grower: Text, buyer: Text, signed: Date, terms: Term }
+pub data Contract {
+  name: Text,
+  grower: Text,
+  buyer: Text,
+  signed: Date,
+  terms: Term,
+  mentions: Mentions,
+}
+
+// All that a contract's terms mention, even inside alternatives.
+pub data Mentions { pieces: Set<Text> = Set(), markets: Set<Text> = Set(), dates: List<Date> = [] }
 
 pub type Term =
   | nothing
@@ -16,7 +26,7 @@ pub data Piece { name: Text, party: Text, window: Window, kind: Kind }
 // Both days are included.
 pub data Window { first: Date, last: Date }
 
-pub type Kind = delivery(Delivery) | choice(Choice)
+pub type Kind = delivery(Delivery) | choice(Choice) | fixing(Formula)
 
 pub data Delivery { agreed: Weight, outstanding: Kg, is_overdue: Bool = false }
   where 0 < outstanding <= agreed
@@ -25,6 +35,9 @@ pub data Delivery { agreed: Weight, outstanding: Kg, is_overdue: Bool = false }
 pub data Choice { alternatives: List<Alternative>, otherwise: Size? }
 
 pub data Alternative { name: Text, terms: Term }
+
+// How a price is worked out on the day that it's fixed.
+pub data Formula { market: Text, premium: PerKg }
 
 // `both` and `then` leave out a side of which nothing remains.
 pub fn both(take left: Term, take right: Term) -> Term {
@@ -48,7 +61,7 @@ pub spec fn owed(term: Term) -> Kg {
 pub fn Piece.outstanding(self) -> Kg {
   match @kind {
     :delivery(delivery) => delivery.outstanding
-    :choice(_) => 0
+    :choice(_) | :fixing(_) => 0
   }
 }
 
@@ -132,34 +145,12 @@ pub fn Term.pieces_in_turn(self) -> List<Piece> {
   }
 }
 
-// Every date at whose end the term can change by itself.
-pub fn Term.deadlines(self) -> List<Date> {
-  match self {
-    :nothing => []
-    :piece(piece) => {
-      var dates: List<Date> = [piece.window.last]
-      for alternative in piece.alternatives() { dates += alternative.terms.deadlines() }
-      dates
-    }
-    :both(left, right) | :then(left, right) => left.deadlines() + right.deadlines()
-  }
-}
-
-// Whether a piece has this name, even inside an alternative.
-pub fn Term.mentions(self, name: Str) -> Bool {
-  match self {
-    :nothing => false
-    :piece(piece) =>
-      piece.name == name or piece.alternatives().any(each => each.terms.mentions(name))
-    :both(left, right) | :then(left, right) => left.mentions(name) or right.mentions(name)
-  }
-}
-
-fn Piece.alternatives(self) -> [Alternative] {
-  if @kind is :choice(choice) { choice.alternatives } else { [] }
-}
-
 pub fn Choice.default(self) -> read Alternative? { @alternatives[try @otherwise] }
 
 // As in "washed or natural".
 pub fn Choice.menu(self) -> Text { @alternatives.map(each => each.name).join(" or ") }
+
+// As in "FNC plus 800".
+pub fn Formula.wording(self) -> Text {
+  if @premium == 0 { @market } else { "{@market} plus {@premium.with_commas()}" }
+}

@@ -2,7 +2,7 @@
 import printf
 import time { Date }
 import unicode
-import ./amounts { Weight }
+import ./amounts { PerKg, Weight }
 
 pub data Mistake { line: Int, message: Text }
 
@@ -79,6 +79,10 @@ pub fn Words.weight(edit self) -> Weight {
     @value("a weight such as 1,250.5, from 0.01 to a billion", word => amounts.read_weight(word))
   @skip("kg")
   weight
+}
+
+pub fn Words.per_kg(edit self) -> PerKg {
+  @value("pesos per kg such as 24,000, from 1 to a billion", word => amounts.read_per_kg(word))
 }
 
 test "words are split at spaces, braces and colons, and comments are left out" {

@@ -45,6 +45,7 @@ fn piece_lines(piece: Piece, signed: Date) -> List<Text> {
   window = "{opening}by {piece.window.last}"
   match piece.kind {
     :delivery(delivery) => ["{lead} delivers {kg_text(delivery.outstanding)} {window}"]
+    :fixing(formula) => ["{lead} fixes {formula.wording()} {window}"]
     :choice(choice) => headed("{lead} chooses {window}", choice_lines(choice, signed))
   }
 }
