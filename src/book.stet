@@ -90,7 +90,8 @@ fn Book.replay(edit self, take contract: Contract, own: [Numbered], markets: Mar
       }
     }
 
-    if day < @today { deal.close_day(day, markets) }
+    // A quote from before the signing mustn't set off an `until`.
+    if deal.contract.signed <= day < @today { deal.close_day(day, markets) }
   }
 
   @deals.push(deal)

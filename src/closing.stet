@@ -1,11 +1,13 @@
 // Rewrites a remainder at the end of a day, for what happens without anyone acting.
 import time { Date }
 import ./history { Entry }
-import ./terms { Delivery, Formula, Piece, Term, owed }
+import ./market { Markets }
+import ./terms { Delivery, End, Formula, Piece, Term, owed }
 
 // The day that's ending, and what that has caused so far.
 pub data Closing {
   day: Date,
+  markets: read Markets,
   entries: List<Entry> = [],
   to_fix: List<(Text, Formula)> = [],  // the rights to fix a price that have ended unused
 }
@@ -21,6 +23,37 @@ pub fn Closing.close(edit self, take term: Term, is_waiting: Bool = false) -> Te
     :piece(piece) => @expire(piece, is_waiting)
     :both(left, right) => terms.both(@close(left, is_waiting), @close(right, is_waiting))
     :then(first, second) => terms.then(@close(first, is_waiting), @close(second, is_waiting: true))
+
+    // An `until` goes before that day's deadlines, so nobody is blamed for what it calls off.
+    :until(inner, end) if @has_reached(end) => @close(@call_off(inner, end), is_waiting)
+    :until(inner, end) => terms.until(@close(inner, is_waiting), end)
+  }
+}
+
+fn Closing.has_reached(self, end: End) -> Bool {
+  match end {
+    :date(date) => @day >= date
+    :above(market, limit) => @markets.quote(market, @day) is some(quote) and quote > limit
+    :below(market, limit) => @markets.quote(market, @day) is some(quote) and quote < limit
+  }
+}
+
+// Ends every piece but the firm deliveries. A price is still needed for what has been delivered,
+// so a right to fix one ends in a fixing.
+fn Closing.call_off(edit self, take term: Term, end: End) -> Term {
+  claim owed(result) - history.added(@entries) == owed(old term) - history.added(old @entries)
+
+  match take term {
+    :nothing => :nothing
+    :piece(piece) if piece.kind is :delivery(delivery) and delivery.is_firm() => :piece(piece)
+    :piece(piece) => {
+      @entries.push(history.entry(piece, @day, :ended(end, piece.outstanding())))
+      if piece.kind is :fixing(formula) { @to_fix.push((piece.name, formula)) }
+      :nothing
+    }
+    :both(left, right) => terms.both(@call_off(left, end), @call_off(right, end))
+    :then(first, second) => terms.then(@call_off(first, end), @call_off(second, end))
+    :until(inner, _) => @call_off(inner, end)
   }
 }
 

@@ -30,3 +30,52 @@ test "being late with one stage doesn't stop the next one's deadline" {
     "2026-11-30 Luz missed the deadline for second, 300 kg short",
   ]
 }
+
+test "until calls off the deliveries that aren't begun, at the end of its day" {
+  terms_text = "\{ {stages} } until 2026-10-20"
+  begun = "2026-10-20 finca: Luz delivers 100 kg for first"
+  expect unfolded(terms_text, begun, "2026-10-20").deals[0].agreed() == 800
+  book = unfolded(terms_text, begun, "2026-10-21")
+  expect remainder(book) == "first: Luz delivers 400 kg by 2026-10-31"
+  expect story(book)
+    == ["2026-10-20 second ended, as it ran only until 2026-10-20 (300 kg called off)"]
+  expect book.deals[0].agreed() == 500
+}
+
+test "until doesn't forgive an overdue delivery, but wins a tie with its deadline" {
+  expect remainder(unfolded("\{ {stages} } until 2026-11-01", "", "2026-12-31"))
+    == "first: Luz delivers 500 kg by 2026-10-31"
+  tie = unfolded("\{ {stages} } until 2026-10-31", "", "2026-12-31")
+  expect remainder(tie) == "nothing"
+  expect not tie.deals[0].history.any(entry => entry.is_missed_deadline())
+}
+
+test "until watches the market from the signing, for a quote past its limit" {
+  events_text = """
+    2026-08-31 market FNC 40,000
+    2026-09-10 market FNC 30,000
+    2026-09-11 market FNC 30,001
+    """
+  book = unfolded("\{ {stages} } until FNC above 30,000", events_text, "2026-09-12")
+  expect story(book)[0].starts_with("2026-09-11 first ended")
+  expect remainder(book) == "nothing"
+}
+
+test "a right to fix that until ends is fixed at that day's quote" {
+  events_text = """
+    2026-09-10 market FNC 20,000
+    2026-09-11 market FNC 19,500
+    2026-09-12 market FNC 15,000
+    """
+  stop_loss = "base: Luz fixes FNC plus 800 by 2026-12-31 until FNC below 20,000"
+  expect unfolded(stop_loss, events_text, "2027-01-01").deals[0].prices.by_name["base"].per_kg()
+    == 20_300
+}
+
+test "a choice that until ends doesn't fall to its default" {
+  terms_text = """
+    c: Andes chooses by 2026-09-30 either all \{ {stages} } or no \{ nothing } otherwise all
+    until 2026-09-20
+    """
+  expect remainder(unfolded(terms_text, "", "2026-10-01")) == "nothing"
+}

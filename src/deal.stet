@@ -44,7 +44,7 @@ pub fn Deal.apply(edit self, event: Event, markets: Markets) fails Refusal {
 pub fn Deal.observe(edit self, day: Date, markets: Markets) { @prices.observe(day, markets) }
 
 pub fn Deal.close_day(edit self, day: Date, markets: Markets) {
-  var ending = Closing { day }
+  var ending = Closing { day, markets }
   @remainder = ending.close(replace(edit @remainder, :nothing))
   @history += ending.entries
   for (name, formula) in ending.to_fix { @prices.request(name, formula) }

@@ -1,7 +1,7 @@
 // What has happened to a contract's pieces.
 import time { Date }
 import ./amounts { Kg, kg_text }
-import ./terms { Alternative, Piece }
+import ./terms { Alternative, End, Piece }
 
 pub data Entry { date: Date, piece: Text, party: Text, outcome: Outcome }
 
@@ -11,6 +11,7 @@ pub type Outcome =
   | chosen(Selection)
   | fixed
   | lapsed(default: Selection?, was_waiting: Bool)
+  | ended(End, called_off: Kg)
 
 // An alternative that has come into force, and the coffee that it adds to the amount agreed.
 pub data Selection { name: Text, kg: Kg }
@@ -31,7 +32,7 @@ pub fn Entry.is_missed_deadline(self) -> Bool {
   match @outcome {
     :missed(_) => true
     :lapsed(_, was_waiting) => not was_waiting
-    :completed | :chosen(_) | :fixed => false
+    :completed | :chosen(_) | :fixed | :ended(_, _) => false
   }
 }
 
@@ -39,6 +40,7 @@ pub fn Entry.is_missed_deadline(self) -> Bool {
 pub fn Entry.added_kg(self) -> Kg {
   match @outcome {
     :chosen(selected) | :lapsed(some(selected), _) => selected.kg
+    :ended(_, called_off) => -called_off
     :completed | :missed(_) | :fixed | :lapsed(none, _) => 0
   }
 }
@@ -51,6 +53,10 @@ pub fn Entry.sentence(self) -> Text {
     :missed(short) => "{@party} missed the deadline for {@piece}, {kg_text(short)} short"
     :chosen(selected) => "{@party} chose {selected.name} for {@piece}{selected.addition()}"
     :fixed => "{@party} fixed {@piece}"
+    :ended(end, called_off) => {
+      change = if called_off == 0 { "" } else { " ({kg_text(called_off)} called off)" }
+      "{@piece} ended, as it ran only {end.wording()}{change}"
+    }
     :lapsed(none, was_waiting) => @lapse(was_waiting)
     :lapsed(some(selected), was_waiting) =>
       "{@lapse(was_waiting)}, so {selected.name} applies{selected.addition()}"

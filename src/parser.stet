@@ -2,7 +2,7 @@
 import time { Date }
 import ./amounts { PerKg }
 import ./terms {
-  Alternative, Choice, Contract, Delivery, Formula, Kind, Mentions, Piece, Term, Window,
+  Alternative, Choice, Contract, Delivery, End, Formula, Kind, Mentions, Piece, Term, Window,
 }
 import ./words { Mistake, Words }
 
@@ -71,12 +71,25 @@ fn parse_terms(edit input: Words, edit context: Context) -> Term {
   }
 
   context.turn_day = end_day
-  if ["and", "then"].any(word => input.is_next(word)) {
+  var whole = join(parts, is_both)
+  if parts.size == 1 and input.accept("until") {
+    whole = terms.until(whole, parse_end(edit input, edit context))
+  }
+
+  if ["and", "then", "until"].any(word => input.is_next(word)) {
     message = "use braces to show what goes together, as in `both A and \{ B then C }`"
     fail Mistake { line: input.line(), message }
   }
 
-  join(parts, is_both)
+  whole
+}
+
+fn parse_end(edit input: Words, edit context: Context) -> End {
+  if not input.is_name_next() { return :date(parse_date(edit input, edit context)) }
+  market = parse_market(edit input, edit context)
+  if input.accept("above") { return :above(market, input.per_kg()) }
+  if input.accept("below") { return :below(market, input.per_kg()) }
+  fail input.expected("`above` or `below`")
 }
 
 // Joins by halves, so that a long list of stages makes a shallow tree.

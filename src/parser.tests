@@ -101,3 +101,16 @@ test "a choice that can't be kept to is refused" {
     == "2: 2026-10-15 could pass while this waits for an earlier piece"
   expect mistake_in(choice("a: Luz delivers 1 kg by 2026-12-15", delivery("b"))) == "no mistake"
 }
+
+test "an until is written back as it was read" {
+  end = each("2026-10-15", "FNC above 30,000", "FNC below 20,000")
+  text = "\{\n  base: Luz fixes FNC by 2026-10-01\n  then {delivery("a")}\n}\nuntil {end}"
+  expect rewritten(text) == text
+}
+
+test "it's never in doubt what an until covers" {
+  expect mistake_in("{delivery("a")} then {delivery("b")} until 2026-10-15")
+    .starts_with("2: use braces")
+  expect mistake_in("{delivery("a")} until 2026-10-15 then {delivery("b")}")
+    .starts_with("2: use braces")
+}

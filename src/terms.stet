@@ -19,6 +19,10 @@ pub type Term =
   | piece(Piece)
   | both(Term, Term)
   | then(Term, Term)  // The second waits until nothing remains of the first.
+  | until(Term, End)
+
+// What an `until` waits for. It takes effect at the end of the day.
+pub type End = date(Date) | above(market: Text, PerKg) | below(market: Text, PerKg)
 
 // One thing that one party must or may do. No other piece of its contract has the same name.
 pub data Piece { name: Text, party: Text, window: Window, kind: Kind }
@@ -39,7 +43,10 @@ pub data Alternative { name: Text, terms: Term }
 // How a price is worked out on the day that it's fixed.
 pub data Formula { market: Text, premium: PerKg }
 
-// `both` and `then` leave out a side of which nothing remains.
+// Whether it's too late to call the delivery off.
+pub fn Delivery.is_firm(self) -> Bool { @outstanding < @agreed or @is_overdue }
+
+// `both`, `then` and `until` leave out a part of which nothing remains.
 pub fn both(take left: Term, take right: Term) -> Term {
   if left is :nothing { right } else if right is :nothing { left } else { :both(left, right) }
 }
@@ -48,12 +55,17 @@ pub fn then(take first: Term, take second: Term) -> Term {
   if first is :nothing { second } else if second is :nothing { first } else { :then(first, second) }
 }
 
+pub fn until(take inner: Term, take end: End) -> Term {
+  if inner is :nothing { :nothing } else { :until(inner, end) }
+}
+
 // The kilograms that a term still owes, whether or not their turn has come.
 pub spec fn owed(term: Term) -> Kg {
   match term {
     :nothing => 0
     :piece(piece) => piece.outstanding()
     :both(left, right) | :then(left, right) => owed(left) + owed(right)
+    :until(inner, _) => owed(inner)
   }
 }
 
@@ -72,6 +84,7 @@ pub fn Term.outstanding(self) -> Kg {
     :nothing => 0
     :piece(piece) => piece.outstanding()
     :both(left, right) | :then(left, right) => left.outstanding() + right.outstanding()
+    :until(inner, _) => inner.outstanding()
   }
 }
 
@@ -83,6 +96,7 @@ pub spec fn named(term: Term, name: Str) -> Piece? {
     :nothing => none
     :piece(piece) => if piece.name == name { piece } else { none }
     :both(left, right) | :then(left, right) => named(left, name) else named(right, name)
+    :until(inner, _) => named(inner, name)
   }
 }
 
@@ -100,6 +114,7 @@ pub fn Term.find(self, name: Str) -> Found? {
     :both(left, right) => left.find(name) else right.find(name)
     :then(first, second) => first.find(name)
       else Found { piece: (try second.find(name)).piece, is_waiting: true }
+    :until(inner, _) => inner.find(name)
   }
 }
 
@@ -120,6 +135,7 @@ pub fn Term.rewrite(edit self, name: Str, replacement: Term) -> Bool {
     :nothing | :piece(_) => false
     :both(left, right) | :then(left, right) =>
       left.rewrite(name, replacement) or right.rewrite(name, replacement)
+    :until(inner, _) => inner.rewrite(name, replacement)
   }
 
   if is_found { self = tidied(replace(edit self, :nothing)) }
@@ -132,6 +148,7 @@ fn tidied(take term: Term) -> Term {
     :piece(piece) => :piece(piece)
     :both(left, right) => both(left, right)
     :then(first, second) => then(first, second)
+    :until(inner, end) => until(inner, end)
   }
 }
 
@@ -141,7 +158,7 @@ pub fn Term.pieces_in_turn(self) -> List<Piece> {
     :nothing => []
     :piece(piece) => [piece]
     :both(left, right) => left.pieces_in_turn() + right.pieces_in_turn()
-    :then(first, _) => first.pieces_in_turn()
+    :then(inner, _) | :until(inner, _) => inner.pieces_in_turn()
   }
 }
 
@@ -153,4 +170,13 @@ pub fn Choice.menu(self) -> Text { @alternatives.map(each => each.name).join(" o
 // As in "FNC plus 800".
 pub fn Formula.wording(self) -> Text {
   if @premium == 0 { @market } else { "{@market} plus {@premium.with_commas()}" }
+}
+
+// As in "until FNC above 30,000".
+pub fn End.wording(self) -> Text {
+  match self {
+    :date(date) => "until {date}"
+    :above(market, limit) => "until {market} above {limit.with_commas()}"
+    :below(market, limit) => "until {market} below {limit.with_commas()}"
+  }
 }

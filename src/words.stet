@@ -68,6 +68,10 @@ fn read_name(word: Str) -> Text? {
   if is_name { word } else { none }
 }
 
+pub fn Words.is_name_next(self) -> Bool {
+  @words.get(@position) is some(word) and read_name(word.text) is not none
+}
+
 pub fn Words.name(edit self, wanted: Str) -> Text { @value(wanted, word => read_name(word)) }
 
 pub fn Words.date(edit self) -> Date {

@@ -10,6 +10,7 @@ pub fn lines(term: Term, signed: Date) -> List<Text> {
     :piece(piece) => piece_lines(piece, signed)
     :both(_, _) => both_lines("both ", term, signed)
     :then(_, _) => then_lines("", term, signed)
+    :until(inner, end) => part_lines("", inner, signed) + [end.wording()]
   }
 }
 
