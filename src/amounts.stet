@@ -11,7 +11,10 @@ pub type Weight = Kg where 0 < it <= max_kg
 // A price, a premium or a bonus, in whole Colombian pesos for a kilogram.
 pub type PerKg = Int where 0 <= it <= 1_000_000_000
 
-type Number = Decimal(2)
+pub type Number = Decimal(2)
+
+// A cupping score, which measures quality.
+pub type Score = Number where 0 <= it <= 100
 
 // Reads a number such as 1500, 1,500 or 12.5. In Colombia, 1.500 means fifteen hundred and 12,5
 // means twelve and a half, so both are refused rather than misread.
@@ -35,6 +38,8 @@ fn is_digits(word: Str) -> Bool {
 
 pub fn read_weight(word: Str) -> Weight? { Weight.of(Kg.units((try read_number(word)).units)) }
 
+pub fn read_score(word: Str) -> Score? { Score.of(try read_number(word)) }
+
 pub fn read_per_kg(word: Str) -> PerKg? { PerKg.of(try read_pesos(word)) }
 
 // Reads a whole number of pesos, which is at least 1.
@@ -44,6 +49,8 @@ pub fn read_pesos(word: Str) -> Int? {
 }
 
 pub fn kg_text(kg: Kg) -> Text { "{kg.text().without_trailing_zeros().with_commas()} kg" }
+
+pub fn pesos_text(pesos: Int) -> Text { "{pesos.with_commas()} COP" }
 
 test "weights are read with or without commas" {
   expect read_weight("1,500") == 1500

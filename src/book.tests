@@ -1,8 +1,8 @@
 import ./helpers { reasons, remainder, unfolded }
 
 const stages = """
-  first: Luz delivers 500 kg from 2026-10-01 by 2026-10-31
-  then second: Luz delivers 300 kg by 2026-11-30
+  first: Luz delivers 500 kg at 20,000 from 2026-10-01 by 2026-10-31
+  then second: Luz delivers 300 kg at 20,000 by 2026-11-30
   """
 
 test "a delivery reduces its piece, and a finished piece leaves the remainder" {
@@ -14,7 +14,7 @@ test "a delivery reduces its piece, and a finished piece leaves the remainder" {
   expect remainder(unfolded(stages, events_text, "2026-10-01"))
     .starts_with("first: Luz delivers 300.5 kg")
   expect remainder(unfolded(stages, events_text, "2026-10-02"))
-    == "second: Luz delivers 300 kg by 2026-11-30"
+    == "second: Luz delivers 300 kg at 20,000 by 2026-11-30"
   expect remainder(unfolded(stages, events_text, "2026-10-03")) == "nothing"
   expect unfolded(stages, events_text, "2026-10-01").later_events == 2
 }

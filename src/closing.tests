@@ -1,8 +1,8 @@
 import ./helpers { remainder, story, unfolded }
 
 const stages = """
-  first: Luz delivers 500 kg by 2026-10-31
-  then second: Luz delivers 300 kg by 2026-11-30
+  first: Luz delivers 500 kg at 20,000 by 2026-10-31
+  then second: Luz delivers 300 kg at 20,000 by 2026-11-30
   """
 
 test "a deadline includes its last day" {
@@ -36,7 +36,7 @@ test "until calls off the deliveries that aren't begun, at the end of its day" {
   begun = "2026-10-20 finca: Luz delivers 100 kg for first"
   expect unfolded(terms_text, begun, "2026-10-20").deals[0].agreed() == 800
   book = unfolded(terms_text, begun, "2026-10-21")
-  expect remainder(book) == "first: Luz delivers 400 kg by 2026-10-31"
+  expect remainder(book) == "first: Luz delivers 400 kg at 20,000 by 2026-10-31"
   expect story(book)
     == ["2026-10-20 second ended, as it ran only until 2026-10-20 (300 kg called off)"]
   expect book.deals[0].agreed() == 500
@@ -44,7 +44,7 @@ test "until calls off the deliveries that aren't begun, at the end of its day" {
 
 test "until doesn't forgive an overdue delivery, but wins a tie with its deadline" {
   expect remainder(unfolded("\{ {stages} } until 2026-11-01", "", "2026-12-31"))
-    == "first: Luz delivers 500 kg by 2026-10-31"
+    == "first: Luz delivers 500 kg at 20,000 by 2026-10-31"
   tie = unfolded("\{ {stages} } until 2026-10-31", "", "2026-12-31")
   expect remainder(tie) == "nothing"
   expect not tie.deals[0].history.any(entry => entry.is_missed_deadline())

@@ -1,6 +1,7 @@
 // One contract as it unfolds: each event rewrites its remainder, or is refused.
 import time { Date }
-import ./amounts { Kg, Weight, kg_text }
+import ./account { Account, Lot }
+import ./amounts { Kg, Score, Weight, kg_text }
 import ./closing { Closing }
 import ./events { Event }
 import ./history { Entry }
@@ -14,6 +15,7 @@ pub type Deal {
   pub readonly delivered: Kg = 0,
   pub readonly history: List<Entry> = [],
   pub readonly prices: Prices = Prices.new(),
+  pub readonly account: Account = Account.new(),
 }
   // Delivered and outstanding kilograms add up to the amount agreed.
   claim @delivered + owed(@remainder) == owed(@contract.terms) + history.added(@history)
@@ -34,14 +36,17 @@ pub fn Deal.apply(edit self, event: Event, markets: Markets) fails Refusal {
   claim if fails { identical(self, old self) }
 
   match event.action {
-    :deliver(name, kg) => @deliver(@piece_for(name, event), kg, event.date)
+    :deliver(name, kg, score) => @deliver(@piece_for(name, event), kg, score, event.date)
     :choose(name, alternative) => @choose(@piece_for(name, event), alternative, event.date)
     :fix(name) => @fix(@piece_for(name, event), event.date, markets)
   }
 }
 
 // Fixes the prices that were waiting for a quote, if the day has one.
-pub fn Deal.observe(edit self, day: Date, markets: Markets) { @prices.observe(day, markets) }
+pub fn Deal.observe(edit self, day: Date, markets: Markets) {
+  @prices.observe(day, markets)
+  @account.reprice(@prices)
+}
 
 pub fn Deal.close_day(edit self, day: Date, markets: Markets) {
   var ending = Closing { day, markets }
@@ -86,7 +91,7 @@ fn Deal.why_absent(self, name: Str) -> Text {
   "{name} is in an alternative that isn't in force"
 }
 
-fn Deal.deliver(edit self, piece: Piece, kg: Weight, date: Date) {
+fn Deal.deliver(edit self, piece: Piece, kg: Weight, score: Score?, date: Date) {
   proved require terms.named(@remainder, piece.name) == piece
 
   :delivery(delivery) = piece.kind else fail Refusal { reason: "{piece.name} isn't a delivery" }
@@ -104,6 +109,8 @@ fn Deal.deliver(edit self, piece: Piece, kg: Weight, date: Date) {
   _ = @remainder.rewrite(piece.name, rest)
   @delivered += kg
   if outstanding == 0 { @history.push(history.entry(piece, date, :completed)) }
+  bonus = account.earned_bonus(delivery.bonuses, score)
+  @account.receive(Lot { delivery: piece.name, date, kg, rate: delivery.rate, bonus }, @prices)
 }
 
 fn Deal.choose(edit self, piece: Piece, name: Str, date: Date) {

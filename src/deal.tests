@@ -3,14 +3,14 @@ import ./report
 
 const process = """
   process: Luz chooses from 2026-10-01 by 2026-10-15
-    either washed \{ wet: Luz delivers 500 kg by 2026-11-30 }
-    or natural \{ dry: Luz delivers 400 kg by 2026-12-31 }
+    either washed \{ wet: Luz delivers 500 kg at 20,000 by 2026-11-30 }
+    or natural \{ dry: Luz delivers 400 kg at 20,000 by 2026-12-31 }
   """
 
 test "a choice becomes the chosen alternative, on any day of its window" {
   date = each("2026-10-01", "2026-10-15")
   book = unfolded(process, "{date} finca: Luz chooses natural for process", "2026-10-20")
-  expect remainder(book) == "dry: Luz delivers 400 kg by 2026-12-31"
+  expect remainder(book) == "dry: Luz delivers 400 kg at 20,000 by 2026-12-31"
   expect story(book) == ["{date} Luz chose natural for process (400 kg more agreed)"]
   expect book.deals[0].agreed() == 400
 }
@@ -55,7 +55,8 @@ test "an option is listed only while it's open" {
 }
 
 test "a holder who never had a turn isn't blamed" {
-  book = unfolded("sample: Luz delivers 1 kg by 2026-09-15 then {process}", "", "2026-10-16")
+  book =
+    unfolded("sample: Luz delivers 1 kg at 20,000 by 2026-09-15 then {process}", "", "2026-10-16")
   expect story(book)[1] == "2026-10-15 process closed before Luz had a turn"
   expect not book.deals[0].history[1].is_missed_deadline()
 }

@@ -1,6 +1,6 @@
 // Reads the lines of an events file. README.md has the grammar.
 import time { Date }
-import ./amounts { PerKg, Weight }
+import ./amounts { PerKg, Score, Weight }
 import ./words { Words }
 
 pub type Line = blank | quote(Quote) | event(Event)
@@ -11,7 +11,7 @@ pub data Quote { date: Date, market: Text, price: PerKg }
 pub data Event { date: Date, contract: Text, party: Text, action: Action }
 
 pub type Action =
-  | deliver(piece: Text, kg: Weight)
+  | deliver(piece: Text, kg: Weight, score: Score?)
   | choose(piece: Text, alternative: Text)
   | fix(piece: Text)
 
@@ -44,7 +44,8 @@ fn parse_action(edit input: Words) -> Action {
   if input.accept("delivers") {
     kg = input.weight()
     input.skip("for")
-    :deliver(input.name("a delivery's name"), kg)
+    piece = input.name("a delivery's name")
+    :deliver(piece, kg, if input.accept("score") { input.score() } else { none })
   } else if input.accept("chooses") {
     alternative = input.name("an alternative's name")
     input.skip("for")
@@ -57,10 +58,10 @@ fn parse_action(edit input: Words) -> Action {
 }
 
 test "a delivery is read" {
-  line = parse_line("2026-10-05 finca: Luz delivers 12.5 kg for first  # ticket 17")
+  line = parse_line("2026-10-05 finca: Luz delivers 12.5 kg for first score 86  # ticket 17")
   :event(event) = line else panic("that's an event")
   expect "{event.date} {event.contract} {event.party}" == "2026-10-05 finca Luz"
-  expect event.action == :deliver("first", 12.5)
+  expect event.action == :deliver("first", 12.5, 86)
 }
 
 expect parse_line("  # a comment") is :blank

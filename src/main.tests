@@ -3,7 +3,7 @@ import server/scenarios { CommandResult, run_command, write_file }
 
 const contracts = """
   contract finca grower Luz buyer Andes signed 2026-09-01
-    first: Luz delivers 500 kg by 2026-10-31
+    first: Luz delivers 500 kg at 20,000 by 2026-10-31
   """
 
 fn with_tool(scene: fn()) {

@@ -1,8 +1,9 @@
 // Reads a file of contracts. README.md has the grammar.
 import time { Date }
-import ./amounts { PerKg }
+import ./amounts { Kg, PerKg, max_kg }
 import ./terms {
-  Alternative, Choice, Contract, Delivery, End, Formula, Kind, Mentions, Piece, Term, Window,
+  Alternative, Bonus, Choice, Contract, Delivery, End, Formula, Kind, Mentions, Piece, Rate, Term,
+  Window,
 }
 import ./words { Mistake, Words }
 
@@ -12,10 +13,20 @@ type Context {
   buyer: Text,
   signed: Date,
   mentions: Mentions = Mentions {},
+  total_kg: Kg = 0,
+  scope: Scope = Scope {},
 
   // The number of the day by which the next piece has its turn, if everybody keeps their word.
   turn_day: Int,
 }
+
+// The prices that are fixed and used in one alternative, or outside them all. A delivery can't
+// use a price from an alternative that it isn't in, since that price might never be fixed.
+type Scope { fixings: Set<Text> = Set(), uses: List<PriceUse> = [] }
+
+type PriceUse { name: Text, line: Int }
+
+fn Scope.unresolved(self) -> List<PriceUse> { @uses.filter(used => not @fixings.has(used.name)) }
 
 pub fn parse_contracts(text: Str) -> List<Contract> {
   var input = Words(text), contracts = List<Contract>(), names = Set<Text>()
@@ -53,6 +64,10 @@ fn parse_contract(edit input: Words) -> Contract {
 
   var context = Context { grower, buyer, signed, turn_day: signed.day_number() }
   body = parse_terms(edit input, edit context)
+  if context.scope.unresolved().first() is some(used) {
+    fail Mistake { line: used.line, message: "no piece that's sure to apply fixes {used.name}" }
+  }
+
   Contract { name, grower, buyer, signed, terms: body, mentions: context.mentions }
 }
 
@@ -133,12 +148,12 @@ fn parse_piece(edit input: Words, edit context: Context) -> Piece {
       fail Mistake { line, message: "only the grower, {context.grower}, delivers coffee" }
     }
 
-    agreed = input.weight()
-    window = parse_window(edit input, edit context)
-    return Piece { name, party, window, kind: :delivery(Delivery { agreed, outstanding: agreed }) }
+    (window, delivery) = parse_delivery(edit input, edit context)
+    return Piece { name, party, window, kind: :delivery(delivery) }
   }
 
   if input.accept("fixes") {
+    context.scope.fixings.add(name)
     market = parse_market(edit input, edit context)
     premium: PerKg = if input.accept("plus") { input.per_kg() } else { 0 }
     window = parse_right_window(edit input, edit context)
@@ -148,6 +163,35 @@ fn parse_piece(edit input: Words, edit context: Context) -> Piece {
   if not input.accept("chooses") { fail input.expected("`delivers`, `fixes` or `chooses`") }
   window = parse_right_window(edit input, edit context)
   Piece { name, party, window, kind: :choice(parse_choice(edit input, edit context)) }
+}
+
+fn parse_delivery(edit input: Words, edit context: Context) -> (Window, Delivery) {
+  line = input.line()
+  agreed = input.weight()
+  context.total_kg += agreed
+  if context.total_kg > max_kg {
+    fail Mistake { line, message: "the contract's deliveries come to more than a billion kg" }
+  }
+
+  input.skip("at")
+  rate: Rate = if input.is_name_next() {
+    :fixed_by(input.name("a price"))
+  } else {
+    :stated(input.per_kg())
+  }
+
+  if rate is :fixed_by(name) { context.scope.uses.push(PriceUse { name, line }) }
+  window = parse_window(edit input, edit context)
+
+  var bonuses = List<Bonus>()
+  while input.accept("bonus") {
+    per_kg = input.per_kg()
+    input.skip("for")
+    input.skip("score")
+    bonuses.push(Bonus { per_kg, score: input.score() })
+  }
+
+  (window, Delivery { agreed, outstanding: agreed, rate, bonuses })
 }
 
 fn parse_right_window(edit input: Words, edit context: Context) -> Window {
@@ -168,7 +212,10 @@ fn parse_choice(edit input: Words, edit context: Context) -> Choice {
     }
 
     context.turn_day = start_day
+    outer = replace(edit context.scope, Scope {})
     alternatives.push(Alternative { name, terms: parse_braced(edit input, edit context) })
+    inner = replace(edit context.scope, outer)
+    context.scope.uses += inner.unresolved()
     end_day = max(end_day, context.turn_day)
     if alternatives.size == 1 { input.skip("or") } else if not input.accept("or") { break }
   }

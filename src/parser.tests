@@ -11,17 +11,17 @@ fn mistake_in(terms_text: Str) -> Text {
   "no mistake"
 }
 
-fn delivery(name: Str) -> Text { "{name}: Luz delivers 100 kg by 2026-10-31" }
+fn delivery(name: Str) -> Text { "{name}: Luz delivers 100 kg at 20,000 by 2026-10-31" }
 
 test "terms are written back as they were read" {
   text = """
-    both a: Luz delivers 1,250.5 kg by 2026-10-31
+    both a: Luz delivers 1,250.5 kg at 20,000 by 2026-10-31
     and \{
-      b: Luz delivers 100 kg from 2026-10-01 by 2026-10-31
-      then c: Luz delivers 100 kg by 2026-11-30
-      then d: Luz delivers 100 kg by 2026-12-31
+      b: Luz delivers 100 kg at 20,000 from 2026-10-01 by 2026-10-31
+      then c: Luz delivers 100 kg at 20,000 by 2026-11-30
+      then d: Luz delivers 100 kg at 20,000 by 2026-12-31
     }
-    and e: Luz delivers 100 kg by 2026-10-31
+    and e: Luz delivers 100 kg at 20,000 by 2026-10-31
     """
   expect rewritten(text) == text
 }
@@ -53,11 +53,11 @@ test "a name means one thing" {
 }
 
 test "a delivery that can't be made is refused" {
-  expect mistake_in("a: Andes delivers 1 kg by 2026-10-31")
+  expect mistake_in("a: Andes delivers 1 kg at 20,000 by 2026-10-31")
     == "2: only the grower, Luz, delivers coffee"
-  expect mistake_in("a: Luz delivers 1 kg from 2026-11-01 by 2026-10-31")
+  expect mistake_in("a: Luz delivers 1 kg at 20,000 from 2026-11-01 by 2026-10-31")
     == "2: the window closes before it opens"
-  expect mistake_in("a: Luz delivers 1 kg by 2025-10-31")
+  expect mistake_in("a: Luz delivers 1 kg at 20,000 by 2025-10-31")
     == "2: 2025-10-31 is before the contract was signed"
 }
 
@@ -66,7 +66,7 @@ test "endless braces are refused" {
 }
 
 test "a piece can't be due before one that it waits for" {
-  late = "late: Luz delivers 1 kg by 2026-11-01"
+  late = "late: Luz delivers 1 kg at 20,000 by 2026-11-01"
   refused = "2: 2026-10-31 could pass while this waits for an earlier piece"
   expect mistake_in("{late} then {delivery("a")}") == refused
   expect mistake_in("\{ both {late} and {delivery("a")} } then {delivery("b")}") == refused
@@ -81,13 +81,13 @@ test "a choice is written back as it was read" {
   text = """
     both c: Andes chooses from 2026-10-01 by 2026-10-15
       either more \{
-        a: Luz delivers 100 kg by 2026-10-31
+        a: Luz delivers 100 kg at 20,000 by 2026-10-31
       }
       or none \{
         nothing
       }
       otherwise none
-    and b: Luz delivers 100 kg by 2026-10-31
+    and b: Luz delivers 100 kg at 20,000 by 2026-10-31
     """
   expect rewritten(text) == text
 }
@@ -97,9 +97,10 @@ test "a choice that can't be kept to is refused" {
   expect mistake_in(choice("nothing", "nothing") + " or x") == "2: two alternatives are named x"
   expect mistake_in(choice("nothing", "nothing") + " otherwise z")
     == "2: expected one of the alternatives, but found `z`"
-  expect mistake_in(choice("nothing", "a: Luz delivers 1 kg by 2026-10-15"))
+  expect mistake_in(choice("nothing", "a: Luz delivers 1 kg at 20,000 by 2026-10-15"))
     == "2: 2026-10-15 could pass while this waits for an earlier piece"
-  expect mistake_in(choice("a: Luz delivers 1 kg by 2026-12-15", delivery("b"))) == "no mistake"
+  expect mistake_in(choice("a: Luz delivers 1 kg at 20,000 by 2026-12-15", delivery("b")))
+    == "no mistake"
 }
 
 test "an until is written back as it was read" {
@@ -113,4 +114,31 @@ test "it's never in doubt what an until covers" {
     .starts_with("2: use braces")
   expect mistake_in("{delivery("a")} until 2026-10-15 then {delivery("b")}")
     .starts_with("2: use braces")
+}
+
+test "a price and its bonuses are written back as they were read" {
+  text = """
+    a: Luz delivers 100 kg at base by 2026-10-31
+      bonus 600 for score 84.5
+      bonus 1,500 for score 87
+    then base: Luz fixes FNC plus 1,800 by 2026-11-30
+    """
+  expect rewritten(text) == text
+}
+
+test "a delivery can only use a price that's sure to be fixed" {
+  fixing = "base: Luz fixes FNC by 2026-10-31"
+  priced = "a: Luz delivers 1 kg at base by 2026-10-31"
+  refused = "2: no piece that's sure to apply fixes base"
+  expect mistake_in(priced) == refused
+  expect mistake_in("both {delivery("base")} and {priced}") == refused
+  expect mistake_in(choice(fixing, priced)) == refused
+  expect mistake_in("both {choice(fixing, "nothing")} and {priced}") == refused
+  expect mistake_in("both {choice(priced, "nothing")} and {fixing}") == "no mistake"
+  expect mistake_in(choice("both {priced} and {fixing}", "nothing")) == "no mistake"
+}
+
+test "a contract is for at most a billion kg" {
+  expect mistake_in("{delivery("a")} then b: Luz delivers 999,999,901 kg")
+    == "2: the contract's deliveries come to more than a billion kg"
 }

@@ -2,7 +2,7 @@
 import time { Date }
 import ./amounts { PerKg }
 import ./market { Markets }
-import ./terms { Formula }
+import ./terms { Formula, Rate }
 
 // A price awaits a quote until it's fixed.
 pub data Price { formula: Formula, fixed: Fixed? = none }
@@ -22,6 +22,14 @@ pub spec fn keeps_fixed(before: Prices, after: Prices) -> Bool {
 }
 
 pub fn Prices.new() -> Prices { Prices {} }
+
+// Returns none until the price is fixed.
+pub fn Prices.per_kg(self, rate: Rate) -> Int? {
+  match rate {
+    :stated(price) => price
+    :fixed_by(name) => (try @by_name.get(name)).per_kg()
+  }
+}
 
 // Has the price fixed at the next quote that's observed, unless that was asked for before.
 pub fn Prices.request(edit self, name: Str, formula: Formula) {

@@ -1,6 +1,7 @@
 // Words the report. Its lists cover all of the contracts, and then each contract has its own part.
 import time { Date }
-import ./amounts { kg_text }
+import ./account { Account, Lot }
+import ./amounts { kg_text, pesos_text }
 import ./book { Book }
 import ./deal { Deal }
 import ./prices { Price }
@@ -104,9 +105,10 @@ fn statement(deal: Deal) -> List<Text> {
   delivered = "{kg_text(deal.delivered)} delivered"
   outstanding = "{kg_text(deal.remainder.outstanding())} outstanding"
   var lines: List<Text> = ["Coffee: {kg_text(deal.agreed())} agreed = {delivered} + {outstanding}"]
+  lines.push("Money: {money_text(deal.account)}")
   for name, price in deal.prices.by_name { lines.push("Price {name}: {price_text(price)}") }
 
-  story = deal.history.map(entry => Item { date: entry.date, text: entry.sentence() })
+  story = story_of(deal)
   if not story.is_empty() { lines += headed("So far:", dated_lines(story)) }
   lines + headed("Remainder:", writer.lines(deal.remainder, deal.contract.signed))
 }
@@ -116,4 +118,26 @@ fn price_text(price: Price) -> Text {
     (price.fixed, price.per_kg()) else return "will be fixed at the next {price.formula.wording()}"
   source = "{price.formula.market} {fixed.quote.with_commas()} on {fixed.date}"
   "{per_kg.with_commas()} COP/kg, from {source}"
+}
+
+fn money_text(account: Account) -> Text {
+  totals = "{pesos_text(account.billed())} billed"
+  if account.unpriced.is_empty() { return totals }
+  "{totals}, and {kg_text(account.unpriced.sum(lot => lot.kg))} is waiting for a price"
+}
+
+fn story_of(deal: Deal) -> List<Item> {
+  grower = deal.contract.grower
+  var items = deal.account.bills.map(bill => {
+    lot_item(grower, bill.lot, bill.price.with_commas(), " = {pesos_text(bill.amount)}")
+  })
+
+  items += deal.account.unpriced.map(lot => lot_item(grower, lot, "a price to be fixed", ""))
+  items + deal.history.map(entry => Item { date: entry.date, text: entry.sentence() })
+}
+
+fn lot_item(grower: Str, lot: Lot, price: Str, total: Str) -> Item {
+  bonus = if lot.bonus == 0 { "" } else { " + {lot.bonus.with_commas()} bonus" }
+  handed_over = "{grower} delivered {kg_text(lot.kg)} for {lot.delivery}"
+  Item { date: lot.date, text: "{handed_over} at {price}{bonus}{total}" }
 }

@@ -4,10 +4,10 @@ import ./parser
 test "the lists cover every contract, earliest first" {
   contracts = parser.parse_contracts("""
     contract finca grower Luz buyer Andes signed 2026-09-01
-      first: Luz delivers 1,500 kg from 2026-12-01 by 2026-12-31
-      then second: Luz delivers 300 kg by 2027-01-31
+      first: Luz delivers 1,500 kg at 20,000 from 2026-12-01 by 2026-12-31
+      then second: Luz delivers 300 kg at 20,000 by 2027-01-31
     contract granja grower Ana buyer Andes signed 2026-09-01
-      all: Ana delivers 100 kg by 2026-10-31
+      all: Ana delivers 100 kg at 20,000 by 2026-10-31
     """)
   events_text = """
     2026-10-05 granja: Ana delivers 40.5 kg for all
@@ -34,16 +34,19 @@ test "the lists cover every contract, earliest first" {
 
     Contract finca: Luz sells to Andes
       Coffee: 1,800 kg agreed = 0 kg delivered + 1,800 kg outstanding
+      Money: 0 COP billed
       Remainder:
-        first: Luz delivers 1,500 kg from 2026-12-01 by 2026-12-31
-        then second: Luz delivers 300 kg by 2027-01-31
+        first: Luz delivers 1,500 kg at 20,000 from 2026-12-01 by 2026-12-31
+        then second: Luz delivers 300 kg at 20,000 by 2027-01-31
 
     Contract granja: Ana sells to Andes
       Coffee: 100 kg agreed = 40.5 kg delivered + 59.5 kg outstanding
+      Money: 810,000 COP billed
       So far:
+        2026-10-05  Ana delivered 40.5 kg for all at 20,000 = 810,000 COP
         2026-10-31  Ana missed the deadline for all, 59.5 kg short
       Remainder:
-        all: Ana delivers 59.5 kg by 2026-10-31
+        all: Ana delivers 59.5 kg at 20,000 by 2026-10-31
 
     """
 }

@@ -1,6 +1,6 @@
 // The contract language. A contract's terms and what remains of them have the same type.
 import time { Date }
-import ./amounts { Kg, PerKg, Weight }
+import ./amounts { Kg, PerKg, Score, Weight }
 
 pub data Contract {
   name: Text,
@@ -32,8 +32,19 @@ pub data Window { first: Date, last: Date }
 
 pub type Kind = delivery(Delivery) | choice(Choice) | fixing(Formula)
 
-pub data Delivery { agreed: Weight, outstanding: Kg, is_overdue: Bool = false }
-  where 0 < outstanding <= agreed
+pub data Delivery {
+  agreed: Weight,
+  outstanding: Kg,
+  rate: Rate,
+  bonuses: List<Bonus>,
+  is_overdue: Bool = false,
+} where 0 < outstanding <= agreed
+
+// A delivery's price is stated outright, or is the one that the named piece fixes.
+pub type Rate = stated(PerKg) | fixed_by(Text)
+
+// What's added to the price of a lot with at least this score.
+pub data Bonus { per_kg: PerKg, score: Score }
 
 // `otherwise` is the position of the alternative that applies if the window closes unused.
 pub data Choice { alternatives: List<Alternative>, otherwise: Size? }

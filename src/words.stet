@@ -2,7 +2,7 @@
 import printf
 import time { Date }
 import unicode
-import ./amounts { PerKg, Weight }
+import ./amounts { PerKg, Score, Weight }
 
 pub data Mistake { line: Int, message: Text }
 
@@ -87,6 +87,10 @@ pub fn Words.weight(edit self) -> Weight {
 
 pub fn Words.per_kg(edit self) -> PerKg {
   @value("pesos per kg such as 24,000, from 1 to a billion", word => amounts.read_per_kg(word))
+}
+
+pub fn Words.score(edit self) -> Score {
+  @value("a score from 0 to 100", word => amounts.read_score(word))
 }
 
 test "words are split at spaces, braces and colons, and comments are left out" {

@@ -1,7 +1,7 @@
 // Writes terms in the language that the parser reads.
 import time { Date }
 import ./amounts { kg_text }
-import ./terms { Choice, Piece, Term }
+import ./terms { Bonus, Choice, Piece, Term }
 
 // A window that opens on the day of signing is written without its first day.
 pub fn lines(term: Term, signed: Date) -> List<Text> {
@@ -45,7 +45,15 @@ fn piece_lines(piece: Piece, signed: Date) -> List<Text> {
   opening = if piece.window.first == signed { "" } else { "from {piece.window.first} " }
   window = "{opening}by {piece.window.last}"
   match piece.kind {
-    :delivery(delivery) => ["{lead} delivers {kg_text(delivery.outstanding)} {window}"]
+    :delivery(delivery) => {
+      rate = match delivery.rate {
+        :stated(price) => price.with_commas()
+        :fixed_by(name) => name
+      }
+
+      heading = "{lead} delivers {kg_text(delivery.outstanding)} at {rate} {window}"
+      headed(heading, delivery.bonuses.map(bonus => bonus_line(bonus)))
+    }
     :fixing(formula) => ["{lead} fixes {formula.wording()} {window}"]
     :choice(choice) => headed("{lead} chooses {window}", choice_lines(choice, signed))
   }
@@ -60,4 +68,8 @@ fn choice_lines(choice: Choice, signed: Date) -> List<Text> {
 
   if choice.default() is some(default) { all.push("otherwise {default.name}") }
   all
+}
+
+fn bonus_line(bonus: Bonus) -> Text {
+  "bonus {bonus.per_kg.with_commas()} for score {bonus.score.text().without_trailing_zeros()}"
 }
