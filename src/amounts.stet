@@ -11,6 +11,9 @@ pub type Weight = Kg where 0 < it <= max_kg
 // A price, a premium or a bonus, in whole Colombian pesos for a kilogram.
 pub type PerKg = Int where 0 <= it <= 1_000_000_000
 
+// How long a buyer has to pay.
+pub type Days = Int where 0 <= it <= 9999
+
 pub type Number = Decimal(2)
 
 // A cupping score, which measures quality.
@@ -39,6 +42,8 @@ fn is_digits(word: Str) -> Bool {
 pub fn read_weight(word: Str) -> Weight? { Weight.of(Kg.units((try read_number(word)).units)) }
 
 pub fn read_score(word: Str) -> Score? { Score.of(try read_number(word)) }
+
+pub fn read_days(word: Str) -> Days? { Days.of(try read_whole(word)) }
 
 pub fn read_per_kg(word: Str) -> PerKg? { PerKg.of(try read_pesos(word)) }
 

@@ -1,7 +1,7 @@
 // One contract as it unfolds: each event rewrites its remainder, or is refused.
 import time { Date }
-import ./account { Account, Lot }
-import ./amounts { Kg, Score, Weight, kg_text }
+import ./account { Account, Lot, Payment }
+import ./amounts { Kg, Score, Weight, kg_text, pesos_text }
 import ./closing { Closing }
 import ./events { Event }
 import ./history { Entry }
@@ -15,7 +15,7 @@ pub type Deal {
   pub readonly delivered: Kg = 0,
   pub readonly history: List<Entry> = [],
   pub readonly prices: Prices = Prices.new(),
-  pub readonly account: Account = Account.new(),
+  pub readonly account: Account,
 }
   // Delivered and outstanding kilograms add up to the amount agreed.
   claim @delivered + owed(@remainder) == owed(@contract.terms) + history.added(@history)
@@ -23,7 +23,9 @@ pub type Deal {
 // Why an event fits no obligation.
 pub data Refusal { reason: Text }
 
-pub fn Deal.new(take contract: Contract) -> Deal { Deal { remainder: contract.terms, contract } }
+pub fn Deal.new(take contract: Contract) -> Deal {
+  Deal { remainder: contract.terms, account: Account(contract.days_to_pay), contract }
+}
 
 pub fn Deal.agreed(self) -> Kg {
   claim result == @delivered + owed(@remainder)
@@ -39,13 +41,14 @@ pub fn Deal.apply(edit self, event: Event, markets: Markets) fails Refusal {
     :deliver(name, kg, score) => @deliver(@piece_for(name, event), kg, score, event.date)
     :choose(name, alternative) => @choose(@piece_for(name, event), alternative, event.date)
     :fix(name) => @fix(@piece_for(name, event), event.date, markets)
+    :pay(pesos) => @pay(event.party, Payment { date: event.date, pesos })
   }
 }
 
 // Fixes the prices that were waiting for a quote, if the day has one.
 pub fn Deal.observe(edit self, day: Date, markets: Markets) {
   @prices.observe(day, markets)
-  @account.reprice(@prices)
+  @account.reprice(@prices, day)
 }
 
 pub fn Deal.close_day(edit self, day: Date, markets: Markets) {
@@ -110,7 +113,8 @@ fn Deal.deliver(edit self, piece: Piece, kg: Weight, score: Score?, date: Date) 
   @delivered += kg
   if outstanding == 0 { @history.push(history.entry(piece, date, :completed)) }
   bonus = account.earned_bonus(delivery.bonuses, score)
-  @account.receive(Lot { delivery: piece.name, date, kg, rate: delivery.rate, bonus }, @prices)
+  lot = Lot { delivery: piece.name, date, kg, rate: delivery.rate, bonus }
+  @account.receive(lot, @prices, date)
 }
 
 fn Deal.choose(edit self, piece: Piece, name: Str, date: Date) {
@@ -135,4 +139,14 @@ fn Deal.fix(edit self, piece: Piece, date: Date, markets: Markets) {
   @history.push(history.entry(piece, date, :fixed))
   @prices.request(piece.name, formula)
   @observe(date, markets)
+}
+
+fn Deal.pay(edit self, party: Str, payment: Payment) {
+  if party != @contract.buyer {
+    fail Refusal { reason: "the buyer is {@contract.buyer}, not {party}" }
+  }
+
+  if not @account.pay(payment) {
+    fail Refusal { reason: "only {pesos_text(@account.unpaid())} is billed and unpaid" }
+  }
 }

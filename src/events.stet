@@ -14,6 +14,7 @@ pub type Action =
   | deliver(piece: Text, kg: Weight, score: Score?)
   | choose(piece: Text, alternative: Text)
   | fix(piece: Text)
+  | pay(pesos: Int)
 
 pub fn Line.date(self) -> Date? {
   match self {
@@ -52,8 +53,10 @@ fn parse_action(edit input: Words) -> Action {
     :choose(input.name("a choice's name"), alternative)
   } else if input.accept("fixes") {
     :fix(input.name("a price's name"))
+  } else if input.accept("pays") {
+    :pay(input.pesos())
   } else {
-    fail input.expected("`delivers`, `chooses` or `fixes`")
+    fail input.expected("`delivers`, `chooses`, `fixes` or `pays`")
   }
 }
 

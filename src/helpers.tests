@@ -4,7 +4,8 @@ import ./book { Book }
 import ./parser
 import ./writer
 
-pub const heading = "contract finca grower Luz buyer Andes signed 2026-09-01\n"
+pub const heading =
+  "contract finca grower Luz buyer Andes signed 2026-09-01 payment within 10 days\n"
 
 pub fn day(text: Str) -> Date { Date.parse(text) else panic("that's a date") }
 

@@ -2,7 +2,7 @@
 import server/scenarios { CommandResult, run_command, write_file }
 
 const contracts = """
-  contract finca grower Luz buyer Andes signed 2026-09-01
+  contract finca grower Luz buyer Andes signed 2026-09-01 payment within 10 days
     first: Luz delivers 500 kg at 20,000 by 2026-10-31
   """
 

@@ -61,6 +61,9 @@ fn parse_contract(edit input: Words) -> Contract {
 
   input.skip("signed")
   signed = input.date()
+  input.skip("payment")
+  input.skip("within")
+  days_to_pay = input.days()
 
   var context = Context { grower, buyer, signed, turn_day: signed.day_number() }
   body = parse_terms(edit input, edit context)
@@ -68,7 +71,7 @@ fn parse_contract(edit input: Words) -> Contract {
     fail Mistake { line: used.line, message: "no piece that's sure to apply fixes {used.name}" }
   }
 
-  Contract { name, grower, buyer, signed, terms: body, mentions: context.mentions }
+  Contract { name, grower, buyer, signed, days_to_pay, terms: body, mentions: context.mentions }
 }
 
 // No connecting word binds tighter than another, so that a contract can be read in only one way.

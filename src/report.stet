@@ -13,7 +13,7 @@ pub fn text(book: Book) -> Text {
   var lines: List<Text> = ["As of {book.today}"]
   lines += section("To do next", listed(book, deal => duties(deal, book.today)))
   lines += section("Open options", listed(book, deal => open_options(deal, book.today)))
-  lines += section("Missed deadlines", listed(book, deal => missed_deadlines(deal)))
+  lines += section("Missed deadlines", listed(book, deal => missed_deadlines(deal, book.today)))
   lines += section("Set aside", book.set_aside.map(aside => "line {aside.line}: {aside.reason}"))
   if book.later_events > 0 {
     lines.push("")
@@ -62,6 +62,12 @@ fn duties(deal: Deal, today: Date) -> List<Item> {
     items.push(due(piece.window.last, "{duty}{opening}", today))
   }
 
+  for bill in deal.account.bills {
+    if bill.unpaid == 0 { continue }
+    duty = "{deal.contract.buyer} must pay {pesos_text(bill.unpaid)} for {lot_name(bill.lot)}"
+    items.push(due(bill.due, duty, today))
+  }
+
   items
 }
 
@@ -95,11 +101,20 @@ fn open_options(deal: Deal, today: Date) -> List<Item> {
   items
 }
 
-fn missed_deadlines(deal: Deal) -> List<Item> {
-  deal.history
+fn missed_deadlines(deal: Deal, today: Date) -> List<Item> {
+  var items = deal.history
     .filter(entry => entry.is_missed_deadline())
     .map(entry => Item { date: entry.date, text: entry.sentence() })
+  for bill in deal.account.bills {
+    if today <= bill.due or bill.not_paid_in_time == 0 { continue }
+    missed = "{deal.contract.buyer} missed the deadline to pay for {lot_name(bill.lot)}"
+    items.push(Item { date: bill.due, text: "{missed}, {pesos_text(bill.not_paid_in_time)} short" })
+  }
+
+  items
 }
+
+fn lot_name(lot: Lot) -> Text { "the {kg_text(lot.kg)} of {lot.date}" }
 
 fn statement(deal: Deal) -> List<Text> {
   delivered = "{kg_text(deal.delivered)} delivered"
@@ -121,7 +136,8 @@ fn price_text(price: Price) -> Text {
 }
 
 fn money_text(account: Account) -> Text {
-  totals = "{pesos_text(account.billed())} billed"
+  parts = "{pesos_text(account.paid())} paid + {pesos_text(account.unpaid())} unpaid"
+  totals = "{pesos_text(account.billed())} billed = {parts}"
   if account.unpriced.is_empty() { return totals }
   "{totals}, and {kg_text(account.unpriced.sum(lot => lot.kg))} is waiting for a price"
 }
@@ -133,7 +149,10 @@ fn story_of(deal: Deal) -> List<Item> {
   })
 
   items += deal.account.unpriced.map(lot => lot_item(grower, lot, "a price to be fixed", ""))
-  items + deal.history.map(entry => Item { date: entry.date, text: entry.sentence() })
+  items += deal.history.map(entry => Item { date: entry.date, text: entry.sentence() })
+  items + deal.account.payments.map(payment => {
+    Item { date: payment.date, text: "{deal.contract.buyer} paid {pesos_text(payment.pesos)}" }
+  })
 }
 
 fn lot_item(grower: Str, lot: Lot, price: Str, total: Str) -> Item {

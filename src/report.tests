@@ -3,10 +3,10 @@ import ./parser
 
 test "the lists cover every contract, earliest first" {
   contracts = parser.parse_contracts("""
-    contract finca grower Luz buyer Andes signed 2026-09-01
+    contract finca grower Luz buyer Andes signed 2026-09-01 payment within 10 days
       first: Luz delivers 1,500 kg at 20,000 from 2026-12-01 by 2026-12-31
       then second: Luz delivers 300 kg at 20,000 by 2027-01-31
-    contract granja grower Ana buyer Andes signed 2026-09-01
+    contract granja grower Ana buyer Andes signed 2026-09-01 payment within 10 days
       all: Ana delivers 100 kg at 20,000 by 2026-10-31
     """)
   events_text = """
@@ -18,6 +18,7 @@ test "the lists cover every contract, earliest first" {
     As of 2026-11-01
 
     To do next
+      2026-10-15  granja: Andes must pay 810,000 COP for the 40.5 kg of 2026-10-05 (17 days overdue)
       2026-10-31  granja: Ana must deliver 59.5 kg for all (1 day overdue)
       2026-12-31  finca: Luz must deliver 1,500 kg for first, not before 2026-12-01
 
@@ -25,6 +26,7 @@ test "the lists cover every contract, earliest first" {
       none
 
     Missed deadlines
+      2026-10-15  granja: Andes missed the deadline to pay for the 40.5 kg of 2026-10-05, 810,000 COP short
       2026-10-31  granja: Ana missed the deadline for all, 59.5 kg short
 
     Set aside
@@ -34,14 +36,14 @@ test "the lists cover every contract, earliest first" {
 
     Contract finca: Luz sells to Andes
       Coffee: 1,800 kg agreed = 0 kg delivered + 1,800 kg outstanding
-      Money: 0 COP billed
+      Money: 0 COP billed = 0 COP paid + 0 COP unpaid
       Remainder:
         first: Luz delivers 1,500 kg at 20,000 from 2026-12-01 by 2026-12-31
         then second: Luz delivers 300 kg at 20,000 by 2027-01-31
 
     Contract granja: Ana sells to Andes
       Coffee: 100 kg agreed = 40.5 kg delivered + 59.5 kg outstanding
-      Money: 810,000 COP billed
+      Money: 810,000 COP billed = 0 COP paid + 810,000 COP unpaid
       So far:
         2026-10-05  Ana delivered 40.5 kg for all at 20,000 = 810,000 COP
         2026-10-31  Ana missed the deadline for all, 59.5 kg short

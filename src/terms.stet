@@ -1,12 +1,13 @@
 // The contract language. A contract's terms and what remains of them have the same type.
 import time { Date }
-import ./amounts { Kg, PerKg, Score, Weight }
+import ./amounts { Days, Kg, PerKg, Score, Weight }
 
 pub data Contract {
   name: Text,
   grower: Text,
   buyer: Text,
   signed: Date,
+  days_to_pay: Days,
   terms: Term,
   mentions: Mentions,
 }

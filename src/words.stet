@@ -2,7 +2,7 @@
 import printf
 import time { Date }
 import unicode
-import ./amounts { PerKg, Score, Weight }
+import ./amounts { Days, PerKg, Score, Weight }
 
 pub data Mistake { line: Int, message: Text }
 
@@ -74,8 +74,22 @@ pub fn Words.is_name_next(self) -> Bool {
 
 pub fn Words.name(edit self, wanted: Str) -> Text { @value(wanted, word => read_name(word)) }
 
+// The limit on the year leaves room in the calendar for any bill's due date.
 pub fn Words.date(edit self) -> Date {
-  @value("a date such as 2026-10-31", word => Date.parse(word))
+  @value("a date such as 2026-10-31", word => {
+    date = try Date.parse(word)
+    if date.year < 9000 { date } else { none }
+  })
+}
+
+pub fn Words.days(edit self) -> Days {
+  days = @value("a number of days up to 9,999", word => amounts.read_days(word))
+  if not @accept("day") { @skip("days") }
+  days
+}
+
+pub fn Words.pesos(edit self) -> Int {
+  @value("a whole number of pesos such as 1,250,000", word => amounts.read_pesos(word))
 }
 
 pub fn Words.weight(edit self) -> Weight {

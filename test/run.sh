@@ -18,7 +18,7 @@ expect_text() {
   grep -qF -- "$2" "$1" || { echo "expected '$2' in $1, but got: $(cat "$1")"; exit 1; }
 }
 
-echo 'contract finca grower Luz buyer Andes signed 2026-09-01 nothing' > contracts
+echo 'contract finca grower Luz buyer Andes signed 2026-09-01 payment within 10 days nothing' > contracts
 expect_exit 0 "$PROGRAM" contracts
 expect_text out finca
 
