@@ -83,7 +83,7 @@ test "a payment goes to the oldest bills, and a late one doesn't erase the miss"
   expect text.contains(
     "Andes missed the deadline to pay for the 10 kg of 2026-10-01, 400 COP short"
   )
-  expect text.contains("To do next\n  2026-10-15  finca: Andes must pay 1,500 COP for the 20 kg")
+  expect text.contains("To do next\n  by 2026-10-15  finca: Andes must pay 1,500 COP for the 20 kg")
   expect text.contains("Money: 3,000 COP billed = 1,500 COP paid + 1,500 COP unpaid")
 }
 

@@ -48,3 +48,45 @@ test "a mistake in the contracts, or a missing file, stops the command" with sce
       == CommandResult { exit_code: 2, stderr: "unfold: \"x\": no such file or folder\n" }
   })
 }
+
+const example_contracts: [u8] = embed "../example/contracts.txt"
+const example_events: [u8] = embed "../example/events.txt"
+const example_report: [u8] = embed "../example/report.txt"
+
+test "the example gives its report" with scenarios {
+  with_tool(() => {
+    write_file("contracts", example_contracts)
+    write_file("events", example_events)
+    result = run_command("contracts events --on 2026-11-20")
+    expect result == CommandResult { stdout: example_report.utf8_lossy() }
+  })
+}
+
+// Changes one byte, or cuts the text off there.
+fn damaged(text: [u8], position: u16, new_byte: u8?) -> Text {
+  var bytes = copy text
+  index = Int(position) % bytes.size
+  if new_byte is some(byte) { bytes[index] = byte } else { bytes.truncate(index) }
+  bytes.utf8_lossy()
+}
+
+test "damaged files give a mistake or a report, and never a panic" (
+  position: u16,
+  new_byte: u8?,
+  is_in_events: Bool,
+  today: Date,
+) {
+  var contracts_text = example_contracts.utf8_lossy(), events_text = example_events.utf8_lossy()
+  if is_in_events {
+    events_text = damaged(example_events, position, new_byte)
+  } else {
+    contracts_text = damaged(example_contracts, position, new_byte)
+  }
+
+  parsed = parser.parse_contracts(contracts_text) catch mistake {
+    expect 1 <= mistake.line <= contracts_text.lines().size
+    return
+  }
+
+  expect report.text(book.unfold(parsed, events_text, today)).starts_with("As of {today}")
+}

@@ -11,8 +11,8 @@ data Item { date: Date, text: Text }
 
 pub fn text(book: Book) -> Text {
   var lines: List<Text> = ["As of {book.today}"]
-  lines += section("To do next", listed(book, deal => duties(deal, book.today)))
-  lines += section("Open options", listed(book, deal => open_options(deal, book.today)))
+  lines += section("To do next", by(listed(book, deal => duties(deal, book.today))))
+  lines += section("Open options", by(listed(book, deal => open_options(deal, book.today))))
   lines += section("Missed deadlines", listed(book, deal => missed_deadlines(deal, book.today)))
   lines += section("Set aside", book.set_aside.map(aside => "line {aside.line}: {aside.reason}"))
   if book.later_events > 0 {
@@ -52,6 +52,8 @@ fn dated_lines(take items: List<Item>) -> List<Text> {
   items.sort_by(item => item.date)
   items.map(item => "{item.date}  {item.text}")
 }
+
+fn by(dated: [Text]) -> List<Text> { dated.map(line => "by {line}") }
 
 fn duties(deal: Deal, today: Date) -> List<Item> {
   var items = List<Item>()

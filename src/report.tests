@@ -18,9 +18,9 @@ test "the lists cover every contract, earliest first" {
     As of 2026-11-01
 
     To do next
-      2026-10-15  granja: Andes must pay 810,000 COP for the 40.5 kg of 2026-10-05 (17 days overdue)
-      2026-10-31  granja: Ana must deliver 59.5 kg for all (1 day overdue)
-      2026-12-31  finca: Luz must deliver 1,500 kg for first, not before 2026-12-01
+      by 2026-10-15  granja: Andes must pay 810,000 COP for the 40.5 kg of 2026-10-05 (17 days overdue)
+      by 2026-10-31  granja: Ana must deliver 59.5 kg for all (1 day overdue)
+      by 2026-12-31  finca: Luz must deliver 1,500 kg for first, not before 2026-12-01
 
     Open options
       none
