@@ -1,4 +1,5 @@
-import ./helpers { day }
+import ./helpers { day, remainder, unfolded }
+import ./model { Model }
 import ./parser
 
 test "the lists cover every contract, earliest first" {
@@ -51,4 +52,46 @@ test "the lists cover every contract, earliest first" {
         all: Ana delivers 59.5 kg at 20,000 by 2026-10-31
 
     """
+}
+
+// Expects one line under the title for each beginning, in any order.
+fn expect_section(printed: Str, title: Str, beginnings: [Text]) {
+  body = printed.cut_text("\n{title}\n").1 else panic("every report has this section")
+  lines = body.cut_text("\n\n").0.lines().map(line => line.trim()).filter(line => line != "none")
+  expect lines.size == beginnings.size
+  for beginning in beginnings { expect lines.any(line => line.starts_with(beginning)) }
+}
+
+test "the report agrees with a plain model" (seed: u64) {
+  plain = Model(seed)
+  state = unfolded(plain.terms, plain.events.join("\n"), "{model.date(plain.today)}")
+  expect state.set_aside.map(aside => aside.line) == plain.refused_lines
+
+  printed = text(state)
+  expect_section(printed, "To do next", plain.duties())
+  expect_section(printed, "Open options", plain.options())
+  expect_section(printed, "Missed deadlines", plain.missed())
+  for figure in plain.figures() { expect printed.contains("\n  {figure}") }
+  expect printed.count(" COP/kg") == plain.figures().size - 2
+}
+
+test "any contract's terms read back as they're written" (seed: u64) {
+  signed = unfolded(Model(seed).terms, "", "2026-09-01")
+  reread = unfolded(remainder(signed), "", "2026-09-01")
+  expect remainder(reread) == remainder(signed)
+  expect reread.deals[0].contract.mentions.pieces == signed.deals[0].contract.mentions.pieces
+  expect text(reread) == text(signed)
+}
+
+test "the lines that are set aside change nothing" (seed: u64) {
+  plain = Model(seed)
+  var kept = List<Text>()
+  for index, line in plain.events {
+    if not plain.refused_lines.has(index + 1) { kept.push(line) }
+  }
+
+  today = "{model.date(plain.today)}"
+  with_all = unfolded(plain.terms, plain.events.join("\n"), today)
+  expect text(Book { ..with_all, set_aside: [] })
+    == text(unfolded(plain.terms, kept.join("\n"), today))
 }
