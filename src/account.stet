@@ -1,6 +1,6 @@
 // The money side of a contract. Each lot of coffee is billed as soon as its price is known.
 import time { Date }
-import ./amounts { Days, PerKg, Score, Weight }
+import ./amounts { Days, Kg, PerKg, Score, Weight }
 import ./prices { Prices }
 import ./terms { Bonus, Rate }
 
@@ -24,11 +24,36 @@ pub type Account {
   pub readonly bills: List<Bill> = [],  // oldest first
   pub readonly payments: List<Payment> = [],
 }
+  // A bill is the weight times the price and bonus, to the nearest peso.
+  claim every bill in @bills {
+    -50 < 100 * bill.amount - (bill.price + bill.lot.bonus) * bill.lot.kg.units <= 50
+  }
+
+  // Paid and unpaid add up to what's billed, and no bill is overpaid.
+  claim @payments.sum(payment => payment.pesos) + @bills.sum(bill => bill.unpaid)
+    == @bills.sum(bill => bill.amount)
+  claim every bill in @bills { 0 <= bill.unpaid <= bill.amount }
+
+pub spec fn Account.received_kg(self) -> Kg {
+  @bills.sum(bill => bill.lot.kg) + @unpriced.sum(lot => lot.kg)
+}
+
+pub spec fn Account.is_priced_by(self, prices: Prices) -> Bool {
+  every bill in @bills { prices.per_kg(bill.lot.rate) == bill.price }
+}
 
 pub fn Account.new(days_to_pay: Days) -> Account { Account { days_to_pay } }
 
 // Bonuses don't add up: a lot earns the best one that its score reaches.
 pub fn earned_bonus(bonuses: [Bonus], score: Score?) -> PerKg {
+  claim every bonus in bonuses {
+    if score is some(given) and given >= bonus.score { result >= bonus.per_kg }
+  }
+
+  claim result == 0 or any bonus in bonuses {
+    score is some(given) and given >= bonus.score and result == bonus.per_kg
+  }
+
   reached = score else return 0
   bonuses.filter(bonus => reached >= bonus.score).map(bonus => bonus.per_kg).max() else 0
 }
@@ -42,7 +67,16 @@ pub fn Account.receive(edit self, take lot: Lot, prices: Prices, today: Date) {
 
 // Bills the lots whose price has been fixed since they were received.
 pub fn Account.reprice(edit self, prices: Prices, today: Date) {
-  for lot in replace(edit @unpriced, []) { @receive(lot, prices, today) }
+  claim @received_kg() == (old self).received_kg()
+  claim if (old self).is_priced_by(prices) { @is_priced_by(prices) }
+
+  waiting = replace(edit @unpriced, [])
+  for index, lot in waiting {
+    invariant @received_kg() + waiting[index..].sum(each => each.kg) == (old self).received_kg()
+    invariant if (old self).is_priced_by(prices) { @is_priced_by(prices) }
+
+    @receive(lot, prices, today)
+  }
 }
 
 fn bill_for(take lot: Lot, price: Int, today: Date, days_to_pay: Days) -> Bill {
@@ -54,9 +88,20 @@ fn bill_for(take lot: Lot, price: Int, today: Date, days_to_pay: Days) -> Bill {
 
 // Pays the oldest bills first. Returns false, and changes nothing, if that much isn't owed.
 pub fn Account.pay(edit self, payment: Payment) -> Bool {
+  claim result == (0 < payment.pesos <= (old @bills).sum(bill => bill.unpaid))
+  claim if not result { identical(self, old self) }
+  claim @received_kg() == (old self).received_kg()
+  claim @bills.size == (old @bills).size and every index, bill in @bills {
+    bill.lot == (old @bills)[index].lot and bill.price == (old @bills)[index].price
+  }
+
   if not 0 < payment.pesos <= @unpaid() { return false }
   var left = payment.pesos
-  for edit bill in @bills {
+  for index, edit bill in @bills {
+    invariant 0 <= left <= @bills[index..].sum(each => each.unpaid)
+    invariant @bills.sum(each => each.unpaid) - left
+      == (old @bills).sum(each => each.unpaid) - payment.pesos
+
     share = min(left, bill.unpaid)
     left -= share
     bill.unpaid -= share

@@ -2,7 +2,7 @@
 import time { Date }
 import ./history { Entry }
 import ./market { Markets }
-import ./terms { Delivery, End, Formula, Piece, Term, owed }
+import ./terms { Delivery, End, Formula, Piece, Term, firm, owed }
 
 // The day that's ending, and what that has caused so far.
 pub data Closing {
@@ -16,6 +16,7 @@ pub data Closing {
 pub fn Closing.close(edit self, take term: Term, is_waiting: Bool = false) -> Term {
   // What's owed changes only by what the history records.
   claim owed(result) - history.added(@entries) == owed(old term) - history.added(old @entries)
+  claim firm(result) >= firm(old term)
 
   match take term {
     :nothing => :nothing
@@ -42,6 +43,7 @@ fn Closing.has_reached(self, end: End) -> Bool {
 // so a right to fix one ends in a fixing.
 fn Closing.call_off(edit self, take term: Term, end: End) -> Term {
   claim owed(result) - history.added(@entries) == owed(old term) - history.added(old @entries)
+  claim firm(result) == firm(old term) and owed(result) == firm(old term)
 
   match take term {
     :nothing => :nothing
@@ -60,6 +62,7 @@ fn Closing.call_off(edit self, take term: Term, end: End) -> Term {
 fn Closing.expire(edit self, take piece: Piece, is_waiting: Bool) -> Term {
   claim owed(result) - history.added(@entries)
     == (old piece).outstanding() - history.added(old @entries)
+  claim firm(result) >= firm(:piece(old piece))
 
   match piece.kind {
     :delivery(delivery) => {

@@ -79,3 +79,11 @@ test "a choice that until ends doesn't fall to its default" {
     """
   expect remainder(unfolded(terms_text, "", "2026-10-01")) == "nothing"
 }
+
+test "an until inside a default alternative applies from the day of the default" {
+  terms_text = """
+    c: Andes chooses by 2026-09-30
+      either all \{ \{ {stages} } until 2026-09-20 } or no \{ nothing } otherwise all
+    """
+  expect remainder(unfolded(terms_text, "", "2026-10-01")) == "nothing"
+}

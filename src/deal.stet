@@ -20,6 +20,18 @@ pub type Deal {
   // Delivered and outstanding kilograms add up to the amount agreed.
   claim @delivered + owed(@remainder) == owed(@contract.terms) + history.added(@history)
 
+  // Every kilogram that's delivered is billed once, or is waiting for its price.
+  claim @delivered == @account.received_kg()
+
+  // Every bill is at the price that was stated or fixed for its delivery.
+  claim @account.is_priced_by(@prices)
+
+  // A fixed price never changes.
+  claim every method { prices.keeps_fixed(old @prices, @prices) }
+
+  // The history only grows, so a piece that has closed stays closed, and a miss stays on record.
+  claim every method { (old @history).is_prefix_of(@history) }
+
 // Why an event fits no obligation.
 pub data Refusal { reason: Text }
 
@@ -33,9 +45,50 @@ pub fn Deal.agreed(self) -> Kg {
   @contract.terms.outstanding() + @history.sum(entry => entry.added_kg())
 }
 
+spec fn Deal.is_closed(self, name: Str) -> Bool {
+  any entry in @history { entry.piece == name and entry.is_final() }
+}
+
+// Whether the event's party holds the named right, unused, with a window that includes its date.
+spec fn Deal.is_holder_in_window(self, name: Str, event: Event) -> Bool {
+  not @is_closed(name)
+    and terms.named(@remainder, name) is some(right)
+    and right.party == event.party
+    and right.window.first <= event.date <= right.window.last
+}
+
+// Whether the named piece isn't waiting, and offers what the event asks for.
+spec fn Deal.offers(self, name: Str, event: Event, markets: Markets) -> Bool {
+  not terms.is_waiting(@remainder, name)
+    and terms.named(@remainder, name) is some(right)
+    and match event.action {
+      :choose(_, wanted) =>
+        right.kind is :choice(choice) and choice.alternatives.any(each => each.name == wanted)
+      :fix(_) =>
+        right.kind is :fixing(formula) and markets.quote(formula.market, event.date) is not none
+      :deliver(_, _, _) | :pay(_) => false
+    }
+}
+
 pub fn Deal.apply(edit self, event: Event, markets: Markets) fails Refusal {
   // An event that's set aside changes nothing.
   claim if fails { identical(self, old self) }
+
+  // Only the holder can exercise a right, once and within its window, and the holder always can.
+  claim if event.action is :choose(name, _) | :fix(name) {
+    succeeds
+      == ((old self).is_holder_in_window(name, event) and (old self).offers(name, event, markets))
+  }
+
+  claim if succeeds and event.action is :choose(name, _) | :fix(name) { @is_closed(name) }
+
+  // A delivery moves exactly its weight from outstanding to delivered, and no other event moves
+  // any.
+  claim if succeeds and event.action is :deliver(_, kg, _) {
+    @delivered == old @delivered + kg and owed(@remainder) == owed(old @remainder) - kg
+  }
+
+  claim if event.action is not :deliver(_, _, _) { @delivered == old @delivered }
 
   match event.action {
     :deliver(name, kg, score) => @deliver(@piece_for(name, event), kg, score, event.date)
@@ -52,6 +105,9 @@ pub fn Deal.observe(edit self, day: Date, markets: Markets) {
 }
 
 pub fn Deal.close_day(edit self, day: Date, markets: Markets) {
+  // The passing of time never shrinks a delivery that's begun or overdue.
+  claim terms.firm(@remainder) >= terms.firm(old @remainder)
+
   var ending = Closing { day, markets }
   @remainder = ending.close(replace(edit @remainder, :nothing))
   @history += ending.entries

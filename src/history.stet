@@ -11,7 +11,9 @@ pub type Outcome =
   | chosen(Selection)
   | fixed
   | lapsed(default: Selection?, was_waiting: Bool)
-  | ended(End, called_off: Kg)
+  | ended(End, called_off: CalledOff)
+
+pub type CalledOff = Kg where it >= 0
 
 // An alternative that has come into force, and the coffee that it adds to the amount agreed.
 pub data Selection { name: Text, kg: Kg }

@@ -81,6 +81,23 @@ pub spec fn owed(term: Term) -> Kg {
   }
 }
 
+// The part of that which belongs to firm deliveries.
+pub spec fn firm(term: Term) -> Kg {
+  claim result >= 0
+
+  match term {
+    :nothing => 0
+    :piece(piece) => if piece.kind is :delivery(delivery)
+        and (delivery.outstanding != delivery.agreed or delivery.is_overdue) {
+      delivery.outstanding
+    } else {
+      0
+    }
+    :both(left, right) | :then(left, right) => firm(left) + firm(right)
+    :until(inner, _) => firm(inner)
+  }
+}
+
 // A choice owes no coffee until it's made.
 pub fn Piece.outstanding(self) -> Kg {
   match @kind {
@@ -113,12 +130,26 @@ pub spec fn named(term: Term, name: Str) -> Piece? {
 }
 
 // A piece is waiting if it comes after a `then` whose first side isn't finished.
+pub spec fn is_waiting(term: Term, name: Str) -> Bool {
+  match term {
+    :nothing | :piece(_) => false
+    :both(left, right) => if named(left, name) is none {
+      is_waiting(right, name)
+    } else {
+      is_waiting(left, name)
+    }
+    :then(first, _) => named(first, name) is none or is_waiting(first, name)
+    :until(inner, _) => is_waiting(inner, name)
+  }
+}
+
 pub data Found { piece: read Piece, is_waiting: Bool }
 
 pub fn Term.find(self, name: Str) -> Found? {
   from self
   claim (result is none) == (named(self, name) is none)
   claim if result is some(found) { named(self, name) == found.piece }
+  claim if result is some(found) { found.is_waiting == is_waiting(self, name) }
 
   match self {
     :nothing => none
