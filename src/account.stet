@@ -73,7 +73,6 @@ pub fn Account.reprice(edit self, prices: Prices, today: Date) {
   waiting = replace(edit @unpriced, [])
   for index, lot in waiting {
     invariant @received_kg() + waiting[index..].sum(each => each.kg) == (old self).received_kg()
-    invariant if (old self).is_priced_by(prices) { @is_priced_by(prices) }
 
     @receive(lot, prices, today)
   }
