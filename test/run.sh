@@ -22,6 +22,10 @@ echo 'contract finca grower Luz buyer Andes signed 2026-09-01 payment within 10 
 expect_exit 0 "$PROGRAM" contracts
 expect_text out finca
 
+example=$(dirname "$0")/../example
+expect_exit 0 "$PROGRAM" "$example/contracts.txt" "$example/events.txt" --on 2026-11-20
+diff "$example/report.txt" out
+
 expect_exit 2 "$PROGRAM" missing
 expect_text err 'no such file or folder'
 
