@@ -41,7 +41,7 @@ fn main() -> u8 {
 
   today = (options.on else local_date()) catch e { return complain(2, "{e}") }
   state = book.unfold(contracts, events_text, today)
-  io.write_stdout(report.text(state)) catch e {
+  io.with_stdout(print => print(report.text(state))) catch e {
     return complain(3, "the report is incomplete: {e}")
   }
 

@@ -1,5 +1,5 @@
 // These tests run the real main on a simulated machine.
-import server/scenarios { CommandResult, run_command, write_file }
+import server/scenarios { CommandResult, run_command, start_command, write_file }
 
 const contracts = """
   contract finca grower Luz buyer Andes signed 2026-09-01 payment within 10 days
@@ -46,6 +46,14 @@ test "a mistake in the contracts, or a missing file, stops the command" with sce
     expect run_command("bad") == CommandResult { exit_code: 2, stderr: message }
     expect run_command(each("x", "contracts x"))
       == CommandResult { exit_code: 2, stderr: "unfold: \"x\": no such file or folder\n" }
+  })
+}
+
+test "a reader that goes away ends the command with 141" with scenarios {
+  with_tool(() => {
+    process = start_command("contracts")
+    process.close_output()
+    expect process.wait_for_exit(1m) == 141
   })
 }
 
