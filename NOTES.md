@@ -20,3 +20,29 @@
 5. Every kilogram that I deliver is billed once, at its price and bonus, and `until` never takes away
    a delivery that I've begun.
 6. Whoever misses a deadline is named, and still owes what was due. Nobody else is blamed.
+
+## Other rules
+- A contract has one grower and one buyer. Only the grower delivers and only the buyer pays, and
+  either may hold a choice or a fixing.
+- A name is one word of letters, digits, `-` and `_`, and begins with a letter. Capitals and accents
+  matter. No two contracts share a name, and nor do two pieces of one contract.
+- One mistake in the contracts stops the command. These are mistakes too: a date before the signing, a
+  deadline before that of a piece that it waits for (or on the same day, if that piece is a choice or
+  a fixing), and a price that's fixed inside an alternative that the delivery isn't in.
+- An event is applied whole or not at all. A lot that's more than its delivery's outstanding weight is
+  set aside, and so is a payment of more than is billed and unpaid, such as an advance.
+- Payments go to the oldest bills first. Half a peso rounds up. A lot with no score earns no bonus.
+- A market has one quote a day, which holds for that whole day. A second one is set aside, and so is a
+  quote for a market that no contract names.
+- A fixing on a day with no quote is set aside, and the right stays open.
+- Deadlines, defaults and `until` take effect at the end of a day. The report's own day hasn't ended,
+  and events after it are only counted.
+- Deadlines don't move when an earlier piece is late. A right that lapses is listed as a missed
+  deadline, unless it closed before its turn came.
+- `until` goes before that day's deadlines, so nobody is blamed for what it calls off. `above` and
+  `below` leave out the limit itself. It watches the market from the signing, or inside an alternative
+  from the day that it comes into force, even while its pieces wait or aren't open yet.
+- The remainder shows coffee and rights. Unpaid bills are under "To do next".
+- So that the arithmetic is exact, a contract is for at most a billion kg, in hundredths of a kg. A
+  price, premium or bonus is at most a billion pesos, dates in the files are before the year 9000,
+  payment is within 9,999 days, and braces nest fewer than 200 deep.
