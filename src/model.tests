@@ -1,13 +1,16 @@
 // A second, plain reading of the rules. It never rewrites a term: it keeps a flat list of pieces,
 // walks through every day, and makes up a contract and its events as it goes. It shares no code
-// with the program.
+// with the program. season.tests puts several of these contracts in one file.
 import random
 import time { Date }
 
 type Kind = delivery | choice | fixing
-type End = on(Int) | above(Int) | below(Int)
+type End = on(Int) | above(Market, Int) | below(Market, Int)
 
-// Days count from the signing, and weights are in hundredths of a kg.
+pub type Market = fnc | ice
+pub type Quotes = Map<(Market, Int), Int>  // by market and day
+
+// Days count from the start of the season, and weights are in hundredths of a kg.
 type Piece {
   kind: Kind,
   party: Text,
@@ -16,13 +19,17 @@ type Piece {
   place: Place,
   agreed: Int = 0,
   priced_by: Int? = none,
+  stated_price: Int = 0,
+  bonuses: List<(Int, Int)> = [],  // each score, and what it earns
+  market: Market = :fnc,
+  premium: Int = 0,
   default: Int? = none,
 
   is_over: Bool = false,
   is_called_off: Bool = false,
   delivered: Int = 0,
   chosen: Int? = none,
-  price: Int? = none,
+  fixed_on: Int? = none,
 }
 
 // Where a piece stands in its contract.
@@ -33,53 +40,73 @@ type Place {
 }
 
 type Lot { piece: Int, day: Int, weight: Int, bonus: Int, is_billed: Bool = false }
-type Bill { lot: Lot, amount: Int, due: Int }
+type Bill { lot: Lot, price: Int, amount: Int, due: Int }
+
+// An event's line, without its date.
+pub data Act { day: Int, text: Text, is_refused: Bool }
 
 pub type Model {
   rng: random.Rng,
+  quotes: Quotes,
+  pub name: Text,
+  pub grower: Text,
+  pub buyer: Text,
+  signed: Int,
+  days_to_pay: Int,
   pieces: List<Piece> = [],
   lots: List<Lot> = [],
   bills: List<Bill> = [],
   payments: List<(Int, Int)> = [],
   misses: List<Text> = [],
-  pub today: Int = 0,
+  today: Int = 0,
   pub terms: Text = "",
-  pub events: List<Text> = [],
-  pub refused_lines: List<Int> = [],
+  pub acts: List<Act> = [],
 }
 
+// The season runs over the end of a month and of a year.
 pub fn date(day: Int) -> Date {
-  Date.of(2026, 9, 1)?.plus_days(day) else panic("that's a date")
+  Date.of(2026, 12, 15)?.plus_days(day) else panic("that's a date")
 }
 
 fn kg(weight: Int) -> Text {
   "{(F64(weight) / 100.0).to_fixed(2).without_trailing_zeros()} kg"
 }
 
-pub fn Model.new(seed: u64) -> Model {
-  var model = Model { rng: random.new(seed) }
+// Makes up a contract, and lives it from before its signing until `today`, which hasn't ended.
+pub fn Model.new(seed: u64, name: Str, quotes: Quotes, today: Int) -> Model {
+  var rng = random.new(seed)
+  grower = ["Luz", "Ana"][rng.below(2)]
+  buyer = ["Andes", "Norte"][rng.below(2)]
+  signed = rng.below(5)
+  days_to_pay = [1, 3, 10][rng.below(3)]
+  var model = Model { rng, quotes, name, grower, buyer, signed, days_to_pay }
   model.terms = model.make_terms(4, Place {})
-  for day in 0..model.roll(40) {
+  for day in 0..=today {
     model.today = day
-    model.live_day(is_over: true)
-    model.today = day + 1
+    model.live_day(is_over: day < today)
   }
 
-  model.live_day(is_over: false)
   model
+}
+
+pub fn Model.text(self) -> Text {
+  parties = "grower {@grower} buyer {@buyer}"
+  "contract {@name} {parties} signed {date(@signed)} payment within {@days_to_pay} days\n{@terms}\n"
 }
 
 fn Model.roll(edit self, sides: Int) -> Int { @rng.below(sides) }
 
 fn Model.someone(edit self) -> Text {
-  if @roll(2) == 0 { "Luz" } else { "Andes" }
+  if @roll(2) == 0 { @grower } else { @buyer }
 }
+
+fn Model.quote(self, market: Market) -> Int? { @quotes.get((market, @today)) }
 
 fn Model.make_terms(edit self, depth: Int, place: Place) -> Text {
   start = @pieces.size
   match if depth == 0 { @roll(3) } else { @roll(12) } {
     0 | 1 => @make_delivery(place)
-    2 => @make_piece(:fixing, place, "fixes FNC plus 7")
+    2 => @make_fixing(place)
     3..=5 => "both \{ {@make_terms(depth - 1, place)} } and \{ {@make_terms(depth - 1, place)} }"
     6 | 7 => {
       first = @make_terms(depth - 1, place)
@@ -88,11 +115,12 @@ fn Model.make_terms(edit self, depth: Int, place: Place) -> Text {
       "\{ {first} } then \{ {@make_terms(depth - 1, later)} }"
     }
     8 | 9 => {
-      day = @roll(20)
+      day = @signed + @roll(20)
+      market = Market.all[@roll(2)]
       (end, wording): (End, Text) = match @roll(3) {
         0 => (:on(day), "{date(day)}")
-        1 => (:above(108), "FNC above 108")
-        else => (:below(101), "FNC below 101")
+        1 => (:above(market, 108), "{market.name} above 108")
+        else => (:below(market, 101), "{market.name} below 101")
       }
 
       "\{ {@make_terms(depth - 1, Place { ..place, ends: place.ends + [end] })} } until {wording}"
@@ -118,25 +146,42 @@ fn Model.make_delivery(edit self, place: Place) -> Text {
     other.kind is :fixing and other.place.inside.all(side => place.inside.has(side))
   })
 
-  rate: Text = if priced_by is some(id) { "p{id}" } else { "99" }
-  text = @make_piece(:delivery, place, "delivers {kg(agreed)} at {rate}")
+  stated_price = 90 + @roll(10)
+  rate = if priced_by is some(id) { "p{id}" } else { "{stated_price}" }
+  var text = @make_piece(:delivery, place, "delivers {kg(agreed)} at {rate}")
+  var bonuses = List<(Int, Int)>()
+  for _ in 0..@roll(4) { bonuses.push((80 + 5 * @roll(3), 1 + @roll(12))) }
+  for (score, per_kg) in bonuses { text += " bonus {per_kg} for score {score}" }
   edit piece = @pieces[@pieces.size - 1]
   piece.agreed = agreed
   piece.priced_by = priced_by
-  "{text} bonus 10 for score 85 bonus 3 for score 80"
+  piece.stated_price = stated_price
+  piece.bonuses = bonuses
+  text
+}
+
+fn Model.make_fixing(edit self, place: Place) -> Text {
+  market = Market.all[@roll(2)]
+  premium = 1 + @roll(9)
+  text = @make_piece(:fixing, place, "fixes {market.name} plus {premium}")
+  edit piece = @pieces[@pieces.size - 1]
+  piece.market = market
+  piece.premium = premium
+  text
 }
 
 fn Model.make_piece(edit self, kind: Kind, place: Place, wording: Str) -> Text {
-  var earliest = 0
+  var earliest = @signed
   for id in place.after + place.inside.map(side => side.0) {
     earliest = max(earliest, @pieces[id].last + if @pieces[id].kind is :delivery { 0 } else { 1 })
   }
 
   last = earliest + @roll(8)
-  first = max(0, last - @roll(10))
-  party: Text = if kind is :delivery { "Luz" } else { @someone() }
+  first = max(@signed, last - @roll(10))
+  party: Text = if kind is :delivery { @grower } else { @someone() }
   @pieces.push(Piece { kind, party, first, last, place })
-  "p{@pieces.size - 1}: {party} {wording} from {date(first)} by {date(last)}"
+  opening = if first == @signed { "" } else { " from {date(first)}" }
+  "p{@pieces.size - 1}: {party} {wording}{opening} by {date(last)}"
 }
 
 fn Model.is_in_force(self, piece: Piece) -> Bool {
@@ -150,98 +195,110 @@ fn Model.has_turn(self, piece: Piece) -> Bool {
 }
 
 fn Model.live_day(edit self, is_over: Bool) {
-  quote: Int? = if @roll(4) == 0 { none } else { 100 + @roll(10) }
-  is_followed = @terms.contains("FNC")
-  if quote is some(price) and is_followed { @events.push("{date(@today)} market FNC {price}") }
-  @settle(quote)
+  @settle()
   for _ in 0..@roll(5) {
-    if not @act(quote) { @refused_lines.push(@events.size) }
-    @settle(quote)
+    (text, fits) = @act()
+    @acts.push(Act { day: @today, text: "{@name}: {text}", is_refused: not fits })
+    @settle()
   }
 
-  if is_over {
-    @close_day(quote)
-    @settle(quote)
+  if is_over and @today >= @signed {
+    @close_day()
+    @settle()
   }
+}
+
+fn Model.fixed_price(self, fixing: Piece) -> Int? {
+  @quotes[(fixing.market, try fixing.fixed_on)] + fixing.premium
 }
 
 // Fixes the prices whose right is over, and bills the lots that have a price.
-fn Model.settle(edit self, quote: Int?) {
-  for edit piece in @pieces {
-    if piece.kind is :fixing and piece.is_over and piece.price is none {
-      piece.price = quote.map(price => price + 7)
-    }
+fn Model.settle(edit self) {
+  for id in 0..@pieces.size {
+    piece = copy @pieces[id]
+    is_awaited = piece.kind is :fixing and piece.is_over and piece.fixed_on is none
+    if is_awaited and @quote(piece.market) is not none { @pieces[id].fixed_on = @today }
   }
 
-  for edit lot in @lots {
-    price =
-      (if @pieces[lot.piece].priced_by is some(id) { @pieces[id].price } else { 99 }) else continue
+  for index in 0..@lots.size {
+    lot = copy @lots[index]
+    piece = copy @pieces[lot.piece]
+    known = if piece.priced_by is some(id) { @fixed_price(@pieces[id]) } else { piece.stated_price }
+    price = known else continue
     if lot.is_billed { continue }
-    lot.is_billed = true
+    @lots[index].is_billed = true
     amount = ((price + lot.bonus) * lot.weight + 50) / 100
-    @bills.push(Bill { lot, amount, due: @today + 10 })
+    @bills.push(Bill { lot, price, amount, due: @today + @days_to_pay })
   }
 }
 
-// Writes one event, and returns whether it fits.
-fn Model.act(edit self, quote: Int?) -> Bool {
+// Makes up one event, and returns its words and whether it fits.
+fn Model.act(edit self) -> (Text, Bool) {
+  if @roll(6) == 0 { return @pay() }
   id = @roll(@pieces.size)
   piece = copy @pieces[id]
   party = if @roll(6) == 0 { @someone() } else { piece.party }
-  lead = "{date(@today)} finca: {party}"
-  if @roll(6) == 0 {
-    pesos = 1 + @roll(60)
-    payer = @someone()
-    @events.push("{date(@today)} finca: {payer} pays {pesos}")
-    if payer != "Andes" or @paid_by(@today) + pesos > @bills.sum(bill => bill.amount) {
-      return false
-    }
-
-    @payments.push((@today, pesos))
-    return true
-  }
-
   kind = if @roll(10) == 0 { Kind.all[@roll(3)] } else { piece.kind }
   may_act =
     kind == piece.kind and party == piece.party and @has_turn(piece) and @today >= piece.first
-  match kind {
+  text = match kind {
     :delivery => {
       weight = 25 * (1 + @roll(2))
       score = 75 + 5 * @roll(4)
-      @events.push("{lead} delivers {kg(weight)} for p{id} score {score}")
-      if not may_act or piece.delivered + weight > piece.agreed { return false }
-      bonus = if score >= 85 { 10 } else if score >= 80 { 3 } else { 0 }
+      scored = if score == 75 and @roll(2) == 0 { "" } else { " score {score}" }
+      delivers = "{party} delivers {kg(weight)} for p{id}{scored}"
+      if not may_act or piece.delivered + weight > piece.agreed { return (delivers, false) }
+      var bonus = 0
+      for (needed, per_kg) in piece.bonuses {
+        if score >= needed and per_kg > bonus { bonus = per_kg }
+      }
+
       @lots.push(Lot { piece: id, day: @today, weight, bonus })
       @pieces[id].delivered += weight
+      delivers
     }
     :choice => {
       side = @roll(3)
-      @events.push("{lead} chooses x{side} for p{id}")
-      if not may_act or side == 2 or @today > piece.last { return false }
+      chooses = "{party} chooses x{side} for p{id}"
+      if not may_act or side == 2 or @today > piece.last { return (chooses, false) }
       @pieces[id].chosen = side
+      chooses
     }
     :fixing => {
-      @events.push("{lead} fixes p{id}")
-      if not may_act or quote is none or @today > piece.last { return false }
+      fixes = "{party} fixes p{id}"
+      if not may_act or @quote(piece.market) is none or @today > piece.last {
+        return (fixes, false)
+      }
+
+      fixes
     }
   }
 
   @pieces[id].is_over = @pieces[id].delivered == piece.agreed
-  true
+  (text, true)
 }
 
-fn Model.close_day(edit self, quote: Int?) {
+fn Model.pay(edit self) -> (Text, Bool) {
+  pesos = 1 + @roll(60)
+  payer = @someone()
+  fits = payer == @buyer and @paid_by(@today) + pesos <= @bills.sum(bill => bill.amount)
+  if fits { @payments.push((@today, pesos)) }
+  ("{payer} pays {pesos}", fits)
+}
+
+fn Model.close_day(edit self) {
   had_turn = @pieces.map(piece => @has_turn(piece))
   for id in 0..@pieces.size {
     if not @is_live(@pieces[id]) { continue }
-    edit piece = @pieces[id]
-    is_ended = piece.place.ends.any(end => match end {
+    is_ended = @pieces[id].place.ends.any(end => match end {
       :on(day) => @today >= day
-      :above(limit) => quote is some(price) and price > limit
-      :below(limit) => quote is some(price) and price < limit
+      :above(market, limit) => @quote(market) is some(price) and price > limit
+      :below(market, limit) => @quote(market) is some(price) and price < limit
     })
 
-    lead = "{date(@today)}  finca: {piece.party}"
+    fallback = @fallback(id)
+    edit piece = @pieces[id]
+    lead = "{date(@today)}  {@name}: {piece.party}"
     if is_ended and piece.delivered == 0 and @today <= piece.last {
       piece.is_over = true
       piece.is_called_off = true
@@ -252,9 +309,16 @@ fn Model.close_day(edit self, quote: Int?) {
     } else if @today == piece.last {
       piece.is_over = true
       piece.chosen = piece.default
-      if had_turn[id] { @misses.push("{lead} let p{id} lapse") }
+      if had_turn[id] { @misses.push("{lead} let p{id} lapse{fallback}") }
     }
   }
+}
+
+// What the report adds when a right lapses.
+fn Model.fallback(self, id: Int) -> Text {
+  side = @pieces[id].default else return ""
+  added = @pieces.filter(each => each.place.inside.last() == (id, side)).sum(each => each.agreed)
+  ", so x{side} applies" + if added == 0 { "" } else { " ({kg(added)} more agreed)" }
 }
 
 fn Model.paid_by(self, day: Int) -> Int {
@@ -268,20 +332,31 @@ fn Model.unpaid(self, index: Int, day: Int) -> Int {
 
 fn lot_name(lot: Lot) -> Text { "the {kg(lot.weight)} of {date(lot.day)}" }
 
-// The following give the beginnings of the report's lines.
+fn Model.due(self, day: Int, duty: Str) -> Text {
+  late = @today - day
+  lateness = if late <= 0 {
+    ""
+  } else {
+    " ({late} {if late == 1 { "day" } else { "days" }} overdue)"
+  }
+
+  "by {date(day)}  {@name}: {duty}{lateness}"
+}
+
+// The following give the report's lines, in no particular order.
 pub fn Model.duties(self) -> List<Text> {
   var lines = List<Text>()
   for id, piece in @pieces {
     if piece.kind is not :delivery or not @has_turn(piece) { continue }
-    lines.push(
-      "by {date(piece.last)}  finca: Luz must deliver {kg(piece.agreed - piece.delivered)} for p{id}"
-    )
+    opening = if @today < piece.first { ", not before {date(piece.first)}" } else { "" }
+    rest = kg(piece.agreed - piece.delivered)
+    lines.push(@due(piece.last, "{@grower} must deliver {rest} for p{id}{opening}"))
   }
 
   for index, bill in @bills {
     unpaid = @unpaid(index, @today)
     if unpaid == 0 { continue }
-    lines.push("by {date(bill.due)}  finca: Andes must pay {unpaid} COP for {lot_name(bill.lot)}")
+    lines.push(@due(bill.due, "{@buyer} must pay {unpaid} COP for {lot_name(bill.lot)}"))
   }
 
   lines
@@ -291,8 +366,14 @@ pub fn Model.options(self) -> List<Text> {
   var lines = List<Text>()
   for id, piece in @pieces {
     if piece.kind is :delivery or not @has_turn(piece) or @today < piece.first { continue }
-    right = if piece.kind is :choice { "choose x0 or x1 for" } else { "fix" }
-    lines.push("by {date(piece.last)}  finca: {piece.party} may {right} p{id}")
+    otherwise = if piece.default is some(side) { "x{side} applies" } else { "it lapses" }
+    right = if piece.kind is :choice {
+      "choose x0 or x1 for p{id}, or else {otherwise}"
+    } else {
+      "fix p{id} at the day's {piece.market.name} plus {piece.premium}"
+    }
+
+    lines.push(@due(piece.last, "{piece.party} may {right}"))
   }
 
   lines
@@ -303,25 +384,53 @@ pub fn Model.missed(self) -> List<Text> {
   for index, bill in @bills {
     short = @unpaid(index, bill.due)
     if short == 0 or @today <= bill.due { continue }
-    missed = "Andes missed the deadline to pay for {lot_name(bill.lot)}"
-    lines.push("{date(bill.due)}  finca: {missed}, {short} COP short")
+    missed = "{@buyer} missed the deadline to pay for {lot_name(bill.lot)}"
+    lines.push("{date(bill.due)}  {@name}: {missed}, {short} COP short")
   }
 
   lines
 }
 
+// The totals, prices and lots in the contract's own part of the report.
 pub fn Model.figures(self) -> List<Text> {
   agreed = @pieces
     .filter(piece => @is_in_force(piece) and not piece.is_called_off)
     .sum(piece => piece.agreed)
   delivered = @lots.sum(lot => lot.weight)
+  billed = @bills.sum(bill => bill.amount)
+  paid = @paid_by(@today)
+  unpriced = delivered - @bills.sum(bill => bill.lot.weight)
+  waiting = if unpriced == 0 { "" } else { ", and {kg(unpriced)} is waiting for a price" }
   var lines: List<Text> = [
     "Coffee: {kg(agreed)} agreed = {kg(delivered)} delivered + {kg(agreed - delivered)} outstanding",
-    "Money: {@bills.sum(bill => bill.amount).with_commas()} COP billed = {@paid_by(@today).with_commas()} COP paid",
+    "Money: {cop(billed)} billed = {cop(paid)} paid + {cop(billed - paid)} unpaid{waiting}",
   ]
   for id, piece in @pieces {
-    if piece.price is some(price) { lines.push("Price p{id}: {price} COP/kg") }
+    if piece.kind is not :fixing or not piece.is_over { continue }
+    lines.push("Price p{id}: {@price_text(piece)}")
+  }
+
+  for bill in @bills {
+    lines.push("{@lot_text(bill.lot, "{bill.price}")} = {cop(bill.amount)}")
+  }
+
+  for lot in @lots {
+    if not lot.is_billed { lines.push(@lot_text(lot, "a price to be fixed")) }
   }
 
   lines
+}
+
+fn cop(pesos: Int) -> Text { "{pesos.with_commas()} COP" }
+
+fn Model.price_text(self, fixing: Piece) -> Text {
+  market = fixing.market.name
+  day = fixing.fixed_on else return "will be fixed at the next {market} plus {fixing.premium}"
+  quote = @quotes[(fixing.market, day)]
+  "{quote + fixing.premium} COP/kg, from {market} {quote} on {date(day)}"
+}
+
+fn Model.lot_text(self, lot: Lot, price: Str) -> Text {
+  bonus = if lot.bonus == 0 { "" } else { " + {lot.bonus} bonus" }
+  "{date(lot.day)}  {@grower} delivered {kg(lot.weight)} for p{lot.piece} at {price}{bonus}"
 }

@@ -1,6 +1,7 @@
-import ./helpers { day, remainder, unfolded }
-import ./model { Model }
+import ./helpers { day, remainder }
+import ./model
 import ./parser
+import ./season { Season }
 
 test "the lists cover every contract, earliest first" {
   contracts = parser.parse_contracts("""
@@ -54,44 +55,56 @@ test "the lists cover every contract, earliest first" {
     """
 }
 
-// Expects one line under the title for each beginning, in any order.
-fn expect_section(printed: Str, title: Str, beginnings: [Text]) {
-  body = printed.cut_text("\n{title}\n").1 else panic("every report has this section")
-  lines = body.cut_text("\n\n").0.lines().map(line => line.trim()).filter(line => line != "none")
-  expect lines.size == beginnings.size
-  for beginning in beginnings { expect lines.any(line => line.starts_with(beginning)) }
+fn unfolded_on(drawn: Season, today: Int) -> Book {
+  contracts = parser.parse_contracts(drawn.contracts_text())
+  book.unfold(contracts, drawn.events_text(), model.date(today))
+}
+
+fn lines_under(title: Str, printed: Str) -> List<Text> {
+  body = printed.cut_text("\n{title}\n").1 else panic("the report has this section")
+  body.cut_text("\n\n").0.lines().map(line => "{line.trim()}").filter(line => line != "none")
+}
+
+fn figures_of(plain: model.Model, printed: Str) -> List<Text> {
+  lines_under("Contract {plain.name}: {plain.grower} sells to {plain.buyer}", printed).filter(
+    line => ["Coffee: ", "Money: ", "Price ", " delivered "].any(word => line.contains(word))
+  )
+}
+
+// Expects just these lines under the title, with the earliest date first.
+fn expect_list(printed: Str, title: Str, expected: [Text]) {
+  lines = lines_under(title, printed)
+  expect lines.sorted() == expected.sorted()
+  expect lines.map(line => "{line.cut_text("  ").0}").is_sorted()
 }
 
 test "the report agrees with a plain model" (seed: u64) {
-  plain = Model(seed)
-  state = unfolded(plain.terms, plain.events.join("\n"), "{model.date(plain.today)}")
-  expect state.set_aside.map(aside => aside.line) == plain.refused_lines
+  drawn = Season(seed)
+  state = unfolded_on(drawn, drawn.today)
+  expect state.set_aside.map(aside => aside.line) == drawn.set_aside_lines()
 
   printed = text(state)
-  expect_section(printed, "To do next", plain.duties())
-  expect_section(printed, "Open options", plain.options())
-  expect_section(printed, "Missed deadlines", plain.missed())
-  for figure in plain.figures() { expect printed.contains("\n  {figure}") }
-  expect printed.count(" COP/kg") == plain.figures().size - 2
+  expect_list(printed, "To do next", drawn.models.flat_map(plain => plain.duties()))
+  expect_list(printed, "Open options", drawn.models.flat_map(plain => plain.options()))
+  expect_list(printed, "Missed deadlines", drawn.models.flat_map(plain => plain.missed()))
+  for plain in drawn.models {
+    expect figures_of(plain, printed).sorted() == plain.figures().sorted()
+  }
 }
 
 test "any contract's terms read back as they're written" (seed: u64) {
-  signed = unfolded(Model(seed).terms, "", "2026-09-01")
-  reread = unfolded(remainder(signed), "", "2026-09-01")
+  var drawn = Season { ..Season(seed), lines: [] }
+  signed = unfolded_on(drawn, 0)
+  drawn.models[0].terms = remainder(signed)
+  reread = unfolded_on(drawn, 0)
   expect remainder(reread) == remainder(signed)
   expect reread.deals[0].contract.mentions.pieces == signed.deals[0].contract.mentions.pieces
   expect text(reread) == text(signed)
 }
 
 test "the lines that are set aside change nothing" (seed: u64) {
-  plain = Model(seed)
-  var kept = List<Text>()
-  for index, line in plain.events {
-    if not plain.refused_lines.has(index + 1) { kept.push(line) }
-  }
-
-  today = "{model.date(plain.today)}"
-  with_all = unfolded(plain.terms, plain.events.join("\n"), today)
-  expect text(Book { ..with_all, set_aside: [] })
-    == text(unfolded(plain.terms, kept.join("\n"), today))
+  drawn = Season(seed)
+  without = Season { ..drawn, lines: drawn.lines.filter(line => line.fate is not :refused) }
+  expect text(Book { ..unfolded_on(drawn, drawn.today), set_aside: [] })
+    == text(unfolded_on(without, drawn.today))
 }
