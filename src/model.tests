@@ -42,7 +42,7 @@ type Place {
 type Lot { piece: Int, day: Int, weight: Int, bonus: Int, is_billed: Bool = false }
 type Bill { lot: Lot, price: Int, amount: Int, due: Int }
 
-// An event's line, without its date.
+// An event's line, without its date and its contract.
 pub data Act { day: Int, text: Text, is_refused: Bool }
 
 pub type Model {
@@ -198,7 +198,7 @@ fn Model.live_day(edit self, is_over: Bool) {
   @settle()
   for _ in 0..@roll(5) {
     (text, fits) = @act()
-    @acts.push(Act { day: @today, text: "{@name}: {text}", is_refused: not fits })
+    @acts.push(Act { day: @today, text, is_refused: not fits })
     @settle()
   }
 

@@ -82,6 +82,9 @@ test "the report agrees with a plain model" (seed: u64) {
   drawn = Season(seed)
   state = unfolded_on(drawn, drawn.today)
   expect state.set_aside.map(aside => aside.line) == drawn.set_aside_lines()
+  expect state.set_aside.all(aside => not aside.reason.is_blank())
+  expect state.later_events == drawn.lines.count(line => line.fate is :later)
+  expect state.has_unreadable_line == drawn.lines.any(line => line.fate is :unreadable)
 
   printed = text(state)
   expect_list(printed, "To do next", drawn.models.flat_map(plain => plain.duties()))
@@ -104,7 +107,11 @@ test "any contract's terms read back as they're written" (seed: u64) {
 
 test "the lines that are set aside change nothing" (seed: u64) {
   drawn = Season(seed)
-  without = Season { ..drawn, lines: drawn.lines.filter(line => line.fate is not :refused) }
+  without = Season {
+    ..drawn,
+    lines: drawn.lines.filter(line => line.fate is not :refused | :unreadable),
+  }
+
   expect text(Book { ..unfolded_on(drawn, drawn.today), set_aside: [] })
     == text(unfolded_on(without, drawn.today))
 }
