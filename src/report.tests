@@ -115,3 +115,26 @@ test "the lines that are set aside change nothing" (seed: u64) {
   expect text(Book { ..unfolded_on(drawn, drawn.today), set_aside: [] })
     == text(unfolded_on(without, drawn.today))
 }
+
+test "a later day's report on the same files keeps the past" (seed: u64, start: u8, gap: u8) {
+  drawn = Season(seed)
+  first_day = Int(start) % (drawn.today + 1)
+  earlier = text(unfolded_on(drawn, first_day))
+  later = text(unfolded_on(drawn, first_day + 1 + Int(gap)))
+  for title in ["Missed deadlines", "Set aside"] {
+    expect lines_under(title, earlier).all(line => lines_under(title, later).has(line))
+  }
+
+  for plain in drawn.models {
+    kept = figures_of(plain, later)
+    for line in figures_of(plain, earlier) {
+      is_fixed_price = line.contains(" COP/kg")
+      is_billed_lot = line.contains(" delivered ") and line.ends_with(" COP")
+      if is_fixed_price or is_billed_lot { expect kept.has(line) }
+    }
+  }
+
+  // Nor does anybody turn out to have missed a deadline before the earlier report's day.
+  past = lines_under("Missed deadlines", later).filter(line => line < "{model.date(first_day)}")
+  expect past == lines_under("Missed deadlines", earlier)
+}
