@@ -32,6 +32,8 @@
 - An event is applied whole or not at all. A lot that's more than its delivery's outstanding weight is
   set aside, and so is a payment of more than is billed and unpaid, such as an advance.
 - Payments go to the oldest bills first. Half a peso rounds up. A lot with no score earns no bonus.
+- A bill that's raised at the end of a day, when a right to fix ends unused, is due on the next day at
+  the earliest, even with `payment within 0 days`.
 - A market has one quote a day, which holds for that whole day. A second one is set aside, and so is a
   quote for a market that no contract names.
 - A fixing on a day with no quote is set aside, and the right stays open.

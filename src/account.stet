@@ -58,15 +58,17 @@ pub fn earned_bonus(bonuses: [Bonus], score: Score?) -> PerKg {
   bonuses.filter(bonus => reached >= bonus.score).map(bonus => bonus.per_kg).max() else 0
 }
 
-pub fn Account.receive(edit self, take lot: Lot, prices: Prices, today: Date) {
+pub fn Account.receive(edit self, take lot: Lot, prices: Prices, today: Date, is_day_over: Bool) {
+  // A bill can't fall due on a day that's over, or the buyer would have no chance to pay it.
+  days_to_pay = if is_day_over { max(@days_to_pay, 1) } else { @days_to_pay }
   match prices.per_kg(lot.rate) {
-    some(price) => @bills.push(bill_for(lot, price, today, @days_to_pay))
+    some(price) => @bills.push(bill_for(lot, price, today, days_to_pay))
     none => @unpriced.push(lot)
   }
 }
 
 // Bills the lots whose price has been fixed since they were received.
-pub fn Account.reprice(edit self, prices: Prices, today: Date) {
+pub fn Account.reprice(edit self, prices: Prices, today: Date, is_day_over: Bool) {
   claim @received_kg() == (old self).received_kg()
   claim if (old self).is_priced_by(prices) { @is_priced_by(prices) }
 
@@ -74,7 +76,7 @@ pub fn Account.reprice(edit self, prices: Prices, today: Date) {
   for index, lot in waiting {
     invariant @received_kg() + waiting[index..].sum(each => each.kg) == (old self).received_kg()
 
-    @receive(lot, prices, today)
+    @receive(lot, prices, today, is_day_over)
   }
 }
 

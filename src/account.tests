@@ -1,5 +1,6 @@
 import ./book { Book }
-import ./helpers { reasons, unfolded }
+import ./helpers { day, reasons, unfolded }
+import ./parser
 import ./report
 
 fn amounts_in(book: Book) -> List<Int> { book.deals[0].account.bills.map(bill => bill.amount) }
@@ -51,6 +52,23 @@ test "coffee that's delivered before its price is fixed is billed when it is" {
   // The buyer's days to pay begin when the amount is known.
   expect "{unfolded(terms_text, events_text, "2026-12-01").deals[0].account.bills[0].due}"
     == "2026-11-15"
+}
+
+test "with no days to pay, a bill that's raised at the end of a day is due on the next" {
+  contracts = parser.parse_contracts("""
+    contract finca grower Luz buyer Andes signed 2026-09-01 payment within 0 days
+      both base: Luz fixes FNC by 2026-10-15
+      and all: Luz delivers 30 kg at base by 2026-10-31
+    """)
+  events_text = """
+    2026-10-01 finca: Luz delivers 10 kg for all
+    2026-10-15 market FNC 100
+    2026-10-16 finca: Luz delivers 20 kg for all
+    2026-10-16 finca: Andes pays 3,000
+    """
+  state = book.unfold(contracts, events_text, day("2026-10-17"))
+  expect state.deals[0].account.bills.map(bill => "{bill.due}") == ["2026-10-16", "2026-10-16"]
+  expect not report.text(state).contains("missed the deadline")
 }
 
 test "the largest contract's bill fits" {

@@ -99,9 +99,9 @@ pub fn Deal.apply(edit self, event: Event, markets: Markets) fails Refusal {
 }
 
 // Fixes the prices that were waiting for a quote, if the day has one.
-pub fn Deal.observe(edit self, day: Date, markets: Markets) {
+pub fn Deal.observe(edit self, day: Date, markets: Markets, is_day_over: Bool = false) {
   @prices.observe(day, markets)
-  @account.reprice(@prices, day)
+  @account.reprice(@prices, day, is_day_over)
 }
 
 pub fn Deal.close_day(edit self, day: Date, markets: Markets) {
@@ -112,7 +112,7 @@ pub fn Deal.close_day(edit self, day: Date, markets: Markets) {
   @remainder = ending.close(replace(edit @remainder, :nothing))
   @history += ending.entries
   for (name, formula) in ending.to_fix { @prices.request(name, formula) }
-  @observe(day, markets)
+  @observe(day, markets, is_day_over: true)
 }
 
 // Returns the named piece, if the event's party may act on it on the event's date.
@@ -170,7 +170,7 @@ fn Deal.deliver(edit self, piece: Piece, kg: Weight, score: Score?, date: Date) 
   if outstanding == 0 { @history.push(history.entry(piece, date, :completed)) }
   bonus = account.earned_bonus(delivery.bonuses, score)
   lot = Lot { delivery: piece.name, date, kg, rate: delivery.rate, bonus }
-  @account.receive(lot, @prices, date)
+  @account.receive(lot, @prices, date, is_day_over: false)
 }
 
 fn Deal.choose(edit self, piece: Piece, name: Str, date: Date) {

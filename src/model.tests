@@ -78,7 +78,7 @@ pub fn Model.new(seed: u64, name: Str, quotes: Quotes, today: Int) -> Model {
   grower = ["Luz", "Ana"][rng.below(2)]
   buyer = ["Andes", "Norte"][rng.below(2)]
   signed = rng.below(5)
-  days_to_pay = [1, 3, 10][rng.below(3)]
+  days_to_pay = [0, 1, 10][rng.below(3)]
   var model = Model { rng, quotes, name, grower, buyer, signed, days_to_pay }
   model.terms = model.make_terms(4, Place {})
   for day in 0..=today {
@@ -195,16 +195,16 @@ fn Model.has_turn(self, piece: Piece) -> Bool {
 }
 
 fn Model.live_day(edit self, is_over: Bool) {
-  @settle()
+  @settle(first_chance: @today)
   for _ in 0..@roll(5) {
     (text, fits) = @act()
     @acts.push(Act { day: @today, text, is_refused: not fits })
-    @settle()
+    @settle(first_chance: @today)
   }
 
   if is_over and @today >= @signed {
     @close_day()
-    @settle()
+    @settle(first_chance: @today + 1)
   }
 }
 
@@ -212,8 +212,9 @@ fn Model.fixed_price(self, fixing: Piece) -> Int? {
   @quotes[(fixing.market, try fixing.fixed_on)] + fixing.premium
 }
 
-// Fixes the prices whose right is over, and bills the lots that have a price.
-fn Model.settle(edit self) {
+// Fixes the prices whose right is over, and bills the lots that have a price. A bill is never due
+// before the buyer's first chance to pay it.
+fn Model.settle(edit self, first_chance: Int) {
   for id in 0..@pieces.size {
     piece = copy @pieces[id]
     is_awaited = piece.kind is :fixing and piece.is_over and piece.fixed_on is none
@@ -228,7 +229,7 @@ fn Model.settle(edit self) {
     if lot.is_billed { continue }
     @lots[index].is_billed = true
     amount = ((price + lot.bonus) * lot.weight + 50) / 100
-    @bills.push(Bill { lot, price, amount, due: @today + @days_to_pay })
+    @bills.push(Bill { lot, price, amount, due: max(@today + @days_to_pay, first_chance) })
   }
 }
 

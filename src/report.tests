@@ -138,3 +138,32 @@ test "a later day's report on the same files keeps the past" (seed: u64, start: 
   past = lines_under("Missed deadlines", later).filter(line => line < "{model.date(first_day)}")
   expect past == lines_under("Missed deadlines", earlier)
 }
+
+// The event that carries out a line such as "by DATE  finca: Luz must deliver 1 kg for p0".
+fn carried_out(duty: Str) -> Text {
+  [_, deadline, contract, party, _, verb, amount, _, _, piece, ..] =
+    duty.words().list() else panic("that's how a duty is worded")
+  action = if verb == "pay" { "pays {amount}" } else { "delivers {amount} kg for {piece}" }
+  "{deadline} {contract} {party} {action}"
+}
+
+test "whoever does what the report asks, on its last day, is never blamed for it" (seed: u64) {
+  var drawn = Season(seed)
+  drawn.lines.retain(line => line.subject.starts_with("market"))
+  for today in 0..drawn.today {
+    while lines_under("To do next", text(unfolded_on(drawn, today)))
+          .first_where(line => line.starts_with("by {model.date(today)}"))
+        is some(duty) {
+      drawn.lines.push(season.Line {
+        day: today,
+        subject: "",
+        text: carried_out(duty),
+        fate: :applied,
+      })
+
+      expect unfolded_on(drawn, today).set_aside.all(aside => aside.line < drawn.lines.size)
+    }
+  }
+
+  expect not text(unfolded_on(drawn, drawn.today)).contains("missed the deadline")
+}
