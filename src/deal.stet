@@ -70,6 +70,18 @@ spec fn Deal.offers(self, name: Str, event: Event, markets: Markets) -> Bool {
     }
 }
 
+// Whether the named piece is the party's own delivery, open and in its turn, with that much to
+// come. It may be past its deadline.
+spec fn Deal.awaits(self, name: Str, kg: Weight, event: Event) -> Bool {
+  not @is_closed(name)
+    and not terms.is_waiting(@remainder, name)
+    and terms.named(@remainder, name) is some(piece)
+    and piece.party == event.party
+    and piece.window.first <= event.date
+    and piece.kind is :delivery(delivery)
+    and kg <= delivery.outstanding
+}
+
 pub fn Deal.apply(edit self, event: Event, markets: Markets) fails Refusal {
   // An event that's set aside changes nothing.
   claim if fails { identical(self, old self) }
@@ -81,6 +93,14 @@ pub fn Deal.apply(edit self, event: Event, markets: Markets) fails Refusal {
   }
 
   claim if succeeds and event.action is :choose(name, _) | :fix(name) { @is_closed(name) }
+
+  // Coffee and money are accepted exactly when they're owed, and from the party who owes them.
+  claim if event.action is :deliver(name, kg, _) { succeeds == (old self).awaits(name, kg, event) }
+  claim if event.action is :pay(pesos) {
+    succeeds
+      == (event.party == @contract.buyer
+        and 0 < pesos <= (old @account).bills.sum(bill => bill.unpaid))
+  }
 
   // A delivery moves exactly its weight from outstanding to delivered, and no other event moves
   // any.

@@ -117,9 +117,22 @@ pub fn Term.outstanding(self) -> Kg {
   }
 }
 
+// A term's pieces, whether or not their turn has come, apart from those inside a choice.
+pub spec fn in_force(term: Term) -> [Piece] {
+  match term {
+    :nothing => []
+    :piece(piece) => [piece]
+    :both(left, right) | :then(left, right) => in_force(left) + in_force(right)
+    :until(inner, _) => in_force(inner)
+  }
+}
+
 // The piece with this name, if it's part of the term.
 pub spec fn named(term: Term, name: Str) -> Piece? {
-  claim if result is some(piece) { piece.name == name }
+  claim if result is some(piece) { piece.name == name and in_force(term).has(piece) }
+  claim if result is none {
+    every piece in in_force(term) { piece.name != name }
+  }
 
   match term {
     :nothing => none
@@ -167,6 +180,14 @@ pub fn Term.rewrite(edit self, name: Str, replacement: Term) -> Bool {
   claim owed(self) == match named(old self, name) {
     some(piece) => owed(old self) - piece.outstanding() + owed(replacement)
     none => owed(old self)
+  }
+
+  claim if not result { identical(self, old self) }
+  claim if named(old self, name) is some(gone) {
+    every piece: Piece {
+      in_force(self).count_of(piece) + Int(piece == gone)
+        == in_force(old self).count_of(piece) + in_force(replacement).count_of(piece)
+    }
   }
 
   if self is :piece(piece) and piece.name == name {
