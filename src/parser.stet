@@ -1,9 +1,11 @@
 // Reads a file of contracts. README.md has the grammar.
+part proofs/parser
+
 import time { Date }
 import ./amounts { Kg, PerKg, max_kg }
 import ./terms {
   Alternative, Bonus, Choice, Contract, Delivery, End, Formula, Kind, Mentions, Piece, Rate, Term,
-  Window,
+  Window, clauses, is_fresh, is_sound, times_named,
 }
 import ./words { Mistake, Words }
 
@@ -71,18 +73,25 @@ fn parse_contract(edit input: Words) -> Contract {
     fail Mistake { line: used.line, message: "no piece that's sure to apply fixes {used.name}" }
   }
 
-  Contract { name, grower, buyer, signed, days_to_pay, terms: body, mentions: context.mentions }
+  Contract(name, grower, buyer, signed, days_to_pay, body, context.mentions)
 }
 
 // No connecting word binds tighter than another, so that a contract can be read in only one way.
 fn parse_terms(edit input: Words, edit context: Context) -> Term {
   max_depth 200  // This keeps every walk over the terms within the stack.
+  claim if succeeds { context.has_read(result, old context) }
 
   is_both = not input.is_next(":", ahead: 1) and input.accept("both")
   start_day = context.turn_day
   var parts: List<Term> = [parse_part(edit input, edit context)], end_day = context.turn_day
   if is_both and not input.is_next("and") { fail input.expected("`and`") }
   while input.accept(if is_both { "and" } else { "then" }) {
+    invariant context.follows(old context) and end_day >= start_day
+    invariant every part in parts { context.admits(part) and is_fresh(part, start_day) }
+    invariant every name: Text {
+      parts.sum(part => times_named(part, name)) == context.knows(name) - (old context).knows(name)
+    }
+
     if is_both { context.turn_day = start_day }
     parts.push(parse_part(edit input, edit context))
     end_day = max(end_day, context.turn_day)
@@ -112,6 +121,13 @@ fn parse_end(edit input: Words, edit context: Context) -> End {
 
 // Joins by halves, so that a long list of stages makes a shallow tree.
 fn join(parts: [Term], is_both: Bool) -> Term {
+  claim clauses(result) == parts.flat_map(part => clauses(part))
+  claim every name: Text {
+    times_named(result, name) == parts.sum(part => times_named(part, name))
+  }
+
+  claim terms.in_force(result) == parts.flat_map(part => terms.in_force(part))
+
   if parts is [only] { return only }
   left = join(parts[..parts.size / 2], is_both)
   right = join(parts[parts.size / 2..], is_both)
@@ -119,6 +135,8 @@ fn join(parts: [Term], is_both: Bool) -> Term {
 }
 
 fn parse_part(edit input: Words, edit context: Context) -> Term {
+  claim if succeeds { context.has_read(result, old context) }
+
   if input.is_next(":", ahead: 1) { return :piece(parse_piece(edit input, edit context)) }
   if input.accept("nothing") { return :nothing }
   if not input.is_next("\{") { fail input.expected("a piece's name and a colon, or `\{`") }
@@ -126,6 +144,8 @@ fn parse_part(edit input: Words, edit context: Context) -> Term {
 }
 
 fn parse_braced(edit input: Words, edit context: Context) -> Term {
+  claim if succeeds { context.has_read(result, old context) }
+
   input.skip("\{")
   inner = parse_terms(edit input, edit context)
   input.skip("}")
@@ -133,6 +153,8 @@ fn parse_braced(edit input: Words, edit context: Context) -> Term {
 }
 
 fn parse_piece(edit input: Words, edit context: Context) -> Piece {
+  claim if succeeds { context.has_read(:piece(result), old context) }
+
   line = input.line()
   name = input.name("the piece's name")
   if context.mentions.pieces.has(name) {
@@ -169,6 +191,11 @@ fn parse_piece(edit input: Words, edit context: Context) -> Piece {
 }
 
 fn parse_delivery(edit input: Words, edit context: Context) -> (Window, Delivery) {
+  claim if succeeds { context.has_read_window(result.0, old context) }
+  claim if succeeds {
+    result.1.outstanding == result.1.agreed and not result.1.is_overdue
+  }
+
   line = input.line()
   agreed = input.weight()
   context.total_kg += agreed
@@ -204,10 +231,14 @@ fn parse_right_window(edit input: Words, edit context: Context) -> Window {
 }
 
 fn parse_choice(edit input: Words, edit context: Context) -> Choice {
+  claim if succeeds { context.has_read_all(result.alternatives, old context) }
+
   start_day = context.turn_day
   var alternatives = List<Alternative>(), end_day = start_day
   input.skip("either")
   loop {
+    invariant context.has_read_all(alternatives, old context) and end_day >= start_day
+
     line = input.line()
     name = input.name("an alternative's name")
     if alternatives.any(other => other.name == name) {
@@ -232,6 +263,8 @@ fn parse_choice(edit input: Words, edit context: Context) -> Choice {
 }
 
 fn parse_window(edit input: Words, edit context: Context) -> Window {
+  claim if succeeds { context.has_read_window(result, old context) }
+
   line = input.line()
   first = if input.accept("from") { parse_date(edit input, edit context) } else { context.signed }
   input.skip("by")

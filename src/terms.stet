@@ -2,14 +2,29 @@
 import time { Date }
 import ./amounts { Days, Kg, PerKg, Score, Weight }
 
-pub data Contract {
-  name: Text,
-  grower: Text,
-  buyer: Text,
+pub type Contract {
+  pub readonly name: Text,
+  pub readonly grower: Text,
+  pub readonly buyer: Text,
+  pub readonly signed: Date,
+  pub readonly days_to_pay: Days,
+  pub readonly terms: Term,
+  pub readonly mentions: Mentions,
+}
+  claim is_well_formed(@terms, @signed, @grower, @mentions)
+
+pub fn Contract.new(
+  take name: Text,
+  take grower: Text,
+  take buyer: Text,
   signed: Date,
   days_to_pay: Days,
-  terms: Term,
-  mentions: Mentions,
+  take terms: Term,
+  take mentions: Mentions,
+) -> Contract {
+  proved require is_well_formed(terms, signed, grower, mentions)
+
+  Contract { name, grower, buyer, signed, days_to_pay, terms, mentions }
 }
 
 // All that a contract's terms mention, even inside alternatives.
@@ -124,6 +139,75 @@ pub spec fn in_force(term: Term) -> [Piece] {
     :piece(piece) => [piece]
     :both(left, right) | :then(left, right) => in_force(left) + in_force(right)
     :until(inner, _) => in_force(inner)
+  }
+}
+
+// A piece as it was signed, before anything was delivered or missed.
+pub spec fn as_signed(piece: Piece) -> Piece {
+  :delivery(delivery) = piece.kind else return piece
+  untouched = Delivery { ..delivery, outstanding: delivery.agreed, is_overdue: false }
+  Piece { ..piece, kind: :delivery(untouched) }
+}
+
+// All of a term's pieces as they were signed, even those inside a choice.
+pub spec fn clauses(term: Term) -> [Piece] {
+  match term {
+    :nothing => []
+    :piece(piece) => match piece.kind {
+      :choice(choice) => [piece] + choice.alternatives.flat_map(each => clauses(each.terms))
+      :delivery(_) | :fixing(_) => [as_signed(piece)]
+    }
+    :both(left, right) | :then(left, right) => clauses(left) + clauses(right)
+    :until(inner, _) => clauses(inner)
+  }
+}
+
+// Whether nothing in force has been delivered or missed, and nothing is due before the given day.
+pub spec fn is_fresh(term: Term, day_number: Int) -> Bool {
+  every piece in in_force(term) {
+    piece == as_signed(piece) and day_number <= piece.window.last.day_number()
+  }
+}
+
+// Each deadline is among the days that are visited, and an alternative is due after its choice.
+pub spec fn is_sound(clause: Piece, signed: Date, grower: Text, mentions: Mentions) -> Bool {
+  signed <= clause.window.first <= clause.window.last
+    and mentions.dates.has(clause.window.last)
+    and match clause.kind {
+      :delivery(_) => clause.party == grower
+      :fixing(formula) => mentions.markets.has(formula.market)
+      :choice(choice) => every alternative in choice.alternatives {
+        is_fresh(alternative.terms, clause.window.last.day_number() + 1)
+      }
+    }
+}
+
+// What the rules rely on in a contract's terms, including that no two pieces share a name.
+pub spec fn is_well_formed(term: Term, signed: Date, grower: Text, mentions: Mentions) -> Bool {
+  is_fresh(term, signed.day_number())
+    and clauses(term).all(clause => is_sound(clause, signed, grower, mentions))
+    and every name: Text { times_named(term, name) <= 1 }
+}
+
+// How many of a term's pieces have this name, even inside a choice.
+pub spec fn times_named(term: Term, name: Text) -> Int {
+  clauses(term).count(clause => clause.name == name)
+}
+
+proof fn names_in_alternatives(alternatives: [Alternative], name: Text) {
+  claim alternatives.flat_map(each => clauses(each.terms)).count(clause => clause.name == name)
+    == alternatives.sum(each => times_named(each.terms, name))
+}
+
+pub proof fn names_in_choice(term: Term, name: Text) {
+  about times_named(term, name)
+  claim if term is :piece(piece) and piece.kind is :choice(choice) {
+    times_named(term, name)
+      == Int(piece.name == name) + choice.alternatives.sum(each => times_named(each.terms, name))
+  }
+
+  if term is :piece(piece) and piece.kind is :choice(choice) {
+    names_in_alternatives(choice.alternatives, name)
   }
 }
 
