@@ -1,8 +1,8 @@
 // Rewrites a remainder at the end of a day, for what happens without anyone acting.
 import time { Date }
-import ./history { Entry }
+import ./history { Entry, times_closed }
 import ./market { Markets }
-import ./terms { Delivery, End, Formula, Piece, Term, firm, owed }
+import ./terms { Delivery, End, Formula, Piece, Term, firm, owed, stems_from, times_named }
 
 // The day that's ending, and what that has caused so far.
 pub data Closing {
@@ -17,6 +17,12 @@ pub fn Closing.close(edit self, take term: Term, is_waiting: Bool = false) -> Te
   // What's owed changes only by what the history records.
   claim owed(result) - history.added(@entries) == owed(old term) - history.added(old @entries)
   claim firm(result) >= firm(old term)
+  claim stems_from(result, old term)
+  claim every entry in @entries { (old @entries).has(entry) or entry.stems_from(old term) }
+  claim every name: Text {
+    times_named(result, name) + times_closed(@entries, name)
+      <= times_named(old term, name) + times_closed(old @entries, name)
+  }
 
   match take term {
     :nothing => :nothing
@@ -44,6 +50,12 @@ fn Closing.has_reached(self, end: End) -> Bool {
 fn Closing.call_off(edit self, take term: Term, end: End) -> Term {
   claim owed(result) - history.added(@entries) == owed(old term) - history.added(old @entries)
   claim firm(result) == firm(old term) and owed(result) == firm(old term)
+  claim stems_from(result, old term)
+  claim every entry in @entries { (old @entries).has(entry) or entry.stems_from(old term) }
+  claim every name: Text {
+    times_named(result, name) + times_closed(@entries, name)
+      <= times_named(old term, name) + times_closed(old @entries, name)
+  }
 
   match take term {
     :nothing => :nothing
@@ -60,9 +72,19 @@ fn Closing.call_off(edit self, take term: Term, end: End) -> Term {
 }
 
 fn Closing.expire(edit self, take piece: Piece, is_waiting: Bool) -> Term {
+  proved require piece.window.last <= @day
   claim owed(result) - history.added(@entries)
     == (old piece).outstanding() - history.added(old @entries)
   claim firm(result) >= firm(:piece(old piece))
+  claim stems_from(result, :piece(old piece))
+  claim every entry in @entries {
+    (old @entries).has(entry) or entry.stems_from(:piece(old piece))
+  }
+
+  claim every name: Text {
+    times_named(result, name) + times_closed(@entries, name)
+      <= times_named(:piece(old piece), name) + times_closed(old @entries, name)
+  }
 
   match piece.kind {
     :delivery(delivery) => {
@@ -74,6 +96,7 @@ fn Closing.expire(edit self, take piece: Piece, is_waiting: Bool) -> Term {
       selected = choice.default().map(default => history.selection(default))
       @entries.push(history.entry(piece, @day, :lapsed(selected, is_waiting)))
       default = choice.default() else return :nothing
+      proof terms.alternative_is_part(piece, default)
       @close(default.terms, is_waiting)
     }
     :fixing(formula) => {

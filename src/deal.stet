@@ -7,7 +7,7 @@ import ./events { Event }
 import ./history { Entry }
 import ./market { Markets }
 import ./prices { Prices }
-import ./terms { Contract, Delivery, Piece, Term, owed }
+import ./terms { Contract, Delivery, Piece, Term, in_force, owed, times_named }
 
 pub type Deal {
   pub readonly contract: Contract,
@@ -19,6 +19,18 @@ pub type Deal {
 }
   // Delivered and outstanding kilograms add up to the amount agreed.
   claim @delivered + owed(@remainder) == owed(@contract.terms) + history.added(@history)
+
+  // What remains has the parties, windows, prices and bonuses that were signed.
+  claim terms.stems_from(@remainder, @contract.terms)
+
+  // Nothing is on record but what the signed contract allows: in particular, each choice and
+  // fixing was by the party that it names, within the window that it gives.
+  claim every entry in @history { entry.stems_from(@contract.terms) }
+
+  // A piece closes at most once, and doesn't remain after it has.
+  claim every name: Text {
+    times_named(@remainder, name) + history.times_closed(@history, name) <= 1
+  }
 
   // Every kilogram that's delivered is billed once, or is waiting for its price.
   claim @delivered == @account.received_kg()
@@ -135,6 +147,12 @@ pub fn Deal.close_day(edit self, day: Date, markets: Markets) {
   @observe(day, markets, is_day_over: true)
 }
 
+spec fn Deal.is_open(self, piece: Piece, date: Date) -> Bool {
+  terms.named(@remainder, piece.name) == piece
+    and piece.window.first <= date
+    and (date <= piece.window.last or piece.kind is :delivery(_))
+}
+
 // Returns the named piece, if the event's party may act on it on the event's date.
 fn Deal.piece_for(self, name: Str, event: Event) -> Piece {
   claim if succeeds { terms.named(@remainder, name) == result }
@@ -171,7 +189,7 @@ fn Deal.why_absent(self, name: Str) -> Text {
 }
 
 fn Deal.deliver(edit self, piece: Piece, kg: Weight, score: Score?, date: Date) {
-  proved require terms.named(@remainder, piece.name) == piece
+  proved require @is_open(piece, date)
 
   :delivery(delivery) = piece.kind else fail Refusal { reason: "{piece.name} isn't a delivery" }
   if kg > delivery.outstanding {
@@ -194,17 +212,21 @@ fn Deal.deliver(edit self, piece: Piece, kg: Weight, score: Score?, date: Date) 
 }
 
 fn Deal.choose(edit self, piece: Piece, name: Str, date: Date) {
-  proved require terms.named(@remainder, piece.name) == piece
+  proved require @is_open(piece, date)
 
   :choice(choice) = piece.kind else fail Refusal { reason: "{piece.name} isn't a choice" }
   alternative = choice.alternatives.first_where(each => each.name == name)
     else fail Refusal { reason: "{piece.name} offers {choice.menu()}, but not {name}" }
+  proof terms.alternative_is_part(piece, alternative)
   _ = @remainder.rewrite(piece.name, alternative.terms)
-  @history.push(history.entry(piece, date, :chosen(history.selection(alternative))))
+  entry = history.entry(piece, date, :chosen(history.selection(alternative)))
+  prove entry.fits(piece)
+  prove terms.clauses(@contract.terms).has(piece)
+  @history.push(entry)
 }
 
 fn Deal.fix(edit self, piece: Piece, date: Date, markets: Markets) {
-  proved require terms.named(@remainder, piece.name) == piece
+  proved require @is_open(piece, date)
 
   :fixing(formula) = piece.kind else fail Refusal { reason: "{piece.name} isn't a price" }
   if markets.quote(formula.market, date) is none {

@@ -1,7 +1,7 @@
 // What has happened to a contract's pieces.
 import time { Date }
 import ./amounts { Kg, kg_text }
-import ./terms { Alternative, End, Piece }
+import ./terms { Alternative, End, Piece, Term }
 
 pub data Entry { date: Date, piece: Text, party: Text, outcome: Outcome }
 
@@ -48,6 +48,31 @@ pub fn Entry.added_kg(self) -> Kg {
 }
 
 pub spec fn added(entries: [Entry]) -> Kg { entries.sum(each => each.added_kg()) }
+
+// Whether the entry tells of this signed piece and its party, on a day when that could happen.
+pub spec fn Entry.fits(self, clause: Piece) -> Bool {
+  @piece == clause.name and @party == clause.party and match @outcome {
+    :completed => clause.kind is :delivery(_) and clause.window.first <= @date
+    :missed(short) => clause.kind is :delivery(delivery)
+      and 0 < short <= delivery.agreed
+      and clause.window.last <= @date
+    :chosen(selected) => clause.kind is :choice(choice)
+      and choice.alternatives.any(each => each.name == selected.name)
+      and clause.window.first <= @date <= clause.window.last
+    :fixed => clause.kind is :fixing(_) and clause.window.first <= @date <= clause.window.last
+    :lapsed(_, _) => clause.kind is not :delivery(_) and clause.window.last <= @date
+    :ended(_, _) => true
+  }
+}
+
+pub spec fn Entry.stems_from(self, term: Term) -> Bool {
+  any clause in terms.clauses(term) { @fits(clause) }
+}
+
+// How many entries have closed the named piece.
+pub spec fn times_closed(entries: [Entry], name: Text) -> Int {
+  entries.count(each => each.piece == name and each.outcome is not :missed(_))
+}
 
 pub fn Entry.sentence(self) -> Text {
   match @outcome {

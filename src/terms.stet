@@ -151,6 +151,8 @@ pub spec fn as_signed(piece: Piece) -> Piece {
 
 // All of a term's pieces as they were signed, even those inside a choice.
 pub spec fn clauses(term: Term) -> [Piece] {
+  claim every piece in in_force(term) { result.has(as_signed(piece)) }
+
   match term {
     :nothing => []
     :piece(piece) => match piece.kind {
@@ -160,6 +162,11 @@ pub spec fn clauses(term: Term) -> [Piece] {
     :both(left, right) | :then(left, right) => clauses(left) + clauses(right)
     :until(inner, _) => clauses(inner)
   }
+}
+
+// Whether each of a term's pieces is one of the other's, with the same party, window and terms.
+pub spec fn stems_from(term: Term, source: Term) -> Bool {
+  every clause in clauses(term) { clauses(source).has(clause) }
 }
 
 // Whether nothing in force has been delivered or missed, and nothing is due before the given day.
@@ -211,9 +218,19 @@ pub proof fn names_in_choice(term: Term, name: Text) {
   }
 }
 
+pub proof fn alternative_is_part(piece: Piece, alternative: Alternative) {
+  require piece.kind is :choice(choice) and choice.alternatives.has(alternative)
+  claim stems_from(alternative.terms, :piece(piece))
+  claim every name: Text {
+    times_named(alternative.terms, name) + Int(piece.name == name)
+      <= times_named(:piece(piece), name)
+  }
+}
+
 // The piece with this name, if it's part of the term.
 pub spec fn named(term: Term, name: Str) -> Piece? {
   claim if result is some(piece) { piece.name == name and in_force(term).has(piece) }
+  claim if result is some(piece) { stems_from(:piece(piece), term) }
   claim if result is none {
     every piece in in_force(term) { piece.name != name }
   }
@@ -267,6 +284,17 @@ pub fn Term.rewrite(edit self, name: Str, replacement: Term) -> Bool {
   }
 
   claim if not result { identical(self, old self) }
+  claim every clause in clauses(self) {
+    clauses(old self).has(clause) or clauses(replacement).has(clause)
+  }
+
+  claim if named(old self, name) is some(gone) {
+    every other: Text {
+      times_named(self, other) + times_named(:piece(gone), other)
+        == times_named(old self, other) + times_named(replacement, other)
+    }
+  }
+
   claim if named(old self, name) is some(gone) {
     every piece: Piece {
       in_force(self).count_of(piece) + Int(piece == gone)
