@@ -2,7 +2,9 @@
 import time { Date }
 import ./history { Entry, times_closed }
 import ./market { Markets }
-import ./terms { Delivery, End, Formula, Piece, Term, firm, owed, stems_from, times_named }
+import ./terms {
+  Delivery, End, Formula, Piece, Term, firm, in_force, in_turn, owed, stems_from, times_named,
+}
 
 // The day that's ending, and what that has caused so far.
 pub data Closing {
@@ -12,11 +14,41 @@ pub data Closing {
   to_fix: List<(Text, Formula)> = [],  // the rights to fix a price that have ended unused
 }
 
+// The pieces inside an `until` that takes effect at the end of the day.
+pub spec fn cut_off(term: Term, day: Date, markets: Markets) -> [Piece] {
+  match term {
+    :nothing | :piece(_) => []
+    :both(left, right) | :then(left, right) =>
+      cut_off(left, day, markets) + cut_off(right, day, markets)
+    :until(inner, end) => {
+      is_reached = match end {
+        :date(date) => date <= day
+        :above(market, limit) => (markets.quote(market, day) else limit) > limit
+        :below(market, limit) => (markets.quote(market, day) else limit) < limit
+      }
+
+      if is_reached { in_force(inner) } else { cut_off(inner, day, markets) }
+    }
+  }
+}
+
+// Whether each piece that isn't due or cut off is still there, and hasn't lost its turn.
+pub spec fn spares(before: Term, after: Term, day: Date, markets: Markets) -> Bool {
+  cut = cut_off(before, day, markets)
+  (every piece in in_force(before) {
+    piece.window.last <= day or cut.has(piece) or in_force(after).has(piece)
+  })
+    and every piece in in_turn(before) {
+      piece.window.last <= day or cut.has(piece) or in_turn(after).has(piece)
+    }
+}
+
 // `is_waiting` says whether the whole term is waiting for an earlier piece.
 pub fn Closing.close(edit self, take term: Term, is_waiting: Bool = false) -> Term {
   // What's owed changes only by what the history records.
   claim owed(result) - history.added(@entries) == owed(old term) - history.added(old @entries)
   claim firm(result) >= firm(old term)
+  claim spares(old term, result, @day, @markets)
   claim stems_from(result, old term)
   claim every entry in @entries { (old @entries).has(entry) or entry.stems_from(old term) }
   claim every name: Text {

@@ -7,7 +7,7 @@ import ./events { Event }
 import ./history { Entry }
 import ./market { Markets }
 import ./prices { Prices }
-import ./terms { Contract, Delivery, Piece, Term, in_force, owed, times_named }
+import ./terms { Contract, Delivery, Piece, Term, clauses, in_force, in_turn, owed, times_named }
 
 pub type Deal {
   pub readonly contract: Contract,
@@ -40,6 +40,9 @@ pub type Deal {
 
   // A fixed price never changes.
   claim every method { prices.keeps_fixed(old @prices, @prices) }
+
+  // The contract stays as it was signed.
+  claim every method { identical(@contract, old @contract) }
 
   // The history only grows, so a piece that has closed stays closed, and a miss stays on record.
   claim every method { (old @history).is_prefix_of(@history) }
@@ -106,6 +109,35 @@ pub fn Deal.apply(edit self, event: Event, markets: Markets) fails Refusal {
 
   claim if succeeds and event.action is :choose(name, _) | :fix(name) { @is_closed(name) }
 
+  // The party and the window that count are those that were signed.
+  claim if succeeds {
+    event.action is :pay(_) or any clause in clauses(@contract.terms) {
+      event.action.is_about(clause.name)
+        and event.party == clause.party
+        and clause.window.first <= event.date
+        and (event.date <= clause.window.last or event.action is :deliver(_, _, _))
+    }
+  }
+
+  // No event takes away another piece, or its turn.
+  claim every piece in in_force(old @remainder) {
+    event.action.is_about(piece.name) or in_force(@remainder).has(piece)
+  }
+
+  claim every piece in in_turn(old @remainder) {
+    event.action.is_about(piece.name) or in_turn(@remainder).has(piece)
+  }
+
+  // A choice brings in the alternative that was asked for.
+  claim if succeeds and event.action is :choose(name, wanted) {
+    terms.named(old @remainder, name) is some(right)
+      and right.kind is :choice(choice)
+      and any alternative in choice.alternatives {
+        alternative.name == wanted
+          and in_force(alternative.terms).all(piece => in_force(@remainder).has(piece))
+      }
+  }
+
   // Coffee and money are accepted exactly when they're owed, and from the party who owes them.
   claim if event.action is :deliver(name, kg, _) { succeeds == (old self).awaits(name, kg, event) }
   claim if event.action is :pay(pesos) {
@@ -130,8 +162,19 @@ pub fn Deal.apply(edit self, event: Event, markets: Markets) fails Refusal {
   }
 }
 
+// What `apply` looks up by name is the piece that remains, so its party can always use it.
+pub proof fn remaining_piece_is_usable(deal: Deal, piece: Piece) {
+  require in_force(deal.remainder).has(piece)
+  claim terms.named(deal.remainder, piece.name) == piece and not deal.is_closed(piece.name)
+  claim terms.is_waiting(deal.remainder, piece.name) == not in_turn(deal.remainder).has(piece)
+
+  terms.found_by_name(deal.remainder, piece)
+}
+
 // Fixes the prices that were waiting for a quote, if the day has one.
 pub fn Deal.observe(edit self, day: Date, markets: Markets, is_day_over: Bool = false) {
+  claim identical(@remainder, old @remainder) and identical(@history, old @history)
+
   @prices.observe(day, markets)
   @account.reprice(@prices, day, is_day_over)
 }
@@ -139,6 +182,9 @@ pub fn Deal.observe(edit self, day: Date, markets: Markets, is_day_over: Bool = 
 pub fn Deal.close_day(edit self, day: Date, markets: Markets) {
   // The passing of time never shrinks a delivery that's begun or overdue.
   claim terms.firm(@remainder) >= terms.firm(old @remainder)
+
+  // An unused right stays open until its last day is over, unless an `until` ends it.
+  claim closing.spares(old @remainder, @remainder, day, markets)
 
   var ending = Closing { day, markets }
   @remainder = ending.close(replace(edit @remainder, :nothing))
@@ -221,7 +267,7 @@ fn Deal.choose(edit self, piece: Piece, name: Str, date: Date) {
   _ = @remainder.rewrite(piece.name, alternative.terms)
   entry = history.entry(piece, date, :chosen(history.selection(alternative)))
   prove entry.fits(piece)
-  prove terms.clauses(@contract.terms).has(piece)
+  prove clauses(@contract.terms).has(piece)
   @history.push(entry)
 }
 

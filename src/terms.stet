@@ -142,6 +142,18 @@ pub spec fn in_force(term: Term) -> [Piece] {
   }
 }
 
+// Those of them that aren't waiting for another.
+pub spec fn in_turn(term: Term) -> [Piece] {
+  claim every piece in result { in_force(term).has(piece) }
+
+  match term {
+    :nothing => []
+    :piece(piece) => [piece]
+    :both(left, right) => in_turn(left) + in_turn(right)
+    :then(inner, _) | :until(inner, _) => in_turn(inner)
+  }
+}
+
 // A piece as it was signed, before anything was delivered or missed.
 pub spec fn as_signed(piece: Piece) -> Piece {
   :delivery(delivery) = piece.kind else return piece
@@ -257,6 +269,13 @@ pub spec fn is_waiting(term: Term, name: Str) -> Bool {
   }
 }
 
+// A name that's used once leads to its piece.
+pub proof fn found_by_name(term: Term, piece: Piece) {
+  require in_force(term).has(piece) and times_named(term, piece.name) <= 1
+  claim named(term, piece.name) == piece
+  claim is_waiting(term, piece.name) == not in_turn(term).has(piece)
+}
+
 pub data Found { piece: read Piece, is_waiting: Bool }
 
 pub fn Term.find(self, name: Str) -> Found? {
@@ -284,6 +303,7 @@ pub fn Term.rewrite(edit self, name: Str, replacement: Term) -> Bool {
   }
 
   claim if not result { identical(self, old self) }
+  claim every piece in in_turn(old self) { piece.name == name or in_turn(self).has(piece) }
   claim every clause in clauses(self) {
     clauses(old self).has(clause) or clauses(replacement).has(clause)
   }
@@ -330,6 +350,8 @@ fn tidied(take term: Term) -> Term {
 
 // The pieces that aren't waiting for another, in the order they were written.
 pub fn Term.pieces_in_turn(self) -> List<Piece> {
+  claim result == in_turn(self)
+
   match self {
     :nothing => []
     :piece(piece) => [piece]
