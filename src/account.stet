@@ -2,10 +2,25 @@
 import time { Date }
 import ./amounts { Days, Kg, PerKg, Score, Weight }
 import ./prices { Prices }
-import ./terms { Bonus, Rate }
+import ./terms { Bonus, Piece, Rate }
 
 // Coffee that was handed over at one time, for one delivery.
-pub data Lot { delivery: Text, date: Date, kg: Weight, rate: Rate, bonus: PerKg }
+pub data Lot { delivery: Text, date: Date, kg: Weight, score: Score?, rate: Rate, bonus: PerKg }
+
+// Whether the lot is for this signed delivery, at its price and the best bonus that it reaches.
+pub spec fn Lot.fits(self, clause: Piece) -> Bool {
+  clause.name == @delivery
+    and clause.window.first <= @date
+    and clause.kind is :delivery(delivery)
+    and @rate == delivery.rate
+    and is_best_bonus(@bonus, delivery.bonuses, @score)
+}
+
+pub spec fn is_best_bonus(per_kg: PerKg, bonuses: [Bonus], score: Score?) -> Bool {
+  given = score else return per_kg == 0
+  bonuses.all(bonus => given < bonus.score or bonus.per_kg <= per_kg)
+    and (per_kg == 0 or bonuses.any(bonus => given >= bonus.score and bonus.per_kg == per_kg))
+}
 
 pub data Bill {
   lot: Lot,
@@ -38,27 +53,31 @@ pub spec fn Account.received_kg(self) -> Kg {
   @bills.sum(bill => bill.lot.kg) + @unpriced.sum(lot => lot.kg)
 }
 
+pub spec fn Account.lots(self) -> [Lot] { @bills.map(bill => bill.lot) + @unpriced }
+
 pub spec fn Account.is_priced_by(self, prices: Prices) -> Bool {
   every bill in @bills { prices.per_kg(bill.lot.rate) == bill.price }
+}
+
+pub spec fn Account.has_billed_all(self, prices: Prices) -> Bool {
+  every lot in @unpriced { prices.per_kg(lot.rate) is none }
 }
 
 pub fn Account.new(days_to_pay: Days) -> Account { Account { days_to_pay } }
 
 // Bonuses don't add up: a lot earns the best one that its score reaches.
 pub fn earned_bonus(bonuses: [Bonus], score: Score?) -> PerKg {
-  claim every bonus in bonuses {
-    if score is some(given) and given >= bonus.score { result >= bonus.per_kg }
-  }
-
-  claim result == 0 or any bonus in bonuses {
-    score is some(given) and given >= bonus.score and result == bonus.per_kg
-  }
+  claim is_best_bonus(result, bonuses, score)
 
   reached = score else return 0
   bonuses.filter(bonus => reached >= bonus.score).map(bonus => bonus.per_kg).max() else 0
 }
 
 pub fn Account.receive(edit self, take lot: Lot, prices: Prices, today: Date, is_day_over: Bool) {
+  claim every each: Lot {
+    @lots().count_of(each) == (old self).lots().count_of(each) + Int(each == old lot)
+  }
+
   // A bill can't fall due on a day that's over, or the buyer would have no chance to pay it.
   days_to_pay = if is_day_over { max(@days_to_pay, 1) } else { @days_to_pay }
   match prices.per_kg(lot.rate) {
@@ -71,10 +90,14 @@ pub fn Account.receive(edit self, take lot: Lot, prices: Prices, today: Date, is
 pub fn Account.reprice(edit self, prices: Prices, today: Date, is_day_over: Bool) {
   claim @received_kg() == (old self).received_kg()
   claim if (old self).is_priced_by(prices) { @is_priced_by(prices) }
+  claim @has_billed_all(prices) and is_permutation(@lots(), (old self).lots())
 
   waiting = replace(edit @unpriced, [])
   for index, lot in waiting {
     invariant @received_kg() + waiting[index..].sum(each => each.kg) == (old self).received_kg()
+    invariant every each: Lot {
+      @lots().count_of(each) + waiting[index..].count_of(each) == (old self).lots().count_of(each)
+    }
 
     @receive(lot, prices, today, is_day_over)
   }
@@ -92,6 +115,7 @@ pub fn Account.pay(edit self, payment: Payment) -> Bool {
   claim result == (0 < payment.pesos <= (old @bills).sum(bill => bill.unpaid))
   claim if not result { identical(self, old self) }
   claim @received_kg() == (old self).received_kg()
+  claim @lots() == (old self).lots() and @unpriced == old @unpriced
   claim @bills.size == (old @bills).size and every index, bill in @bills {
     bill.lot == (old @bills)[index].lot and bill.price == (old @bills)[index].price
   }

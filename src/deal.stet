@@ -38,6 +38,14 @@ pub type Deal {
   // Every bill is at the price that was stated or fixed for its delivery.
   claim @account.is_priced_by(@prices)
 
+  // A lot is billed as soon as its price is known.
+  claim @account.has_billed_all(@prices)
+
+  // Every lot has the price and the bonus that were signed for its delivery.
+  claim every lot in @account.lots() {
+    any clause in clauses(@contract.terms) { lot.fits(clause) }
+  }
+
   // A fixed price never changes.
   claim every method { prices.keeps_fixed(old @prices, @prices) }
 
@@ -154,6 +162,29 @@ pub fn Deal.apply(edit self, event: Event, markets: Markets) fails Refusal {
 
   claim if event.action is not :deliver(_, _, _) { @delivered == old @delivered }
 
+  // A delivery adds one lot, just as it was reported, and no other event adds or alters one.
+  claim if succeeds and event.action is :deliver(name, kg, score) {
+    terms.named(old @remainder, name) is some(piece)
+      and piece.kind is :delivery(delivery)
+      and is_permutation(
+        @account.lots(),
+        (old @account).lots() + [
+          Lot {
+            delivery: name,
+            date: event.date,
+            kg,
+            score,
+            rate: delivery.rate,
+            bonus: account.earned_bonus(delivery.bonuses, score),
+          },
+        ],
+      )
+  }
+
+  claim if event.action is not :deliver(_, _, _) {
+    is_permutation(@account.lots(), (old @account).lots())
+  }
+
   match event.action {
     :deliver(name, kg, score) => @deliver(@piece_for(name, event), kg, score, event.date)
     :choose(name, alternative) => @choose(@piece_for(name, event), alternative, event.date)
@@ -174,6 +205,7 @@ pub proof fn remaining_piece_is_usable(deal: Deal, piece: Piece) {
 // Fixes the prices that were waiting for a quote, if the day has one.
 pub fn Deal.observe(edit self, day: Date, markets: Markets, is_day_over: Bool = false) {
   claim identical(@remainder, old @remainder) and identical(@history, old @history)
+  claim is_permutation(@account.lots(), (old @account).lots())
 
   @prices.observe(day, markets)
   @account.reprice(@prices, day, is_day_over)
@@ -253,7 +285,7 @@ fn Deal.deliver(edit self, piece: Piece, kg: Weight, score: Score?, date: Date) 
   @delivered += kg
   if outstanding == 0 { @history.push(history.entry(piece, date, :completed)) }
   bonus = account.earned_bonus(delivery.bonuses, score)
-  lot = Lot { delivery: piece.name, date, kg, rate: delivery.rate, bonus }
+  lot = Lot { delivery: piece.name, date, kg, score, rate: delivery.rate, bonus }
   @account.receive(lot, @prices, date, is_day_over: false)
 }
 
