@@ -43,12 +43,32 @@ pub spec fn spares(before: Term, after: Term, day: Date, markets: Markets) -> Bo
     }
 }
 
+// Whether the piece is a right to fix by that formula, which has ended today.
+pub spec fn Closing.has_ended(self, name: Text, formula: Formula, term: Term) -> Bool {
+  terms.has_fixing(term, name, formula) and history.closes(@entries, name, @day)
+}
+
+// Whether each right to fix that has left the term is to be fixed, and no other is.
+spec fn Closing.fixes_ended(self, earlier: Closing, before: Term, after: Term) -> Bool {
+  earlier.entries.is_prefix_of(@entries)
+    and earlier.to_fix.is_prefix_of(@to_fix)
+    and (every each in @to_fix {
+      earlier.to_fix.has(each) or @has_ended(each.0, each.1, before)
+    })
+    and every piece in in_force(before) {
+      if piece.kind is :fixing(formula) {
+        in_force(after).has(piece) or @to_fix.has((piece.name, formula))
+      }
+    }
+}
+
 // `is_waiting` says whether the whole term is waiting for an earlier piece.
 pub fn Closing.close(edit self, take term: Term, is_waiting: Bool = false) -> Term {
   // What's owed changes only by what the history records.
   claim owed(result) - history.added(@entries) == owed(old term) - history.added(old @entries)
   claim firm(result) >= firm(old term)
   claim spares(old term, result, @day, @markets)
+  claim @fixes_ended(old self, old term, result)
   claim stems_from(result, old term)
   claim every entry in @entries { (old @entries).has(entry) or entry.stems_from(old term) }
   claim every name: Text {
@@ -82,6 +102,7 @@ fn Closing.has_reached(self, end: End) -> Bool {
 fn Closing.call_off(edit self, take term: Term, end: End) -> Term {
   claim owed(result) - history.added(@entries) == owed(old term) - history.added(old @entries)
   claim firm(result) == firm(old term) and owed(result) == firm(old term)
+  claim @fixes_ended(old self, old term, result)
   claim stems_from(result, old term)
   claim every entry in @entries { (old @entries).has(entry) or entry.stems_from(old term) }
   claim every name: Text {
@@ -108,6 +129,7 @@ fn Closing.expire(edit self, take piece: Piece, is_waiting: Bool) -> Term {
   claim owed(result) - history.added(@entries)
     == (old piece).outstanding() - history.added(old @entries)
   claim firm(result) >= firm(:piece(old piece))
+  claim @fixes_ended(old self, :piece(old piece), result)
   claim stems_from(result, :piece(old piece))
   claim every entry in @entries {
     (old @entries).has(entry) or entry.stems_from(:piece(old piece))

@@ -46,6 +46,13 @@ pub type Deal {
     any clause in clauses(@contract.terms) { lot.fits(clause) }
   }
 
+  // Each price has the market and premium that were signed, and was asked for on the day that its
+  // right was used or ended.
+  claim every name, price in @prices.by_name {
+    terms.has_fixing(@contract.terms, name, price.formula)
+      and history.closes(@history, name, price.asked_on)
+  }
+
   // A fixed price never changes.
   claim every method { prices.keeps_fixed(old @prices, @prices) }
 
@@ -105,6 +112,32 @@ spec fn Deal.awaits(self, name: Str, kg: Weight, event: Event) -> Bool {
     and kg <= delivery.outstanding
 }
 
+spec fn Deal.has_chosen(self, before: Deal, name: Str, wanted: Str) -> Bool {
+  opaque
+  terms.named(before.remainder, name) is some(right)
+    and right.kind is :choice(choice)
+    and any alternative in choice.alternatives {
+      alternative.name == wanted
+        and in_force(alternative.terms).all(piece => in_force(@remainder).has(piece))
+    }
+}
+
+spec fn Deal.has_received(
+  self,
+  before: Deal,
+  name: Text,
+  kg: Weight,
+  score: Score?,
+  date: Date,
+) -> Bool {
+  opaque
+  piece = terms.named(before.remainder, name) else return false
+  :delivery(delivery) = piece.kind else return false
+  bonus = account.earned_bonus(delivery.bonuses, score)
+  lot = Lot { delivery: name, date, kg, score, rate: delivery.rate, bonus }
+  is_permutation(@account.lots(), before.account.lots() + [lot])
+}
+
 pub fn Deal.apply(edit self, event: Event, markets: Markets) fails Refusal {
   // An event that's set aside changes nothing.
   claim if fails { identical(self, old self) }
@@ -118,32 +151,20 @@ pub fn Deal.apply(edit self, event: Event, markets: Markets) fails Refusal {
   claim if succeeds and event.action is :choose(name, _) | :fix(name) { @is_closed(name) }
 
   // The party and the window that count are those that were signed.
-  claim if succeeds {
-    event.action is :pay(_) or any clause in clauses(@contract.terms) {
-      event.action.is_about(clause.name)
-        and event.party == clause.party
-        and clause.window.first <= event.date
-        and (event.date <= clause.window.last or event.action is :deliver(_, _, _))
-    }
+  claim if succeeds and event.action is :deliver(name, _, _) | :choose(name, _) | :fix(name) {
+    @contract.grants(name, event.party, event.date)
   }
 
   // No event takes away another piece, or its turn.
-  claim every piece in in_force(old @remainder) {
-    event.action.is_about(piece.name) or in_force(@remainder).has(piece)
-  }
-
-  claim every piece in in_turn(old @remainder) {
-    event.action.is_about(piece.name) or in_turn(@remainder).has(piece)
+  claim if event.action is :deliver(name, _, _) | :choose(name, _) | :fix(name) {
+    terms.keeps_others(old @remainder, @remainder, name)
+  } else {
+    identical(@remainder, old @remainder)
   }
 
   // A choice brings in the alternative that was asked for.
   claim if succeeds and event.action is :choose(name, wanted) {
-    terms.named(old @remainder, name) is some(right)
-      and right.kind is :choice(choice)
-      and any alternative in choice.alternatives {
-        alternative.name == wanted
-          and in_force(alternative.terms).all(piece => in_force(@remainder).has(piece))
-      }
+    @has_chosen(old self, name, wanted)
   }
 
   // Coffee and money are accepted exactly when they're owed, and from the party who owes them.
@@ -164,25 +185,21 @@ pub fn Deal.apply(edit self, event: Event, markets: Markets) fails Refusal {
 
   // A delivery adds one lot, just as it was reported, and no other event adds or alters one.
   claim if succeeds and event.action is :deliver(name, kg, score) {
-    terms.named(old @remainder, name) is some(piece)
-      and piece.kind is :delivery(delivery)
-      and is_permutation(
-        @account.lots(),
-        (old @account).lots() + [
-          Lot {
-            delivery: name,
-            date: event.date,
-            kg,
-            score,
-            rate: delivery.rate,
-            bonus: account.earned_bonus(delivery.bonuses, score),
-          },
-        ],
-      )
+    @has_received(old self, name, kg, score, event.date)
   }
 
   claim if event.action is not :deliver(_, _, _) {
     is_permutation(@account.lots(), (old @account).lots())
+  }
+
+  // Every price stays the right day's.
+  claim if (old @prices).are_current(markets, event.date) {
+    @prices.are_current(markets, event.date)
+  }
+
+  // A fixing fixes its price at once, at that day's quote.
+  claim if succeeds and event.action is :fix(name) {
+    @prices.is_fixed_on(name, event.date, markets)
   }
 
   match event.action {
@@ -205,7 +222,9 @@ pub proof fn remaining_piece_is_usable(deal: Deal, piece: Piece) {
 // Fixes the prices that were waiting for a quote, if the day has one.
 pub fn Deal.observe(edit self, day: Date, markets: Markets, is_day_over: Bool = false) {
   claim identical(@remainder, old @remainder) and identical(@history, old @history)
+  claim if (old @prices).are_right(markets, day) { @prices.are_current(markets, day) }
   claim is_permutation(@account.lots(), (old @account).lots())
+  claim @prices.has_observed(old @prices, day, markets)
 
   @prices.observe(day, markets)
   @account.reprice(@prices, day, is_day_over)
@@ -218,10 +237,20 @@ pub fn Deal.close_day(edit self, day: Date, markets: Markets) {
   // An unused right stays open until its last day is over, unless an `until` ends it.
   claim closing.spares(old @remainder, @remainder, day, markets)
 
+  // A right to fix that ends unused still gives a price.
+  claim every piece in in_force(old @remainder) {
+    piece.kind is not :fixing(_)
+      or in_force(@remainder).has(piece)
+      or @prices.by_name.has(piece.name)
+  }
+
+  claim if (old @prices).are_right(markets, day) { @prices.are_current(markets, day) }
+
   var ending = Closing { day, markets }
   @remainder = ending.close(replace(edit @remainder, :nothing))
   @history += ending.entries
-  for (name, formula) in ending.to_fix { @prices.request(name, formula) }
+  for (name, formula) in ending.to_fix { @prices.request(name, formula, day) }
+  prove every each in ending.to_fix { @prices.by_name.has(each.0) }
   @observe(day, markets, is_day_over: true)
 }
 
@@ -234,6 +263,7 @@ spec fn Deal.is_open(self, piece: Piece, date: Date) -> Bool {
 // Returns the named piece, if the event's party may act on it on the event's date.
 fn Deal.piece_for(self, name: Str, event: Event) -> Piece {
   claim if succeeds { terms.named(@remainder, name) == result }
+  claim if succeeds { @contract.grants(name, event.party, event.date) }
 
   if @history.first_where(entry => entry.piece == name and entry.is_final()) is some(entry) {
     fail Refusal { reason: "{name} is closed: on {entry.date}, {entry.sentence()}" }
@@ -268,6 +298,7 @@ fn Deal.why_absent(self, name: Str) -> Text {
 
 fn Deal.deliver(edit self, piece: Piece, kg: Weight, score: Score?, date: Date) {
   proved require @is_open(piece, date)
+  claim if succeeds { @has_received(old self, piece.name, kg, score, date) }
 
   :delivery(delivery) = piece.kind else fail Refusal { reason: "{piece.name} isn't a delivery" }
   if kg > delivery.outstanding {
@@ -291,6 +322,7 @@ fn Deal.deliver(edit self, piece: Piece, kg: Weight, score: Score?, date: Date) 
 
 fn Deal.choose(edit self, piece: Piece, name: Str, date: Date) {
   proved require @is_open(piece, date)
+  claim if succeeds { @has_chosen(old self, piece.name, name) }
 
   :choice(choice) = piece.kind else fail Refusal { reason: "{piece.name} isn't a choice" }
   alternative = choice.alternatives.first_where(each => each.name == name)
@@ -305,15 +337,21 @@ fn Deal.choose(edit self, piece: Piece, name: Str, date: Date) {
 
 fn Deal.fix(edit self, piece: Piece, date: Date, markets: Markets) {
   proved require @is_open(piece, date)
+  claim if succeeds { @prices.is_fixed_on(piece.name, date, markets) }
+  claim if (old @prices).are_current(markets, date) { @prices.are_current(markets, date) }
 
   :fixing(formula) = piece.kind else fail Refusal { reason: "{piece.name} isn't a price" }
   if markets.quote(formula.market, date) is none {
     fail Refusal { reason: "{formula.market} has no quote for {date}" }
   }
 
+  prove times_named(@remainder, piece.name) >= 1
+  prove history.times_closed(@history, piece.name) == 0
+  prove not @prices.by_name.has(piece.name)
   _ = @remainder.rewrite(piece.name, :nothing)
   @history.push(history.entry(piece, date, :fixed))
-  @prices.request(piece.name, formula)
+  @prices.request(piece.name, formula, date)
+  prove @prices.by_name.get(piece.name) == prices.Price { formula, asked_on: date }
   @observe(date, markets)
 }
 

@@ -16,10 +16,6 @@ pub type Action =
   | fix(piece: Text)
   | pay(pesos: Int)
 
-pub spec fn Action.is_about(self, name: Str) -> Bool {
-  self is :deliver(piece, _, _) | :choose(piece, _) | :fix(piece) and piece == name
-}
-
 pub fn Line.date(self) -> Date? {
   match self {
     :blank => none

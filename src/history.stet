@@ -69,6 +69,12 @@ pub spec fn Entry.stems_from(self, term: Term) -> Bool {
   any clause in terms.clauses(term) { @fits(clause) }
 }
 
+pub spec fn closes(entries: [Entry], name: Text, date: Date) -> Bool {
+  any entry in entries {
+    entry.piece == name and entry.date == date and entry.outcome is not :missed(_)
+  }
+}
+
 // How many entries have closed the named piece.
 pub spec fn times_closed(entries: [Entry], name: Text) -> Int {
   entries.count(each => each.piece == name and each.outcome is not :missed(_))

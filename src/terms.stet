@@ -27,6 +27,18 @@ pub fn Contract.new(
   Contract { name, grower, buyer, signed, days_to_pay, terms, mentions }
 }
 
+// Whether the named piece was signed as the party's, with a window that includes the date. A
+// delivery may be late.
+pub spec fn Contract.grants(self, name: Str, party: Str, date: Date) -> Bool {
+  opaque
+  any clause in clauses(@terms) {
+    clause.name == name
+      and clause.party == party
+      and clause.window.first <= date
+      and (date <= clause.window.last or clause.kind is :delivery(_))
+  }
+}
+
 // All that a contract's terms mention, even inside alternatives.
 pub data Mentions { pieces: Set<Text> = Set(), markets: Set<Text> = Set(), dates: List<Date> = [] }
 
@@ -181,6 +193,10 @@ pub spec fn stems_from(term: Term, source: Term) -> Bool {
   every clause in clauses(term) { clauses(source).has(clause) }
 }
 
+pub spec fn has_fixing(term: Term, name: Text, formula: Formula) -> Bool {
+  any clause in clauses(term) { clause.name == name and clause.kind == :fixing(formula) }
+}
+
 // Whether nothing in force has been delivered or missed, and nothing is due before the given day.
 pub spec fn is_fresh(term: Term, day_number: Int) -> Bool {
   every piece in in_force(term) {
@@ -203,6 +219,7 @@ pub spec fn is_sound(clause: Piece, signed: Date, grower: Text, mentions: Mentio
 
 // What the rules rely on in a contract's terms, including that no two pieces share a name.
 pub spec fn is_well_formed(term: Term, signed: Date, grower: Text, mentions: Mentions) -> Bool {
+  opaque
   is_fresh(term, signed.day_number())
     and clauses(term).all(clause => is_sound(clause, signed, grower, mentions))
     and every name: Text { times_named(term, name) <= 1 }
@@ -294,6 +311,13 @@ pub fn Term.find(self, name: Str) -> Found? {
   }
 }
 
+// Whether each piece with another name is still there, and hasn't lost its turn.
+pub spec fn keeps_others(before: Term, after: Term, name: Str) -> Bool {
+  opaque
+  (every piece in in_force(before) { piece.name == name or in_force(after).has(piece) })
+    and every piece in in_turn(before) { piece.name == name or in_turn(after).has(piece) }
+}
+
 // Puts `replacement` in place of the named piece, and returns whether there was one.
 pub fn Term.rewrite(edit self, name: Str, replacement: Term) -> Bool {
   claim result == (named(old self, name) is not none)
@@ -303,7 +327,7 @@ pub fn Term.rewrite(edit self, name: Str, replacement: Term) -> Bool {
   }
 
   claim if not result { identical(self, old self) }
-  claim every piece in in_turn(old self) { piece.name == name or in_turn(self).has(piece) }
+  claim keeps_others(old self, self, name)
   claim every clause in clauses(self) {
     clauses(old self).has(clause) or clauses(replacement).has(clause)
   }
