@@ -1,6 +1,6 @@
 // Applies a file of events to all of the contracts.
 import time { Date }
-import ./deal { Deal }
+import ./deal { Deal, is_quiet }
 import ./events { Event }
 import ./market { Markets }
 import ./terms { Contract }
@@ -72,27 +72,83 @@ fn Book.refuse(edit self, line: Int, take reason: Text) {
   @set_aside.push(SetAside { line, reason })
 }
 
-// Visits each day on which something can happen. Today hasn't ended, so it isn't closed.
-fn Book.replay(edit self, take contract: Contract, own: [Numbered], markets: Markets) {
-  by_day = own.group_by(numbered => numbered.event.date)
-  var days = contract.mentions.dates + by_day.keys()
-  for market in contract.mentions.markets { days += markets.quoted_days(market) }
-  days.retain(day => day <= @today)
-  days.sort()
-  days.dedup()
+// The days on which something can happen to a contract, in order, ending with today.
+fn days_to_visit(
+  contract: Contract,
+  event_days: [Date],
+  markets: Markets,
+  today: Date,
+) -> List<Date> {
+  claim result.last() == today
+  claim every i in 0..result.size {
+    every j in 0..i { result[j] < result[i] }
+  }
 
-  var deal = Deal(contract)
-  for day in days {
-    deal.observe(day, markets)
-    if by_day.get(day) is some(of_day) {
-      for numbered in of_day {
-        deal.apply(numbered.event, markets) catch refusal { @refuse(numbered.line, refusal.reason) }
+  claim every day in event_days { today < day or result.has(day) }
+  claim every day: Date {
+    today < day or result.has(day) or is_quiet(contract, markets, day)
+  }
+
+  var days = contract.mentions.dates + event_days
+  for market in contract.mentions.markets {
+    invariant every seen in contract.mentions.markets {
+      every day: Date {
+        _rest.has(seen) or markets.quote(seen, day) is none or days.has(day)
       }
     }
 
+    days += markets.quoted_days(market)
+  }
+
+  days.retain(day => day < today)
+  days.sort()
+  days.dedup()
+  days.push(today)
+  days
+}
+
+// Today hasn't ended, so it isn't closed.
+fn Book.replay(edit self, take contract: Contract, own: [Numbered], markets: Markets) {
+  claim @deals.size == (old @deals).size + 1 and (old @deals).is_prefix_of(@deals)
+  claim @deals.last() is some(last) and identical(last.contract, old contract)
+
+  // Each price is fixed at the first quote from the day it was asked for, if there has been one.
+  claim @deals.last() is some(last) and last.prices.are_current(markets, @today)
+
+  by_day = own.group_by(numbered => numbered.event.date)
+  days = days_to_visit(contract, by_day.keys(), markets, @today)
+  var deal = Deal(contract)
+  for index, day in days {
+    invariant identical(deal.contract, old contract)
+    invariant if index < days.size {
+      deal.prices.are_right(markets, days[index])
+    } else {
+      deal.prices.are_current(markets, @today)
+    }
+
+    deal.observe(day, markets)
+    if by_day.get(day) is some(of_day) { @apply_all(edit deal, of_day, proof_only(day), markets) }
+
     // A quote from before the signing mustn't set off an `until`.
     if deal.contract.signed <= day < @today { deal.close_day(day, markets) }
+    proof if index + 1 < days.size { deal.skips_quiet_days(markets, day, days[index + 1]) }
   }
 
   @deals.push(deal)
+}
+
+fn Book.apply_all(
+  edit self,
+  edit deal: Deal,
+  of_day: [Numbered],
+  day: ProofOnly<Date>,
+  markets: Markets,
+) {
+  proved require every numbered in of_day { numbered.event.date == day }
+  proved require deal.prices.are_current(markets, day)
+  claim deal.prices.are_current(markets, day) and identical(deal.contract, (old deal).contract)
+
+  for numbered in of_day {
+    deal.apply(numbered.event, markets) catch refusal { @refuse(numbered.line, refusal.reason) }
+  }
 }

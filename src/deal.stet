@@ -254,6 +254,22 @@ pub fn Deal.close_day(edit self, day: Date, markets: Markets) {
   @observe(day, markets, is_day_over: true)
 }
 
+// Whether the day has no deadline of the contract's, and no quote in any of its markets.
+pub spec fn is_quiet(contract: Contract, markets: Markets, day: Date) -> Bool {
+  not contract.mentions.dates.has(day)
+    and every market in contract.mentions.markets { markets.quote(market, day) is none }
+}
+
+pub proof fn Deal.skips_quiet_days(self, markets: Markets, day: Date, next: Date) {
+  require day < next
+  require every between: Date {
+    if day < between < next { is_quiet(@contract, markets, between) }
+  }
+
+  require @prices.are_current(markets, day)
+  claim @prices.are_right(markets, next)
+}
+
 spec fn Deal.is_open(self, piece: Piece, date: Date) -> Bool {
   terms.named(@remainder, piece.name) == piece
     and piece.window.first <= date
