@@ -3,7 +3,8 @@ import time { Date }
 import ./deal { Deal, is_quiet }
 import ./events { Event }
 import ./market { Markets }
-import ./terms { Contract }
+import ./history { misses }
+import ./terms { Contract, is_caught_up }
 
 // Where things stand on a day, with that day's events applied.
 pub data Book {
@@ -115,11 +116,18 @@ fn Book.replay(edit self, take contract: Contract, own: [Numbered], markets: Mar
   // Each price is fixed at the first quote from the day it was asked for, if there has been one.
   claim @deals.last() is some(last) and last.prices.are_current(markets, @today)
 
+  // Each day with a deadline has been closed, up to yesterday, and nobody is blamed for a later
+  // one.
+  claim @deals.last() is some(last) and is_caught_up(last.remainder, @today)
+  claim @deals.last() is some(last) and misses(last.history).all(miss => miss.date < @today)
+
   by_day = own.group_by(numbered => numbered.event.date)
   days = days_to_visit(contract, by_day.keys(), markets, @today)
   var deal = Deal(contract)
   for index, day in days {
     invariant identical(deal.contract, old contract)
+    invariant is_caught_up(deal.remainder, days.get(index) else @today)
+    invariant misses(deal.history).all(miss => miss.date < @today)
     invariant if index < days.size {
       deal.prices.are_right(markets, days[index])
     } else {
@@ -131,6 +139,8 @@ fn Book.replay(edit self, take contract: Contract, own: [Numbered], markets: Mar
 
     // A quote from before the signing mustn't set off an `until`.
     if deal.contract.signed <= day < @today { deal.close_day(day, markets) }
+    proof if day < deal.contract.signed { deal.has_nothing_due_before_signing(day) }
+    prove day < @today or index + 1 == days.size
     proof if index + 1 < days.size { deal.skips_quiet_days(markets, day, days[index + 1]) }
   }
 
@@ -145,7 +155,8 @@ fn Book.apply_all(
   markets: Markets,
 ) {
   proved require every numbered in of_day { numbered.event.date == day }
-  proved require deal.prices.are_current(markets, day)
+  proved require deal.prices.are_current(markets, day) and is_caught_up(deal.remainder, day)
+  claim is_caught_up(deal.remainder, day) and misses(deal.history) == misses((old deal).history)
   claim deal.prices.are_current(markets, day) and identical(deal.contract, (old deal).contract)
 
   for numbered in of_day {

@@ -1,9 +1,10 @@
 // Rewrites a remainder at the end of a day, for what happens without anyone acting.
 import time { Date }
-import ./history { Entry, times_closed }
+import ./history { Entry, Miss, misses, times_closed }
 import ./market { Markets }
 import ./terms {
-  Delivery, End, Formula, Piece, Term, firm, in_force, in_turn, owed, stems_from, times_named,
+  Delivery, End, Formula, Piece, Term, firm, in_force, in_turn, is_caught_up, is_past, is_staged,
+  owed, stems_from, times_named,
 }
 
 // The day that's ending, and what that has caused so far.
@@ -14,21 +15,58 @@ pub data Closing {
   to_fix: List<(Text, Formula)> = [],  // the rights to fix a price that have ended unused
 }
 
+spec fn is_reached(end: End, day: Date, markets: Markets) -> Bool {
+  match end {
+    :date(date) => date <= day
+    :above(market, limit) => (markets.quote(market, day) else limit) > limit
+    :below(market, limit) => (markets.quote(market, day) else limit) < limit
+  }
+}
+
 // The pieces inside an `until` that takes effect at the end of the day.
 pub spec fn cut_off(term: Term, day: Date, markets: Markets) -> [Piece] {
   match term {
     :nothing | :piece(_) => []
     :both(left, right) | :then(left, right) =>
       cut_off(left, day, markets) + cut_off(right, day, markets)
-    :until(inner, end) => {
-      is_reached = match end {
-        :date(date) => date <= day
-        :above(market, limit) => (markets.quote(market, day) else limit) > limit
-        :below(market, limit) => (markets.quote(market, day) else limit) < limit
+    :until(inner, end) => if is_reached(end, day, markets) {
+      in_force(inner)
+    } else {
+      cut_off(inner, day, markets)
+    }
+  }
+}
+
+// Who misses a deadline when the day ends: whoever still owes a delivery that's due, or holds an
+// unused right that is. A right doesn't count if it's waiting or cut off, and nor does a delivery
+// that's cut off before it's begun.
+pub spec fn at_fault(
+  term: Term,
+  day: Date,
+  markets: Markets,
+  is_waiting: Bool,
+  is_cut: Bool,
+) -> [Miss] {
+  claim if terms.is_due_after(term, day) { result == [] }
+  claim every miss in result { miss.date == day }
+
+  match term {
+    :nothing => []
+    :piece(piece) => {
+      is_excused = match piece.kind {
+        :delivery(delivery) => is_cut and delivery.outstanding == delivery.agreed
+        :choice(_) | :fixing(_) => is_waiting or is_cut
       }
 
-      if is_reached { in_force(inner) } else { cut_off(inner, day, markets) }
+      if piece.window.last != day or is_excused { return [] }
+      [Miss { date: day, piece: piece.name, party: piece.party, short: piece.outstanding() }]
     }
+    :both(left, right) => at_fault(left, day, markets, is_waiting, is_cut)
+      + at_fault(right, day, markets, is_waiting, is_cut)
+    :then(first, second) => at_fault(first, day, markets, is_waiting, is_cut)
+      + at_fault(second, day, markets, true, is_cut)
+    :until(inner, end) =>
+      at_fault(inner, day, markets, is_waiting, is_cut or is_reached(end, day, markets))
   }
 }
 
@@ -64,6 +102,11 @@ spec fn Closing.fixes_ended(self, earlier: Closing, before: Term, after: Term) -
 
 // `is_waiting` says whether the whole term is waiting for an earlier piece.
 pub fn Closing.close(edit self, take term: Term, is_waiting: Bool = false) -> Term {
+  proved require is_caught_up(term, @day) and is_staged(term)
+  claim is_past(result, @day)
+  claim misses(@entries)
+    == misses(old @entries) + at_fault(old term, @day, @markets, is_waiting, false)
+
   // What's owed changes only by what the history records.
   claim owed(result) - history.added(@entries) == owed(old term) - history.added(old @entries)
   claim firm(result) >= firm(old term)
@@ -100,6 +143,15 @@ fn Closing.has_reached(self, end: End) -> Bool {
 // Ends every piece but the firm deliveries. A price is still needed for what has been delivered,
 // so a right to fix one ends in a fixing.
 fn Closing.call_off(edit self, take term: Term, end: End) -> Term {
+  proved require is_caught_up(term, @day)
+  claim is_caught_up(result, @day) and misses(@entries) == misses(old @entries)
+  claim every was_waiting: Bool {
+    every is_waiting: Bool {
+      at_fault(result, @day, @markets, is_waiting, false)
+        == at_fault(old term, @day, @markets, was_waiting, true)
+    }
+  }
+
   claim owed(result) - history.added(@entries) == owed(old term) - history.added(old @entries)
   claim firm(result) == firm(old term) and owed(result) == firm(old term)
   claim @fixes_ended(old self, old term, result)
@@ -126,6 +178,11 @@ fn Closing.call_off(edit self, take term: Term, end: End) -> Term {
 
 fn Closing.expire(edit self, take piece: Piece, is_waiting: Bool) -> Term {
   proved require piece.window.last <= @day
+  proved require is_caught_up(:piece(piece), @day) and is_staged(:piece(piece))
+  claim is_past(result, @day)
+  claim misses(@entries)
+    == misses(old @entries) + at_fault(:piece(old piece), @day, @markets, is_waiting, false)
+
   claim owed(result) - history.added(@entries)
     == (old piece).outstanding() - history.added(old @entries)
   claim firm(result) >= firm(:piece(old piece))

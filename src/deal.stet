@@ -4,10 +4,13 @@ import ./account { Account, Lot, Payment }
 import ./amounts { Kg, Score, Weight, kg_text, pesos_text }
 import ./closing { Closing }
 import ./events { Event }
-import ./history { Entry }
+import ./history { Entry, misses }
 import ./market { Markets }
 import ./prices { Prices }
-import ./terms { Contract, Delivery, Piece, Term, clauses, in_force, in_turn, owed, times_named }
+import ./terms {
+  Contract, Delivery, Piece, Term, clauses, in_force, in_turn, is_caught_up, is_past, owed,
+  times_named,
+}
 
 pub type Deal {
   pub readonly contract: Contract,
@@ -112,6 +115,13 @@ spec fn Deal.awaits(self, name: Str, kg: Weight, event: Event) -> Bool {
     and kg <= delivery.outstanding
 }
 
+pub spec fn Deal.keeps_the_rest(self, before: Deal, name: Str, today: Date) -> Bool {
+  opaque
+  terms.keeps_others(before.remainder, @remainder, name)
+    and (is_caught_up(@remainder, today) or not is_caught_up(before.remainder, today))
+    and misses(@history) == misses(before.history)
+}
+
 spec fn Deal.has_chosen(self, before: Deal, name: Str, wanted: Str) -> Bool {
   opaque
   terms.named(before.remainder, name) is some(right)
@@ -155,11 +165,12 @@ pub fn Deal.apply(edit self, event: Event, markets: Markets) fails Refusal {
     @contract.grants(name, event.party, event.date)
   }
 
-  // No event takes away another piece, or its turn.
+  // No event takes away another piece or its turn, brings in a deadline that has passed, or has
+  // anybody blamed.
   claim if event.action is :deliver(name, _, _) | :choose(name, _) | :fix(name) {
-    terms.keeps_others(old @remainder, @remainder, name)
+    @keeps_the_rest(old self, name, event.date)
   } else {
-    identical(@remainder, old @remainder)
+    identical(@remainder, old @remainder) and identical(@history, old @history)
   }
 
   // A choice brings in the alternative that was asked for.
@@ -231,6 +242,13 @@ pub fn Deal.observe(edit self, day: Date, markets: Markets, is_day_over: Bool = 
 }
 
 pub fn Deal.close_day(edit self, day: Date, markets: Markets) {
+  proved require is_caught_up(@remainder, day)
+  claim is_past(@remainder, day)
+
+  // Whoever misses a deadline is named, and nobody else is.
+  claim misses(@history)
+    == misses(old @history) + closing.at_fault(old @remainder, day, markets, false, false)
+
   // The passing of time never shrinks a delivery that's begun or overdue.
   claim terms.firm(@remainder) >= terms.firm(old @remainder)
 
@@ -260,14 +278,19 @@ pub spec fn is_quiet(contract: Contract, markets: Markets, day: Date) -> Bool {
     and every market in contract.mentions.markets { markets.quote(market, day) is none }
 }
 
+pub proof fn Deal.has_nothing_due_before_signing(self, day: Date) {
+  require day < @contract.signed and is_caught_up(@remainder, day)
+  claim is_past(@remainder, day)
+}
+
 pub proof fn Deal.skips_quiet_days(self, markets: Markets, day: Date, next: Date) {
   require day < next
   require every between: Date {
     if day < between < next { is_quiet(@contract, markets, between) }
   }
 
-  require @prices.are_current(markets, day)
-  claim @prices.are_right(markets, next)
+  require @prices.are_current(markets, day) and is_past(@remainder, day)
+  claim @prices.are_right(markets, next) and is_caught_up(@remainder, next)
 }
 
 spec fn Deal.is_open(self, piece: Piece, date: Date) -> Bool {
@@ -314,7 +337,9 @@ fn Deal.why_absent(self, name: Str) -> Text {
 
 fn Deal.deliver(edit self, piece: Piece, kg: Weight, score: Score?, date: Date) {
   proved require @is_open(piece, date)
+  claim succeeds == (piece.kind is :delivery(delivery) and kg <= delivery.outstanding)
   claim if succeeds { @has_received(old self, piece.name, kg, score, date) }
+  claim @keeps_the_rest(old self, piece.name, date)
 
   :delivery(delivery) = piece.kind else fail Refusal { reason: "{piece.name} isn't a delivery" }
   if kg > delivery.outstanding {
@@ -338,12 +363,16 @@ fn Deal.deliver(edit self, piece: Piece, kg: Weight, score: Score?, date: Date) 
 
 fn Deal.choose(edit self, piece: Piece, name: Str, date: Date) {
   proved require @is_open(piece, date)
+  claim succeeds
+    == (piece.kind is :choice(choice) and choice.alternatives.any(each => each.name == name))
   claim if succeeds { @has_chosen(old self, piece.name, name) }
+  claim @keeps_the_rest(old self, piece.name, date)
 
   :choice(choice) = piece.kind else fail Refusal { reason: "{piece.name} isn't a choice" }
   alternative = choice.alternatives.first_where(each => each.name == name)
     else fail Refusal { reason: "{piece.name} offers {choice.menu()}, but not {name}" }
   proof terms.alternative_is_part(piece, alternative)
+  prove terms.is_due_after(alternative.terms, piece.window.last)
   _ = @remainder.rewrite(piece.name, alternative.terms)
   entry = history.entry(piece, date, :chosen(history.selection(alternative)))
   prove entry.fits(piece)
@@ -353,7 +382,11 @@ fn Deal.choose(edit self, piece: Piece, name: Str, date: Date) {
 
 fn Deal.fix(edit self, piece: Piece, date: Date, markets: Markets) {
   proved require @is_open(piece, date)
+  claim succeeds
+    == (piece.kind is :fixing(formula) and markets.quote(formula.market, date) is not none)
   claim if succeeds { @prices.is_fixed_on(piece.name, date, markets) }
+  claim is_permutation(@account.lots(), (old @account).lots())
+  claim @keeps_the_rest(old self, piece.name, date)
   claim if (old @prices).are_current(markets, date) { @prices.are_current(markets, date) }
 
   :fixing(formula) = piece.kind else fail Refusal { reason: "{piece.name} isn't a price" }

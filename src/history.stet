@@ -55,13 +55,13 @@ pub spec fn Entry.fits(self, clause: Piece) -> Bool {
     :completed => clause.kind is :delivery(_) and clause.window.first <= @date
     :missed(short) => clause.kind is :delivery(delivery)
       and 0 < short <= delivery.agreed
-      and clause.window.last <= @date
+      and @date == clause.window.last
     :chosen(selected) => clause.kind is :choice(choice)
       and choice.alternatives.any(each => each.name == selected.name)
       and clause.window.first <= @date <= clause.window.last
     :fixed => clause.kind is :fixing(_) and clause.window.first <= @date <= clause.window.last
-    :lapsed(_, _) => clause.kind is not :delivery(_) and clause.window.last <= @date
-    :ended(_, _) => true
+    :lapsed(_, _) => clause.kind is not :delivery(_) and @date == clause.window.last
+    :ended(_, _) => @date <= clause.window.last
   }
 }
 
@@ -73,6 +73,19 @@ pub spec fn closes(entries: [Entry], name: Text, date: Date) -> Bool {
   any entry in entries {
     entry.piece == name and entry.date == date and entry.outcome is not :missed(_)
   }
+}
+
+// A party that's named for a deadline, and the coffee that it was short by.
+pub spec data Miss { date: Date, piece: Text, party: Text, short: Kg }
+
+// What the report lists of the entries, as missed deadlines.
+pub spec fn misses(entries: [Entry]) -> [Miss] {
+  entries.filter(each => each.is_missed_deadline()).map(each => Miss {
+    date: each.date,
+    piece: each.piece,
+    party: each.party,
+    short: if each.outcome is :missed(short) { short } else { 0 },
+  })
 }
 
 // How many entries have closed the named piece.

@@ -12,6 +12,7 @@ pub type Contract {
   pub readonly mentions: Mentions,
 }
   claim is_well_formed(@terms, @signed, @grower, @mentions)
+  claim is_staged(@terms)
 
 pub fn Contract.new(
   take name: Text,
@@ -195,6 +196,44 @@ pub spec fn stems_from(term: Term, source: Term) -> Bool {
 
 pub spec fn has_fixing(term: Term, name: Text, formula: Formula) -> Bool {
   any clause in clauses(term) { clause.name == name and clause.kind == :fixing(formula) }
+}
+
+pub spec fn Piece.is_overdue(self) -> Bool { @kind is :delivery(delivery) and delivery.is_overdue }
+
+// Whether the deliveries that were due before today are overdue, and nothing else was due by then.
+pub spec fn is_caught_up(term: Term, today: Date) -> Bool {
+  every piece in in_force(term) { piece.is_overdue() == (piece.window.last < today) }
+}
+
+// The same, once the day has ended.
+pub spec fn is_past(term: Term, day: Date) -> Bool {
+  every piece in in_force(term) { piece.is_overdue() == (piece.window.last <= day) }
+}
+
+pub spec fn is_due_after(term: Term, day: Date) -> Bool {
+  every piece in in_force(term) { not piece.is_overdue() and day < piece.window.last }
+}
+
+// Whether each choice's alternatives are due after it.
+pub spec fn is_staged(term: Term) -> Bool {
+  every clause in clauses(term) {
+    if clause.kind is :choice(choice) {
+      every alternative in choice.alternatives {
+        is_due_after(alternative.terms, clause.window.last)
+      }
+    }
+  }
+}
+
+proof fn fresh_is_due_after(term: Term, day: Date) {
+  about is_due_after(term, day)
+  claim if is_fresh(term, day.day_number() + 1) { is_due_after(term, day) }
+
+  prove every piece in in_force(term) {
+    (day.day_number() < piece.window.last.day_number()) == (day < piece.window.last)
+  } by {
+    time.epoch_day_is_monotonic(day, piece.window.last)
+  }
 }
 
 // Whether nothing in force has been delivered or missed, and nothing is due before the given day.
