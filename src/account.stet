@@ -49,6 +49,12 @@ pub type Account {
     == @bills.sum(bill => bill.amount)
   claim every bill in @bills { 0 <= bill.unpaid <= bill.amount }
 
+  // What's still unpaid wasn't paid in time, and only a late payment makes the two differ.
+  claim every bill in @bills { bill.unpaid <= bill.not_paid_in_time <= bill.amount }
+  claim every bill in @bills {
+    bill.not_paid_in_time == bill.unpaid or @payments.any(payment => payment.date > bill.due)
+  }
+
 pub spec fn Account.received_kg(self) -> Kg {
   @bills.sum(bill => bill.lot.kg) + @unpriced.sum(lot => lot.kg)
 }
@@ -63,6 +69,15 @@ pub spec fn Account.has_billed_all(self, prices: Prices) -> Bool {
   every lot in @unpriced { prices.per_kg(lot.rate) is none }
 }
 
+// Whether each new bill gives the buyer all of the days to pay, and at least one that isn't over.
+pub spec fn Account.has_billed_on(self, before: Account, today: Date, is_day_over: Bool) -> Bool {
+  before.bills.is_prefix_of(@bills) and every bill in @bills[before.bills.size..] {
+    bill.unpaid == bill.amount
+      and today.plus_days(if is_day_over and @days_to_pay == 0 { 1 } else { @days_to_pay })
+        == bill.due
+  }
+}
+
 pub fn Account.new(days_to_pay: Days) -> Account { Account { days_to_pay } }
 
 // Bonuses don't add up: a lot earns the best one that its score reaches.
@@ -74,6 +89,7 @@ pub fn earned_bonus(bonuses: [Bonus], score: Score?) -> PerKg {
 }
 
 pub fn Account.receive(edit self, take lot: Lot, prices: Prices, today: Date, is_day_over: Bool) {
+  claim @has_billed_on(old self, today, is_day_over)
   claim every each: Lot {
     @lots().count_of(each) == (old self).lots().count_of(each) + Int(each == old lot)
   }
@@ -90,11 +106,13 @@ pub fn Account.receive(edit self, take lot: Lot, prices: Prices, today: Date, is
 pub fn Account.reprice(edit self, prices: Prices, today: Date, is_day_over: Bool) {
   claim @received_kg() == (old self).received_kg()
   claim if (old self).is_priced_by(prices) { @is_priced_by(prices) }
+  claim @has_billed_on(old self, today, is_day_over)
   claim @has_billed_all(prices) and is_permutation(@lots(), (old self).lots())
 
   waiting = replace(edit @unpriced, [])
   for index, lot in waiting {
     invariant @received_kg() + waiting[index..].sum(each => each.kg) == (old self).received_kg()
+    invariant @has_billed_on(old self, today, is_day_over)
     invariant every each: Lot {
       @lots().count_of(each) + waiting[index..].count_of(each) == (old self).lots().count_of(each)
     }
@@ -110,6 +128,14 @@ fn bill_for(take lot: Lot, price: Int, today: Date, days_to_pay: Days) -> Bill {
   Bill { lot, price, amount, due, unpaid: amount, not_paid_in_time: amount }
 }
 
+spec fn Bill.is_paid_from(self, before: Bill, date: Date) -> Bool {
+  share = before.unpaid - @unpaid
+  share >= 0
+    and @amount == before.amount
+    and @due == before.due
+    and @not_paid_in_time == before.not_paid_in_time - if date <= @due { share } else { 0 }
+}
+
 // Pays the oldest bills first. Returns false, and changes nothing, if that much isn't owed.
 pub fn Account.pay(edit self, payment: Payment) -> Bool {
   claim result == (0 < payment.pesos <= (old @bills).sum(bill => bill.unpaid))
@@ -120,9 +146,17 @@ pub fn Account.pay(edit self, payment: Payment) -> Bool {
     bill.lot == (old @bills)[index].lot and bill.price == (old @bills)[index].price
   }
 
+  // What a bill gets counts as in time up to its due date, and it gets nothing until the older ones
+  // are paid.
+  claim every index, bill in @bills { bill.is_paid_from((old @bills)[index], payment.date) }
+  claim every index, bill in @bills {
+    bill.unpaid == (old @bills)[index].unpaid or @bills[..index].all(older => older.unpaid == 0)
+  }
+
   if not 0 < payment.pesos <= @unpaid() { return false }
   var left = payment.pesos
   for index, edit bill in @bills {
+    invariant left == 0 or @bills[..index].all(older => older.unpaid == 0)
     invariant 0 <= left <= @bills[index..].sum(each => each.unpaid)
     invariant @bills.sum(each => each.unpaid) - left
       == (old @bills).sum(each => each.unpaid) - payment.pesos

@@ -236,6 +236,7 @@ pub fn Deal.observe(edit self, day: Date, markets: Markets, is_day_over: Bool = 
   claim if (old @prices).are_right(markets, day) { @prices.are_current(markets, day) }
   claim is_permutation(@account.lots(), (old @account).lots())
   claim @prices.has_observed(old @prices, day, markets)
+  claim @account.has_billed_on(old @account, day, is_day_over)
 
   @prices.observe(day, markets)
   @account.reprice(@prices, day, is_day_over)
@@ -248,6 +249,9 @@ pub fn Deal.close_day(edit self, day: Date, markets: Markets) {
   // Whoever misses a deadline is named, and nobody else is.
   claim misses(@history)
     == misses(old @history) + closing.at_fault(old @remainder, day, markets, false, false)
+
+  // A bill that's raised now isn't due on the day that has ended.
+  claim @account.has_billed_on(old @account, day, is_day_over: true)
 
   // The passing of time never shrinks a delivery that's begun or overdue.
   claim terms.firm(@remainder) >= terms.firm(old @remainder)

@@ -4,6 +4,7 @@ import ./account { Account, Lot }
 import ./amounts { kg_text, pesos_text }
 import ./book { Book }
 import ./deal { Deal }
+import ./history
 import ./prices { Price }
 import ./writer { headed }
 
@@ -104,6 +105,13 @@ fn open_options(deal: Deal, today: Date) -> List<Item> {
 }
 
 fn missed_deadlines(deal: Deal, today: Date) -> List<Item> {
+  // There's one item for each miss on record, and for each bill that wasn't paid by its due date.
+  claim result.map(item => item.date)
+    == history.misses(deal.history).map(miss => miss.date)
+      + deal.account.bills
+        .filter(bill => bill.due < today and bill.not_paid_in_time > 0)
+        .map(bill => bill.due)
+
   var items = deal.history
     .filter(entry => entry.is_missed_deadline())
     .map(entry => Item { date: entry.date, text: entry.sentence() })
