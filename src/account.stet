@@ -139,7 +139,7 @@ spec fn Bill.is_paid_from(self, before: Bill, date: Date) -> Bool {
 // Pays the oldest bills first. Returns false, and changes nothing, if that much isn't owed.
 pub fn Account.pay(edit self, payment: Payment) -> Bool {
   claim result == (0 < payment.pesos <= (old @bills).sum(bill => bill.unpaid))
-  claim if not result { identical(self, old self) }
+  claim if result { @payments == old @payments + [payment] } else { identical(self, old self) }
   claim @received_kg() == (old self).received_kg()
   claim @lots() == (old self).lots() and @unpriced == old @unpriced
   claim @bills.size == (old @bills).size and every index, bill in @bills {

@@ -1,4 +1,6 @@
 // Applies a file of events to all of the contracts.
+part proofs/book
+
 import time { Date }
 import ./deal { Deal, is_quiet }
 import ./events { Event }
@@ -13,20 +15,95 @@ pub data Book {
   set_aside: List<SetAside> = [],  // in the order of their lines
   later_events: Int = 0,           // how many are dated after today, and so aren't applied
   has_unreadable_line: Bool = false,
+  later_lines: ProofOnly<List<Int>> = proof_only([]),
+  quote_lines: ProofOnly<List<Int>> = proof_only([]),  // those whose quote was published
 }
 
 pub data SetAside { line: Int, reason: Text }
 
-data Numbered { line: Int, event: Event }
+spec fn times_listed(listed: [Event], line: Int) -> Int {
+  listed.count(event => event.line == line)
+}
+
+spec fn Book.times_set_aside(self, line: Int) -> Int { @set_aside.count(each => each.line == line) }
+
+spec fn Book.times_applied(self, line: Int) -> Int {
+  @deals.sum(each => times_listed(each.applied, line))
+}
+
+// How often the line has been applied to a contract or a market, set aside, or counted as later.
+spec fn Book.times_handled(self, line: Int) -> Int {
+  @times_applied(line)
+    + @quote_lines.count_of(line)
+    + @times_set_aside(line)
+    + @later_lines.count_of(line)
+}
 
 // The events up to today, sorted out by what they're about.
-data Inbox { markets: Markets, by_contract: Map<Text, List<Numbered>> }
+data Inbox { markets: Markets, by_contract: Map<Text, List<Event>> }
+
+// Whether there's a line with this number, which is more than a comment or blank.
+spec fn has_event(lines: [Str], line: Int) -> Bool {
+  1 <= line <= lines.size and not (events.parse_line(lines[line - 1], line) returns :blank)
+}
+
+spec fn has_later_event(lines: [Str], line: Int, today: Date) -> Bool {
+  1 <= line <= lines.size and is_later(lines[line - 1], line, today)
+}
+
+spec fn is_later(text: Str, line: Int, today: Date) -> Bool {
+  events.parse_line(text, line) returns parsed and match parsed {
+    :blank => false
+    :quote(quote) => quote.date > today
+    :event(event) => event.date > today
+  }
+}
+
+// Each day with a deadline has been closed, up to yesterday, and nobody is blamed for a later one.
+spec fn is_up_to_date(deal: Deal, today: Date) -> Bool {
+  opaque
+  is_caught_up(deal.remainder, today)
+    and misses(deal.history).all(miss => miss.date < today)
+    and deal.applied.all(event => event.contract == deal.contract.name)
+}
 
 pub fn unfold(take contracts: List<Contract>, events_text: Str, today: Date) -> Book {
+  // Each line that isn't blank is applied, set aside or counted as later, exactly once.
+  claim every line: Int {
+    result.times_handled(line) == Int(has_event(events_text.lines(), line))
+  }
+
+  // It's counted as later just if it's dated after today.
+  claim result.later_events == result.later_lines.size
+  claim every line: Int {
+    result.later_lines.has(line) == has_later_event(events_text.lines(), line, today)
+  }
+
+  // Each contract has its deal, with only its own events, and with every deadline before today
+  // dealt with.
+  claim result.today == today and result.deals.size == (old contracts).size
+  claim every index, each in result.deals {
+    identical(each.contract, (old contracts)[index]) and is_up_to_date(each, today)
+  }
+
   var book = Book { today }
-  inbox = book.sort_out(events_text, contracts)
-  for contract in take contracts {
-    own = inbox.by_contract[contract.name]
+  var inbox = book.sort_out(events_text.lines(), contracts)
+  for index, contract in take contracts {
+    invariant is_sorted_out(inbox.by_contract, today) and book.today == today
+    invariant every name, _ in inbox.by_contract {
+      (old contracts)[index..].any(each => each.name == name)
+    }
+
+    invariant book.deals.size == index and every at, each in book.deals {
+      identical(each.contract, (old contracts)[at]) and is_up_to_date(each, today)
+    }
+
+    invariant every line: Int {
+      book.times_handled(line) + times_waiting(inbox.by_contract, line)
+        == Int(has_event(events_text.lines(), line))
+    }
+
+    own = inbox.by_contract.swap_remove(contract.name) else panic("no two contracts share a name")
     book.replay(contract, own, inbox.markets)
   }
 
@@ -34,39 +111,96 @@ pub fn unfold(take contracts: List<Contract>, events_text: Str, today: Date) -> 
   book
 }
 
-fn Book.sort_out(edit self, events_text: Str, contracts: [Contract]) -> Inbox {
-  var by_contract = Map.of(contracts, contract => (contract.name, List<Numbered>()))
-  var markets = Markets.new(), followed = Set<Text>()
-  for contract in contracts { followed.add_all(contract.mentions.markets) }
-  for index, text in events_text.lines() {
-    line = index + 1
-    parsed = events.parse_line(text) catch mistake {
-      @refuse(line, "can't be read: {mistake.message}")
-      @has_unreadable_line = true
-      continue
-    }
-
-    if parsed.date() is some(date) and date > @today {
-      @later_events += 1
-      continue
-    }
-
-    match take parsed {
-      :blank => {}
-      :quote(quote) => if not followed.has(quote.market) {
-        @refuse(line, "no contract follows a market named {quote.market}")
-      } else if not markets.publish(quote.market, quote.date, quote.price) {
-        @refuse(line, "{quote.market} already has a quote for {quote.date}")
-      }
-      :event(event) => if edit by_contract.get(event.contract) is some(own) {
-        own.push(Numbered { line, event })
-      } else {
-        @refuse(line, "there's no contract named {event.contract}")
-      }
-    }
+fn Book.sort_out(edit self, lines: [Str], contracts: [Contract]) -> Inbox {
+  proved require identical(self, Book { today: @today })
+  claim is_sorted_out(result.by_contract, @today)
+  claim every name, _ in result.by_contract { contracts.any(each => each.name == name) }
+  claim @later_events == @later_lines.size
+  claim every line: Int {
+    @later_lines.has(line) == has_later_event(lines, line, @today)
   }
 
-  Inbox { markets, by_contract }
+  claim every line: Int {
+    @times_handled(line) + times_waiting(result.by_contract, line) == Int(has_event(lines, line))
+  }
+
+  var inbox = Inbox {
+    markets: Markets.new(),
+    by_contract: Map.of(contracts, contract => (contract.name, List<Event>())),
+  }
+
+  var followed = Set<Text>()
+  for contract in contracts { followed.add_all(contract.mentions.markets) }
+  for index, text in lines {
+    invariant is_sorted_out(inbox.by_contract, @today) and @later_events == @later_lines.size
+    invariant every name, _ in inbox.by_contract { contracts.any(each => each.name == name) }
+    invariant every line: Int {
+      @later_lines.has(line) == (line <= index and has_later_event(lines, line, @today))
+    }
+
+    invariant every line: Int {
+      @times_handled(line) + times_waiting(inbox.by_contract, line)
+        == Int(line <= index and has_event(lines, line))
+    }
+
+    @sort_line(edit inbox, text, index + 1, followed)
+  }
+
+  inbox
+}
+
+fn Book.sort_line(edit self, edit inbox: Inbox, text: Str, line: Int, followed: Set<Text>) {
+  claim if is_sorted_out((old inbox).by_contract, @today) {
+    is_sorted_out(inbox.by_contract, @today)
+  }
+
+  claim every name, _ in inbox.by_contract { (old inbox).by_contract.has(name) }
+  claim @later_lines
+    == if is_later(text, line, @today) { old @later_lines + [line] } else { old @later_lines }
+  claim @later_events - @later_lines.size == old @later_events - (old @later_lines).size
+
+  // A quote for a followed market is published, unless its day has one already.
+  claim if events.parse_line(text, line) returns :quote(quote)
+      and quote.date <= @today
+      and followed.has(quote.market) {
+    inbox.markets.quote(quote.market, quote.date)
+      == ((old inbox).markets.quote(quote.market, quote.date) else quote.price)
+  }
+
+  claim every other: Int {
+    @times_handled(other) + times_waiting(inbox.by_contract, other)
+      == (old self).times_handled(other)
+        + times_waiting((old inbox).by_contract, other)
+        + if other != line or events.parse_line(text, line) returns :blank { 0 } else { 1 }
+  }
+
+  parsed = events.parse_line(text, line) catch mistake {
+    @refuse(line, "can't be read: {mistake.message}")
+    @has_unreadable_line = true
+    return
+  }
+
+  if parsed.date() is some(date) and date > @today {
+    @later_events += 1
+    @later_lines = proof_only(@later_lines + [line])
+    return
+  }
+
+  match take parsed {
+    :blank => {}
+    :quote(quote) => if not followed.has(quote.market) {
+      @refuse(line, "no contract follows a market named {quote.market}")
+    } else if inbox.markets.publish(quote.market, quote.date, quote.price) {
+      @quote_lines = proof_only(@quote_lines + [line])
+    } else {
+      @refuse(line, "{quote.market} already has a quote for {quote.date}")
+    }
+    :event(event) => if edit inbox.by_contract.get(event.contract) is some(own) {
+      own.push(event)
+    } else {
+      @refuse(line, "there's no contract named {event.contract}")
+    }
+  }
 }
 
 fn Book.refuse(edit self, line: Int, take reason: Text) {
@@ -109,29 +243,48 @@ fn days_to_visit(
 }
 
 // Today hasn't ended, so it isn't closed.
-fn Book.replay(edit self, take contract: Contract, own: [Numbered], markets: Markets) {
+fn Book.replay(edit self, take contract: Contract, own: [Event], markets: Markets) {
+  proved require every event in own { event.date <= @today and event.contract == contract.name }
+
+  // Each event is applied or set aside, once.
+  claim every line: Int {
+    @times_set_aside(line) + @times_applied(line)
+      == (old self).times_set_aside(line) + (old self).times_applied(line) + times_listed(own, line)
+  }
+
   claim @deals.size == (old @deals).size + 1 and (old @deals).is_prefix_of(@deals)
   claim @deals.last() is some(last) and identical(last.contract, old contract)
 
   // Each price is fixed at the first quote from the day it was asked for, if there has been one.
   claim @deals.last() is some(last) and last.prices.are_current(markets, @today)
 
-  // Each day with a deadline has been closed, up to yesterday, and nobody is blamed for a later
-  // one.
-  claim @deals.last() is some(last) and is_caught_up(last.remainder, @today)
-  claim @deals.last() is some(last) and misses(last.history).all(miss => miss.date < @today)
+  claim @deals.last() is some(last) and is_up_to_date(last, @today)
 
-  by_day = own.group_by(numbered => numbered.event.date)
+  by_day = own.group_by(event => event.date)
   days = days_to_visit(contract, by_day.keys(), markets, @today)
   var deal = Deal(contract)
   for index, day in days {
     invariant identical(deal.contract, old contract)
+    invariant every line: Int {
+      @times_set_aside(line) + times_listed(deal.applied, line)
+        == (old self).times_set_aside(line) + times_visited(own, days[..index], line)
+    }
+
+    invariant deal.applied.all(event => event.contract == deal.contract.name)
     invariant is_caught_up(deal.remainder, days.get(index) else @today)
     invariant misses(deal.history).all(miss => miss.date < @today)
     invariant if index < days.size {
       deal.prices.are_right(markets, days[index])
     } else {
       deal.prices.are_current(markets, @today)
+    }
+
+    prove every line: Int {
+      times_visited(own, days[..index + 1], line)
+        == times_visited(own, days[..index], line)
+          + times_listed(own.filter(event => event.date == day), line)
+    } by {
+      one_more_day(own, days[..index], day, line)
     }
 
     deal.observe(day, markets)
@@ -150,16 +303,30 @@ fn Book.replay(edit self, take contract: Contract, own: [Numbered], markets: Mar
 fn Book.apply_all(
   edit self,
   edit deal: Deal,
-  of_day: [Numbered],
+  of_day: [Event],
   day: ProofOnly<Date>,
   markets: Markets,
 ) {
-  proved require every numbered in of_day { numbered.event.date == day }
+  proved require every event in of_day { event.date == day }
   proved require deal.prices.are_current(markets, day) and is_caught_up(deal.remainder, day)
+  claim deal.applied.all(event => (old deal).applied.has(event) or of_day.has(event))
   claim is_caught_up(deal.remainder, day) and misses(deal.history) == misses((old deal).history)
   claim deal.prices.are_current(markets, day) and identical(deal.contract, (old deal).contract)
+  claim every line: Int {
+    @times_set_aside(line) + times_listed(deal.applied, line)
+      == (old self).times_set_aside(line)
+        + times_listed((old deal).applied, line)
+        + times_listed(of_day, line)
+  }
 
-  for numbered in of_day {
-    deal.apply(numbered.event, markets) catch refusal { @refuse(numbered.line, refusal.reason) }
+  for index, event in of_day {
+    invariant every line: Int {
+      @times_set_aside(line) + times_listed(deal.applied, line)
+        == (old self).times_set_aside(line)
+          + times_listed((old deal).applied, line)
+          + times_listed(of_day[..index], line)
+    }
+
+    deal.apply(event, markets) catch refusal { @refuse(event.line, refusal.reason) }
   }
 }

@@ -19,6 +19,7 @@ pub type Deal {
   pub readonly history: List<Entry> = [],
   pub readonly prices: Prices = Prices.new(),
   pub readonly account: Account,
+  pub readonly applied: ProofOnly<List<Event>> = proof_only([]),
 }
   // Delivered and outstanding kilograms add up to the amount agreed.
   claim @delivered + owed(@remainder) == owed(@contract.terms) + history.added(@history)
@@ -151,6 +152,7 @@ spec fn Deal.has_received(
 pub fn Deal.apply(edit self, event: Event, markets: Markets) fails Refusal {
   // An event that's set aside changes nothing.
   claim if fails { identical(self, old self) }
+  claim if succeeds { @applied == old @applied + [event] }
 
   // Only the holder can exercise a right, once and within its window, and the holder always can.
   claim if event.action is :choose(name, _) | :fix(name) {
@@ -186,6 +188,10 @@ pub fn Deal.apply(edit self, event: Event, markets: Markets) fails Refusal {
         and 0 < pesos <= (old @account).bills.sum(bill => bill.unpaid))
   }
 
+  claim if succeeds and event.action is :pay(pesos) {
+    @account.payments == (old @account).payments + [Payment { date: event.date, pesos }]
+  }
+
   // A delivery moves exactly its weight from outstanding to delivered, and no other event moves
   // any.
   claim if succeeds and event.action is :deliver(_, kg, _) {
@@ -219,6 +225,8 @@ pub fn Deal.apply(edit self, event: Event, markets: Markets) fails Refusal {
     :fix(name) => @fix(@piece_for(name, event), event.date, markets)
     :pay(pesos) => @pay(event.party, Payment { date: event.date, pesos })
   }
+
+  @applied = proof_only(@applied + [event])
 }
 
 // What `apply` looks up by name is the piece that remains, so its party can always use it.

@@ -7,8 +7,8 @@ pub type Line = blank | quote(Quote) | event(Event)
 
 pub data Quote { date: Date, market: Text, price: PerKg }
 
-// Something that a party did under a contract.
-pub data Event { date: Date, contract: Text, party: Text, action: Action }
+// Something that a party did under a contract, and the number of the line that says so.
+pub data Event { line: Int, date: Date, contract: Text, party: Text, action: Action }
 
 pub type Action =
   | deliver(piece: Text, kg: Weight, score: Score?)
@@ -24,7 +24,9 @@ pub fn Line.date(self) -> Date? {
   }
 }
 
-pub fn parse_line(text: Str) -> Line {
+pub fn parse_line(text: Str, number: Int = 1) -> Line {
+  claim if succeeds and result is :event(event) { event.line == number }
+
   var input = Words(text)
   if input.is_at_end() { return :blank }
   date = input.date()
@@ -34,7 +36,7 @@ pub fn parse_line(text: Str) -> Line {
     contract = input.name("a contract's name, or `market`")
     input.skip(":")
     party = input.name("a party's name")
-    :event(Event { date, contract, party, action: parse_action(edit input) })
+    :event(Event { line: number, date, contract, party, action: parse_action(edit input) })
   }
 
   if not input.is_at_end() { fail input.expected("the end of the line") }
