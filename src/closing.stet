@@ -4,7 +4,7 @@ import ./history { Entry, Miss, misses, times_closed }
 import ./market { Markets }
 import ./terms {
   Delivery, End, Formula, Piece, Term, firm, in_force, in_turn, is_caught_up, is_past, is_staged,
-  owed, stems_from, times_named,
+  keeps_order, owed, stems_from, times_named,
 }
 
 // The day that's ending, and what that has caused so far.
@@ -113,6 +113,7 @@ pub fn Closing.close(edit self, take term: Term, is_waiting: Bool = false) -> Te
   claim spares(old term, result, @day, @markets)
   claim @fixes_ended(old self, old term, result)
   claim stems_from(result, old term)
+  claim keeps_order(result, old term)
   claim every entry in @entries { (old @entries).has(entry) or entry.stems_from(old term) }
   claim every name: Text {
     times_named(result, name) + times_closed(@entries, name)
@@ -156,6 +157,7 @@ fn Closing.call_off(edit self, take term: Term, end: End) -> Term {
   claim firm(result) == firm(old term) and owed(result) == firm(old term)
   claim @fixes_ended(old self, old term, result)
   claim stems_from(result, old term)
+  claim keeps_order(result, old term)
   claim every entry in @entries { (old @entries).has(entry) or entry.stems_from(old term) }
   claim every name: Text {
     times_named(result, name) + times_closed(@entries, name)
@@ -188,6 +190,7 @@ fn Closing.expire(edit self, take piece: Piece, is_waiting: Bool) -> Term {
   claim firm(result) >= firm(:piece(old piece))
   claim @fixes_ended(old self, :piece(old piece), result)
   claim stems_from(result, :piece(old piece))
+  claim keeps_order(result, :piece(old piece))
   claim every entry in @entries {
     (old @entries).has(entry) or entry.stems_from(:piece(old piece))
   }

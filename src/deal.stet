@@ -27,6 +27,9 @@ pub type Deal {
   // What remains has the parties, windows, prices and bonuses that were signed.
   claim terms.stems_from(@remainder, @contract.terms)
 
+  // No piece has got ahead of one that it was signed to wait for.
+  claim terms.keeps_order(@remainder, @contract.terms)
+
   // Nothing is on record but what the signed contract allows: in particular, each choice and
   // fixing was by the party that it names, within the window that it gives.
   claim every entry in @history { entry.stems_from(@contract.terms) }
@@ -236,6 +239,14 @@ pub proof fn remaining_piece_is_usable(deal: Deal, piece: Piece) {
   claim terms.is_waiting(deal.remainder, piece.name) == not in_turn(deal.remainder).has(piece)
 
   terms.found_by_name(deal.remainder, piece)
+}
+
+// A piece has its turn while another remains only if the signed contract lets it go first.
+pub proof fn nobody_jumps_the_queue(deal: Deal, one: Piece, other: Piece) {
+  require in_turn(deal.remainder).has(one) and in_force(deal.remainder).has(other) and one != other
+  claim terms.may_precede(deal.contract.terms, terms.as_signed(one), terms.as_signed(other))
+
+  terms.turn_may_precede(deal.remainder, one, other)
 }
 
 // Fixes the prices that were waiting for a quote, if the day has one.

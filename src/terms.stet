@@ -194,6 +194,38 @@ pub spec fn stems_from(term: Term, source: Term) -> Bool {
   every clause in clauses(term) { clauses(source).has(clause) }
 }
 
+// Whether the term lets the first clause go ahead while the second is still to be done.
+pub spec fn may_precede(term: Term, one: Piece, other: Piece) -> Bool {
+  match term {
+    :nothing => false
+    :piece(piece) => piece.kind is :choice(choice)
+      and choice.alternatives.count(each => may_precede(each.terms, one, other)) > 0
+    :both(left, right) => may_precede(left, one, other)
+      or may_precede(right, one, other)
+      or (clauses(left).has(one) and clauses(right).has(other))
+      or (clauses(right).has(one) and clauses(left).has(other))
+    :then(first, second) => may_precede(first, one, other)
+      or may_precede(second, one, other)
+      or (clauses(first).has(one) and clauses(second).has(other))
+    :until(inner, _) => may_precede(inner, one, other)
+  }
+}
+
+// Whether the term lets no piece go ahead of one that it had to wait for in the source.
+pub spec fn keeps_order(term: Term, source: Term) -> Bool {
+  opaque
+  every one: Piece {
+    every other: Piece {
+      may_precede(source, one, other) or not may_precede(term, one, other)
+    }
+  }
+}
+
+pub proof fn turn_may_precede(term: Term, one: Piece, other: Piece) {
+  require in_turn(term).has(one) and in_force(term).has(other) and one != other
+  claim may_precede(term, as_signed(one), as_signed(other))
+}
+
 pub spec fn has_fixing(term: Term, name: Text, formula: Formula) -> Bool {
   any clause in clauses(term) { clause.name == name and clause.kind == :fixing(formula) }
 }
@@ -289,6 +321,7 @@ pub proof fn names_in_choice(term: Term, name: Text) {
 pub proof fn alternative_is_part(piece: Piece, alternative: Alternative) {
   require piece.kind is :choice(choice) and choice.alternatives.has(alternative)
   claim stems_from(alternative.terms, :piece(piece))
+    and keeps_order(alternative.terms, :piece(piece))
   claim every name: Text {
     times_named(alternative.terms, name) + Int(piece.name == name)
       <= times_named(:piece(piece), name)
@@ -367,6 +400,12 @@ pub fn Term.rewrite(edit self, name: Str, replacement: Term) -> Bool {
 
   claim if not result { identical(self, old self) }
   claim keeps_others(old self, self, name)
+  claim if named(old self, name) is some(gone)
+      and stems_from(replacement, :piece(gone))
+      and keeps_order(replacement, :piece(gone)) {
+    stems_from(self, old self) and keeps_order(self, old self)
+  }
+
   claim every clause in clauses(self) {
     clauses(old self).has(clause) or clauses(replacement).has(clause)
   }
