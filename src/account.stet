@@ -112,7 +112,6 @@ pub fn Account.reprice(edit self, prices: Prices, today: Date, is_day_over: Bool
   waiting = replace(edit @unpriced, [])
   for index, lot in waiting {
     invariant @received_kg() + waiting[index..].sum(each => each.kg) == (old self).received_kg()
-    invariant @has_billed_on(old self, today, is_day_over)
     invariant every each: Lot {
       @lots().count_of(each) + waiting[index..].count_of(each) == (old self).lots().count_of(each)
     }

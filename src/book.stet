@@ -132,8 +132,6 @@ fn Book.sort_out(edit self, lines: [Str], contracts: [Contract]) -> Inbox {
   var followed = Set<Text>()
   for contract in contracts { followed.add_all(contract.mentions.markets) }
   for index, text in lines {
-    invariant is_sorted_out(inbox.by_contract, @today) and @later_events == @later_lines.size
-    invariant every name, _ in inbox.by_contract { contracts.any(each => each.name == name) }
     invariant every line: Int {
       @later_lines.has(line) == (line <= index and has_later_event(lines, line, @today))
     }

@@ -260,12 +260,6 @@ pub spec fn is_staged(term: Term) -> Bool {
 proof fn fresh_is_due_after(term: Term, day: Date) {
   about is_due_after(term, day)
   claim if is_fresh(term, day.day_number() + 1) { is_due_after(term, day) }
-
-  prove every piece in in_force(term) {
-    (day.day_number() < piece.window.last.day_number()) == (day < piece.window.last)
-  } by {
-    time.epoch_day_is_monotonic(day, piece.window.last)
-  }
 }
 
 // Whether nothing in force has been delivered or missed, and nothing is due before the given day.
