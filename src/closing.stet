@@ -81,22 +81,40 @@ pub spec fn spares(before: Term, after: Term, day: Date, markets: Markets) -> Bo
     }
 }
 
-// Whether the piece is a right to fix by that formula, which has ended today.
-pub spec fn Closing.has_ended(self, name: Text, formula: Formula, term: Term) -> Bool {
-  terms.has_fixing(term, name, formula) and history.closes(@entries, name, @day)
+// Whether each delivery is still owed in full, unless it's cut off before it's begun or overdue.
+pub spec fn keeps_deliveries(before: Term, after: Term, day: Date, markets: Markets) -> Bool {
+  opaque
+  every piece in in_force(before) {
+    piece.kind is not :delivery(_)
+      or (cut_off(before, day, markets).has(piece) and firm(:piece(piece)) == 0)
+      or in_force(after)
+        .any(rest => rest.name == piece.name and rest.outstanding() == piece.outstanding())
+  }
 }
 
 // Whether each right to fix that has left the term is to be fixed, and no other is.
 spec fn Closing.fixes_ended(self, earlier: Closing, before: Term, after: Term) -> Bool {
-  earlier.entries.is_prefix_of(@entries)
-    and earlier.to_fix.is_prefix_of(@to_fix)
+  earlier.to_fix.is_prefix_of(@to_fix)
     and (every each in @to_fix {
-      earlier.to_fix.has(each) or @has_ended(each.0, each.1, before)
+      earlier.to_fix.has(each)
+        or (terms.has_fixing(before, each.0, each.1) and history.closes(@entries, each.0, @day))
     })
     and every piece in in_force(before) {
       if piece.kind is :fixing(formula) {
         in_force(after).has(piece) or @to_fix.has((piece.name, formula))
       }
+    }
+}
+
+// Whether the new entries account for the change from one term to the other: what's owed changes
+// only by what they record, and they close only pieces that have left it.
+spec fn Closing.accounts_for(self, earlier: Closing, before: Term, after: Term) -> Bool {
+  earlier.entries.is_prefix_of(@entries)
+    and owed(after) - history.added(@entries) == owed(before) - history.added(earlier.entries)
+    and (every entry in @entries { earlier.entries.has(entry) or entry.stems_from(before) })
+    and every name: Text {
+      times_named(after, name) + times_closed(@entries, name)
+        <= times_named(before, name) + times_closed(earlier.entries, name)
     }
 }
 
@@ -107,18 +125,13 @@ pub fn Closing.close(edit self, take term: Term, is_waiting: Bool = false) -> Te
   claim misses(@entries)
     == misses(old @entries) + at_fault(old term, @day, @markets, is_waiting, false)
 
-  // What's owed changes only by what the history records.
-  claim owed(result) - history.added(@entries) == owed(old term) - history.added(old @entries)
   claim firm(result) >= firm(old term)
   claim spares(old term, result, @day, @markets)
-  claim @fixes_ended(old self, old term, result)
+  claim keeps_deliveries(old term, result, @day, @markets)
   claim stems_from(result, old term)
   claim keeps_order(result, old term)
-  claim every entry in @entries { (old @entries).has(entry) or entry.stems_from(old term) }
-  claim every name: Text {
-    times_named(result, name) + times_closed(@entries, name)
-      <= times_named(old term, name) + times_closed(old @entries, name)
-  }
+  claim @accounts_for(old self, old term, result)
+  claim @fixes_ended(old self, old term, result)
 
   match take term {
     :nothing => :nothing
@@ -134,6 +147,8 @@ pub fn Closing.close(edit self, take term: Term, is_waiting: Bool = false) -> Te
 }
 
 fn Closing.has_reached(self, end: End) -> Bool {
+  claim result == is_reached(end, @day, @markets)
+
   match end {
     :date(date) => @day >= date
     :above(market, limit) => @markets.quote(market, @day) is some(quote) and quote > limit
@@ -153,16 +168,15 @@ fn Closing.call_off(edit self, take term: Term, end: End) -> Term {
     }
   }
 
-  claim owed(result) - history.added(@entries) == owed(old term) - history.added(old @entries)
   claim firm(result) == firm(old term) and owed(result) == firm(old term)
-  claim @fixes_ended(old self, old term, result)
+  claim every piece in in_force(old term) {
+    firm(:piece(piece)) == 0 or in_force(result).has(piece)
+  }
+
   claim stems_from(result, old term)
   claim keeps_order(result, old term)
-  claim every entry in @entries { (old @entries).has(entry) or entry.stems_from(old term) }
-  claim every name: Text {
-    times_named(result, name) + times_closed(@entries, name)
-      <= times_named(old term, name) + times_closed(old @entries, name)
-  }
+  claim @accounts_for(old self, old term, result)
+  claim @fixes_ended(old self, old term, result)
 
   match take term {
     :nothing => :nothing
@@ -185,20 +199,12 @@ fn Closing.expire(edit self, take piece: Piece, is_waiting: Bool) -> Term {
   claim misses(@entries)
     == misses(old @entries) + at_fault(:piece(old piece), @day, @markets, is_waiting, false)
 
-  claim owed(result) - history.added(@entries)
-    == (old piece).outstanding() - history.added(old @entries)
   claim firm(result) >= firm(:piece(old piece))
-  claim @fixes_ended(old self, :piece(old piece), result)
+  claim keeps_deliveries(:piece(old piece), result, @day, @markets)
   claim stems_from(result, :piece(old piece))
   claim keeps_order(result, :piece(old piece))
-  claim every entry in @entries {
-    (old @entries).has(entry) or entry.stems_from(:piece(old piece))
-  }
-
-  claim every name: Text {
-    times_named(result, name) + times_closed(@entries, name)
-      <= times_named(:piece(old piece), name) + times_closed(old @entries, name)
-  }
+  claim @accounts_for(old self, :piece(old piece), result)
+  claim @fixes_ended(old self, :piece(old piece), result)
 
   match piece.kind {
     :delivery(delivery) => {

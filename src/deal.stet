@@ -274,6 +274,7 @@ pub fn Deal.close_day(edit self, day: Date, markets: Markets) {
 
   // The passing of time never shrinks a delivery that's begun or overdue.
   claim terms.firm(@remainder) >= terms.firm(old @remainder)
+  claim closing.keeps_deliveries(old @remainder, @remainder, day, markets)
 
   // An unused right stays open until its last day is over, unless an `until` ends it.
   claim closing.spares(old @remainder, @remainder, day, markets)

@@ -80,6 +80,7 @@ pub spec data Miss { date: Date, piece: Text, party: Text, short: Kg }
 
 // What the report lists of the entries, as missed deadlines.
 pub spec fn misses(entries: [Entry]) -> [Miss] {
+  opaque
   entries.filter(each => each.is_missed_deadline()).map(each => Miss {
     date: each.date,
     piece: each.piece,
