@@ -66,23 +66,70 @@ then. A late delivery or payment is accepted, and the missed deadline stays on r
 
 ## What's proved
 
-For any contract's remainder, and any event that's applied to it:
-- A choice or a fixing is accepted only from its holder, once, and within its window. It's always
-  accepted then, if its turn has come and the alternative or the day's quote exists.
+The proofs start from the contracts and event lines as they were read, and end at the state that the
+report is written from. Each is about one run.
+
+**The contract**
+- No two pieces of a contract share a name, and only its grower has deliveries.
+- What remains has the parties, windows, prices and bonuses that were signed, and no piece gets ahead
+  of one that it was signed to wait for.
+
+**Events**
+- Each line that isn't blank or a comment is applied, set aside or counted as later, exactly once. It's
+  counted as later just if it can be read and is dated after the report's day. An event is applied
+  only to the contract that it names.
+- An event that a contract refuses leaves that contract as it was.
+- A choice or a fixing is accepted only from the holder that was signed, once, and within the signed
+  window. It's always accepted then, if it's still open, its turn has come and the alternative or the
+  day's quote exists. A choice brings in the alternative that was asked for.
+- An unused right stays open until its last day is over, unless an `until` around it takes effect.
+- A delivery is accepted exactly when it's from the piece's party, the piece is in force, open and in
+  its turn, and that much is outstanding. A payment is accepted exactly when it's from the buyer, and
+  that much is billed and unpaid.
+
+**Kilograms**
 - A contract's delivered and outstanding kilograms add up to the amount agreed. That's the amount
   signed, plus the alternatives that came into force, less what was called off. A delivery moves
   exactly its weight from outstanding to delivered.
-- The end of a day never reduces the total that's owed on begun or overdue deliveries.
-- A fixed price never changes as later events and quotes are applied.
-- An event that a contract refuses leaves that contract as it was.
-- The kilograms that are billed or waiting for a price add up to those delivered. Each bill is its
-  lot's weight times its price and bonus, to the nearest peso. Paid and unpaid add up to what's
-  billed, and no bill is overpaid.
+- The end of a day leaves each delivery owed in full, unless an `until` takes effect before it's begun
+  or overdue.
+
+**Prices and bills**
+- A market's first quote for a day stands.
+- A price is its signed premium plus its market's quote on the day that its right was used or ended, or
+  else the first quote after that. Once it's fixed, it never changes.
+- A delivery adds one lot, with the weight and score that were reported. Each lot has its delivery's
+  signed price, and the best bonus that its score reaches.
+- The kilograms that are billed or waiting for a price add up to those delivered, and a lot waits only
+  while its price is unknown. Each bill is its lot's weight times its price and bonus, to the nearest
+  peso.
+- Paid and unpaid add up to what's billed, no bill is overpaid, and the oldest are paid first.
+
+**Deadlines**
+- Every piece's deadline before the report's day takes effect on its own date, and no later one does.
+- The misses that are then put on record are exactly those of the parties who still owe a delivery
+  that's due, or let a right lapse in their turn, apart from what an `until` calls off. Nothing else
+  adds a miss, and none is removed.
+- A payment counts as in time just if it's made by the bill's due date, and a bill that's raised at the
+  end of a day isn't due on that day.
+- The list of missed deadlines gets one item, with its date, for each miss on record and each bill that
+  wasn't paid in time.
 
 ## What's only tested
 
-Reading the files, putting events in order, and the report's lists and wording. So are which deliveries
-are accepted, which quote fixes a price, which price and bonus a lot gets, when an `until` or a default
-takes effect, that rewriting keeps each piece's holder and window, and who is named for a missed
-deadline. The tests compare these with a separate, plain model on made-up contracts and events.
-That the sums fit in 64 bits is checked at run time.
+- Reading the files: that the words become the right terms and events.
+- That one day's events are applied in the order they're written, and that quotes are taken for just
+  the markets that some contract names.
+- That an `until` removes all that it should, that the right default comes into force, and that a
+  waiting piece gets its turn as soon as it should.
+- That a bill gets the days to pay of its own contract.
+- The reasons for setting a line aside, and the report's lists, order and wording, including the names
+  that it prints.
+- That a report for a later day, on the same files, keeps each fixed price, bill and missed deadline,
+  and that parties who deliver and pay what each day's report asks aren't blamed for those.
+
+The tests compare the report with a separate, plain model on made-up seasons. Those have up to three
+contracts and two markets, shuffled lines, second quotes, unreadable lines, and events from before the
+signing and after the report's day.
+
+That the sums fit in 64 bits, and that no two contracts share a name, are checked at run time.
