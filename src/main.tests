@@ -39,6 +39,13 @@ test "a byte-order mark is ignored" with scenarios {
   })
 }
 
+test "a comment ends with its line, even if that ends in a bare CR" with scenarios {
+  with_tool(() => {
+    write_file("events", "# October\r2026-10-05 finca: Luz delivers 500 kg for first\r")
+    expect run_command("contracts events --on 2026-11-01").stdout.contains("= 500 kg delivered")
+  })
+}
+
 test "a mistake in the contracts, or a missing file, stops the command" with scenarios {
   with_tool(() => {
     write_file("bad", "\ncontract finca buyer")
