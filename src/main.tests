@@ -1,4 +1,5 @@
 // These tests run the real main on a simulated machine.
+import random
 import server/scenarios { CommandResult, run_command, start_command, write_file }
 
 const contracts = """
@@ -72,6 +73,27 @@ test "the example gives its report" with scenarios {
   with_tool(() => {
     write_file("contracts", example_contracts)
     write_file("events", example_events)
+    result = run_command("contracts events --on 2026-11-20")
+    expect result == CommandResult { stdout: example_report.utf8_lossy() }
+  })
+}
+
+// Ends each line with any of Unicode's line breaks, and some of them with a comment too.
+fn with_mixed_breaks(text: [u8], edit rng: random.Rng) -> Text {
+  breaks = ["\n", "\r\n", "\r", "\u{b}", "\u{c}", "\u{85}", "\u{2028}", "\u{2029}"]
+  var mixed = ""
+  for line in text.utf8_lossy().lines() {
+    mixed += "{line}{[" ", " # a note"][rng.below(2)]}{breaks[rng.below(breaks.size)]}"
+  }
+
+  mixed
+}
+
+test "the report is the same however the files' lines end" (seed: u64) with scenarios {
+  with_tool(() => {
+    var rng = random.new(seed)
+    write_file("contracts", with_mixed_breaks(example_contracts, edit rng))
+    write_file("events", with_mixed_breaks(example_events, edit rng))
     result = run_command("contracts events --on 2026-11-20")
     expect result == CommandResult { stdout: example_report.utf8_lossy() }
   })
