@@ -26,6 +26,8 @@
   either may hold a choice or a fixing.
 - A name is one word of letters, digits, `-` and `_`, and begins with a letter. Capitals and accents
   matter. No two contracts share a name, and nor do two pieces of one contract.
+- Both files are UTF-8, or the command stops. Any of Unicode's line breaks ends a line and its comment,
+  even a bare CR.
 - One mistake in the contracts stops the command. These are mistakes too: a date before the signing, a
   deadline before that of a piece that it waits for (or on the same day, if that piece is a choice or
   a fixing), and a price that's fixed inside an alternative that the delivery isn't in.

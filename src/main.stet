@@ -19,8 +19,15 @@ Options is cli.Cli {
   contracts as "CONTRACTS", events as "EVENTS", on as "--on DATE"
 }
 
-// Some editors begin a file with a byte-order mark.
-fn read_text(file: cli.File) -> Text { io.read_text(file.path()).trim_prefix("\u{feff}") }
+// Some editors begin a file with a byte-order mark, or end its lines with something other than LF.
+fn read_text(file: cli.File) -> Text {
+  var text: Text = io.read_text(file.path()).trim_prefix("\u{feff}")
+  for line_break in ["\r\n", "\r", "\u{b}", "\u{c}", "\u{85}", "\u{2028}", "\u{2029}"] {
+    text = text.replace(line_break, "\n")
+  }
+
+  text
+}
 
 fn local_date() -> Date { zone.local(system.time_zone()).to_local(Clock.now()).date }
 
