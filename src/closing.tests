@@ -1,4 +1,4 @@
-import ./helpers { remainder, story, unfolded }
+import ./helpers { reasons, remainder, story, unfolded }
 
 const stages = """
   first: Luz delivers 500 kg at 20,000 by 2026-10-31
@@ -86,4 +86,32 @@ test "an until inside a default alternative applies from the day of the default"
       either all \{ \{ {stages} } until 2026-09-20 } or no \{ nothing } otherwise all
     """
   expect remainder(unfolded(terms_text, "", "2026-10-01")) == "nothing"
+}
+
+test "choosing an alternative doesn't revive what ran only until an earlier day" {
+  terms_text = """
+    c: Luz chooses by 2026-10-30
+      either early \{
+        \{
+          both lot: Luz delivers 100 kg at 20,000 by 2026-11-30
+          and more: Luz chooses by 2026-11-10 either yes \{ nothing } or no \{ nothing }
+        }
+        until 2026-10-15
+      }
+      or late \{ nothing }
+    """
+  events_text = """
+    2026-10-16 finca: Luz chooses early for c
+    2026-10-16 finca: Luz delivers 1 kg for lot
+    2026-10-16 finca: Luz chooses yes for more
+    """
+  book = unfolded(terms_text, events_text, "2026-10-16")
+  expect book.deals[0].agreed() == 0
+  expect reasons(book) == [
+    "2: lot is closed: on 2026-10-16, lot ended, as it ran only until 2026-10-15 (100 kg called off)",
+    "3: more is closed: on 2026-10-16, more ended, as it ran only until 2026-10-15",
+  ]
+
+  in_time = unfolded(terms_text, events_text.replace("10-16", "10-15"), "2026-10-16")
+  expect in_time.deals[0].agreed() == 100 and reasons(in_time).is_empty()
 }
