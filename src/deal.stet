@@ -178,6 +178,11 @@ pub fn Deal.apply(edit self, event: Event, markets: Markets) fails Refusal {
     identical(@remainder, old @remainder) and identical(@history, old @history)
   }
 
+  // No event brings in anything that ran only until an earlier day.
+  claim if terms.outlives_no_until(old @remainder, event.date) {
+    terms.outlives_no_until(@remainder, event.date)
+  }
+
   // A choice brings in the alternative that was asked for.
   claim if succeeds and event.action is :choose(name, wanted) {
     @has_chosen(old self, name, wanted)

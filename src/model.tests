@@ -115,7 +115,7 @@ fn Model.make_terms(edit self, depth: Int, place: Place) -> Text {
       "\{ {first} } then \{ {@make_terms(depth - 1, later)} }"
     }
     8 | 9 => {
-      day = @signed + @roll(20)
+      day = @signed + @roll(if @roll(2) == 0 { 2 } else { 20 })
       market = Market.all[@roll(2)]
       (end, wording): (End, Text) = match @roll(3) {
         0 => (:on(day), "{date(day)}")
@@ -199,12 +199,26 @@ fn Model.live_day(edit self, is_over: Bool) {
   for _ in 0..@roll(5) {
     (text, fits) = @act()
     @acts.push(Act { day: @today, text, is_refused: not fits })
+    @end_outlived()
     @settle(first_chance: @today)
   }
 
   if is_over and @today >= @signed {
     @close_day()
     @settle(first_chance: @today + 1)
+  }
+}
+
+// Past the date of an `until`, only its begun and overdue deliveries are ever live.
+fn Model.end_outlived(edit self) {
+  for id in 0..@pieces.size {
+    if not @is_live(@pieces[id]) { continue }
+    edit piece = @pieces[id]
+    is_past = piece.place.ends.any(end => end is :on(day) and day < @today)
+    if is_past and piece.delivered == 0 and @today <= piece.last {
+      piece.is_over = true
+      piece.is_called_off = true
+    }
   }
 }
 
@@ -233,10 +247,20 @@ fn Model.settle(edit self, first_chance: Int) {
   }
 }
 
+// Any piece can come up, but those in their turn are likelier.
+fn Model.pick_piece(edit self) -> Int {
+  for _ in 0..3 {
+    id = @roll(@pieces.size)
+    if @has_turn(@pieces[id]) { return id }
+  }
+
+  @roll(@pieces.size)
+}
+
 // Makes up one event, and returns its words and whether it fits.
 fn Model.act(edit self) -> (Text, Bool) {
   if @roll(6) == 0 { return @pay() }
-  id = @roll(@pieces.size)
+  id = @pick_piece()
   piece = copy @pieces[id]
   party = if @roll(6) == 0 { @someone() } else { piece.party }
   kind = if @roll(10) == 0 { Kind.all[@roll(3)] } else { piece.kind }

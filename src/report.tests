@@ -2,6 +2,7 @@ import ./helpers { day, remainder }
 import ./model
 import ./parser
 import ./season { Season }
+import ./terms { Term }
 
 test "the lists cover every contract, earliest first" {
   contracts = parser.parse_contracts("""
@@ -137,6 +138,24 @@ test "a later day's report on the same files keeps the past" (seed: u64, start: 
   // Nor does anybody turn out to have missed a deadline before the earlier report's day.
   past = lines_under("Missed deadlines", later).filter(line => line < "{model.date(first_day)}")
   expect past == lines_under("Missed deadlines", earlier)
+}
+
+fn has_outlived(term: Term, today: Date) -> Bool {
+  match term {
+    :nothing | :piece(_) => false
+    :both(left, right) | :then(left, right) =>
+      has_outlived(left, today) or has_outlived(right, today)
+    :until(inner, end) => (end is :date(date) and date < today) or has_outlived(inner, today)
+  }
+}
+
+test "nothing remains under an until whose date has passed" (seed: u64) {
+  drawn = Season(seed)
+  for line in drawn.lines {
+    if line.fate is not :applied or line.subject.starts_with("market") { continue }
+    state = unfolded_on(drawn, line.day)
+    expect not state.deals.any(each => has_outlived(each.remainder, state.today))
+  }
 }
 
 // The event that carries out a line such as "by DATE  finca: Luz must deliver 1 kg for p0".

@@ -246,6 +246,22 @@ pub spec fn is_due_after(term: Term, day: Date) -> Bool {
   every piece in in_force(term) { not piece.is_overdue() and day < piece.window.last }
 }
 
+// The date of each `until` in force that has one.
+pub spec fn end_dates(term: Term) -> [Date] {
+  match term {
+    :nothing | :piece(_) => []
+    :both(left, right) | :then(left, right) => end_dates(left) + end_dates(right)
+    :until(inner, :date(date)) => [date] + end_dates(inner)
+    :until(inner, _) => end_dates(inner)
+  }
+}
+
+// Whether no `until` is in force after its date.
+pub spec fn outlives_no_until(term: Term, today: Date) -> Bool {
+  opaque
+  every date in end_dates(term) { today <= date }
+}
+
 // Whether each choice's alternatives are due after it.
 pub spec fn is_staged(term: Term) -> Bool {
   every clause in clauses(term) {
