@@ -46,6 +46,8 @@
 - `until` goes before that day's deadlines, so nobody is blamed for what it calls off. `above` and
   `below` leave out the limit itself. It watches the market from the signing, or inside an alternative
   from the day that it comes into force, even while its pieces wait or aren't open yet.
+- If an alternative comes into force after the date of an `until` inside it, that `until` takes effect
+  at once, and any price in it is fixed from that day.
 - The remainder shows coffee and rights. Unpaid bills are under "To do next".
 - So that the arithmetic is exact, a contract is for at most a billion kg, in hundredths of a kg. A
   price, premium or bonus is at most a billion pesos, dates in the files are before the year 9000,

@@ -81,7 +81,8 @@ report is written from. Each is about one run.
 - An event that a contract refuses leaves that contract as it was.
 - A choice or a fixing is accepted only from the holder that was signed, once, and within the signed
   window. It's always accepted then, if it's still open, its turn has come and the alternative or the
-  day's quote exists. A choice brings in the alternative that was asked for.
+  day's quote exists. A choice brings in the alternative that was asked for, apart from what ran only
+  until an earlier day. No event brings in an `until` whose date has passed.
 - An unused right stays open until its last day is over, unless an `until` around it takes effect.
 - A delivery is accepted exactly when it's from the piece's party, the piece is in force, open and in
   its turn, and that much is outstanding. A payment is accepted exactly when it's from the buyer, and

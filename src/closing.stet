@@ -3,8 +3,8 @@ import time { Date }
 import ./history { Entry, Miss, misses, times_closed }
 import ./market { Markets }
 import ./terms {
-  Delivery, End, Formula, Piece, Term, firm, in_force, in_turn, is_caught_up, is_past, is_staged,
-  keeps_order, owed, stems_from, times_named,
+  Delivery, End, Formula, Piece, Term, firm, in_force, in_turn, is_caught_up, is_due_after, is_past,
+  is_staged, keeps_order, outlives_no_until, owed, stems_from, times_named,
 }
 
 // The day that's ending, and what that has caused so far.
@@ -37,6 +37,17 @@ pub spec fn cut_off(term: Term, day: Date, markets: Markets) -> [Piece] {
   }
 }
 
+// The pieces in force that aren't inside an `until` with a date before the day.
+pub spec fn unexpired(term: Term, day: Date) -> [Piece] {
+  match term {
+    :nothing => []
+    :piece(piece) => [piece]
+    :both(left, right) | :then(left, right) => unexpired(left, day) + unexpired(right, day)
+    :until(_, :date(date)) if date < day => []
+    :until(inner, _) => unexpired(inner, day)
+  }
+}
+
 // Who misses a deadline when the day ends: whoever still owes a delivery that's due, or holds an
 // unused right that is. A right doesn't count if it's waiting or cut off, and nor does a delivery
 // that's cut off before it's begun.
@@ -47,7 +58,7 @@ pub spec fn at_fault(
   is_waiting: Bool,
   is_cut: Bool,
 ) -> [Miss] {
-  claim if terms.is_due_after(term, day) { result == [] }
+  claim if is_due_after(term, day) { result == [] }
   claim every miss in result { miss.date == day }
 
   match term {
@@ -146,6 +157,28 @@ pub fn Closing.close(edit self, take term: Term, is_waiting: Bool = false) -> Te
   }
 }
 
+// An alternative may be chosen after the date of an `until` inside it, which then can't wait for
+// the end of the day.
+pub fn Closing.call_off_outlived(edit self, take term: Term) -> Term {
+  proved require is_due_after(term, @day)
+  claim is_due_after(result, @day) and misses(@entries) == misses(old @entries)
+  claim outlives_no_until(result, @day)
+  claim every piece in unexpired(old term, @day) { in_force(result).has(piece) }
+  claim stems_from(result, old term)
+  claim keeps_order(result, old term)
+  claim @accounts_for(old self, old term, result)
+  claim @fixes_ended(old self, old term, result)
+
+  match take term {
+    :nothing => :nothing
+    :piece(piece) => :piece(piece)
+    :both(left, right) => terms.both(@call_off_outlived(left), @call_off_outlived(right))
+    :then(first, second) => terms.then(@call_off_outlived(first), @call_off_outlived(second))
+    :until(inner, :date(date)) if date < @day => @call_off(inner, :date(date))
+    :until(inner, end) => terms.until(@call_off_outlived(inner), end)
+  }
+}
+
 fn Closing.has_reached(self, end: End) -> Bool {
   claim result == is_reached(end, @day, @markets)
 
@@ -168,6 +201,8 @@ fn Closing.call_off(edit self, take term: Term, end: End) -> Term {
     }
   }
 
+  claim terms.end_dates(result) == []
+  claim every piece in in_force(result) { in_force(old term).has(piece) }
   claim firm(result) == firm(old term) and owed(result) == firm(old term)
   claim every piece in in_force(old term) {
     firm(:piece(piece)) == 0 or in_force(result).has(piece)

@@ -115,3 +115,18 @@ test "choosing an alternative doesn't revive what ran only until an earlier day"
   in_time = unfolded(terms_text, events_text.replace("10-16", "10-15"), "2026-10-16")
   expect in_time.deals[0].agreed() == 100 and reasons(in_time).is_empty()
 }
+
+test "a right to fix that's chosen after its until's date is fixed at once" {
+  terms_text = """
+    c: Luz chooses by 2026-10-30
+      either early \{ base: Luz fixes FNC plus 800 by 2026-11-30 until 2026-10-15 }
+      or late \{ nothing }
+    """
+  events_text = """
+    2026-10-15 market FNC 20,000
+    2026-10-16 market FNC 24,000
+    2026-10-16 finca: Luz chooses early for c
+    """
+  expect unfolded(terms_text, events_text, "2026-10-16").deals[0].prices.by_name["base"].per_kg()
+    == 24_800
+}

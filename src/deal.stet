@@ -8,7 +8,7 @@ import ./history { Entry, misses }
 import ./market { Markets }
 import ./prices { Prices }
 import ./terms {
-  Contract, Delivery, Piece, Term, clauses, in_force, in_turn, is_caught_up, is_past, owed,
+  Contract, Delivery, Formula, Piece, Term, clauses, in_force, in_turn, is_caught_up, is_past, owed,
   times_named,
 }
 
@@ -126,13 +126,17 @@ pub spec fn Deal.keeps_the_rest(self, before: Deal, name: Str, today: Date) -> B
     and misses(@history) == misses(before.history)
 }
 
-spec fn Deal.has_chosen(self, before: Deal, name: Str, wanted: Str) -> Bool {
+spec fn Deal.revives_nothing(self, before: Deal, today: Date) -> Bool {
+  terms.outlives_no_until(@remainder, today) or not terms.outlives_no_until(before.remainder, today)
+}
+
+spec fn Deal.has_chosen(self, before: Deal, name: Str, wanted: Str, date: Date) -> Bool {
   opaque
   terms.named(before.remainder, name) is some(right)
     and right.kind is :choice(choice)
     and any alternative in choice.alternatives {
       alternative.name == wanted
-        and in_force(alternative.terms).all(piece => in_force(@remainder).has(piece))
+        and closing.unexpired(alternative.terms, date).all(piece => in_force(@remainder).has(piece))
     }
 }
 
@@ -179,13 +183,11 @@ pub fn Deal.apply(edit self, event: Event, markets: Markets) fails Refusal {
   }
 
   // No event brings in anything that ran only until an earlier day.
-  claim if terms.outlives_no_until(old @remainder, event.date) {
-    terms.outlives_no_until(@remainder, event.date)
-  }
+  claim @revives_nothing(old self, event.date)
 
-  // A choice brings in the alternative that was asked for.
+  // A choice brings in all the rest of the alternative that was asked for.
   claim if succeeds and event.action is :choose(name, wanted) {
-    @has_chosen(old self, name, wanted)
+    @has_chosen(old self, name, wanted, event.date)
   }
 
   // Coffee and money are accepted exactly when they're owed, and from the party who owes them.
@@ -229,7 +231,7 @@ pub fn Deal.apply(edit self, event: Event, markets: Markets) fails Refusal {
 
   match event.action {
     :deliver(name, kg, score) => @deliver(@piece_for(name, event), kg, score, event.date)
-    :choose(name, alternative) => @choose(@piece_for(name, event), alternative, event.date)
+    :choose(name, alternative) => @choose(@piece_for(name, event), alternative, event.date, markets)
     :fix(name) => @fix(@piece_for(name, event), event.date, markets)
     :pay(pesos) => @pay(event.party, Payment { date: event.date, pesos })
   }
@@ -296,9 +298,35 @@ pub fn Deal.close_day(edit self, day: Date, markets: Markets) {
   var ending = Closing { day, markets }
   @remainder = ending.close(replace(edit @remainder, :nothing))
   @history += ending.entries
-  for (name, formula) in ending.to_fix { @prices.request(name, formula, day) }
-  prove every each in ending.to_fix { @prices.by_name.has(each.0) }
-  @observe(day, markets, is_day_over: true)
+  @fix_ended(ending.to_fix, day, markets, is_day_over: true)
+}
+
+// Gives a price to each right to fix that has ended unused.
+fn Deal.fix_ended(
+  edit self,
+  ended: [(Text, Formula)],
+  day: Date,
+  markets: Markets,
+  is_day_over: Bool,
+) {
+  proved require every each in ended {
+    terms.has_fixing(@contract.terms, each.0, each.1) and history.closes(@history, each.0, day)
+  }
+
+  claim identical(@remainder, old @remainder) and identical(@history, old @history)
+  claim every each in ended { @prices.by_name.has(each.0) }
+  claim if (old @prices).are_right(markets, day) { @prices.are_current(markets, day) }
+  claim is_permutation(@account.lots(), (old @account).lots())
+  claim @account.has_billed_on(old @account, day, is_day_over)
+
+  for (name, formula) in ended {
+    invariant if (old @prices).are_right(markets, day) { @prices.are_right(markets, day) }
+
+    @prices.request(name, formula, day)
+  }
+
+  prove every each in ended { @prices.by_name.has(each.0) }
+  @observe(day, markets, is_day_over)
 }
 
 // Whether the day has no deadline of the contract's, and no quote in any of its markets.
@@ -369,6 +397,7 @@ fn Deal.deliver(edit self, piece: Piece, kg: Weight, score: Score?, date: Date) 
   claim succeeds == (piece.kind is :delivery(delivery) and kg <= delivery.outstanding)
   claim if succeeds { @has_received(old self, piece.name, kg, score, date) }
   claim @keeps_the_rest(old self, piece.name, date)
+  claim @revives_nothing(old self, date)
 
   :delivery(delivery) = piece.kind else fail Refusal { reason: "{piece.name} isn't a delivery" }
   if kg > delivery.outstanding {
@@ -390,23 +419,37 @@ fn Deal.deliver(edit self, piece: Piece, kg: Weight, score: Score?, date: Date) 
   @account.receive(lot, @prices, date, is_day_over: false)
 }
 
-fn Deal.choose(edit self, piece: Piece, name: Str, date: Date) {
+fn Deal.choose(edit self, piece: Piece, name: Str, date: Date, markets: Markets) {
   proved require @is_open(piece, date)
   claim succeeds
     == (piece.kind is :choice(choice) and choice.alternatives.any(each => each.name == name))
-  claim if succeeds { @has_chosen(old self, piece.name, name) }
+  claim if succeeds { @has_chosen(old self, piece.name, name, date) }
+  claim if succeeds { @is_closed(piece.name) }
+  claim is_permutation(@account.lots(), (old @account).lots())
   claim @keeps_the_rest(old self, piece.name, date)
+  claim @revives_nothing(old self, date)
+  claim if (old @prices).are_current(markets, date) { @prices.are_current(markets, date) }
 
   :choice(choice) = piece.kind else fail Refusal { reason: "{piece.name} isn't a choice" }
   alternative = choice.alternatives.first_where(each => each.name == name)
     else fail Refusal { reason: "{piece.name} offers {choice.menu()}, but not {name}" }
   proof terms.alternative_is_part(piece, alternative)
   prove terms.is_due_after(alternative.terms, piece.window.last)
-  _ = @remainder.rewrite(piece.name, alternative.terms)
+  var ending = Closing { day: date, markets }
+  rest = ending.call_off_outlived(alternative.terms)
+  prove is_caught_up(rest, date)
+  _ = @remainder.rewrite(piece.name, rest)
+  prove every each in in_force(@remainder) {
+    in_force(old @remainder).has(each) or in_force(rest).has(each)
+  }
+
+  prove if is_caught_up(old @remainder, date) { is_caught_up(@remainder, date) }
   entry = history.entry(piece, date, :chosen(history.selection(alternative)))
   prove entry.fits(piece)
   prove clauses(@contract.terms).has(piece)
   @history.push(entry)
+  @history += ending.entries
+  @fix_ended(ending.to_fix, date, markets, is_day_over: false)
 }
 
 fn Deal.fix(edit self, piece: Piece, date: Date, markets: Markets) {
@@ -416,6 +459,7 @@ fn Deal.fix(edit self, piece: Piece, date: Date, markets: Markets) {
   claim if succeeds { @prices.is_fixed_on(piece.name, date, markets) }
   claim is_permutation(@account.lots(), (old @account).lots())
   claim @keeps_the_rest(old self, piece.name, date)
+  claim @revives_nothing(old self, date)
   claim if (old @prices).are_current(markets, date) { @prices.are_current(markets, date) }
 
   :fixing(formula) = piece.kind else fail Refusal { reason: "{piece.name} isn't a price" }

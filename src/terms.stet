@@ -410,6 +410,10 @@ pub fn Term.rewrite(edit self, name: Str, replacement: Term) -> Bool {
 
   claim if not result { identical(self, old self) }
   claim keeps_others(old self, self, name)
+  claim every date in end_dates(self) {
+    end_dates(old self).has(date) or end_dates(replacement).has(date)
+  }
+
   claim if named(old self, name) is some(gone)
       and stems_from(replacement, :piece(gone))
       and keeps_order(replacement, :piece(gone)) {
