@@ -1,4 +1,4 @@
-import ./helpers { day, remainder }
+import ./helpers { day, remainder, unfolded }
 import ./model
 import ./parser
 import ./season { Season }
@@ -77,6 +77,31 @@ fn expect_list(printed: Str, title: Str, expected: [Text]) {
   lines = lines_under(title, printed)
   expect lines.sorted() == expected.sorted()
   expect lines.map(line => "{line.cut_text("  ").0}").is_sorted()
+}
+
+const cut_short = """
+  both c: Andes chooses by 2026-11-15 either x \{ nothing } or y \{ nothing } otherwise x
+  and base: Luz fixes FNC by 2026-12-15
+  and open: Luz delivers 100 kg at base by 2026-11-30
+  and later: Luz delivers 200 kg at base from 2026-11-01 by 2026-11-30
+  and begun: Luz delivers 300 kg at base by 2026-11-30
+  """
+
+test "the lists allow for an until that's sure to come first" {
+  end = each("2026-10-15", "FNC below 20,000")
+  events_text = """
+    2026-10-01 finca: Luz delivers 1 kg for begun
+    2026-10-15 market FNC 19,000
+    """
+  printed = text(unfolded("\{ {cut_short} } until {end}", events_text, "2026-10-15"))
+  expect lines_under("Open options", printed) == [
+    "by 2026-10-15  finca: Andes may choose x or y for c, or else it's withdrawn",
+    "by 2026-10-15  finca: Luz may fix base at the day's FNC",
+  ]
+  expect lines_under("To do next", printed) == [
+    "by 2026-11-30  finca: Luz must deliver 100 kg for open, called off unless begun by 2026-10-15",
+    "by 2026-11-30  finca: Luz must deliver 299 kg for begun",
+  ]
 }
 
 test "the report agrees with a plain model" (seed: u64) {
