@@ -186,7 +186,7 @@ test "nothing remains under an until whose date has passed" (seed: u64) {
 // The event that carries out a line such as "by DATE  finca: Luz must deliver 1 kg for p0".
 fn carried_out(duty: Str) -> Text {
   [_, deadline, contract, party, _, verb, amount, _, _, piece, ..] =
-    duty.words().list() else panic("that's how a duty is worded")
+    duty.cut_text(", ").0.words().list() else panic("that's how a duty is worded")
   action = if verb == "pay" { "pays {amount}" } else { "delivers {amount} kg for {piece}" }
   "{deadline} {contract} {party} {action}"
 }
@@ -198,16 +198,64 @@ test "whoever does what the report asks, on its last day, is never blamed for it
     while lines_under("To do next", text(unfolded_on(drawn, today)))
           .first_where(line => line.starts_with("by {model.date(today)}"))
         is some(duty) {
-      drawn.lines.push(season.Line {
-        day: today,
-        subject: "",
-        text: carried_out(duty),
-        fate: :applied,
-      })
-
+      drawn.add(today, carried_out(duty))
       expect unfolded_on(drawn, today).set_aside.all(aside => aside.line < drawn.lines.size)
     }
   }
 
   expect not text(unfolded_on(drawn, drawn.today)).contains("missed the deadline")
+}
+
+// The season up to the day, after which nobody acts and no quote passes an `until`'s limit.
+fn Season.calm_after(self, today: Int) -> Season {
+  var calm = Season { ..self, today, lines: @lines.filter(line => line.day <= today) }
+  for day in today..100 {
+    for market in model.Market.all { calm.add(day, "{model.date(day)} market {market.name} 104") }
+  }
+
+  calm
+}
+
+fn Season.add(edit self, day: Int, event: Str) {
+  @lines.push(season.Line { day, subject: "", text: event, fate: :applied })
+}
+
+fn Season.accepts(self, day: Int, action: Str) -> Bool {
+  var tried = copy self
+  tried.add(day, "{model.date(day)} {action}")
+  unfolded_on(tried, day).set_aside.all(aside => aside.line < tried.lines.size)
+}
+
+fn day_of_season(date: Str) -> Int { time.days_between(model.date(0), day(date)) }
+
+test "an option lasts just until the day that the report gives, and then ends as it says" (
+  seed: u64,
+  start: u8,
+) {
+  drawn = Season(seed).calm_after(Int(start) % 12)
+  for line in lines_under("Open options", text(unfolded_on(drawn, drawn.today))) {
+    words = line.replace(",", "").words().map(word => "{word}")
+    action = match words {
+      [_, _, contract, party, _, "fix", piece, ..] => "{contract} {party} fixes {piece}"
+      [_, _, contract, party, _, _, side, _, _, _, piece, ..] =>
+        "{contract} {party} chooses {side} for {piece}"
+      else => panic("that's how an option is worded")
+    }
+
+    last = day_of_season(words[1])
+    expect drawn.accepts(last, action) and not drawn.accepts(last + 1, action)
+    if words[5] == "choose" {
+      lapse = "{words[1]}  {words[2]} {words[3]} let {words[10]} lapse"
+      expect text(unfolded_on(drawn, last + 1)).contains(lapse) != line.ends_with("withdrawn")
+    }
+  }
+}
+
+test "what the report asks for is accepted on the last day that it gives" (seed: u64, start: u8) {
+  drawn = Season(seed).calm_after(Int(start) % 12)
+  for line in lines_under("To do next", text(unfolded_on(drawn, drawn.today))) {
+    (deadline, some(action)) = carried_out(line).cut(' ') else panic("an event begins with a date")
+    last = day_of_season(line.cut_text("unless begun by ").1 else deadline)
+    expect drawn.accepts(max(last, drawn.today), action)
+  }
 }
