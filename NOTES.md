@@ -48,6 +48,9 @@
   from the day that it comes into force, even while its pieces wait or aren't open yet.
 - If an alternative comes into force after the date of an `until` inside it, that `until` takes effect
   at once, and any price in it is fixed from that day.
+- The report's lists allow for an `until` that's sure to come first, by its date or by today's quote. An
+  option is listed with that day. A delivery says when it has to be begun, and is left out of "To do
+  next" if it won't be open by then. A limit that the market hasn't passed shows only in the remainder.
 - The remainder shows coffee and rights. Unpaid bills are under "To do next".
 - So that the arithmetic is exact, a contract is for at most a billion kg, in hundredths of a kg. A
   price, premium or bonus is at most a billion pesos, dates in the files are before the year 9000,

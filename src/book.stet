@@ -12,6 +12,7 @@ import ./terms { Contract, is_caught_up }
 pub data Book {
   today: Date,
   deals: List<Deal> = [],
+  markets: Markets = Markets.new(),
   set_aside: List<SetAside> = [],  // in the order of their lines
   later_events: Int = 0,           // how many are dated after today, and so aren't applied
   has_unreadable_line: Bool = false,
@@ -107,6 +108,7 @@ pub fn unfold(take contracts: List<Contract>, events_text: Str, today: Date) -> 
     book.replay(contract, own, inbox.markets)
   }
 
+  book.markets = inbox.markets
   book.set_aside.sort_by(each => each.line)
   book
 }

@@ -152,7 +152,8 @@ pub fn Closing.close(edit self, take term: Term, is_waiting: Bool = false) -> Te
     :then(first, second) => terms.then(@close(first, is_waiting), @close(second, is_waiting: true))
 
     // An `until` goes before that day's deadlines, so nobody is blamed for what it calls off.
-    :until(inner, end) if @has_reached(end) => @close(@call_off(inner, end), is_waiting)
+    :until(inner, end) if has_reached(end, @day, @markets) =>
+      @close(@call_off(inner, end), is_waiting)
     :until(inner, end) => terms.until(@close(inner, is_waiting), end)
   }
 }
@@ -179,13 +180,13 @@ pub fn Closing.call_off_outlived(edit self, take term: Term) -> Term {
   }
 }
 
-fn Closing.has_reached(self, end: End) -> Bool {
-  claim result == is_reached(end, @day, @markets)
+fn has_reached(end: End, day: Date, markets: Markets) -> Bool {
+  claim result == is_reached(end, day, markets)
 
   match end {
-    :date(date) => @day >= date
-    :above(market, limit) => @markets.quote(market, @day) is some(quote) and quote > limit
-    :below(market, limit) => @markets.quote(market, @day) is some(quote) and quote < limit
+    :date(date) => day >= date
+    :above(market, limit) => markets.quote(market, day) is some(quote) and quote > limit
+    :below(market, limit) => markets.quote(market, day) is some(quote) and quote < limit
   }
 }
 
@@ -259,5 +260,28 @@ fn Closing.expire(edit self, take piece: Piece, is_waiting: Bool) -> Term {
       @to_fix.push((piece.name, formula))
       :nothing
     }
+  }
+}
+
+// A piece that isn't waiting for another, and the day at whose end an `until` is sure to call it
+// off if nobody acts.
+pub data Turn { piece: Piece, cut_off_on: Date? }
+
+// The pieces come in the order they were written. `ends_on` is from any `until` around the term.
+pub fn turns(term: Term, today: Date, markets: Markets, ends_on: Date? = none) -> List<Turn> {
+  claim result.map(turn => turn.piece) == in_turn(term)
+
+  match term {
+    :nothing => []
+    :piece(piece) => {
+      is_firm = piece.kind is :delivery(delivery) and delivery.is_firm()
+      is_cut = not is_firm and ends_on is some(day) and day <= piece.window.last
+      [Turn { piece, cut_off_on: if is_cut { ends_on } else { none } }]
+    }
+    :both(left, right) =>
+      turns(left, today, markets, ends_on) + turns(right, today, markets, ends_on)
+    :until(inner, end) if has_reached(end, today, markets) => turns(inner, today, markets, today)
+    :until(inner, :date(date)) => turns(inner, today, markets, min(date, ends_on else date))
+    :then(inner, _) | :until(inner, _) => turns(inner, today, markets, ends_on)
   }
 }

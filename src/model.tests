@@ -311,16 +311,20 @@ fn Model.pay(edit self) -> (Text, Bool) {
   ("{payer} pays {pesos}", fits)
 }
 
+// The model has no quotes from after the report's day.
+fn Model.is_ended(self, piece: Piece, day: Int) -> Bool {
+  piece.place.ends.any(end => match end {
+    :on(last) => day >= last
+    :above(market, limit) => @quotes.get((market, day)) is some(price) and price > limit
+    :below(market, limit) => @quotes.get((market, day)) is some(price) and price < limit
+  })
+}
+
 fn Model.close_day(edit self) {
   had_turn = @pieces.map(piece => @has_turn(piece))
   for id in 0..@pieces.size {
     if not @is_live(@pieces[id]) { continue }
-    is_ended = @pieces[id].place.ends.any(end => match end {
-      :on(day) => @today >= day
-      :above(market, limit) => @quote(market) is some(price) and price > limit
-      :below(market, limit) => @quote(market) is some(price) and price < limit
-    })
-
+    is_ended = @is_ended(@pieces[id], @today)
     fallback = @fallback(id)
     edit piece = @pieces[id]
     lead = "{date(@today)}  {@name}: {piece.party}"
@@ -368,6 +372,15 @@ fn Model.due(self, day: Int, duty: Str) -> Text {
   "by {date(day)}  {@name}: {duty}{lateness}"
 }
 
+// The day on which the piece will be called off, as far as is known, if nobody acts.
+fn Model.cut_day(self, piece: Piece) -> Int? {
+  for day in @today..piece.last + 1 {
+    if piece.delivered == 0 and @is_ended(piece, day) { return day }
+  }
+
+  none
+}
+
 // The following give the report's lines, in no particular order.
 pub fn Model.duties(self) -> List<Text> {
   var lines = List<Text>()
@@ -375,7 +388,13 @@ pub fn Model.duties(self) -> List<Text> {
     if piece.kind is not :delivery or not @has_turn(piece) { continue }
     opening = if @today < piece.first { ", not before {date(piece.first)}" } else { "" }
     rest = kg(piece.agreed - piece.delivered)
-    lines.push(@due(piece.last, "{@grower} must deliver {rest} for p{id}{opening}"))
+    var duty = "{@grower} must deliver {rest} for p{id}{opening}"
+    if @cut_day(piece) is some(day) {
+      if day < piece.first { continue }
+      duty += ", called off unless begun by {date(day)}"
+    }
+
+    lines.push(@due(piece.last, duty))
   }
 
   for index, bill in @bills {
@@ -391,14 +410,19 @@ pub fn Model.options(self) -> List<Text> {
   var lines = List<Text>()
   for id, piece in @pieces {
     if piece.kind is :delivery or not @has_turn(piece) or @today < piece.first { continue }
-    otherwise = if piece.default is some(side) { "x{side} applies" } else { "it lapses" }
+    otherwise = match (@cut_day(piece), piece.default) {
+      (some(_), _) => "it's withdrawn"
+      (none, some(side)) => "x{side} applies"
+      (none, none) => "it lapses"
+    }
+
     right = if piece.kind is :choice {
       "choose x0 or x1 for p{id}, or else {otherwise}"
     } else {
       "fix p{id} at the day's {piece.market.name} plus {piece.premium}"
     }
 
-    lines.push(@due(piece.last, "{piece.party} may {right}"))
+    lines.push(@due(@cut_day(piece) else piece.last, "{piece.party} may {right}"))
   }
 
   lines

@@ -3,6 +3,7 @@ import time { Date }
 import ./account { Account, Lot }
 import ./amounts { kg_text, pesos_text }
 import ./book { Book }
+import ./closing { turns }
 import ./deal { Deal }
 import ./history
 import ./prices { Price }
@@ -12,8 +13,8 @@ data Item { date: Date, text: Text }
 
 pub fn text(book: Book) -> Text {
   var lines: List<Text> = ["As of {book.today}"]
-  lines += section("To do next", by(listed(book, deal => duties(deal, book.today))))
-  lines += section("Open options", by(listed(book, deal => open_options(deal, book.today))))
+  lines += section("To do next", by(listed(book, deal => duties(deal, book))))
+  lines += section("Open options", by(listed(book, deal => open_options(deal, book))))
   lines += section("Missed deadlines", listed(book, deal => missed_deadlines(deal, book.today)))
   lines += section("Set aside", book.set_aside.map(aside => "line {aside.line}: {aside.reason}"))
   if book.later_events > 0 {
@@ -56,13 +57,21 @@ fn dated_lines(take items: List<Item>) -> List<Text> {
 
 fn by(dated: [Text]) -> List<Text> { dated.map(line => "by {line}") }
 
-fn duties(deal: Deal, today: Date) -> List<Item> {
+fn duties(deal: Deal, book: Book) -> List<Item> {
+  today = book.today
   var items = List<Item>()
-  for piece in deal.remainder.pieces_in_turn() {
+  for turn in turns(deal.remainder, today, book.markets) {
+    piece = turn.piece
     :delivery(delivery) = piece.kind else continue
     duty = "{piece.party} must deliver {kg_text(delivery.outstanding)} for {piece.name}"
     opening = if today < piece.window.first { ", not before {piece.window.first}" } else { "" }
-    items.push(due(piece.window.last, "{duty}{opening}", today))
+    warning = match turn.cut_off_on {
+      some(day) if day < piece.window.first => continue  // It can never be begun.
+      some(day) => ", called off unless begun by {day}"
+      none => ""
+    }
+
+    items.push(due(piece.window.last, "{duty}{opening}{warning}", today))
   }
 
   for bill in deal.account.bills {
@@ -80,15 +89,18 @@ fn due(deadline: Date, duty: Str, today: Date) -> Item {
   Item { date: deadline, text: "{duty}{lateness}" }
 }
 
-fn open_options(deal: Deal, today: Date) -> List<Item> {
+fn open_options(deal: Deal, book: Book) -> List<Item> {
   var items = List<Item>()
-  for piece in deal.remainder.pieces_in_turn() {
-    if today < piece.window.first { continue }
+  for turn in turns(deal.remainder, book.today, book.markets) {
+    piece = turn.piece
+    if book.today < piece.window.first { continue }
     right = match piece.kind {
       :delivery(_) => continue
       :fixing(formula) => "fix {piece.name} at the day's {formula.wording()}"
       :choice(choice) => {
-        fallback = if choice.default() is some(default) {
+        fallback = if turn.cut_off_on is not none {
+          "it's withdrawn"
+        } else if choice.default() is some(default) {
           "{default.name} applies"
         } else {
           "it lapses"
@@ -98,7 +110,8 @@ fn open_options(deal: Deal, today: Date) -> List<Item> {
       }
     }
 
-    items.push(Item { date: piece.window.last, text: "{piece.party} may {right}" })
+    last_day = turn.cut_off_on else piece.window.last
+    items.push(Item { date: last_day, text: "{piece.party} may {right}" })
   }
 
   items

@@ -464,18 +464,6 @@ fn tidied(take term: Term) -> Term {
   }
 }
 
-// The pieces that aren't waiting for another, in the order they were written.
-pub fn Term.pieces_in_turn(self) -> List<Piece> {
-  claim result == in_turn(self)
-
-  match self {
-    :nothing => []
-    :piece(piece) => [piece]
-    :both(left, right) => left.pieces_in_turn() + right.pieces_in_turn()
-    :then(inner, _) | :until(inner, _) => inner.pieces_in_turn()
-  }
-}
-
 pub fn Choice.default(self) -> read Alternative? { @alternatives[try @otherwise] }
 
 // As in "washed or natural".
