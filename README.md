@@ -90,13 +90,13 @@ report is written from. Each is about one run.
 
 **Kilograms**
 - A contract's delivered and outstanding kilograms add up to the amount agreed. That's the amount
-  signed, plus the alternatives that came into force, less what was called off. A delivery moves
-  exactly its weight from outstanding to delivered.
+  signed, plus the alternatives that came into force, less what was called off, each at the weight
+  that was signed. A delivery moves exactly its weight from outstanding to delivered.
 - The end of a day leaves each delivery owed in full, unless an `until` takes effect before it's begun
   or overdue.
 
 **Prices and bills**
-- A market's first quote for a day stands.
+- Every quote comes from a line of the events, and a market's first quote for a day stands.
 - A price is its signed premium plus its market's quote on the day that its right was used or ended, or
   else the first quote after that. Once it's fixed, it never changes.
 - A delivery adds one lot, with the weight and score that were reported. Each lot has its delivery's

@@ -60,6 +60,23 @@ spec fn is_later(text: Str, line: Int, today: Date) -> Bool {
   }
 }
 
+// Whether each of the markets' quotes is on one of the lines.
+spec fn are_quoted_in(markets: Markets, lines: [Str]) -> Bool {
+  opaque
+  every market: Text {
+    every date: Date {
+      if markets.quote(market, date) is some(price) {
+        any index, text in lines {
+          events.parse_line(text, index + 1) returns :quote(quote)
+            and quote.market == market
+            and quote.date == date
+            and quote.price == price
+        }
+      }
+    }
+  }
+}
+
 // Each day with a deadline has been closed, up to yesterday, and nobody is blamed for a later one.
 spec fn is_up_to_date(deal: Deal, today: Date) -> Bool {
   opaque
@@ -87,6 +104,10 @@ pub fn unfold(take contracts: List<Contract>, events_text: Str, today: Date) -> 
     identical(each.contract, (old contracts)[index]) and is_up_to_date(each, today)
   }
 
+  // Each price is the right day's, among quotes that all come from the file.
+  claim every each in result.deals { each.prices.are_current(result.markets, today) }
+  claim are_quoted_in(result.markets, events_text.lines())
+
   var book = Book { today }
   var inbox = book.sort_out(events_text.lines(), contracts)
   for index, contract in take contracts {
@@ -99,6 +120,7 @@ pub fn unfold(take contracts: List<Contract>, events_text: Str, today: Date) -> 
       identical(each.contract, (old contracts)[at]) and is_up_to_date(each, today)
     }
 
+    invariant every each in book.deals { each.prices.are_current(inbox.markets, today) }
     invariant every line: Int {
       book.times_handled(line) + times_waiting(inbox.by_contract, line)
         == Int(has_event(events_text.lines(), line))
@@ -116,6 +138,7 @@ pub fn unfold(take contracts: List<Contract>, events_text: Str, today: Date) -> 
 fn Book.sort_out(edit self, lines: [Str], contracts: [Contract]) -> Inbox {
   proved require identical(self, Book { today: @today })
   claim is_sorted_out(result.by_contract, @today)
+  claim are_quoted_in(result.markets, lines)
   claim every name, _ in result.by_contract { contracts.any(each => each.name == name) }
   claim @later_events == @later_lines.size
   claim every line: Int {
@@ -134,6 +157,7 @@ fn Book.sort_out(edit self, lines: [Str], contracts: [Contract]) -> Inbox {
   var followed = Set<Text>()
   for contract in contracts { followed.add_all(contract.mentions.markets) }
   for index, text in lines {
+    invariant are_quoted_in(inbox.markets, lines)
     invariant every line: Int {
       @later_lines.has(line) == (line <= index and has_later_event(lines, line, @today))
     }
@@ -165,6 +189,17 @@ fn Book.sort_line(edit self, edit inbox: Inbox, text: Str, line: Int, followed: 
       and followed.has(quote.market) {
     inbox.markets.quote(quote.market, quote.date)
       == ((old inbox).markets.quote(quote.market, quote.date) else quote.price)
+  }
+
+  // No other quote appears or changes.
+  claim every market: Text {
+    every date: Date {
+      inbox.markets.quote(market, date) == (old inbox).markets.quote(market, date)
+        or (events.parse_line(text, line) returns :quote(quote)
+          and quote.market == market
+          and quote.date == date
+          and inbox.markets.quote(market, date) == quote.price)
+    }
   }
 
   claim every other: Int {

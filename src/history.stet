@@ -49,7 +49,12 @@ pub fn Entry.added_kg(self) -> Kg {
 
 pub spec fn added(entries: [Entry]) -> Kg { entries.sum(each => each.added_kg()) }
 
-// Whether the entry tells of this signed piece and its party, on a day when that could happen.
+spec fn Selection.fits(self, alternative: Alternative) -> Bool {
+  @name == alternative.name and @kg == terms.owed(alternative.terms)
+}
+
+// Whether the entry tells of this signed piece and its party, on a day when that could happen, and
+// changes the amount agreed by just the kilograms that were signed.
 pub spec fn Entry.fits(self, clause: Piece) -> Bool {
   @piece == clause.name and @party == clause.party and match @outcome {
     :completed => clause.kind is :delivery(_) and clause.window.first <= @date
@@ -57,11 +62,20 @@ pub spec fn Entry.fits(self, clause: Piece) -> Bool {
       and 0 < short <= delivery.agreed
       and @date == clause.window.last
     :chosen(selected) => clause.kind is :choice(choice)
-      and choice.alternatives.any(each => each.name == selected.name)
+      and choice.alternatives.any(each => selected.fits(each))
       and clause.window.first <= @date <= clause.window.last
     :fixed => clause.kind is :fixing(_) and clause.window.first <= @date <= clause.window.last
-    :lapsed(_, _) => clause.kind is not :delivery(_) and @date == clause.window.last
-    :ended(_, _) => @date <= clause.window.last
+    :lapsed(selected, _) => @date == clause.window.last and match clause.kind {
+      :delivery(_) => false
+      :fixing(_) => selected is none
+      :choice(choice) => match choice.otherwise {
+        some(index) => choice.alternatives.get(index) is some(default)
+          and selected is some(applied)
+          and applied.fits(default)
+        none => selected is none
+      }
+    }
+    :ended(_, called_off) => @date <= clause.window.last and called_off == clause.outstanding()
   }
 }
 
