@@ -130,6 +130,8 @@ pub fn unfold(take contracts: List<Contract>, events_text: Str, today: Date) -> 
     book.replay(contract, own, inbox.markets)
   }
 
+  prove inbox.by_contract.is_empty()
+  prove every line: Int { times_waiting(inbox.by_contract, line) == 0 }
   book.markets = inbox.markets
   book.set_aside.sort_by(each => each.line)
   book
