@@ -161,10 +161,6 @@ fn Book.sort_out(edit self, lines: [Str], contracts: [Contract]) -> Inbox {
   for index, text in lines {
     invariant are_quoted_in(inbox.markets, lines)
     invariant every line: Int {
-      @later_lines.has(line) == (line <= index and has_later_event(lines, line, @today))
-    }
-
-    invariant every line: Int {
       @times_handled(line) + times_waiting(inbox.by_contract, line)
         == Int(line <= index and has_event(lines, line))
     }

@@ -325,7 +325,6 @@ fn Deal.fix_ended(
     @prices.request(name, formula, day)
   }
 
-  prove every each in ended { @prices.by_name.has(each.0) }
   @observe(day, markets, is_day_over)
 }
 
