@@ -1,14 +1,25 @@
 # Notes
 
 ## Open questions about the spec
+- **May a late entry change a fixed price or a choice?** Today it can, so rules 1 and 3 below hold only
+  for one events file. Events are applied by their dates, wherever they are in the file, so that a late
+  weighing ticket doesn't put a grower in default. But add a second fixing or choice with an earlier
+  date, and it replaces the first, even after delivery and payment. Add the missing quote for a lapsed
+  right's last day, and its price moves too. To stop that, either the file has to be in order of
+  arrival, with such lines set aside, or the command has to save what it has reported as settled.
 - **What does `until` do to coffee that's already agreed?** Delivered and outstanding must add up to
   the amount agreed, so `until` can't forgive part of a delivery. It calls off whole deliveries that
-  are neither begun nor overdue, and the report takes those out of the amount agreed and says so.
-- **May an event be entered late?** Events are applied by their dates, wherever they are in the file,
-  so a late weighing ticket doesn't put a grower in default. The command keeps no state, so whoever
-  edits the file can rewrite the past, even a fixing, by adding an earlier one.
+  are neither begun nor overdue, and the report takes those out of the amount agreed and says so. It
+  acts at the end of the day, so a grower who sees the quote pass the limit can keep a whole delivery
+  alive with 0.01 kg. It could instead act as the day begins.
 - **What if the price is never fixed?** The coffee still has to be paid for, so the price is fixed at
-  the quote of the window's last day, or the first one after it.
+  the quote of the window's last day, or the first one after it. A holder who tried to fix on a last day
+  with no quote is still listed as having let it lapse. That fixing could instead take the next quote.
+- **Should a late delivery cost the other party its right?** Deadlines don't move, so a grower whose
+  sample comes after the buyer's window has closed takes away the buyer's choice. The window could
+  instead be extended.
+- **Should an overweight lot count in part?** 100.5 kg for a delivery of 100 kg is set aside whole, and
+  the grower is named as 100 kg short until the line is corrected. Only the excess could be set aside.
 - **Is money owed too?** The spec names no payments, but a price and a bonus mean little without
   them. Each delivery raises a bill, and the buyer's payments are events.
 

@@ -12,7 +12,7 @@ Leave out the events file to check the contracts alone. The command changes no f
 
 It exits with 0 after a report, 1 after a report that set aside an unreadable line, 2 for a mistake in
 the contracts or the command line or a file that can't be read, and 3 if the report couldn't be
-written.
+written, or 141 if its reader went away.
 
 ## Contracts
 
@@ -64,10 +64,14 @@ One on each line. They're applied by date, and those of one day in the order the
 The score may be left out. Each lot is billed when its price is known, and the days to pay count from
 then. A late delivery or payment is accepted, and the missed deadline stays on record.
 
+Each run works everything out afresh. So a fixing, a choice or a missing quote that's added later with
+an earlier date can change a price or a choice that an earlier report gave as settled.
+
 ## What's proved
 
 The proofs start from the contracts and event lines as they were read, and end at the state that the
-report is written from. Each is about one run.
+report is written from. Each is about one run. Those on what's accepted, and on what the end of a day
+does, are about one step of one contract.
 
 **The contract**
 - No two pieces of a contract share a name, and only its grower has deliveries.
@@ -82,7 +86,7 @@ report is written from. Each is about one run.
 - A choice or a fixing is accepted only from the holder that was signed, once, and within the signed
   window. It's always accepted then, if it's still open, its turn has come and the alternative or the
   day's quote exists. A choice brings in the alternative that was asked for, apart from what ran only
-  until an earlier day. No event brings in an `until` whose date has passed.
+  until an earlier day. If no `until` in force is past its date, no event brings in one that is.
 - An unused right stays open until its last day is over, unless an `until` around it takes effect.
 - A delivery is accepted exactly when it's from the piece's party, the piece is in force, open and in
   its turn, and that much is outstanding. A payment is accepted exactly when it's from the buyer, and
@@ -98,7 +102,7 @@ report is written from. Each is about one run.
 **Prices and bills**
 - Every quote comes from a line of the events, and a market's first quote for a day stands.
 - A price is its signed premium plus its market's quote on the day that its right was used or ended, or
-  else the first quote after that. Once it's fixed, it never changes.
+  else the first quote after that. Once it's fixed, nothing later in the run changes it.
 - A delivery adds one lot, with the weight and score that were reported. Each lot has its delivery's
   signed price, and the best bonus that its score reaches.
 - The kilograms that are billed or waiting for a price add up to those delivered, and a lot waits only
@@ -118,14 +122,18 @@ report is written from. Each is about one run.
 
 ## What's only tested
 
-- Reading the files: that the words become the right terms and events.
+- Reading the files: where lines end, and that the words become the right terms and events.
+- That each event is put to its contract just as it was read, and is set aside only if that contract
+  refuses it.
 - That one day's events are applied in the order they're written, and that quotes are taken for just
   the markets that some contract names.
-- That an `until` removes all that it should, that the right default comes into force, and that a
-  waiting piece gets its turn as soon as it should.
+- That an `until` keeps the date or limit and the pieces that it was signed with, and removes all that
+  it should, that the right default comes into force, and that a waiting piece gets its turn as soon as
+  it should.
 - That a bill gets the days to pay of its own contract.
 - The reasons for setting a line aside, and the report's lists, order and wording, including the names
   that it prints.
+- That what the report lists can be done on the day that it gives, unless a later quote ends it.
 - That a report for a later day, on the same files, keeps each fixed price, bill and missed deadline,
   and that parties who deliver and pay what each day's report asks aren't blamed for those.
 
