@@ -95,14 +95,13 @@ spec fn Deal.is_holder_in_window(self, name: Str, event: Event) -> Bool {
 }
 
 // Whether the named piece isn't waiting, and offers what the event asks for.
-spec fn Deal.offers(self, name: Str, event: Event, markets: Markets) -> Bool {
+spec fn Deal.offers(self, name: Str, event: Event) -> Bool {
   not terms.is_waiting(@remainder, name)
     and terms.named(@remainder, name) is some(right)
     and match event.action {
       :choose(_, wanted) =>
         right.kind is :choice(choice) and choice.alternatives.any(each => each.name == wanted)
-      :fix(_) =>
-        right.kind is :fixing(formula) and markets.quote(formula.market, event.date) is not none
+      :fix(_) => right.kind is :fixing(_)
       :deliver(_, _, _) | :pay(_) => false
     }
 }
@@ -163,8 +162,7 @@ pub fn Deal.apply(edit self, event: Event, markets: Markets) fails Refusal {
 
   // Only the holder can exercise a right, once and within its window, and the holder always can.
   claim if event.action is :choose(name, _) | :fix(name) {
-    succeeds
-      == ((old self).is_holder_in_window(name, event) and (old self).offers(name, event, markets))
+    succeeds == ((old self).is_holder_in_window(name, event) and (old self).offers(name, event))
   }
 
   claim if succeeds and event.action is :choose(name, _) | :fix(name) { @is_closed(name) }
@@ -224,9 +222,9 @@ pub fn Deal.apply(edit self, event: Event, markets: Markets) fails Refusal {
     @prices.are_current(markets, event.date)
   }
 
-  // A fixing fixes its price at once, at that day's quote.
+  // A fixing fixes its price at once if that day has a quote, and otherwise it waits for the next.
   claim if succeeds and event.action is :fix(name) {
-    @prices.is_fixed_on(name, event.date, markets)
+    @prices.is_fixed_from(name, event.date, markets)
   }
 
   match event.action {
@@ -254,6 +252,15 @@ pub proof fn nobody_jumps_the_queue(deal: Deal, one: Piece, other: Piece) {
   claim terms.may_precede(deal.contract.terms, terms.as_signed(one), terms.as_signed(other))
 
   terms.turn_may_precede(deal.remainder, one, other)
+}
+
+// Whoever has fixed a price is never named for letting that right lapse.
+pub proof fn used_right_never_lapses(deal: Deal, fixing: Entry, other: Entry) {
+  require deal.history.has(fixing) and fixing.outcome is :fixed
+  require deal.history.has(other) and other.piece == fixing.piece
+  claim other.outcome is not :lapsed(_, _)
+
+  prove history.times_closed(deal.history, fixing.piece) <= 1
 }
 
 // Fixes the prices that were waiting for a quote, if the day has one.
@@ -453,9 +460,8 @@ fn Deal.choose(edit self, piece: Piece, name: Str, date: Date, markets: Markets)
 
 fn Deal.fix(edit self, piece: Piece, date: Date, markets: Markets) {
   proved require @is_open(piece, date)
-  claim succeeds
-    == (piece.kind is :fixing(formula) and markets.quote(formula.market, date) is not none)
-  claim if succeeds { @prices.is_fixed_on(piece.name, date, markets) }
+  claim succeeds == (piece.kind is :fixing(_))
+  claim if succeeds { @prices.is_fixed_from(piece.name, date, markets) }
   claim is_permutation(@account.lots(), (old @account).lots())
   claim @keeps_the_rest(old self, piece.name, date)
   claim @revives_nothing(old self, date)

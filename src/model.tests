@@ -291,10 +291,7 @@ fn Model.act(edit self) -> (Text, Bool) {
     }
     :fixing => {
       fixes = "{party} fixes p{id}"
-      if not may_act or @quote(piece.market) is none or @today > piece.last {
-        return (fixes, false)
-      }
-
+      if not may_act or @today > piece.last { return (fixes, false) }
       fixes
     }
   }

@@ -57,11 +57,14 @@ pub spec fn Prices.has_observed(self, before: Prices, day: Date, markets: Market
   }
 }
 
-pub spec fn Prices.is_fixed_on(self, name: Str, day: Date, markets: Markets) -> Bool {
+// Whether the price was asked for on the day, and has that day's quote or else awaits the next.
+pub spec fn Prices.is_fixed_from(self, name: Str, day: Date, markets: Markets) -> Bool {
   @by_name.get(name) is some(price)
-    and price.fixed is some(fixed)
-    and fixed.date == day
-    and markets.quote(price.formula.market, day) == fixed.quote
+    and price.asked_on == day
+    and match markets.quote(price.formula.market, day) {
+      some(quote) => price.fixed == Fixed { date: day, quote }
+      none => price.fixed is none
+    }
 }
 
 pub fn Prices.new() -> Prices { Prices {} }

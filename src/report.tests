@@ -207,8 +207,9 @@ test "whoever does what the report asks, on its last day, is never blamed for it
 }
 
 // The season up to the day, after which nobody acts and no quote passes an `until`'s limit.
-fn Season.calm_after(self, today: Int) -> Season {
+fn Season.calm_after(self, today: Int, is_quoted: Bool = true) -> Season {
   var calm = Season { ..self, today, lines: @lines.filter(line => line.day <= today) }
+  if not is_quoted { return calm }
   for day in today..100 {
     for market in model.Market.all { calm.add(day, "{model.date(day)} market {market.name} 104") }
   }
@@ -231,8 +232,9 @@ fn day_of_season(date: Str) -> Int { time.days_between(model.date(0), day(date))
 test "an option lasts just until the day that the report gives, and then ends as it says" (
   seed: u64,
   start: u8,
+  is_quoted: Bool,
 ) {
-  drawn = Season(seed).calm_after(Int(start) % 12)
+  drawn = Season(seed).calm_after(Int(start) % 12, is_quoted)
   for line in lines_under("Open options", text(unfolded_on(drawn, drawn.today))) {
     words = line.replace(",", "").words().map(word => "{word}")
     action = match words {
