@@ -13,8 +13,7 @@
   acts at the end of the day, so a grower who sees the quote pass the limit can keep a whole delivery
   alive with 0.01 kg. It could instead act as the day begins.
 - **What if the price is never fixed?** The coffee still has to be paid for, so the price is fixed at
-  the quote of the window's last day, or the first one after it. A holder who tried to fix on a last day
-  with no quote is still listed as having let it lapse. That fixing could instead take the next quote.
+  the quote of the window's last day, or the first one after it.
 - **Should a late delivery cost the other party its right?** Deadlines don't move, so a grower whose
   sample comes after the buyer's window has closed takes away the buyer's choice. The window could
   instead be extended.
@@ -31,6 +30,7 @@
 5. Every kilogram that I deliver is billed once, at its price and bonus, and `until` never takes away
    a delivery that I've begun.
 6. Whoever misses a deadline is named, and still owes what was due. Nobody else is blamed.
+7. If I fix within my window and in my turn, I'm never named for letting it lapse.
 
 ## Other rules
 - A contract has one grower and one buyer. Only the grower delivers and only the buyer pays, and
@@ -49,7 +49,8 @@
   the earliest, even with `payment within 0 days`.
 - A market has one quote a day, which holds for that whole day. A second one is set aside, and so is a
   quote for a market that no contract names.
-- A fixing on a day with no quote is set aside, and the right stays open.
+- A fixing on a day with no quote uses up the right that day, so what waits for it gets its turn. Its
+  lots wait for the next quote.
 - Deadlines, defaults and `until` take effect at the end of a day. The report's own day hasn't ended,
   and events after it are only counted.
 - Deadlines don't move when an earlier piece is late. A right that lapses is listed as a missed

@@ -35,7 +35,7 @@ pieces. Square brackets mark what may be left out.
 | Piece | Meaning |
 |-|-|
 | `NAME: GROWER delivers N kg at PRICE [from DATE] by DATE [bonus N for score S]…` | Coffee, in one lot or several. PRICE is a number, or the name of a piece that fixes one. A lot earns the best bonus that its cupping score reaches. |
-| `NAME: PARTY fixes MARKET [plus N] [from DATE] by DATE` | The right to fix a price at one day's quote. If it isn't used, the last day's quote applies, or else the next one. |
+| `NAME: PARTY fixes MARKET [plus N] [from DATE] by DATE` | The right to fix a price at one day's quote. If it isn't used, its last day counts. A day with no quote takes the next one, even after the window. |
 | `NAME: PARTY chooses [from DATE] by DATE either X { … } or Y { … } [or …] [otherwise X]` | The right to pick one alternative. If it isn't used, the `otherwise` one applies, or else none does. |
 | `nothing` | Nothing is owed. |
 
@@ -84,9 +84,10 @@ does, are about one step of one contract.
   only to the contract that it names.
 - An event that a contract refuses leaves that contract as it was.
 - A choice or a fixing is accepted only from the holder that was signed, once, and within the signed
-  window. It's always accepted then, if it's still open, its turn has come and the alternative or the
-  day's quote exists. A choice brings in the alternative that was asked for, apart from what ran only
+  window. It's always accepted then, if it's still open, its turn has come and, for a choice, the
+  alternative exists. A choice brings in the alternative that was asked for, apart from what ran only
   until an earlier day. If no `until` in force is past its date, no event brings in one that is.
+- A holder whose fixing is accepted is never on record for letting that right lapse.
 - An unused right stays open until its last day is over, unless an `until` around it takes effect.
 - A delivery is accepted exactly when it's from the piece's party, the piece is in force, open and in
   its turn, and that much is outstanding. A payment is accepted exactly when it's from the buyer, and

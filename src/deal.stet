@@ -468,10 +468,6 @@ fn Deal.fix(edit self, piece: Piece, date: Date, markets: Markets) {
   claim if (old @prices).are_current(markets, date) { @prices.are_current(markets, date) }
 
   :fixing(formula) = piece.kind else fail Refusal { reason: "{piece.name} isn't a price" }
-  if markets.quote(formula.market, date) is none {
-    fail Refusal { reason: "{formula.market} has no quote for {date}" }
-  }
-
   prove times_named(@remainder, piece.name) >= 1
   prove history.times_closed(@history, piece.name) == 0
   prove not @prices.by_name.has(piece.name)

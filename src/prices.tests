@@ -35,14 +35,12 @@ test "a fixing that's set aside leaves the right open" {
     2026-10-01 market FNC 24,000
     2026-10-01 finca: Andes fixes base
     2026-10-02 market FCN 24,000
-    2026-10-02 finca: Luz fixes base
     """
   book = unfolded(right, events_text, "2026-10-03")
   expect reasons(book) == [
     "2: base doesn't open until 2026-10-01",
     "4: base belongs to Luz, not to Andes",
     "5: no contract follows a market named FCN",
-    "6: FNC has no quote for 2026-10-02",
   ]
   expect remainder(book) == right
   expect report.text(book).contains("Luz may fix base at the day's FNC plus 800")
