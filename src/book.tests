@@ -1,4 +1,4 @@
-import ./helpers { reasons, remainder, unfolded }
+import ./helpers { loma, reasons, remainder, report_on, unfolded }
 
 const stages = """
   first: Luz delivers 500 kg at 20,000 from 2026-10-01 by 2026-10-31
@@ -58,4 +58,239 @@ test "a delivery that fits no obligation is set aside with a reason" {
     "8: can't be read: expected `kg`, but found `lb`",
   ]
   expect book.deals[0].delivered == 500
+}
+
+const fixed_twice = """
+  2026-10-01 market FNC 26,000
+  2026-10-05 market FNC 23,400
+  2026-10-05 loma: Luz fixes base
+  2026-10-06 loma: Luz delivers 500 kg for first
+  2026-10-08 loma: Andes pays 12,100,000
+  2026-10-01 loma: Luz fixes base
+  """
+
+test "a back-dated fixing doesn't rewrite a closed deal" {
+  expect report_on(loma, fixed_twice, "2026-10-20") == """
+    As of 2026-10-20
+
+    To do next
+      none
+
+    Open options
+      none
+
+    Missed deadlines
+      none
+
+    Set aside
+      line 6: entered too late: it would undo line 3
+
+    Contract loma: Luz sells to Andes
+      Coffee: 500 kg agreed = 500 kg delivered + 0 kg outstanding
+      Money: 12,100,000 COP billed = 12,100,000 COP paid + 0 COP unpaid
+      Price base: 24,200 COP/kg, from FNC 23,400 on 2026-10-05
+      So far:
+        2026-10-05  Luz fixed base
+        2026-10-06  Luz delivered 500 kg for first at 24,200 = 12,100,000 COP
+        2026-10-06  Luz finished delivering first
+        2026-10-08  Andes paid 12,100,000 COP
+      Remainder:
+        nothing
+
+    """
+}
+
+test "a line is too late even in a report from before what it would undo" {
+  expect report_on(loma, fixed_twice, "2026-10-03") == """
+    As of 2026-10-03
+
+    To do next
+      by 2026-10-31  loma: Luz must deliver 500 kg for first
+
+    Open options
+      by 2026-10-15  loma: Luz may fix base at the day's FNC plus 800
+
+    Missed deadlines
+      none
+
+    Set aside
+      line 6: entered too late: it would undo line 3
+
+    Not applied yet: 4 events after 2026-10-03
+
+    Contract loma: Luz sells to Andes
+      Coffee: 500 kg agreed = 0 kg delivered + 500 kg outstanding
+      Money: 0 COP billed = 0 COP paid + 0 COP unpaid
+      Remainder:
+        both base: Luz fixes FNC plus 800 by 2026-10-15
+        and first: Luz delivers 500 kg at base by 2026-10-31
+
+    """
+}
+
+test "a back-dated choice or lot doesn't undo a finished delivery" {
+  contracts_text = """
+    contract vega
+      grower Rosa
+      buyer Andes
+      signed 2026-09-01
+      payment within 30 days
+
+      process: Andes chooses by 2026-10-10
+        either washed \{ wet: Rosa delivers 400 kg at 27,000 by 2026-10-31 }
+        or natural \{ dry: Rosa delivers 300 kg at 32,000 by 2026-10-31 }
+        otherwise washed
+    """
+  events_text = """
+    2026-10-20 vega: Rosa delivers 150 kg for wet
+    2026-10-27 vega: Rosa delivers 250 kg for wet
+    2026-10-08 vega: Andes chooses natural for process
+    2026-10-19 vega: Rosa delivers 150 kg for wet
+    """
+  expect report_on(contracts_text, events_text, "2026-11-05") == """
+    As of 2026-11-05
+
+    To do next
+      by 2026-11-19  vega: Andes must pay 4,050,000 COP for the 150 kg of 2026-10-20
+      by 2026-11-26  vega: Andes must pay 6,750,000 COP for the 250 kg of 2026-10-27
+
+    Open options
+      none
+
+    Missed deadlines
+      2026-10-10  vega: Andes let process lapse, so washed applies (400 kg more agreed)
+
+    Set aside
+      line 3: entered too late: it would undo line 1
+      line 4: entered too late: it would undo line 2
+
+    Contract vega: Rosa sells to Andes
+      Coffee: 400 kg agreed = 400 kg delivered + 0 kg outstanding
+      Money: 10,800,000 COP billed = 0 COP paid + 10,800,000 COP unpaid
+      So far:
+        2026-10-10  Andes let process lapse, so washed applies (400 kg more agreed)
+        2026-10-20  Rosa delivered 150 kg for wet at 27,000 = 4,050,000 COP
+        2026-10-27  Rosa delivered 250 kg for wet at 27,000 = 6,750,000 COP
+        2026-10-27  Rosa finished delivering wet
+      Remainder:
+        nothing
+
+    """
+}
+
+test "a late quote or fixing doesn't move a price that has been paid" {
+  events_text = """
+    2026-10-06 loma: Luz delivers 500 kg for first
+    2026-10-16 market FNC 23,000
+    2026-10-19 loma: Andes pays 11,900,000
+    2026-10-15 market FNC 25,000
+    2026-10-14 market FNC 24,000
+    2026-10-14 loma: Luz fixes base
+    """
+  expect report_on(loma, events_text, "2026-11-05") == """
+    As of 2026-11-05
+
+    To do next
+      none
+
+    Open options
+      none
+
+    Missed deadlines
+      2026-10-15  loma: Luz let base lapse
+
+    Set aside
+      line 4: entered too late: it would change a fixed price of loma
+      line 6: entered too late: it would change a fixed price of loma
+
+    Contract loma: Luz sells to Andes
+      Coffee: 500 kg agreed = 500 kg delivered + 0 kg outstanding
+      Money: 11,900,000 COP billed = 11,900,000 COP paid + 0 COP unpaid
+      Price base: 23,800 COP/kg, from FNC 23,000 on 2026-10-16
+      So far:
+        2026-10-06  Luz delivered 500 kg for first at 23,800 = 11,900,000 COP
+        2026-10-06  Luz finished delivering first
+        2026-10-15  Luz let base lapse
+        2026-10-19  Andes paid 11,900,000 COP
+      Remainder:
+        nothing
+
+    """
+}
+
+test "late lines that undo nothing count as if they were on time" {
+  events_text = """
+    2026-10-09 loma: Luz delivers 300 kg for first
+    2026-10-05 loma: Luz fixes base
+    2026-10-05 market FNC 23,400
+    2026-10-12 loma: Andes pays 7,260,000
+    2026-11-03 market FNC 22,000
+    2026-10-07 loma: Luz delivers 200 kg for first
+    2026-10-10 loma: Andes pays 4,840,000
+    """
+  expect report_on(loma, events_text, "2026-11-05") == """
+    As of 2026-11-05
+
+    To do next
+      none
+
+    Open options
+      none
+
+    Missed deadlines
+      none
+
+    Set aside
+      none
+
+    Contract loma: Luz sells to Andes
+      Coffee: 500 kg agreed = 500 kg delivered + 0 kg outstanding
+      Money: 12,100,000 COP billed = 12,100,000 COP paid + 0 COP unpaid
+      Price base: 24,200 COP/kg, from FNC 23,400 on 2026-10-05
+      So far:
+        2026-10-05  Luz fixed base
+        2026-10-07  Luz delivered 200 kg for first at 24,200 = 4,840,000 COP
+        2026-10-09  Luz delivered 300 kg for first at 24,200 = 7,260,000 COP
+        2026-10-09  Luz finished delivering first
+        2026-10-10  Andes paid 4,840,000 COP
+        2026-10-12  Andes paid 7,260,000 COP
+      Remainder:
+        nothing
+
+    """
+}
+
+test "a lapsed right's price can move until an event settles it" {
+  events_text = """
+    2026-10-06 loma: Luz delivers 500 kg for first
+    2026-10-16 market FNC 23,000
+    2026-10-15 market FNC 25,000
+    """
+  expect report_on(loma, events_text, "2026-10-20") == """
+    As of 2026-10-20
+
+    To do next
+      by 2026-10-25  loma: Andes must pay 12,900,000 COP for the 500 kg of 2026-10-06
+
+    Open options
+      none
+
+    Missed deadlines
+      2026-10-15  loma: Luz let base lapse
+
+    Set aside
+      none
+
+    Contract loma: Luz sells to Andes
+      Coffee: 500 kg agreed = 500 kg delivered + 0 kg outstanding
+      Money: 12,900,000 COP billed = 0 COP paid + 12,900,000 COP unpaid
+      Price base: 25,800 COP/kg, from FNC 25,000 on 2026-10-15
+      So far:
+        2026-10-06  Luz delivered 500 kg for first at 25,800 = 12,900,000 COP
+        2026-10-06  Luz finished delivering first
+        2026-10-15  Luz let base lapse
+      Remainder:
+        nothing
+
+    """
 }
