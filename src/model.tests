@@ -42,8 +42,25 @@ type Place {
 type Lot { piece: Int, day: Int, weight: Int, bonus: Int, is_billed: Bool = false }
 type Bill { lot: Lot, price: Int, amount: Int, due: Int }
 
-// An event's line, without its date and its contract.
-pub data Act { day: Int, text: Text, is_refused: Bool }
+// An event of one contract.
+pub data Act { day: Int, party: Text, deed: Deed }
+
+pub type Deed =
+  | deliver(id: Int, weight: Int, score: Int?)
+  | choose(id: Int, side: Int)
+  | fix(id: Int)
+  | pay(pesos: Int)
+
+// The event's line, without its date and its contract.
+pub fn Act.text(self) -> Text {
+  match @deed {
+    :deliver(id, weight, none) => "{@party} delivers {kg(weight)} for p{id}"
+    :deliver(id, weight, some(score)) => "{@party} delivers {kg(weight)} for p{id} score {score}"
+    :choose(id, side) => "{@party} chooses x{side} for p{id}"
+    :fix(id) => "{@party} fixes p{id}"
+    :pay(pesos) => "{@party} pays {pesos}"
+  }
+}
 
 pub type Model {
   rng: random.Rng,
@@ -53,6 +70,7 @@ pub type Model {
   pub buyer: Text,
   signed: Int,
   days_to_pay: Int,
+  as_signed: List<Piece> = [],
   pieces: List<Piece> = [],
   lots: List<Lot> = [],
   bills: List<Bill> = [],
@@ -60,7 +78,7 @@ pub type Model {
   misses: List<Text> = [],
   today: Int = 0,
   pub terms: Text = "",
-  pub acts: List<Act> = [],
+  pub acts: List<(Act, Bool)> = [],  // each event, and whether it fitted
 }
 
 // The season runs over the end of a month and of a year.
@@ -81,9 +99,35 @@ pub fn Model.new(seed: u64, name: Str, quotes: Quotes, today: Int) -> Model {
   days_to_pay = [0, 1, 10][rng.below(3)]
   var model = Model { rng, quotes, name, grower, buyer, signed, days_to_pay }
   model.terms = model.make_terms(4, Place {})
+  model.as_signed = model.pieces
   for day in 0..=today {
-    model.today = day
-    model.live_day(is_over: day < today)
+    model.begin_day(day)
+    for _ in 0..model.roll(5) { model.live(model.make_act()) }
+    if day < today { model.end_day() }
+  }
+
+  model
+}
+
+// Lives the same contract again with other events, which come in order of their days.
+pub fn Model.relived(self, acts: [Act], quotes: Quotes, today: Int) -> Model {
+  var model = Model {
+    rng: @rng,
+    quotes,
+    name: @name,
+    grower: @grower,
+    buyer: @buyer,
+    signed: @signed,
+    days_to_pay: @days_to_pay,
+    terms: @terms,
+    as_signed: @as_signed,
+    pieces: @as_signed,
+  }
+
+  for day in 0..=today {
+    model.begin_day(day)
+    while acts.get(model.acts.size) is some(act) and act.day == day { model.live(act) }
+    if day < today { model.end_day() }
   }
 
   model
@@ -194,19 +238,23 @@ fn Model.has_turn(self, piece: Piece) -> Bool {
   @is_live(piece) and not piece.place.after.any(id => @is_live(@pieces[id]))
 }
 
-fn Model.live_day(edit self, is_over: Bool) {
-  @settle(first_chance: @today)
-  for _ in 0..@roll(5) {
-    (text, fits) = @act()
-    @acts.push(Act { day: @today, text, is_refused: not fits })
-    @end_outlived()
-    @settle(first_chance: @today)
-  }
+fn Model.begin_day(edit self, day: Int) {
+  @today = day
+  @settle(first_chance: day)
+}
 
-  if is_over and @today >= @signed {
-    @close_day()
-    @settle(first_chance: @today + 1)
-  }
+fn Model.live(edit self, act: Act) {
+  fits = @attempt(act)
+  @acts.push((act, fits))
+  if not fits { return }
+  @end_outlived()
+  @settle(first_chance: @today)
+}
+
+fn Model.end_day(edit self) {
+  if @today < @signed { return }
+  @close_day()
+  @settle(first_chance: @today + 1)
 }
 
 // Past the date of an `until`, only its begun and overdue deliveries are ever live.
@@ -257,55 +305,67 @@ fn Model.pick_piece(edit self) -> Int {
   @roll(@pieces.size)
 }
 
-// Makes up one event, and returns its words and whether it fits.
-fn Model.act(edit self) -> (Text, Bool) {
-  if @roll(6) == 0 { return @pay() }
+fn Model.make_act(edit self) -> Act {
+  day = @today
+  if @roll(6) == 0 {
+    return Act { day, party: @someone(), deed: :pay(1 + @roll(60)) }
+  }
+
   id = @pick_piece()
   piece = copy @pieces[id]
   party = if @roll(6) == 0 { @someone() } else { piece.party }
-  kind = if @roll(10) == 0 { Kind.all[@roll(3)] } else { piece.kind }
-  may_act =
-    kind == piece.kind and party == piece.party and @has_turn(piece) and @today >= piece.first
-  text = match kind {
+  deed: Deed = match if @roll(10) == 0 { Kind.all[@roll(3)] } else { piece.kind } {
     :delivery => {
       weight = 25 * (1 + @roll(2))
       score = 75 + 5 * @roll(4)
-      scored = if score == 75 and @roll(2) == 0 { "" } else { " score {score}" }
-      delivers = "{party} delivers {kg(weight)} for p{id}{scored}"
-      if not may_act or piece.delivered + weight > piece.agreed { return (delivers, false) }
+      :deliver(id, weight, if score == 75 and @roll(2) == 0 { none } else { score })
+    }
+    :choice => :choose(id, @roll(3))
+    :fixing => :fix(id)
+  }
+
+  Act { day, party, deed }
+}
+
+fn Model.may_act(self, party: Str, kind: Kind, id: Int) -> Bool {
+  piece = @pieces[id]
+  is_open = @today >= piece.first and (@today <= piece.last or kind is :delivery)
+  kind == piece.kind and party == piece.party and @has_turn(piece) and is_open
+}
+
+// Carries out the event if it fits, and returns whether it did.
+fn Model.attempt(edit self, act: Act) -> Bool {
+  match act.deed {
+    :deliver(id, weight, score) => {
+      if not @may_act(act.party, :delivery, id) { return false }
+      edit piece = @pieces[id]
+      if piece.delivered + weight > piece.agreed { return false }
       var bonus = 0
       for (needed, per_kg) in piece.bonuses {
-        if score >= needed and per_kg > bonus { bonus = per_kg }
+        if score is some(given) and given >= needed and per_kg > bonus { bonus = per_kg }
       }
 
+      piece.delivered += weight
+      piece.is_over = piece.delivered == piece.agreed
       @lots.push(Lot { piece: id, day: @today, weight, bonus })
-      @pieces[id].delivered += weight
-      delivers
     }
-    :choice => {
-      side = @roll(3)
-      chooses = "{party} chooses x{side} for p{id}"
-      if not may_act or side == 2 or @today > piece.last { return (chooses, false) }
+    :choose(id, side) => {
+      if not @may_act(act.party, :choice, id) or side == 2 { return false }
       @pieces[id].chosen = side
-      chooses
+      @pieces[id].is_over = true
     }
-    :fixing => {
-      fixes = "{party} fixes p{id}"
-      if not may_act or @today > piece.last { return (fixes, false) }
-      fixes
+    :fix(id) => {
+      if not @may_act(act.party, :fixing, id) { return false }
+      @pieces[id].is_over = true
+    }
+    :pay(pesos) => {
+      billed = @bills.sum(bill => bill.amount)
+      if act.party != @buyer or @paid_by(@today) + pesos > billed { return false }
+      @payments.push((@today, pesos))
     }
   }
 
-  @pieces[id].is_over = @pieces[id].delivered == piece.agreed
-  (text, true)
-}
-
-fn Model.pay(edit self) -> (Text, Bool) {
-  pesos = 1 + @roll(60)
-  payer = @someone()
-  fits = payer == @buyer and @paid_by(@today) + pesos <= @bills.sum(bill => bill.amount)
-  if fits { @payments.push((@today, pesos)) }
-  ("{payer} pays {pesos}", fits)
+  true
 }
 
 // The model has no quotes from after the report's day.

@@ -36,9 +36,9 @@ pub fn Season.new(seed: u64) -> Season {
   }
 
   for plain in models {
-    for act in plain.acts {
-      fate: Fate = if act.is_refused { :refused } else { :applied }
-      lines.push(dated(act.day, "{plain.name}:", act.text, fate))
+    for (act, fits) in plain.acts {
+      fate: Fate = if fits { :applied } else { :refused }
+      lines.push(dated(act.day, "{plain.name}:", act.text(), fate))
     }
   }
 
