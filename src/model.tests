@@ -274,6 +274,9 @@ fn Model.fixed_price(self, fixing: Piece) -> Int? {
   @quotes[(fixing.market, try fixing.fixed_on)] + fixing.premium
 }
 
+// The price that each piece has fixed, if any.
+pub fn Model.prices(self) -> List<Int?> { @pieces.map(piece => @fixed_price(piece)) }
+
 // Fixes the prices whose right is over, and bills the lots that have a price. A bill is never due
 // before the buyer's first chance to pay it.
 fn Model.settle(edit self, first_chance: Int) {

@@ -105,10 +105,17 @@ test "the lists allow for an until that's sure to come first" {
 }
 
 test "the report agrees with a plain model" (seed: u64) {
-  drawn = Season(seed)
+  drawn = Season(seed).judged()
   state = unfolded_on(drawn, drawn.today)
   expect state.set_aside.map(aside => aside.line) == drawn.set_aside_lines()
   expect state.set_aside.all(aside => not aside.reason.is_blank())
+  for aside in state.set_aside {
+    match drawn.lines[aside.line - 1].fate {
+      :too_late(reason) => expect aside.reason == reason
+      else => expect not aside.reason.contains("too late")
+    }
+  }
+
   expect state.later_events == drawn.lines.count(line => line.fate is :later)
   expect state.has_unreadable_line == drawn.lines.any(line => line.fate is :unreadable)
 
@@ -131,13 +138,9 @@ test "any contract's terms read back as they're written" (seed: u64) {
   expect text(reread) == text(signed)
 }
 
-test "the lines that are set aside change nothing" (seed: u64) {
-  drawn = Season(seed)
-  without = Season {
-    ..drawn,
-    lines: drawn.lines.filter(line => line.fate is not :refused | :unreadable),
-  }
-
+test "the lines that are set aside change nothing, and the rest count as if on time" (seed: u64) {
+  drawn = Season(seed).judged()
+  without = Season { ..drawn, lines: drawn.lines.filter(line => not line.is_set_aside()) }.on_time()
   expect text(Book { ..unfolded_on(drawn, drawn.today), set_aside: [] })
     == text(unfolded_on(without, drawn.today))
 }
@@ -165,6 +168,40 @@ test "a later day's report on the same files keeps the past" (seed: u64, start: 
   expect past == lines_under("Missed deadlines", earlier)
 }
 
+test "a back-dated line that's appended undoes no event, and changes no settled price" (
+  seed: u64,
+  start: u8,
+) {
+  whole = Season(seed)
+  early = whole.lines.filter(line => line.day < 12)
+  var drawn = Season { ..whole, lines: early[..Int(start) % (early.size + 1)] }
+  for appended in early[drawn.lines.size..].first_items(10) {
+    above = copy drawn
+    drawn.lines.push(appended)
+    for plain in drawn.models {
+      accepted = above.accepted_by(plain)
+      latest = accepted.map(index => above.lines[index].day).max() else continue
+      if appended.day >= latest { continue }
+      expect Set.of(drawn.accepted_by(plain)).has_all(Set.of(accepted))
+      expect drawn.fixed_prices(plain, latest).has_all(above.fixed_prices(plain, latest))
+    }
+  }
+}
+
+// The positions of the contract's events that aren't set aside, whatever their dates.
+fn Season.accepted_by(self, plain: model.Model) -> List<Int> {
+  refused = unfolded_on(self, 100).set_aside.map(aside => aside.line - 1)
+  List
+    .filled_by(@lines.size, index => index)
+    .filter(index => @lines[index].subject == "{plain.name}:" and not refused.has(index))
+}
+
+// As in "Price p0: 104".
+fn Season.fixed_prices(self, plain: model.Model, today: Int) -> Set<Text> {
+  prices = figures_of(plain, text(unfolded_on(self, today))).filter(line => line.contains("COP/kg"))
+  Set.of(prices.map(line => "{line.cut_text(" COP/kg").0}"))
+}
+
 fn has_outlived(term: Term, today: Date) -> Bool {
   match term {
     :nothing | :piece(_) => false
@@ -175,7 +212,7 @@ fn has_outlived(term: Term, today: Date) -> Bool {
 }
 
 test "nothing remains under an until whose date has passed" (seed: u64) {
-  drawn = Season(seed)
+  drawn = Season(seed).on_time()
   for line in drawn.lines {
     if line.fate is not :applied or line.subject.starts_with("market") { continue }
     state = unfolded_on(drawn, line.day)
