@@ -2,11 +2,11 @@
 part proofs/book
 
 import time { Date }
-import ./deal { Deal, is_quiet }
+import ./deal { Deal }
 import ./events { Event }
 import ./market { Markets }
-import ./history { misses }
-import ./terms { Contract, is_caught_up }
+import ./replay { Replay, SetAside, is_up_to_date, times_listed, times_refused }
+import ./terms { Contract }
 
 // Where things stand on a day, with that day's events applied.
 pub data Book {
@@ -20,14 +20,6 @@ pub data Book {
   quote_lines: ProofOnly<List<Int>> = proof_only([]),  // those whose quote was published
 }
 
-pub data SetAside { line: Int, reason: Text }
-
-spec fn times_listed(listed: [Event], line: Int) -> Int {
-  listed.count(event => event.line == line)
-}
-
-spec fn Book.times_set_aside(self, line: Int) -> Int { @set_aside.count(each => each.line == line) }
-
 spec fn Book.times_applied(self, line: Int) -> Int {
   @deals.sum(each => times_listed(each.applied, line))
 }
@@ -36,7 +28,7 @@ spec fn Book.times_applied(self, line: Int) -> Int {
 spec fn Book.times_handled(self, line: Int) -> Int {
   @times_applied(line)
     + @quote_lines.count_of(line)
-    + @times_set_aside(line)
+    + times_refused(@set_aside, line)
     + @later_lines.count_of(line)
 }
 
@@ -75,14 +67,6 @@ spec fn are_quoted_in(markets: Markets, lines: [Str]) -> Bool {
       }
     }
   }
-}
-
-// Each day with a deadline has been closed, up to yesterday, and nobody is blamed for a later one.
-spec fn is_up_to_date(deal: Deal, today: Date) -> Bool {
-  opaque
-  is_caught_up(deal.remainder, today)
-    and misses(deal.history).all(miss => miss.date < today)
-    and deal.applied.all(event => event.contract == deal.contract.name)
 }
 
 pub fn unfold(take contracts: List<Contract>, events_text: Str, today: Date) -> Book {
@@ -127,7 +111,7 @@ pub fn unfold(take contracts: List<Contract>, events_text: Str, today: Date) -> 
     }
 
     own = inbox.by_contract.swap_remove(contract.name) else panic("no two contracts share a name")
-    book.replay(contract, own, inbox.markets)
+    book.add(Replay(contract, own, inbox.markets, today))
   }
 
   prove inbox.by_contract.is_empty()
@@ -240,126 +224,12 @@ fn Book.refuse(edit self, line: Int, take reason: Text) {
   @set_aside.push(SetAside { line, reason })
 }
 
-// The days on which something can happen to a contract, in order, ending with today.
-fn days_to_visit(
-  contract: Contract,
-  event_days: [Date],
-  markets: Markets,
-  today: Date,
-) -> List<Date> {
-  claim result.last() == today
-  claim every i in 0..result.size {
-    every j in 0..i { result[j] < result[i] }
-  }
-
-  claim every day in event_days { today < day or result.has(day) }
-  claim every day: Date {
-    today < day or result.has(day) or is_quiet(contract, markets, day)
-  }
-
-  var days = contract.mentions.dates + event_days
-  for market in contract.mentions.markets {
-    invariant every seen in contract.mentions.markets {
-      every day: Date {
-        _rest.has(seen) or markets.quote(seen, day) is none or days.has(day)
-      }
-    }
-
-    days += markets.quoted_days(market)
-  }
-
-  days.retain(day => day < today)
-  days.sort()
-  days.dedup()
-  days.push(today)
-  days
-}
-
-// Today hasn't ended, so it isn't closed.
-fn Book.replay(edit self, take contract: Contract, own: [Event], markets: Markets) {
-  proved require every event in own { event.date <= @today and event.contract == contract.name }
-
-  // Each event is applied or set aside, once.
+fn Book.add(edit self, take replayed: Replay) {
   claim every line: Int {
-    @times_set_aside(line) + @times_applied(line)
-      == (old self).times_set_aside(line) + (old self).times_applied(line) + times_listed(own, line)
+    @times_handled(line) == (old self).times_handled(line) + (old replayed).times_handled(line)
   }
 
-  claim @deals.size == (old @deals).size + 1 and (old @deals).is_prefix_of(@deals)
-  claim @deals.last() is some(last) and identical(last.contract, old contract)
-
-  // Each price is fixed at the first quote from the day it was asked for, if there has been one.
-  claim @deals.last() is some(last) and last.prices.are_current(markets, @today)
-
-  claim @deals.last() is some(last) and is_up_to_date(last, @today)
-
-  by_day = own.group_by(event => event.date)
-  days = days_to_visit(contract, by_day.keys(), markets, @today)
-  var deal = Deal(contract)
-  for index, day in days {
-    invariant identical(deal.contract, old contract)
-    invariant every line: Int {
-      @times_set_aside(line) + times_listed(deal.applied, line)
-        == (old self).times_set_aside(line) + times_visited(own, days[..index], line)
-    }
-
-    invariant deal.applied.all(event => event.contract == deal.contract.name)
-    invariant is_caught_up(deal.remainder, days.get(index) else @today)
-    invariant misses(deal.history).all(miss => miss.date < @today)
-    invariant if index < days.size {
-      deal.prices.are_right(markets, days[index])
-    } else {
-      deal.prices.are_current(markets, @today)
-    }
-
-    prove every line: Int {
-      times_visited(own, days[..index + 1], line)
-        == times_visited(own, days[..index], line)
-          + times_listed(own.filter(event => event.date == day), line)
-    } by {
-      one_more_day(own, days[..index], day, line)
-    }
-
-    deal.observe(day, markets)
-    if by_day.get(day) is some(of_day) { @apply_all(edit deal, of_day, proof_only(day), markets) }
-
-    // A quote from before the signing mustn't set off an `until`.
-    if deal.contract.signed <= day < @today { deal.close_day(day, markets) }
-    proof if day < deal.contract.signed { deal.has_nothing_due_before_signing(day) }
-    prove day < @today or index + 1 == days.size
-    proof if index + 1 < days.size { deal.skips_quiet_days(markets, day, days[index + 1]) }
-  }
-
+  Replay { deal, set_aside } = take replayed
   @deals.push(deal)
-}
-
-fn Book.apply_all(
-  edit self,
-  edit deal: Deal,
-  of_day: [Event],
-  day: ProofOnly<Date>,
-  markets: Markets,
-) {
-  proved require every event in of_day { event.date == day }
-  proved require deal.prices.are_current(markets, day) and is_caught_up(deal.remainder, day)
-  claim deal.applied.all(event => (old deal).applied.has(event) or of_day.has(event))
-  claim is_caught_up(deal.remainder, day) and misses(deal.history) == misses((old deal).history)
-  claim deal.prices.are_current(markets, day) and identical(deal.contract, (old deal).contract)
-  claim every line: Int {
-    @times_set_aside(line) + times_listed(deal.applied, line)
-      == (old self).times_set_aside(line)
-        + times_listed((old deal).applied, line)
-        + times_listed(of_day, line)
-  }
-
-  for index, event in of_day {
-    invariant every line: Int {
-      @times_set_aside(line) + times_listed(deal.applied, line)
-        == (old self).times_set_aside(line)
-          + times_listed((old deal).applied, line)
-          + times_listed(of_day[..index], line)
-    }
-
-    deal.apply(event, markets) catch refusal { @refuse(event.line, refusal.reason) }
-  }
+  @set_aside += set_aside
 }

@@ -10,13 +10,3 @@ spec fn is_sorted_out(by_contract: Map<Text, List<Event>>, today: Date) -> Bool 
     own.all(event => event.contract == name and event.date <= today)
   }
 }
-
-spec fn times_visited(own: [Event], days: [Date], line: Int) -> Int {
-  own.count(event => event.line == line and days.has(event.date))
-}
-
-proof fn one_more_day(own: [Event], days: [Date], day: Date, line: Int) {
-  require not days.has(day)
-  claim times_visited(own, days + [day], line)
-    == times_visited(own, days, line) + times_listed(own.filter(event => event.date == day), line)
-}

@@ -1,0 +1,157 @@
+// Takes one contract through its events and the market's quotes, day by day.
+part proofs/replay
+
+import time { Date }
+import ./deal { Deal, is_quiet }
+import ./events { Event }
+import ./history { misses }
+import ./market { Markets }
+import ./terms { Contract, is_caught_up }
+
+// Where a contract stands on a day, and the events that it has refused.
+pub data Replay { deal: Deal, set_aside: List<SetAside> }
+
+pub data SetAside { line: Int, reason: Text }
+
+pub spec fn times_listed(listed: [Event], line: Int) -> Int {
+  listed.count(event => event.line == line)
+}
+
+pub spec fn times_refused(set_aside: [SetAside], line: Int) -> Int {
+  set_aside.count(each => each.line == line)
+}
+
+pub spec fn Replay.times_handled(self, line: Int) -> Int {
+  times_refused(@set_aside, line) + times_listed(@deal.applied, line)
+}
+
+// Each day with a deadline has been closed, up to yesterday, and nobody is blamed for a later one.
+pub spec fn is_up_to_date(deal: Deal, today: Date) -> Bool {
+  opaque
+  is_caught_up(deal.remainder, today)
+    and misses(deal.history).all(miss => miss.date < today)
+    and deal.applied.all(event => event.contract == deal.contract.name)
+}
+
+// The days on which something can happen to a contract, in order, ending with today.
+fn days_to_visit(
+  contract: Contract,
+  event_days: [Date],
+  markets: Markets,
+  today: Date,
+) -> List<Date> {
+  claim result.last() == today
+  claim every i in 0..result.size {
+    every j in 0..i { result[j] < result[i] }
+  }
+
+  claim every day in event_days { today < day or result.has(day) }
+  claim every day: Date {
+    today < day or result.has(day) or is_quiet(contract, markets, day)
+  }
+
+  var days = contract.mentions.dates + event_days
+  for market in contract.mentions.markets {
+    invariant every seen in contract.mentions.markets {
+      every day: Date {
+        _rest.has(seen) or markets.quote(seen, day) is none or days.has(day)
+      }
+    }
+
+    days += markets.quoted_days(market)
+  }
+
+  days.retain(day => day < today)
+  days.sort()
+  days.dedup()
+  days.push(today)
+  days
+}
+
+// Today hasn't ended, so it isn't closed.
+pub fn Replay.new(take contract: Contract, own: [Event], markets: Markets, today: Date) -> Replay {
+  proved require every event in own { event.date <= today and event.contract == contract.name }
+
+  // Each event is applied or set aside, once.
+  claim every line: Int { result.times_handled(line) == times_listed(own, line) }
+  claim identical(result.deal.contract, old contract)
+
+  // Each price is fixed at the first quote from the day it was asked for, if there has been one.
+  claim result.deal.prices.are_current(markets, today)
+
+  claim is_up_to_date(result.deal, today)
+
+  by_day = own.group_by(event => event.date)
+  days = days_to_visit(contract, by_day.keys(), markets, today)
+  var deal = Deal(contract), set_aside = List<SetAside>()
+  for index, day in days {
+    invariant identical(deal.contract, old contract)
+    invariant every line: Int {
+      times_refused(set_aside, line) + times_listed(deal.applied, line)
+        == times_visited(own, days[..index], line)
+    }
+
+    invariant deal.applied.all(event => event.contract == deal.contract.name)
+    invariant is_caught_up(deal.remainder, days.get(index) else today)
+    invariant misses(deal.history).all(miss => miss.date < today)
+    invariant if index < days.size {
+      deal.prices.are_right(markets, days[index])
+    } else {
+      deal.prices.are_current(markets, today)
+    }
+
+    prove every line: Int {
+      times_visited(own, days[..index + 1], line)
+        == times_visited(own, days[..index], line)
+          + times_listed(own.filter(event => event.date == day), line)
+    } by {
+      one_more_day(own, days[..index], day, line)
+    }
+
+    deal.observe(day, markets)
+    if by_day.get(day) is some(of_day) {
+      apply_all(edit deal, edit set_aside, of_day, proof_only(day), markets)
+    }
+
+    // A quote from before the signing mustn't set off an `until`.
+    if deal.contract.signed <= day < today { deal.close_day(day, markets) }
+    proof if day < deal.contract.signed { deal.has_nothing_due_before_signing(day) }
+    prove day < today or index + 1 == days.size
+    proof if index + 1 < days.size { deal.skips_quiet_days(markets, day, days[index + 1]) }
+  }
+
+  Replay { deal, set_aside }
+}
+
+fn apply_all(
+  edit deal: Deal,
+  edit set_aside: List<SetAside>,
+  of_day: [Event],
+  day: ProofOnly<Date>,
+  markets: Markets,
+) {
+  proved require every event in of_day { event.date == day }
+  proved require deal.prices.are_current(markets, day) and is_caught_up(deal.remainder, day)
+  claim deal.applied.all(event => (old deal).applied.has(event) or of_day.has(event))
+  claim is_caught_up(deal.remainder, day) and misses(deal.history) == misses((old deal).history)
+  claim deal.prices.are_current(markets, day) and identical(deal.contract, (old deal).contract)
+  claim every line: Int {
+    times_refused(set_aside, line) + times_listed(deal.applied, line)
+      == times_refused(old set_aside, line)
+        + times_listed((old deal).applied, line)
+        + times_listed(of_day, line)
+  }
+
+  for index, event in of_day {
+    invariant every line: Int {
+      times_refused(set_aside, line) + times_listed(deal.applied, line)
+        == times_refused(old set_aside, line)
+          + times_listed((old deal).applied, line)
+          + times_listed(of_day[..index], line)
+    }
+
+    deal.apply(event, markets) catch refusal {
+      set_aside.push(SetAside { line: event.line, reason: refusal.reason })
+    }
+  }
+}
