@@ -2,6 +2,7 @@
 part proofs/book
 
 import time { Date }
+import ./arrivals { Arrivals }
 import ./deal { Deal }
 import ./events { Event }
 import ./market { Markets }
@@ -140,7 +141,7 @@ fn Book.sort_out(edit self, lines: [Str], contracts: [Contract]) -> Inbox {
     by_contract: Map.of(contracts, contract => (contract.name, List<Event>())),
   }
 
-  var followed = Set<Text>()
+  var above = Arrivals(contracts), followed = Set<Text>()
   for contract in contracts { followed.add_all(contract.mentions.markets) }
   for index, text in lines {
     invariant are_quoted_in(inbox.markets, lines)
@@ -149,13 +150,20 @@ fn Book.sort_out(edit self, lines: [Str], contracts: [Contract]) -> Inbox {
         == Int(line <= index and has_event(lines, line))
     }
 
-    @sort_line(edit inbox, text, index + 1, followed)
+    @sort_line(edit inbox, edit above, text, index + 1, followed)
   }
 
   inbox
 }
 
-fn Book.sort_line(edit self, edit inbox: Inbox, text: Str, line: Int, followed: Set<Text>) {
+fn Book.sort_line(
+  edit self,
+  edit inbox: Inbox,
+  edit above: Arrivals,
+  text: Str,
+  line: Int,
+  followed: Set<Text>,
+) {
   claim if is_sorted_out((old inbox).by_contract, @today) {
     is_sorted_out(inbox.by_contract, @today)
   }
@@ -165,13 +173,17 @@ fn Book.sort_line(edit self, edit inbox: Inbox, text: Str, line: Int, followed: 
     == if is_later(text, line, @today) { old @later_lines + [line] } else { old @later_lines }
   claim @later_events - @later_lines.size == old @later_events - (old @later_lines).size
 
-  // A quote for a followed market is published, unless its day has one already.
+  // A quote for a followed market is published, unless it's too late or its day has one already.
   claim if events.parse_line(text, line) returns :quote(quote)
       and quote.date <= @today
+      and Arrivals.admit returned none
       and followed.has(quote.market) {
     inbox.markets.quote(quote.market, quote.date)
       == ((old inbox).markets.quote(quote.market, quote.date) else quote.price)
   }
+
+  // A line that's too late reaches no contract and no market.
+  claim Arrivals.admit returned none or identical(inbox, old inbox)
 
   // No other quote appears or changes.
   claim every market: Text {
@@ -197,9 +209,16 @@ fn Book.sort_line(edit self, edit inbox: Inbox, text: Str, line: Int, followed: 
     return
   }
 
+  // Even a line from after today is judged, so that what's too late is the same on any day.
+  harm = above.admit(parsed)
   if parsed.date() is some(date) and date > @today {
     @later_events += 1
     @later_lines = proof_only(@later_lines + [line])
+    return
+  }
+
+  if harm is some(found) {
+    @refuse(line, found.reason())
     return
   }
 

@@ -1,0 +1,106 @@
+// Judges the lines in the order that they arrived, so that a late one can't rewrite what's settled.
+import time { Date }
+import ./events { Event, Line, Quote }
+import ./market { Markets }
+import ./prices { Prices }
+import ./replay { Replay }
+import ./terms { Contract }
+
+// The lines so far that weren't too late, even those that are dated after the report's day.
+pub type Arrivals { journals: Map<Text, Journal>, markets: Markets = Markets.new() }
+
+// One contract's events. Those that it refuses are kept, since a late line may make them fit.
+type Journal { contract: read Contract, events: List<Event> = [], last_day: Date }
+  claim every event in @events { event.contract == @contract.name and event.date <= @last_day }
+
+// The lines that a contract accepts, and its prices as of the day of the latest one.
+data Settled { day: Date, lines: Set<Int>, prices: Prices }
+
+// Why a line is too late.
+pub type Harm = undoes(line: Int) | reprices(contract: Text)
+
+pub fn Harm.reason(self) -> Text {
+  match self {
+    :undoes(line) => "entered too late: it would undo line {line}"
+    :reprices(contract) => "entered too late: it would change a fixed price of {contract}"
+  }
+}
+
+pub fn Arrivals.new(contracts: [Contract]) -> Arrivals {
+  var journals = Map<Text, Journal>()
+  for contract in contracts {
+    journals[contract.name] = Journal { contract, last_day: contract.signed }
+  }
+
+  Arrivals { journals }
+}
+
+// Takes in the next line, unless it's too late. One that's refused anyway does no harm.
+pub fn Arrivals.admit(edit self, line: Line) -> Harm? {
+  match line {
+    :blank => none
+    :quote(quote) => @admit_quote(quote)
+    :event(event) => {
+      edit journal = @journals.get(event.contract) else return none
+      journal.admit(event, @markets)
+    }
+  }
+}
+
+fn Journal.admit(edit self, event: Event, markets: Markets) -> Harm? {
+  if @settled_after(event.date, markets) is some(settled) {
+    after = as_of(settled.day, @contract, @events + [event], markets)
+    if settled.harm_in(after) is some(harm) { return harm }
+  }
+
+  @last_day = max(@last_day, event.date)
+  @events.push(event)
+  none
+}
+
+fn Arrivals.admit_quote(edit self, quote: Quote) -> Harm? {
+  var quoted = copy @markets, harms = List<Harm>()
+  if not quoted.publish(quote.market, quote.date, quote.price) { return none }
+  for _, journal in @journals {
+    if not journal.contract.mentions.markets.has(quote.market) { continue }
+    settled = journal.settled_after(quote.date, @markets) else continue
+    after = as_of(settled.day, journal.contract, journal.events, quoted)
+    if settled.harm_in(after) is some(harm) { harms.push(harm) }
+  }
+
+  if harms.is_empty() { @markets = quoted }
+  foremost(harms)
+}
+
+// The lowest line that's undone, or else the first contract that's repriced.
+fn foremost(harms: [Harm]) -> Harm? {
+  undone = harms.filter_map(harm => if harm is :undoes(line) { line } else { none })
+  if undone.min() is some(line) { :undoes(line) } else { harms.first() }
+}
+
+fn as_of(day: Date, contract: Contract, own: [Event], markets: Markets) -> Replay {
+  Replay(contract, own.filter(event => event.date <= day), markets, day)
+}
+
+// What the contract has settled, if it accepts an event from after the date.
+fn Journal.settled_after(self, date: Date, markets: Markets) -> Settled? {
+  if @last_day <= date { return none }
+  var replayed = Replay(@contract, @events, markets, @last_day)
+  refused = Set.of(replayed.set_aside.map(aside => aside.line))
+  accepted = @events.filter(event => not refused.has(event.line))
+  day = try accepted.map(event => event.date).max()
+  if day <= date { return none }
+  if day < @last_day { replayed = as_of(day, @contract, @events, markets) }
+  Settled { day, lines: Set.of(accepted.map(event => event.line)), prices: replayed.deal.prices }
+}
+
+// `after` is the contract on the same day, with one more line.
+fn Settled.harm_in(self, after: Replay) -> Harm? {
+  undone = after.set_aside.map(aside => aside.line).filter(line => @lines.has(line))
+  if undone.min() is some(line) { return :undoes(line) }
+  is_repriced = @prices.by_name.any((name, price) => {
+    price.fixed is not none and after.deal.prices.per_kg(:fixed_by(name)) != price.per_kg()
+  })
+
+  if is_repriced { :reprices(after.deal.contract.name) } else { none }
+}
