@@ -4,7 +4,7 @@ import ./events { Event, Line, Quote }
 import ./market { Markets }
 import ./prices { Prices }
 import ./replay { Replay }
-import ./terms { Contract }
+import ./terms { Contract, Term }
 
 // The lines so far that weren't too late, even those that are dated after the report's day.
 pub type Arrivals { journals: Map<Text, Journal>, markets: Markets = Markets.new() }
@@ -59,17 +59,26 @@ fn Journal.admit(edit self, event: Event, markets: Markets) -> Harm? {
 }
 
 fn Arrivals.admit_quote(edit self, quote: Quote) -> Harm? {
+  harm = foremost(@harms_of(quote))
+  if harm is none { _ = @markets.publish(quote.market, quote.date, quote.price) }
+  harm
+}
+
+// What the quote would do to each contract that it harms, in the order of the contracts file.
+fn Arrivals.harms_of(self, quote: Quote) -> List<Harm> {
+  if @journals.all((_, journal) => journal.last_day <= quote.date) { return [] }
   var quoted = copy @markets, harms = List<Harm>()
-  if not quoted.publish(quote.market, quote.date, quote.price) { return none }
+  if not quoted.publish(quote.market, quote.date, quote.price) { return [] }
+  previous = @markets.quoted_days(quote.market).filter(day => day < quote.date).max()
+  gap = Gap { previous, quote }
   for _, journal in @journals {
-    if not journal.contract.mentions.markets.has(quote.market) { continue }
+    if not gap.may_matter_to(journal) { continue }
     settled = journal.settled_after(quote.date, @markets) else continue
     after = as_of(settled.day, journal.contract, journal.events, quoted)
     if settled.harm_in(after) is some(harm) { harms.push(harm) }
   }
 
-  if harms.is_empty() { @markets = quoted }
-  foremost(harms)
+  harms
 }
 
 // The lowest line that's undone, or else the first contract that's repriced.
@@ -103,4 +112,42 @@ fn Settled.harm_in(self, after: Replay) -> Harm? {
   })
 
   if is_repriced { :reprices(after.deal.contract.name) } else { none }
+}
+
+// A new quote, and the day of its market's last one before it.
+data Gap { previous: Date?, quote: read Quote }
+
+// Whether a price that's asked for on the day would take the quote.
+fn Gap.has(self, day: Date) -> Bool {
+  day <= @quote.date and not (@previous is some(earlier) and day <= earlier)
+}
+
+// This saves replaying every contract for each late quote. A quote can only set off an `until`, or
+// price a right that's used or ends in the gap. A choice may bring in a right that ends at once.
+fn Gap.may_matter_to(self, journal: Journal) -> Bool {
+  contract = journal.contract
+  if journal.last_day <= @quote.date or not contract.mentions.markets.has(@quote.market) {
+    return false
+  }
+
+  journal.events.any(event => event.action is :fix(_) | :choose(_, _) and @has(event.date))
+    or @may_end_part_of(contract.terms)
+}
+
+fn Gap.may_end_part_of(self, term: Term) -> Bool {
+  match term {
+    :nothing => false
+    :piece(piece) => match piece.kind {
+      :delivery(_) => false
+      :fixing(_) => @has(piece.window.last)
+      :choice(choice) =>
+        @has(piece.window.last) or choice.alternatives.any(each => @may_end_part_of(each.terms))
+    }
+    :both(left, right) | :then(left, right) => @may_end_part_of(left) or @may_end_part_of(right)
+    :until(inner, end) => @may_end_part_of(inner) or match end {
+      :date(date) => @has(date)
+      :above(market, limit) => market != @quote.market or @quote.price > limit
+      :below(market, limit) => market != @quote.market or @quote.price < limit
+    }
+  }
 }

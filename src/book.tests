@@ -294,3 +294,129 @@ test "a lapsed right's price can move until an event settles it" {
 
     """
 }
+
+const floating = """
+  contract one grower Luz buyer Andes signed 2026-09-01 payment within 10 days
+    both base: Luz fixes FNC by 2026-10-15 and all: Luz delivers 9 kg at base by 2026-10-31
+
+  """
+
+test "a late quote counts for no contract, and an undone line is named before a price" {
+  contracts_text =
+    ["one", "two", "three", "four"].map(name => floating.replace("one", name)).join("")
+  settled = """
+    2026-10-16 market FNC 100
+    2026-10-17 four: Luz delivers 1 kg for all
+    2026-10-17 three: Luz delivers 1 kg for all
+    2026-10-17 two: Luz delivers 1 kg for all
+    2026-10-18 four: Andes pays 100
+    2026-10-18 three: Andes pays 100
+
+    """
+  late = """
+    2026-10-15 market FNC 99
+    2026-10-15 market FNC 101
+
+    """
+  printed = report_on(contracts_text, settled + late, "2026-10-20")
+  expect printed.contains("line 7: entered too late: it would undo line 5\n")
+  expect printed.contains("line 8: entered too late: it would change a fixed price of two\n")
+  expect printed.count("from FNC 100 on 2026-10-16") == 4
+
+  // The same amount from another day is no change, and that day has no quote yet.
+  same = report_on(contracts_text, settled + late + "2026-10-15 market FNC 100", "2026-10-20")
+  expect same.count("from FNC 100 on 2026-10-15") == 4
+}
+
+test "a late line keeps its usual reason, and is only counted if it's after the report's day" {
+  events_text = fixed_twice + """
+
+    2026-10-01 loma: Andes fixes base
+    2026-10-05 market FNC 1
+    """
+  expect report_on(loma, events_text, "2026-10-20").contains("""
+    Set aside
+      line 6: entered too late: it would undo line 3
+      line 7: base belongs to Luz, not to Andes
+      line 8: FNC already has a quote for 2026-10-05
+    """)
+  expect report_on(loma, events_text, "2026-09-30")
+    .contains("Set aside\n  none\n\nNot applied yet: 8 events")
+}
+
+test "only an accepted event settles a price, and not one that's fixed as its day ends" {
+  event = each("2026-10-19 loma: Luz pays 1", "2026-10-15 loma: Luz delivers 1 kg for first")
+  events_text = """
+    2026-10-14 market FNC 24,000
+    2026-10-15 market FNC 23,000
+    {event}
+    2026-10-20 loma: Luz pays 1
+    2026-10-14 loma: Luz fixes base
+    """
+  expect report_on(loma, events_text, "2026-10-20").contains("Price base: 24,800")
+}
+
+test "a late choice doesn't unfix a price" {
+  terms_text = """
+    both all: Luz delivers 9 kg at 100 by 2026-10-31
+    and c: Luz chooses by 2026-10-10
+      either x \{ base: Luz fixes FNC by 2026-10-15 } or y \{ nothing } otherwise x
+    """
+  events_text = """
+    2026-10-15 market FNC 100
+    2026-10-16 finca: Luz delivers 1 kg for all
+    2026-10-10 finca: Luz chooses y for c
+    2026-10-10 finca: Luz chooses x for c
+    """
+  expect reasons(unfolded(terms_text, events_text, "2026-10-20"))
+    == ["3: entered too late: it would change a fixed price of finca"]
+}
+
+test "a late quote doesn't move a settled price, however its right ended" {
+  right = "base: Luz fixes FNC by 2026-10-31"
+  expired = "either x \{ {right} until 2026-10-01 } or y \{ nothing } otherwise x"
+  lapsing = "either x \{ base: Luz fixes FNC by 2026-10-10 } or y \{ nothing } otherwise x"
+  endings: List<(Text, Text)> = [
+    (right, "2026-10-10 finca: Luz fixes base"),
+    ("base: Luz fixes FNC by 2026-10-10", ""),
+    ("{right} until 2026-10-10", ""),
+    ("{right} until FNC above 150", ""),
+    ("{right} until ICE above 500", "2026-10-10 market ICE 501"),
+    ("{right} until ICE below 5", "2026-10-10 market ICE 4"),
+    ("c: Luz chooses by 2026-10-20 {expired}", "2026-10-10 finca: Luz chooses x for c"),
+    ("c: Luz chooses by 2026-10-10 {expired}", ""),
+    ("c: Luz chooses by 2026-10-01 {lapsing}", ""),
+  ]
+  (terms_text, cause) = endings[each(0..endings.size)]
+  events_text = """
+    2026-10-09 market FNC 100
+    {cause}
+    2026-10-12 market FNC 200
+    2026-10-13 finca: Luz delivers 1 kg for all
+    2026-10-{each(10, 11)} market FNC 300
+    """
+  delivery = "all: Luz delivers 9 kg at 100 by 2026-10-31"
+  expect reasons(unfolded("both {delivery} and \{ {terms_text} }", events_text, "2026-10-20"))
+    == ["5: entered too late: it would change a fixed price of finca"]
+}
+
+test "a late quote doesn't call off coffee that has been delivered" {
+  events_text = """
+    2026-10-05 finca: Luz delivers 500 kg for first
+    2026-10-04 market FNC 100
+    """
+  terms_text = "\{ {stages} } until FNC {each("above 99", "below 101")}"
+  expect reasons(unfolded(terms_text, events_text, "2026-10-20"))
+    == ["2: entered too late: it would undo line 1"]
+}
+
+test "a late line is too late if what it makes fit would undo an event" {
+  events_text = """
+    2026-10-01 finca: Luz delivers 10 kg for first
+    2026-10-05 finca: Andes pays 220,000
+    2026-10-05 finca: Andes pays 200,000
+    2026-10-02 finca: Luz delivers 1 kg for first
+    """
+  expect reasons(unfolded(stages, events_text, "2026-10-20"))
+    == ["2: only 200,000 COP is billed and unpaid", "4: entered too late: it would undo line 3"]
+}

@@ -1,6 +1,6 @@
 #!/bin/sh
-# Runs the built program on a large cooperative's year, on one very long contract, and on the
-# deepest nesting that's allowed.
+# Runs the built program on a large cooperative's year, on a season with many late lines, on one very
+# long contract, and on the deepest nesting that's allowed.
 set -eu
 
 expect_count() {
@@ -28,6 +28,29 @@ awk 'BEGIN {
 "$PROGRAM" contracts events --on 2027-01-01 > out
 expect_count 10000 'Coffee: 1,200 kg agreed = 1,200 kg delivered + 0 kg outstanding'
 expect_count 10000 'Money: 29,760,000 COP billed'
+
+# A tenth of the 80,000 lots come last, and so do eight quotes. April's would move every price.
+awk -v heading="$heading" 'BEGIN {
+  for (c = 1; c <= 5000; c++) {
+    print "contract c" c, heading, "both base: Luz fixes FNC plus 800 by 2026-04-15 and { nothing"
+    for (s = 0; s < 16; s++)
+      printf "then s%d: Luz delivers 100 kg at base by 2026-%02d-28\n", s, 1 + int(s / 2)
+    print "}"
+  }
+}' > contracts
+awk 'BEGIN {
+  for (late = 0; late <= 1; late++) for (m = 1; m <= 8; m++) {
+    for (d = 1; d <= 28; d++)
+      if ((d == 15) == late) printf "2026-%02d-%02d market FNC %d\n", m, d, 24000 + late
+    for (s = 2 * m - 2; s < 2 * m; s++) for (c = 1; c <= 5000; c++)
+      if (((c + s) % 10 == 0) == late)
+        printf "2026-%02d-%d c%d: Luz delivers 100 kg for s%d\n", m, 10 + s % 2 * 10, c, s
+  }
+}' > events
+"$PROGRAM" contracts events --on 2027-01-01 > out
+expect_count 5000 'Money: 39,680,000 COP billed'
+expect_count 1 '  line '
+expect_count 1 'entered too late: it would change a fixed price of c1'
 
 awk -v heading="$heading" 'BEGIN {
   print "contract long", heading, "nothing"
