@@ -8,6 +8,7 @@ import ./terms { Contract, Term }
 
 // The lines so far that weren't too late, even those that are dated after the report's day.
 pub type Arrivals { journals: Map<Text, Journal>, markets: Markets = Markets.new() }
+  claim every name, journal in @journals { journal.contract.name == name }
 
 // One contract's events. Those that it refuses are kept, since a late line may make them fit.
 type Journal { contract: read Contract, events: List<Event> = [], last_day: Date }
@@ -37,6 +38,15 @@ pub fn Arrivals.new(contracts: [Contract]) -> Arrivals {
 
 // Takes in the next line, unless it's too late. One that's refused anyway does no harm.
 pub fn Arrivals.admit(edit self, line: Line) -> Harm? {
+  // A line that's too late has no say in how the lines below it are judged.
+  claim if result is not none { identical(self, old self) }
+
+  // A line is never too late unless it's back-dated.
+  claim if result is not none {
+    line.date() is some(date)
+      and any _, journal in old @journals { journal.events.any(event => date < event.date) }
+  }
+
   match line {
     :blank => none
     :quote(quote) => @admit_quote(quote)
@@ -48,6 +58,8 @@ pub fn Arrivals.admit(edit self, line: Line) -> Harm? {
 }
 
 fn Journal.admit(edit self, event: Event, markets: Markets) -> Harm? {
+  proved require event.contract == @contract.name
+
   if @settled_after(event.date, markets) is some(settled) {
     after = as_of(settled.day, @contract, @events + [event], markets)
     if settled.harm_in(after) is some(harm) { return harm }
@@ -66,6 +78,9 @@ fn Arrivals.admit_quote(edit self, quote: Quote) -> Harm? {
 
 // What the quote would do to each contract that it harms, in the order of the contracts file.
 fn Arrivals.harms_of(self, quote: Quote) -> List<Harm> {
+  claim result.is_empty()
+    or any _, journal in @journals { journal.events.any(event => quote.date < event.date) }
+
   if @journals.all((_, journal) => journal.last_day <= quote.date) { return [] }
   var quoted = copy @markets, harms = List<Harm>()
   if not quoted.publish(quote.market, quote.date, quote.price) { return [] }
@@ -83,16 +98,38 @@ fn Arrivals.harms_of(self, quote: Quote) -> List<Harm> {
 
 // The lowest line that's undone, or else the first contract that's repriced.
 fn foremost(harms: [Harm]) -> Harm? {
+  claim (result is none) == harms.is_empty()
+
   undone = harms.filter_map(harm => if harm is :undoes(line) { line } else { none })
   if undone.min() is some(line) { :undoes(line) } else { harms.first() }
 }
 
 fn as_of(day: Date, contract: Contract, own: [Event], markets: Markets) -> Replay {
+  proved require every event in own { event.contract == contract.name }
+
   Replay(contract, own.filter(event => event.date <= day), markets, day)
+}
+
+spec fn accepts(replayed: Replay, line: Int) -> Bool {
+  replayed.set_aside.all(aside => aside.line != line)
 }
 
 // What the contract has settled, if it accepts an event from after the date.
 fn Journal.settled_after(self, date: Date, markets: Markets) -> Settled? {
+  claim if result is some(settled) {
+    date < settled.day and @events.any(event => event.date == settled.day)
+  }
+
+  // No accepted event is overlooked.
+  claim every event in @events {
+    if accepts(Replay(@contract, @events, markets, @last_day), event.line) {
+      match result {
+        some(settled) => settled.lines.has(event.line) and event.date <= settled.day
+        none => event.date <= date
+      }
+    }
+  }
+
   if @last_day <= date { return none }
   var replayed = Replay(@contract, @events, markets, @last_day)
   refused = Set.of(replayed.set_aside.map(aside => aside.line))
@@ -105,6 +142,20 @@ fn Journal.settled_after(self, date: Date, markets: Markets) -> Settled? {
 
 // `after` is the contract on the same day, with one more line.
 fn Settled.harm_in(self, after: Replay) -> Harm? {
+  // The line is harmless just if each event is still accepted, and each fixed price is as much.
+  claim (result is none)
+    == ((every line in @lines { accepts(after, line) }) and every name, price in @prices.by_name {
+      if price.fixed is some(fixed) {
+        after.deal.prices.per_kg(:fixed_by(name)) == fixed.quote + price.formula.premium
+      }
+    })
+
+  // The reason names the lowest line that's undone, if any is.
+  claim if result is some(:undoes(line)) { @lines.has(line) and not accepts(after, line) }
+  claim every line in @lines {
+    accepts(after, line) or (result is some(:undoes(lowest)) and lowest <= line)
+  }
+
   undone = after.set_aside.map(aside => aside.line).filter(line => @lines.has(line))
   if undone.min() is some(line) { return :undoes(line) }
   is_repriced = @prices.by_name.any((name, price) => {
