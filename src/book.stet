@@ -244,6 +244,8 @@ fn Book.refuse(edit self, line: Int, take reason: Text) {
 }
 
 fn Book.add(edit self, take replayed: Replay) {
+  claim @deals.size == (old @deals).size + 1 and (old @deals).is_prefix_of(@deals)
+  claim @deals.last() is some(last) and identical(last, (old replayed).deal)
   claim every line: Int {
     @times_handled(line) == (old self).times_handled(line) + (old replayed).times_handled(line)
   }

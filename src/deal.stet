@@ -271,6 +271,8 @@ pub fn Deal.observe(edit self, day: Date, markets: Markets, is_day_over: Bool = 
   claim @prices.has_observed(old @prices, day, markets)
   claim @account.has_billed_on(old @account, day, is_day_over)
 
+  // On most days no price is waiting, and going through the unpriced lots would be wasted.
+  if @prices.by_name.all((_, price) => price.fixed is not none) { return }
   @prices.observe(day, markets)
   @account.reprice(@prices, day, is_day_over)
 }
