@@ -52,7 +52,8 @@ whole pesos for a kilogram. Write numbers as `1,250.5` or `1250.5`: the point is
 
 ## Events
 
-One on each line. They're applied by date, and those of one day in the order they're written.
+One on each line, in the order that they arrive. They're applied by date, and those of one day in the
+order they're written.
 
     2026-10-05 market FNC 23,400
     2026-10-05 esperanza: Luz delivers 320 kg for first score 87.25
@@ -64,8 +65,27 @@ One on each line. They're applied by date, and those of one day in the order the
 The score may be left out. Each lot is billed when its price is known, and the days to pay count from
 then. A late delivery or payment is accepted, and the missed deadline stays on record.
 
-Each run works everything out afresh. So a fixing, a choice or a missing quote that's added later with
-an earlier date can change a price or a choice that an earlier report gave as settled.
+### Lines that are entered late
+
+A late line, such as a weighing ticket, counts as if it had been entered on time, unless it would
+rewrite what's settled. Each line is judged against those above it, leaving out any that were too late
+themselves. An event or a quote is too late if it's dated before the latest event that a contract
+accepts from those lines, and in that contract it would do one of these:
+
+| It would | The reason |
+|-|-|
+| get one of those accepted events set aside | `entered too late: it would undo line N`, with the lowest such line |
+| otherwise, change or unfix a price that's fixed in the report as of that latest event's date. The same amount from another day is no change | `entered too late: it would change a fixed price of CONTRACT`, with the first such contract |
+
+Such a line is set aside, and counts for no contract. That doesn't depend on `--on`, though a line
+that's dated after the report's day is only counted. One that's refused anyway keeps its usual reason.
+
+**The limit:** the command saves nothing, so a report settles nothing. A default, or a price that's
+taken from a lapse, an `until` or a later quote, can still move until an event of that contract settles
+it as above. To correct something deliberately, edit its line or move it up.
+
+Each late line replays its contract. A season of 5,000 contracts and 80,000 lots, with a tenth of its
+lots and a few quotes late, takes a few seconds. Thousands of late lines in one contract take longer.
 
 ## What's proved
 
@@ -93,6 +113,13 @@ does, are about one step of one contract.
   its turn, and that much is outstanding. A payment is accepted exactly when it's from the buyer, and
   that much is billed and unpaid.
 
+**Late lines**
+- A line is too late only if it's dated before an event that's above it. It then reaches no contract and
+  no market, and has no say in how the lines below it are judged.
+- When a contract is compared with and without a line, every event that it accepted is looked at. The
+  line passes just if none of them is set aside and each settled price is as much as it was. Finding
+  the contracts to compare, and the prices that are settled, is only tested.
+
 **Kilograms**
 - A contract's delivered and outstanding kilograms add up to the amount agreed. That's the amount
   signed, plus the alternatives that came into force, less what was called off, each at the weight
@@ -101,7 +128,8 @@ does, are about one step of one contract.
   or overdue.
 
 **Prices and bills**
-- Every quote comes from a line of the events, and a market's first quote for a day stands.
+- Every quote comes from a line of the events, and a market's first quote for a day stands, leaving out
+  any that are too late.
 - A price is its signed premium plus its market's quote on the day that its right was used or ended, or
   else the first quote after that. Once it's fixed, nothing later in the run changes it.
 - A delivery adds one lot, with the weight and score that were reported. Each lot has its delivery's
@@ -125,7 +153,10 @@ does, are about one step of one contract.
 
 - Reading the files: where lines end, and that the words become the right terms and events.
 - That each event is put to its contract just as it was read, and is set aside only if that contract
-  refuses it.
+  refuses it or it's too late.
+- That just the right lines are too late, with the right reasons, whatever the report's day. So it's
+  tested, and not proved, that a back-dated line that's appended undoes no accepted event and changes
+  no settled price, and that one that does neither counts as if it were on time.
 - That one day's events are applied in the order they're written, and that quotes are taken for just
   the markets that some contract names.
 - That an `until` keeps the date or limit and the pieces that it was signed with, and removes all that
@@ -139,7 +170,7 @@ does, are about one step of one contract.
   and that parties who deliver and pay what each day's report asks aren't blamed for those.
 
 The tests compare the report with a separate, plain model on made-up seasons. Those have up to three
-contracts and two markets, shuffled lines, second quotes, unreadable lines, and events from before the
-signing and after the report's day.
+contracts and two markets, late and shuffled lines, second quotes, unreadable lines, and events from
+before the signing and after the report's day.
 
 That the sums fit in 64 bits, and that no two contracts share a name, are checked at run time.
