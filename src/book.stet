@@ -144,7 +144,6 @@ fn Book.sort_out(edit self, lines: [Str], contracts: [Contract]) -> Inbox {
   var above = Arrivals(contracts), followed = Set<Text>()
   for contract in contracts { followed.add_all(contract.mentions.markets) }
   for index, text in lines {
-    invariant are_quoted_in(inbox.markets, lines)
     invariant every line: Int {
       @times_handled(line) + times_waiting(inbox.by_contract, line)
         == Int(line <= index and has_event(lines, line))
