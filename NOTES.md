@@ -1,29 +1,28 @@
 # Notes
 
 ## Open questions about the spec
-- **Should a fixing that's entered too late still clear its holder?** It counts for nothing, so she's
-  named for the lapse, though its date is within her window. The ticket's fourth case asks for that,
-  so rule 7 leaves it out. The price could instead stand, and the blame be dropped.
-- **Should a refused line be able to make another one too late?** It stays among the lines above, and
-  a late line can make it fit. Say that Andes's payment is mistyped as too much, and is entered again
-  correctly. A late lot that makes the mistyped one fit would undo the correct one, so that lot is too
-  late until the mistyped line is removed. A quote for the very day of the latest event is never too
-  late for that contract, so it can swap two such payments. A refused line could instead stay refused
-  whenever it would undo another.
+- **What's the reason when both parties close a choice or a fixing?** The ticket asks for "the reason
+  that a lot would" get. It's always `NAME isn't a delivery` here. A lot may first be told that the right
+  belongs to the buyer, isn't open yet or is waiting, but none of those stops a closing.
 
 ## Rules that must always hold
 1. Only the party who holds a choice can exercise it, only once, and only within its window.
-2. Delivered and outstanding kilograms always add up to the amount agreed.
+2. Delivered and outstanding kilograms always add up to the amount agreed, in which a finished delivery
+   counts at its delivered weight.
 3. A fixed price never changes. Only until an event settles it can a late line move it, as in rule 8.
 4. An event that fits no obligation is set aside with a reason, and changes nothing.
-5. Every kilogram that I deliver is billed once, at its price and bonus, and `until` never takes away
+5. Every kilogram that's accepted is billed once, at its price and bonus, and `until` never takes away
    a delivery that I've begun.
-6. Whoever misses a deadline is named, and still owes what was due. Nobody else is blamed.
+6. Whoever misses a deadline is named, and still owes what was due unless both parties close it. Nobody
+   else is blamed.
 7. If I fix within my window and in my turn, I'm never named for letting it lapse, unless my line is
    entered too late.
 8. A back-dated line that's appended never undoes an accepted event, or changes a price that was fixed
    by the day of that contract's latest one.
 9. A late line that does neither counts just as if it had been entered on time.
+10. No delivery takes more than its signed weight plus its margin.
+11. I'm never named for a delivery whose accepted lots were within its margin by its deadline.
+12. A delivery that I've begun ends short by more than its margin only if we both close it.
 
 ## Other rules
 - A contract has one grower and one buyer. Only the grower delivers and only the buyer pays, and
@@ -35,8 +34,18 @@
 - One mistake in the contracts stops the command. These are mistakes too: a date before the signing, a
   deadline before that of a piece that it waits for (or on the same day, if that piece is a choice or
   a fixing), and a price that's fixed inside an alternative that the delivery isn't in.
-- An event is applied whole or not at all. A lot that's more than its delivery's outstanding weight is
-  set aside whole, and so is a payment of more than is billed and unpaid, such as an advance.
+- An event is applied whole or not at all. A payment of more than is billed and unpaid, such as an
+  advance, is set aside whole.
+- A finished delivery takes further lots as README.md says even after an `until` around it has taken
+  effect.
+- A lot may name a delivery twice. If its first share finished it, it's a finished delivery the second
+  time.
+- A closing names one or two parties. A line with more can't be read.
+- A line that's entered too late counts for nothing, so it clears nobody of a lapse or a miss, even if
+  it's dated in time.
+- A refused line stays among the lines above, so a late line that would make it fit, and so undo another
+  event, is too late. A quote for the very day of a contract's latest event is never too late for that
+  contract, even if it swaps which of two such events is accepted.
 - Each lot raises a bill, and the buyer's payments go to the oldest bills first. Half a peso rounds up.
   A lot with no score earns no bonus.
 - A bill that's raised at the end of a day, when a right to fix ends unused, is due on the next day at
@@ -62,6 +71,7 @@
   option is listed with that day. A delivery says when it has to be begun, and is left out of "To do
   next" if it won't be open by then. A limit that the market hasn't passed shows only in the remainder.
 - The remainder shows coffee and rights. Unpaid bills are under "To do next".
-- So that the arithmetic is exact, a contract is for at most a billion kg, in hundredths of a kg. A
-  price, premium or bonus is at most a billion pesos, dates in the files are before the year 9000,
-  payment is within 9,999 days, and braces nest fewer than 200 deep.
+- So that the arithmetic is exact, a contract's signed weights come to at most a billion kg, in
+  hundredths of a kg, and no lot is heavier. A price, premium or bonus is at most a billion pesos,
+  dates in the files are before the year 9000, payment is within 9,999 days, and braces nest fewer than
+  200 deep.
