@@ -19,6 +19,17 @@ pub type Number = Decimal(2)
 // A cupping score, which measures quality.
 pub type Score = Number where 0 <= it <= 100
 
+// How far a delivery's weight may be from what was signed, as a percentage of it.
+pub type Tolerance = Number where 0 <= it <= 20
+
+// That share of a signed weight, rounded down to a hundredth of a kg.
+pub fn margin_of(signed: Weight, tolerance: Tolerance) -> Kg {
+  claim 0 <= signed.units * tolerance.units - 10_000 * result.units < 10_000
+  claim 0 <= result < signed
+
+  Kg.units(signed.units * tolerance.units / 10_000)
+}
+
 // Reads a number such as 1500, 1,500 or 12.5. In Colombia, 1.500 means fifteen hundred and 12,5
 // means twelve and a half, so both are refused rather than misread.
 fn read_number(word: Str) -> Number? {
@@ -42,6 +53,8 @@ fn is_digits(word: Str) -> Bool {
 pub fn read_weight(word: Str) -> Weight? { Weight.of(Kg.units((try read_number(word)).units)) }
 
 pub fn read_score(word: Str) -> Score? { Score.of(try read_number(word)) }
+
+pub fn read_tolerance(word: Str) -> Tolerance? { Tolerance.of(try read_number(word)) }
 
 pub fn read_days(word: Str) -> Days? { Days.of(try read_whole(word)) }
 
@@ -89,4 +102,11 @@ test "a weight reads back as it's written" (weight: Weight) {
 test "a price is a whole number of pesos" {
   expect read_per_kg("24,000") == 24_000
   expect read_per_kg(each("24.000", "24.5", "0", "-1", "1,000,000,001")) is none
+}
+
+test "a margin is rounded down" {
+  expect margin_of(500, 2) == 10
+  expect margin_of(125.5, 2.5) == 3.13
+  expect margin_of(0.49, 2) == 0
+  expect margin_of(max_kg, 20) == 200_000_000
 }

@@ -57,6 +57,28 @@ test "a mistake in the contracts, or a missing file, stops the command" with sce
   })
 }
 
+test "a tolerance of more than 20 percent stops the command" with scenarios {
+  with_tool(() => {
+    write_file(
+      "loose",
+      """
+        contract loma
+          grower Luz
+          buyer Andes
+          signed 2026-09-01
+          payment within 30 days
+          tolerance 20.01 percent
+
+          first: Luz delivers 500 kg at 24,000 by 2026-10-31
+          then second: Luz delivers 750 kg at 25,000 by 2026-12-10
+        """,
+    )
+    result = run_command("loose --on 2026-11-05")
+    expect result.exit_code == 2 and result.stdout == ""
+    expect result.stderr.starts_with("unfold: line 6 of the contracts: expected a number from 0")
+  })
+}
+
 test "a reader that goes away ends the command with 141" with scenarios {
   with_tool(() => {
     process = start_command("contracts")

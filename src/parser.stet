@@ -2,7 +2,7 @@
 part proofs/parser
 
 import time { Date }
-import ./amounts { Kg, PerKg, max_kg }
+import ./amounts { Kg, PerKg, Tolerance, margin_of, max_kg }
 import ./terms {
   Alternative, Bonus, Choice, Contract, Delivery, End, Formula, Kind, Mentions, Piece, Rate, Term,
   Window, clauses, is_fresh, is_sound, times_named,
@@ -14,6 +14,7 @@ type Context {
   grower: Text,
   buyer: Text,
   signed: Date,
+  tolerance: Tolerance,
   mentions: Mentions = Mentions {},
   total_kg: Kg = 0,
   scope: Scope = Scope {},
@@ -66,8 +67,10 @@ fn parse_contract(edit input: Words) -> Contract {
   input.skip("payment")
   input.skip("within")
   days_to_pay = input.days()
+  has_tolerance = not input.is_next(":", ahead: 1) and input.accept("tolerance")
+  tolerance: Tolerance = if has_tolerance { input.tolerance() } else { 0 }
 
-  var context = Context { grower, buyer, signed, turn_day: signed.day_number() }
+  var context = Context { grower, buyer, signed, tolerance, turn_day: signed.day_number() }
   body = parse_terms(edit input, edit context)
   if context.scope.unresolved().first() is some(used) {
     fail Mistake { line: used.line, message: "no piece that's sure to apply fixes {used.name}" }
@@ -221,7 +224,8 @@ fn parse_delivery(edit input: Words, edit context: Context) -> (Window, Delivery
     bonuses.push(Bonus { per_kg, score: input.score() })
   }
 
-  (window, Delivery { agreed, outstanding: agreed, rate, bonuses })
+  margin = margin_of(agreed, context.tolerance)
+  (window, Delivery { agreed, margin, outstanding: agreed, rate, bonuses })
 }
 
 fn parse_right_window(edit input: Words, edit context: Context) -> Window {

@@ -32,8 +32,31 @@ test "nothing and needless braces are left out" {
 }
 
 test "a piece may be named by one of the language's words" {
-  text = delivery(each("both", "nothing", "contract"))
+  text = delivery(each("both", "nothing", "contract", "tolerance", "percent", "close"))
   expect rewritten(text) == text
+  expect rewritten("tolerance 2 percent {text}") == text
+}
+
+fn margin_with(ending: Str) -> Kg {
+  :piece(piece) =
+    parse_contracts("{heading} {ending} {delivery("a")}")[0].terms else panic("that's one piece")
+  :delivery(signed) = piece.kind else panic("that's a delivery")
+  signed.margin
+}
+
+test "a heading may end with a tolerance, which gives each delivery its margin" {
+  expect margin_with(each("", "tolerance 0 percent")) == 0
+  expect margin_with("tolerance 0.01 percent") == 0.01
+  expect margin_with("tolerance 20.00 percent") == 20
+}
+
+test "any other tolerance is a mistake" {
+  word = each("20.01", "21", "-1", "2.125", "2,5", "2%", ".5", "percent")
+  expect mistake_in("tolerance {word} percent nothing")
+    == "2: expected a number from 0 to 20, with two decimals at most, but found `{word}`"
+  expect mistake_in("tolerance 2 nothing") == "2: expected `percent`, but found `nothing`"
+  expect mistake_in("tolerance 2 percent tolerance 2 percent nothing") != "no mistake"
+  expect mistake_in("nothing tolerance 2 percent") != "no mistake"
 }
 
 test "connecting words can't be mixed without braces" {

@@ -63,6 +63,7 @@ pub type Kind = delivery(Delivery) | choice(Choice) | fixing(Formula)
 
 pub data Delivery {
   agreed: Weight,
+  margin: Kg,  // how much less or more than that will do
   outstanding: Kg,
   rate: Rate,
   bonuses: List<Bonus>,

@@ -2,7 +2,7 @@
 import printf
 import time { Date }
 import unicode
-import ./amounts { Days, PerKg, Score, Weight }
+import ./amounts { Days, PerKg, Score, Tolerance, Weight }
 
 pub data Mistake { line: Int, message: Text }
 
@@ -86,6 +86,13 @@ pub fn Words.days(edit self) -> Days {
   days = @value("a number of days up to 9,999", word => amounts.read_days(word))
   if not @accept("day") { @skip("days") }
   days
+}
+
+pub fn Words.tolerance(edit self) -> Tolerance {
+  tolerance =
+    @value("a number from 0 to 20, with two decimals at most", word => amounts.read_tolerance(word))
+  @skip("percent")
+  tolerance
 }
 
 pub fn Words.pesos(edit self) -> Int {
