@@ -7,6 +7,17 @@ import ./terms { Bonus, Piece, Rate }
 // Coffee that was handed over at one time, for one delivery.
 pub data Lot { delivery: Text, date: Date, kg: Weight, score: Score?, rate: Rate, bonus: PerKg }
 
+pub fn Lot.new(
+  take delivery: Text,
+  date: Date,
+  kg: Weight,
+  score: Score?,
+  take rate: Rate,
+  bonuses: [Bonus],
+) -> Lot {
+  Lot { delivery, date, kg, score, rate, bonus: earned_bonus(bonuses, score) }
+}
+
 // Whether the lot is for this signed delivery, at its price and the best bonus that it reaches.
 pub spec fn Lot.fits(self, clause: Piece) -> Bool {
   clause.name == @delivery
@@ -81,7 +92,7 @@ pub spec fn Account.has_billed_on(self, before: Account, today: Date, is_day_ove
 pub fn Account.new(days_to_pay: Days) -> Account { Account { days_to_pay } }
 
 // Bonuses don't add up: a lot earns the best one that its score reaches.
-pub fn earned_bonus(bonuses: [Bonus], score: Score?) -> PerKg {
+fn earned_bonus(bonuses: [Bonus], score: Score?) -> PerKg {
   claim is_best_bonus(result, bonuses, score)
 
   reached = score else return 0

@@ -4,25 +4,34 @@ import ./account { Account, Lot, Payment }
 import ./amounts { Kg, Score, Weight, kg_text, pesos_text }
 import ./closing { Closing }
 import ./events { Event }
+import ./finished { Finished }
 import ./history { Entry, misses }
 import ./market { Markets }
 import ./prices { Prices }
 import ./terms {
-  Contract, Delivery, Formula, Piece, Term, clauses, in_force, in_turn, is_caught_up, is_past, owed,
-  times_named,
+  Contract, Delivery, Formula, Piece, Term, Window, clauses, in_force, in_turn, is_caught_up,
+  is_past, owed, times_named,
 }
 
 pub type Deal {
   pub readonly contract: Contract,
   pub readonly remainder: Term,
   pub readonly delivered: Kg = 0,
+  pub readonly finished: Map<Text, Finished> = Map(),  // in the order that they finished
   pub readonly history: List<Entry> = [],
   pub readonly prices: Prices = Prices.new(),
   pub readonly account: Account,
   pub readonly applied: ProofOnly<List<Event>> = proof_only([]),
 }
   // Delivered and outstanding kilograms add up to the amount agreed.
-  claim @delivered + owed(@remainder) == owed(@contract.terms) + history.added(@history)
+  claim @delivered + owed(@remainder)
+    == owed(@contract.terms) + history.added(@history) + excess(@finished)
+
+  // A finished delivery has the terms that were signed.
+  claim every name, done in @finished {
+    history.closes(@history, name, done.window.first)
+      and any clause in clauses(@contract.terms) { done.fits(name, clause) }
+  }
 
   // What remains has the parties, windows, prices and bonuses that were signed.
   claim terms.stems_from(@remainder, @contract.terms)
@@ -79,7 +88,14 @@ pub fn Deal.new(take contract: Contract) -> Deal {
 pub fn Deal.agreed(self) -> Kg {
   claim result == @delivered + owed(@remainder)
 
-  @contract.terms.outstanding() + @history.sum(entry => entry.added_kg())
+  @contract.terms.outstanding()
+    + @history.sum(entry => entry.added_kg())
+    + @finished.values().sum(done => done.excess())
+}
+
+// How much more than was signed the finished deliveries have taken.
+spec fn excess(finished: Map<Text, Finished>) -> Kg {
+  finished.values().sum(done => done.delivered - done.signed)
 }
 
 spec fn Deal.is_closed(self, name: Str) -> Bool {
@@ -106,8 +122,8 @@ spec fn Deal.offers(self, name: Str, event: Event) -> Bool {
     }
 }
 
-// Whether the named piece is the party's own delivery, open and in its turn, with that much to
-// come. It may be past its deadline.
+// Whether the named piece is the party's own delivery, open and in its turn, with room for that
+// much. It may be past its deadline.
 spec fn Deal.awaits(self, name: Str, kg: Weight, event: Event) -> Bool {
   not @is_closed(name)
     and not terms.is_waiting(@remainder, name)
@@ -115,7 +131,15 @@ spec fn Deal.awaits(self, name: Str, kg: Weight, event: Event) -> Bool {
     and piece.party == event.party
     and piece.window.first <= event.date
     and piece.kind is :delivery(delivery)
-    and kg <= delivery.outstanding
+    and kg <= delivery.outstanding + delivery.margin
+}
+
+// Whether the named delivery is finished, but has room and time for this lot of the grower's.
+spec fn Deal.has_room_left(self, name: Str, kg: Weight, event: Event) -> Bool {
+  @finished.get(name) is some(done)
+    and event.party == @contract.grower
+    and done.window.first <= event.date <= done.window.last
+    and done.delivered + kg <= done.signed + done.margin
 }
 
 pub spec fn Deal.keeps_the_rest(self, before: Deal, name: Str, today: Date) -> Bool {
@@ -148,11 +172,18 @@ spec fn Deal.has_received(
   date: Date,
 ) -> Bool {
   opaque
-  piece = terms.named(before.remainder, name) else return false
-  :delivery(delivery) = piece.kind else return false
-  bonus = account.earned_bonus(delivery.bonuses, score)
-  lot = Lot { delivery: name, date, kg, score, rate: delivery.rate, bonus }
-  is_permutation(@account.lots(), before.account.lots() + [lot])
+  before.lot_for(name, kg, score, date) is some(lot)
+    and is_permutation(@account.lots(), before.account.lots() + [lot])
+}
+
+spec fn Deal.lot_for(self, name: Text, kg: Weight, score: Score?, date: Date) -> Lot? {
+  if @finished.get(name) is some(done) {
+    return Lot(name, date, kg, score, done.rate, done.bonuses)
+  }
+
+  piece = terms.named(@remainder, name) else return none
+  :delivery(delivery) = piece.kind else return none
+  Lot(name, date, kg, score, delivery.rate, delivery.bonuses)
 }
 
 pub fn Deal.apply(edit self, event: Event, markets: Markets) fails Refusal {
@@ -189,7 +220,10 @@ pub fn Deal.apply(edit self, event: Event, markets: Markets) fails Refusal {
   }
 
   // Coffee and money are accepted exactly when they're owed, and from the party who owes them.
-  claim if event.action is :deliver(name, kg, _) { succeeds == (old self).awaits(name, kg, event) }
+  claim if event.action is :deliver(name, kg, _) {
+    succeeds == ((old self).awaits(name, kg, event) or (old self).has_room_left(name, kg, event))
+  }
+
   claim if event.action is :pay(pesos) {
     succeeds
       == (event.party == @contract.buyer
@@ -200,10 +234,11 @@ pub fn Deal.apply(edit self, event: Event, markets: Markets) fails Refusal {
     @account.payments == (old @account).payments + [Payment { date: event.date, pesos }]
   }
 
-  // A delivery moves exactly its weight from outstanding to delivered, and no other event moves
-  // any.
+  // A delivery moves exactly its weight from outstanding to delivered, apart from what a finished
+  // delivery is over or short by, and no other event moves any.
   claim if succeeds and event.action is :deliver(_, kg, _) {
-    @delivered == old @delivered + kg and owed(@remainder) == owed(old @remainder) - kg
+    @delivered == old @delivered + kg
+      and owed(@remainder) - excess(@finished) == owed(old @remainder) - excess(old @finished) - kg
   }
 
   claim if event.action is not :deliver(_, _, _) { @delivered == old @delivered }
@@ -228,7 +263,7 @@ pub fn Deal.apply(edit self, event: Event, markets: Markets) fails Refusal {
   }
 
   match event.action {
-    :deliver(name, kg, score) => @deliver(@piece_for(name, event), kg, score, event.date)
+    :deliver(name, kg, score) => @take_lot(name, kg, score, event)
     :choose(name, alternative) => @choose(@piece_for(name, event), alternative, event.date, markets)
     :fix(name) => @fix(@piece_for(name, event), event.date, markets)
     :pay(pesos) => @pay(event.party, Payment { date: event.date, pesos })
@@ -400,20 +435,45 @@ fn Deal.why_absent(self, name: Str) -> Text {
   "{name} is in an alternative that isn't in force"
 }
 
+fn Deal.take_lot(edit self, name: Text, kg: Weight, score: Score?, event: Event) {
+  if @tops_up(name, kg, event) {
+    @top_up(name, kg, score, event.date)
+  } else {
+    @deliver(@piece_for(name, event), kg, score, event.date)
+  }
+}
+
+// Whether the lot is for a finished delivery that still takes it.
+fn Deal.tops_up(self, name: Str, kg: Weight, event: Event) -> Bool {
+  event.party == @contract.grower
+    and @finished.get(name) is some(done)
+    and done.takes(kg, event.date)
+}
+
+fn Deal.top_up(edit self, name: Text, kg: Weight, score: Score?, date: Date) {
+  proved require @finished.get(name) is some(done) and done.takes(kg, date)
+  claim @has_received(old self, name, kg, score, date)
+
+  edit done = @finished[name]
+  done.delivered += kg
+  @delivered += kg
+  lot = Lot(name, date, kg, score, done.rate, done.bonuses)
+  @account.receive(lot, @prices, date, is_day_over: false)
+}
+
 fn Deal.deliver(edit self, piece: Piece, kg: Weight, score: Score?, date: Date) {
   proved require @is_open(piece, date)
-  claim succeeds == (piece.kind is :delivery(delivery) and kg <= delivery.outstanding)
+  claim succeeds
+    == (piece.kind is :delivery(delivery) and kg <= delivery.outstanding + delivery.margin)
   claim if succeeds { @has_received(old self, piece.name, kg, score, date) }
   claim @keeps_the_rest(old self, piece.name, date)
   claim @revives_nothing(old self, date)
 
   :delivery(delivery) = piece.kind else fail Refusal { reason: "{piece.name} isn't a delivery" }
-  if kg > delivery.outstanding {
-    fail Refusal { reason: "only {kg_text(delivery.outstanding)} of {piece.name} is outstanding" }
-  }
-
+  if kg > delivery.room() { fail too_heavy(piece.name, delivery) }
   outstanding = delivery.outstanding - kg
-  rest: Term = if outstanding == 0 {
+  is_finished = outstanding <= delivery.margin
+  rest: Term = if is_finished {
     :nothing
   } else {
     :piece(Piece { ..piece, kind: :delivery(Delivery { ..delivery, outstanding }) })
@@ -421,10 +481,29 @@ fn Deal.deliver(edit self, piece: Piece, kg: Weight, score: Score?, date: Date) 
 
   _ = @remainder.rewrite(piece.name, rest)
   @delivered += kg
-  if outstanding == 0 { @history.push(history.entry(piece, date, :completed)) }
-  bonus = account.earned_bonus(delivery.bonuses, score)
-  lot = Lot { delivery: piece.name, date, kg, score, rate: delivery.rate, bonus }
+  if is_finished {
+    @history.push(history.entry(piece, date, :completed))
+    @finished[piece.name] = Finished {
+      signed: delivery.agreed,
+      margin: delivery.margin,
+      rate: delivery.rate,
+      bonuses: delivery.bonuses,
+      delivered: delivery.agreed - outstanding,
+      window: Window { first: date, last: max(date, piece.window.last) },
+    }
+  }
+
+  lot = Lot(piece.name, date, kg, score, delivery.rate, delivery.bonuses)
   @account.receive(lot, @prices, date, is_day_over: false)
+}
+
+fn too_heavy(name: Str, delivery: Delivery) -> Refusal {
+  room = kg_text(delivery.room())
+  if delivery.margin == 0 {
+    return Refusal { reason: "only {room} of {name} is outstanding" }
+  }
+
+  Refusal { reason: "only {room} more fits in {name}" }
 }
 
 fn Deal.choose(edit self, piece: Piece, name: Str, date: Date, markets: Markets) {

@@ -19,6 +19,18 @@ pub const loma = """
     and first: Luz delivers 500 kg at base by 2026-10-31
   """
 
+pub const stages_of_loma = """
+  contract loma
+    grower Luz
+    buyer Andes
+    signed 2026-09-01
+    payment within 30 days
+    tolerance 2 percent
+
+    first: Luz delivers 500 kg at 24,000 by 2026-10-31
+    then second: Luz delivers 750 kg at 25,000 by 2026-12-10
+  """
+
 pub fn day(text: Str) -> Date { Date.parse(text) else panic("that's a date") }
 
 // Unfolds one contract between Luz and Andes.

@@ -59,7 +59,7 @@ pub spec fn Entry.fits(self, clause: Piece) -> Bool {
   @piece == clause.name and @party == clause.party and match @outcome {
     :completed => clause.kind is :delivery(_) and clause.window.first <= @date
     :missed(short) => clause.kind is :delivery(delivery)
-      and 0 < short <= delivery.agreed
+      and delivery.margin < short <= delivery.agreed
       and @date == clause.window.last
     :chosen(selected) => clause.kind is :choice(choice)
       and choice.alternatives.any(each => selected.fits(each))

@@ -28,6 +28,7 @@ type Piece {
   is_over: Bool = false,
   is_called_off: Bool = false,
   delivered: Int = 0,
+  finished_on: Int? = none,
   chosen: Int? = none,
   fixed_on: Int? = none,
 }
@@ -70,11 +71,13 @@ pub type Model {
   pub buyer: Text,
   signed: Int,
   days_to_pay: Int,
+  tolerance: Int,  // in hundredths of a percent
   as_signed: List<Piece> = [],
   pieces: List<Piece> = [],
   lots: List<Lot> = [],
   bills: List<Bill> = [],
   payments: List<(Int, Int)> = [],
+  finishers: List<Int> = [],  // the deliveries that have finished, in that order
   misses: List<Text> = [],
   today: Int = 0,
   pub terms: Text = "",
@@ -97,7 +100,8 @@ pub fn Model.new(seed: u64, name: Str, quotes: Quotes, today: Int) -> Model {
   buyer = ["Andes", "Norte"][rng.below(2)]
   signed = rng.below(5)
   days_to_pay = [0, 1, 10][rng.below(3)]
-  var model = Model { rng, quotes, name, grower, buyer, signed, days_to_pay }
+  tolerance = [0, 0, 250, 1033, 2000][rng.below(5)]
+  var model = Model { rng, quotes, name, grower, buyer, signed, days_to_pay, tolerance }
   model.terms = model.make_terms(4, Place {})
   model.as_signed = model.pieces
   for day in 0..=today {
@@ -119,6 +123,7 @@ pub fn Model.relived(self, acts: [Act], quotes: Quotes, today: Int) -> Model {
     buyer: @buyer,
     signed: @signed,
     days_to_pay: @days_to_pay,
+    tolerance: @tolerance,
     terms: @terms,
     as_signed: @as_signed,
     pieces: @as_signed,
@@ -135,7 +140,10 @@ pub fn Model.relived(self, acts: [Act], quotes: Quotes, today: Int) -> Model {
 
 pub fn Model.text(self) -> Text {
   parties = "grower {@grower} buyer {@buyer}"
-  "contract {@name} {parties} signed {date(@signed)} payment within {@days_to_pay} days\n{@terms}\n"
+  percent = (F64(@tolerance) / 100.0).to_fixed(2)
+  ending = if @tolerance == 0 { "" } else { " tolerance {percent} percent" }
+  payment = "payment within {@days_to_pay} days"
+  "contract {@name} {parties} signed {date(@signed)} {payment}{ending}\n{@terms}\n"
 }
 
 fn Model.roll(edit self, sides: Int) -> Int { @rng.below(sides) }
@@ -238,6 +246,8 @@ fn Model.has_turn(self, piece: Piece) -> Bool {
   @is_live(piece) and not piece.place.after.any(id => @is_live(@pieces[id]))
 }
 
+fn Model.margin(self, piece: Piece) -> Int { piece.agreed * @tolerance / 10_000 }
+
 fn Model.begin_day(edit self, day: Int) {
   @today = day
   @settle(first_chance: day)
@@ -298,11 +308,11 @@ fn Model.settle(edit self, first_chance: Int) {
   }
 }
 
-// Any piece can come up, but those in their turn are likelier.
+// Any piece can come up, but those that are in their turn or have just finished are likelier.
 fn Model.pick_piece(edit self) -> Int {
   for _ in 0..3 {
     id = @roll(@pieces.size)
-    if @has_turn(@pieces[id]) { return id }
+    if @has_turn(@pieces[id]) or @pieces[id].finished_on == @today { return id }
   }
 
   @roll(@pieces.size)
@@ -319,7 +329,7 @@ fn Model.make_act(edit self) -> Act {
   party = if @roll(6) == 0 { @someone() } else { piece.party }
   deed: Deed = match if @roll(10) == 0 { Kind.all[@roll(3)] } else { piece.kind } {
     :delivery => {
-      weight = 25 * (1 + @roll(2))
+      weight = @make_weight(piece)
       score = 75 + 5 * @roll(4)
       :deliver(id, weight, if score == 75 and @roll(2) == 0 { none } else { score })
     }
@@ -328,6 +338,24 @@ fn Model.make_act(edit self) -> Act {
   }
 
   Act { day, party, deed }
+}
+
+// Half of the lots are round, and the rest are small or end near an edge of the margin.
+fn Model.make_weight(edit self, piece: Piece) -> Int {
+  if @roll(2) == 0 { return 25 * (1 + @roll(2)) }
+  if @roll(4) == 0 { return 1 + @roll(3) }
+  edge = piece.agreed + @margin(piece) * (@roll(3) - 1)
+  max(1, edge - piece.delivered + @roll(3) - 1)
+}
+
+fn Model.can_take(self, party: Str, id: Int, weight: Int) -> Bool {
+  piece = @pieces[id]
+  is_open = match piece.finished_on {
+    some(day) => party == @grower and (@today <= piece.last or @today == day)
+    none => @may_act(party, :delivery, id)
+  }
+
+  is_open and piece.delivered + weight <= piece.agreed + @margin(piece)
 }
 
 fn Model.may_act(self, party: Str, kind: Kind, id: Int) -> Bool {
@@ -340,16 +368,21 @@ fn Model.may_act(self, party: Str, kind: Kind, id: Int) -> Bool {
 fn Model.attempt(edit self, act: Act) -> Bool {
   match act.deed {
     :deliver(id, weight, score) => {
-      if not @may_act(act.party, :delivery, id) { return false }
+      if not @can_take(act.party, id, weight) { return false }
+      margin = @margin(@pieces[id])
       edit piece = @pieces[id]
-      if piece.delivered + weight > piece.agreed { return false }
       var bonus = 0
       for (needed, per_kg) in piece.bonuses {
         if score is some(given) and given >= needed and per_kg > bonus { bonus = per_kg }
       }
 
       piece.delivered += weight
-      piece.is_over = piece.delivered == piece.agreed
+      if not piece.is_over and piece.delivered >= piece.agreed - margin {
+        piece.is_over = true
+        piece.finished_on = @today
+        @finishers.push(id)
+      }
+
       @lots.push(Lot { piece: id, day: @today, weight, bonus })
     }
     :choose(id, side) => {
@@ -504,7 +537,7 @@ pub fn Model.missed(self) -> List<Text> {
 pub fn Model.figures(self) -> List<Text> {
   agreed = @pieces
     .filter(piece => @is_in_force(piece) and not piece.is_called_off)
-    .sum(piece => piece.agreed)
+    .sum(piece => if piece.is_over { piece.delivered } else { piece.agreed })
   delivered = @lots.sum(lot => lot.weight)
   billed = @bills.sum(bill => bill.amount)
   paid = @paid_by(@today)
@@ -528,6 +561,14 @@ pub fn Model.figures(self) -> List<Text> {
   }
 
   lines
+}
+
+// The lines on finished deliveries' weights, in the report's order.
+pub fn Model.weights(self) -> List<Text> {
+  @finishers.filter(id => @pieces[id].delivered != @pieces[id].agreed).map(id => {
+    piece = @pieces[id]
+    "Weight p{id}: {kg(piece.delivered)} delivered against {kg(piece.agreed)} signed"
+  })
 }
 
 fn cop(pesos: Int) -> Text { "{pesos.with_commas()} COP" }

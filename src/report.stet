@@ -145,6 +145,11 @@ fn statement(deal: Deal) -> List<Text> {
   var lines: List<Text> = ["Coffee: {kg_text(deal.agreed())} agreed = {delivered} + {outstanding}"]
   lines.push("Money: {money_text(deal.account)}")
   for name, price in deal.prices.by_name { lines.push("Price {name}: {price_text(price)}") }
+  for name, done in deal.finished {
+    if done.excess() == 0 { continue }
+    weights = "{kg_text(done.delivered)} delivered against {kg_text(done.signed)} signed"
+    lines.push("Weight {name}: {weights}")
+  }
 
   story = story_of(deal)
   if not story.is_empty() { lines += headed("So far:", dated_lines(story)) }

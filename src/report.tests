@@ -66,8 +66,12 @@ fn lines_under(title: Str, printed: Str) -> List<Text> {
   body.cut_text("\n\n").0.lines().map(line => "{line.trim()}").filter(line => line != "none")
 }
 
+fn statement_of(plain: model.Model, printed: Str) -> List<Text> {
+  lines_under("Contract {plain.name}: {plain.grower} sells to {plain.buyer}", printed)
+}
+
 fn figures_of(plain: model.Model, printed: Str) -> List<Text> {
-  lines_under("Contract {plain.name}: {plain.grower} sells to {plain.buyer}", printed).filter(
+  statement_of(plain, printed).filter(
     line => ["Coffee: ", "Money: ", "Price ", " delivered "].any(word => line.contains(word))
   )
 }
@@ -124,7 +128,9 @@ test "the report agrees with a plain model" (seed: u64) {
   expect_list(printed, "Open options", drawn.models.flat_map(plain => plain.options()))
   expect_list(printed, "Missed deadlines", drawn.models.flat_map(plain => plain.missed()))
   for plain in drawn.models {
-    expect figures_of(plain, printed).sorted() == plain.figures().sorted()
+    expect figures_of(plain, printed).sorted() == (plain.figures() + plain.weights()).sorted()
+    expect statement_of(plain, printed).filter(line => line.starts_with("Weight"))
+      == plain.weights()
   }
 }
 

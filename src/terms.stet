@@ -68,7 +68,7 @@ pub data Delivery {
   rate: Rate,
   bonuses: List<Bonus>,
   is_overdue: Bool = false,
-} where 0 < outstanding <= agreed
+} where 0 <= margin < outstanding <= agreed
 
 // A delivery's price is stated outright, or is the one that the named piece fixes.
 pub type Rate = stated(PerKg) | fixed_by(Text)
@@ -83,6 +83,9 @@ pub data Alternative { name: Text, terms: Term }
 
 // How a price is worked out on the day that it's fixed.
 pub data Formula { market: Text, premium: PerKg }
+
+// The heaviest lot that it can take.
+pub fn Delivery.room(self) -> Kg { @outstanding + @margin }
 
 // Whether it's too late to call the delivery off.
 pub fn Delivery.is_firm(self) -> Bool { @outstanding < @agreed or @is_overdue }
