@@ -9,7 +9,7 @@ import ./history { Entry, misses }
 import ./market { Markets }
 import ./prices { Prices }
 import ./terms {
-  Contract, Delivery, Formula, Piece, Term, Window, clauses, in_force, in_turn, is_caught_up,
+  Contract, Delivery, Formula, Found, Piece, Term, Window, clauses, in_force, in_turn, is_caught_up,
   is_past, owed, times_named,
 }
 
@@ -118,7 +118,7 @@ spec fn Deal.offers(self, name: Str, event: Event) -> Bool {
       :choose(_, wanted) =>
         right.kind is :choice(choice) and choice.alternatives.any(each => each.name == wanted)
       :fix(_) => right.kind is :fixing(_)
-      :deliver(_, _, _) | :pay(_) => false
+      :deliver(_, _, _) | :pay(_) | :close(_, _) => false
     }
 }
 
@@ -140,6 +140,24 @@ spec fn Deal.has_room_left(self, name: Str, kg: Weight, event: Event) -> Bool {
     and event.party == @contract.grower
     and done.window.first <= event.date <= done.window.last
     and done.delivered + kg <= done.signed + done.margin
+}
+
+// Whether the event names the grower and the buyer, in either order, once they have signed.
+spec fn Deal.is_by_both(self, event: Event, other_party: Text?) -> Bool {
+  other_party is some(other)
+    and [event.party, other].has(@contract.grower)
+    and [event.party, other].has(@contract.buyer)
+    and [@contract.grower, @contract.buyer].has(event.party)
+    and [@contract.grower, @contract.buyer].has(other)
+    and @contract.signed <= event.date
+}
+
+// Whether the named delivery has left the remainder, and just what it still owed is called off.
+spec fn Deal.has_called_off(self, before: Deal, name: Str) -> Bool {
+  @is_closed(name)
+    and terms.named(before.remainder, name) is some(piece)
+    and owed(@remainder) == owed(before.remainder) - piece.outstanding()
+    and identical(@account, before.account)
 }
 
 pub spec fn Deal.keeps_the_rest(self, before: Deal, name: Str, today: Date) -> Bool {
@@ -205,7 +223,7 @@ pub fn Deal.apply(edit self, event: Event, markets: Markets) fails Refusal {
 
   // No event takes away another piece or its turn, brings in a deadline that has passed, or has
   // anybody blamed.
-  claim if event.action is :deliver(name, _, _) | :choose(name, _) | :fix(name) {
+  claim if event.action is :deliver(name, _, _) | :choose(name, _) | :fix(name) | :close(name, _) {
     @keeps_the_rest(old self, name, event.date)
   } else {
     identical(@remainder, old @remainder) and identical(@history, old @history)
@@ -252,6 +270,16 @@ pub fn Deal.apply(edit self, event: Event, markets: Markets) fails Refusal {
     is_permutation(@account.lots(), (old @account).lots())
   }
 
+  // It takes both parties to close a delivery, and they can close any that remains.
+  claim if event.action is :close(name, other_party) {
+    succeeds
+      == (@is_by_both(event, other_party)
+        and terms.named(old @remainder, name) is some(piece)
+        and piece.kind is :delivery(_))
+  }
+
+  claim if succeeds and event.action is :close(name, _) { @has_called_off(old self, name) }
+
   // Every price stays the right day's.
   claim if (old @prices).are_current(markets, event.date) {
     @prices.are_current(markets, event.date)
@@ -267,6 +295,7 @@ pub fn Deal.apply(edit self, event: Event, markets: Markets) fails Refusal {
     :choose(name, alternative) => @choose(@piece_for(name, event), alternative, event.date, markets)
     :fix(name) => @fix(@piece_for(name, event), event.date, markets)
     :pay(pesos) => @pay(event.party, Payment { date: event.date, pesos })
+    :close(name, other_party) => @close(name, other_party, event)
   }
 
   @applied = proof_only(@applied + [event])
@@ -399,16 +428,21 @@ spec fn Deal.is_open(self, piece: Piece, date: Date) -> Bool {
     and (date <= piece.window.last or piece.kind is :delivery(_))
 }
 
+// Returns the named piece, if it's in force and isn't closed.
+fn Deal.find(self, name: Str) -> Found {
+  if @history.first_where(entry => entry.piece == name and entry.is_final()) is some(entry) {
+    fail Refusal { reason: "{name} is closed: on {entry.date}, {entry.sentence()}" }
+  }
+
+  @remainder.find(name) else fail Refusal { reason: @why_absent(name) }
+}
+
 // Returns the named piece, if the event's party may act on it on the event's date.
 fn Deal.piece_for(self, name: Str, event: Event) -> Piece {
   claim if succeeds { terms.named(@remainder, name) == result }
   claim if succeeds { @contract.grants(name, event.party, event.date) }
 
-  if @history.first_where(entry => entry.piece == name and entry.is_final()) is some(entry) {
-    fail Refusal { reason: "{name} is closed: on {entry.date}, {entry.sentence()}" }
-  }
-
-  found = @remainder.find(name) else fail Refusal { reason: @why_absent(name) }
+  found = @find(name)
   piece = found.piece
   if event.party != piece.party {
     fail Refusal { reason: "{name} belongs to {piece.party}, not to {event.party}" }
@@ -469,7 +503,7 @@ fn Deal.deliver(edit self, piece: Piece, kg: Weight, score: Score?, date: Date) 
   claim @keeps_the_rest(old self, piece.name, date)
   claim @revives_nothing(old self, date)
 
-  :delivery(delivery) = piece.kind else fail Refusal { reason: "{piece.name} isn't a delivery" }
+  :delivery(delivery) = piece.kind else fail not_a_delivery(piece.name)
   if kg > delivery.room() { fail too_heavy(piece.name, delivery) }
   outstanding = delivery.outstanding - kg
   is_finished = outstanding <= delivery.margin
@@ -497,6 +531,8 @@ fn Deal.deliver(edit self, piece: Piece, kg: Weight, score: Score?, date: Date) 
   @account.receive(lot, @prices, date, is_day_over: false)
 }
 
+fn not_a_delivery(name: Str) -> Refusal { Refusal { reason: "{name} isn't a delivery" } }
+
 fn too_heavy(name: Str, delivery: Delivery) -> Refusal {
   room = kg_text(delivery.room())
   if delivery.margin == 0 {
@@ -504,6 +540,31 @@ fn too_heavy(name: Str, delivery: Delivery) -> Refusal {
   }
 
   Refusal { reason: "only {room} more fits in {name}" }
+}
+
+// Calls off what's outstanding of a delivery, whatever its window and its turn.
+fn Deal.close(edit self, name: Str, other_party: Text?, event: Event) {
+  claim if succeeds { @has_called_off(old self, name) }
+  claim @keeps_the_rest(old self, name, event.date)
+  claim @revives_nothing(old self, event.date)
+
+  grower = @contract.grower
+  buyer = @contract.buyer
+  is_by_both = (event.party == grower and other_party == buyer)
+    or (event.party == buyer and other_party == grower)
+  if not is_by_both {
+    fail Refusal { reason: "closing {name} needs both {grower} and {buyer}" }
+  }
+
+  if event.date < @contract.signed {
+    fail Refusal { reason: "{@contract.name} wasn't signed until {@contract.signed}" }
+  }
+
+  piece = @find(name).piece
+  :delivery(delivery) = piece.kind else fail not_a_delivery(name)
+  entry = history.entry(piece, event.date, :closed_with(buyer, delivery.outstanding))
+  _ = @remainder.rewrite(name, :nothing)
+  @history.push(entry)
 }
 
 fn Deal.choose(edit self, piece: Piece, name: Str, date: Date, markets: Markets) {

@@ -15,6 +15,7 @@ pub type Action =
   | choose(piece: Text, alternative: Text)
   | fix(piece: Text)
   | pay(pesos: Int)
+  | close(piece: Text, other_party: Text?)
 
 pub fn Line.date(self) -> Date? {
   match self {
@@ -57,6 +58,12 @@ fn parse_action(edit input: Words) -> Action {
     :fix(input.name("a price's name"))
   } else if input.accept("pays") {
     :pay(input.pesos())
+  } else if input.accept("and") {
+    other_party = input.name("a party's name")
+    input.skip("close")
+    :close(input.name("a delivery's name"), other_party)
+  } else if input.accept("closes") {
+    :close(input.name("a delivery's name"), none)  // This is read only to be refused with a reason.
   } else {
     fail input.expected("`delivers`, `chooses`, `fixes` or `pays`")
   }
@@ -73,3 +80,4 @@ expect parse_line("  # a comment") is :blank
 expect parse_line("2026-10-05 market FNC 24,000") is :quote(Quote { price: 24_000, .. })
 expect parse_line("2026-10-05 market: Luz fixes base") is :event(_)
 expect parse_line("2026-10-05 finca: Luz delivers 1 kg for first second") fails words.Mistake { .. }
+expect parse_line("2026-10-05 finca: Luz and Andes pay 1") fails words.Mistake { .. }

@@ -12,6 +12,7 @@ pub type Outcome =
   | fixed
   | lapsed(default: Selection?, was_waiting: Bool)
   | ended(End, called_off: CalledOff)
+  | closed_with(buyer: Text, called_off: CalledOff)  // by agreement with the entry's party
 
 pub type CalledOff = Kg where it >= 0
 
@@ -34,7 +35,7 @@ pub fn Entry.is_missed_deadline(self) -> Bool {
   match @outcome {
     :missed(_) => true
     :lapsed(_, was_waiting) => not was_waiting
-    :completed | :chosen(_) | :fixed | :ended(_, _) => false
+    :completed | :chosen(_) | :fixed | :ended(_, _) | :closed_with(_, _) => false
   }
 }
 
@@ -42,7 +43,7 @@ pub fn Entry.is_missed_deadline(self) -> Bool {
 pub fn Entry.added_kg(self) -> Kg {
   match @outcome {
     :chosen(selected) | :lapsed(some(selected), _) => selected.kg
-    :ended(_, called_off) => -called_off
+    :ended(_, called_off) | :closed_with(_, called_off) => -called_off
     :completed | :missed(_) | :fixed | :lapsed(none, _) => 0
   }
 }
@@ -76,6 +77,8 @@ pub spec fn Entry.fits(self, clause: Piece) -> Bool {
       }
     }
     :ended(_, called_off) => @date <= clause.window.last and called_off == clause.outstanding()
+    :closed_with(_, called_off) =>
+      clause.kind is :delivery(delivery) and delivery.margin < called_off <= delivery.agreed
   }
 }
 
@@ -118,6 +121,8 @@ pub fn Entry.sentence(self) -> Text {
       change = if called_off == 0 { "" } else { " ({kg_text(called_off)} called off)" }
       "{@piece} ended, as it ran only {end.wording()}{change}"
     }
+    :closed_with(buyer, called_off) =>
+      "{@party} and {buyer} closed {@piece} ({kg_text(called_off)} called off)"
     :lapsed(none, was_waiting) => @lapse(was_waiting)
     :lapsed(some(selected), was_waiting) =>
       "{@lapse(was_waiting)}, so {selected.name} applies{selected.addition()}"

@@ -29,6 +29,7 @@ type Piece {
   is_called_off: Bool = false,
   delivered: Int = 0,
   finished_on: Int? = none,
+  closed_on: Int? = none,  // by agreement
   chosen: Int? = none,
   fixed_on: Int? = none,
 }
@@ -51,6 +52,7 @@ pub type Deed =
   | choose(id: Int, side: Int)
   | fix(id: Int)
   | pay(pesos: Int)
+  | close(id: Int, other: Text?)
 
 // The event's line, without its date and its contract.
 pub fn Act.text(self) -> Text {
@@ -60,6 +62,8 @@ pub fn Act.text(self) -> Text {
     :choose(id, side) => "{@party} chooses x{side} for p{id}"
     :fix(id) => "{@party} fixes p{id}"
     :pay(pesos) => "{@party} pays {pesos}"
+    :close(id, some(other)) => "{@party} and {other} close p{id}"
+    :close(id, none) => "{@party} closes p{id}"
   }
 }
 
@@ -324,6 +328,11 @@ fn Model.make_act(edit self) -> Act {
     return Act { day, party: @someone(), deed: :pay(1 + @roll(60)) }
   }
 
+  if @roll(15) == 0 {
+    other: Text? = if @roll(6) == 0 { none } else { @someone() }
+    return Act { day, party: @someone(), deed: :close(@roll(@pieces.size), other) }
+  }
+
   id = @pick_piece()
   piece = copy @pieces[id]
   party = if @roll(6) == 0 { @someone() } else { piece.party }
@@ -398,6 +407,13 @@ fn Model.attempt(edit self, act: Act) -> Bool {
       billed = @bills.sum(bill => bill.amount)
       if act.party != @buyer or @paid_by(@today) + pesos > billed { return false }
       @payments.push((@today, pesos))
+    }
+    :close(id, other) => {
+      names: List<Text> = [act.party, other else ""]
+      if not names.has(@grower) or not names.has(@buyer) or @today < @signed { return false }
+      if @pieces[id].kind is not :delivery or not @is_live(@pieces[id]) { return false }
+      @pieces[id].is_over = true
+      @pieces[id].closed_on = @today
     }
   }
 
@@ -533,7 +549,7 @@ pub fn Model.missed(self) -> List<Text> {
   lines
 }
 
-// The totals, prices and lots in the contract's own part of the report.
+// The totals, prices, closings and lots in the contract's own part of the report.
 pub fn Model.figures(self) -> List<Text> {
   agreed = @pieces
     .filter(piece => @is_in_force(piece) and not piece.is_called_off)
@@ -550,6 +566,12 @@ pub fn Model.figures(self) -> List<Text> {
   for id, piece in @pieces {
     if piece.kind is not :fixing or not piece.is_over { continue }
     lines.push("Price p{id}: {@price_text(piece)}")
+  }
+
+  for id, piece in @pieces {
+    day = piece.closed_on else continue
+    called_off = kg(piece.agreed - piece.delivered)
+    lines.push("{date(day)}  {@grower} and {@buyer} closed p{id} ({called_off} called off)")
   }
 
   for bill in @bills {

@@ -71,9 +71,8 @@ fn statement_of(plain: model.Model, printed: Str) -> List<Text> {
 }
 
 fn figures_of(plain: model.Model, printed: Str) -> List<Text> {
-  statement_of(plain, printed).filter(
-    line => ["Coffee: ", "Money: ", "Price ", " delivered "].any(word => line.contains(word))
-  )
+  marks = ["Coffee: ", "Money: ", "Price ", " delivered ", " closed p"]
+  statement_of(plain, printed).filter(line => marks.any(mark => line.contains(mark)))
 }
 
 // Expects just these lines under the title, with the earliest date first.
