@@ -1,9 +1,11 @@
 // One contract as it unfolds: each event rewrites its remainder, or is refused.
+part shares
+
 import time { Date }
 import ./account { Account, Lot, Payment }
 import ./amounts { Kg, Score, Weight, kg_text, pesos_text }
 import ./closing { Closing }
-import ./events { Event }
+import ./events { Event, Names }
 import ./finished { Finished }
 import ./history { Entry, misses }
 import ./market { Markets }
@@ -167,6 +169,18 @@ pub spec fn Deal.keeps_the_rest(self, before: Deal, name: Str, today: Date) -> B
     and misses(@history) == misses(before.history)
 }
 
+// The same, for an event that names several pieces.
+spec fn Deal.keeps_all_but(self, before: Deal, names: [Text], today: Date) -> Bool {
+  (every piece in in_force(before.remainder) {
+    names.has(piece.name) or in_force(@remainder).has(piece)
+  })
+    and (every piece in in_turn(before.remainder) {
+      names.has(piece.name) or in_turn(@remainder).has(piece)
+    })
+    and (is_caught_up(@remainder, today) or not is_caught_up(before.remainder, today))
+    and misses(@history) == misses(before.history)
+}
+
 spec fn Deal.revives_nothing(self, before: Deal, today: Date) -> Bool {
   terms.outlives_no_until(@remainder, today) or not terms.outlives_no_until(before.remainder, today)
 }
@@ -217,16 +231,16 @@ pub fn Deal.apply(edit self, event: Event, markets: Markets) fails Refusal {
   claim if succeeds and event.action is :choose(name, _) | :fix(name) { @is_closed(name) }
 
   // The party and the window that count are those that were signed.
-  claim if succeeds and event.action is :deliver(name, _, _) | :choose(name, _) | :fix(name) {
+  claim if succeeds and event.action is :deliver([name], _, _) | :choose(name, _) | :fix(name) {
     @contract.grants(name, event.party, event.date)
   }
 
   // No event takes away another piece or its turn, brings in a deadline that has passed, or has
   // anybody blamed.
-  claim if event.action is :deliver(name, _, _) | :choose(name, _) | :fix(name) | :close(name, _) {
-    @keeps_the_rest(old self, name, event.date)
-  } else {
-    identical(@remainder, old @remainder) and identical(@history, old @history)
+  claim match event.action {
+    :deliver(names, _, _) => @keeps_all_but(old self, names, event.date)
+    :choose(name, _) | :fix(name) | :close(name, _) => @keeps_the_rest(old self, name, event.date)
+    :pay(_) => identical(@remainder, old @remainder) and identical(@history, old @history)
   }
 
   // No event brings in anything that ran only until an earlier day.
@@ -238,7 +252,7 @@ pub fn Deal.apply(edit self, event: Event, markets: Markets) fails Refusal {
   }
 
   // Coffee and money are accepted exactly when they're owed, and from the party who owes them.
-  claim if event.action is :deliver(name, kg, _) {
+  claim if event.action is :deliver([name], kg, _) {
     succeeds == ((old self).awaits(name, kg, event) or (old self).has_room_left(name, kg, event))
   }
 
@@ -262,7 +276,7 @@ pub fn Deal.apply(edit self, event: Event, markets: Markets) fails Refusal {
   claim if event.action is not :deliver(_, _, _) { @delivered == old @delivered }
 
   // A delivery adds one lot, just as it was reported, and no other event adds or alters one.
-  claim if succeeds and event.action is :deliver(name, kg, score) {
+  claim if succeeds and event.action is :deliver([name], kg, score) {
     @has_received(old self, name, kg, score, event.date)
   }
 
@@ -291,7 +305,7 @@ pub fn Deal.apply(edit self, event: Event, markets: Markets) fails Refusal {
   }
 
   match event.action {
-    :deliver(name, kg, score) => @take_lot(name, kg, score, event)
+    :deliver(names, kg, score) => @take_shares(names, kg, score, event)
     :choose(name, alternative) => @choose(@piece_for(name, event), alternative, event.date, markets)
     :fix(name) => @fix(@piece_for(name, event), event.date, markets)
     :pay(pesos) => @pay(event.party, Payment { date: event.date, pesos })
@@ -431,14 +445,19 @@ spec fn Deal.is_open(self, piece: Piece, date: Date) -> Bool {
 // Returns the named piece, if it's in force and isn't closed.
 fn Deal.find(self, name: Str) -> Found {
   if @history.first_where(entry => entry.piece == name and entry.is_final()) is some(entry) {
-    fail Refusal { reason: "{name} is closed: on {entry.date}, {entry.sentence()}" }
+    fail closed(entry)
   }
 
   @remainder.find(name) else fail Refusal { reason: @why_absent(name) }
 }
 
-// Returns the named piece, if the event's party may act on it on the event's date.
-fn Deal.piece_for(self, name: Str, event: Event) -> Piece {
+fn closed(entry: Entry) -> Refusal {
+  Refusal { reason: "{entry.piece} is closed: on {entry.date}, {entry.sentence()}" }
+}
+
+// Returns the named piece, if the event's party may act on it on the event's date. It needn't wait
+// for the `filled` deliveries, which the same event is about to finish.
+fn Deal.piece_for(self, name: Str, event: Event, filled: Set<Text> = Set()) -> Piece {
   claim if succeeds { terms.named(@remainder, name) == result }
   claim if succeeds { @contract.grants(name, event.party, event.date) }
 
@@ -457,7 +476,7 @@ fn Deal.piece_for(self, name: Str, event: Event) -> Piece {
     fail Refusal { reason: "{name} closed on {piece.window.last}" }
   }
 
-  if found.is_waiting {
+  if found.is_waiting and (filled.is_empty() or not @remainder.has_turn_after(name, filled)) {
     fail Refusal { reason: "{name} is waiting for an earlier piece" }
   }
 
@@ -467,6 +486,14 @@ fn Deal.piece_for(self, name: Str, event: Event) -> Piece {
 fn Deal.why_absent(self, name: Str) -> Text {
   if not @contract.mentions.pieces.has(name) { return "{@contract.name} has no piece named {name}" }
   "{name} is in an alternative that isn't in force"
+}
+
+// Nothing is taken until every share is known to fit.
+fn Deal.take_shares(edit self, names: Names, kg: Weight, score: Score?, event: Event) {
+  if names is [only] { return @take_lot(only, kg, score, event) }
+  for share in @shares_of(names, kg, event) {
+    @take_lot(share.name, share.kg, score, event) catch _ { panic("each share was found to fit") }
+  }
 }
 
 fn Deal.take_lot(edit self, name: Text, kg: Weight, score: Score?, event: Event) {

@@ -11,11 +11,14 @@ pub data Quote { date: Date, market: Text, price: PerKg }
 pub data Event { line: Int, date: Date, contract: Text, party: Text, action: Action }
 
 pub type Action =
-  | deliver(piece: Text, kg: Weight, score: Score?)
+  | deliver(pieces: Names, kg: Weight, score: Score?)
   | choose(piece: Text, alternative: Text)
   | fix(piece: Text)
   | pay(pesos: Int)
   | close(piece: Text, other_party: Text?)
+
+// The deliveries that a lot is offered to, in order.
+pub type Names = List<Text> where it.size > 0
 
 pub fn Line.date(self) -> Date? {
   match self {
@@ -48,8 +51,9 @@ fn parse_action(edit input: Words) -> Action {
   if input.accept("delivers") {
     kg = input.weight()
     input.skip("for")
-    piece = input.name("a delivery's name")
-    :deliver(piece, kg, if input.accept("score") { input.score() } else { none })
+    var pieces: List<Text> = [input.name("a delivery's name")]
+    while input.accept("then") { pieces.push(input.name("a delivery's name")) }
+    :deliver(pieces, kg, if input.accept("score") { input.score() } else { none })
   } else if input.accept("chooses") {
     alternative = input.name("an alternative's name")
     input.skip("for")
@@ -73,7 +77,13 @@ test "a delivery is read" {
   line = parse_line("2026-10-05 finca: Luz delivers 12.5 kg for first score 86  # ticket 17")
   :event(event) = line else panic("that's an event")
   expect "{event.date} {event.contract} {event.party}" == "2026-10-05 finca Luz"
-  expect event.action == :deliver("first", 12.5, 86)
+  expect event.action == :deliver(["first"], 12.5, 86)
+}
+
+test "a lot may name several deliveries, whatever they're called" {
+  line = parse_line("2026-10-05 finca: Luz delivers 1 kg for then then score then b score 86")
+  expect line is :event(event) and event.action == :deliver(["then", "score", "b"], 1, 86)
+  expect parse_line("2026-10-05 finca: Luz delivers 1 kg for a then") fails words.Mistake { .. }
 }
 
 expect parse_line("  # a comment") is :blank

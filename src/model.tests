@@ -48,7 +48,7 @@ type Bill { lot: Lot, price: Int, amount: Int, due: Int }
 pub data Act { day: Int, party: Text, deed: Deed }
 
 pub type Deed =
-  | deliver(id: Int, weight: Int, score: Int?)
+  | deliver(ids: List<Int>, weight: Int, score: Int?)
   | choose(id: Int, side: Int)
   | fix(id: Int)
   | pay(pesos: Int)
@@ -57,8 +57,11 @@ pub type Deed =
 // The event's line, without its date and its contract.
 pub fn Act.text(self) -> Text {
   match @deed {
-    :deliver(id, weight, none) => "{@party} delivers {kg(weight)} for p{id}"
-    :deliver(id, weight, some(score)) => "{@party} delivers {kg(weight)} for p{id} score {score}"
+    :deliver(ids, weight, score) => {
+      names = ids.map(id => "p{id}").join(" then ")
+      ending = if score is some(given) { " score {given}" } else { "" }
+      "{@party} delivers {kg(weight)} for {names}{ending}"
+    }
     :choose(id, side) => "{@party} chooses x{side} for p{id}"
     :fix(id) => "{@party} fixes p{id}"
     :pay(pesos) => "{@party} pays {pesos}"
@@ -338,15 +341,32 @@ fn Model.make_act(edit self) -> Act {
   party = if @roll(6) == 0 { @someone() } else { piece.party }
   deed: Deed = match if @roll(10) == 0 { Kind.all[@roll(3)] } else { piece.kind } {
     :delivery => {
-      weight = @make_weight(piece)
+      (ids, weight) = @make_lot(id)
       score = 75 + 5 * @roll(4)
-      :deliver(id, weight, if score == 75 and @roll(2) == 0 { none } else { score })
+      :deliver(ids, weight, if score == 75 and @roll(2) == 0 { none } else { score })
     }
     :choice => :choose(id, @roll(3))
     :fixing => :fix(id)
   }
 
   Act { day, party, deed }
+}
+
+// A third of the lots name more pieces, which are usually the next deliveries, and are often heavy
+// enough to reach them.
+fn Model.make_lot(edit self, first: Int) -> (List<Int>, Int) {
+  var ids: List<Int> = [first], last = first, passed = 0
+  while @roll(if ids.size == 1 { 3 } else { 2 }) == 0 {
+    if @roll(4) > 0 {
+      passed += max(0, @pieces[last].agreed - @pieces[last].delivered)
+    }
+
+    next = @pieces[last + 1..].find_where(piece => piece.kind is :delivery)
+    last = if next is some(gap) and @roll(4) > 0 { last + 1 + gap } else { @roll(@pieces.size) }
+    ids.push(last)
+  }
+
+  (ids, passed + @make_weight(@pieces[last]))
 }
 
 // Half of the lots are round, and the rest are small or end near an edge of the margin.
@@ -373,26 +393,41 @@ fn Model.may_act(self, party: Str, kind: Kind, id: Int) -> Bool {
   kind == piece.kind and party == piece.party and @has_turn(piece) and is_open
 }
 
+fn Model.take_lot(edit self, party: Str, id: Int, weight: Int, score: Int?) -> Bool {
+  if not @can_take(party, id, weight) { return false }
+  margin = @margin(@pieces[id])
+  edit piece = @pieces[id]
+  var bonus = 0
+  for (needed, per_kg) in piece.bonuses {
+    if score is some(given) and given >= needed and per_kg > bonus { bonus = per_kg }
+  }
+
+  piece.delivered += weight
+  if not piece.is_over and piece.delivered >= piece.agreed - margin {
+    piece.is_over = true
+    piece.finished_on = @today
+    @finishers.push(id)
+  }
+
+  @lots.push(Lot { piece: id, day: @today, weight, bonus })
+  true
+}
+
+fn Model.take_shares(edit self, party: Str, ids: [Int], left: Int, score: Int?) -> Bool {
+  id = ids[0]
+  if ids.size == 1 or @can_take(party, id, left) { return @take_lot(party, id, left, score) }
+  if @pieces[id].finished_on is not none { return @take_shares(party, ids[1..], left, score) }
+  share = @pieces[id].agreed - @pieces[id].delivered
+  @take_lot(party, id, share, score) and @take_shares(party, ids[1..], left - share, score)
+}
+
 // Carries out the event if it fits, and returns whether it did.
 fn Model.attempt(edit self, act: Act) -> Bool {
   match act.deed {
-    :deliver(id, weight, score) => {
-      if not @can_take(act.party, id, weight) { return false }
-      margin = @margin(@pieces[id])
-      edit piece = @pieces[id]
-      var bonus = 0
-      for (needed, per_kg) in piece.bonuses {
-        if score is some(given) and given >= needed and per_kg > bonus { bonus = per_kg }
-      }
-
-      piece.delivered += weight
-      if not piece.is_over and piece.delivered >= piece.agreed - margin {
-        piece.is_over = true
-        piece.finished_on = @today
-        @finishers.push(id)
-      }
-
-      @lots.push(Lot { piece: id, day: @today, weight, bonus })
+    :deliver(ids, weight, score) => {
+      var trial = copy self
+      if not trial.take_shares(act.party, ids, weight, score) { return false }
+      self = trial
     }
     :choose(id, side) => {
       if not @may_act(act.party, :choice, id) or side == 2 { return false }

@@ -69,7 +69,12 @@ fn stray_line(edit rng: random.Rng, today: Int, models: [Model]) -> Line {
     1 => dated(past, "market nybot", "104", :refused)
     2 => dated(past, "finca:", "Luz delivers 0,25 kg for p0", :unreadable)
     3 => dated(future, "finca:", "Luz delivers", :unreadable)
-    4 => act_line(Act { day: future, party: "Luz", deed: :deliver(0, 25, none) }, 0, models, :later)
+    4 => act_line(
+      Act { day: future, party: "Luz", deed: :deliver([0], 25, none) },
+      0,
+      models,
+      :later,
+    )
     5 => dated(future, "nadie:", "Andes pays 1", :later)
     6 => Line { ..quote_line(future, :fnc, 500, models), fate: :later }
     else => Line { day: past, subject: "", text: ["", "  # a comment"][rng.below(2)], fate: :blank }

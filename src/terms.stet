@@ -397,6 +397,27 @@ pub fn Term.find(self, name: Str) -> Found? {
   }
 }
 
+// Whether the named piece would have its turn if the `done` ones had left the term.
+pub fn Term.has_turn_after(self, name: Str, done: Set<Text>) -> Bool {
+  match self {
+    :nothing => false
+    :piece(piece) => piece.name == name
+    :both(left, right) => left.has_turn_after(name, done) or right.has_turn_after(name, done)
+    :then(first, second) => first.has_turn_after(name, done)
+      or (first.is_among(done) and second.has_turn_after(name, done))
+    :until(inner, _) => inner.has_turn_after(name, done)
+  }
+}
+
+fn Term.is_among(self, names: Set<Text>) -> Bool {
+  match self {
+    :nothing => true
+    :piece(piece) => names.has(piece.name)
+    :both(left, right) | :then(left, right) => left.is_among(names) and right.is_among(names)
+    :until(inner, _) => inner.is_among(names)
+  }
+}
+
 // Whether each piece with another name is still there, and hasn't lost its turn.
 pub spec fn keeps_others(before: Term, after: Term, name: Str) -> Bool {
   opaque

@@ -1,0 +1,40 @@
+// Splits a lot among the deliveries that its line names.
+part of deal
+
+// What one delivery gets of a lot.
+data Share { name: Text, kg: Weight }
+
+// Works out the shares, or why one of them would be refused. Trying them on a copy of the deal
+// would be simpler, but each lot would then cost as much as the whole contract.
+fn Deal.shares_of(self, names: Names, kg: Weight, event: Event) -> List<Share> {
+  // All of the lot is shared out, and only among the deliveries that are named.
+  claim if succeeds { result.sum(share => share.kg) == kg }
+  claim if succeeds { result.all(share => names.has(share.name)) }
+
+  // The deliveries in `filled` will have been finished by their shares, at just their signed
+  // weight.
+  var shares = List<Share>(), filled = Set<Text>(), left = kg
+  for index, name in names {
+    invariant shares.sum(share => share.kg) + left == kg
+
+    is_last = index + 1 == names.size
+    if @tops_up(name, left, event) { return shares + [Share { name, kg: left }] }
+    if @finished.has(name) and not is_last { continue }
+
+    piece = @piece_for(name, event, filled)
+    :delivery(delivery) = piece.kind else fail not_a_delivery(name)
+    room = if filled.has(name) { delivery.margin } else { delivery.room() }
+    if left <= room { return shares + [Share { name, kg: left }] }
+    if filled.has(name) {
+      if is_last { fail closed(history.entry(piece, event.date, :completed)) }
+      continue
+    }
+
+    if is_last { fail too_heavy(name, delivery) }
+    shares.push(Share { name, kg: delivery.outstanding })
+    filled.add(name)
+    left -= delivery.outstanding
+  }
+
+  panic("the last name takes all that's left, or refuses it")
+}
