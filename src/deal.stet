@@ -171,6 +171,7 @@ pub spec fn Deal.keeps_the_rest(self, before: Deal, name: Str, today: Date) -> B
 
 // The same, for an event that names several pieces.
 spec fn Deal.keeps_all_but(self, before: Deal, names: [Text], today: Date) -> Bool {
+  opaque
   (every piece in in_force(before.remainder) {
     names.has(piece.name) or in_force(@remainder).has(piece)
   })
@@ -206,6 +207,34 @@ spec fn Deal.has_received(
   opaque
   before.lot_for(name, kg, score, date) is some(lot)
     and is_permutation(@account.lots(), before.account.lots() + [lot])
+}
+
+// Whether that much has moved from outstanding to delivered, apart from what a finished delivery is
+// over or short by.
+spec fn Deal.has_moved(self, before: Deal, kg: Kg) -> Bool {
+  @delivered == before.delivered + kg
+    and owed(@remainder) - excess(@finished)
+      == owed(before.remainder) - excess(before.finished) - kg
+}
+
+// Whether no lot is lost or altered, and each new one has the line's date and score, and is for a
+// delivery that the line names and its party was signed to make.
+spec fn Deal.has_added_lots(
+  self,
+  before: Deal,
+  names: [Text],
+  score: Score?,
+  event: Event,
+) -> Bool {
+  opaque
+  every lot: Lot {
+    before.account.lots().count_of(lot) == @account.lots().count_of(lot)
+      or (before.account.lots().count_of(lot) < @account.lots().count_of(lot)
+        and lot.date == event.date
+        and lot.score == score
+        and names.has(lot.delivery)
+        and @contract.grants(lot.delivery, event.party, event.date))
+  }
 }
 
 spec fn Deal.lot_for(self, name: Text, kg: Weight, score: Score?, date: Date) -> Lot? {
@@ -268,14 +297,15 @@ pub fn Deal.apply(edit self, event: Event, markets: Markets) fails Refusal {
 
   // A delivery moves exactly its weight from outstanding to delivered, apart from what a finished
   // delivery is over or short by, and no other event moves any.
-  claim if succeeds and event.action is :deliver(_, kg, _) {
-    @delivered == old @delivered + kg
-      and owed(@remainder) - excess(@finished) == owed(old @remainder) - excess(old @finished) - kg
-  }
-
+  claim if succeeds and event.action is :deliver(_, kg, _) { @has_moved(old self, kg) }
   claim if event.action is not :deliver(_, _, _) { @delivered == old @delivered }
 
-  // A delivery adds one lot, just as it was reported, and no other event adds or alters one.
+  // A delivery adds one lot just as it was reported, or else its shares, and no other event adds or
+  // alters one.
+  claim if succeeds and event.action is :deliver(names, _, score) {
+    @has_added_lots(old self, names, score, event)
+  }
+
   claim if succeeds and event.action is :deliver([name], kg, score) {
     @has_received(old self, name, kg, score, event.date)
   }
@@ -442,8 +472,22 @@ spec fn Deal.is_open(self, piece: Piece, date: Date) -> Bool {
     and (date <= piece.window.last or piece.kind is :delivery(_))
 }
 
+spec fn Deal.lets_act(self, name: Str, event: Event) -> Bool {
+  not @is_closed(name)
+    and not terms.is_waiting(@remainder, name)
+    and terms.named(@remainder, name) is some(piece)
+    and piece.party == event.party
+    and @is_open(piece, event.date)
+}
+
 // Returns the named piece, if it's in force and isn't closed.
 fn Deal.find(self, name: Str) -> Found {
+  claim succeeds == (not @is_closed(name) and terms.named(@remainder, name) is not none)
+  claim if succeeds {
+    terms.named(@remainder, name) == result.piece
+      and result.is_waiting == terms.is_waiting(@remainder, name)
+  }
+
   if @history.first_where(entry => entry.piece == name and entry.is_final()) is some(entry) {
     fail closed(entry)
   }
@@ -459,6 +503,7 @@ fn closed(entry: Entry) -> Refusal {
 // for the `filled` deliveries, which the same event is about to finish.
 fn Deal.piece_for(self, name: Str, event: Event, filled: Set<Text> = Set()) -> Piece {
   claim if succeeds { terms.named(@remainder, name) == result }
+  claim if filled.is_empty() { succeeds == @lets_act(name, event) }
   claim if succeeds { @contract.grants(name, event.party, event.date) }
 
   found = @find(name)
@@ -490,13 +535,42 @@ fn Deal.why_absent(self, name: Str) -> Text {
 
 // Nothing is taken until every share is known to fit.
 fn Deal.take_shares(edit self, names: Names, kg: Weight, score: Score?, event: Event) {
+  claim if fails { identical(self, old self) }
+  claim if names is [name] {
+    succeeds == ((old self).awaits(name, kg, event) or (old self).has_room_left(name, kg, event))
+  }
+
+  claim if succeeds and names is [name] {
+    @has_received(old self, name, kg, score, event.date)
+      and @contract.grants(name, event.party, event.date)
+  }
+
+  claim if succeeds {
+    @has_moved(old self, kg) and @has_added_lots(old self, names, score, event)
+  }
+
+  claim @keeps_all_but(old self, names, event.date) and @revives_nothing(old self, event.date)
+
   if names is [only] { return @take_lot(only, kg, score, event) }
-  for share in @shares_of(names, kg, event) {
+  shares = @shares_of(names, kg, event)
+  for index, share in shares {
+    invariant @has_moved(old self, shares[..index].sum(each => each.kg))
+    invariant @has_added_lots(old self, names, score, event)
+    invariant @keeps_all_but(old self, names, event.date) and @revives_nothing(old self, event.date)
+
     @take_lot(share.name, share.kg, score, event) catch _ { panic("each share was found to fit") }
   }
 }
 
 fn Deal.take_lot(edit self, name: Text, kg: Weight, score: Score?, event: Event) {
+  claim if fails { identical(self, old self) }
+  claim succeeds
+    == ((old self).awaits(name, kg, event) or (old self).has_room_left(name, kg, event))
+  claim if succeeds { @contract.grants(name, event.party, event.date) }
+  claim if succeeds { @has_received(old self, name, kg, score, event.date) }
+  claim if succeeds { @has_moved(old self, kg) }
+  claim @keeps_the_rest(old self, name, event.date) and @revives_nothing(old self, event.date)
+
   if @tops_up(name, kg, event) {
     @top_up(name, kg, score, event.date)
   } else {
@@ -513,7 +587,7 @@ fn Deal.tops_up(self, name: Str, kg: Weight, event: Event) -> Bool {
 
 fn Deal.top_up(edit self, name: Text, kg: Weight, score: Score?, date: Date) {
   proved require @finished.get(name) is some(done) and done.takes(kg, date)
-  claim @has_received(old self, name, kg, score, date)
+  claim @has_received(old self, name, kg, score, date) and @has_moved(old self, kg)
 
   edit done = @finished[name]
   done.delivered += kg
@@ -527,11 +601,15 @@ fn Deal.deliver(edit self, piece: Piece, kg: Weight, score: Score?, date: Date) 
   claim succeeds
     == (piece.kind is :delivery(delivery) and kg <= delivery.outstanding + delivery.margin)
   claim if succeeds { @has_received(old self, piece.name, kg, score, date) }
+  claim if succeeds { @has_moved(old self, kg) }
   claim @keeps_the_rest(old self, piece.name, date)
   claim @revives_nothing(old self, date)
 
   :delivery(delivery) = piece.kind else fail not_a_delivery(piece.name)
   if kg > delivery.room() { fail too_heavy(piece.name, delivery) }
+  prove times_named(@remainder, piece.name) >= 1
+  prove history.times_closed(@history, piece.name) == 0
+  prove not @finished.has(piece.name)
   outstanding = delivery.outstanding - kg
   is_finished = outstanding <= delivery.margin
   rest: Term = if is_finished {
@@ -541,6 +619,11 @@ fn Deal.deliver(edit self, piece: Piece, kg: Weight, score: Score?, date: Date) 
   }
 
   _ = @remainder.rewrite(piece.name, rest)
+  prove every each in in_force(@remainder) {
+    in_force(old @remainder).has(each) or in_force(rest).has(each)
+  }
+
+  prove if is_caught_up(old @remainder, date) { is_caught_up(@remainder, date) }
   @delivered += kg
   if is_finished {
     @history.push(history.entry(piece, date, :completed))
@@ -571,6 +654,10 @@ fn too_heavy(name: Str, delivery: Delivery) -> Refusal {
 
 // Calls off what's outstanding of a delivery, whatever its window and its turn.
 fn Deal.close(edit self, name: Str, other_party: Text?, event: Event) {
+  claim succeeds
+    == (@is_by_both(event, other_party)
+      and terms.named(old @remainder, name) is some(piece)
+      and piece.kind is :delivery(_))
   claim if succeeds { @has_called_off(old self, name) }
   claim @keeps_the_rest(old self, name, event.date)
   claim @revives_nothing(old self, event.date)
@@ -587,6 +674,7 @@ fn Deal.close(edit self, name: Str, other_party: Text?, event: Event) {
     fail Refusal { reason: "{@contract.name} wasn't signed until {@contract.signed}" }
   }
 
+  proof if terms.named(@remainder, name) is some(live) { remaining_piece_is_usable(self, live) }
   piece = @find(name).piece
   :delivery(delivery) = piece.kind else fail not_a_delivery(name)
   entry = history.entry(piece, event.date, :closed_with(buyer, delivery.outstanding))
