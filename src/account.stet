@@ -70,6 +70,19 @@ pub spec fn Account.received_kg(self) -> Kg {
   @bills.sum(bill => bill.lot.kg) + @unpriced.sum(lot => lot.kg)
 }
 
+spec fn Lot.kg_for(self, name: Text) -> Kg {
+  if @delivery == name { @kg } else { 0 }
+}
+
+// The weight of the named delivery's lots.
+pub spec fn Account.kg_for(self, name: Text) -> Kg {
+  @bills.sum(bill => bill.lot.kg_for(name)) + @unpriced.sum(lot => lot.kg_for(name))
+}
+
+pub spec fn Account.keeps_weights(self, before: Account) -> Bool {
+  every name: Text { @kg_for(name) == before.kg_for(name) }
+}
+
 pub spec fn Account.lots(self) -> [Lot] { @bills.map(bill => bill.lot) + @unpriced }
 
 pub spec fn Account.is_priced_by(self, prices: Prices) -> Bool {
@@ -101,6 +114,10 @@ fn earned_bonus(bonuses: [Bonus], score: Score?) -> PerKg {
 
 pub fn Account.receive(edit self, take lot: Lot, prices: Prices, today: Date, is_day_over: Bool) {
   claim @has_billed_on(old self, today, is_day_over)
+  claim every name: Text {
+    @kg_for(name) == (old self).kg_for(name) + (old lot).kg_for(name)
+  }
+
   claim every each: Lot {
     @lots().count_of(each) == (old self).lots().count_of(each) + Int(each == old lot)
   }
@@ -115,7 +132,7 @@ pub fn Account.receive(edit self, take lot: Lot, prices: Prices, today: Date, is
 
 // Bills the lots whose price has been fixed since they were received.
 pub fn Account.reprice(edit self, prices: Prices, today: Date, is_day_over: Bool) {
-  claim @received_kg() == (old self).received_kg()
+  claim @received_kg() == (old self).received_kg() and @keeps_weights(old self)
   claim if (old self).is_priced_by(prices) { @is_priced_by(prices) }
   claim @has_billed_on(old self, today, is_day_over)
   claim @has_billed_all(prices) and is_permutation(@lots(), (old self).lots())
@@ -123,6 +140,10 @@ pub fn Account.reprice(edit self, prices: Prices, today: Date, is_day_over: Bool
   waiting = replace(edit @unpriced, [])
   for index, lot in waiting {
     invariant @received_kg() + waiting[index..].sum(each => each.kg) == (old self).received_kg()
+    invariant every name: Text {
+      @kg_for(name) + waiting[index..].sum(each => each.kg_for(name)) == (old self).kg_for(name)
+    }
+
     invariant every each: Lot {
       @lots().count_of(each) + waiting[index..].count_of(each) == (old self).lots().count_of(each)
     }
@@ -150,7 +171,7 @@ spec fn Bill.is_paid_from(self, before: Bill, date: Date) -> Bool {
 pub fn Account.pay(edit self, payment: Payment) -> Bool {
   claim result == (0 < payment.pesos <= (old @bills).sum(bill => bill.unpaid))
   claim if result { @payments == old @payments + [payment] } else { identical(self, old self) }
-  claim @received_kg() == (old self).received_kg()
+  claim @received_kg() == (old self).received_kg() and @keeps_weights(old self)
   claim @lots() == (old self).lots() and @unpriced == old @unpriced
   claim @bills.size == (old @bills).size and every index, bill in @bills {
     bill.lot == (old @bills)[index].lot and bill.price == (old @bills)[index].price

@@ -129,6 +129,10 @@ spec fn Closing.accounts_for(self, earlier: Closing, before: Term, after: Term) 
     }
 }
 
+pub spec fn keeps_received(before: Term, after: Term) -> Bool {
+  every name: Text { terms.received(after, name) == terms.received(before, name) }
+}
+
 // `is_waiting` says whether the whole term is waiting for an earlier piece.
 pub fn Closing.close(edit self, take term: Term, is_waiting: Bool = false) -> Term {
   proved require is_caught_up(term, @day) and is_staged(term)
@@ -141,6 +145,7 @@ pub fn Closing.close(edit self, take term: Term, is_waiting: Bool = false) -> Te
   claim keeps_deliveries(old term, result, @day, @markets)
   claim stems_from(result, old term)
   claim keeps_order(result, old term)
+  claim keeps_received(old term, result)
   claim @accounts_for(old self, old term, result)
   claim @fixes_ended(old self, old term, result)
 
@@ -167,6 +172,7 @@ pub fn Closing.call_off_outlived(edit self, take term: Term) -> Term {
   claim every piece in unexpired(old term, @day) { in_force(result).has(piece) }
   claim stems_from(result, old term)
   claim keeps_order(result, old term)
+  claim keeps_received(old term, result)
   claim @accounts_for(old self, old term, result)
   claim @fixes_ended(old self, old term, result)
 
@@ -211,6 +217,7 @@ fn Closing.call_off(edit self, take term: Term, end: End) -> Term {
 
   claim stems_from(result, old term)
   claim keeps_order(result, old term)
+  claim keeps_received(old term, result)
   claim @accounts_for(old self, old term, result)
   claim @fixes_ended(old self, old term, result)
 
@@ -239,6 +246,7 @@ fn Closing.expire(edit self, take piece: Piece, is_waiting: Bool) -> Term {
   claim keeps_deliveries(:piece(old piece), result, @day, @markets)
   claim stems_from(result, :piece(old piece))
   claim keeps_order(result, :piece(old piece))
+  claim keeps_received(:piece(old piece), result)
   claim @accounts_for(old self, :piece(old piece), result)
   claim @fixes_ended(old self, :piece(old piece), result)
 

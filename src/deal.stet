@@ -53,6 +53,20 @@ pub type Deal {
   // Every kilogram that's delivered is billed once, or is waiting for its price.
   claim @delivered == @account.received_kg()
 
+  // A delivery's lots add up to what the remainder or its finished weight says, unless both parties
+  // have closed it.
+  claim every name, done in @finished { @account.kg_for(name) == done.delivered }
+  claim every name: Text {
+    history.is_closed_by_both(@history, name)
+      or @finished.has(name)
+      or @account.kg_for(name) == terms.received(@remainder, name)
+  }
+
+  // No delivery takes more than its signed weight plus its margin.
+  claim every name: Text {
+    @account.kg_for(name) == 0 or allows(@contract, name, @account.kg_for(name))
+  }
+
   // Every bill is at the price that was stated or fixed for its delivery.
   claim @account.is_priced_by(@prices)
 
@@ -84,6 +98,7 @@ pub type Deal {
 pub data Refusal { reason: Text }
 
 pub fn Deal.new(take contract: Contract) -> Deal {
+  prove terms.has_received_nothing(contract.terms)
   Deal { remainder: contract.terms, account: Account(contract.days_to_pay), contract }
 }
 
@@ -98,6 +113,12 @@ pub fn Deal.agreed(self) -> Kg {
 // How much more than was signed the finished deliveries have taken.
 spec fn excess(finished: Map<Text, Finished>) -> Kg {
   finished.values().sum(done => done.delivered - done.signed)
+}
+
+spec fn allows(contract: Contract, name: Text, kg: Kg) -> Bool {
+  any clause in clauses(contract.terms) {
+    clause.name == name and clause.kind is :delivery(signed) and kg <= signed.agreed + signed.margin
+  }
 }
 
 spec fn Deal.is_closed(self, name: Str) -> Bool {
@@ -354,6 +375,34 @@ pub proof fn remaining_piece_is_usable(deal: Deal, piece: Piece) {
   terms.found_by_name(deal.remainder, piece)
 }
 
+// Only a delivery that remains can miss its deadline, and its lots are then short of the signed
+// weight by what's outstanding, which is more than the margin.
+pub proof fn what_remains_is_outside_its_margin(deal: Deal, piece: Piece, delivery: Delivery) {
+  require in_force(deal.remainder).has(piece) and piece.kind == :delivery(delivery)
+  claim deal.account.kg_for(piece.name) + delivery.outstanding == delivery.agreed
+  claim deal.account.kg_for(piece.name) < delivery.agreed - delivery.margin
+  claim not deal.finished.has(piece.name)
+
+  prove times_named(deal.remainder, piece.name) >= 1
+  prove history.times_closed(deal.history, piece.name) == 0
+
+  terms.found_by_name(deal.remainder, piece)
+  terms.received_by_name(deal.remainder, piece.name)
+}
+
+// A delivery that's begun is still owed, or within its margin, unless both parties have closed it.
+pub proof fn nothing_begun_ends_short(deal: Deal, name: Text) {
+  require deal.account.kg_for(name) > 0 and not history.is_closed_by_both(deal.history, name)
+  require terms.named(deal.remainder, name) is none
+  claim any clause in clauses(deal.contract.terms) {
+    clause.name == name
+      and clause.kind is :delivery(signed)
+      and deal.account.kg_for(name) >= signed.agreed - signed.margin
+  }
+
+  terms.received_by_name(deal.remainder, name)
+}
+
 // A piece has its turn while another remains only if the signed contract lets it go first.
 pub proof fn nobody_jumps_the_queue(deal: Deal, one: Piece, other: Piece) {
   require in_turn(deal.remainder).has(one) and in_force(deal.remainder).has(other) and one != other
@@ -571,10 +620,14 @@ fn Deal.take_lot(edit self, name: Text, kg: Weight, score: Score?, event: Event)
   claim if succeeds { @has_moved(old self, kg) }
   claim @keeps_the_rest(old self, name, event.date) and @revives_nothing(old self, event.date)
 
-  if @tops_up(name, kg, event) {
-    @top_up(name, kg, score, event.date)
+  if @tops_up(name, kg, event) { return @top_up(name, kg, score, event.date) }
+  piece = @piece_for(name, event)
+  :delivery(delivery) = piece.kind else fail not_a_delivery(name)
+  if kg > delivery.room() { fail too_heavy(name, delivery) }
+  if delivery.outstanding - kg > delivery.margin {
+    @reduce(piece, delivery, kg, score, event.date)
   } else {
-    @deliver(@piece_for(name, event), kg, score, event.date)
+    @finish(piece, delivery, kg, score, event.date)
   }
 }
 
@@ -596,28 +649,17 @@ fn Deal.top_up(edit self, name: Text, kg: Weight, score: Score?, date: Date) {
   @account.receive(lot, @prices, date, is_day_over: false)
 }
 
-fn Deal.deliver(edit self, piece: Piece, kg: Weight, score: Score?, date: Date) {
-  proved require @is_open(piece, date)
-  claim succeeds
-    == (piece.kind is :delivery(delivery) and kg <= delivery.outstanding + delivery.margin)
-  claim if succeeds { @has_received(old self, piece.name, kg, score, date) }
-  claim if succeeds { @has_moved(old self, kg) }
-  claim @keeps_the_rest(old self, piece.name, date)
-  claim @revives_nothing(old self, date)
+// Takes a lot that leaves the delivery short by more than its margin.
+fn Deal.reduce(edit self, piece: Piece, delivery: Delivery, kg: Weight, score: Score?, date: Date) {
+  proved require @is_open(piece, date) and piece.kind == :delivery(delivery)
+  proved require delivery.outstanding - kg > delivery.margin
+  claim @has_received(old self, piece.name, kg, score, date) and @has_moved(old self, kg)
+  claim @keeps_the_rest(old self, piece.name, date) and @revives_nothing(old self, date)
 
-  :delivery(delivery) = piece.kind else fail not_a_delivery(piece.name)
-  if kg > delivery.room() { fail too_heavy(piece.name, delivery) }
-  prove times_named(@remainder, piece.name) >= 1
-  prove history.times_closed(@history, piece.name) == 0
-  prove not @finished.has(piece.name)
-  outstanding = delivery.outstanding - kg
-  is_finished = outstanding <= delivery.margin
-  rest: Term = if is_finished {
-    :nothing
-  } else {
-    :piece(Piece { ..piece, kind: :delivery(Delivery { ..delivery, outstanding }) })
-  }
-
+  proof what_remains_is_outside_its_margin(self, piece, delivery)
+  prove clauses(@contract.terms).has(terms.as_signed(piece))
+  reduced = Delivery { ..delivery, outstanding: delivery.outstanding - kg }
+  rest: Term = :piece(Piece { ..piece, kind: :delivery(reduced) })
   _ = @remainder.rewrite(piece.name, rest)
   prove every each in in_force(@remainder) {
     in_force(old @remainder).has(each) or in_force(rest).has(each)
@@ -625,20 +667,38 @@ fn Deal.deliver(edit self, piece: Piece, kg: Weight, score: Score?, date: Date) 
 
   prove if is_caught_up(old @remainder, date) { is_caught_up(@remainder, date) }
   @delivered += kg
-  if is_finished {
-    @history.push(history.entry(piece, date, :completed))
-    @finished[piece.name] = Finished {
-      signed: delivery.agreed,
-      margin: delivery.margin,
-      rate: delivery.rate,
-      bonuses: delivery.bonuses,
-      delivered: delivery.agreed - outstanding,
-      window: Window { first: date, last: max(date, piece.window.last) },
-    }
-  }
-
   lot = Lot(piece.name, date, kg, score, delivery.rate, delivery.bonuses)
   @account.receive(lot, @prices, date, is_day_over: false)
+  prove allows(@contract, piece.name, @account.kg_for(piece.name))
+}
+
+// Takes a lot that brings the delivery within its margin.
+fn Deal.finish(edit self, piece: Piece, delivery: Delivery, kg: Weight, score: Score?, date: Date) {
+  proved require @is_open(piece, date) and piece.kind == :delivery(delivery)
+  proved require -delivery.margin <= delivery.outstanding - kg <= delivery.margin
+  claim @has_received(old self, piece.name, kg, score, date) and @has_moved(old self, kg)
+  claim @keeps_the_rest(old self, piece.name, date) and @revives_nothing(old self, date)
+
+  proof what_remains_is_outside_its_margin(self, piece, delivery)
+  prove clauses(@contract.terms).has(terms.as_signed(piece))
+  done = Finished {
+    signed: delivery.agreed,
+    margin: delivery.margin,
+    rate: delivery.rate,
+    bonuses: delivery.bonuses,
+    delivered: delivery.agreed - delivery.outstanding + kg,
+    window: Window { first: date, last: max(date, piece.window.last) },
+  }
+
+  prove done.fits(piece.name, terms.as_signed(piece))
+  _ = @remainder.rewrite(piece.name, :nothing)
+  @history.push(history.entry(piece, date, :completed))
+  prove misses(@history) == misses(old @history)
+  @finished[piece.name] = done
+  @delivered += kg
+  lot = Lot(piece.name, date, kg, score, delivery.rate, delivery.bonuses)
+  @account.receive(lot, @prices, date, is_day_over: false)
+  prove allows(@contract, piece.name, @account.kg_for(piece.name))
 }
 
 fn not_a_delivery(name: Str) -> Refusal { Refusal { reason: "{name} isn't a delivery" } }
@@ -698,10 +758,13 @@ fn Deal.choose(edit self, piece: Piece, name: Str, date: Date, markets: Markets)
     else fail Refusal { reason: "{piece.name} offers {choice.menu()}, but not {name}" }
   proof terms.alternative_is_part(piece, alternative)
   prove terms.is_due_after(alternative.terms, piece.window.last)
+  prove terms.has_received_nothing(alternative.terms)
   var ending = Closing { day: date, markets }
   rest = ending.call_off_outlived(alternative.terms)
   prove is_caught_up(rest, date)
+  prove terms.has_received_nothing(rest)
   _ = @remainder.rewrite(piece.name, rest)
+  prove closing.keeps_received(old @remainder, @remainder)
   prove every each in in_force(@remainder) {
     in_force(old @remainder).has(each) or in_force(rest).has(each)
   }
@@ -712,6 +775,10 @@ fn Deal.choose(edit self, piece: Piece, name: Str, date: Date, markets: Markets)
   prove clauses(@contract.terms).has(piece)
   @history.push(entry)
   @history += ending.entries
+  prove every other: Text {
+    history.is_closed_by_both(@history, other) or not history.is_closed_by_both(old @history, other)
+  }
+
   @fix_ended(ending.to_fix, date, markets, is_day_over: false)
 }
 

@@ -92,6 +92,10 @@ pub spec fn closes(entries: [Entry], name: Text, date: Date) -> Bool {
   }
 }
 
+pub spec fn is_closed_by_both(entries: [Entry], name: Text) -> Bool {
+  any entry in entries { entry.piece == name and entry.outcome is :closed_with(_, _) }
+}
+
 // A party that's named for a deadline, and the coffee that it was short by.
 pub spec data Miss { date: Date, piece: Text, party: Text, short: Kg }
 

@@ -130,6 +130,25 @@ pub spec fn firm(term: Term) -> Kg {
   }
 }
 
+// What the named delivery has received, if it's still in force.
+pub spec fn received(term: Term, name: Text) -> Kg {
+  match term {
+    :nothing => 0
+    :piece(piece) => if piece.name == name and piece.kind is :delivery(delivery) {
+      delivery.agreed - delivery.outstanding
+    } else {
+      0
+    }
+    :both(left, right) | :then(left, right) => received(left, name) + received(right, name)
+    :until(inner, _) => received(inner, name)
+  }
+}
+
+pub spec fn has_received_nothing(term: Term) -> Bool {
+  opaque
+  every name: Text { received(term, name) == 0 }
+}
+
 // A choice owes no coffee until it's made.
 pub fn Piece.outstanding(self) -> Kg {
   match @kind {
@@ -266,12 +285,13 @@ pub spec fn outlives_no_until(term: Term, today: Date) -> Bool {
   every date in end_dates(term) { today <= date }
 }
 
-// Whether each choice's alternatives are due after it.
+// Whether each choice's alternatives are untouched, and due after it.
 pub spec fn is_staged(term: Term) -> Bool {
   every clause in clauses(term) {
     if clause.kind is :choice(choice) {
       every alternative in choice.alternatives {
         is_due_after(alternative.terms, clause.window.last)
+          and has_received_nothing(alternative.terms)
       }
     }
   }
@@ -280,6 +300,11 @@ pub spec fn is_staged(term: Term) -> Bool {
 proof fn fresh_is_due_after(term: Term, day: Date) {
   about is_due_after(term, day)
   claim if is_fresh(term, day.day_number() + 1) { is_due_after(term, day) }
+}
+
+proof fn fresh_has_received_nothing(term: Term) {
+  about has_received_nothing(term)
+  claim if in_force(term).all(piece => piece == as_signed(piece)) { has_received_nothing(term) }
 }
 
 // Whether nothing in force has been delivered or missed, and nothing is due before the given day.
@@ -379,6 +404,26 @@ pub proof fn found_by_name(term: Term, piece: Piece) {
   claim is_waiting(term, piece.name) == not in_turn(term).has(piece)
 }
 
+// So what a name has received is what its piece has, or nothing if it isn't in force.
+pub proof fn received_by_name(term: Term, name: Text) {
+  require times_named(term, name) <= 1
+  claim received(term, name) == match named(term, name) {
+    some(piece) => received(:piece(piece), name)
+    none => 0
+  }
+
+  claim named(term, name) is none or times_named(term, name) == 1
+
+  match term {
+    :nothing | :piece(_) => {}
+    :both(left, right) | :then(left, right) => {
+      received_by_name(left, name)
+      received_by_name(right, name)
+    }
+    :until(inner, _) => received_by_name(inner, name)
+  }
+}
+
 pub data Found { piece: read Piece, is_waiting: Bool }
 
 pub fn Term.find(self, name: Str) -> Found? {
@@ -431,6 +476,13 @@ pub fn Term.rewrite(edit self, name: Str, replacement: Term) -> Bool {
   claim owed(self) == match named(old self, name) {
     some(piece) => owed(old self) - piece.outstanding() + owed(replacement)
     none => owed(old self)
+  }
+
+  claim if named(old self, name) is some(gone) {
+    every other: Text {
+      received(self, other) + received(:piece(gone), other)
+        == received(old self, other) + received(replacement, other)
+    }
   }
 
   claim if not result { identical(self, old self) }
