@@ -204,3 +204,22 @@ test "a line is set aside with the reason of its first share that's refused" {
       "7: b is closed: on 2026-10-01, Luz and Andes closed b (10 kg called off)",
     ]
 }
+
+test "a share has its turn once the same lot has finished all that it waits for" {
+  terms_text = """
+    \{
+      both a: Luz delivers 1 kg at 100 by 2026-10-31
+      and \{ b: Luz delivers 1 kg at 100 by 2026-10-31 then c: Luz delivers 1 kg at 100 by 2026-10-31 }
+    }
+    then d: Luz delivers 1 kg at 100 by 2026-10-31
+    """
+  events_text = """
+    2026-10-01 finca: Luz delivers 3 kg for a then b then d
+    2026-10-01 finca: Luz delivers 3 kg for b then c then d
+    2026-10-01 finca: Luz delivers 4 kg for b then a then c then d
+    """
+  book = unfolded(terms_text, events_text, "2026-10-01")
+  expect reasons(book)
+    == ["1: d is waiting for an earlier piece", "2: d is waiting for an earlier piece"]
+  expect book.deals[0].delivered == 4
+}

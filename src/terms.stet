@@ -442,24 +442,26 @@ pub fn Term.find(self, name: Str) -> Found? {
   }
 }
 
-// Whether the named piece would have its turn if the `done` ones had left the term.
+// Whether the named piece would have its turn if the `done` ones had left the term, each in its
+// turn.
 pub fn Term.has_turn_after(self, name: Str, done: Set<Text>) -> Bool {
   match self {
     :nothing => false
     :piece(piece) => piece.name == name
     :both(left, right) => left.has_turn_after(name, done) or right.has_turn_after(name, done)
     :then(first, second) => first.has_turn_after(name, done)
-      or (first.is_among(done) and second.has_turn_after(name, done))
+      or (second.has_turn_after(name, done) and first.ends_among(done))
     :until(inner, _) => inner.has_turn_after(name, done)
   }
 }
 
-fn Term.is_among(self, names: Set<Text>) -> Bool {
+// Whether each piece that no other waits for is among the names.
+fn Term.ends_among(self, names: Set<Text>) -> Bool {
   match self {
     :nothing => true
     :piece(piece) => names.has(piece.name)
-    :both(left, right) | :then(left, right) => left.is_among(names) and right.is_among(names)
-    :until(inner, _) => inner.is_among(names)
+    :both(left, right) => left.ends_among(names) and right.ends_among(names)
+    :then(_, inner) | :until(inner, _) => inner.ends_among(names)
   }
 }
 

@@ -1,6 +1,6 @@
 #!/bin/sh
 # Runs the built program on a large cooperative's year, on a season with many late lines, on one very
-# long contract, and on the deepest nesting that's allowed.
+# long contract, on lots that are shared among its stages, and on the deepest nesting that's allowed.
 set -eu
 
 expect_count() {
@@ -64,6 +64,32 @@ awk 'BEGIN {
 }' > events
 "$PROGRAM" contracts events --on 2027-01-01 > out
 expect_count 1 'Money: 1,000,000 COP billed = 1,000,000 COP paid + 0 COP unpaid'
+
+# Each lot finishes one stage and begins the next, and the last stage is closed.
+awk -v heading="$heading" 'BEGIN {
+  print "contract long", heading, "tolerance 2 percent nothing"
+  for (s = 1; s <= 10000; s++) print "then s" s ": Luz delivers 1 kg at 100 by 2026-12-31"
+}' > contracts
+awk 'BEGIN {
+  print "2026-06-01 long: Luz delivers 0.5 kg for s1"
+  for (s = 1; s < 10000; s++) print "2026-06-01 long: Luz delivers 1 kg for s" s " then s" s + 1
+  print "2026-06-02 long: Luz and Andes close s10000"
+}' > events
+"$PROGRAM" contracts events --on 2027-01-01 > out
+expect_count 1 'Coffee: 9,999.5 kg agreed = 9,999.5 kg delivered + 0 kg outstanding'
+
+# One lot names every stage, and is too heavy the first time.
+awk 'BEGIN {
+  for (over = 3; over >= 2; over--) {
+    printf "2026-06-01 long: Luz delivers 10000.0%d kg for s1", over
+    for (s = 2; s <= 10000; s++) printf " then s%d", s
+    print ""
+  }
+}' > events
+"$PROGRAM" contracts events --on 2027-01-01 > out
+expect_count 1 'line 1: only 1.02 kg more fits in s10000'
+expect_count 1 'Weight s10000: 1.02 kg delivered against 1 kg signed'
+expect_count 1 'Money: 1,000,002 COP billed'
 
 awk -v heading="$heading" 'BEGIN {
   print "contract deep", heading
