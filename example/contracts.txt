@@ -42,3 +42,16 @@ contract palmera
     then december: Rosa delivers 600 kg at 24,000 from 2026-12-01 by 2026-12-31
   }
   until FNC above 26,000
+
+# The scale never shows just the signed weight, so each stage may be 2 percent short or over.
+contract loma
+  grower Inés
+  buyer Andes
+  signed 2026-09-25
+  payment within 30 days
+  tolerance 2 percent
+
+  first: Inés delivers 500 kg at 24,000 by 2026-10-31
+  then second: Inés delivers 750 kg at 25,000 by 2026-11-15
+    bonus 900 for score 86
+  then third: Inés delivers 300 kg at 26,000 by 2026-12-20

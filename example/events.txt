@@ -11,3 +11,11 @@
 2026-11-16 market FNC 27,000
 2026-11-16 esperanza: Luz fixes base
 2026-11-18 esperanza: Andes pays 9,152,000
+
+# Tickets from the scale at loma. One lot is too heavy for second, and is entered again for two stages.
+2026-10-28 loma: Inés delivers 495.5 kg for first
+2026-10-30 loma: Inés delivers 4 kg for first
+2026-11-10 loma: Inés delivers 1,000 kg for second score 86
+2026-11-10 loma: Inés delivers 1,000 kg for second then third score 86
+2026-11-17 loma: Andes closes third
+2026-11-19 loma: Inés and Andes close third

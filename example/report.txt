@@ -4,7 +4,11 @@ To do next
   by 2026-10-31  palmera: Rosa must deliver 79.5 kg for october (20 days overdue)
   by 2026-11-11  mirador: Nórdica must pay 150,000 COP for the 5 kg of 2026-10-12 (9 days overdue)
   by 2026-11-22  esperanza: Andes must pay 4,878,000 COP for the 180 kg of 2026-10-28
+  by 2026-11-27  loma: Andes must pay 11,892,000 COP for the 495.5 kg of 2026-10-28
+  by 2026-11-29  loma: Andes must pay 96,000 COP for the 4 kg of 2026-10-30
   by 2026-12-10  esperanza: Luz must deliver 750 kg for second
+  by 2026-12-10  loma: Andes must pay 19,425,000 COP for the 750 kg of 2026-11-10
+  by 2026-12-10  loma: Andes must pay 6,500,000 COP for the 250 kg of 2026-11-10
 
 Open options
   by 2026-11-25  mirador: Nórdica may choose washed or natural for process, or else washed applies
@@ -16,6 +20,8 @@ Missed deadlines
 Set aside
   line 8: base belongs to Luz, not to Andes
   line 12: base is closed: on 2026-11-12, Luz fixed base
+  line 18: only 765 kg more fits in second
+  line 20: closing third needs both Inés and Andes
 
 Contract esperanza: Luz sells to Andes
   Coffee: 1,250 kg agreed = 500 kg delivered + 750 kg outstanding
@@ -56,3 +62,18 @@ Contract palmera: Rosa sells to Andes
     2026-11-12  december ended, as it ran only until FNC above 26,000 (600 kg called off)
   Remainder:
     october: Rosa delivers 79.5 kg at 24,000 by 2026-10-31
+
+Contract loma: Inés sells to Andes
+  Coffee: 1,499.5 kg agreed = 1,499.5 kg delivered + 0 kg outstanding
+  Money: 37,913,000 COP billed = 0 COP paid + 37,913,000 COP unpaid
+  Weight first: 499.5 kg delivered against 500 kg signed
+  So far:
+    2026-10-28  Inés delivered 495.5 kg for first at 24,000 = 11,892,000 COP
+    2026-10-28  Inés finished delivering first
+    2026-10-30  Inés delivered 4 kg for first at 24,000 = 96,000 COP
+    2026-11-10  Inés delivered 750 kg for second at 25,000 + 900 bonus = 19,425,000 COP
+    2026-11-10  Inés delivered 250 kg for third at 26,000 = 6,500,000 COP
+    2026-11-10  Inés finished delivering second
+    2026-11-19  Inés and Andes closed third (50 kg called off)
+  Remainder:
+    nothing
