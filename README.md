@@ -50,6 +50,25 @@ comment. A window includes both of its days, and opens at the signing if it has 
 whole pesos for a kilogram. Write numbers as `1,250.5` or `1250.5`: the point is for decimals, so
 `1.500` and `12,5` are refused.
 
+### Tolerance
+
+A heading may end with a tolerance, from 0 to 20 with two decimals at most. Without one, it's 0.
+
+    payment within 30 days
+    tolerance 2 percent
+
+Each delivery's **margin** is that share of its signed weight, rounded down to a hundredth of a kg. So
+500 kg has a margin of 10 kg, and this is what becomes of its lots:
+
+| They come to | What happens |
+|-|-|
+| less than 490 kg | What's outstanding, or short at the deadline, counts to the signed 500 kg. |
+| 490 to 510 kg | The delivery is finished, and what waits for it gets its turn. It still takes the grower's lots up to 510 kg, through its deadline or the day that it finished, whichever is later. |
+| more than 510 kg | The lot that would pass that is set aside whole. |
+
+A finished delivery counts in the amount agreed at its delivered weight. If that isn't what was signed,
+the report says so: `Weight first: 499.5 kg delivered against 500 kg signed`.
+
 ## Events
 
 One on each line, in the order that they arrive. They're applied by date, and those of one day in the
@@ -64,6 +83,26 @@ order they're written.
 
 The score may be left out. Each lot is billed when its price is known, and the days to pay count from
 then. A late delivery or payment is accepted, and the missed deadline stays on record.
+
+### One lot for several deliveries
+
+    2026-10-20 loma: Inés delivers 700 kg for first then second score 86
+
+A lot may name any number of deliveries. In that order, one that can take all that's left does so, and
+later names are ignored. Otherwise it takes what it has outstanding, or nothing if it's finished, and
+passes the rest on. The last name is offered all that's left.
+
+Each share is a lot of its own, with the line's score and its delivery's price and bonus, as if the
+shares were on consecutive lines. If any is refused, the whole line is set aside with that reason.
+
+### Closing by agreement
+
+    2026-11-19 loma: Inés and Andes close third
+
+This calls off what's outstanding of an unfinished delivery that's in force, even one that's waiting,
+overdue or not yet open. It needs both the grower and the buyer, in either order, and can't be dated
+before the signing. That weight leaves the amount agreed, the delivery takes no more lots, and what
+waited only for it gets its turn. Its lots, its bills and any miss on record stay.
 
 ### Lines that are entered late
 
@@ -80,6 +119,10 @@ accepts from those lines, and in that contract it would do one of these:
 Such a line is set aside, and counts for no contract. That doesn't depend on `--on`, though a line
 that's dated after the report's day is only counted. One that's refused anyway keeps its usual reason.
 
+**Remove a mistyped line,** rather than just entering it again below. Though it's set aside, it stays
+among the lines above, and can make another too late. If a payment is mistyped as too much, a late lot
+that makes it fit would undo the correct payment, and so that lot is set aside.
+
 **The limit:** the command saves nothing, so a report settles nothing. A default, or a price that's
 taken from a lapse, an `until` or a later quote, can still move until an event of that contract settles
 it as above. To correct something deliberately, edit its line or move it up.
@@ -95,8 +138,8 @@ does, are about one step of one contract.
 
 **The contract**
 - No two pieces of a contract share a name, and only its grower has deliveries.
-- What remains has the parties, windows, prices and bonuses that were signed, and no piece gets ahead
-  of one that it was signed to wait for.
+- What remains has the parties, windows, margins, prices and bonuses that were signed, and no piece gets
+  ahead of one that it was signed to wait for.
 
 **Events**
 - Each line that isn't blank or a comment is applied, set aside or counted as later, exactly once. It's
@@ -109,9 +152,13 @@ does, are about one step of one contract.
   until an earlier day. If no `until` in force is past its date, no event brings in one that is.
 - A holder whose fixing is accepted is never on record for letting that right lapse.
 - An unused right stays open until its last day is over, unless an `until` around it takes effect.
-- A delivery is accepted exactly when it's from the piece's party, the piece is in force, open and in
-  its turn, and that much is outstanding. A payment is accepted exactly when it's from the buyer, and
-  that much is billed and unpaid.
+- A lot for one delivery is accepted exactly when it's the grower's, it keeps the delivery within its
+  signed weight plus its margin, and the delivery is either in force, open and in its turn, or finished
+  and still taking lots. A payment is accepted exactly when it's from the buyer, and that much is billed
+  and unpaid.
+- A closing is accepted exactly when it names the grower and the buyer, isn't before the signing, and is
+  for an unfinished delivery in force. It calls off just what's outstanding, and changes no lot, bill or
+  miss.
 
 **Late lines**
 - A line is too late only if it's dated before an event that's above it. It then reaches no contract and
@@ -122,8 +169,11 @@ does, are about one step of one contract.
 
 **Kilograms**
 - A contract's delivered and outstanding kilograms add up to the amount agreed. That's the amount
-  signed, plus the alternatives that came into force, less what was called off, each at the weight
-  that was signed. A delivery moves exactly its weight from outstanding to delivered.
+  signed, plus the alternatives that came into force, less what was called off, with each finished
+  delivery at the weight of its lots. An accepted lot adds exactly its weight to what's delivered.
+- No delivery's lots come to more than its signed weight plus its margin.
+- A delivery remains, and so can miss its deadline, only while its lots are short by more than its margin.
+- A delivery that's begun is still owed, or within its margin, unless both parties have closed it.
 - The end of a day leaves each delivery owed in full, unless an `until` takes effect before it's begun
   or overdue.
 
@@ -132,8 +182,9 @@ does, are about one step of one contract.
   any that are too late.
 - A price is its signed premium plus its market's quote on the day that its right was used or ended, or
   else the first quote after that. Once it's fixed, nothing later in the run changes it.
-- A delivery adds one lot, with the weight and score that were reported. Each lot has its delivery's
-  signed price, and the best bonus that its score reaches.
+- A line for one delivery adds one lot, with the weight and score that were reported. A line for several
+  adds lots that come to its weight, with its date and score, and only for deliveries that it names. Each
+  lot has its delivery's signed price, and the best bonus that its score reaches.
 - The kilograms that are billed or waiting for a price add up to those delivered, and a lot waits only
   while its price is unknown. Each bill is its lot's weight times its price and bonus, to the nearest
   peso.
@@ -151,7 +202,9 @@ does, are about one step of one contract.
 
 ## What's only tested
 
-- Reading the files: where lines end, and that the words become the right terms and events.
+- Reading the files: where lines end, and that the words become the right terms and events. That
+  includes giving each delivery its contract's tolerance, though the margin's arithmetic is proved.
+- How a lot is split among several deliveries, and just when such a line is refused.
 - That each event is put to its contract just as it was read, and is set aside only if that contract
   refuses it or it's too late.
 - That just the right lines are too late, with the right reasons, whatever the report's day. So it's
@@ -170,7 +223,8 @@ does, are about one step of one contract.
   and that parties who deliver and pay what each day's report asks aren't blamed for those.
 
 The tests compare the report with a separate, plain model on made-up seasons. Those have up to three
-contracts and two markets, late and shuffled lines, second quotes, unreadable lines, and events from
-before the signing and after the report's day.
+contracts and two markets, lots at the edges of a margin, shared lots, closings, late and shuffled lines,
+second quotes, unreadable lines, and events from before the signing and after the report's day.
 
-That the sums fit in 64 bits, and that no two contracts share a name, are checked at run time.
+That the sums fit in 64 bits, that no two contracts share a name, and that each share that was worked out
+for a lot is accepted, are checked at run time.
