@@ -1,9 +1,10 @@
 # Notes
 
 ## Open questions about the spec
-- **What's the reason when both parties close a choice or a fixing?** The ticket asks for "the reason
-  that a lot would" get. It's always `NAME isn't a delivery` here. A lot may first be told that the right
-  belongs to the buyer, isn't open yet or is waiting, but none of those stops a closing.
+- **Should extending an overdue delivery forgive its miss?** The ticket says that the old deadline "no
+  longer counts", but rule 6 says that whoever misses one is named and still owes what was due. Rule 6
+  is kept: the miss stays on record, and no `until` calls that delivery off, even if it isn't begun. In
+  all else the new day counts, so the delivery is no longer overdue, and can be missed a second time.
 
 ## Rules that must always hold
 1. Only the party who holds a choice can exercise it, only once, and only within its window.
@@ -23,6 +24,9 @@
 10. No delivery takes more than its signed weight plus its margin.
 11. I'm never named for a delivery whose accepted lots were within its margin by its deadline.
 12. A delivery that I've begun ends short by more than its margin only if we both close it.
+13. A deadline moves only if we both agree, and only to a later day.
+14. If I use my right in my turn and by its new day, I'm never named for letting it lapse, unless my
+    line is entered too late.
 
 ## Other rules
 - A contract has one grower and one buyer. Only the grower delivers and only the buyer pays, and
@@ -40,7 +44,11 @@
   effect.
 - A lot may name a delivery twice. If its first share finished it, it's a finished delivery the second
   time.
-- A closing names one or two parties. A line with more can't be read.
+- A closing or an extension names one or two parties. A line with more can't be read.
+- Closing a choice or a fixing that's in force gets `NAME isn't a delivery`, whatever its holder, window
+  and turn.
+- A piece that waits stops an extension past its deadline even if it's overdue itself, or an `until` is
+  sure to end it first. A delivery doesn't wait for the fixing that prices it, unless a `then` says so.
 - A line that's entered too late counts for nothing, so it clears nobody of a lapse or a miss, even if
   it's dated in time.
 - A refused line stays among the lines above, so a late line that would make it fit, and so undo another
@@ -58,8 +66,8 @@
 - Deadlines, defaults and `until` take effect at the end of a day. The report's own day hasn't ended,
   and events after it are only counted. So an event doesn't settle a price that's fixed as its own day
   ends.
-- `until` calls off only whole deliveries that are neither begun nor overdue, and a lot of that same
-  day begins one. The report takes what's called off out of the amount agreed, and says so.
+- `until` calls off only whole deliveries that aren't begun and have never been overdue, and a lot of
+  that same day begins one. The report takes what's called off out of the amount agreed, and says so.
 - Deadlines don't move when an earlier piece is late. A right that lapses is listed as a missed
   deadline, unless it closed before its turn came.
 - `until` goes before that day's deadlines, so nobody is blamed for what it calls off. `above` and
