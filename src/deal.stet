@@ -141,7 +141,7 @@ spec fn Deal.offers(self, name: Str, event: Event) -> Bool {
       :choose(_, wanted) =>
         right.kind is :choice(choice) and choice.alternatives.any(each => each.name == wanted)
       :fix(_) => right.kind is :fixing(_)
-      :deliver(_, _, _) | :pay(_) | :close(_, _) => false
+      :deliver(_, _, _) | :pay(_) | :close(_, _) | :extend(_, _, _) => false
     }
 }
 
@@ -289,7 +289,8 @@ pub fn Deal.apply(edit self, event: Event, markets: Markets) fails Refusal {
   // anybody blamed.
   claim match event.action {
     :deliver(names, _, _) => @keeps_all_but(old self, names, event.date)
-    :choose(name, _) | :fix(name) | :close(name, _) => @keeps_the_rest(old self, name, event.date)
+    :choose(name, _) | :fix(name) | :close(name, _) | :extend(name, _, _) =>
+      @keeps_the_rest(old self, name, event.date)
     :pay(_) => identical(@remainder, old @remainder) and identical(@history, old @history)
   }
 
@@ -361,6 +362,7 @@ pub fn Deal.apply(edit self, event: Event, markets: Markets) fails Refusal {
     :fix(name) => @fix(@piece_for(name, event), event.date, markets)
     :pay(pesos) => @pay(event.party, Payment { date: event.date, pesos })
     :close(name, other_party) => @close(name, other_party, event)
+    :extend(name, other_party, new_day) => @extend(name, other_party, new_day, event)
   }
 
   @applied = proof_only(@applied + [event])
@@ -577,6 +579,24 @@ fn Deal.piece_for(self, name: Str, event: Event, filled: Set<Text> = Set()) -> P
   piece
 }
 
+// Returns the named piece, if the event is by the grower and the buyer, and they have signed.
+fn Deal.piece_for_both(self, doing: Str, name: Str, other_party: Text?, event: Event) -> Piece {
+  grower = @contract.grower
+  buyer = @contract.buyer
+  is_by_both = (event.party == grower and other_party == buyer)
+    or (event.party == buyer and other_party == grower)
+  if not is_by_both {
+    fail Refusal { reason: "{doing} {name} needs both {grower} and {buyer}" }
+  }
+
+  if event.date < @contract.signed {
+    fail Refusal { reason: "{@contract.name} wasn't signed until {@contract.signed}" }
+  }
+
+  proof if terms.named(@remainder, name) is some(live) { remaining_piece_is_usable(self, live) }
+  @find(name).piece
+}
+
 fn Deal.why_absent(self, name: Str) -> Text {
   if not @contract.mentions.pieces.has(name) { return "{@contract.name} has no piece named {name}" }
   "{name} is in an alternative that isn't in force"
@@ -722,23 +742,24 @@ fn Deal.close(edit self, name: Str, other_party: Text?, event: Event) {
   claim @keeps_the_rest(old self, name, event.date)
   claim @revives_nothing(old self, event.date)
 
-  grower = @contract.grower
-  buyer = @contract.buyer
-  is_by_both = (event.party == grower and other_party == buyer)
-    or (event.party == buyer and other_party == grower)
-  if not is_by_both {
-    fail Refusal { reason: "closing {name} needs both {grower} and {buyer}" }
-  }
-
-  if event.date < @contract.signed {
-    fail Refusal { reason: "{@contract.name} wasn't signed until {@contract.signed}" }
-  }
-
-  proof if terms.named(@remainder, name) is some(live) { remaining_piece_is_usable(self, live) }
-  piece = @find(name).piece
+  piece = @piece_for_both("closing", name, other_party, event)
   :delivery(delivery) = piece.kind else fail not_a_delivery(name)
-  entry = history.entry(piece, event.date, :closed_with(buyer, delivery.outstanding))
+  entry = history.entry(piece, event.date, :closed_with(@contract.buyer, delivery.outstanding))
   _ = @remainder.rewrite(name, :nothing)
+  @history.push(entry)
+}
+
+// Moves a piece's deadline to a later day, whatever its window and its turn.
+fn Deal.extend(edit self, name: Str, other_party: Text?, new_day: Date, event: Event) {
+  piece = @piece_for_both("extending", name, other_party, event)
+  old_day = piece.window.last
+  if new_day <= old_day or new_day < event.date {
+    fail Refusal { reason: "{name} can't be extended to {new_day}" }
+  }
+
+  entry =
+    history.entry(piece, event.date, :extended(@contract.grower, @contract.buyer, old_day, new_day))
+  _ = @remainder.rewrite(name, :piece(piece.extended_to(new_day)))
   @history.push(entry)
 }
 

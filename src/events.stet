@@ -16,6 +16,7 @@ pub type Action =
   | fix(piece: Text)
   | pay(pesos: Int)
   | close(piece: Text, other_party: Text?)
+  | extend(piece: Text, other_party: Text?, new_day: Date)
 
 // The deliveries that a lot is offered to, in order.
 pub type Names = List<Text> where it.size > 0
@@ -26,6 +27,11 @@ pub fn Line.date(self) -> Date? {
     :quote(quote) => quote.date
     :event(event) => event.date
   }
+}
+
+// The deadline that the event asks for, if it's an extension.
+pub fn Event.new_day(self) -> Date? {
+  if @action is :extend(_, _, new_day) { new_day } else { none }
 }
 
 pub fn parse_line(text: Str, number: Int = 1) -> Line {
@@ -64,13 +70,22 @@ fn parse_action(edit input: Words) -> Action {
     :pay(input.pesos())
   } else if input.accept("and") {
     other_party = input.name("a party's name")
+    if input.accept("extend") { return parse_extension(edit input, other_party) }
     input.skip("close")
     :close(input.name("a delivery's name"), other_party)
   } else if input.accept("closes") {
     :close(input.name("a delivery's name"), none)  // This is read only to be refused with a reason.
+  } else if input.accept("extends") {
+    parse_extension(edit input, none)  // So is this.
   } else {
     fail input.expected("`delivers`, `chooses`, `fixes` or `pays`")
   }
+}
+
+fn parse_extension(edit input: Words, take other_party: Text?) -> Action {
+  piece = input.name("a piece's name")
+  input.skip("to")
+  :extend(piece, other_party, input.date())
 }
 
 test "a delivery is read" {
@@ -91,3 +106,4 @@ expect parse_line("2026-10-05 market FNC 24,000") is :quote(Quote { price: 24_00
 expect parse_line("2026-10-05 market: Luz fixes base") is :event(_)
 expect parse_line("2026-10-05 finca: Luz delivers 1 kg for first second") fails words.Mistake { .. }
 expect parse_line("2026-10-05 finca: Luz and Andes pay 1") fails words.Mistake { .. }
+expect parse_line("2026-10-05 finca: Luz and Andes extend first") fails words.Mistake { .. }

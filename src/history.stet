@@ -13,6 +13,7 @@ pub type Outcome =
   | lapsed(default: Selection?, was_waiting: Bool)
   | ended(End, called_off: CalledOff)
   | closed_with(buyer: Text, called_off: CalledOff)  // by agreement with the entry's party
+  | extended(grower: Text, buyer: Text, old_day: Date, new_day: Date)
 
 pub type CalledOff = Kg where it >= 0
 
@@ -28,14 +29,15 @@ pub fn entry(piece: Piece, date: Date, take outcome: Outcome) -> Entry {
 }
 
 // Whether the piece has left the remainder for good.
-pub fn Entry.is_final(self) -> Bool { @outcome is not :missed(_) }
+pub fn Entry.is_final(self) -> Bool { @outcome is not :missed(_) | :extended(_, _, _, _) }
 
 // Nobody is blamed for a window that closed before its turn came.
 pub fn Entry.is_missed_deadline(self) -> Bool {
   match @outcome {
     :missed(_) => true
     :lapsed(_, was_waiting) => not was_waiting
-    :completed | :chosen(_) | :fixed | :ended(_, _) | :closed_with(_, _) => false
+    :completed | :chosen(_) | :fixed | :ended(_, _) | :closed_with(_, _) | :extended(_, _, _, _) =>
+      false
   }
 }
 
@@ -44,7 +46,7 @@ pub fn Entry.added_kg(self) -> Kg {
   match @outcome {
     :chosen(selected) | :lapsed(some(selected), _) => selected.kg
     :ended(_, called_off) | :closed_with(_, called_off) => -called_off
-    :completed | :missed(_) | :fixed | :lapsed(none, _) => 0
+    :completed | :missed(_) | :fixed | :lapsed(none, _) | :extended(_, _, _, _) => 0
   }
 }
 
@@ -79,6 +81,8 @@ pub spec fn Entry.fits(self, clause: Piece) -> Bool {
     :ended(_, called_off) => @date <= clause.window.last and called_off == clause.outstanding()
     :closed_with(_, called_off) =>
       clause.kind is :delivery(delivery) and delivery.margin < called_off <= delivery.agreed
+    :extended(_, _, old_day, new_day) =>
+      old_day == clause.window.last and old_day < new_day and @date <= new_day
   }
 }
 
@@ -88,7 +92,9 @@ pub spec fn Entry.stems_from(self, term: Term) -> Bool {
 
 pub spec fn closes(entries: [Entry], name: Text, date: Date) -> Bool {
   any entry in entries {
-    entry.piece == name and entry.date == date and entry.outcome is not :missed(_)
+    entry.piece == name
+      and entry.date == date
+      and entry.outcome is not :missed(_) | :extended(_, _, _, _)
   }
 }
 
@@ -112,7 +118,9 @@ pub spec fn misses(entries: [Entry]) -> [Miss] {
 
 // How many entries have closed the named piece.
 pub spec fn times_closed(entries: [Entry], name: Text) -> Int {
-  entries.count(each => each.piece == name and each.outcome is not :missed(_))
+  entries.count(
+    each => each.piece == name and each.outcome is not :missed(_) | :extended(_, _, _, _)
+  )
 }
 
 pub fn Entry.sentence(self) -> Text {
@@ -127,6 +135,8 @@ pub fn Entry.sentence(self) -> Text {
     }
     :closed_with(buyer, called_off) =>
       "{@party} and {buyer} closed {@piece} ({kg_text(called_off)} called off)"
+    :extended(grower, buyer, old_day, new_day) =>
+      "{grower} and {buyer} extended {@piece} from {old_day} to {new_day}"
     :lapsed(none, was_waiting) => @lapse(was_waiting)
     :lapsed(some(selected), was_waiting) =>
       "{@lapse(was_waiting)}, so {selected.name} applies{selected.addition()}"

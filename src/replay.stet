@@ -82,7 +82,8 @@ pub fn Replay.new(take contract: Contract, own: [Event], markets: Markets, today
   claim is_up_to_date(result.deal, today)
 
   by_day = own.group_by(event => event.date)
-  days = days_to_visit(contract, by_day.keys(), markets, today)
+  new_days = own.filter_map(event => event.new_day())
+  days = days_to_visit(contract, by_day.keys() + new_days, markets, today)
   var deal = Deal(contract), set_aside = List<SetAside>()
   for index, day in days {
     invariant identical(deal.contract, old contract)

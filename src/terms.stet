@@ -90,6 +90,13 @@ pub fn Delivery.room(self) -> Kg { @outstanding + @margin }
 // Whether it's too late to call the delivery off.
 pub fn Delivery.is_firm(self) -> Bool { @outstanding < @agreed or @is_overdue }
 
+// The piece with a new deadline, which hasn't passed.
+pub fn Piece.extended_to(self, new_day: Date) -> Piece {
+  window = Window { ..@window, last: new_day }
+  :delivery(delivery) = @kind else return Piece { ..self, window }
+  Piece { ..self, window, kind: :delivery(Delivery { ..delivery, is_overdue: false }) }
+}
+
 // `both`, `then` and `until` leave out a part of which nothing remains.
 pub fn both(take left: Term, take right: Term) -> Term {
   if left is :nothing { right } else if right is :nothing { left } else { :both(left, right) }

@@ -1,0 +1,257 @@
+// Extending a deadline by agreement.
+import ./helpers { report_on }
+
+const two_stages = """
+  contract loma
+    grower Luz
+    buyer Andes
+    signed 2026-09-01
+    payment within 30 days
+
+    first: Luz delivers 500 kg at 24,000 by 2026-10-31
+    then second: Luz delivers 750 kg at 25,000 from 2026-11-01 by 2026-11-15
+  """
+
+test "an extended delivery is due on its new day, and nobody is named for the old one" {
+  events_text = """
+    2026-10-20 loma: Luz delivers 200 kg for first
+    2026-10-28 loma: Luz and Andes extend first to 2026-11-10
+    """
+  expect report_on(two_stages, events_text, "2026-11-05") == """
+    As of 2026-11-05
+
+    To do next
+      by 2026-11-10  loma: Luz must deliver 300 kg for first
+      by 2026-11-19  loma: Andes must pay 4,800,000 COP for the 200 kg of 2026-10-20
+
+    Open options
+      none
+
+    Missed deadlines
+      none
+
+    Set aside
+      none
+
+    Contract loma: Luz sells to Andes
+      Coffee: 1,250 kg agreed = 200 kg delivered + 1,050 kg outstanding
+      Money: 4,800,000 COP billed = 0 COP paid + 4,800,000 COP unpaid
+      So far:
+        2026-10-20  Luz delivered 200 kg for first at 24,000 = 4,800,000 COP
+        2026-10-28  Luz and Andes extended first from 2026-10-31 to 2026-11-10
+      Remainder:
+        first: Luz delivers 300 kg at 24,000 by 2026-11-10
+        then second: Luz delivers 750 kg at 25,000 from 2026-11-01 by 2026-11-15
+
+    """
+}
+
+test "a delivery can be extended again, and is missed on its latest day" {
+  events_text = """
+    2026-10-31 loma: Andes and Luz extend first to 2026-11-05
+    2026-11-04 loma: Luz and Andes extend first to 2026-11-09
+    2026-11-07 loma: Luz delivers 450 kg for first
+    """
+  expect report_on(two_stages, events_text, "2026-11-12") == """
+    As of 2026-11-12
+
+    To do next
+      by 2026-11-09  loma: Luz must deliver 50 kg for first (3 days overdue)
+      by 2026-12-07  loma: Andes must pay 10,800,000 COP for the 450 kg of 2026-11-07
+
+    Open options
+      none
+
+    Missed deadlines
+      2026-11-09  loma: Luz missed the deadline for first, 50 kg short
+
+    Set aside
+      none
+
+    Contract loma: Luz sells to Andes
+      Coffee: 1,250 kg agreed = 450 kg delivered + 800 kg outstanding
+      Money: 10,800,000 COP billed = 0 COP paid + 10,800,000 COP unpaid
+      So far:
+        2026-10-31  Luz and Andes extended first from 2026-10-31 to 2026-11-05
+        2026-11-04  Luz and Andes extended first from 2026-11-05 to 2026-11-09
+        2026-11-07  Luz delivered 450 kg for first at 24,000 = 10,800,000 COP
+        2026-11-09  Luz missed the deadline for first, 50 kg short
+      Remainder:
+        first: Luz delivers 50 kg at 24,000 by 2026-11-09
+        then second: Luz delivers 750 kg at 25,000 from 2026-11-01 by 2026-11-15
+
+    """
+}
+
+test "an extended fixing can be used until its new day, and lapses then" {
+  contracts_text = """
+    contract loma
+      grower Luz
+      buyer Andes
+      signed 2026-09-01
+      payment within 30 days
+
+      both base: Luz fixes FNC plus 800 by 2026-10-15
+      and first: Luz delivers 100 kg at base by 2026-10-31
+
+    contract vega
+      grower Luz
+      buyer Andes
+      signed 2026-09-01
+      payment within 30 days
+
+      both base: Luz fixes FNC plus 800 by 2026-10-15
+      and first: Luz delivers 100 kg at base by 2026-10-31
+    """
+  events_text = """
+    2026-10-05 loma: Luz delivers 100 kg for first
+    2026-10-05 vega: Luz delivers 100 kg for first
+    2026-10-14 loma: Luz and Andes extend base to 2026-10-30
+    2026-10-14 vega: Luz and Andes extend base to 2026-10-30
+    2026-10-15 market FNC 23,000
+    2026-10-22 market FNC 25,000
+    2026-10-22 loma: Luz fixes base
+    2026-10-30 market FNC 24,000
+    2026-10-31 loma: Luz and Andes extend base to 2026-11-20
+    """
+  expect report_on(contracts_text, events_text, "2026-11-02") == """
+    As of 2026-11-02
+
+    To do next
+      by 2026-11-21  loma: Andes must pay 2,580,000 COP for the 100 kg of 2026-10-05
+      by 2026-11-29  vega: Andes must pay 2,480,000 COP for the 100 kg of 2026-10-05
+
+    Open options
+      none
+
+    Missed deadlines
+      2026-10-30  vega: Luz let base lapse
+
+    Set aside
+      line 9: base is closed: on 2026-10-22, Luz fixed base
+
+    Contract loma: Luz sells to Andes
+      Coffee: 100 kg agreed = 100 kg delivered + 0 kg outstanding
+      Money: 2,580,000 COP billed = 0 COP paid + 2,580,000 COP unpaid
+      Price base: 25,800 COP/kg, from FNC 25,000 on 2026-10-22
+      So far:
+        2026-10-05  Luz delivered 100 kg for first at 25,800 = 2,580,000 COP
+        2026-10-05  Luz finished delivering first
+        2026-10-14  Luz and Andes extended base from 2026-10-15 to 2026-10-30
+        2026-10-22  Luz fixed base
+      Remainder:
+        nothing
+
+    Contract vega: Luz sells to Andes
+      Coffee: 100 kg agreed = 100 kg delivered + 0 kg outstanding
+      Money: 2,480,000 COP billed = 0 COP paid + 2,480,000 COP unpaid
+      Price base: 24,800 COP/kg, from FNC 24,000 on 2026-10-30
+      So far:
+        2026-10-05  Luz delivered 100 kg for first at 24,800 = 2,480,000 COP
+        2026-10-05  Luz finished delivering first
+        2026-10-14  Luz and Andes extended base from 2026-10-15 to 2026-10-30
+        2026-10-30  Luz let base lapse
+      Remainder:
+        nothing
+
+    """
+}
+
+test "an extension moves the last day for further lots, but no until, whatever the names" {
+  contracts_text = """
+    contract loma
+      grower Luz
+      buyer Andes
+      signed 2026-09-01
+      payment within 30 days
+      tolerance 2 percent
+
+      both extend: Luz delivers 500 kg at 24,000 by 2026-10-31
+      and \{ to: Luz delivers 200 kg at 25,000 by 2026-11-05 until 2026-11-02 }
+    """
+  events_text = """
+    2026-10-25 loma: Luz and Andes extend extend to 2026-11-10
+    2026-10-25 loma: Luz and Andes extend to to 2026-11-20
+    2026-10-28 loma: Luz delivers 495 kg for extend
+    2026-11-10 loma: Luz delivers 8 kg for extend
+    2026-11-11 loma: Luz delivers 1 kg for extend
+    2026-11-11 loma: Luz and Andes extend extend to 2026-11-20
+    """
+  expect report_on(contracts_text, events_text, "2026-11-12") == """
+    As of 2026-11-12
+
+    To do next
+      by 2026-11-27  loma: Andes must pay 11,880,000 COP for the 495 kg of 2026-10-28
+      by 2026-12-10  loma: Andes must pay 192,000 COP for the 8 kg of 2026-11-10
+
+    Open options
+      none
+
+    Missed deadlines
+      none
+
+    Set aside
+      line 5: extend is closed: on 2026-10-28, Luz finished delivering extend
+      line 6: extend is closed: on 2026-10-28, Luz finished delivering extend
+
+    Contract loma: Luz sells to Andes
+      Coffee: 503 kg agreed = 503 kg delivered + 0 kg outstanding
+      Money: 12,072,000 COP billed = 0 COP paid + 12,072,000 COP unpaid
+      Weight extend: 503 kg delivered against 500 kg signed
+      So far:
+        2026-10-25  Luz and Andes extended extend from 2026-10-31 to 2026-11-10
+        2026-10-25  Luz and Andes extended to from 2026-11-05 to 2026-11-20
+        2026-10-28  Luz delivered 495 kg for extend at 24,000 = 11,880,000 COP
+        2026-10-28  Luz finished delivering extend
+        2026-11-02  to ended, as it ran only until 2026-11-02 (200 kg called off)
+        2026-11-10  Luz delivered 8 kg for extend at 24,000 = 192,000 COP
+      Remainder:
+        nothing
+
+    """
+}
+
+test "a late extension doesn't move a settled price" {
+  contracts_text = """
+    contract loma
+      grower Luz
+      buyer Andes
+      signed 2026-09-01
+      payment within 30 days
+
+      both base: Luz fixes FNC plus 800 by 2026-10-15
+      and first: Luz delivers 100 kg at base by 2026-10-31
+    """
+  events_text = """
+    2026-10-15 market FNC 23,000
+    2026-10-20 loma: Luz delivers 100 kg for first
+    2026-10-14 loma: Luz and Andes extend base to 2026-10-30
+    """
+  expect report_on(contracts_text, events_text, "2026-10-21") == """
+    As of 2026-10-21
+
+    To do next
+      by 2026-11-19  loma: Andes must pay 2,380,000 COP for the 100 kg of 2026-10-20
+
+    Open options
+      none
+
+    Missed deadlines
+      2026-10-15  loma: Luz let base lapse
+
+    Set aside
+      line 3: entered too late: it would change a fixed price of loma
+
+    Contract loma: Luz sells to Andes
+      Coffee: 100 kg agreed = 100 kg delivered + 0 kg outstanding
+      Money: 2,380,000 COP billed = 0 COP paid + 2,380,000 COP unpaid
+      Price base: 23,800 COP/kg, from FNC 23,000 on 2026-10-15
+      So far:
+        2026-10-15  Luz let base lapse
+        2026-10-20  Luz delivered 100 kg for first at 23,800 = 2,380,000 COP
+        2026-10-20  Luz finished delivering first
+      Remainder:
+        nothing
+
+    """
+}
