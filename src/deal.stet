@@ -757,9 +757,14 @@ fn Deal.extend(edit self, name: Str, other_party: Text?, new_day: Date, event: E
     fail Refusal { reason: "{name} can't be extended to {new_day}" }
   }
 
+  extended = piece.extended_to(new_day)
+  if @remainder.due_next_after(name) is some(next) and extended.holds_up(next) {
+    fail Refusal { reason: "{name} would hold up {next.name}, which is due by {next.window.last}" }
+  }
+
   entry =
     history.entry(piece, event.date, :extended(@contract.grower, @contract.buyer, old_day, new_day))
-  _ = @remainder.rewrite(name, :piece(piece.extended_to(new_day)))
+  _ = @remainder.rewrite(name, :piece(extended))
   @history.push(entry)
 }
 

@@ -1,5 +1,5 @@
 // Extending a deadline by agreement.
-import ./helpers { report_on }
+import ./helpers { reasons, report_on, unfolded }
 
 const two_stages = """
   contract loma
@@ -254,4 +254,167 @@ test "a late extension doesn't move a settled price" {
         nothing
 
     """
+}
+
+test "an extension is set aside with the first reason that fits" {
+  events_text = """
+    2026-08-30 loma: Luz and Andes extend first to 2026-11-10
+    2026-10-10 loma: Andes extends first to 2026-11-10
+    2026-10-10 loma: Luz and Rosa extend third to 2026-11-10
+    2026-10-10 loma: Luz and Andes extend third to 2026-11-10
+    2026-10-10 loma: Luz and Andes extend first to 2026-10-20
+    2026-10-10 loma: Luz and Andes extend first to 2026-10-31
+    2026-10-10 loma: Luz and Andes extend first to 2026-11-16
+    2026-10-10 loma: Luz and Andes extend first to 2026-11-15
+    2026-10-11 loma: Luz and Andes extend second to 2026-12-01
+    """
+  expect report_on(two_stages, events_text, "2026-10-12") == """
+    As of 2026-10-12
+
+    To do next
+      by 2026-11-15  loma: Luz must deliver 500 kg for first
+
+    Open options
+      none
+
+    Missed deadlines
+      none
+
+    Set aside
+      line 1: loma wasn't signed until 2026-09-01
+      line 2: extending first needs both Luz and Andes
+      line 3: extending third needs both Luz and Andes
+      line 4: loma has no piece named third
+      line 5: first can't be extended to 2026-10-20
+      line 6: first can't be extended to 2026-10-31
+      line 7: first would hold up second, which is due by 2026-11-15
+
+    Contract loma: Luz sells to Andes
+      Coffee: 1,250 kg agreed = 0 kg delivered + 1,250 kg outstanding
+      Money: 0 COP billed = 0 COP paid + 0 COP unpaid
+      So far:
+        2026-10-10  Luz and Andes extended first from 2026-10-31 to 2026-11-15
+        2026-10-11  Luz and Andes extended second from 2026-11-15 to 2026-12-01
+      Remainder:
+        first: Luz delivers 500 kg at 24,000 by 2026-11-15
+        then second: Luz delivers 750 kg at 25,000 from 2026-11-01 by 2026-12-01
+
+    """
+}
+
+test "a choice is extended before what it waits for, and an alternative once it's in force" {
+  contracts_text = """
+    contract mirador
+      grower Luz
+      buyer Andes
+      signed 2026-09-01
+      payment within 30 days
+
+      sample: Luz delivers 5 kg at 30,000 by 2026-10-15
+      then process: Andes chooses by 2026-10-20
+        either washed \{ wet: Luz delivers 400 kg at 27,000 by 2027-01-20 }
+        or natural \{ dry: Luz delivers 300 kg at 32,000 by 2026-12-20 }
+        otherwise washed
+    """
+  events_text = """
+    2026-10-14 mirador: Luz and Andes extend sample to 2026-10-25
+    2026-10-14 mirador: Luz and Andes extend process to 2026-12-20
+    2026-10-14 mirador: Luz and Andes extend dry to 2027-01-10
+    2026-10-14 mirador: Luz and Andes extend process to 2026-10-30
+    2026-10-14 mirador: Luz and Andes extend sample to 2026-10-25
+    2026-10-16 mirador: Luz and Andes close process
+    2026-10-24 mirador: Luz delivers 5 kg for sample
+    2026-10-30 mirador: Andes chooses natural for process
+    2026-11-02 mirador: Luz and Andes extend dry to 2027-01-10
+    """
+  expect report_on(contracts_text, events_text, "2026-11-03") == """
+    As of 2026-11-03
+
+    To do next
+      by 2026-11-23  mirador: Andes must pay 150,000 COP for the 5 kg of 2026-10-24
+      by 2027-01-10  mirador: Luz must deliver 300 kg for dry
+
+    Open options
+      none
+
+    Missed deadlines
+      none
+
+    Set aside
+      line 1: sample would hold up process, which is due by 2026-10-20
+      line 2: process would hold up dry, which is due by 2026-12-20
+      line 3: dry is in an alternative that isn't in force
+      line 6: process isn't a delivery
+
+    Contract mirador: Luz sells to Andes
+      Coffee: 305 kg agreed = 5 kg delivered + 300 kg outstanding
+      Money: 150,000 COP billed = 0 COP paid + 150,000 COP unpaid
+      So far:
+        2026-10-14  Luz and Andes extended process from 2026-10-20 to 2026-10-30
+        2026-10-14  Luz and Andes extended sample from 2026-10-15 to 2026-10-25
+        2026-10-24  Luz delivered 5 kg for sample at 30,000 = 150,000 COP
+        2026-10-24  Luz finished delivering sample
+        2026-10-30  Andes chose natural for process (300 kg more agreed)
+        2026-11-02  Luz and Andes extended dry from 2026-12-20 to 2027-01-10
+      Remainder:
+        dry: Luz delivers 300 kg at 32,000 by 2027-01-10
+
+    """
+}
+
+// Why the two parties can't extend a piece, as in "a to 2026-10-20", if they can't.
+fn objections(terms_text: Str, extension: Str) -> List<Text> {
+  events_text = "2026-09-01 finca: Luz and Andes extend {extension}"
+  reasons(unfolded(terms_text, events_text, "2026-09-01"))
+}
+
+fn stage(name: Str, deadline: Str) -> Text { "{name}: Luz delivers 1 kg at 100 by {deadline}" }
+
+test "a right has to end before the deadline of what waits for it" {
+  right =
+    each("fixes FNC by 2026-10-10", "chooses by 2026-10-10 either x \{ nothing } or y \{ nothing }")
+  terms_text = "a: Andes {right} then {stage("b", "2026-10-20")}"
+  expect objections(terms_text, "a to 2026-10-19") == []
+  expect objections(terms_text, "a to 2026-10-20")
+    == ["1: a would hold up b, which is due by 2026-10-20"]
+}
+
+test "the piece that's named is the one due earliest, and of those the first written" {
+  terms_text = """
+    both {stage("beside", "2026-10-11")}
+    and \{
+      \{ \{ {stage("a", "2026-10-10")} until 2026-12-01 } then {stage("b", "2026-10-15")} }
+      then \{ both {stage("c", "2026-10-25")} and {stage("d", "2026-10-15")} and {stage("e", "2026-10-15")} }
+    }
+    """
+  expect objections(terms_text, "a to 2026-10-15") == []
+  expect objections(terms_text, "a to 2026-10-30")
+    == ["1: a would hold up b, which is due by 2026-10-15"]
+  expect objections(terms_text, "b to 2026-10-30")
+    == ["1: b would hold up d, which is due by 2026-10-15"]
+  expect objections(terms_text, "{each("beside", "c", "d", "e")} to 2026-10-30") == []
+}
+
+test "a choice's alternatives come before what follows it, even if they're sure to end first" {
+  terms_text = """
+    a: Luz chooses by 2026-10-10
+      either x \{ nothing }
+      or y \{ {stage("b", "2026-10-20")} until 2026-10-12 }
+      or z \{ {stage("c", "2026-10-20")} }
+    then {stage("d", "2026-10-20")}
+    """
+  expect objections(terms_text, "a to 2026-10-20")
+    == ["1: a would hold up b, which is due by 2026-10-20"]
+}
+
+test "a closed delivery no longer stops an extension, but what waited behind it does" {
+  terms_text =
+    "{stage("a", "2026-10-10")} then {stage("b", "2026-10-15")} then {stage("c", "2026-10-20")}"
+  events_text = """
+    2026-10-01 finca: Luz and Andes close b
+    2026-10-01 finca: Luz and Andes extend a to 2026-10-21
+    2026-10-01 finca: Luz and Andes extend a to 2026-10-20
+    """
+  expect reasons(unfolded(terms_text, events_text, "2026-10-01"))
+    == ["2: a would hold up c, which is due by 2026-10-20"]
 }

@@ -90,6 +90,15 @@ pub fn Delivery.room(self) -> Kg { @outstanding + @margin }
 // Whether it's too late to call the delivery off.
 pub fn Delivery.is_firm(self) -> Bool { @outstanding < @agreed or @is_overdue }
 
+// Whether the other piece's deadline could pass while it waits for this one. The holder may leave a
+// right open until its last day is over.
+pub fn Piece.holds_up(self, other: Piece) -> Bool {
+  match @kind {
+    :delivery(_) => other.window.last < @window.last
+    :choice(_) | :fixing(_) => other.window.last <= @window.last
+  }
+}
+
 // The piece with a new deadline, which hasn't passed.
 pub fn Piece.extended_to(self, new_day: Date) -> Piece {
   window = Window { ..@window, last: new_day }
@@ -470,6 +479,49 @@ fn Term.ends_among(self, names: Set<Text>) -> Bool {
     :both(left, right) => left.ends_among(names) and right.ends_among(names)
     :then(_, inner) | :until(inner, _) => inner.ends_among(names)
   }
+}
+
+// Of the pieces that wait for the named one, the first of those that are due earliest.
+pub fn Term.due_next_after(self, name: Str) -> read Piece? {
+  from self
+
+  match self {
+    :nothing => none
+    :piece(piece) => {
+      if piece.name != name { return none }
+      :choice(choice) = piece.kind else return none
+      due_first_among(choice.alternatives)
+    }
+    :both(left, right) => left.due_next_after(name) else right.due_next_after(name)
+    :then(first, second) => if first.find(name) is none {
+      second.due_next_after(name)
+    } else {
+      earlier(first.due_next_after(name), second.due_first())
+    }
+    :until(inner, _) => inner.due_next_after(name)
+  }
+}
+
+// A choice is due before all that's inside it, so there's no need to look there.
+fn Term.due_first(self) -> read Piece? {
+  match self {
+    :nothing => none
+    :piece(piece) => piece
+    :both(left, right) | :then(left, right) => earlier(left.due_first(), right.due_first())
+    :until(inner, _) => inner.due_first()
+  }
+}
+
+fn due_first_among(alternatives: [Alternative]) -> read Piece? {
+  var soonest: read Piece? = none
+  for alternative in alternatives { soonest = earlier(soonest, alternative.terms.due_first()) }
+  soonest
+}
+
+// A tie goes to the first.
+fn earlier(one: read Piece?, other: read Piece?) -> read Piece? {
+  (some(first), some(second)) = (one, other) else return one else other
+  if second.window.last < first.window.last { other } else { one }
 }
 
 // Whether each piece with another name is still there, and hasn't lost its turn.
