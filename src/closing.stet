@@ -50,7 +50,7 @@ pub spec fn unexpired(term: Term, day: Date) -> [Piece] {
 
 // Who misses a deadline when the day ends: whoever still owes a delivery that's due, or holds an
 // unused right that is. A right doesn't count if it's waiting or cut off, and nor does a delivery
-// that's cut off before it's begun.
+// that's cut off before it's begun or missed.
 pub spec fn at_fault(
   term: Term,
   day: Date,
@@ -65,7 +65,8 @@ pub spec fn at_fault(
     :nothing => []
     :piece(piece) => {
       is_excused = match piece.kind {
-        :delivery(delivery) => is_cut and delivery.outstanding == delivery.agreed
+        :delivery(delivery) =>
+          is_cut and delivery.outstanding == delivery.agreed and not delivery.was_overdue
         :choice(_) | :fixing(_) => is_waiting or is_cut
       }
 
@@ -92,7 +93,7 @@ pub spec fn spares(before: Term, after: Term, day: Date, markets: Markets) -> Bo
     }
 }
 
-// Whether each delivery is still owed in full, unless it's cut off before it's begun or overdue.
+// Whether each delivery is still owed in full, unless it's cut off before it's begun or missed.
 pub spec fn keeps_deliveries(before: Term, after: Term, day: Date, markets: Markets) -> Bool {
   opaque
   every piece in in_force(before) {

@@ -447,7 +447,7 @@ pub fn Deal.close_day(edit self, day: Date, markets: Markets) {
   // A bill that's raised now isn't due on the day that has ended.
   claim @account.has_billed_on(old @account, day, is_day_over: true)
 
-  // The passing of time never shrinks a delivery that's begun or overdue.
+  // The passing of time never shrinks a delivery that's begun or was missed.
   claim terms.firm(@remainder) >= terms.firm(old @remainder)
   claim closing.keeps_deliveries(old @remainder, @remainder, day, markets)
 

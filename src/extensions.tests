@@ -1,5 +1,6 @@
 // Extending a deadline by agreement.
-import ./helpers { reasons, report_on, unfolded }
+import ./helpers { reasons, remainder, report_on, story, unfolded }
+import ./report
 
 const two_stages = """
   contract loma
@@ -417,4 +418,32 @@ test "a closed delivery no longer stops an extension, but what waited behind it 
     """
   expect reasons(unfolded(terms_text, events_text, "2026-10-01"))
     == ["2: a would hold up c, which is due by 2026-10-20"]
+}
+
+test "an overdue delivery keeps its miss, is no longer overdue, and can be missed again" {
+  events_text = """
+    2026-11-03 finca: Luz and Andes extend a to 2026-11-02
+    2026-11-03 finca: Luz and Andes extend a to 2026-11-03
+    """
+  terms_text = stage("a", "2026-10-31")
+  same_day = unfolded(terms_text, events_text, "2026-11-03")
+  expect reasons(same_day) == ["1: a can't be extended to 2026-11-02"]
+  expect report.text(same_day).contains("by 2026-11-03  finca: Luz must deliver 1 kg for a\n")
+  expect story(unfolded(terms_text, events_text, "2026-11-04")) == [
+    "2026-10-31 Luz missed the deadline for a, 1 kg short",
+    "2026-11-03 Luz and Andes extended a from 2026-10-31 to 2026-11-03",
+    "2026-11-03 Luz missed the deadline for a, 1 kg short",
+  ]
+}
+
+test "a delivery that was missed is still owed after an until, however often it's extended" {
+  terms_text = "{stage("a", "2026-10-31")} until {each("2026-11-10", "FNC above 100")}"
+  events_text = """
+    2026-11-02 finca: Luz and Andes extend a to 2026-11-08
+    2026-11-03 finca: Luz and Andes extend a to 2026-11-20
+    2026-11-10 market FNC 101
+    """
+  expect report.text(unfolded(terms_text, events_text, "2026-11-10"))
+    .contains("by 2026-11-20  finca: Luz must deliver 1 kg for a\n")
+  expect remainder(unfolded(terms_text, events_text, "2026-11-11")) == stage("a", "2026-11-20")
 }

@@ -196,7 +196,7 @@ fn parse_piece(edit input: Words, edit context: Context) -> Piece {
 fn parse_delivery(edit input: Words, edit context: Context) -> (Window, Delivery) {
   claim if succeeds { context.has_read_window(result.0, old context) }
   claim if succeeds {
-    result.1.outstanding == result.1.agreed and not result.1.is_overdue
+    result.1.outstanding == result.1.agreed and not result.1.is_overdue and not result.1.was_overdue
   }
 
   line = input.line()

@@ -68,6 +68,7 @@ pub data Delivery {
   rate: Rate,
   bonuses: List<Bonus>,
   is_overdue: Bool = false,
+  was_overdue: Bool = false,  // when it was extended
 } where 0 <= margin < outstanding <= agreed
 
 // A delivery's price is stated outright, or is the one that the named piece fixes.
@@ -88,7 +89,7 @@ pub data Formula { market: Text, premium: PerKg }
 pub fn Delivery.room(self) -> Kg { @outstanding + @margin }
 
 // Whether it's too late to call the delivery off.
-pub fn Delivery.is_firm(self) -> Bool { @outstanding < @agreed or @is_overdue }
+pub fn Delivery.is_firm(self) -> Bool { @outstanding < @agreed or @is_overdue or @was_overdue }
 
 // Whether the other piece's deadline could pass while it waits for this one. The holder may leave a
 // right open until its last day is over.
@@ -103,7 +104,8 @@ pub fn Piece.holds_up(self, other: Piece) -> Bool {
 pub fn Piece.extended_to(self, new_day: Date) -> Piece {
   window = Window { ..@window, last: new_day }
   :delivery(delivery) = @kind else return Piece { ..self, window }
-  Piece { ..self, window, kind: :delivery(Delivery { ..delivery, is_overdue: false }) }
+  was_overdue = delivery.was_overdue or delivery.is_overdue
+  Piece { ..self, window, kind: :delivery(Delivery { ..delivery, is_overdue: false, was_overdue }) }
 }
 
 // `both`, `then` and `until` leave out a part of which nothing remains.
@@ -136,7 +138,9 @@ pub spec fn firm(term: Term) -> Kg {
   match term {
     :nothing => 0
     :piece(piece) => if piece.kind is :delivery(delivery)
-        and (delivery.outstanding != delivery.agreed or delivery.is_overdue) {
+        and (delivery.outstanding != delivery.agreed
+          or delivery.is_overdue
+          or delivery.was_overdue) {
       delivery.outstanding
     } else {
       0
@@ -209,7 +213,13 @@ pub spec fn in_turn(term: Term) -> [Piece] {
 // A piece as it was signed, before anything was delivered or missed.
 pub spec fn as_signed(piece: Piece) -> Piece {
   :delivery(delivery) = piece.kind else return piece
-  untouched = Delivery { ..delivery, outstanding: delivery.agreed, is_overdue: false }
+  untouched = Delivery {
+    ..delivery,
+    outstanding: delivery.agreed,
+    is_overdue: false,
+    was_overdue: false,
+  }
+
   Piece { ..piece, kind: :delivery(untouched) }
 }
 
