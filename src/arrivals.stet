@@ -174,7 +174,8 @@ fn Gap.has(self, day: Date) -> Bool {
 }
 
 // This saves replaying every contract for each late quote. A quote can only set off an `until`, or
-// price a right that's used or ends in the gap. A choice may bring in a right that ends at once.
+// price a right that's used or ends in the gap, on its signed day or a new one. A choice may bring
+// in a right that ends at once.
 fn Gap.may_matter_to(self, journal: Journal) -> Bool {
   contract = journal.contract
   if journal.last_day <= @quote.date or not contract.mentions.markets.has(@quote.market) {
@@ -182,6 +183,7 @@ fn Gap.may_matter_to(self, journal: Journal) -> Bool {
   }
 
   journal.events.any(event => event.action is :fix(_) | :choose(_, _) and @has(event.date))
+    or journal.events.any(event => event.new_day() is some(day) and @has(day))
     or @may_end_part_of(contract.terms)
 }
 

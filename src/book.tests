@@ -376,6 +376,7 @@ test "a late quote doesn't move a settled price, however its right ended" {
   right = "base: Luz fixes FNC by 2026-10-31"
   expired = "either x \{ {right} until 2026-10-01 } or y \{ nothing } otherwise x"
   lapsing = "either x \{ base: Luz fixes FNC by 2026-10-10 } or y \{ nothing } otherwise x"
+  extension = "2026-10-05 finca: Luz and Andes extend p to 2026-10-10"
   endings: List<(Text, Text)> = [
     (right, "2026-10-10 finca: Luz fixes base"),
     ("base: Luz fixes FNC by 2026-10-10", ""),
@@ -386,6 +387,8 @@ test "a late quote doesn't move a settled price, however its right ended" {
     ("c: Luz chooses by 2026-10-20 {expired}", "2026-10-10 finca: Luz chooses x for c"),
     ("c: Luz chooses by 2026-10-10 {expired}", ""),
     ("c: Luz chooses by 2026-10-01 {lapsing}", ""),
+    ("p: Luz fixes FNC by 2026-10-05", extension),
+    ("p: Luz chooses by 2026-10-05 {expired}", extension),
   ]
   (terms_text, cause) = endings[each(0..endings.size)]
   events_text = """

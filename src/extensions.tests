@@ -447,3 +447,23 @@ test "a delivery that was missed is still owed after an until, however often it'
     .contains("by 2026-11-20  finca: Luz must deliver 1 kg for a\n")
   expect remainder(unfolded(terms_text, events_text, "2026-11-11")) == stage("a", "2026-11-20")
 }
+
+test "an extension that's entered late clears a lapse and a miss, unless it undoes an event" {
+  terms_text = "both base: Luz fixes FNC by 2026-10-15 and {stage("a", "2026-10-31")}"
+  events_text = """
+    2026-10-22 market FNC 100
+    2026-10-22 finca: Luz fixes base
+    2026-11-05 finca: Luz and Andes extend a to 2026-11-20
+    2026-10-14 finca: Luz and Andes extend base to 2026-10-30
+    2026-10-30 finca: Luz and Andes extend a to 2026-11-20
+    2026-10-30 finca: Luz and Andes extend a to 2026-11-10
+    """
+  book = unfolded(terms_text, events_text, "2026-11-15")
+  expect reasons(book) == ["5: entered too late: it would undo line 3"]
+  expect story(book) == [
+    "2026-10-14 Luz and Andes extended base from 2026-10-15 to 2026-10-30",
+    "2026-10-22 Luz fixed base",
+    "2026-10-30 Luz and Andes extended a from 2026-10-31 to 2026-11-10",
+    "2026-11-05 Luz and Andes extended a from 2026-11-10 to 2026-11-20",
+  ]
+}
