@@ -27,6 +27,7 @@ type Piece {
 
   is_over: Bool = false,
   is_called_off: Bool = false,
+  is_missed: Bool = false,
   delivered: Int = 0,
   finished_on: Int? = none,
   closed_on: Int? = none,  // by agreement
@@ -53,6 +54,7 @@ pub type Deed =
   | fix(id: Int)
   | pay(pesos: Int)
   | close(id: Int, other: Text?)
+  | extend(id: Int, other: Text?, day: Int)
 
 // The event's line, without its date and its contract.
 pub fn Act.text(self) -> Text {
@@ -67,6 +69,8 @@ pub fn Act.text(self) -> Text {
     :pay(pesos) => "{@party} pays {pesos}"
     :close(id, some(other)) => "{@party} and {other} close p{id}"
     :close(id, none) => "{@party} closes p{id}"
+    :extend(id, some(other), day) => "{@party} and {other} extend p{id} to {date(day)}"
+    :extend(id, none, day) => "{@party} extends p{id} to {date(day)}"
   }
 }
 
@@ -86,6 +90,7 @@ pub type Model {
   payments: List<(Int, Int)> = [],
   finishers: List<Int> = [],  // the deliveries that have finished, in that order
   misses: List<Text> = [],
+  extensions: List<Text> = [],
   today: Int = 0,
   pub terms: Text = "",
   pub acts: List<(Act, Bool)> = [],  // each event, and whether it fitted
@@ -274,13 +279,13 @@ fn Model.end_day(edit self) {
   @settle(first_chance: @today + 1)
 }
 
-// Past the date of an `until`, only its begun and overdue deliveries are ever live.
+// Past the date of an `until`, only its begun and missed deliveries are ever live.
 fn Model.end_outlived(edit self) {
   for id in 0..@pieces.size {
     if not @is_live(@pieces[id]) { continue }
     edit piece = @pieces[id]
     is_past = piece.place.ends.any(end => end is :on(day) and day < @today)
-    if is_past and piece.delivered == 0 and @today <= piece.last {
+    if is_past and piece.delivered == 0 and not piece.is_missed {
       piece.is_over = true
       piece.is_called_off = true
     }
@@ -336,6 +341,7 @@ fn Model.make_act(edit self) -> Act {
     return Act { day, party: @someone(), deed: :close(@roll(@pieces.size), other) }
   }
 
+  if @roll(5) == 0 { return @make_extension() }
   id = @pick_piece()
   piece = copy @pieces[id]
   party = if @roll(6) == 0 { @someone() } else { piece.party }
@@ -350,6 +356,20 @@ fn Model.make_act(edit self) -> Act {
   }
 
   Act { day, party, deed }
+}
+
+// Most are by both parties, and the new day is near the deadline or near today.
+fn Model.make_extension(edit self) -> Act {
+  id = if @roll(2) == 0 { @pick_piece() } else { @roll(@pieces.size) }
+  party = @someone()
+  other: Text? = match @roll(10) {
+    0 => none
+    1 => @someone()
+    else => if party == @grower { @buyer } else { @grower }
+  }
+
+  near = if @roll(2) == 0 { @today } else { @pieces[id].last }
+  Act { day: @today, party, deed: :extend(id, other, near + @roll(7) - 1) }
 }
 
 // A third of the lots name more pieces, which are usually the next deliveries, and are often heavy
@@ -421,6 +441,26 @@ fn Model.take_shares(edit self, party: Str, ids: [Int], left: Int, score: Int?) 
   @take_lot(party, id, share, score) and @take_shares(party, ids[1..], left - share, score)
 }
 
+fn Model.is_agreed(self, party: Text, other: Text?) -> Bool {
+  names: List<Text> = [party, other else ""]
+  names.has(@grower) and names.has(@buyer) and @today >= @signed
+}
+
+// Whether the piece is live, or a choice could still bring it in.
+fn Model.is_to_come(self, piece: Piece) -> Bool {
+  not piece.is_over and piece.place.inside.all(((choice, side)) => {
+    @pieces[choice].chosen == side or not @pieces[choice].is_over
+  })
+}
+
+fn Model.would_hold_up(self, id: Int, day: Int) -> Bool {
+  @pieces.any(other => {
+    waits = other.place.after.has(id) or other.place.inside.any(side => side.0 == id)
+    is_passed = day > other.last or (day == other.last and @pieces[id].kind is not :delivery)
+    waits and is_passed and @is_to_come(other)
+  })
+}
+
 // Carries out the event if it fits, and returns whether it did.
 fn Model.attempt(edit self, act: Act) -> Bool {
   match act.deed {
@@ -444,11 +484,17 @@ fn Model.attempt(edit self, act: Act) -> Bool {
       @payments.push((@today, pesos))
     }
     :close(id, other) => {
-      names: List<Text> = [act.party, other else ""]
-      if not names.has(@grower) or not names.has(@buyer) or @today < @signed { return false }
+      if not @is_agreed(act.party, other) { return false }
       if @pieces[id].kind is not :delivery or not @is_live(@pieces[id]) { return false }
       @pieces[id].is_over = true
       @pieces[id].closed_on = @today
+    }
+    :extend(id, other, day) => {
+      if not @is_agreed(act.party, other) or not @is_live(@pieces[id]) { return false }
+      if day <= @pieces[id].last or day < @today or @would_hold_up(id, day) { return false }
+      change = "p{id} from {date(@pieces[id].last)} to {date(day)}"
+      @extensions.push("{date(@today)}  {@grower} and {@buyer} extended {change}")
+      @pieces[id].last = day
     }
   }
 
@@ -472,10 +518,11 @@ fn Model.close_day(edit self) {
     fallback = @fallback(id)
     edit piece = @pieces[id]
     lead = "{date(@today)}  {@name}: {piece.party}"
-    if is_ended and piece.delivered == 0 and @today <= piece.last {
+    if is_ended and piece.delivered == 0 and not piece.is_missed {
       piece.is_over = true
       piece.is_called_off = true
     } else if @today == piece.last and piece.kind is :delivery {
+      piece.is_missed = true
       @misses.push(
         "{lead} missed the deadline for p{id}, {kg(piece.agreed - piece.delivered)} short"
       )
@@ -519,7 +566,7 @@ fn Model.due(self, day: Int, duty: Str) -> Text {
 // The day on which the piece will be called off, as far as is known, if nobody acts.
 fn Model.cut_day(self, piece: Piece) -> Int? {
   for day in @today..piece.last + 1 {
-    if piece.delivered == 0 and @is_ended(piece, day) { return day }
+    if piece.delivered == 0 and not piece.is_missed and @is_ended(piece, day) { return day }
   }
 
   none
@@ -584,7 +631,7 @@ pub fn Model.missed(self) -> List<Text> {
   lines
 }
 
-// The totals, prices, closings and lots in the contract's own part of the report.
+// The totals, prices, closings, extensions and lots in the contract's own part of the report.
 pub fn Model.figures(self) -> List<Text> {
   agreed = @pieces
     .filter(piece => @is_in_force(piece) and not piece.is_called_off)
@@ -609,6 +656,7 @@ pub fn Model.figures(self) -> List<Text> {
     lines.push("{date(day)}  {@grower} and {@buyer} closed p{id} ({called_off} called off)")
   }
 
+  lines += @extensions
   for bill in @bills {
     lines.push("{@lot_text(bill.lot, "{bill.price}")} = {cop(bill.amount)}")
   }

@@ -71,7 +71,7 @@ fn statement_of(plain: model.Model, printed: Str) -> List<Text> {
 }
 
 fn figures_of(plain: model.Model, printed: Str) -> List<Text> {
-  marks = ["Coffee: ", "Money: ", "Price ", " delivered ", " closed p"]
+  marks = ["Coffee: ", "Money: ", "Price ", " delivered ", " closed p", " extended p"]
   statement_of(plain, printed).filter(line => marks.any(mark => line.contains(mark)))
 }
 
