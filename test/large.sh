@@ -1,6 +1,7 @@
 #!/bin/sh
 # Runs the built program on a large cooperative's year, on a season with many late lines, on one very
-# long contract, on lots that are shared among its stages, and on the deepest nesting that's allowed.
+# long contract, on lots that are shared among its stages, on extending each of them, and on the deepest
+# nesting that's allowed.
 set -eu
 
 expect_count() {
@@ -90,6 +91,16 @@ awk 'BEGIN {
 expect_count 1 'line 1: only 1.02 kg more fits in s10000'
 expect_count 1 'Weight s10000: 1.02 kg delivered against 1 kg signed'
 expect_count 1 'Money: 1,000,002 COP billed'
+
+# Every stage is extended, which has to begin with the last.
+awk 'BEGIN {
+  print "2026-06-01 long: Luz and Andes extend s1 to 2027-01-15"
+  for (s = 10000; s >= 1; s--) print "2026-06-01 long: Luz and Andes extend s" s " to 2027-01-15"
+}' > events
+"$PROGRAM" contracts events --on 2027-01-01 > out
+expect_count 1 'line 1: s1 would hold up s2, which is due by 2026-12-31'
+expect_count 10000 'from 2026-12-31 to 2027-01-15'
+expect_count 0 'missed the deadline'
 
 awk -v heading="$heading" 'BEGIN {
   print "contract deep", heading
