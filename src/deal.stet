@@ -12,7 +12,7 @@ import ./market { Markets }
 import ./prices { Prices }
 import ./terms {
   Contract, Delivery, Formula, Found, Piece, Term, Window, clauses, in_force, in_turn, is_caught_up,
-  is_past, owed, times_named,
+  is_latest, is_past, owed, times_named,
 }
 
 pub type Deal {
@@ -24,26 +24,42 @@ pub type Deal {
   pub readonly prices: Prices = Prices.new(),
   pub readonly account: Account,
   pub readonly applied: ProofOnly<List<Event>> = proof_only([]),
+  pub readonly extended: ProofOnly<List<Piece>> = proof_only([]),  // as each extension left them
 }
   // Delivered and outstanding kilograms add up to the amount agreed.
   claim @delivered + owed(@remainder)
     == owed(@contract.terms) + history.added(@history) + excess(@finished)
 
-  // A finished delivery has the terms that were signed.
+  // An extension changes nothing that was signed but a deadline, which it makes later.
+  claim every clause in @extended { @contract.is_extended_by(clause) }
+
+  // A finished delivery has the terms that were signed, and the deadline that was last agreed.
   claim every name, done in @finished {
     history.closes(@history, name, done.window.first)
-      and any clause in clauses(@contract.terms) { done.fits(name, clause) }
+      and any clause in @contract.versions(@extended) {
+        done.fits(name, clause) and is_latest(clause, @extended)
+      }
   }
 
-  // What remains has the parties, windows, prices and bonuses that were signed.
-  claim terms.stems_from(@remainder, @contract.terms)
+  // So does what remains.
+  claim every clause in clauses(@remainder) {
+    @contract.versions(@extended).has(clause) and is_latest(clause, @extended)
+  }
+
+  // No choice is extended as far as a deadline in its alternatives.
+  claim terms.is_staged(@remainder)
 
   // No piece has got ahead of one that it was signed to wait for.
   claim terms.keeps_order(@remainder, @contract.terms)
 
-  // Nothing is on record but what the signed contract allows: in particular, each choice and
-  // fixing was by the party that it names, within the window that it gives.
-  claim every entry in @history { entry.stems_from(@contract.terms) }
+  // Nothing is on record but what was agreed: in particular, each choice and fixing was by the
+  // party that was signed, within its window, and a right lapses only on the day that was last
+  // agreed.
+  claim every entry in @history {
+    any clause in @contract.versions(@extended) {
+      entry.fits(clause) and (is_latest(clause, @extended) or not entry.is_final())
+    }
+  }
 
   // A piece closes at most once, and doesn't remain after it has.
   claim every name: Text {
@@ -166,13 +182,13 @@ spec fn Deal.has_room_left(self, name: Str, kg: Weight, event: Event) -> Bool {
 }
 
 // Whether the event names the grower and the buyer, in either order, once they have signed.
-spec fn Deal.is_by_both(self, event: Event, other_party: Text?) -> Bool {
+spec fn is_by_both(contract: Contract, event: Event, other_party: Text?) -> Bool {
   other_party is some(other)
-    and [event.party, other].has(@contract.grower)
-    and [event.party, other].has(@contract.buyer)
-    and [@contract.grower, @contract.buyer].has(event.party)
-    and [@contract.grower, @contract.buyer].has(other)
-    and @contract.signed <= event.date
+    and [event.party, other].has(contract.grower)
+    and [event.party, other].has(contract.buyer)
+    and [contract.grower, contract.buyer].has(event.party)
+    and [contract.grower, contract.buyer].has(other)
+    and contract.signed <= event.date
 }
 
 // Whether the named delivery has left the remainder, and just what it still owed is called off.
@@ -181,6 +197,45 @@ spec fn Deal.has_called_off(self, before: Deal, name: Str) -> Bool {
     and terms.named(before.remainder, name) is some(piece)
     and owed(@remainder) == owed(before.remainder) - piece.outstanding()
     and identical(@account, before.account)
+}
+
+// Whether the named piece remains, and the day is after its deadline and hasn't passed, but leaves
+// each piece that waits for it a day to act.
+spec fn Deal.may_extend(self, name: Str, new_day: Date, today: Date) -> Bool {
+  terms.named(@remainder, name) is some(piece)
+    and piece.window.last < new_day
+    and today <= new_day
+    and every other in terms.waiting_for(@remainder, name) {
+      new_day < other.window.last or (new_day == other.window.last and piece.kind is :delivery(_))
+    }
+}
+
+// Whether the named piece has the new deadline, and is otherwise as it was. In particular, a
+// delivery that no `until` could call off still can't be.
+spec fn Deal.has_extended(self, before: Deal, name: Str, new_day: Date) -> Bool {
+  opaque
+  terms.named(before.remainder, name) is some(piece)
+    and terms.named(@remainder, name) is some(now)
+    and terms.as_agreed(now) == terms.as_agreed(piece).due_by(new_day)
+    and now.outstanding() == piece.outstanding()
+    and terms.firm(:piece(now)) == terms.firm(:piece(piece))
+    and @extended == before.extended + [terms.as_agreed(now)]
+    and identical(@account, before.account)
+    and identical(@prices, before.prices)
+}
+
+// Whether each extension that's new is what one of the events asks for, in both parties' names.
+pub spec fn Deal.is_extended_only_by(self, before: [Piece], listed: [Event]) -> Bool {
+  every clause in @extended {
+    before.has(clause) or listed.any(event => asks_for(@contract, event, clause))
+  }
+}
+
+pub spec fn asks_for(contract: Contract, event: Event, clause: Piece) -> Bool {
+  event.action is :extend(name, other_party, new_day)
+    and is_by_both(contract, event, other_party)
+    and name == clause.name
+    and new_day == clause.window.last
 }
 
 pub spec fn Deal.keeps_the_rest(self, before: Deal, name: Str, today: Date) -> Bool {
@@ -254,7 +309,7 @@ spec fn Deal.has_added_lots(
         and lot.date == event.date
         and lot.score == score
         and names.has(lot.delivery)
-        and @contract.grants(lot.delivery, event.party, event.date))
+        and @contract.grants(@extended, lot.delivery, event.party, event.date))
   }
 }
 
@@ -280,9 +335,9 @@ pub fn Deal.apply(edit self, event: Event, markets: Markets) fails Refusal {
 
   claim if succeeds and event.action is :choose(name, _) | :fix(name) { @is_closed(name) }
 
-  // The party and the window that count are those that were signed.
+  // The party and the window that count are those that were agreed.
   claim if succeeds and event.action is :deliver([name], _, _) | :choose(name, _) | :fix(name) {
-    @contract.grants(name, event.party, event.date)
+    @contract.grants(@extended, name, event.party, event.date)
   }
 
   // No event takes away another piece or its turn, brings in a deadline that has passed, or has
@@ -339,12 +394,26 @@ pub fn Deal.apply(edit self, event: Event, markets: Markets) fails Refusal {
   // It takes both parties to close a delivery, and they can close any that remains.
   claim if event.action is :close(name, other_party) {
     succeeds
-      == (@is_by_both(event, other_party)
+      == (is_by_both(@contract, event, other_party)
         and terms.named(old @remainder, name) is some(piece)
         and piece.kind is :delivery(_))
   }
 
   claim if succeeds and event.action is :close(name, _) { @has_called_off(old self, name) }
+
+  // It takes both parties to move a deadline, and they can move any to a later day that holds up
+  // nothing.
+  claim if event.action is :extend(name, other_party, new_day) {
+    succeeds
+      == (is_by_both(@contract, event, other_party)
+        and (old self).may_extend(name, new_day, event.date))
+  }
+
+  claim if succeeds and event.action is :extend(name, _, new_day) {
+    @has_extended(old self, name, new_day)
+  }
+
+  claim @is_extended_only_by(old @extended, [event])
 
   // Every price stays the right day's.
   claim if (old @prices).are_current(markets, event.date) {
@@ -408,18 +477,25 @@ pub proof fn nothing_begun_ends_short(deal: Deal, name: Text) {
 // A piece has its turn while another remains only if the signed contract lets it go first.
 pub proof fn nobody_jumps_the_queue(deal: Deal, one: Piece, other: Piece) {
   require in_turn(deal.remainder).has(one) and in_force(deal.remainder).has(other) and one != other
-  claim terms.may_precede(deal.contract.terms, terms.as_signed(one), terms.as_signed(other))
+  claim terms.may_precede(deal.contract.terms, one.name, other.name)
 
   terms.turn_may_precede(deal.remainder, one, other)
 }
 
-// Whoever has fixed a price is never named for letting that right lapse.
-pub proof fn used_right_never_lapses(deal: Deal, fixing: Entry, other: Entry) {
-  require deal.history.has(fixing) and fixing.outcome is :fixed
-  require deal.history.has(other) and other.piece == fixing.piece
+// Whoever has fixed a price or made a choice is never named for letting that right lapse.
+pub proof fn used_right_never_lapses(deal: Deal, used: Entry, other: Entry) {
+  require deal.history.has(used) and used.outcome is :fixed | :chosen(_)
+  require deal.history.has(other) and other.piece == used.piece
   claim other.outcome is not :lapsed(_, _)
 
-  prove history.times_closed(deal.history, fixing.piece) <= 1
+  prove history.times_closed(deal.history, used.piece) <= 1
+}
+
+// Nor does a right lapse before any day that it was extended to.
+pub proof fn no_lapse_before_new_day(deal: Deal, lapse: Entry, right: Piece) {
+  require deal.history.has(lapse) and lapse.outcome is :lapsed(_, _)
+  require deal.extended.has(right) and right.name == lapse.piece
+  claim right.window.last <= lapse.date
 }
 
 // Fixes the prices that were waiting for a quote, if the day has one.
@@ -496,7 +572,7 @@ fn Deal.fix_ended(
   @observe(day, markets, is_day_over)
 }
 
-// Whether the day has no deadline of the contract's, and no quote in any of its markets.
+// Whether the day has no signed deadline of the contract's, and no quote in any of its markets.
 pub spec fn is_quiet(contract: Contract, markets: Markets, day: Date) -> Bool {
   not contract.mentions.dates.has(day)
     and every market in contract.mentions.markets { markets.quote(market, day) is none }
@@ -513,6 +589,7 @@ pub proof fn Deal.skips_quiet_days(self, markets: Markets, day: Date, next: Date
     if day < between < next { is_quiet(@contract, markets, between) }
   }
 
+  require every clause in @extended { not day < clause.window.last < next }
   require @prices.are_current(markets, day) and is_past(@remainder, day)
   claim @prices.are_right(markets, next) and is_caught_up(@remainder, next)
 }
@@ -555,7 +632,7 @@ fn closed(entry: Entry) -> Refusal {
 fn Deal.piece_for(self, name: Str, event: Event, filled: Set<Text> = Set()) -> Piece {
   claim if succeeds { terms.named(@remainder, name) == result }
   claim if filled.is_empty() { succeeds == @lets_act(name, event) }
-  claim if succeeds { @contract.grants(name, event.party, event.date) }
+  claim if succeeds { @contract.grants(@extended, name, event.party, event.date) }
 
   found = @find(name)
   piece = found.piece
@@ -581,11 +658,15 @@ fn Deal.piece_for(self, name: Str, event: Event, filled: Set<Text> = Set()) -> P
 
 // Returns the named piece, if the event is by the grower and the buyer, and they have signed.
 fn Deal.piece_for_both(self, doing: Str, name: Str, other_party: Text?, event: Event) -> Piece {
+  claim succeeds
+    == (is_by_both(@contract, event, other_party) and terms.named(@remainder, name) is not none)
+  claim if succeeds { terms.named(@remainder, name) == result }
+
   grower = @contract.grower
   buyer = @contract.buyer
-  is_by_both = (event.party == grower and other_party == buyer)
+  names_both = (event.party == grower and other_party == buyer)
     or (event.party == buyer and other_party == grower)
-  if not is_by_both {
+  if not names_both {
     fail Refusal { reason: "{doing} {name} needs both {grower} and {buyer}" }
   }
 
@@ -611,7 +692,7 @@ fn Deal.take_shares(edit self, names: Names, kg: Weight, score: Score?, event: E
 
   claim if succeeds and names is [name] {
     @has_received(old self, name, kg, score, event.date)
-      and @contract.grants(name, event.party, event.date)
+      and @contract.grants(@extended, name, event.party, event.date)
   }
 
   claim if succeeds {
@@ -635,7 +716,7 @@ fn Deal.take_lot(edit self, name: Text, kg: Weight, score: Score?, event: Event)
   claim if fails { identical(self, old self) }
   claim succeeds
     == ((old self).awaits(name, kg, event) or (old self).has_room_left(name, kg, event))
-  claim if succeeds { @contract.grants(name, event.party, event.date) }
+  claim if succeeds { @contract.grants(@extended, name, event.party, event.date) }
   claim if succeeds { @has_received(old self, name, kg, score, event.date) }
   claim if succeeds { @has_moved(old self, kg) }
   claim @keeps_the_rest(old self, name, event.date) and @revives_nothing(old self, event.date)
@@ -677,7 +758,7 @@ fn Deal.reduce(edit self, piece: Piece, delivery: Delivery, kg: Weight, score: S
   claim @keeps_the_rest(old self, piece.name, date) and @revives_nothing(old self, date)
 
   proof what_remains_is_outside_its_margin(self, piece, delivery)
-  prove clauses(@contract.terms).has(terms.as_signed(piece))
+  prove @contract.versions(@extended).has(terms.as_agreed(piece))
   reduced = Delivery { ..delivery, outstanding: delivery.outstanding - kg }
   rest: Term = :piece(Piece { ..piece, kind: :delivery(reduced) })
   _ = @remainder.rewrite(piece.name, rest)
@@ -700,7 +781,7 @@ fn Deal.finish(edit self, piece: Piece, delivery: Delivery, kg: Weight, score: S
   claim @keeps_the_rest(old self, piece.name, date) and @revives_nothing(old self, date)
 
   proof what_remains_is_outside_its_margin(self, piece, delivery)
-  prove clauses(@contract.terms).has(terms.as_signed(piece))
+  prove @contract.versions(@extended).has(terms.as_agreed(piece))
   done = Finished {
     signed: delivery.agreed,
     margin: delivery.margin,
@@ -710,7 +791,7 @@ fn Deal.finish(edit self, piece: Piece, delivery: Delivery, kg: Weight, score: S
     window: Window { first: date, last: max(date, piece.window.last) },
   }
 
-  prove done.fits(piece.name, terms.as_signed(piece))
+  prove done.fits(piece.name, terms.as_agreed(piece))
   _ = @remainder.rewrite(piece.name, :nothing)
   @history.push(history.entry(piece, date, :completed))
   prove misses(@history) == misses(old @history)
@@ -735,7 +816,7 @@ fn too_heavy(name: Str, delivery: Delivery) -> Refusal {
 // Calls off what's outstanding of a delivery, whatever its window and its turn.
 fn Deal.close(edit self, name: Str, other_party: Text?, event: Event) {
   claim succeeds
-    == (@is_by_both(event, other_party)
+    == (is_by_both(@contract, event, other_party)
       and terms.named(old @remainder, name) is some(piece)
       and piece.kind is :delivery(_))
   claim if succeeds { @has_called_off(old self, name) }
@@ -751,21 +832,61 @@ fn Deal.close(edit self, name: Str, other_party: Text?, event: Event) {
 
 // Moves a piece's deadline to a later day, whatever its window and its turn.
 fn Deal.extend(edit self, name: Str, other_party: Text?, new_day: Date, event: Event) {
+  claim succeeds
+    == (is_by_both(@contract, event, other_party)
+      and (old self).may_extend(name, new_day, event.date))
+  claim if succeeds { @has_extended(old self, name, new_day) }
+  claim @keeps_the_rest(old self, name, event.date)
+  claim @revives_nothing(old self, event.date)
+
   piece = @piece_for_both("extending", name, other_party, event)
-  old_day = piece.window.last
-  if new_day <= old_day or new_day < event.date {
+  if new_day <= piece.window.last or new_day < event.date {
     fail Refusal { reason: "{name} can't be extended to {new_day}" }
   }
 
-  extended = piece.extended_to(new_day)
-  if @remainder.due_next_after(name) is some(next) and extended.holds_up(next) {
+  if @remainder.due_next_after(name) is some(next) and piece.would_hold_up(next, new_day) {
     fail Refusal { reason: "{name} would hold up {next.name}, which is due by {next.window.last}" }
   }
 
-  entry =
-    history.entry(piece, event.date, :extended(@contract.grower, @contract.buyer, old_day, new_day))
-  _ = @remainder.rewrite(name, :piece(extended))
+  proof terms.alternatives_wait(@remainder, name)
+  @move_deadline(piece, new_day, event.date)
+}
+
+fn Deal.move_deadline(edit self, piece: Piece, new_day: Date, date: Date) {
+  proved require terms.named(@remainder, piece.name) == piece
+  proved require piece.window.last < new_day and date <= new_day
+  proved require if piece.kind is :choice(choice) {
+    every alternative in choice.alternatives {
+      every inner in in_force(alternative.terms) { new_day < inner.window.last }
+    }
+  }
+
+  claim @has_extended(old self, piece.name, new_day)
+  claim @keeps_the_rest(old self, piece.name, date) and @revives_nothing(old self, date)
+
+  spec later = piece.extended_to(new_day)
+  spec was = terms.as_agreed(piece)
+  spec now = terms.as_agreed(later)
+  prove now == was.due_by(new_day)
+  prove @contract.versions(@extended).has(was) and is_latest(was, @extended)
+  proof terms.still_extends(@contract, @extended, was, new_day)
+  proof terms.extension_is_like(piece, later)
+  prove times_named(@remainder, piece.name) == 1 and history.times_closed(@history, piece.name) == 0
+  rest: Term = :piece(piece.extended_to(new_day))
+  _ = @remainder.rewrite(piece.name, rest)
+  prove in_force(@remainder).has(later) and times_named(@remainder, piece.name) == 1
+  proof terms.found_by_name(@remainder, later)
+  prove every each in in_force(@remainder) { in_force(old @remainder).has(each) or each == later }
+  prove if is_caught_up(old @remainder, date) { is_caught_up(@remainder, date) }
+  prove every clause in clauses(@remainder) { clause.name != piece.name or clause == now }
+  prove every clause in clauses(@remainder) { clause == now or clauses(old @remainder).has(clause) }
+  prove terms.is_staged(@remainder)
+  old_day = piece.window.last
+  entry = history.entry(piece, date, :extended(@contract.grower, @contract.buyer, old_day, new_day))
+  prove entry.fits(was)
   @history.push(entry)
+  prove misses(@history) == misses(old @history)
+  @extended = proof_only(@extended + [now])
 }
 
 fn Deal.choose(edit self, piece: Piece, name: Str, date: Date, markets: Markets) {
@@ -798,7 +919,9 @@ fn Deal.choose(edit self, piece: Piece, name: Str, date: Date, markets: Markets)
   prove if is_caught_up(old @remainder, date) { is_caught_up(@remainder, date) }
   entry = history.entry(piece, date, :chosen(history.selection(alternative)))
   prove entry.fits(piece)
-  prove clauses(@contract.terms).has(piece)
+  prove @contract.versions(@extended).has(piece) and is_latest(piece, @extended)
+  prove terms.stems_from(alternative.terms, old @remainder)
+  prove every each in ending.entries { each.stems_from(old @remainder) }
   @history.push(entry)
   @history += ending.entries
   prove every other: Text {

@@ -12,7 +12,7 @@ pub data Finished {
   window: Window,  // the days on which it takes further lots
 } where signed - margin <= delivered <= signed + margin
 
-// Whether it has the weight, margin, price and bonuses of this signed piece, and finished once that
+// Whether it has the weight, margin, price and bonuses of this agreed piece, and finished once that
 // was open.
 pub spec fn Finished.fits(self, name: Text, clause: Piece) -> Bool {
   clause.name == name

@@ -56,7 +56,7 @@ spec fn Selection.fits(self, alternative: Alternative) -> Bool {
   @name == alternative.name and @kg == terms.owed(alternative.terms)
 }
 
-// Whether the entry tells of this signed piece and its party, on a day when that could happen, and
+// Whether the entry tells of this agreed piece and its party, on a day when that could happen, and
 // changes the amount agreed by just the kilograms that were signed.
 pub spec fn Entry.fits(self, clause: Piece) -> Bool {
   @piece == clause.name and @party == clause.party and match @outcome {

@@ -81,9 +81,16 @@ pub fn Replay.new(take contract: Contract, own: [Event], markets: Markets, today
 
   claim is_up_to_date(result.deal, today)
 
+  // A deadline has moved only if one of the events asks for that, in both parties' names.
+  claim result.deal.is_extended_only_by([], own)
+
   by_day = own.group_by(event => event.date)
   new_days = own.filter_map(event => event.new_day())
   days = days_to_visit(contract, by_day.keys() + new_days, markets, today)
+  prove every event in own {
+    if event.action is :extend(_, _, new_day) { today < new_day or days.has(new_day) }
+  }
+
   var deal = Deal(contract), set_aside = List<SetAside>()
   for index, day in days {
     invariant identical(deal.contract, old contract)
@@ -93,6 +100,7 @@ pub fn Replay.new(take contract: Contract, own: [Event], markets: Markets, today
     }
 
     invariant deal.applied.all(event => event.contract == deal.contract.name)
+    invariant deal.is_extended_only_by([], own)
     invariant is_caught_up(deal.remainder, days.get(index) else today)
     invariant misses(deal.history).all(miss => miss.date < today)
     invariant if index < days.size {
@@ -118,9 +126,15 @@ pub fn Replay.new(take contract: Contract, own: [Event], markets: Markets, today
     if deal.contract.signed <= day < today { deal.close_day(day, markets) }
     proof if day < deal.contract.signed { deal.has_nothing_due_before_signing(day) }
     prove day < today or index + 1 == days.size
+    prove every clause in deal.extended {
+      today < clause.window.last or days.has(clause.window.last)
+    }
+
     proof if index + 1 < days.size { deal.skips_quiet_days(markets, day, days[index + 1]) }
   }
 
+  prove every event in own { days.has(event.date) }
+  prove every line: Int { times_visited(own, days, line) == times_listed(own, line) }
   Replay { deal, set_aside }
 }
 
@@ -134,6 +148,7 @@ fn apply_all(
   proved require every event in of_day { event.date == day }
   proved require deal.prices.are_current(markets, day) and is_caught_up(deal.remainder, day)
   claim deal.applied.all(event => (old deal).applied.has(event) or of_day.has(event))
+  claim deal.is_extended_only_by((old deal).extended, of_day)
   claim is_caught_up(deal.remainder, day) and misses(deal.history) == misses((old deal).history)
   claim deal.prices.are_current(markets, day) and identical(deal.contract, (old deal).contract)
   claim every line: Int {

@@ -28,11 +28,28 @@ pub fn Contract.new(
   Contract { name, grower, buyer, signed, days_to_pay, terms, mentions }
 }
 
-// Whether the named piece was signed as the party's, with a window that includes the date. A
+// Each piece as it was signed, and again as each extension left it.
+pub spec fn Contract.versions(self, extended: [Piece]) -> [Piece] { clauses(@terms) + extended }
+
+// Whether the clause is one that was signed, apart from a deadline that's later.
+pub spec fn Contract.is_extended_by(self, clause: Piece) -> Bool {
+  any signed in clauses(@terms) {
+    signed.window.last < clause.window.last and clause == signed.due_by(clause.window.last)
+  }
+}
+
+// Whether no extension has given the clause a later deadline than this one.
+pub spec fn is_latest(clause: Piece, extended: [Piece]) -> Bool {
+  every other in extended {
+    other.name != clause.name or other.window.last <= clause.window.last
+  }
+}
+
+// Whether the named piece was agreed to be the party's, with a window that includes the date. A
 // delivery may be late.
-pub spec fn Contract.grants(self, name: Str, party: Str, date: Date) -> Bool {
+pub spec fn Contract.grants(self, extended: [Piece], name: Str, party: Str, date: Date) -> Bool {
   opaque
-  any clause in clauses(@terms) {
+  any clause in @versions(extended) {
     clause.name == name
       and clause.party == party
       and clause.window.first <= date
@@ -91,12 +108,12 @@ pub fn Delivery.room(self) -> Kg { @outstanding + @margin }
 // Whether it's too late to call the delivery off.
 pub fn Delivery.is_firm(self) -> Bool { @outstanding < @agreed or @is_overdue or @was_overdue }
 
-// Whether the other piece's deadline could pass while it waits for this one. The holder may leave a
-// right open until its last day is over.
-pub fn Piece.holds_up(self, other: Piece) -> Bool {
+// Whether the other piece's deadline could pass while it waits for this one, if this were due by
+// the new day. The holder may leave a right open until its last day is over.
+pub fn Piece.would_hold_up(self, other: Piece, new_day: Date) -> Bool {
   match @kind {
-    :delivery(_) => other.window.last < @window.last
-    :choice(_) | :fixing(_) => other.window.last <= @window.last
+    :delivery(_) => other.window.last < new_day
+    :choice(_) | :fixing(_) => other.window.last <= new_day
   }
 }
 
@@ -210,8 +227,12 @@ pub spec fn in_turn(term: Term) -> [Piece] {
   }
 }
 
-// A piece as it was signed, before anything was delivered or missed.
-pub spec fn as_signed(piece: Piece) -> Piece {
+pub spec fn Piece.due_by(self, day: Date) -> Piece {
+  Piece { ..self, window: Window { first: @window.first, last: day } }
+}
+
+// A piece with its present deadline, before anything was delivered or missed.
+pub spec fn as_agreed(piece: Piece) -> Piece {
   :delivery(delivery) = piece.kind else return piece
   untouched = Delivery {
     ..delivery,
@@ -223,15 +244,15 @@ pub spec fn as_signed(piece: Piece) -> Piece {
   Piece { ..piece, kind: :delivery(untouched) }
 }
 
-// All of a term's pieces as they were signed, even those inside a choice.
+// All of a term's pieces as they're agreed, even those inside a choice.
 pub spec fn clauses(term: Term) -> [Piece] {
-  claim every piece in in_force(term) { result.has(as_signed(piece)) }
+  claim every piece in in_force(term) { result.has(as_agreed(piece)) }
 
   match term {
     :nothing => []
     :piece(piece) => match piece.kind {
       :choice(choice) => [piece] + choice.alternatives.flat_map(each => clauses(each.terms))
-      :delivery(_) | :fixing(_) => [as_signed(piece)]
+      :delivery(_) | :fixing(_) => [as_agreed(piece)]
     }
     :both(left, right) | :then(left, right) => clauses(left) + clauses(right)
     :until(inner, _) => clauses(inner)
@@ -243,19 +264,28 @@ pub spec fn stems_from(term: Term, source: Term) -> Bool {
   every clause in clauses(term) { clauses(source).has(clause) }
 }
 
-// Whether the term lets the first clause go ahead while the second is still to be done.
-pub spec fn may_precede(term: Term, one: Piece, other: Piece) -> Bool {
+pub spec fn has_clause(term: Term, name: Text) -> Bool {
+  any clause in clauses(term) { clause.name == name }
+}
+
+// Whether each of a term's pieces has the name of one of the other's.
+pub spec fn keeps_names(term: Term, source: Term) -> Bool {
+  every clause in clauses(term) { has_clause(source, clause.name) }
+}
+
+// Whether the term lets the first named piece go ahead while the second is still to be done.
+pub spec fn may_precede(term: Term, one: Text, other: Text) -> Bool {
   match term {
     :nothing => false
     :piece(piece) => piece.kind is :choice(choice)
       and choice.alternatives.count(each => may_precede(each.terms, one, other)) > 0
     :both(left, right) => may_precede(left, one, other)
       or may_precede(right, one, other)
-      or (clauses(left).has(one) and clauses(right).has(other))
-      or (clauses(right).has(one) and clauses(left).has(other))
+      or (has_clause(left, one) and has_clause(right, other))
+      or (has_clause(right, one) and has_clause(left, other))
     :then(first, second) => may_precede(first, one, other)
       or may_precede(second, one, other)
-      or (clauses(first).has(one) and clauses(second).has(other))
+      or (has_clause(first, one) and has_clause(second, other))
     :until(inner, _) => may_precede(inner, one, other)
   }
 }
@@ -263,8 +293,8 @@ pub spec fn may_precede(term: Term, one: Piece, other: Piece) -> Bool {
 // Whether the term lets no piece go ahead of one that it had to wait for in the source.
 pub spec fn keeps_order(term: Term, source: Term) -> Bool {
   opaque
-  every one: Piece {
-    every other: Piece {
+  every one: Text {
+    every other: Text {
       may_precede(source, one, other) or not may_precede(term, one, other)
     }
   }
@@ -272,7 +302,7 @@ pub spec fn keeps_order(term: Term, source: Term) -> Bool {
 
 pub proof fn turn_may_precede(term: Term, one: Piece, other: Piece) {
   require in_turn(term).has(one) and in_force(term).has(other) and one != other
-  claim may_precede(term, as_signed(one), as_signed(other))
+  claim may_precede(term, one.name, other.name)
 }
 
 pub spec fn has_fixing(term: Term, name: Text, formula: Formula) -> Bool {
@@ -330,13 +360,13 @@ proof fn fresh_is_due_after(term: Term, day: Date) {
 
 proof fn fresh_has_received_nothing(term: Term) {
   about has_received_nothing(term)
-  claim if in_force(term).all(piece => piece == as_signed(piece)) { has_received_nothing(term) }
+  claim if in_force(term).all(piece => piece == as_agreed(piece)) { has_received_nothing(term) }
 }
 
 // Whether nothing in force has been delivered or missed, and nothing is due before the given day.
 pub spec fn is_fresh(term: Term, day_number: Int) -> Bool {
   every piece in in_force(term) {
-    piece == as_signed(piece) and day_number <= piece.window.last.day_number()
+    piece == as_agreed(piece) and day_number <= piece.window.last.day_number()
   }
 }
 
@@ -390,6 +420,25 @@ pub proof fn alternative_is_part(piece: Piece, alternative: Alternative) {
   claim every name: Text {
     times_named(alternative.terms, name) + Int(piece.name == name)
       <= times_named(:piece(piece), name)
+  }
+}
+
+pub proof fn still_extends(contract: Contract, extended: [Piece], clause: Piece, new_day: Date) {
+  require every each in extended { contract.is_extended_by(each) }
+  require contract.versions(extended).has(clause) and clause.window.last < new_day
+  claim contract.is_extended_by(clause.due_by(new_day))
+}
+
+pub proof fn extension_is_like(piece: Piece, extended: Piece) {
+  require extended == piece.extended_to(extended.window.last)
+  claim keeps_names(:piece(extended), :piece(piece))
+    and keeps_order(:piece(extended), :piece(piece))
+  claim every name: Text {
+    times_named(:piece(extended), name) == times_named(:piece(piece), name)
+  }
+
+  claim every clause in clauses(:piece(extended)) {
+    clause == as_agreed(extended) or clauses(:piece(piece)).has(clause)
   }
 }
 
@@ -491,9 +540,50 @@ fn Term.ends_among(self, names: Set<Text>) -> Bool {
   }
 }
 
+// The pieces that wait for the named one, in the order they were written. Those inside its own
+// alternatives do, and any other choice stands for what's inside it.
+pub spec fn waiting_for(term: Term, name: Str) -> [Piece] {
+  claim if named(term, name) is none { result == [] }
+
+  match term {
+    :nothing => []
+    :piece(piece) => if piece.name == name and piece.kind is :choice(choice) {
+      choice.alternatives.flat_map(each => in_force(each.terms))
+    } else {
+      []
+    }
+    :both(left, right) => if named(left, name) is none {
+      waiting_for(right, name)
+    } else {
+      waiting_for(left, name)
+    }
+    :then(first, second) => if named(first, name) is none {
+      waiting_for(second, name)
+    } else {
+      waiting_for(first, name) + in_force(second)
+    }
+    :until(inner, _) => waiting_for(inner, name)
+  }
+}
+
+pub proof fn alternatives_wait(term: Term, name: Str) {
+  claim if named(term, name) is some(piece) and piece.kind is :choice(choice) {
+    every alternative in choice.alternatives {
+      every inner in in_force(alternative.terms) { waiting_for(term, name).has(inner) }
+    }
+  }
+}
+
+// Whether what was found is one of the pieces, if there are any, and none is due before it.
+spec fn is_due_first(found: Piece?, pieces: [Piece]) -> Bool {
+  first = found else return pieces == []
+  pieces.has(first) and every piece in pieces { first.window.last <= piece.window.last }
+}
+
 // Of the pieces that wait for the named one, the first of those that are due earliest.
 pub fn Term.due_next_after(self, name: Str) -> read Piece? {
   from self
+  claim is_due_first(result, waiting_for(self, name))
 
   match self {
     :nothing => none
@@ -502,7 +592,11 @@ pub fn Term.due_next_after(self, name: Str) -> read Piece? {
       :choice(choice) = piece.kind else return none
       due_first_among(choice.alternatives)
     }
-    :both(left, right) => left.due_next_after(name) else right.due_next_after(name)
+    :both(left, right) => if left.find(name) is none {
+      right.due_next_after(name)
+    } else {
+      left.due_next_after(name)
+    }
     :then(first, second) => if first.find(name) is none {
       second.due_next_after(name)
     } else {
@@ -514,6 +608,8 @@ pub fn Term.due_next_after(self, name: Str) -> read Piece? {
 
 // A choice is due before all that's inside it, so there's no need to look there.
 fn Term.due_first(self) -> read Piece? {
+  claim is_due_first(result, in_force(self))
+
   match self {
     :nothing => none
     :piece(piece) => piece
@@ -523,8 +619,15 @@ fn Term.due_first(self) -> read Piece? {
 }
 
 fn due_first_among(alternatives: [Alternative]) -> read Piece? {
+  claim is_due_first(result, alternatives.flat_map(each => in_force(each.terms)))
+
   var soonest: read Piece? = none
-  for alternative in alternatives { soonest = earlier(soonest, alternative.terms.due_first()) }
+  for index, alternative in alternatives {
+    invariant is_due_first(soonest, alternatives[..index].flat_map(each => in_force(each.terms)))
+
+    soonest = earlier(soonest, alternative.terms.due_first())
+  }
+
   soonest
 }
 
@@ -562,10 +665,14 @@ pub fn Term.rewrite(edit self, name: Str, replacement: Term) -> Bool {
     end_dates(old self).has(date) or end_dates(replacement).has(date)
   }
 
+  claim if named(old self, name) is some(gone) and stems_from(replacement, :piece(gone)) {
+    stems_from(self, old self)
+  }
+
   claim if named(old self, name) is some(gone)
-      and stems_from(replacement, :piece(gone))
+      and keeps_names(replacement, :piece(gone))
       and keeps_order(replacement, :piece(gone)) {
-    stems_from(self, old self) and keeps_order(self, old self)
+    keeps_names(self, old self) and keeps_order(self, old self)
   }
 
   claim every clause in clauses(self) {
