@@ -944,6 +944,7 @@ fn Deal.fix(edit self, piece: Piece, date: Date, markets: Markets) {
   prove times_named(@remainder, piece.name) >= 1
   prove history.times_closed(@history, piece.name) == 0
   prove not @prices.by_name.has(piece.name)
+  prove terms.has_fixing(@contract.terms, piece.name, formula)
   _ = @remainder.rewrite(piece.name, :nothing)
   @history.push(history.entry(piece, date, :fixed))
   @prices.request(piece.name, formula, date)
