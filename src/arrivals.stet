@@ -134,6 +134,7 @@ fn Journal.settled_after(self, date: Date, markets: Markets) -> Settled? {
   var replayed = Replay(@contract, @events, markets, @last_day)
   refused = Set.of(replayed.set_aside.map(aside => aside.line))
   accepted = @events.filter(event => not refused.has(event.line))
+  prove every event in @events { accepted.has(event) or not accepts(replayed, event.line) }
   day = try accepted.map(event => event.date).max()
   if day <= date { return none }
   if day < @last_day { replayed = as_of(day, @contract, @events, markets) }
