@@ -19,3 +19,8 @@
 2026-11-10 loma: Inés delivers 1,000 kg for second then third score 86
 2026-11-17 loma: Andes closes third
 2026-11-19 loma: Inés and Andes close third
+
+# Rain holds up two harvests. The first day that mirador asks for would leave no time to deliver wet.
+2026-11-19 esperanza: Luz and Andes extend second to 2026-12-22
+2026-11-19 mirador: Efraín and Nórdica extend process to 2026-12-20
+2026-11-20 mirador: Nórdica and Efraín extend process to 2026-12-05

@@ -6,12 +6,12 @@ To do next
   by 2026-11-22  esperanza: Andes must pay 4,878,000 COP for the 180 kg of 2026-10-28
   by 2026-11-27  loma: Andes must pay 11,892,000 COP for the 495.5 kg of 2026-10-28
   by 2026-11-29  loma: Andes must pay 96,000 COP for the 4 kg of 2026-10-30
-  by 2026-12-10  esperanza: Luz must deliver 750 kg for second
   by 2026-12-10  loma: Andes must pay 19,425,000 COP for the 750 kg of 2026-11-10
   by 2026-12-10  loma: Andes must pay 6,500,000 COP for the 250 kg of 2026-11-10
+  by 2026-12-22  esperanza: Luz must deliver 750 kg for second
 
 Open options
-  by 2026-11-25  mirador: Nórdica may choose washed or natural for process, or else washed applies
+  by 2026-12-05  mirador: Nórdica may choose washed or natural for process, or else washed applies
 
 Missed deadlines
   2026-10-31  palmera: Rosa missed the deadline for october, 79.5 kg short
@@ -22,6 +22,7 @@ Set aside
   line 12: base is closed: on 2026-11-12, Luz fixed base
   line 18: only 765 kg more fits in second
   line 20: closing third needs both Inés and Andes
+  line 25: process would hold up wet, which is due by 2026-12-20
 
 Contract esperanza: Luz sells to Andes
   Coffee: 1,250 kg agreed = 500 kg delivered + 750 kg outstanding
@@ -33,8 +34,9 @@ Contract esperanza: Luz sells to Andes
     2026-10-28  Luz finished delivering first
     2026-11-12  Luz fixed base
     2026-11-18  Andes paid 9,152,000 COP
+    2026-11-19  Luz and Andes extended second from 2026-12-10 to 2026-12-22
   Remainder:
-    second: Luz delivers 750 kg at base from 2026-11-01 by 2026-12-10
+    second: Luz delivers 750 kg at base from 2026-11-01 by 2026-12-22
 
 Contract mirador: Efraín sells to Nórdica
   Coffee: 5 kg agreed = 5 kg delivered + 0 kg outstanding
@@ -42,8 +44,9 @@ Contract mirador: Efraín sells to Nórdica
   So far:
     2026-10-12  Efraín delivered 5 kg for sample at 30,000 = 150,000 COP
     2026-10-12  Efraín finished delivering sample
+    2026-11-20  Efraín and Nórdica extended process from 2026-11-25 to 2026-12-05
   Remainder:
-    process: Nórdica chooses by 2026-11-25
+    process: Nórdica chooses by 2026-12-05
       either washed {
         wet: Efraín delivers 400 kg at 27,000 by 2026-12-20
       }
