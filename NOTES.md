@@ -5,6 +5,7 @@
   longer counts", but rule 6 says that whoever misses one is named and still owes what was due. Rule 6
   is kept: the miss stays on record, and no `until` calls that delivery off, even if it isn't begun. In
   all else the new day counts, so the delivery is no longer overdue, and can be missed a second time.
+  So rule 11 is read as being about the deadline that stood on the day of a miss.
 
 ## Rules that must always hold
 1. Only the party who holds a choice can exercise it, only once, and only within its window.

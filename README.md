@@ -43,7 +43,7 @@ pieces. Square brackets mark what may be left out.
 |-|-|
 | `both A and B [and …]` | All of them, in any order. |
 | `A then B [then …]` | B waits until nothing remains of A. |
-| `A until DATE`, `A until MARKET above N`, `A until MARKET below N` | At the end of that day, A's choices are withdrawn, its prices are fixed, and its deliveries are called off, unless they're begun or overdue. |
+| `A until DATE`, `A until MARKET above N`, `A until MARKET below N` | At the end of that day, A's choices are withdrawn, its prices are fixed, and its deliveries are called off, unless they're begun or have been overdue. |
 
 To mix these, use braces, as in `both A and { B then C }`. Line breaks don't matter, and `#` begins a
 comment. A window includes both of its days, and opens at the signing if it has no `from`. Prices are
@@ -104,6 +104,27 @@ overdue or not yet open. It needs both the grower and the buyer, in either order
 before the signing. That weight leaves the amount agreed, the delivery takes no more lots, and what
 waited only for it gets its turn. Its lots, its bills and any miss on record stay.
 
+### Agreeing on more time
+
+    2026-11-19 esperanza: Luz and Andes extend second to 2026-12-22
+
+This gives a new deadline to any delivery, choice or fixing that's in force, even one that's waiting or
+not yet open, as often as the parties like. The names come in either order. Nothing else moves: no
+opening day, no other deadline and no `until`. The line is set aside with the first reason that fits:
+
+| If | The reason |
+|-|-|
+| it doesn't name both the grower and the buyer, as in `Andes extends first to DATE` | `extending first needs both Luz and Andes` |
+| it's dated before the signing, or the piece is closed or absent | the one that a closing gets |
+| the new day isn't after the present deadline, or is before the line's own date | `first can't be extended to 2026-10-20` |
+| the new day is after the deadline of a piece that waits for this one, or on it when this one is a choice or a fixing | `first would hold up second, which is due by 2026-11-15`, with the one that's due earliest, and of those the first written |
+
+So extend the last of several stages first. The pieces in a choice's alternatives wait for it too, and
+can't be extended until they're in force.
+
+**Agree by the old deadline.** A right that has lapsed is closed. An overdue delivery can still be
+extended, but its miss stays on record, no `until` calls it off, and it can be missed again.
+
 ### Lines that are entered late
 
 A late line, such as a weighing ticket, counts as if it had been entered on time, unless it would
@@ -138,19 +159,20 @@ does, are about one step of one contract.
 
 **The contract**
 - No two pieces of a contract share a name, and only its grower has deliveries.
-- What remains has the parties, windows, margins, prices and bonuses that were signed, and no piece gets
-  ahead of one that it was signed to wait for.
+- What remains has the parties, opening days, margins, prices and bonuses that were signed, and the
+  deadlines that were last agreed. No piece gets ahead of one that it was signed to wait for.
 
 **Events**
 - Each line that isn't blank or a comment is applied, set aside or counted as later, exactly once. It's
   counted as later just if it can be read and is dated after the report's day. An event is applied
   only to the contract that it names.
 - An event that a contract refuses leaves that contract as it was.
-- A choice or a fixing is accepted only from the holder that was signed, once, and within the signed
-  window. It's always accepted then, if it's still open, its turn has come and, for a choice, the
+- A choice or a fixing is accepted only from the holder that was signed, once, and within its window
+  as last agreed. It's always accepted then, if it's still open, its turn has come and, for a choice, the
   alternative exists. A choice brings in the alternative that was asked for, apart from what ran only
   until an earlier day. If no `until` in force is past its date, no event brings in one that is.
-- A holder whose fixing is accepted is never on record for letting that right lapse.
+- A holder whose choice or fixing is accepted is never on record for letting that right lapse, and no
+  right lapses before a day that it was extended to.
 - An unused right stays open until its last day is over, unless an `until` around it takes effect.
 - A lot for one delivery is accepted exactly when it's the grower's, it keeps the delivery within its
   signed weight plus its margin, and the delivery is either in force, open and in its turn, or finished
@@ -159,6 +181,11 @@ does, are about one step of one contract.
 - A closing is accepted exactly when it names the grower and the buyer, isn't before the signing, and is
   for an unfinished delivery in force. It calls off just what's outstanding, and changes no lot, bill or
   miss.
+- An extension is accepted exactly when it names the grower and the buyer, isn't before the signing, and
+  is for a piece in force, with a new day that's after its deadline, hasn't passed and holds up no piece
+  that waits for it. That day becomes the deadline. No other piece, and no lot, bill, price or miss,
+  changes, and a delivery that no `until` could call off still can't be.
+- A deadline moves only to a later day, which an event of that contract asks for in both parties' names.
 
 **Late lines**
 - A line is too late only if it's dated before an event that's above it. It then reaches no contract and
@@ -175,7 +202,7 @@ does, are about one step of one contract.
 - A delivery remains, and so can miss its deadline, only while its lots are short by more than its margin.
 - A delivery that's begun is still owed, or within its margin, unless both parties have closed it.
 - The end of a day leaves each delivery owed in full, unless an `until` takes effect before it's begun
-  or overdue.
+  or missed.
 
 **Prices and bills**
 - Every quote comes from a line of the events, and a market's first quote for a day stands, leaving out
@@ -215,6 +242,7 @@ does, are about one step of one contract.
 - That an `until` keeps the date or limit and the pieces that it was signed with, and removes all that
   it should, that the right default comes into force, and that a waiting piece gets its turn as soon as
   it should.
+- Which piece is named when an extension would hold up several that are due on the same day.
 - That a bill gets the days to pay of its own contract.
 - The reasons for setting a line aside, and the report's lists, order and wording, including the names
   that it prints.
@@ -223,8 +251,9 @@ does, are about one step of one contract.
   and that parties who deliver and pay what each day's report asks aren't blamed for those.
 
 The tests compare the report with a separate, plain model on made-up seasons. Those have up to three
-contracts and two markets, lots at the edges of a margin, shared lots, closings, late and shuffled lines,
-second quotes, unreadable lines, and events from before the signing and after the report's day.
+contracts and two markets, lots at the edges of a margin, shared lots, closings, extensions, late and
+shuffled lines, second quotes, unreadable lines, and events from before the signing and after the
+report's day.
 
 That the sums fit in 64 bits, that no two contracts share a name, and that each share that was worked out
 for a lot is accepted, are checked at run time.
