@@ -153,9 +153,11 @@ lots and a few quotes late, takes a few seconds. Thousands of late lines in one 
 
 ## What's proved
 
-The proofs start from the contracts and event lines as they were read, and end at the state that the
-report is written from. Each is about one run. Those on what's accepted, and on what the end of a day
-does, are about one step of one contract.
+Three limits apply to all of these rules:
+- They start from the files as they were read, and stop before the report is worded.
+- Each rule is about one run. That a price stays the same after more lines are added is only tested.
+- The rules on what's accepted are about an event that reaches its contract. A line that's entered too
+  late never does, even if it's dated in time. That no other event is held back is only tested.
 
 **The contract**
 - No two pieces of a contract share a name, and only its grower has deliveries.
@@ -167,10 +169,11 @@ does, are about one step of one contract.
   counted as later just if it can be read and is dated after the report's day. An event is applied
   only to the contract that it names.
 - An event that a contract refuses leaves that contract as it was.
-- A choice or a fixing is accepted only from the holder that was signed, once, and within its window
-  as last agreed. It's always accepted then, if it's still open, its turn has come and, for a choice, the
-  alternative exists. A choice brings in the alternative that was asked for, apart from what ran only
-  until an earlier day. If no `until` in force is past its date, no event brings in one that is.
+- A choice or a fixing is accepted exactly when it's from the holder, within its window as last agreed,
+  in its turn, and not already used or ended. A choice must also name one of its alternatives.
+- A choice brings in the alternative that was asked for, apart from what ran only until an earlier day.
+- No event brings in an `until` whose date has passed, provided that the earlier ones ended on time.
+  That they did is only tested.
 - A holder whose choice or fixing is accepted is never on record for letting that right lapse, and no
   right lapses before a day that it was extended to.
 - An unused right stays open until its last day is over, unless an `until` around it takes effect.
@@ -183,21 +186,23 @@ does, are about one step of one contract.
   miss.
 - An extension is accepted exactly when it names the grower and the buyer, isn't before the signing, and
   is for a piece in force, with a new day that's after its deadline, hasn't passed and holds up no piece
-  that waits for it. That day becomes the deadline. No other piece, and no lot, bill, price or miss,
-  changes, and a delivery that no `until` could call off still can't be.
+  that waits for it.
+- An extension makes that day the deadline, and changes no other piece, lot, bill, price or miss. A
+  delivery that's begun or was overdue stays safe from an `until`.
 - A deadline moves only to a later day, which an event of that contract asks for in both parties' names.
 
 **Late lines**
 - A line is too late only if it's dated before an event that's above it. It then reaches no contract and
   no market, and has no say in how the lines below it are judged.
-- When a contract is compared with and without a line, every event that it accepted is looked at. The
-  line passes just if none of them is set aside and each settled price is as much as it was. Finding
-  the contracts to compare, and the prices that are settled, is only tested.
+- A late line mustn't undo an accepted event or change a settled price. Only the comparison is proved:
+  given a contract with and without the line, it finds any such change, and no other. Finding the
+  contracts and prices to compare, and setting the line aside when it does harm, are only tested.
 
 **Kilograms**
 - A contract's delivered and outstanding kilograms add up to the amount agreed. That's the amount
-  signed, plus the alternatives that came into force, less what was called off, with each finished
-  delivery at the weight of its lots. An accepted lot adds exactly its weight to what's delivered.
+  signed, plus the alternatives that came into force, less what was called off. A finished delivery
+  counts at the weight of its lots.
+- An accepted lot adds exactly its weight to what's delivered.
 - No delivery's lots come to more than its signed weight plus its margin.
 - A delivery remains, and so can miss its deadline, only while its lots are short by more than its margin.
 - A delivery that's begun is still owed, or within its margin, unless both parties have closed it.
@@ -223,7 +228,7 @@ does, are about one step of one contract.
   that's due, or let a right lapse in their turn, apart from what an `until` calls off. Nothing else
   adds a miss, and none is removed.
 - A payment counts as in time just if it's made by the bill's due date, and a bill that's raised at the
-  end of a day isn't due on that day.
+  end of a day isn't due on that day. That each bill gets the right due date is only tested.
 - The list of missed deadlines gets one item, with its date, for each miss on record and each bill that
   wasn't paid in time.
 
@@ -243,10 +248,11 @@ does, are about one step of one contract.
   it should, that the right default comes into force, and that a waiting piece gets its turn as soon as
   it should.
 - Which piece is named when an extension would hold up several that are due on the same day.
-- That a bill gets the days to pay of its own contract.
+- That a bill gets its own contract's days to pay, counted from the right day.
 - The reasons for setting a line aside, and the report's lists, order and wording, including the names
   that it prints.
 - That what the report lists can be done on the day that it gives, unless a later quote ends it.
+  Before the signing, "To do next" can leave out a delivery: see bug 2 in [REVIEWS.md](REVIEWS.md).
 - That a report for a later day, on the same files, keeps each fixed price, bill and missed deadline,
   and that parties who deliver and pay what each day's report asks aren't blamed for those.
 
