@@ -79,3 +79,79 @@ due by 2026-10-31.
    late lot set aside, as README.md warns.
 9. **A repeated or cut line gets no warning.** A lot that's entered twice is billed twice if it fits. A
    file that's cut at `score 8` gives a lot with no bonus.
+
+## 2027-01-08, a second review, at 1fe573b
+
+One more bug was found, which is a slow run. No weight, price or bill broke the written rules. The code
+hasn't changed since the first review, so bugs 1 and 2 are still open. The numbers go on from that review's.
+
+**What I tried,** through the built program:
+- 10,000 random seasons of two or three contracts that share two markets, with late lines and second
+  quotes, across a leap day. Each was reported on three days, and compared with a day-by-day model that I
+  wrote in Python. They agreed on every weight, price, bill, due date, miss, listed delivery and option,
+  accepted event and too-late line. About 1,270 of those last were quotes. I didn't compare the deliveries
+  that are listed before the signing, because of bug 2.
+- The 2,500 of those seasons that have no extension, against a build from before extensions (a2145e3).
+  The reports were the same, byte for byte.
+- What one party can gain by holding back or back-dating, refused lines that come to fit, and typing slips.
+- Pieces that are named like keywords, a remainder fed back in as terms, swapped files, UTF-16 and Latin-1,
+  and a file of 300 MB.
+- Large seasons with years of old quotes, with the payments last, with the newest line first, and with a
+  mistyped year.
+
+### Bug 3: one mistyped year makes a busy contract take six minutes
+
+Here is one contract with 20 lots a day, each paid at once, all in date order. One line above them has
+2062 for 2026.
+
+    echo 'contract big grower Luz buyer Andes signed 2026-01-01 payment within 30 days
+      crop: Luz delivers 500,000 kg at 24,000 by 2026-12-31' > contracts
+    echo '2062-01-01 big: Andes pays 2,400,000' > events
+    awk 'BEGIN { for (m = 1; m <= 10; m++) for (d = 1; d <= 25; d++) for (n = 1; n <= 20; n++) {
+      printf "2026-%02d-%02d big: Luz delivers 100 kg for crop\n", m, d
+      printf "2026-%02d-%02d big: Andes pays 2,400,000\n", m, d } }' >> events
+    tmp/main contracts events --on 2026-11-01
+
+- **Right:** a report in seconds. Without the first line it takes 0.07 s. README.md says that thousands of
+  late lines in one contract "take longer", but this user entered every line on time and made one slip.
+  The report is also the only thing that would show her the slip.
+- **It did:** printed nothing for 384 s. A mistyped line that's refused is slow too: with
+  `2062-01-01 big: Luz delivers 100 kg for al`, which names no piece, a like file of 3,000 lots took 44 s,
+  against 0.03 s. It takes a very busy contract, such as a whole cooperative's sale: 1,000 lots took 3 s.
+
+### For the owner to decide
+
+These follow the written rules, but could hurt someone. `first` is 500 kg at 24,000 that's due by
+2026-10-31, unless it says otherwise, and payment is within 10 days.
+
+10. **A refused line can come back, and count twice with no warning.** An advance of 2,400,000 on 10-06 is
+    set aside, so the clerk enters it again after the lot of 100 kg on 10-08. Then a ticket for 100 kg on
+    10-05 arrives. Now both payments count, nothing is set aside, and the grower is shown as paid in full,
+    though she's owed 2,400,000. A refused lot can come back in the same way. README.md warns only that a
+    refused line can make another too late.
+11. **A grower can get out of a contract by holding back ten grams.** The buyer's choice between 400 kg
+    and 300 kg waits for a sample of 5 kg, and has no `otherwise`. She delivers 4.99 kg. His choice is set
+    aside as waiting, and then closes. She owes 0.01 kg, and is named only for that.
+12. **A price can be picked with hindsight, a month after the right lapsed.** She delivers on 10-01, and
+    her fixing lapses on 10-31 at 20,000. On 12-01, with the bill still unpaid, a fixing that's dated 10-05
+    is appended, when the quote was 30,000. The bill goes from 10,000,000 to 15,000,000, and her lapse
+    is gone. Nothing in the report says that the line was late.
+13. **A late ticket gets the buyer named for a bill that he paid in time.** He pays for the 100 kg of 10-10
+    on 10-18, as the report asks. A ticket for 100 kg on 10-01 then arrives, and he pays for it on 10-25.
+    His first payment moves to the older bill, so he's named for both.
+14. **A closing can cost the grower a lot that she delivered in time,** as an extension does in case 1. With
+    400 kg on record, they close `first` on 11-02. Her ticket of 10-20 for the last 100 kg then "would undo"
+    the closing. It isn't billed, and she's still named.
+15. **A mistyped market in a contract means that the grower's lots are never billed.** With `fixes FCN` for
+    FNC, she delivers and fixes. A year later all four lists say `none`. Only the contract's own part says
+    that 500 kg is waiting for a price.
+16. **A quote with last year's date vanishes.** `2025-10-05 market FNC 30,000` is neither set aside nor
+    mentioned. She fixes on 2026-10-05, and gets the next day's 20,000.
+17. **A grower can be named for a stage that never had its turn.** `first` runs `until 2026-10-31`, and
+    `second` waits for it and is due that same day. She lets `first` be called off, as she may. Her lot of
+    10-31 for `second` is set aside as waiting, and she's named for `second`.
+18. **A slip in an extension gets a hint to close the delivery.** `Luz and Andes extends first to …` gets
+    ``expected `close`, but found `extends` ``, with no word of `extend`.
+19. **Some ordinary ways to build the file are slow,** for 5,000 contracts and 80,000 lots that take 1 s in
+    date order. With 23 years of daily quotes at the top it took 11 s, with 80,000 payments below the lots
+    12 s, and with both 60 s. With the newest line first it took 31 s. The reports were the same.
