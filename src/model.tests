@@ -94,6 +94,7 @@ pub type Model {
   today: Int = 0,
   pub terms: Text = "",
   pub acts: List<(Act, Bool)> = [],  // each event, and whether it fitted
+  pub needless: List<Int> = [],      // which of them close or extend a delivery that had finished
 }
 
 // The season runs over the end of a month and of a year.
@@ -266,6 +267,10 @@ fn Model.begin_day(edit self, day: Int) {
 }
 
 fn Model.live(edit self, act: Act) {
+  if act.deed is :close(id, _) | :extend(id, _, _) and @pieces[id].finished_on is not none {
+    @needless.push(@acts.size)
+  }
+
   fits = @attempt(act)
   @acts.push((act, fits))
   if not fits { return }

@@ -1,5 +1,7 @@
 // Agreements that a late line makes needless.
+import random
 import ./helpers { reasons, report_on, unfolded }
+import ./report
 
 const one_delivery = """
   contract loma
@@ -216,4 +218,26 @@ test "a late quote can make an agreement needless, whose day still counts" {
     "3: first is closed: on 2026-10-12, Luz finished delivering first",
     "6: entered too late: it would change a fixed price of finca",
   ]
+}
+
+test "punctual lots are all billed, whatever was agreed before their tickets came" (seed: u64) {
+  var rng = random.new(seed), lines = List<Text>()
+  total = 490 + rng.below(21)
+  var left = total
+  while left > 0 {
+    kg = min(left, 1 + rng.below(600))
+    lines.push("2026-10-{10 + rng.below(10)} finca: Luz delivers {kg} kg for first")
+    left -= kg
+  }
+
+  for _ in 0..1 + rng.below(3) {
+    date = ["2026-10-20", "2026-10-31", "2026-11-02"][rng.below(3)]
+    agreement = ["close first", "extend first to 2026-11-{10 + rng.below(3)}"][rng.below(2)]
+    lines.push("{date} finca: Luz and Andes {agreement}")
+  }
+
+  rng.shuffle(edit lines)
+  book = unfolded("tolerance 2 percent {first}", lines.join("\n"), "2026-11-20")
+  expect book.deals[0].account.billed() == total * 24_000
+  expect not report.text(book).contains("Luz missed")
 }

@@ -116,10 +116,10 @@ pub fn Season.on_time(self) -> Season {
 
 // Works out the fates and the models for the lines in the order that they arrived. This is slow.
 pub fn Season.judged(self) -> Season {
-  var judged = copy self, kept = List<Int>()
+  var judged = copy self, kept = List<Int>(), made_needless = List<Int>()
   for index, line in @lines {
     if line.news is none { continue }
-    reason = @why_too_late(index, kept)
+    reason = @why_too_late(index, kept, edit made_needless)
     if reason is none { kept.push(index) }
     if line.day > @today { continue }
     judged.lines[index].fate = if reason is some(why) { :too_late(why) } else { :refused }
@@ -134,8 +134,9 @@ pub fn Season.judged(self) -> Season {
   judged
 }
 
-// A contract as of some day, with the positions of the events and the quotes that counted.
-data Run { plain: Model, accepted: List<Int>, quoted: List<Int> }
+// A contract as of some day, with the positions of the events and the quotes that counted, and of
+// the agreements that came after their delivery had finished.
+data Run { plain: Model, accepted: List<Int>, quoted: List<Int>, needless: List<Int> }
 
 fn Season.run(self, contract: Int, kept: [Int], day: Int) -> Run {
   var quotes = Quotes(), quoted = List<Int>(), own = List<(Int, Act)>()
@@ -156,25 +157,33 @@ fn Season.run(self, contract: Int, kept: [Int], day: Int) -> Run {
     if fits { accepted.push(own[at].0) }
   }
 
-  Run { plain, accepted, quoted }
+  Run { plain, accepted, quoted, needless: plain.needless.map(at => own[at].0) }
 }
 
-fn Season.why_too_late(self, index: Int, above: [Int]) -> Text? {
+// If the line isn't too late, the agreements that it makes needless are added to `made_needless`.
+fn Season.why_too_late(self, index: Int, above: [Int], edit made_needless: List<Int>) -> Text? {
   line = @lines[index]
   last_day = try above.map(at => @lines[at].day).max()
-  var undone = List<Int>(), repriced = List<Text>()
+  var undone = List<Int>(), needless = List<Int>(), repriced = List<Text>()
   for contract, plain in @models {
     if line.news is some(:act(owner, _)) and owner != contract { continue }
     accepted = @run(contract, above, last_day).accepted
-    latest = accepted.map(at => @lines[at].day).max() else continue
+    settling = accepted + made_needless.filter(at => @lines[at].subject == "{plain.name}:")
+    latest = settling.map(at => @lines[at].day).max() else continue
     if line.day >= latest { continue }
     after = @run(contract, above + [index], latest)
-    undone += accepted.filter(at => not after.accepted.has(at))
+    needless += accepted.filter(at => after.needless.has(at))
+    undone += accepted.filter(at => not after.accepted.has(at) and not after.needless.has(at))
     for id, price in @run(contract, above, latest).plain.prices() {
       if price is not none and after.plain.prices()[id] != price { repriced.push(plain.name) }
     }
   }
 
   if undone.min() is some(at) { return "entered too late: it would undo line {at + 1}" }
-  "entered too late: it would change a fixed price of {try repriced.first()}"
+  if repriced.first() is some(name) {
+    return "entered too late: it would change a fixed price of {name}"
+  }
+
+  made_needless += needless
+  none
 }
