@@ -20,7 +20,8 @@
 7. If I fix within my window and in my turn, I'm never named for letting it lapse, unless my line is
    entered too late.
 8. A back-dated line that's appended never undoes an accepted event, or changes a price that was fixed
-   by the day of that contract's latest one.
+   by the day of that contract's latest one. It may make an extension or a closing needless, whose day
+   still counts.
 9. A late line that does neither counts just as if it had been entered on time.
 10. No delivery takes more than its signed weight plus its margin.
 11. I'm never named for a delivery whose accepted lots were within its margin by its deadline.
@@ -28,6 +29,7 @@
 13. A deadline moves only if we both agree, and only to a later day.
 14. If I use my right in my turn and by its new day, I'm never named for letting it lapse, unless my
     line is entered too late.
+15. My late ticket is never refused just because it makes an extension or a closing needless.
 
 ## Other rules
 - A contract has one grower and one buyer. Only the grower delivers and only the buyer pays, and
@@ -55,6 +57,8 @@
 - A refused line stays among the lines above, so a late line that would make it fit, and so undo another
   event, is too late. A quote for the very day of a contract's latest event is never too late for that
   contract, even if it swaps which of two such events is accepted.
+- Any late line, even a quote, can make an agreement needless, by making a refused lot fit. An agreement
+  that was never accepted settles no price, even if it was refused because its delivery had finished.
 - Each lot raises a bill, and the buyer's payments go to the oldest bills first. Half a peso rounds up.
   A lot with no score earns no bonus.
 - A bill that's raised at the end of a day, when a right to fix ends unused, is due on the next day at

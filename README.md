@@ -140,9 +140,16 @@ accepts from those lines, and in that contract it would do one of these:
 Such a line is set aside, and counts for no contract. That doesn't depend on `--on`, though a line
 that's dated after the report's day is only counted. One that's refused anyway keeps its usual reason.
 
-**Remove a mistyped line,** rather than just entering it again below. Though it's set aside, it stays
-among the lines above, and can make another too late. If a payment is mistyped as too much, a late lot
-that makes it fit would undo the correct payment, and so that lot is set aside.
+An extension or a closing is **needless**, and doesn't count as undone, if with the late line its
+delivery was already finished by its lots. So a ticket of 10-27 for all of `first` counts, though they
+extended `first` on 10-28. The agreement is then set aside with its usual reason, `first is closed: on
+2026-10-27, Luz finished delivering first`. Its day still counts in finding the contract's latest event,
+so the prices that it settled stay settled.
+
+**Remove any refused line before you enter it again.** Though it's set aside, it stays among the lines
+above, and a late ticket can make both count. An advance that's entered again after the first lot is
+then shown as paid twice. A refused line can also make another too late. If a payment is mistyped as too
+much, a late lot that makes it fit would undo the correct payment, and so that lot is set aside.
 
 **The limit:** the command saves nothing, so a report settles nothing. A default, or a price that's
 taken from a lapse, an `until` or a later quote, can still move until an event of that contract settles

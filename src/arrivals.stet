@@ -11,11 +11,20 @@ pub type Arrivals { journals: Map<Text, Journal>, markets: Markets = Markets.new
   claim every name, journal in @journals { journal.contract.name == name }
 
 // One contract's events. Those that it refuses are kept, since a late line may make them fit.
-type Journal { contract: read Contract, events: List<Event> = [], last_day: Date }
+type Journal {
+  contract: read Contract,
+  events: List<Event> = [],
+  last_day: Date,
+  made_needless: Set<Int> = Set(),  // agreements that were accepted until a late line came
+}
   claim every event in @events { event.contract == @contract.name and event.date <= @last_day }
 
-// The lines that a contract accepts, and its prices as of the day of the latest one.
+// The lines that a contract accepts, and its prices as of the day of its latest event. That may be
+// an agreement that was made needless, so that the prices which it settled stay settled.
 data Settled { day: Date, lines: Set<Int>, prices: Prices }
+
+// What a late quote would do to one contract.
+data Effect { contract: Text, harm: Harm?, made_needless: List<Int> }
 
 // Why a line is too late.
 pub type Harm = undoes(line: Int) | reprices(contract: Text)
@@ -63,6 +72,7 @@ fn Journal.admit(edit self, event: Event, markets: Markets) -> Harm? {
   if @settled_after(event.date, markets) is some(settled) {
     after = as_of(settled.day, @contract, @events + [event], markets)
     if settled.harm_in(after) is some(harm) { return harm }
+    @made_needless.extend(settled.needless_in(after))
   }
 
   @last_day = max(@last_day, event.date)
@@ -71,29 +81,35 @@ fn Journal.admit(edit self, event: Event, markets: Markets) -> Harm? {
 }
 
 fn Arrivals.admit_quote(edit self, quote: Quote) -> Harm? {
-  harm = foremost(@harms_of(quote))
-  if harm is none { _ = @markets.publish(quote.market, quote.date, quote.price) }
-  harm
+  effects = @effects_of(quote)
+  if foremost(effects.filter_map(effect => effect.harm)) is some(harm) { return harm }
+  _ = @markets.publish(quote.market, quote.date, quote.price)
+  for effect in effects {
+    @journals[effect.contract].made_needless.extend(effect.made_needless)
+  }
+
+  none
 }
 
-// What the quote would do to each contract that it harms, in the order of the contracts file.
-fn Arrivals.harms_of(self, quote: Quote) -> List<Harm> {
+// What the quote would do to the contracts that it's late for, in the order of the contracts file.
+fn Arrivals.effects_of(self, quote: Quote) -> List<Effect> {
   claim result.is_empty()
     or any _, journal in @journals { journal.events.any(event => quote.date < event.date) }
 
   if @journals.all((_, journal) => journal.last_day <= quote.date) { return [] }
-  var quoted = copy @markets, harms = List<Harm>()
+  var quoted = copy @markets, effects = List<Effect>()
   if not quoted.publish(quote.market, quote.date, quote.price) { return [] }
   previous = @markets.quoted_days(quote.market).filter(day => day < quote.date).max()
   gap = Gap { previous, quote }
-  for _, journal in @journals {
+  for name, journal in @journals {
     if not gap.may_matter_to(journal) { continue }
     settled = journal.settled_after(quote.date, @markets) else continue
     after = as_of(settled.day, journal.contract, journal.events, quoted)
-    if settled.harm_in(after) is some(harm) { harms.push(harm) }
+    made_needless = settled.needless_in(after)
+    effects.push(Effect { contract: name, harm: settled.harm_in(after), made_needless })
   }
 
-  harms
+  effects
 }
 
 // The lowest line that's undone, or else the first contract that's repriced.
@@ -114,7 +130,11 @@ spec fn accepts(replayed: Replay, line: Int) -> Bool {
   replayed.set_aside.all(aside => aside.line != line)
 }
 
-// What the contract has settled, if it accepts an event from after the date.
+spec fn undoes(replayed: Replay, line: Int) -> Bool {
+  replayed.set_aside.any(aside => aside.line == line and not aside.is_needless)
+}
+
+// What the contract has settled, if its latest event is from after the date.
 fn Journal.settled_after(self, date: Date, markets: Markets) -> Settled? {
   claim if result is some(settled) {
     date < settled.day and @events.any(event => event.date == settled.day)
@@ -130,12 +150,18 @@ fn Journal.settled_after(self, date: Date, markets: Markets) -> Settled? {
     }
   }
 
+  // Nor is the day of an agreement that was made needless.
+  claim every event in @events {
+    if @made_needless.has(event.line) { event.date <= (result?.day else date) }
+  }
+
   if @last_day <= date { return none }
   var replayed = Replay(@contract, @events, markets, @last_day)
   refused = Set.of(replayed.set_aside.map(aside => aside.line))
   accepted = @events.filter(event => not refused.has(event.line))
   prove every event in @events { accepted.has(event) or not accepts(replayed, event.line) }
-  day = try accepted.map(event => event.date).max()
+  needless = @events.filter(event => @made_needless.has(event.line))
+  day = try (accepted + needless).map(event => event.date).max()
   if day <= date { return none }
   if day < @last_day { replayed = as_of(day, @contract, @events, markets) }
   Settled { day, lines: Set.of(accepted.map(event => event.line)), prices: replayed.deal.prices }
@@ -143,27 +169,36 @@ fn Journal.settled_after(self, date: Date, markets: Markets) -> Settled? {
 
 // `after` is the contract on the same day, with one more line.
 fn Settled.harm_in(self, after: Replay) -> Harm? {
-  // The line is harmless just if each event is still accepted, and each fixed price is as much.
+  // The line is harmless just if each event is accepted or needless, and each fixed price is as
+  // much.
   claim (result is none)
-    == ((every line in @lines { accepts(after, line) }) and every name, price in @prices.by_name {
-      if price.fixed is some(fixed) {
-        after.deal.prices.per_kg(:fixed_by(name)) == fixed.quote + price.formula.premium
-      }
-    })
+    == ((every line in @lines { not undoes(after, line) })
+      and every name, price in @prices.by_name {
+        if price.fixed is some(fixed) {
+          after.deal.prices.per_kg(:fixed_by(name)) == fixed.quote + price.formula.premium
+        }
+      })
 
   // The reason names the lowest line that's undone, if any is.
-  claim if result is some(:undoes(line)) { @lines.has(line) and not accepts(after, line) }
+  claim if result is some(:undoes(line)) { @lines.has(line) and undoes(after, line) }
   claim every line in @lines {
-    accepts(after, line) or (result is some(:undoes(lowest)) and lowest <= line)
+    not undoes(after, line) or (result is some(:undoes(lowest)) and lowest <= line)
   }
 
-  undone = after.set_aside.map(aside => aside.line).filter(line => @lines.has(line))
-  if undone.min() is some(line) { return :undoes(line) }
+  undone = after.set_aside.filter(aside => @lines.has(aside.line) and not aside.is_needless)
+  if undone.map(aside => aside.line).min() is some(line) { return :undoes(line) }
   is_repriced = @prices.by_name.any((name, price) => {
     price.fixed is not none and after.deal.prices.per_kg(:fixed_by(name)) != price.per_kg()
   })
 
   if is_repriced { :reprices(after.deal.contract.name) } else { none }
+}
+
+// The accepted agreements that the one more line makes needless.
+fn Settled.needless_in(self, after: Replay) -> List<Int> {
+  after.set_aside
+    .filter(aside => @lines.has(aside.line) and aside.is_needless)
+    .map(aside => aside.line)
 }
 
 // A new quote, and the day of its market's last one before it.

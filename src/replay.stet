@@ -11,7 +11,7 @@ import ./terms { Contract, is_caught_up }
 // Where a contract stands on a day, and the events that it has refused.
 pub data Replay { deal: Deal, set_aside: List<SetAside> }
 
-pub data SetAside { line: Int, reason: Text }
+pub data SetAside { line: Int, reason: Text, is_needless: Bool = false }
 
 pub spec fn times_listed(listed: [Event], line: Int) -> Int {
   listed.count(event => event.line == line)
@@ -167,7 +167,13 @@ fn apply_all(
     }
 
     deal.apply(event, markets) catch refusal {
-      set_aside.push(SetAside { line: event.line, reason: refusal.reason })
+      is_needless = is_needless_in(deal, event)
+      set_aside.push(SetAside { line: event.line, reason: refusal.reason, is_needless })
     }
   }
+}
+
+// Whether the event extends or closes a delivery that its lots have already finished.
+fn is_needless_in(deal: Deal, event: Event) -> Bool {
+  event.action is :extend(name, _, _) | :close(name, _) and deal.finished.has(name)
 }

@@ -1,6 +1,7 @@
 import ./helpers { day, remainder, unfolded }
 import ./model
 import ./parser
+import ./replay { SetAside }
 import ./season { Season }
 import ./terms { Term }
 
@@ -187,7 +188,10 @@ test "a back-dated line that's appended undoes no event, and changes no settled 
       accepted = above.accepted_by(plain)
       latest = accepted.map(index => above.lines[index].day).max() else continue
       if appended.day >= latest { continue }
-      expect Set.of(drawn.accepted_by(plain)).has_all(Set.of(accepted))
+      for aside in unfolded_on(drawn, 100).set_aside {
+        if accepted.has(aside.line - 1) { expect drawn.is_needless(aside) }
+      }
+
       expect drawn.fixed_prices(plain, latest).has_all(above.fixed_prices(plain, latest))
     }
   }
@@ -199,6 +203,13 @@ fn Season.accepted_by(self, plain: model.Model) -> List<Int> {
   List
     .filled_by(@lines.size, index => index)
     .filter(index => @lines[index].subject == "{plain.name}:" and not refused.has(index))
+}
+
+// Whether the line is an extension or a closing, and is set aside since its delivery had finished.
+fn Season.is_needless(self, aside: SetAside) -> Bool {
+  @lines[aside.line - 1].news is some(:act(_, act))
+    and act.deed is :extend(id, _, _) | :close(id, _)
+    and aside.reason.ends_with("finished delivering p{id}")
 }
 
 // As in "Price p0: 104".
