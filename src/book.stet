@@ -184,6 +184,16 @@ fn Book.sort_line(
   // A line that's too late reaches no contract and no market.
   claim Arrivals.admit returned none or identical(inbox, old inbox)
 
+  // One that's dated more than 180 days ahead isn't judged, and has no say in how the others are.
+  claim if events.parse_line(text, line) returns parsed
+      and parsed.date() is some(date)
+      and date.day_number() > @today.day_number() + 180 {
+    Arrivals.admit never called
+      and identical(above, old above)
+      and identical(inbox, old inbox)
+      and @set_aside == old @set_aside
+  }
+
   // No other quote appears or changes.
   claim every market: Text {
     every date: Date {

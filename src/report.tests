@@ -108,8 +108,13 @@ test "the lists allow for an until that's sure to come first" {
   ]
 }
 
-test "the report agrees with a plain model" (seed: u64) {
-  drawn = Season(seed).judged()
+test "the report agrees with a plain model" (seed: u64) { expect_as_modeled(Season(seed).judged()) }
+
+test "the report agrees with a plain model when some dates are mistyped" (seed: u64) {
+  expect_as_modeled(Season(seed).mistyped(seed).judged())
+}
+
+fn expect_as_modeled(drawn: Season) {
   state = unfolded_on(drawn, drawn.today)
   expect state.set_aside.map(aside => aside.line) == drawn.set_aside_lines()
   expect state.set_aside.all(aside => not aside.reason.is_blank())
@@ -149,6 +154,30 @@ test "the lines that are set aside change nothing, and the rest count as if on t
   without = Season { ..drawn, lines: drawn.lines.filter(line => not line.is_set_aside()) }.on_time()
   expect text(Book { ..unfolded_on(drawn, drawn.today), set_aside: [] })
     == text(unfolded_on(without, drawn.today))
+}
+
+test "a line that's dated over 180 days ahead changes nothing but \"Not applied yet\"" (seed: u64) {
+  drawn = Season(seed).mistyped(seed)
+  var without = copy drawn
+  for edit line in without.lines {
+    if line.day > drawn.today + 180 { line.text = "" }
+  }
+
+  expect applied_part(drawn) == applied_part(without)
+  notice = text(unfolded_on(drawn, drawn.today)).lines().first_where(is_notice) else return
+  ending = match drawn.lines.find_where(line => line.day > drawn.today + 180) {
+    some(index) => " (line {index + 1} is dated {model.date(drawn.lines[index].day)})"
+    none => ""
+  }
+
+  expect notice.ends_with("after {model.date(drawn.today)}{ending}")
+}
+
+fn is_notice(line: Str) -> Bool { line.starts_with("Not applied yet") }
+
+fn applied_part(drawn: Season) -> Text {
+  printed = text(unfolded_on(drawn, drawn.today))
+  printed.lines().filter(line => line != "" and not is_notice(line)).join("\n")
 }
 
 test "a later day's report on the same files keeps the past" (seed: u64, start: u8, gap: u8) {

@@ -114,11 +114,26 @@ pub fn Season.on_time(self) -> Season {
   Season { ..self, lines: @lines.sorted_by(line => line.day) }
 }
 
+// Has a few of the lines dated some 180 days after today, or a year after.
+pub fn Season.mistyped(self, seed: u64) -> Season {
+  var rng = random.new(seed), mistyped = copy self
+  for edit line in mistyped.lines {
+    if line.fate is :blank | :unreadable or rng.below(20) > 0 { continue }
+    day = @today + [179, 180, 181, 182, 365][rng.below(5)]
+    line.day = day
+    line.text = "{model.date(day)} {line.text.cut(' ').1 else panic("it begins with a date")}"
+    line.fate = :later
+    if edit line.news is some(:act(_, act)) { act.day = day }
+  }
+
+  mistyped
+}
+
 // Works out the fates and the models for the lines in the order that they arrived. This is slow.
 pub fn Season.judged(self) -> Season {
   var judged = copy self, kept = List<Int>(), made_needless = List<Int>()
   for index, line in @lines {
-    if line.news is none { continue }
+    if line.news is none or line.day > @today + 180 { continue }
     reason = @why_too_late(index, kept, edit made_needless)
     if reason is none { kept.push(index) }
     if line.day > @today { continue }
