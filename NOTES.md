@@ -12,6 +12,7 @@
 2. Delivered and outstanding kilograms always add up to the amount agreed, in which a finished delivery
    counts at its delivered weight.
 3. A fixed price never changes. Only until an event settles it can a late line move it, as in rule 8.
+   The one exception is a line that comes within 180 days and so regains its say, as in rule 16.
 4. An event that fits no obligation is set aside with a reason, and changes nothing.
 5. Every kilogram that's accepted is billed once, at its price and bonus, and `until` never takes away
    a delivery that I've begun.
@@ -30,6 +31,8 @@
 14. If I use my right in my turn and by its new day, I'm never named for letting it lapse, unless my
     line is entered too late.
 15. My late ticket is never refused just because it makes an extension or a closing needless.
+16. A line that's dated more than 180 days after the report's day changes nothing in the report but "Not
+    applied yet", unless it can't be read.
 
 ## Other rules
 - A contract has one grower and one buyer. Only the grower delivers and only the buyer pays, and
@@ -59,6 +62,8 @@
   contract, even if it swaps which of two such events is accepted.
 - Any late line, even a quote, can make an agreement needless, by making a refused lot fit. An agreement
   that was never accepted settles no price, even if it was refused because its delivery had finished.
+- The 180 days apply to a line's own date, and not to the new day of an extension. They apply to quotes
+  too, and to a line that names no known contract or market.
 - Each lot raises a bill, and the buyer's payments go to the oldest bills first. Half a peso rounds up.
   A lot with no score earns no bonus.
 - A bill that's raised at the end of a day, when a right to fix ends unused, is due on the next day at

@@ -137,8 +137,7 @@ accepts from those lines, and in that contract it would do one of these:
 | get one of those accepted events set aside | `entered too late: it would undo line N`, with the lowest such line |
 | otherwise, change or unfix a price that's fixed in the report as of that latest event's date. The same amount from another day is no change | `entered too late: it would change a fixed price of CONTRACT`, with the first such contract |
 
-Such a line is set aside, and counts for no contract. That doesn't depend on `--on`, though a line
-that's dated after the report's day is only counted. One that's refused anyway keeps its usual reason.
+Such a line is set aside, and counts for no contract. One that's refused anyway keeps its usual reason.
 
 An extension or a closing is **needless**, and doesn't count as undone, if with the late line its
 delivery was already finished by its lots. So a ticket of 10-27 for all of `first` counts, though they
@@ -157,6 +156,18 @@ it as above. To correct something deliberately, edit its line or move it up.
 
 Each late line replays its contract. A season of 5,000 contracts and 80,000 lots, with a tenth of its
 lots and a few quotes late, takes a few seconds. Thousands of late lines in one contract take longer.
+
+### Lines that are dated ahead
+
+A line that's dated after the report's day is only counted, under "Not applied yet". Up to **180 days**
+ahead, it still has its say in whether the lines below it are too late. Beyond that it has none, and the
+first such line in the file is named:
+
+    Not applied yet: 1 event after 2026-10-07 (line 1 is dated 2027-10-01)
+
+**Correct a mistyped date.** That line regains its say once the report's day comes within 180 days of it,
+even if that changes a price. A nearer slip has its say at once, and isn't named. It can make the lines
+below it too late, even another grower's quote, and it slows a very busy contract.
 
 ## What's proved
 

@@ -6,7 +6,7 @@ import ./prices { Prices }
 import ./replay { Replay }
 import ./terms { Contract, Term }
 
-// The lines so far that weren't too late, even those that are dated after the report's day.
+// The lines so far that have a say and weren't too late, even if they're after the report's day.
 pub type Arrivals { journals: Map<Text, Journal>, markets: Markets = Markets.new() }
   claim every name, journal in @journals { journal.contract.name == name }
 

@@ -9,6 +9,9 @@ import ./market { Markets }
 import ./replay { Replay, SetAside, is_up_to_date, times_listed, times_refused }
 import ./terms { Contract }
 
+// A line that's dated further than this after the report's day is taken for a slip.
+const max_days_ahead = 180
+
 // Where things stand on a day, with that day's events applied.
 pub data Book {
   today: Date,
@@ -16,10 +19,14 @@ pub data Book {
   markets: Markets = Markets.new(),
   set_aside: List<SetAside> = [],  // in the order of their lines
   later_events: Int = 0,           // how many are dated after today, and so aren't applied
+  first_far_ahead: FarAhead? = none,
   has_unreadable_line: Bool = false,
   later_lines: ProofOnly<List<Int>> = proof_only([]),
   quote_lines: ProofOnly<List<Int>> = proof_only([]),  // those whose quote was published
 }
+
+// A line that's more than `max_days_ahead` after today.
+pub data FarAhead { line: Int, date: Date }
 
 spec fn Book.times_applied(self, line: Int) -> Int {
   @deals.sum(each => times_listed(each.applied, line))
@@ -218,16 +225,23 @@ fn Book.sort_line(
     return
   }
 
-  // Even a line from after today is judged, so that what's too late is the same on any day.
-  harm = above.admit(parsed)
   if parsed.date() is some(date) and date > @today {
     @later_events += 1
     @later_lines = proof_only(@later_lines + [line])
+
+    // Even this line has its say, so that what's too late is the same on any day within reach of
+    // it.
+    if time.days_between(@today, date) <= max_days_ahead {
+      _ = above.admit(parsed)
+    } else if @first_far_ahead is none {
+      @first_far_ahead = FarAhead { line, date }
+    }
+
     return
   }
 
-  if harm is some(found) {
-    @refuse(line, found.reason())
+  if above.admit(parsed) is some(harm) {
+    @refuse(line, harm.reason())
     return
   }
 

@@ -19,9 +19,7 @@ pub fn text(book: Book) -> Text {
   lines += section("Set aside", book.set_aside.map(aside => "line {aside.line}: {aside.reason}"))
   if book.later_events > 0 {
     lines.push("")
-    lines.push(
-      "Not applied yet: {book.later_events.with_noun("event", "events")} after {book.today}"
-    )
+    lines.push("Not applied yet: {later_text(book)}")
   }
 
   for deal in book.deals {
@@ -31,6 +29,12 @@ pub fn text(book: Book) -> Text {
   }
 
   lines.join("\n") + "\n"
+}
+
+fn later_text(book: Book) -> Text {
+  counted = "{book.later_events.with_noun("event", "events")} after {book.today}"
+  far = book.first_far_ahead else return counted
+  "{counted} (line {far.line} is dated {far.date})"
 }
 
 fn section(title: Str, body: [Text]) -> List<Text> {
