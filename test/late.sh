@@ -25,3 +25,38 @@ for slip in 'Andes pays 2,400,000' 'Luz delivers 100 kg for crop' 'Luz delivers 
   grep -qF '(line 1 is dated 2062-01-01)' mistyped.report
   grep -qF '12,000,000,000 COP billed = 12,000,000,000 COP paid' mistyped.report
 done
+
+# Expects the same report but for its line numbers, whether the quotes are above the lots or below them.
+expect_same_below() {
+  cat quotes lots > above
+  cat lots quotes > below
+  report above 2026-09-01
+  report below 2026-09-01
+  sed 's/^  line [0-9]*//' above.report > expected
+  sed 's/^  line [0-9]*//' below.report | cmp expected -
+  [ "$(grep -c '1,600 kg delivered' below.report)" = 5000 ]
+}
+
+awk 'BEGIN {
+  for (m = 1; m <= 8; m++) for (d = 10; d <= 20; d += 10) for (c = 1; c <= 5000; c++)
+    printf "2026-%02d-%d c%d: Luz delivers 100 kg for s%d\n", m, d, c, m
+}' > lots
+
+# Each contract's right to fix ends at a limit that's never passed, or that FNC rises past in April.
+awk 'BEGIN {
+  for (m = 1; m <= 8; m++) for (d = 1; d <= 28; d++) {
+    printf "2026-%02d-%02d market FNC %d\n", m, d, 24000 + 20 * ++n
+    printf "2026-%02d-%02d market ICE 30,000\n", m, d
+  }
+}' > quotes
+for ending in 'ICE above 90,000' 'FNC above 26,000'; do
+  awk -v heading="$heading" -v ending="$ending" 'BEGIN {
+    for (c = 1; c <= 5000; c++) {
+      print "contract c" c, heading
+      print "both { base: Luz fixes FNC by 2026-09-15 until " ending " } and { nothing"
+      for (m = 1; m <= 8; m++) printf "then s%d: Luz delivers 200 kg at base by 2026-%02d-28\n", m, m
+      print "}"
+    }
+  }' > contracts
+  expect_same_below
+done
