@@ -403,6 +403,33 @@ test "a late quote doesn't move a settled price, however its right ended" {
     == ["5: entered too late: it would change a fixed price of finca"]
 }
 
+test "a late quote is too late even if its limit was passed before the until began to watch" {
+  right = "base: Luz fixes FNC by 2026-10-31 until {each("FNC above 150", "ICE below 5")}"
+  sides = "either x \{ {right} } or y \{ nothing } otherwise x"
+  extension = "2026-10-01 finca: Luz and Andes extend c to 2026-10-07"
+  beginnings: List<(Text, Text, Text)> = [
+    ("2026-08-31", right, ""),
+    ("2026-10-06", "c: Luz chooses by 2026-10-20 {sides}", "2026-10-07 finca: Luz chooses x for c"),
+    ("2026-10-06", "c: Luz chooses by 2026-10-07 {sides}", ""),
+    ("2026-10-06", "c: Luz chooses by 2026-10-05 {sides}", extension),
+  ]
+  (passed_on, terms_text, cause) = beginnings[each(0..beginnings.size)]
+  events_text = """
+    {passed_on} market FNC 151
+    {passed_on} market ICE 4
+    {cause}
+    2026-10-09 market FNC 100
+    2026-10-10 market ICE 4
+    2026-10-12 market FNC 200
+    2026-10-13 finca: Luz delivers 1 kg for all
+    2026-10-11 market FNC 300
+    """
+  delivery = "all: Luz delivers 9 kg at 100 by 2026-10-31"
+  expect reasons(unfolded("both {delivery} and \{ {terms_text} }", events_text, "2026-10-20"))
+      .last()
+    == "8: entered too late: it would change a fixed price of finca"
+}
+
 test "a late quote doesn't call off coffee that has been delivered" {
   events_text = """
     2026-10-05 finca: Luz delivers 500 kg for first

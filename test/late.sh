@@ -42,13 +42,18 @@ awk 'BEGIN {
     printf "2026-%02d-%d c%d: Luz delivers 100 kg for s%d\n", m, d, c, m
 }' > lots
 
+# Makes both markets' quotes by a formula in n, which counts the days, and sorts them by the given keys.
+make_quotes() {
+  awk 'BEGIN {
+    for (m = 1; m <= 8; m++) for (d = 1; d <= 28; d++) for (ice = 0; ice <= 1; ice++) {
+      n = 28 * (m - 1) + d
+      printf "2026-%02d-%02d market %s %d\n", m, d, (ice ? "ICE" : "FNC"), ('"$1"')
+    }
+  }' | sort $2 > quotes
+}
+
 # Each contract's right to fix ends at a limit that's never passed, or that FNC rises past in April.
-awk 'BEGIN {
-  for (m = 1; m <= 8; m++) for (d = 1; d <= 28; d++) {
-    printf "2026-%02d-%02d market FNC %d\n", m, d, 24000 + 20 * ++n
-    printf "2026-%02d-%02d market ICE 30,000\n", m, d
-  }
-}' > quotes
+# Quotes that fix nothing may also come newest first.
 for ending in 'ICE above 90,000' 'FNC above 26,000'; do
   awk -v heading="$heading" -v ending="$ending" 'BEGIN {
     for (c = 1; c <= 5000; c++) {
@@ -58,5 +63,33 @@ for ending in 'ICE above 90,000' 'FNC above 26,000'; do
       print "}"
     }
   }' > contracts
+  make_quotes 'ice ? 30000 : 24000 + 20 * n' '-k 1,1'
+  expect_same_below
+  make_quotes 24000 -r
   expect_same_below
 done
+
+# These contracts are signed on various days, and each has a limit of its own, on either side of either
+# market. Its until is around a right, around a delivery that's begun, or in an alternative that's chosen
+# or comes by default.
+awk 'BEGIN {
+  for (c = 1; c <= 5000; c++) {
+    limit = (c % 2 ? "FNC" : "ICE") (c % 4 < 2 ? " above " 24500 + c : " below " 23500 - c)
+    right = "base: Luz fixes FNC by 2026-09-15"
+    first = "s1: Luz delivers 200 kg at 24,000 by 2026-01-28"
+    if (c % 3 == 0) first = first " until " limit; else right = right " until " limit
+    if (c % 3 == 1) right = "pick: Luz chooses by 2026-03-01 either x { " right " } or y { nothing } otherwise x"
+    if (c % 15 == 1) printf "2026-02-%02d c%d: Luz chooses x for pick\n", 1 + c % 28, c > "choices"
+    printf "contract c%d grower Luz buyer Andes signed 2026-01-%02d payment within 30 days\n", c, 1 + c % 7
+    print "both { " right " } and { { " first " }"
+    for (m = 2; m <= 8; m++) printf "then s%d: Luz delivers 200 kg at 24,000 by 2026-%02d-28\n", m, m
+    print "}"
+  }
+}' > contracts
+sort -s -k 1,1 -o lots lots choices
+
+# The prices go opposite ways, a day at a time. Then they swing ever wider, a market at a time.
+make_quotes '24000 + (ice ? -25 : 25) * n' '-k 1,1'
+expect_same_below
+make_quotes '24000 + 25 * n * sin(n + ice)' '-k 3,3 -k 1,1'
+expect_same_below
