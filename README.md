@@ -154,8 +154,10 @@ much, a late lot that makes it fit would undo the correct payment, and so that l
 taken from a lapse, an `until` or a later quote, can still move until an event of that contract settles
 it as above. To correct something deliberately, edit its line or move it up.
 
-Each late line replays its contract. A season of 5,000 contracts and 80,000 lots, with a tenth of its
-lots and a few quotes late, takes a few seconds. Thousands of late lines in one contract take longer.
+Each late event replays its contract, and a late quote replays those that it may change. A season of 5,000
+contracts and 80,000 lots takes a few seconds, with a tenth of its lots late or with all of its quotes
+pasted below them. Thousands of late lines in one contract take longer. So do quotes that really are too
+late: a hundred that would each change all 5,000 contracts take over half a minute.
 
 ### Lines that are dated ahead
 

@@ -4,7 +4,8 @@ import ./events { Event, Line, Quote }
 import ./market { Markets }
 import ./prices { Prices }
 import ./replay { Replay }
-import ./terms { Contract, Term }
+import ./terms { Contract }
+import ./triggers { Gap, Triggers }
 
 // The lines so far that have a say and weren't too late, even if they're after the report's day.
 pub type Arrivals { journals: Map<Text, Journal>, markets: Markets = Markets.new() }
@@ -15,6 +16,7 @@ type Journal {
   contract: read Contract,
   events: List<Event> = [],
   last_day: Date,
+  triggers: Triggers,
   made_needless: Set<Int> = Set(),  // agreements that were accepted until a late line came
 }
   claim every event in @events { event.contract == @contract.name and event.date <= @last_day }
@@ -39,7 +41,11 @@ pub fn Harm.reason(self) -> Text {
 pub fn Arrivals.new(contracts: [Contract]) -> Arrivals {
   var journals = Map<Text, Journal>()
   for contract in contracts {
-    journals[contract.name] = Journal { contract, last_day: contract.signed }
+    journals[contract.name] = Journal {
+      contract,
+      last_day: contract.signed,
+      triggers: Triggers(contract),
+    }
   }
 
   Arrivals { journals }
@@ -76,6 +82,7 @@ fn Journal.admit(edit self, event: Event, markets: Markets) -> Harm? {
   }
 
   @last_day = max(@last_day, event.date)
+  @triggers.add_event(event)
   @events.push(event)
   none
 }
@@ -99,10 +106,9 @@ fn Arrivals.effects_of(self, quote: Quote) -> List<Effect> {
   if @journals.all((_, journal) => journal.last_day <= quote.date) { return [] }
   var quoted = copy @markets, effects = List<Effect>()
   if not quoted.publish(quote.market, quote.date, quote.price) { return [] }
-  previous = @markets.quoted_days(quote.market).filter(day => day < quote.date).max()
-  gap = Gap { previous, quote }
+  gap = Gap(quote.market, quote.date, quoted)
   for name, journal in @journals {
-    if not gap.may_matter_to(journal) { continue }
+    if journal.last_day <= quote.date or not gap.may_matter_to(journal.triggers) { continue }
     settled = journal.settled_after(quote.date, @markets) else continue
     after = as_of(settled.day, journal.contract, journal.events, quoted)
     made_needless = settled.needless_in(after)
@@ -199,44 +205,4 @@ fn Settled.needless_in(self, after: Replay) -> List<Int> {
   after.set_aside
     .filter(aside => @lines.has(aside.line) and aside.is_needless)
     .map(aside => aside.line)
-}
-
-// A new quote, and the day of its market's last one before it.
-data Gap { previous: Date?, quote: read Quote }
-
-// Whether a price that's asked for on the day would take the quote.
-fn Gap.has(self, day: Date) -> Bool {
-  day <= @quote.date and not (@previous is some(earlier) and day <= earlier)
-}
-
-// This saves replaying every contract for each late quote. A quote can only set off an `until`, or
-// price a right that's used or ends in the gap, on its signed day or a new one. A choice may bring
-// in a right that ends at once.
-fn Gap.may_matter_to(self, journal: Journal) -> Bool {
-  contract = journal.contract
-  if journal.last_day <= @quote.date or not contract.mentions.markets.has(@quote.market) {
-    return false
-  }
-
-  journal.events.any(event => event.action is :fix(_) | :choose(_, _) and @has(event.date))
-    or journal.events.any(event => event.new_day() is some(day) and @has(day))
-    or @may_end_part_of(contract.terms)
-}
-
-fn Gap.may_end_part_of(self, term: Term) -> Bool {
-  match term {
-    :nothing => false
-    :piece(piece) => match piece.kind {
-      :delivery(_) => false
-      :fixing(_) => @has(piece.window.last)
-      :choice(choice) =>
-        @has(piece.window.last) or choice.alternatives.any(each => @may_end_part_of(each.terms))
-    }
-    :both(left, right) | :then(left, right) => @may_end_part_of(left) or @may_end_part_of(right)
-    :until(inner, end) => @may_end_part_of(inner) or match end {
-      :date(date) => @has(date)
-      :above(market, limit) => market != @quote.market or @quote.price > limit
-      :below(market, limit) => market != @quote.market or @quote.price < limit
-    }
-  }
 }

@@ -430,6 +430,22 @@ test "a late quote is too late even if its limit was passed before the until beg
     == "8: entered too late: it would change a fixed price of finca"
 }
 
+test "a market's earliest quote is too late if a limit was passed on both sides of the signing" {
+  terms_text = """
+    both all: Luz delivers 9 kg at 100 by 2026-10-31
+    and \{ base: Luz fixes FNC by 2026-10-31 until ICE below 5 }
+    """
+  events_text = """
+    2026-08-31 market ICE 4
+    2026-09-02 market ICE 4
+    2026-09-04 market FNC 200
+    2026-09-05 finca: Luz delivers 1 kg for all
+    2026-09-03 market FNC 300
+    """
+  expect reasons(unfolded(terms_text, events_text, "2026-10-20"))
+    == ["5: entered too late: it would change a fixed price of finca"]
+}
+
 test "a late quote doesn't call off coffee that has been delivered" {
   events_text = """
     2026-10-05 finca: Luz delivers 500 kg for first

@@ -36,3 +36,18 @@ pub fn Markets.quoted_days(self, market: Str) -> List<Date> {
 
   @quotes.get(market)?.keys() else []
 }
+
+pub data Quoted { date: Date, price: PerKg }
+
+// Each market's quotes up to the day, newest first.
+pub fn Markets.back_from(self, day: Date) -> Map<Text, List<Quoted>> {
+  var by_market = Map<Text, List<Quoted>>()
+  for market, by_day in @quotes {
+    var listed =
+      by_day.filter_map((date, price) => if date <= day { Quoted { date, price } } else { none })
+    listed.sort_by_int(each => -each.date.day_number())
+    by_market[market] = listed
+  }
+
+  by_market
+}
