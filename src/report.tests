@@ -1,4 +1,4 @@
-import ./helpers { day, remainder, unfolded }
+import ./helpers { day, remainder, report_on, unfolded }
 import ./model
 import ./parser
 import ./replay { SetAside }
@@ -106,6 +106,45 @@ test "the lists allow for an until that's sure to come first" {
     "by 2026-11-30  finca: Luz must deliver 100 kg for open, called off unless begun by 2026-10-15",
     "by 2026-11-30  finca: Luz must deliver 299 kg for begun",
   ]
+}
+
+test "a quote from before the signing hides no delivery" {
+  contracts_text = """
+    contract loma
+      grower Luz
+      buyer Andes
+      signed 2026-09-01
+      payment within 30 days
+
+      first: Luz delivers 500 kg at 24,000 by 2026-10-31
+      until FNC above 26,000
+    """
+  events_text = """
+    2026-08-31 market FNC 27,000
+    """
+  expect report_on(contracts_text, events_text, "2026-08-31") == """
+    As of 2026-08-31
+
+    To do next
+      by 2026-10-31  loma: Luz must deliver 500 kg for first, not before 2026-09-01
+
+    Open options
+      none
+
+    Missed deadlines
+      none
+
+    Set aside
+      none
+
+    Contract loma: Luz sells to Andes
+      Coffee: 500 kg agreed = 0 kg delivered + 500 kg outstanding
+      Money: 0 COP billed = 0 COP paid + 0 COP unpaid
+      Remainder:
+        first: Luz delivers 500 kg at 24,000 by 2026-10-31
+        until FNC above 26,000
+
+    """
 }
 
 test "the report agrees with a plain model" (seed: u64) { expect_as_modeled(Season(seed).judged()) }
