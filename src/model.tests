@@ -80,7 +80,7 @@ pub type Model {
   pub name: Text,
   pub grower: Text,
   pub buyer: Text,
-  signed: Int,
+  pub signed: Int,
   days_to_pay: Int,
   tolerance: Int,  // in hundredths of a percent
   as_signed: List<Piece> = [],
@@ -506,9 +506,9 @@ fn Model.attempt(edit self, act: Act) -> Bool {
   true
 }
 
-// The model has no quotes from after the report's day.
+// The model has no quotes from after the report's day. Nothing ends before the signing.
 fn Model.is_ended(self, piece: Piece, day: Int) -> Bool {
-  piece.place.ends.any(end => match end {
+  day >= @signed and piece.place.ends.any(end => match end {
     :on(last) => day >= last
     :above(market, limit) => @quotes.get((market, day)) is some(price) and price > limit
     :below(market, limit) => @quotes.get((market, day)) is some(price) and price < limit

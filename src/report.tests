@@ -219,6 +219,27 @@ fn applied_part(drawn: Season) -> Text {
   printed.lines().filter(line => line != "" and not is_notice(line)).join("\n")
 }
 
+test "no quote from before the signing changes what's said of a contract" (seed: u64) {
+  whole = Season(seed)
+  plain = whole.models[0]
+  calm = Season { ..whole, models: [plain], lines: [] }
+  for price in [1, 500] {
+    var quoted = copy calm
+    for day in 0..plain.signed {
+      for market in model.Market.all {
+        if not plain.terms.contains(" {market.name} ") { continue }
+        quoted.add(day, "{model.date(day)} market {market.name} {price}")
+      }
+
+      expect text(unfolded_on(quoted, day)) == text(unfolded_on(calm, day))
+    }
+
+    for day in [plain.signed, whole.today + plain.signed] {
+      expect text(unfolded_on(quoted, day)) == text(unfolded_on(calm, day))
+    }
+  }
+}
+
 test "a later day's report on the same files keeps the past" (seed: u64, start: u8, gap: u8) {
   drawn = Season(seed)
   first_day = Int(start) % (drawn.today + 1)
