@@ -272,7 +272,7 @@ Three limits apply to all of these rules:
 - The reasons for setting a line aside, and the report's lists, order and wording, including the names
   that it prints.
 - That what the report lists can be done on the day that it gives, unless a later quote ends it.
-  Before the signing, "To do next" can leave out a delivery: see bug 2 in [REVIEWS.md](REVIEWS.md).
+- That a quote from before the signing ends nothing, and hides nothing from the report's lists.
 - That a report for a later day, on the same files, keeps each fixed price, bill and missed deadline,
   and that parties who deliver and pay what each day's report asks aren't blamed for those.
 

@@ -276,8 +276,15 @@ fn Closing.expire(edit self, take piece: Piece, is_waiting: Bool) -> Term {
 // off if nobody acts.
 pub data Turn { piece: Piece, cut_off_on: Date? }
 
-// The pieces come in the order they were written. `ends_on` is from any `until` around the term.
-pub fn turns(term: Term, today: Date, markets: Markets, ends_on: Date? = none) -> List<Turn> {
+// The pieces come in the order they were written. `ends_on` is from any `until` around the term. A
+// quote from before the signing ends nothing.
+pub fn turns(
+  term: Term,
+  signed: Date,
+  today: Date,
+  markets: Markets,
+  ends_on: Date? = none,
+) -> List<Turn> {
   claim result.map(turn => turn.piece) == in_turn(term)
 
   match term {
@@ -288,9 +295,10 @@ pub fn turns(term: Term, today: Date, markets: Markets, ends_on: Date? = none) -
       [Turn { piece, cut_off_on: if is_cut { ends_on } else { none } }]
     }
     :both(left, right) =>
-      turns(left, today, markets, ends_on) + turns(right, today, markets, ends_on)
-    :until(inner, end) if has_reached(end, today, markets) => turns(inner, today, markets, today)
-    :until(inner, :date(date)) => turns(inner, today, markets, min(date, ends_on else date))
-    :then(inner, _) | :until(inner, _) => turns(inner, today, markets, ends_on)
+      turns(left, signed, today, markets, ends_on) + turns(right, signed, today, markets, ends_on)
+    :until(inner, end) if signed <= today and has_reached(end, today, markets) =>
+      turns(inner, signed, today, markets, today)
+    :until(inner, :date(date)) => turns(inner, signed, today, markets, min(date, ends_on else date))
+    :then(inner, _) | :until(inner, _) => turns(inner, signed, today, markets, ends_on)
   }
 }

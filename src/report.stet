@@ -64,7 +64,7 @@ fn by(dated: [Text]) -> List<Text> { dated.map(line => "by {line}") }
 fn duties(deal: Deal, book: Book) -> List<Item> {
   today = book.today
   var items = List<Item>()
-  for turn in turns(deal.remainder, today, book.markets) {
+  for turn in turns(deal.remainder, deal.contract.signed, today, book.markets) {
     piece = turn.piece
     :delivery(delivery) = piece.kind else continue
     duty = "{piece.party} must deliver {kg_text(delivery.outstanding)} for {piece.name}"
@@ -95,7 +95,7 @@ fn due(deadline: Date, duty: Str, today: Date) -> Item {
 
 fn open_options(deal: Deal, book: Book) -> List<Item> {
   var items = List<Item>()
-  for turn in turns(deal.remainder, book.today, book.markets) {
+  for turn in turns(deal.remainder, deal.contract.signed, book.today, book.markets) {
     piece = turn.piece
     if book.today < piece.window.first { continue }
     right = match piece.kind {
