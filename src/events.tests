@@ -1,4 +1,5 @@
 import ./helpers { report_on }
+import ./season { Season }
 
 test "a slip in an extension gets a hint that has the word for extending" {
   contracts_text = """
@@ -37,4 +38,19 @@ test "a slip in an extension gets a hint that has the word for extending" {
         first: Luz delivers 500 kg at 24,000 by 2026-10-31
 
     """
+}
+
+test "the hint for any misspelled verb has the verb that was meant" (seed: u64) {
+  for line in Season(seed).lines {
+    if line.news is not some(:act(_, _)) { continue }
+    var parts = line.text.words().map(word => "{word}")
+    at = if parts[3] == "and" { 5 } else { 3 }
+    verb = replace(edit parts[at], "slip")
+    expect hint_for(parts.join(" ")).contains("`{verb}`")
+  }
+}
+
+fn hint_for(text: Str) -> Text {
+  _ = parse_line(text) catch mistake { return mistake.message }
+  panic("that line can't be read")
 }
