@@ -71,14 +71,14 @@ fn parse_action(edit input: Words) -> Action {
   } else if input.accept("and") {
     other_party = input.name("a party's name")
     if input.accept("extend") { return parse_extension(edit input, other_party) }
-    input.skip("close")
+    if not input.accept("close") { fail input.expected("`close` or `extend`") }
     :close(input.name("a delivery's name"), other_party)
   } else if input.accept("closes") {
     :close(input.name("a delivery's name"), none)  // This is read only to be refused with a reason.
   } else if input.accept("extends") {
     parse_extension(edit input, none)  // So is this.
   } else {
-    fail input.expected("`delivers`, `chooses`, `fixes` or `pays`")
+    fail input.expected("`delivers`, `chooses`, `fixes`, `pays`, `closes` or `extends`")
   }
 }
 
