@@ -107,6 +107,11 @@ pub type Deal {
   // The contract stays as it was signed.
   claim every method { identical(@contract, old @contract) }
 
+  // A delivery that has finished stays finished.
+  claim every method {
+    every name, _ in old @finished { @finished.has(name) }
+  }
+
   // The history only grows, so a piece that has closed stays closed, and a miss stays on record.
   claim every method { (old @history).is_prefix_of(@history) }
 

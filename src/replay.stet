@@ -25,6 +25,15 @@ pub spec fn Replay.times_handled(self, line: Int) -> Int {
   times_refused(@set_aside, line) + times_listed(@deal.applied, line)
 }
 
+// Whether the line is one of the events, and extends or closes a delivery that its lots finished.
+spec fn is_about_finished(line: Int, own: [Event], deal: Deal) -> Bool {
+  any event in own {
+    event.line == line
+      and event.action is :extend(name, _, _) | :close(name, _)
+      and deal.finished.has(name)
+  }
+}
+
 // Each day with a deadline has been closed, up to yesterday, and nobody is blamed for a later one.
 pub spec fn is_up_to_date(deal: Deal, today: Date) -> Bool {
   opaque
@@ -84,6 +93,12 @@ pub fn Replay.new(take contract: Contract, own: [Event], markets: Markets, today
   // A deadline has moved only if one of the events asks for that, in both parties' names.
   claim result.deal.is_extended_only_by([], own)
 
+  // No lot, payment, choice or fixing is ever called needless, and nor is an agreement on a piece
+  // that isn't a finished delivery.
+  claim every aside in result.set_aside {
+    not aside.is_needless or is_about_finished(aside.line, own, result.deal)
+  }
+
   by_day = own.group_by(event => event.date)
   new_days = own.filter_map(event => event.new_day())
   days = days_to_visit(contract, by_day.keys() + new_days, markets, today)
@@ -101,6 +116,10 @@ pub fn Replay.new(take contract: Contract, own: [Event], markets: Markets, today
 
     invariant deal.applied.all(event => event.contract == deal.contract.name)
     invariant deal.is_extended_only_by([], own)
+    invariant every aside in set_aside {
+      not aside.is_needless or is_about_finished(aside.line, own, deal)
+    }
+
     invariant is_caught_up(deal.remainder, days.get(index) else today)
     invariant misses(deal.history).all(miss => miss.date < today)
     invariant if index < days.size {
@@ -149,6 +168,13 @@ fn apply_all(
   proved require deal.prices.are_current(markets, day) and is_caught_up(deal.remainder, day)
   claim deal.applied.all(event => (old deal).applied.has(event) or of_day.has(event))
   claim deal.is_extended_only_by((old deal).extended, of_day)
+  claim every name, _ in (old deal).finished { deal.finished.has(name) }
+  claim every aside in set_aside {
+    not aside.is_needless
+      or (old set_aside).has(aside)
+      or is_about_finished(aside.line, of_day, deal)
+  }
+
   claim is_caught_up(deal.remainder, day) and misses(deal.history) == misses((old deal).history)
   claim deal.prices.are_current(markets, day) and identical(deal.contract, (old deal).contract)
   claim every line: Int {
