@@ -129,12 +129,12 @@ extended, but its miss stays on record, no `until` calls it off, and it can be m
 
 A late line, such as a weighing ticket, counts as if it had been entered on time, unless it would
 rewrite what's settled. Each line is judged against those above it, leaving out any that were too late
-themselves. An event or a quote is too late if it's dated before the latest event that a contract
-accepts from those lines, and in that contract it would do one of these:
+themselves or are dated more than 180 days ahead. An event or a quote is too late if it's dated before
+the latest event that a contract accepts from those lines, and in that contract it would do one of these:
 
 | It would | The reason |
 |-|-|
-| get one of those accepted events set aside | `entered too late: it would undo line N`, with the lowest such line |
+| get one of those accepted events set aside, unless that only becomes needless | `entered too late: it would undo line N`, with the lowest such line |
 | otherwise, change or unfix a price that's fixed in the report as of that latest event's date. The same amount from another day is no change | `entered too late: it would change a fixed price of CONTRACT`, with the first such contract |
 
 Such a line is set aside, and counts for no contract. One that's refused anyway keeps its usual reason.
@@ -215,8 +215,14 @@ Three limits apply to all of these rules:
 - A line is too late only if it's dated before an event that's above it. It then reaches no contract and
   no market, and has no say in how the lines below it are judged.
 - A late line mustn't undo an accepted event or change a settled price. Only the comparison is proved:
-  given a contract with and without the line, it finds any such change, and no other. Finding the
-  contracts and prices to compare, and setting the line aside when it does harm, are only tested.
+  given a contract with and without the line, it finds any such change, and no other, leaving out the
+  events that are taken for needless. Finding the contracts and prices to compare, and setting the line
+  aside when it does harm, are only tested.
+- Only an extension or a closing of a delivery that its lots have finished is ever taken for needless.
+  That it's so just when the lots came first, and that its day keeps prices settled, are only tested.
+- A line that's dated more than 180 days after the report's day is only counted. It reaches no contract
+  and no market, and has no say in how other lines are judged. That the first is named, and that a nearer
+  line keeps its say, are only tested.
 
 **Kilograms**
 - A contract's delivered and outstanding kilograms add up to the amount agreed. That's the amount
@@ -259,9 +265,9 @@ Three limits apply to all of these rules:
 - How a lot is split among several deliveries, and just when such a line is refused.
 - That each event is put to its contract just as it was read, and is set aside only if that contract
   refuses it or it's too late.
-- That just the right lines are too late, with the right reasons, whatever the report's day. So it's
-  tested, and not proved, that a back-dated line that's appended undoes no accepted event and changes
-  no settled price, and that one that does neither counts as if it were on time.
+- That just the right lines are too late, with the right reasons. So it's tested, and not proved, that a
+  back-dated line that's appended undoes no accepted event, though it may make an agreement needless, and
+  changes no settled price, and that one that does neither counts as if it were on time.
 - That one day's events are applied in the order they're written, and that quotes are taken for just
   the markets that some contract names.
 - That an `until` keeps the date or limit and the pieces that it was signed with, and removes all that
@@ -274,12 +280,13 @@ Three limits apply to all of these rules:
 - That what the report lists can be done on the day that it gives, unless a later quote ends it.
 - That a quote from before the signing ends nothing, and hides nothing from the report's lists.
 - That a report for a later day, on the same files, keeps each fixed price, bill and missed deadline,
-  and that parties who deliver and pay what each day's report asks aren't blamed for those.
+  provided that no line was more than 180 days ahead of the earlier one.
+- That parties who deliver and pay what each day's report asks aren't blamed for those.
 
 The tests compare the report with a separate, plain model on made-up seasons. Those have up to three
 contracts and two markets, lots at the edges of a margin, shared lots, closings, extensions, late and
-shuffled lines, second quotes, unreadable lines, and events from before the signing and after the
-report's day.
+shuffled lines, second quotes, unreadable lines, events from before the signing and after the report's
+day, and dates that are mistyped to either side of 180 days ahead.
 
 That the sums fit in 64 bits, that no two contracts share a name, and that each share that was worked out
 for a lot is accepted, are checked at run time.
