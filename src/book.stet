@@ -229,8 +229,7 @@ fn Book.sort_line(
     @later_events += 1
     @later_lines = proof_only(@later_lines + [line])
 
-    // Even this line has its say, so that what's too late is the same on any day within reach of
-    // it.
+    // A near line has its say already, so that what's too late doesn't change when its day comes.
     if time.days_between(@today, date) <= max_days_ahead {
       _ = above.admit(parsed)
     } else if @first_far_ahead is none {

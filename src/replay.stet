@@ -138,7 +138,12 @@ pub fn Replay.new(take contract: Contract, own: [Event], markets: Markets, today
 
     deal.observe(day, markets)
     if by_day.get(day) is some(of_day) {
+      prove every event in of_day { own.has(event) }
       apply_all(edit deal, edit set_aside, of_day, proof_only(day), markets)
+    }
+
+    prove every aside in set_aside {
+      not aside.is_needless or is_about_finished(aside.line, own, deal)
     }
 
     // A quote from before the signing mustn't set off an `until`.
