@@ -4,7 +4,7 @@ part shares
 import time { Date }
 import ./account { Account, Lot, Payment }
 import ./amounts { Kg, Score, Weight, kg_text, pesos_text }
-import ./closing { Closing }
+import ./expiry { Expiry }
 import ./events { Event, Names }
 import ./finished { Finished }
 import ./history { Entry, misses }
@@ -35,7 +35,7 @@ pub type Deal {
 
   // A finished delivery has the terms that were signed, and the deadline that was last agreed.
   claim every name, done in @finished {
-    history.closes(@history, name, done.window.first)
+    history.is_removed_on(@history, name, done.window.first)
       and any clause in @contract.versions(@extended) {
         done.fits(name, clause) and is_latest(clause, @extended)
       }
@@ -57,13 +57,13 @@ pub type Deal {
   // agreed.
   claim every entry in @history {
     any clause in @contract.versions(@extended) {
-      entry.fits(clause) and (is_latest(clause, @extended) or not entry.is_final())
+      entry.fits(clause) and (is_latest(clause, @extended) or not entry.is_removal())
     }
   }
 
-  // A piece closes at most once, and doesn't remain after it has.
+  // A piece is removed at most once, and doesn't remain after that.
   claim every name: Text {
-    times_named(@remainder, name) + history.times_closed(@history, name) <= 1
+    times_named(@remainder, name) + history.times_removed(@history, name) <= 1
   }
 
   // Every kilogram that's delivered is billed once, or is waiting for its price.
@@ -98,7 +98,7 @@ pub type Deal {
   // right was used or ended.
   claim every name, price in @prices.by_name {
     terms.has_fixing(@contract.terms, name, price.formula)
-      and history.closes(@history, name, price.asked_on)
+      and history.is_removed_on(@history, name, price.asked_on)
   }
 
   // A fixed price never changes.
@@ -112,7 +112,7 @@ pub type Deal {
     every name, _ in old @finished { @finished.has(name) }
   }
 
-  // The history only grows, so a piece that has closed stays closed, and a miss stays on record.
+  // The history only grows, so a piece that's removed stays so, and a miss stays on record.
   claim every method { (old @history).is_prefix_of(@history) }
 
 // Why an event fits no obligation.
@@ -142,13 +142,13 @@ spec fn allows(contract: Contract, name: Text, kg: Kg) -> Bool {
   }
 }
 
-spec fn Deal.is_closed(self, name: Str) -> Bool {
-  any entry in @history { entry.piece == name and entry.is_final() }
+spec fn Deal.is_removed(self, name: Str) -> Bool {
+  any entry in @history { entry.piece == name and entry.is_removal() }
 }
 
 // Whether the event's party holds the named right, unused, with a window that includes its date.
 spec fn Deal.is_holder_in_window(self, name: Str, event: Event) -> Bool {
-  not @is_closed(name)
+  not @is_removed(name)
     and terms.named(@remainder, name) is some(right)
     and right.party == event.party
     and right.window.first <= event.date <= right.window.last
@@ -169,7 +169,7 @@ spec fn Deal.offers(self, name: Str, event: Event) -> Bool {
 // Whether the named piece is the party's own delivery, open and in its turn, with room for that
 // much. It may be past its deadline.
 spec fn Deal.awaits(self, name: Str, kg: Weight, event: Event) -> Bool {
-  not @is_closed(name)
+  not @is_removed(name)
     and not terms.is_waiting(@remainder, name)
     and terms.named(@remainder, name) is some(piece)
     and piece.party == event.party
@@ -198,7 +198,7 @@ spec fn is_by_both(contract: Contract, event: Event, other_party: Text?) -> Bool
 
 // Whether the named delivery has left the remainder, and just what it still owed is called off.
 spec fn Deal.has_called_off(self, before: Deal, name: Str) -> Bool {
-  @is_closed(name)
+  @is_removed(name)
     and terms.named(before.remainder, name) is some(piece)
     and owed(@remainder) == owed(before.remainder) - piece.outstanding()
     and identical(@account, before.account)
@@ -273,7 +273,7 @@ spec fn Deal.has_chosen(self, before: Deal, name: Str, wanted: Str, date: Date) 
     and right.kind is :choice(choice)
     and any alternative in choice.alternatives {
       alternative.name == wanted
-        and closing.unexpired(alternative.terms, date).all(piece => in_force(@remainder).has(piece))
+        and expiry.unexpired(alternative.terms, date).all(piece => in_force(@remainder).has(piece))
     }
 }
 
@@ -338,7 +338,7 @@ pub fn Deal.apply(edit self, event: Event, markets: Markets) fails Refusal {
     succeeds == ((old self).is_holder_in_window(name, event) and (old self).offers(name, event))
   }
 
-  claim if succeeds and event.action is :choose(name, _) | :fix(name) { @is_closed(name) }
+  claim if succeeds and event.action is :choose(name, _) | :fix(name) { @is_removed(name) }
 
   // The party and the window that count are those that were agreed.
   claim if succeeds and event.action is :deliver([name], _, _) | :choose(name, _) | :fix(name) {
@@ -445,7 +445,7 @@ pub fn Deal.apply(edit self, event: Event, markets: Markets) fails Refusal {
 // What `apply` looks up by name is the piece that remains, so its party can always use it.
 pub proof fn remaining_piece_is_usable(deal: Deal, piece: Piece) {
   require in_force(deal.remainder).has(piece)
-  claim terms.named(deal.remainder, piece.name) == piece and not deal.is_closed(piece.name)
+  claim terms.named(deal.remainder, piece.name) == piece and not deal.is_removed(piece.name)
   claim terms.is_waiting(deal.remainder, piece.name) == not in_turn(deal.remainder).has(piece)
 
   terms.found_by_name(deal.remainder, piece)
@@ -460,7 +460,7 @@ pub proof fn what_remains_is_outside_its_margin(deal: Deal, piece: Piece, delive
   claim not deal.finished.has(piece.name)
 
   prove times_named(deal.remainder, piece.name) >= 1
-  prove history.times_closed(deal.history, piece.name) == 0
+  prove history.times_removed(deal.history, piece.name) == 0
 
   terms.found_by_name(deal.remainder, piece)
   terms.received_by_name(deal.remainder, piece.name)
@@ -493,7 +493,7 @@ pub proof fn used_right_never_lapses(deal: Deal, used: Entry, other: Entry) {
   require deal.history.has(other) and other.piece == used.piece
   claim other.outcome is not :lapsed(_, _)
 
-  prove history.times_closed(deal.history, used.piece) <= 1
+  prove history.times_removed(deal.history, used.piece) <= 1
 }
 
 // Nor does a right lapse before any day that it was extended to.
@@ -517,23 +517,23 @@ pub fn Deal.observe(edit self, day: Date, markets: Markets, is_day_over: Bool = 
   @account.reprice(@prices, day, is_day_over)
 }
 
-pub fn Deal.close_day(edit self, day: Date, markets: Markets) {
+pub fn Deal.end_day(edit self, day: Date, markets: Markets) {
   proved require is_caught_up(@remainder, day)
   claim is_past(@remainder, day)
 
   // Whoever misses a deadline is named, and nobody else is.
   claim misses(@history)
-    == misses(old @history) + closing.at_fault(old @remainder, day, markets, false, false)
+    == misses(old @history) + expiry.at_fault(old @remainder, day, markets, false, false)
 
   // A bill that's raised now isn't due on the day that has ended.
   claim @account.has_billed_on(old @account, day, is_day_over: true)
 
   // The passing of time never shrinks a delivery that's begun or was missed.
   claim terms.firm(@remainder) >= terms.firm(old @remainder)
-  claim closing.keeps_deliveries(old @remainder, @remainder, day, markets)
+  claim expiry.keeps_deliveries(old @remainder, @remainder, day, markets)
 
   // An unused right stays open until its last day is over, unless an `until` ends it.
-  claim closing.spares(old @remainder, @remainder, day, markets)
+  claim expiry.spares(old @remainder, @remainder, day, markets)
 
   // A right to fix that ends unused still gives a price.
   claim every piece in in_force(old @remainder) {
@@ -544,10 +544,10 @@ pub fn Deal.close_day(edit self, day: Date, markets: Markets) {
 
   claim if (old @prices).are_right(markets, day) { @prices.are_current(markets, day) }
 
-  var ending = Closing { day, markets }
-  @remainder = ending.close(replace(edit @remainder, :nothing))
-  @history += ending.entries
-  @fix_ended(ending.to_fix, day, markets, is_day_over: true)
+  var expired = Expiry { day, markets }
+  @remainder = expired.end_day(replace(edit @remainder, :nothing))
+  @history += expired.entries
+  @fix_ended(expired.to_fix, day, markets, is_day_over: true)
 }
 
 // Gives a price to each right to fix that has ended unused.
@@ -559,7 +559,8 @@ fn Deal.fix_ended(
   is_day_over: Bool,
 ) {
   proved require every each in ended {
-    terms.has_fixing(@contract.terms, each.0, each.1) and history.closes(@history, each.0, day)
+    terms.has_fixing(@contract.terms, each.0, each.1)
+      and history.is_removed_on(@history, each.0, day)
   }
 
   claim identical(@remainder, old @remainder) and identical(@history, old @history)
@@ -606,29 +607,29 @@ spec fn Deal.is_open(self, piece: Piece, date: Date) -> Bool {
 }
 
 spec fn Deal.lets_act(self, name: Str, event: Event) -> Bool {
-  not @is_closed(name)
+  not @is_removed(name)
     and not terms.is_waiting(@remainder, name)
     and terms.named(@remainder, name) is some(piece)
     and piece.party == event.party
     and @is_open(piece, event.date)
 }
 
-// Returns the named piece, if it's in force and isn't closed.
+// Returns the named piece, if it's in force and hasn't been removed.
 fn Deal.find(self, name: Str) -> Found {
-  claim succeeds == (not @is_closed(name) and terms.named(@remainder, name) is not none)
+  claim succeeds == (not @is_removed(name) and terms.named(@remainder, name) is not none)
   claim if succeeds {
     terms.named(@remainder, name) == result.piece
       and result.is_waiting == terms.is_waiting(@remainder, name)
   }
 
-  if @history.first_where(entry => entry.piece == name and entry.is_final()) is some(entry) {
-    fail closed(entry)
+  if @history.first_where(entry => entry.piece == name and entry.is_removal()) is some(entry) {
+    fail already_removed(entry)
   }
 
   @remainder.find(name) else fail Refusal { reason: @why_absent(name) }
 }
 
-fn closed(entry: Entry) -> Refusal {
+fn already_removed(entry: Entry) -> Refusal {
   Refusal { reason: "{entry.piece} is closed: on {entry.date}, {entry.sentence()}" }
 }
 
@@ -876,7 +877,8 @@ fn Deal.move_deadline(edit self, piece: Piece, new_day: Date, date: Date) {
   prove @contract.versions(@extended).has(was) and is_latest(was, @extended)
   proof terms.still_extends(@contract, @extended, was, new_day)
   proof terms.extension_is_like(piece, later)
-  prove times_named(@remainder, piece.name) == 1 and history.times_closed(@history, piece.name) == 0
+  prove times_named(@remainder, piece.name) == 1
+    and history.times_removed(@history, piece.name) == 0
   rest: Term = :piece(piece.extended_to(new_day))
   _ = @remainder.rewrite(piece.name, rest)
   prove in_force(@remainder).has(later) and times_named(@remainder, piece.name) == 1
@@ -899,7 +901,7 @@ fn Deal.choose(edit self, piece: Piece, name: Str, date: Date, markets: Markets)
   claim succeeds
     == (piece.kind is :choice(choice) and choice.alternatives.any(each => each.name == name))
   claim if succeeds { @has_chosen(old self, piece.name, name, date) }
-  claim if succeeds { @is_closed(piece.name) }
+  claim if succeeds { @is_removed(piece.name) }
   claim is_permutation(@account.lots(), (old @account).lots())
   claim @keeps_the_rest(old self, piece.name, date)
   claim @revives_nothing(old self, date)
@@ -911,12 +913,12 @@ fn Deal.choose(edit self, piece: Piece, name: Str, date: Date, markets: Markets)
   proof terms.alternative_is_part(piece, alternative)
   prove terms.is_due_after(alternative.terms, piece.window.last)
   prove terms.has_received_nothing(alternative.terms)
-  var ending = Closing { day: date, markets }
-  rest = ending.call_off_outlived(alternative.terms)
+  var expired = Expiry { day: date, markets }
+  rest = expired.call_off_outlived(alternative.terms)
   prove is_caught_up(rest, date)
   prove terms.has_received_nothing(rest)
   _ = @remainder.rewrite(piece.name, rest)
-  prove closing.keeps_received(old @remainder, @remainder)
+  prove expiry.keeps_received(old @remainder, @remainder)
   prove every each in in_force(@remainder) {
     in_force(old @remainder).has(each) or in_force(rest).has(each)
   }
@@ -926,14 +928,14 @@ fn Deal.choose(edit self, piece: Piece, name: Str, date: Date, markets: Markets)
   prove entry.fits(piece)
   prove @contract.versions(@extended).has(piece) and is_latest(piece, @extended)
   prove terms.stems_from(alternative.terms, old @remainder)
-  prove every each in ending.entries { each.stems_from(old @remainder) }
+  prove every each in expired.entries { each.stems_from(old @remainder) }
   @history.push(entry)
-  @history += ending.entries
+  @history += expired.entries
   prove every other: Text {
     history.is_closed_by_both(@history, other) or not history.is_closed_by_both(old @history, other)
   }
 
-  @fix_ended(ending.to_fix, date, markets, is_day_over: false)
+  @fix_ended(expired.to_fix, date, markets, is_day_over: false)
 }
 
 fn Deal.fix(edit self, piece: Piece, date: Date, markets: Markets) {
@@ -947,7 +949,7 @@ fn Deal.fix(edit self, piece: Piece, date: Date, markets: Markets) {
 
   :fixing(formula) = piece.kind else fail Refusal { reason: "{piece.name} isn't a price" }
   prove times_named(@remainder, piece.name) >= 1
-  prove history.times_closed(@history, piece.name) == 0
+  prove history.times_removed(@history, piece.name) == 0
   prove not @prices.by_name.has(piece.name)
   prove terms.has_fixing(@contract.terms, piece.name, formula)
   _ = @remainder.rewrite(piece.name, :nothing)

@@ -28,10 +28,10 @@ pub fn entry(piece: Piece, date: Date, take outcome: Outcome) -> Entry {
   Entry { date, piece: piece.name, party: piece.party, outcome }
 }
 
-// Whether the piece has left the remainder for good.
-pub fn Entry.is_final(self) -> Bool { @outcome is not :missed(_) | :extended(_, _, _, _) }
+// Whether the piece has left the remainder for good. A closing is just one of the ways that it can.
+pub fn Entry.is_removal(self) -> Bool { @outcome is not :missed(_) | :extended(_, _, _, _) }
 
-// Nobody is blamed for a window that closed before its turn came.
+// Nobody is blamed for a window that ended before its turn came.
 pub fn Entry.is_missed_deadline(self) -> Bool {
   match @outcome {
     :missed(_) => true
@@ -90,7 +90,8 @@ pub spec fn Entry.stems_from(self, term: Term) -> Bool {
   any clause in terms.clauses(term) { @fits(clause) }
 }
 
-pub spec fn closes(entries: [Entry], name: Text, date: Date) -> Bool {
+// Whether the named piece left the remainder on that date, in any way.
+pub spec fn is_removed_on(entries: [Entry], name: Text, date: Date) -> Bool {
   any entry in entries {
     entry.piece == name
       and entry.date == date
@@ -116,8 +117,8 @@ pub spec fn misses(entries: [Entry]) -> [Miss] {
   })
 }
 
-// How many entries have closed the named piece.
-pub spec fn times_closed(entries: [Entry], name: Text) -> Int {
+// How many entries have removed the named piece from the remainder.
+pub spec fn times_removed(entries: [Entry], name: Text) -> Int {
   entries.count(
     each => each.piece == name and each.outcome is not :missed(_) | :extended(_, _, _, _)
   )

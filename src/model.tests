@@ -280,7 +280,7 @@ fn Model.live(edit self, act: Act) {
 
 fn Model.end_day(edit self) {
   if @today < @signed { return }
-  @close_day()
+  @expire_pieces()
   @settle(first_chance: @today + 1)
 }
 
@@ -515,7 +515,7 @@ fn Model.is_ended(self, piece: Piece, day: Int) -> Bool {
   })
 }
 
-fn Model.close_day(edit self) {
+fn Model.expire_pieces(edit self) {
   had_turn = @pieces.map(piece => @has_turn(piece))
   for id in 0..@pieces.size {
     if not @is_live(@pieces[id]) { continue }

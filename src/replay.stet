@@ -34,7 +34,7 @@ spec fn is_about_finished(line: Int, own: [Event], deal: Deal) -> Bool {
   }
 }
 
-// Each day with a deadline has been closed, up to yesterday, and nobody is blamed for a later one.
+// Each day with a deadline has ended, up to yesterday, and nobody is blamed for a later one.
 pub spec fn is_up_to_date(deal: Deal, today: Date) -> Bool {
   opaque
   is_caught_up(deal.remainder, today)
@@ -77,7 +77,7 @@ fn days_to_visit(
   days
 }
 
-// Today hasn't ended, so it isn't closed.
+// Today hasn't ended, so its deadlines haven't passed.
 pub fn Replay.new(take contract: Contract, own: [Event], markets: Markets, today: Date) -> Replay {
   proved require every event in own { event.date <= today and event.contract == contract.name }
 
@@ -147,7 +147,7 @@ pub fn Replay.new(take contract: Contract, own: [Event], markets: Markets, today
     }
 
     // A quote from before the signing mustn't set off an `until`.
-    if deal.contract.signed <= day < today { deal.close_day(day, markets) }
+    if deal.contract.signed <= day < today { deal.end_day(day, markets) }
     proof if day < deal.contract.signed { deal.has_nothing_due_before_signing(day) }
     prove day < today or index + 1 == days.size
     prove every clause in deal.extended {

@@ -3,10 +3,12 @@ import time { Date }
 import ./account { Account, Lot }
 import ./amounts { kg_text, pesos_text }
 import ./book { Book }
-import ./closing { turns }
+import ./expiry { has_reached }
 import ./deal { Deal }
 import ./history
 import ./prices { Price }
+import ./market { Markets }
+import ./terms { Piece, Term, in_turn }
 import ./writer { headed }
 
 data Item { date: Date, text: Text }
@@ -119,6 +121,37 @@ fn open_options(deal: Deal, book: Book) -> List<Item> {
   }
 
   items
+}
+
+// A piece that isn't waiting for another, and the day at whose end an `until` is sure to call it
+// off if nobody acts.
+data Turn { piece: Piece, cut_off_on: Date? }
+
+// The pieces come in the order they were written. `ends_on` is from any `until` around the term. A
+// quote from before the signing ends nothing.
+fn turns(
+  term: Term,
+  signed: Date,
+  today: Date,
+  markets: Markets,
+  ends_on: Date? = none,
+) -> List<Turn> {
+  claim result.map(turn => turn.piece) == in_turn(term)
+
+  match term {
+    :nothing => []
+    :piece(piece) => {
+      is_firm = piece.kind is :delivery(delivery) and delivery.is_firm()
+      is_cut = not is_firm and ends_on is some(day) and day <= piece.window.last
+      [Turn { piece, cut_off_on: if is_cut { ends_on } else { none } }]
+    }
+    :both(left, right) =>
+      turns(left, signed, today, markets, ends_on) + turns(right, signed, today, markets, ends_on)
+    :until(inner, end) if signed <= today and has_reached(end, today, markets) =>
+      turns(inner, signed, today, markets, today)
+    :until(inner, :date(date)) => turns(inner, signed, today, markets, min(date, ends_on else date))
+    :then(inner, _) | :until(inner, _) => turns(inner, signed, today, markets, ends_on)
+  }
 }
 
 fn missed_deadlines(deal: Deal, today: Date) -> List<Item> {

@@ -26,7 +26,10 @@ fn Deal.shares_of(self, names: Names, kg: Weight, event: Event) -> List<Share> {
     room = if filled.has(name) { delivery.margin } else { delivery.room() }
     if left <= room { return shares + [Share { name, kg: left }] }
     if filled.has(name) {
-      if is_last { fail closed(history.entry(piece, event.date, :completed)) }
+      if is_last {
+        fail already_removed(history.entry(piece, event.date, :completed))
+      }
+
       continue
     }
 

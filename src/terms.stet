@@ -94,7 +94,7 @@ pub type Rate = stated(PerKg) | fixed_by(Text)
 // What's added to the price of a lot with at least this score.
 pub data Bonus { per_kg: PerKg, score: Score }
 
-// `otherwise` is the position of the alternative that applies if the window closes unused.
+// `otherwise` is the position of the alternative that applies if the window ends unused.
 pub data Choice { alternatives: List<Alternative>, otherwise: Size? }
 
 pub data Alternative { name: Text, terms: Term }

@@ -1,14 +1,15 @@
-// Rewrites a remainder at the end of a day, for what happens without anyone acting.
+// Rewrites a remainder for what happens without anyone acting: deadlines pass, defaults apply and
+// an `until` takes effect.
 import time { Date }
-import ./history { Entry, Miss, misses, times_closed }
+import ./history { Entry, Miss, misses, times_removed }
 import ./market { Markets }
 import ./terms {
   Delivery, End, Formula, Piece, Term, firm, in_force, in_turn, is_caught_up, is_due_after, is_past,
   is_staged, keeps_order, outlives_no_until, owed, stems_from, times_named,
 }
 
-// The day that's ending, and what that has caused so far.
-pub data Closing {
+// The day on which pieces expire, and what that has caused so far.
+pub data Expiry {
   day: Date,
   markets: read Markets,
   entries: List<Entry> = [],
@@ -105,11 +106,12 @@ pub spec fn keeps_deliveries(before: Term, after: Term, day: Date, markets: Mark
 }
 
 // Whether each right to fix that has left the term is to be fixed, and no other is.
-spec fn Closing.fixes_ended(self, earlier: Closing, before: Term, after: Term) -> Bool {
+spec fn Expiry.fixes_ended(self, earlier: Expiry, before: Term, after: Term) -> Bool {
   earlier.to_fix.is_prefix_of(@to_fix)
     and (every each in @to_fix {
       earlier.to_fix.has(each)
-        or (terms.has_fixing(before, each.0, each.1) and history.closes(@entries, each.0, @day))
+        or (terms.has_fixing(before, each.0, each.1)
+          and history.is_removed_on(@entries, each.0, @day))
     })
     and every piece in in_force(before) {
       if piece.kind is :fixing(formula) {
@@ -119,14 +121,14 @@ spec fn Closing.fixes_ended(self, earlier: Closing, before: Term, after: Term) -
 }
 
 // Whether the new entries account for the change from one term to the other: what's owed changes
-// only by what they record, and they close only pieces that have left it.
-spec fn Closing.accounts_for(self, earlier: Closing, before: Term, after: Term) -> Bool {
+// only by what they record, and they record a removal only for a piece that has left it.
+spec fn Expiry.accounts_for(self, earlier: Expiry, before: Term, after: Term) -> Bool {
   earlier.entries.is_prefix_of(@entries)
     and owed(after) - history.added(@entries) == owed(before) - history.added(earlier.entries)
     and (every entry in @entries { earlier.entries.has(entry) or entry.stems_from(before) })
     and every name: Text {
-      times_named(after, name) + times_closed(@entries, name)
-        <= times_named(before, name) + times_closed(earlier.entries, name)
+      times_named(after, name) + times_removed(@entries, name)
+        <= times_named(before, name) + times_removed(earlier.entries, name)
     }
 }
 
@@ -135,7 +137,7 @@ pub spec fn keeps_received(before: Term, after: Term) -> Bool {
 }
 
 // `is_waiting` says whether the whole term is waiting for an earlier piece.
-pub fn Closing.close(edit self, take term: Term, is_waiting: Bool = false) -> Term {
+pub fn Expiry.end_day(edit self, take term: Term, is_waiting: Bool = false) -> Term {
   proved require is_caught_up(term, @day) and is_staged(term)
   claim is_past(result, @day)
   claim misses(@entries)
@@ -154,19 +156,20 @@ pub fn Closing.close(edit self, take term: Term, is_waiting: Bool = false) -> Te
     :nothing => :nothing
     :piece(piece) if @day < piece.window.last => :piece(piece)
     :piece(piece) => @expire(piece, is_waiting)
-    :both(left, right) => terms.both(@close(left, is_waiting), @close(right, is_waiting))
-    :then(first, second) => terms.then(@close(first, is_waiting), @close(second, is_waiting: true))
+    :both(left, right) => terms.both(@end_day(left, is_waiting), @end_day(right, is_waiting))
+    :then(first, second) =>
+      terms.then(@end_day(first, is_waiting), @end_day(second, is_waiting: true))
 
     // An `until` goes before that day's deadlines, so nobody is blamed for what it calls off.
     :until(inner, end) if has_reached(end, @day, @markets) =>
-      @close(@call_off(inner, end), is_waiting)
-    :until(inner, end) => terms.until(@close(inner, is_waiting), end)
+      @end_day(@call_off(inner, end), is_waiting)
+    :until(inner, end) => terms.until(@end_day(inner, is_waiting), end)
   }
 }
 
 // An alternative may be chosen after the date of an `until` inside it, which then can't wait for
 // the end of the day.
-pub fn Closing.call_off_outlived(edit self, take term: Term) -> Term {
+pub fn Expiry.call_off_outlived(edit self, take term: Term) -> Term {
   proved require is_due_after(term, @day)
   claim is_due_after(result, @day) and misses(@entries) == misses(old @entries)
   claim outlives_no_until(result, @day)
@@ -187,7 +190,8 @@ pub fn Closing.call_off_outlived(edit self, take term: Term) -> Term {
   }
 }
 
-fn has_reached(end: End, day: Date, markets: Markets) -> Bool {
+// Whether the `until` takes effect when the day ends.
+pub fn has_reached(end: End, day: Date, markets: Markets) -> Bool {
   claim result == is_reached(end, day, markets)
 
   match end {
@@ -199,7 +203,7 @@ fn has_reached(end: End, day: Date, markets: Markets) -> Bool {
 
 // Ends every piece but the firm deliveries. A price is still needed for what has been delivered,
 // so a right to fix one ends in a fixing.
-fn Closing.call_off(edit self, take term: Term, end: End) -> Term {
+fn Expiry.call_off(edit self, take term: Term, end: End) -> Term {
   proved require is_caught_up(term, @day)
   claim is_caught_up(result, @day) and misses(@entries) == misses(old @entries)
   claim every was_waiting: Bool {
@@ -236,7 +240,7 @@ fn Closing.call_off(edit self, take term: Term, end: End) -> Term {
   }
 }
 
-fn Closing.expire(edit self, take piece: Piece, is_waiting: Bool) -> Term {
+fn Expiry.expire(edit self, take piece: Piece, is_waiting: Bool) -> Term {
   proved require piece.window.last <= @day
   proved require is_caught_up(:piece(piece), @day) and is_staged(:piece(piece))
   claim is_past(result, @day)
@@ -262,43 +266,12 @@ fn Closing.expire(edit self, take piece: Piece, is_waiting: Bool) -> Term {
       @entries.push(history.entry(piece, @day, :lapsed(selected, is_waiting)))
       default = choice.default() else return :nothing
       proof terms.alternative_is_part(piece, default)
-      @close(default.terms, is_waiting)
+      @end_day(default.terms, is_waiting)
     }
     :fixing(formula) => {
       @entries.push(history.entry(piece, @day, :lapsed(none, is_waiting)))
       @to_fix.push((piece.name, formula))
       :nothing
     }
-  }
-}
-
-// A piece that isn't waiting for another, and the day at whose end an `until` is sure to call it
-// off if nobody acts.
-pub data Turn { piece: Piece, cut_off_on: Date? }
-
-// The pieces come in the order they were written. `ends_on` is from any `until` around the term. A
-// quote from before the signing ends nothing.
-pub fn turns(
-  term: Term,
-  signed: Date,
-  today: Date,
-  markets: Markets,
-  ends_on: Date? = none,
-) -> List<Turn> {
-  claim result.map(turn => turn.piece) == in_turn(term)
-
-  match term {
-    :nothing => []
-    :piece(piece) => {
-      is_firm = piece.kind is :delivery(delivery) and delivery.is_firm()
-      is_cut = not is_firm and ends_on is some(day) and day <= piece.window.last
-      [Turn { piece, cut_off_on: if is_cut { ends_on } else { none } }]
-    }
-    :both(left, right) =>
-      turns(left, signed, today, markets, ends_on) + turns(right, signed, today, markets, ends_on)
-    :until(inner, end) if signed <= today and has_reached(end, today, markets) =>
-      turns(inner, signed, today, markets, today)
-    :until(inner, :date(date)) => turns(inner, signed, today, markets, min(date, ends_on else date))
-    :then(inner, _) | :until(inner, _) => turns(inner, signed, today, markets, ends_on)
   }
 }
