@@ -23,11 +23,11 @@ pub type Score = Number where 0 <= it <= 100
 pub type Tolerance = Number where 0 <= it <= 20
 
 // That share of a signed weight, rounded down to a hundredth of a kg.
-pub fn margin_of(signed: Weight, tolerance: Tolerance) -> Kg {
-  claim 0 <= signed.units * tolerance.units - 10_000 * result.units < 10_000
-  claim 0 <= result < signed
+pub fn margin_of(signed_kg: Weight, tolerance: Tolerance) -> Kg {
+  claim 0 <= signed_kg.units * tolerance.units - 10_000 * result.units < 10_000
+  claim 0 <= result < signed_kg
 
-  Kg.units(signed.units * tolerance.units / 10_000)
+  Kg.units(signed_kg.units * tolerance.units / 10_000)
 }
 
 // Reads a number such as 1500, 1,500 or 12.5. In Colombia, 1.500 means fifteen hundred and 12,5

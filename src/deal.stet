@@ -4,8 +4,8 @@ part shares
 import time { Date }
 import ./account { Account, Lot, Payment }
 import ./amounts { Kg, Score, Weight, kg_text, pesos_text }
-import ./expiry { Expiry }
 import ./events { Event, Names }
+import ./expiry { Expiry }
 import ./finished { Finished }
 import ./history { Entry, misses }
 import ./market { Markets }
@@ -123,7 +123,7 @@ pub fn Deal.new(take contract: Contract) -> Deal {
   Deal { remainder: contract.terms, account: Account(contract.days_to_pay), contract }
 }
 
-pub fn Deal.agreed(self) -> Kg {
+pub fn Deal.agreed_kg(self) -> Kg {
   claim result == @delivered + owed(@remainder)
 
   @contract.terms.outstanding()
@@ -133,12 +133,14 @@ pub fn Deal.agreed(self) -> Kg {
 
 // How much more than was signed the finished deliveries have taken.
 spec fn excess(finished: Map<Text, Finished>) -> Kg {
-  finished.values().sum(done => done.delivered - done.signed)
+  finished.values().sum(done => done.delivered - done.signed_kg)
 }
 
 spec fn allows(contract: Contract, name: Text, kg: Kg) -> Bool {
   any clause in clauses(contract.terms) {
-    clause.name == name and clause.kind is :delivery(signed) and kg <= signed.agreed + signed.margin
+    clause.name == name
+      and clause.kind is :delivery(delivery)
+      and kg <= delivery.signed_kg + delivery.margin
   }
 }
 
@@ -183,7 +185,7 @@ spec fn Deal.has_room_left(self, name: Str, kg: Weight, event: Event) -> Bool {
   @finished.get(name) is some(done)
     and event.party == @contract.grower
     and done.window.first <= event.date <= done.window.last
-    and done.delivered + kg <= done.signed + done.margin
+    and done.delivered + kg <= done.signed_kg + done.margin
 }
 
 // Whether the event names the grower and the buyer, in either order, once they have signed.
@@ -455,8 +457,8 @@ pub proof fn remaining_piece_is_usable(deal: Deal, piece: Piece) {
 // weight by what's outstanding, which is more than the margin.
 pub proof fn what_remains_is_outside_its_margin(deal: Deal, piece: Piece, delivery: Delivery) {
   require in_force(deal.remainder).has(piece) and piece.kind == :delivery(delivery)
-  claim deal.account.kg_for(piece.name) + delivery.outstanding == delivery.agreed
-  claim deal.account.kg_for(piece.name) < delivery.agreed - delivery.margin
+  claim deal.account.kg_for(piece.name) + delivery.outstanding == delivery.signed_kg
+  claim deal.account.kg_for(piece.name) < delivery.signed_kg - delivery.margin
   claim not deal.finished.has(piece.name)
 
   prove times_named(deal.remainder, piece.name) >= 1
@@ -472,8 +474,8 @@ pub proof fn nothing_begun_ends_short(deal: Deal, name: Text) {
   require terms.named(deal.remainder, name) is none
   claim any clause in clauses(deal.contract.terms) {
     clause.name == name
-      and clause.kind is :delivery(signed)
-      and deal.account.kg_for(name) >= signed.agreed - signed.margin
+      and clause.kind is :delivery(delivery)
+      and deal.account.kg_for(name) >= delivery.signed_kg - delivery.margin
   }
 
   terms.received_by_name(deal.remainder, name)
@@ -789,17 +791,17 @@ fn Deal.finish(edit self, piece: Piece, delivery: Delivery, kg: Weight, score: S
   proof what_remains_is_outside_its_margin(self, piece, delivery)
   prove @contract.versions(@extended).has(terms.as_agreed(piece))
   done = Finished {
-    signed: delivery.agreed,
+    signed_kg: delivery.signed_kg,
     margin: delivery.margin,
     rate: delivery.rate,
     bonuses: delivery.bonuses,
-    delivered: delivery.agreed - delivery.outstanding + kg,
+    delivered: delivery.signed_kg - delivery.outstanding + kg,
     window: Window { first: date, last: max(date, piece.window.last) },
   }
 
   prove done.fits(piece.name, terms.as_agreed(piece))
   _ = @remainder.rewrite(piece.name, :nothing)
-  @history.push(history.entry(piece, date, :completed))
+  @history.push(history.entry(piece, date, :finished))
   prove misses(@history) == misses(old @history)
   @finished[piece.name] = done
   @delivered += kg

@@ -12,7 +12,7 @@ test "a choice becomes the chosen alternative, on any day of its window" {
   book = unfolded(process, "{date} finca: Luz chooses natural for process", "2026-10-20")
   expect remainder(book) == "dry: Luz delivers 400 kg at 20,000 by 2026-12-31"
   expect story(book) == ["{date} Luz chose natural for process (400 kg more agreed)"]
-  expect book.deals[0].agreed() == 400
+  expect book.deals[0].agreed_kg() == 400
 }
 
 test "only the holder chooses, once, within the window" {

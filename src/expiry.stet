@@ -67,7 +67,7 @@ pub spec fn at_fault(
     :piece(piece) => {
       is_excused = match piece.kind {
         :delivery(delivery) =>
-          is_cut and delivery.outstanding == delivery.agreed and not delivery.was_overdue
+          is_cut and delivery.outstanding == delivery.signed_kg and not delivery.has_been_overdue
         :choice(_) | :fixing(_) => is_waiting or is_cut
       }
 
@@ -259,7 +259,8 @@ fn Expiry.expire(edit self, take piece: Piece, is_waiting: Bool) -> Term {
     :delivery(delivery) => {
       if delivery.is_overdue { return :piece(piece) }
       @entries.push(history.entry(piece, @day, :missed(delivery.outstanding)))
-      :piece(Piece { ..piece, kind: :delivery(Delivery { ..delivery, is_overdue: true }) })
+      overdue = Delivery { ..delivery, is_overdue: true, has_been_overdue: true }
+      :piece(Piece { ..piece, kind: :delivery(overdue) })
     }
     :choice(choice) => {
       selected = choice.default().map(default => history.selection(default))

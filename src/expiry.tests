@@ -34,12 +34,12 @@ test "being late with one stage doesn't stop the next one's deadline" {
 test "until calls off the deliveries that aren't begun, at the end of its day" {
   terms_text = "\{ {stages} } until 2026-10-20"
   begun = "2026-10-20 finca: Luz delivers 100 kg for first"
-  expect unfolded(terms_text, begun, "2026-10-20").deals[0].agreed() == 800
+  expect unfolded(terms_text, begun, "2026-10-20").deals[0].agreed_kg() == 800
   book = unfolded(terms_text, begun, "2026-10-21")
   expect remainder(book) == "first: Luz delivers 400 kg at 20,000 by 2026-10-31"
   expect story(book)
     == ["2026-10-20 second ended, as it ran only until 2026-10-20 (300 kg called off)"]
-  expect book.deals[0].agreed() == 500
+  expect book.deals[0].agreed_kg() == 500
 }
 
 test "until doesn't forgive an overdue delivery, but wins a tie with its deadline" {
@@ -106,14 +106,14 @@ test "choosing an alternative doesn't revive what ran only until an earlier day"
     2026-10-16 finca: Luz chooses yes for more
     """
   book = unfolded(terms_text, events_text, "2026-10-16")
-  expect book.deals[0].agreed() == 0
+  expect book.deals[0].agreed_kg() == 0
   expect reasons(book) == [
     "2: lot is closed: on 2026-10-16, lot ended, as it ran only until 2026-10-15 (100 kg called off)",
     "3: more is closed: on 2026-10-16, more ended, as it ran only until 2026-10-15",
   ]
 
   in_time = unfolded(terms_text, events_text.replace("10-16", "10-15"), "2026-10-16")
-  expect in_time.deals[0].agreed() == 100 and reasons(in_time).is_empty()
+  expect in_time.deals[0].agreed_kg() == 100 and reasons(in_time).is_empty()
 }
 
 test "a right to fix that's chosen after its until's date is fixed at once" {

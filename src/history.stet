@@ -6,7 +6,7 @@ import ./terms { Alternative, End, Piece, Term }
 pub data Entry { date: Date, piece: Text, party: Text, outcome: Outcome }
 
 pub type Outcome =
-  | completed
+  | finished
   | missed(short: Kg)
   | chosen(Selection)
   | fixed
@@ -36,7 +36,7 @@ pub fn Entry.is_missed_deadline(self) -> Bool {
   match @outcome {
     :missed(_) => true
     :lapsed(_, was_waiting) => not was_waiting
-    :completed | :chosen(_) | :fixed | :ended(_, _) | :closed_with(_, _) | :extended(_, _, _, _) =>
+    :finished | :chosen(_) | :fixed | :ended(_, _) | :closed_with(_, _) | :extended(_, _, _, _) =>
       false
   }
 }
@@ -46,7 +46,7 @@ pub fn Entry.added_kg(self) -> Kg {
   match @outcome {
     :chosen(selected) | :lapsed(some(selected), _) => selected.kg
     :ended(_, called_off) | :closed_with(_, called_off) => -called_off
-    :completed | :missed(_) | :fixed | :lapsed(none, _) | :extended(_, _, _, _) => 0
+    :finished | :missed(_) | :fixed | :lapsed(none, _) | :extended(_, _, _, _) => 0
   }
 }
 
@@ -60,9 +60,9 @@ spec fn Selection.fits(self, alternative: Alternative) -> Bool {
 // changes the amount agreed by just the kilograms that were signed.
 pub spec fn Entry.fits(self, clause: Piece) -> Bool {
   @piece == clause.name and @party == clause.party and match @outcome {
-    :completed => clause.kind is :delivery(_) and clause.window.first <= @date
+    :finished => clause.kind is :delivery(_) and clause.window.first <= @date
     :missed(short) => clause.kind is :delivery(delivery)
-      and delivery.margin < short <= delivery.agreed
+      and delivery.margin < short <= delivery.signed_kg
       and @date == clause.window.last
     :chosen(selected) => clause.kind is :choice(choice)
       and choice.alternatives.any(each => selected.fits(each))
@@ -80,7 +80,7 @@ pub spec fn Entry.fits(self, clause: Piece) -> Bool {
     }
     :ended(_, called_off) => @date <= clause.window.last and called_off == clause.outstanding()
     :closed_with(_, called_off) =>
-      clause.kind is :delivery(delivery) and delivery.margin < called_off <= delivery.agreed
+      clause.kind is :delivery(delivery) and delivery.margin < called_off <= delivery.signed_kg
     :extended(_, _, old_day, new_day) =>
       old_day == clause.window.last and old_day < new_day and @date <= new_day
   }
@@ -126,7 +126,7 @@ pub spec fn times_removed(entries: [Entry], name: Text) -> Int {
 
 pub fn Entry.sentence(self) -> Text {
   match @outcome {
-    :completed => "{@party} finished delivering {@piece}"
+    :finished => "{@party} finished delivering {@piece}"
     :missed(short) => "{@party} missed the deadline for {@piece}, {kg_text(short)} short"
     :chosen(selected) => "{@party} chose {selected.name} for {@piece}{selected.addition()}"
     :fixed => "{@party} fixed {@piece}"

@@ -17,7 +17,7 @@ type Piece {
   first: Int,
   last: Int,
   place: Place,
-  agreed: Int = 0,
+  signed_weight: Int = 0,
   priced_by: Int? = none,
   stated_price: Int = 0,
   bonuses: List<(Int, Int)> = [],  // each score, and what it earns
@@ -206,19 +206,19 @@ fn Model.make_terms(edit self, depth: Int, place: Place) -> Text {
 }
 
 fn Model.make_delivery(edit self, place: Place) -> Text {
-  agreed = 25 * (1 + @roll(4))
+  signed_weight = 25 * (1 + @roll(4))
   priced_by = @pieces.find_last_where(other => {
     other.kind is :fixing and other.place.inside.all(side => place.inside.has(side))
   })
 
   stated_price = 90 + @roll(10)
   rate = if priced_by is some(id) { "p{id}" } else { "{stated_price}" }
-  var text = @make_piece(:delivery, place, "delivers {kg(agreed)} at {rate}")
+  var text = @make_piece(:delivery, place, "delivers {kg(signed_weight)} at {rate}")
   var bonuses = List<(Int, Int)>()
   for _ in 0..@roll(4) { bonuses.push((80 + 5 * @roll(3), 1 + @roll(12))) }
   for (score, per_kg) in bonuses { text += " bonus {per_kg} for score {score}" }
   edit piece = @pieces[@pieces.size - 1]
-  piece.agreed = agreed
+  piece.signed_weight = signed_weight
   piece.priced_by = priced_by
   piece.stated_price = stated_price
   piece.bonuses = bonuses
@@ -259,7 +259,7 @@ fn Model.has_turn(self, piece: Piece) -> Bool {
   @is_live(piece) and not piece.place.after.any(id => @is_live(@pieces[id]))
 }
 
-fn Model.margin(self, piece: Piece) -> Int { piece.agreed * @tolerance / 10_000 }
+fn Model.margin(self, piece: Piece) -> Int { piece.signed_weight * @tolerance / 10_000 }
 
 fn Model.begin_day(edit self, day: Int) {
   @today = day
@@ -383,7 +383,7 @@ fn Model.make_lot(edit self, first: Int) -> (List<Int>, Int) {
   var ids: List<Int> = [first], last = first, passed = 0
   while @roll(if ids.size == 1 { 3 } else { 2 }) == 0 {
     if @roll(4) > 0 {
-      passed += max(0, @pieces[last].agreed - @pieces[last].delivered)
+      passed += max(0, @pieces[last].signed_weight - @pieces[last].delivered)
     }
 
     next = @pieces[last + 1..].find_where(piece => piece.kind is :delivery)
@@ -398,7 +398,7 @@ fn Model.make_lot(edit self, first: Int) -> (List<Int>, Int) {
 fn Model.make_weight(edit self, piece: Piece) -> Int {
   if @roll(2) == 0 { return 25 * (1 + @roll(2)) }
   if @roll(4) == 0 { return 1 + @roll(3) }
-  edge = piece.agreed + @margin(piece) * (@roll(3) - 1)
+  edge = piece.signed_weight + @margin(piece) * (@roll(3) - 1)
   max(1, edge - piece.delivered + @roll(3) - 1)
 }
 
@@ -409,7 +409,7 @@ fn Model.can_take(self, party: Str, id: Int, weight: Int) -> Bool {
     none => @may_act(party, :delivery, id)
   }
 
-  is_open and piece.delivered + weight <= piece.agreed + @margin(piece)
+  is_open and piece.delivered + weight <= piece.signed_weight + @margin(piece)
 }
 
 fn Model.may_act(self, party: Str, kind: Kind, id: Int) -> Bool {
@@ -428,7 +428,7 @@ fn Model.take_lot(edit self, party: Str, id: Int, weight: Int, score: Int?) -> B
   }
 
   piece.delivered += weight
-  if not piece.is_over and piece.delivered >= piece.agreed - margin {
+  if not piece.is_over and piece.delivered >= piece.signed_weight - margin {
     piece.is_over = true
     piece.finished_on = @today
     @finishers.push(id)
@@ -442,7 +442,7 @@ fn Model.take_shares(edit self, party: Str, ids: [Int], left: Int, score: Int?) 
   id = ids[0]
   if ids.size == 1 or @can_take(party, id, left) { return @take_lot(party, id, left, score) }
   if @pieces[id].finished_on is not none { return @take_shares(party, ids[1..], left, score) }
-  share = @pieces[id].agreed - @pieces[id].delivered
+  share = @pieces[id].signed_weight - @pieces[id].delivered
   @take_lot(party, id, share, score) and @take_shares(party, ids[1..], left - share, score)
 }
 
@@ -529,7 +529,7 @@ fn Model.expire_pieces(edit self) {
     } else if @today == piece.last and piece.kind is :delivery {
       piece.is_missed = true
       @misses.push(
-        "{lead} missed the deadline for p{id}, {kg(piece.agreed - piece.delivered)} short"
+        "{lead} missed the deadline for p{id}, {kg(piece.signed_weight - piece.delivered)} short"
       )
     } else if @today == piece.last {
       piece.is_over = true
@@ -542,7 +542,8 @@ fn Model.expire_pieces(edit self) {
 // What the report adds when a right lapses.
 fn Model.fallback(self, id: Int) -> Text {
   side = @pieces[id].default else return ""
-  added = @pieces.filter(each => each.place.inside.last() == (id, side)).sum(each => each.agreed)
+  added =
+    @pieces.filter(each => each.place.inside.last() == (id, side)).sum(each => each.signed_weight)
   ", so x{side} applies" + if added == 0 { "" } else { " ({kg(added)} more agreed)" }
 }
 
@@ -583,7 +584,7 @@ pub fn Model.duties(self) -> List<Text> {
   for id, piece in @pieces {
     if piece.kind is not :delivery or not @has_turn(piece) { continue }
     opening = if @today < piece.first { ", not before {date(piece.first)}" } else { "" }
-    rest = kg(piece.agreed - piece.delivered)
+    rest = kg(piece.signed_weight - piece.delivered)
     var duty = "{@grower} must deliver {rest} for p{id}{opening}"
     if @cut_day(piece) is some(day) {
       if day < piece.first { continue }
@@ -640,7 +641,7 @@ pub fn Model.missed(self) -> List<Text> {
 pub fn Model.figures(self) -> List<Text> {
   agreed = @pieces
     .filter(piece => @is_in_force(piece) and not piece.is_called_off)
-    .sum(piece => if piece.is_over { piece.delivered } else { piece.agreed })
+    .sum(piece => if piece.is_over { piece.delivered } else { piece.signed_weight })
   delivered = @lots.sum(lot => lot.weight)
   billed = @bills.sum(bill => bill.amount)
   paid = @paid_by(@today)
@@ -657,7 +658,7 @@ pub fn Model.figures(self) -> List<Text> {
 
   for id, piece in @pieces {
     day = piece.closed_on else continue
-    called_off = kg(piece.agreed - piece.delivered)
+    called_off = kg(piece.signed_weight - piece.delivered)
     lines.push("{date(day)}  {@grower} and {@buyer} closed p{id} ({called_off} called off)")
   }
 
@@ -675,9 +676,9 @@ pub fn Model.figures(self) -> List<Text> {
 
 // The lines on finished deliveries' weights, in the report's order.
 pub fn Model.weights(self) -> List<Text> {
-  @finishers.filter(id => @pieces[id].delivered != @pieces[id].agreed).map(id => {
+  @finishers.filter(id => @pieces[id].delivered != @pieces[id].signed_weight).map(id => {
     piece = @pieces[id]
-    "Weight p{id}: {kg(piece.delivered)} delivered against {kg(piece.agreed)} signed"
+    "Weight p{id}: {kg(piece.delivered)} delivered against {kg(piece.signed_weight)} signed"
   })
 }
 

@@ -196,12 +196,14 @@ fn parse_piece(edit input: Words, edit context: Context) -> Piece {
 fn parse_delivery(edit input: Words, edit context: Context) -> (Window, Delivery) {
   claim if succeeds { context.has_read_window(result.0, old context) }
   claim if succeeds {
-    result.1.outstanding == result.1.agreed and not result.1.is_overdue and not result.1.was_overdue
+    result.1.outstanding == result.1.signed_kg
+      and not result.1.is_overdue
+      and not result.1.has_been_overdue
   }
 
   line = input.line()
-  agreed = input.weight()
-  context.total_kg += agreed
+  signed_kg = input.weight()
+  context.total_kg += signed_kg
   if context.total_kg > max_kg {
     fail Mistake { line, message: "the contract's deliveries come to more than a billion kg" }
   }
@@ -224,8 +226,8 @@ fn parse_delivery(edit input: Words, edit context: Context) -> (Window, Delivery
     bonuses.push(Bonus { per_kg, score: input.score() })
   }
 
-  margin = margin_of(agreed, context.tolerance)
-  (window, Delivery { agreed, margin, outstanding: agreed, rate, bonuses })
+  margin = margin_of(signed_kg, context.tolerance)
+  (window, Delivery { signed_kg, margin, outstanding: signed_kg, rate, bonuses })
 }
 
 fn parse_right_window(edit input: Words, edit context: Context) -> Window {

@@ -3,11 +3,11 @@ import time { Date }
 import ./account { Account, Lot }
 import ./amounts { kg_text, pesos_text }
 import ./book { Book }
-import ./expiry { has_reached }
 import ./deal { Deal }
+import ./expiry { has_reached }
 import ./history
-import ./prices { Price }
 import ./market { Markets }
+import ./prices { Price }
 import ./terms { Piece, Term, in_turn }
 import ./writer { headed }
 
@@ -179,12 +179,14 @@ fn lot_name(lot: Lot) -> Text { "the {kg_text(lot.kg)} of {lot.date}" }
 fn statement(deal: Deal) -> List<Text> {
   delivered = "{kg_text(deal.delivered)} delivered"
   outstanding = "{kg_text(deal.remainder.outstanding())} outstanding"
-  var lines: List<Text> = ["Coffee: {kg_text(deal.agreed())} agreed = {delivered} + {outstanding}"]
+  var lines: List<Text> = [
+    "Coffee: {kg_text(deal.agreed_kg())} agreed = {delivered} + {outstanding}",
+  ]
   lines.push("Money: {money_text(deal.account)}")
   for name, price in deal.prices.by_name { lines.push("Price {name}: {price_text(price)}") }
   for name, done in deal.finished {
     if done.excess() == 0 { continue }
-    weights = "{kg_text(done.delivered)} delivered against {kg_text(done.signed)} signed"
+    weights = "{kg_text(done.delivered)} delivered against {kg_text(done.signed_kg)} signed"
     lines.push("Weight {name}: {weights}")
   }
 

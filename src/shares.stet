@@ -27,7 +27,7 @@ fn Deal.shares_of(self, names: Names, kg: Weight, event: Event) -> List<Share> {
     if left <= room { return shares + [Share { name, kg: left }] }
     if filled.has(name) {
       if is_last {
-        fail already_removed(history.entry(piece, event.date, :completed))
+        fail already_removed(history.entry(piece, event.date, :finished))
       }
 
       continue

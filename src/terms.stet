@@ -79,14 +79,14 @@ pub data Window { first: Date, last: Date }
 pub type Kind = delivery(Delivery) | choice(Choice) | fixing(Formula)
 
 pub data Delivery {
-  agreed: Weight,
+  signed_kg: Weight,
   margin: Kg,  // how much less or more than that will do
   outstanding: Kg,
   rate: Rate,
   bonuses: List<Bonus>,
   is_overdue: Bool = false,
-  was_overdue: Bool = false,  // when it was extended
-} where 0 <= margin < outstanding <= agreed
+  has_been_overdue: Bool = false,  // This stays true after an extension.
+} where 0 <= margin < outstanding <= signed_kg and (has_been_overdue or not is_overdue)
 
 // A delivery's price is stated outright, or is the one that the named piece fixes.
 pub type Rate = stated(PerKg) | fixed_by(Text)
@@ -106,7 +106,7 @@ pub data Formula { market: Text, premium: PerKg }
 pub fn Delivery.room(self) -> Kg { @outstanding + @margin }
 
 // Whether it's too late to call the delivery off.
-pub fn Delivery.is_firm(self) -> Bool { @outstanding < @agreed or @is_overdue or @was_overdue }
+pub fn Delivery.is_firm(self) -> Bool { @outstanding < @signed_kg or @has_been_overdue }
 
 // Whether the other piece's deadline could pass while it waits for this one, if this were due by
 // the new day. The holder may leave a right open until its last day is over.
@@ -121,8 +121,7 @@ pub fn Piece.would_hold_up(self, other: Piece, new_day: Date) -> Bool {
 pub fn Piece.extended_to(self, new_day: Date) -> Piece {
   window = Window { ..@window, last: new_day }
   :delivery(delivery) = @kind else return Piece { ..self, window }
-  was_overdue = delivery.was_overdue or delivery.is_overdue
-  Piece { ..self, window, kind: :delivery(Delivery { ..delivery, is_overdue: false, was_overdue }) }
+  Piece { ..self, window, kind: :delivery(Delivery { ..delivery, is_overdue: false }) }
 }
 
 // `both`, `then` and `until` leave out a part of which nothing remains.
@@ -155,9 +154,7 @@ pub spec fn firm(term: Term) -> Kg {
   match term {
     :nothing => 0
     :piece(piece) => if piece.kind is :delivery(delivery)
-        and (delivery.outstanding != delivery.agreed
-          or delivery.is_overdue
-          or delivery.was_overdue) {
+        and (delivery.outstanding != delivery.signed_kg or delivery.has_been_overdue) {
       delivery.outstanding
     } else {
       0
@@ -172,7 +169,7 @@ pub spec fn received(term: Term, name: Text) -> Kg {
   match term {
     :nothing => 0
     :piece(piece) => if piece.name == name and piece.kind is :delivery(delivery) {
-      delivery.agreed - delivery.outstanding
+      delivery.signed_kg - delivery.outstanding
     } else {
       0
     }
@@ -236,9 +233,9 @@ pub spec fn as_agreed(piece: Piece) -> Piece {
   :delivery(delivery) = piece.kind else return piece
   untouched = Delivery {
     ..delivery,
-    outstanding: delivery.agreed,
+    outstanding: delivery.signed_kg,
     is_overdue: false,
-    was_overdue: false,
+    has_been_overdue: false,
   }
 
   Piece { ..piece, kind: :delivery(untouched) }
