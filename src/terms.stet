@@ -1,4 +1,6 @@
 // The contract language. A contract's terms and what remains of them have the same type.
+part proofs/terms
+
 import time { Date }
 import ./amounts { Days, Kg, PerKg, Score, Weight }
 
@@ -178,11 +180,6 @@ pub spec fn received(term: Term, name: Text) -> Kg {
   }
 }
 
-pub spec fn has_received_nothing(term: Term) -> Bool {
-  opaque
-  every name: Text { received(term, name) == 0 }
-}
-
 // A choice owes no coffee until it's made.
 pub fn Piece.outstanding(self) -> Kg {
   match @kind {
@@ -265,11 +262,6 @@ pub spec fn has_clause(term: Term, name: Text) -> Bool {
   any clause in clauses(term) { clause.name == name }
 }
 
-// Whether each of a term's pieces has the name of one of the other's.
-pub spec fn keeps_names(term: Term, source: Term) -> Bool {
-  every clause in clauses(term) { has_clause(source, clause.name) }
-}
-
 // Whether the term lets the first named piece go ahead while the second is still to be done.
 pub spec fn may_precede(term: Term, one: Text, other: Text) -> Bool {
   match term {
@@ -297,11 +289,6 @@ pub spec fn keeps_order(term: Term, source: Term) -> Bool {
   }
 }
 
-pub proof fn turn_may_precede(term: Term, one: Piece, other: Piece) {
-  require in_turn(term).has(one) and in_force(term).has(other) and one != other
-  claim may_precede(term, one.name, other.name)
-}
-
 pub spec fn has_fixing(term: Term, name: Text, formula: Formula) -> Bool {
   any clause in clauses(term) { clause.name == name and clause.kind == :fixing(formula) }
 }
@@ -316,10 +303,6 @@ pub spec fn is_caught_up(term: Term, today: Date) -> Bool {
 // The same, once the day has ended.
 pub spec fn is_past(term: Term, day: Date) -> Bool {
   every piece in in_force(term) { piece.is_overdue() == (piece.window.last <= day) }
-}
-
-pub spec fn is_due_after(term: Term, day: Date) -> Bool {
-  every piece in in_force(term) { not piece.is_overdue() and day < piece.window.last }
 }
 
 // The date of each `until` in force that has one.
@@ -338,6 +321,15 @@ pub spec fn outlives_no_until(term: Term, today: Date) -> Bool {
   every date in end_dates(term) { today <= date }
 }
 
+pub spec fn has_received_nothing(term: Term) -> Bool {
+  opaque
+  every name: Text { received(term, name) == 0 }
+}
+
+pub spec fn is_due_after(term: Term, day: Date) -> Bool {
+  every piece in in_force(term) { not piece.is_overdue() and day < piece.window.last }
+}
+
 // Whether each choice's alternatives are untouched, and due after it.
 pub spec fn is_staged(term: Term) -> Bool {
   every clause in clauses(term) {
@@ -348,16 +340,6 @@ pub spec fn is_staged(term: Term) -> Bool {
       }
     }
   }
-}
-
-proof fn fresh_is_due_after(term: Term, day: Date) {
-  about is_due_after(term, day)
-  claim if is_fresh(term, day.day_number() + 1) { is_due_after(term, day) }
-}
-
-proof fn fresh_has_received_nothing(term: Term) {
-  about has_received_nothing(term)
-  claim if in_force(term).all(piece => piece == as_agreed(piece)) { has_received_nothing(term) }
 }
 
 // Whether nothing in force has been delivered or missed, and nothing is due before the given day.
@@ -393,52 +375,6 @@ pub spec fn times_named(term: Term, name: Text) -> Int {
   clauses(term).count(clause => clause.name == name)
 }
 
-proof fn names_in_alternatives(alternatives: [Alternative], name: Text) {
-  claim alternatives.flat_map(each => clauses(each.terms)).count(clause => clause.name == name)
-    == alternatives.sum(each => times_named(each.terms, name))
-}
-
-pub proof fn names_in_choice(term: Term, name: Text) {
-  about times_named(term, name)
-  claim if term is :piece(piece) and piece.kind is :choice(choice) {
-    times_named(term, name)
-      == Int(piece.name == name) + choice.alternatives.sum(each => times_named(each.terms, name))
-  }
-
-  if term is :piece(piece) and piece.kind is :choice(choice) {
-    names_in_alternatives(choice.alternatives, name)
-  }
-}
-
-pub proof fn alternative_is_part(piece: Piece, alternative: Alternative) {
-  require piece.kind is :choice(choice) and choice.alternatives.has(alternative)
-  claim stems_from(alternative.terms, :piece(piece))
-    and keeps_order(alternative.terms, :piece(piece))
-  claim every name: Text {
-    times_named(alternative.terms, name) + Int(piece.name == name)
-      <= times_named(:piece(piece), name)
-  }
-}
-
-pub proof fn still_extends(contract: Contract, extended: [Piece], clause: Piece, new_day: Date) {
-  require every each in extended { contract.is_extended_by(each) }
-  require contract.versions(extended).has(clause) and clause.window.last < new_day
-  claim contract.is_extended_by(clause.due_by(new_day))
-}
-
-pub proof fn extension_is_like(piece: Piece, extended: Piece) {
-  require extended == piece.extended_to(extended.window.last)
-  claim keeps_names(:piece(extended), :piece(piece))
-    and keeps_order(:piece(extended), :piece(piece))
-  claim every name: Text {
-    times_named(:piece(extended), name) == times_named(:piece(piece), name)
-  }
-
-  claim every clause in clauses(:piece(extended)) {
-    clause == as_agreed(extended) or clauses(:piece(piece)).has(clause)
-  }
-}
-
 // The piece with this name, if it's part of the term.
 pub spec fn named(term: Term, name: Str) -> Piece? {
   claim if result is some(piece) { piece.name == name and in_force(term).has(piece) }
@@ -466,33 +402,6 @@ pub spec fn is_waiting(term: Term, name: Str) -> Bool {
     }
     :then(first, _) => named(first, name) is none or is_waiting(first, name)
     :until(inner, _) => is_waiting(inner, name)
-  }
-}
-
-// A name that's used once leads to its piece.
-pub proof fn found_by_name(term: Term, piece: Piece) {
-  require in_force(term).has(piece) and times_named(term, piece.name) <= 1
-  claim named(term, piece.name) == piece
-  claim is_waiting(term, piece.name) == not in_turn(term).has(piece)
-}
-
-// So what a name has received is what its piece has, or nothing if it isn't in force.
-pub proof fn received_by_name(term: Term, name: Text) {
-  require times_named(term, name) <= 1
-  claim received(term, name) == match named(term, name) {
-    some(piece) => received(:piece(piece), name)
-    none => 0
-  }
-
-  claim named(term, name) is none or times_named(term, name) == 1
-
-  match term {
-    :nothing | :piece(_) => {}
-    :both(left, right) | :then(left, right) => {
-      received_by_name(left, name)
-      received_by_name(right, name)
-    }
-    :until(inner, _) => received_by_name(inner, name)
   }
 }
 
@@ -560,14 +469,6 @@ pub spec fn waiting_for(term: Term, name: Str) -> [Piece] {
       waiting_for(first, name) + in_force(second)
     }
     :until(inner, _) => waiting_for(inner, name)
-  }
-}
-
-pub proof fn alternatives_wait(term: Term, name: Str) {
-  claim if named(term, name) is some(piece) and piece.kind is :choice(choice) {
-    every alternative in choice.alternatives {
-      every inner in in_force(alternative.terms) { waiting_for(term, name).has(inner) }
-    }
   }
 }
 
