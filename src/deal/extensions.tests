@@ -1,6 +1,6 @@
 // Extending a deadline by agreement.
-import ./helpers { reasons, remainder, report_on, story, unfolded }
-import ./report
+import ../helpers { reasons, remainder, report_on, story, unfolded }
+import ../report
 
 const two_stages = """
   contract loma

@@ -1,4 +1,4 @@
-import ./helpers { reasons, report_on, stages_of_loma, unfolded }
+import ../helpers { reasons, report_on, stages_of_loma, unfolded }
 
 test "each share of a lot has its own delivery's price and bonus" {
   contracts_text = """
