@@ -1,9 +1,6 @@
-import ./helpers { loma, reasons, remainder, report_on, unfolded }
-
-const stages = """
-  first: Luz delivers 500 kg at 20,000 from 2026-10-01 by 2026-10-31
-  then second: Luz delivers 300 kg at 20,000 by 2026-11-30
-  """
+import ./helpers {
+  contract_named, loma_with_fixing, reasons, remainder, report_on, stages_from_october, unfolded,
+}
 
 test "a delivery reduces its piece, and a finished piece leaves the remainder" {
   events_text = """
@@ -11,17 +8,17 @@ test "a delivery reduces its piece, and a finished piece leaves the remainder" {
     2026-10-02 finca: Luz delivers 300.5 kg for first
     2026-10-03 finca: Luz delivers 300 kg for second
     """
-  expect remainder(unfolded(stages, events_text, "2026-10-01"))
+  expect remainder(unfolded(stages_from_october, events_text, "2026-10-01"))
     .starts_with("first: Luz delivers 300.5 kg")
-  expect remainder(unfolded(stages, events_text, "2026-10-02"))
+  expect remainder(unfolded(stages_from_october, events_text, "2026-10-02"))
     == "second: Luz delivers 300 kg at 20,000 by 2026-11-30"
-  expect remainder(unfolded(stages, events_text, "2026-10-03")) == "nothing"
-  expect unfolded(stages, events_text, "2026-10-01").later_events == 2
+  expect remainder(unfolded(stages_from_october, events_text, "2026-10-03")) == "nothing"
+  expect unfolded(stages_from_october, events_text, "2026-10-01").later_events == 2
 }
 
 test "events are applied by date, and those of one day by line" {
   book = unfolded(
-    stages,
+    stages_from_october,
     """
       2026-10-02 finca: Luz delivers 300 kg for second
       2026-10-01 finca: Luz delivers 1 kg for second
@@ -35,7 +32,7 @@ test "events are applied by date, and those of one day by line" {
 
 test "a delivery that fits no obligation is set aside with a reason" {
   book = unfolded(
-    stages,
+    stages_from_october,
     """
       2026-09-30 finca: Luz delivers 1 kg for first
       2026-10-01 finca: Ana delivers 1 kg for first
@@ -70,7 +67,7 @@ const fixed_twice = """
   """
 
 test "a back-dated fixing doesn't rewrite a closed deal" {
-  expect report_on(loma, fixed_twice, "2026-10-20") == """
+  expect report_on(loma_with_fixing, fixed_twice, "2026-10-20") == """
     As of 2026-10-20
 
     To do next
@@ -101,7 +98,7 @@ test "a back-dated fixing doesn't rewrite a closed deal" {
 }
 
 test "a line is too late even in a report from before what it would undo" {
-  expect report_on(loma, fixed_twice, "2026-10-03") == """
+  expect report_on(loma_with_fixing, fixed_twice, "2026-10-03") == """
     As of 2026-10-03
 
     To do next
@@ -129,18 +126,16 @@ test "a line is too late even in a report from before what it would undo" {
 }
 
 test "a back-dated choice or lot doesn't undo a finished delivery" {
-  contracts_text = """
-    contract vega
-      grower Rosa
-      buyer Andes
-      signed 2026-09-01
-      payment within 30 days
-
+  contracts_text = contract_named(
+    "vega",
+    """
       process: Andes chooses by 2026-10-10
         either washed \{ wet: Rosa delivers 400 kg at 27,000 by 2026-10-31 }
         or natural \{ dry: Rosa delivers 300 kg at 32,000 by 2026-10-31 }
         otherwise washed
-    """
+      """,
+    grower: "Rosa",
+  )
   events_text = """
     2026-10-20 vega: Rosa delivers 150 kg for wet
     2026-10-27 vega: Rosa delivers 250 kg for wet
@@ -187,7 +182,7 @@ test "a late quote or fixing doesn't move a price that has been paid" {
     2026-10-14 market FNC 24,000
     2026-10-14 loma: Luz fixes base
     """
-  expect report_on(loma, events_text, "2026-11-05") == """
+  expect report_on(loma_with_fixing, events_text, "2026-11-05") == """
     As of 2026-11-05
 
     To do next
@@ -228,7 +223,7 @@ test "late lines that undo nothing count as if they were on time" {
     2026-10-07 loma: Luz delivers 200 kg for first
     2026-10-10 loma: Andes pays 4,840,000
     """
-  expect report_on(loma, events_text, "2026-11-05") == """
+  expect report_on(loma_with_fixing, events_text, "2026-11-05") == """
     As of 2026-11-05
 
     To do next
@@ -266,7 +261,7 @@ test "a lapsed right's price can move until an event settles it" {
     2026-10-16 market FNC 23,000
     2026-10-15 market FNC 25,000
     """
-  expect report_on(loma, events_text, "2026-10-20") == """
+  expect report_on(loma_with_fixing, events_text, "2026-10-20") == """
     As of 2026-10-20
 
     To do next
@@ -334,13 +329,13 @@ test "a late line keeps its usual reason, and is only counted if it's after the 
     2026-10-01 loma: Andes fixes base
     2026-10-05 market FNC 1
     """
-  expect report_on(loma, events_text, "2026-10-20").contains("""
+  expect report_on(loma_with_fixing, events_text, "2026-10-20").contains("""
     Set aside
       line 6: entered too late: it would undo line 3
       line 7: base belongs to Luz, not to Andes
       line 8: FNC already has a quote for 2026-10-05
     """)
-  expect report_on(loma, events_text, "2026-09-30")
+  expect report_on(loma_with_fixing, events_text, "2026-09-30")
     .contains("Set aside\n  none\n\nNot applied yet: 8 events")
 }
 
@@ -353,7 +348,7 @@ test "only an accepted event settles a price, and not one that's fixed as its da
     2026-10-20 loma: Luz pays 1
     2026-10-14 loma: Luz fixes base
     """
-  expect report_on(loma, events_text, "2026-10-20").contains("Price base: 24,800")
+  expect report_on(loma_with_fixing, events_text, "2026-10-20").contains("Price base: 24,800")
 }
 
 test "a late choice doesn't unfix a price" {
@@ -451,7 +446,7 @@ test "a late quote doesn't call off coffee that has been delivered" {
     2026-10-05 finca: Luz delivers 500 kg for first
     2026-10-04 market FNC 100
     """
-  terms_text = "\{ {stages} } until FNC {each("above 99", "below 101")}"
+  terms_text = "\{ {stages_from_october} } until FNC {each("above 99", "below 101")}"
   expect reasons(unfolded(terms_text, events_text, "2026-10-20"))
     == ["2: entered too late: it would undo line 1"]
 }
@@ -463,6 +458,6 @@ test "a late line is too late if what it makes fit would undo an event" {
     2026-10-05 finca: Andes pays 200,000
     2026-10-02 finca: Luz delivers 1 kg for first
     """
-  expect reasons(unfolded(stages, events_text, "2026-10-20"))
+  expect reasons(unfolded(stages_from_october, events_text, "2026-10-20"))
     == ["2: only 200,000 COP is billed and unpaid", "4: entered too late: it would undo line 3"]
 }

@@ -1,4 +1,4 @@
-import ./helpers { reasons, remainder, report_on, stages_of_loma, story, unfolded }
+import ./helpers { loma, reasons, remainder, report_on, stages_of_loma, story, unfolded }
 import ./report
 
 const process = """
@@ -62,18 +62,12 @@ test "a holder who never had a turn isn't blamed" {
 }
 
 test "both parties can close a delivery, even one that's waiting or overdue" {
-  contracts_text = """
-    contract loma
-      grower Luz
-      buyer Andes
-      signed 2026-09-01
-      payment within 30 days
-      tolerance 2 percent
-
-      first: Luz delivers 500 kg at 24,000 by 2026-10-31
-      then second: Luz delivers 750 kg at 25,000 by 2026-12-10
-      then third: Luz delivers 300 kg at 26,000 by 2026-12-20
-    """
+  contracts_text = loma("""
+    tolerance 2 percent
+    first: Luz delivers 500 kg at 24,000 by 2026-10-31
+    then second: Luz delivers 750 kg at 25,000 by 2026-12-10
+    then third: Luz delivers 300 kg at 26,000 by 2026-12-20
+    """)
   events_text = """
     2026-08-31 loma: Luz and Andes close first
     2026-10-20 loma: Luz delivers 450 kg for first

@@ -1,16 +1,8 @@
-import ./helpers { report_on }
+import ./helpers { loma, report_on }
 import ./season { Season }
 
 test "a slip in an extension gets a hint that has the word for extending" {
-  contracts_text = """
-    contract loma
-      grower Luz
-      buyer Andes
-      signed 2026-09-01
-      payment within 30 days
-
-      first: Luz delivers 500 kg at 24,000 by 2026-10-31
-    """
+  contracts_text = loma("first: Luz delivers 500 kg at 24,000 by 2026-10-31")
   events_text = """
     2026-10-20 loma: Luz and Andes extends first to 2026-11-12
     2026-10-20 loma: Luz extend first to 2026-11-12

@@ -1,13 +1,14 @@
 import ./helpers { reasons, remainder, story, unfolded }
 
-const stages = """
+const stages_from_signing = """
   first: Luz delivers 500 kg at 20,000 by 2026-10-31
   then second: Luz delivers 300 kg at 20,000 by 2026-11-30
   """
 
 test "a deadline includes its last day" {
-  expect story(unfolded(stages, "", "2026-10-31")).is_empty()
-  on_time = unfolded(stages, "2026-10-31 finca: Luz delivers 500 kg for first", "2026-11-01")
+  expect story(unfolded(stages_from_signing, "", "2026-10-31")).is_empty()
+  on_time =
+    unfolded(stages_from_signing, "2026-10-31 finca: Luz delivers 500 kg for first", "2026-11-01")
   expect story(on_time) == ["2026-10-31 Luz finished delivering first"]
 }
 
@@ -17,22 +18,22 @@ test "a missed delivery stays owed, and stays on record after it's made up" {
     2026-11-02 finca: Luz delivers 100 kg for first
     """
   missed = "2026-10-31 Luz missed the deadline for first, 100 kg short"
-  late = unfolded(stages, events_text, "2026-11-01")
+  late = unfolded(stages_from_signing, events_text, "2026-11-01")
   expect story(late) == [missed]
   expect remainder(late).starts_with("first: Luz delivers 100 kg")
-  expect story(unfolded(stages, events_text, "2026-11-02"))
+  expect story(unfolded(stages_from_signing, events_text, "2026-11-02"))
     == [missed, "2026-11-02 Luz finished delivering first"]
 }
 
 test "being late with one stage doesn't stop the next one's deadline" {
-  expect story(unfolded(stages, "", "9999-12-31")) == [
+  expect story(unfolded(stages_from_signing, "", "9999-12-31")) == [
     "2026-10-31 Luz missed the deadline for first, 500 kg short",
     "2026-11-30 Luz missed the deadline for second, 300 kg short",
   ]
 }
 
 test "until calls off the deliveries that aren't begun, at the end of its day" {
-  terms_text = "\{ {stages} } until 2026-10-20"
+  terms_text = "\{ {stages_from_signing} } until 2026-10-20"
   begun = "2026-10-20 finca: Luz delivers 100 kg for first"
   expect unfolded(terms_text, begun, "2026-10-20").deals[0].agreed_kg() == 800
   book = unfolded(terms_text, begun, "2026-10-21")
@@ -43,9 +44,9 @@ test "until calls off the deliveries that aren't begun, at the end of its day" {
 }
 
 test "until doesn't forgive an overdue delivery, but wins a tie with its deadline" {
-  expect remainder(unfolded("\{ {stages} } until 2026-11-01", "", "2026-12-31"))
+  expect remainder(unfolded("\{ {stages_from_signing} } until 2026-11-01", "", "2026-12-31"))
     == "first: Luz delivers 500 kg at 20,000 by 2026-10-31"
-  tie = unfolded("\{ {stages} } until 2026-10-31", "", "2026-12-31")
+  tie = unfolded("\{ {stages_from_signing} } until 2026-10-31", "", "2026-12-31")
   expect remainder(tie) == "nothing"
   expect not tie.deals[0].history.any(entry => entry.is_missed_deadline())
 }
@@ -56,7 +57,7 @@ test "until watches the market from the signing, for a quote past its limit" {
     2026-09-10 market FNC 30,000
     2026-09-11 market FNC 30,001
     """
-  book = unfolded("\{ {stages} } until FNC above 30,000", events_text, "2026-09-12")
+  book = unfolded("\{ {stages_from_signing} } until FNC above 30,000", events_text, "2026-09-12")
   expect story(book)[0].starts_with("2026-09-11 first ended")
   expect remainder(book) == "nothing"
 }
@@ -74,7 +75,7 @@ test "a right to fix that until ends is fixed at that day's quote" {
 
 test "a choice that until ends doesn't fall to its default" {
   terms_text = """
-    c: Andes chooses by 2026-09-30 either all \{ {stages} } or no \{ nothing } otherwise all
+    c: Andes chooses by 2026-09-30 either all \{ {stages_from_signing} } or no \{ nothing } otherwise all
     until 2026-09-20
     """
   expect remainder(unfolded(terms_text, "", "2026-10-01")) == "nothing"
@@ -83,7 +84,7 @@ test "a choice that until ends doesn't fall to its default" {
 test "an until inside a default alternative applies from the day of the default" {
   terms_text = """
     c: Andes chooses by 2026-09-30
-      either all \{ \{ {stages} } until 2026-09-20 } or no \{ nothing } otherwise all
+      either all \{ \{ {stages_from_signing} } until 2026-09-20 } or no \{ nothing } otherwise all
     """
   expect remainder(unfolded(terms_text, "", "2026-10-01")) == "nothing"
 }

@@ -1,26 +1,13 @@
 // Lines that are dated far ahead of the report's day, as when a year is mistyped.
-import ./helpers { report_on }
+import ./helpers { contract_named, loma, report_on }
 
 test "a mistyped year in one contract doesn't change another's price" {
-  contracts_text = """
-    contract loma
-      grower Luz
-      buyer Andes
-      signed 2026-09-01
-      payment within 30 days
-
-      first: Luz delivers 500 kg at 24,000 by 2026-10-31
-      until FNC above 26,000
-
-    contract cima
-      grower Ana
-      buyer Andes
-      signed 2026-09-01
-      payment within 30 days
-
-      both base: Ana fixes FNC by 2026-10-15
-      and first: Ana delivers 500 kg at base by 2026-10-31
+  stated = "first: Luz delivers 500 kg at 24,000 by 2026-10-31 until FNC above 26,000"
+  floating = """
+    both base: Ana fixes FNC by 2026-10-15
+    and first: Ana delivers 500 kg at base by 2026-10-31
     """
+  contracts_text = loma(stated) + contract_named("cima", floating, grower: "Ana")
   events_text = """
     2027-10-01 loma: Luz delivers 100 kg for first
     2026-10-05 market FNC 27,000
@@ -65,23 +52,8 @@ test "a mistyped year in one contract doesn't change another's price" {
 }
 
 test "a line has its say up to 180 days ahead, and the first one beyond that is named" {
-  contracts_text = """
-    contract loma
-      grower Luz
-      buyer Andes
-      signed 2026-09-01
-      payment within 30 days
-
-      first: Luz delivers 500 kg at 24,000 by 2026-10-31
-
-    contract cima
-      grower Ana
-      buyer Andes
-      signed 2026-09-01
-      payment within 30 days
-
-      first: Ana delivers 500 kg at 24,000 by 2026-10-31
-    """
+  contracts_text = loma("first: Luz delivers 500 kg at 24,000 by 2026-10-31")
+    + contract_named("cima", "first: Ana delivers 500 kg at 24,000 by 2026-10-31", grower: "Ana")
   events_text = """
     2027-04-05 loma: Luz delivers 100 kg for first
     2027-04-06 cima: Ana delivers 100 kg for first

@@ -1,4 +1,4 @@
-import ./helpers { reasons, remainder, report_on, stages_of_loma, story, unfolded }
+import ./helpers { loma, reasons, remainder, report_on, stages_of_loma, story, unfolded }
 import ./report
 
 test "a delivery may be short or over by its margin, and counts at its delivered weight" {
@@ -86,16 +86,10 @@ test "a delivery that finishes late takes further lots only on that day" {
 }
 
 test "a finished delivery takes the grower's lots up to its ceiling, through its deadline" {
-  contracts_text = """
-    contract loma
-      grower Luz
-      buyer Andes
-      signed 2026-09-01
-      payment within 30 days
-      tolerance 2.5 percent
-
-      first: Luz delivers 125.5 kg at 24,000 by 2026-10-31
-    """
+  contracts_text = loma("""
+    tolerance 2.5 percent
+    first: Luz delivers 125.5 kg at 24,000 by 2026-10-31
+    """)
   events_text = """
     2026-10-20 loma: Luz delivers 122.37 kg for first
     2026-10-21 loma: Andes delivers 1 kg for first

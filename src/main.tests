@@ -1,11 +1,9 @@
 // These tests run the real main on a simulated machine.
 import random
 import server/scenarios { CommandResult, run_command, start_command, write_file }
+import ./helpers { finca_heading, stages_of_loma }
 
-const contracts = """
-  contract finca grower Luz buyer Andes signed 2026-09-01 payment within 10 days
-    first: Luz delivers 500 kg at 20,000 by 2026-10-31
-  """
+const contracts = "{finca_heading}first: Luz delivers 500 kg at 20,000 by 2026-10-31"
 
 fn with_tool(scene: fn()) {
   scenarios.run(main, autostart: false, files: [("contracts", contracts)], scene)
@@ -59,20 +57,7 @@ test "a mistake in the contracts, or a missing file, stops the command" with sce
 
 test "a tolerance of more than 20 percent stops the command" with scenarios {
   with_tool(() => {
-    write_file(
-      "loose",
-      """
-        contract loma
-          grower Luz
-          buyer Andes
-          signed 2026-09-01
-          payment within 30 days
-          tolerance 20.01 percent
-
-          first: Luz delivers 500 kg at 24,000 by 2026-10-31
-          then second: Luz delivers 750 kg at 25,000 by 2026-12-10
-        """,
-    )
+    write_file("loose", stages_of_loma.replace("tolerance 2 ", "tolerance 20.01 "))
     result = run_command("loose --on 2026-11-05")
     expect result.exit_code == 2 and result.stdout == ""
     expect result.stderr.starts_with("unfold: line 6 of the contracts: expected a number from 0")

@@ -1,17 +1,9 @@
 // Agreements that a late line makes needless.
 import random
-import ./helpers { reasons, report_on, unfolded }
+import ./helpers { loma, reasons, report_on, unfolded }
 import ./report
 
-const one_delivery = """
-  contract loma
-    grower Luz
-    buyer Andes
-    signed 2026-09-01
-    payment within 30 days
-
-    first: Luz delivers 500 kg at 24,000 by 2026-10-31
-  """
+const one_delivery = loma("first: Luz delivers 500 kg at 24,000 by 2026-10-31")
 
 test "a late ticket counts though it makes an extension needless" {
   events_text = """
@@ -46,16 +38,10 @@ test "a late ticket counts though it makes an extension needless" {
 }
 
 test "a late ticket that brings a delivery within its margin makes its closing needless" {
-  contracts_text = """
-    contract loma
-      grower Luz
-      buyer Andes
-      signed 2026-09-01
-      payment within 30 days
-      tolerance 2 percent
-
-      first: Luz delivers 500 kg at 24,000 by 2026-10-31
-    """
+  contracts_text = loma("""
+    tolerance 2 percent
+    first: Luz delivers 500 kg at 24,000 by 2026-10-31
+    """)
   events_text = """
     2026-10-10 loma: Luz delivers 400 kg for first
     2026-11-02 loma: Luz and Andes close first
@@ -126,16 +112,10 @@ test "a ticket that makes an extension needless is too late if it undoes a lot t
 }
 
 test "the price that a needless closing settled stays settled" {
-  contracts_text = """
-    contract loma
-      grower Luz
-      buyer Andes
-      signed 2026-09-01
-      payment within 30 days
-
-      both base: Luz fixes FNC by 2026-10-15
-      and first: Luz delivers 500 kg at base by 2026-10-31
-    """
+  contracts_text = loma("""
+    both base: Luz fixes FNC by 2026-10-15
+    and first: Luz delivers 500 kg at base by 2026-10-31
+    """)
   events_text = """
     2026-10-10 loma: Luz delivers 400 kg for first
     2026-10-14 market FNC 25,000

@@ -1,17 +1,15 @@
-import ./helpers { heading }
+import ./helpers { delivery, finca_heading }
 import ./writer
 
 fn rewritten(terms_text: Str) -> Text {
-  contract = parse_contracts(heading + terms_text)[0]
+  contract = parse_contracts(finca_heading + terms_text)[0]
   writer.lines(contract.terms, contract.signed).join("\n")
 }
 
 fn mistake_in(terms_text: Str) -> Text {
-  _ = parse_contracts(heading + terms_text) catch e { return "{e.line}: {e.message}" }
+  _ = parse_contracts(finca_heading + terms_text) catch e { return "{e.line}: {e.message}" }
   "no mistake"
 }
-
-fn delivery(name: Str) -> Text { "{name}: Luz delivers 100 kg at 20,000 by 2026-10-31" }
 
 test "terms are written back as they were read" {
   text = """
@@ -38,8 +36,8 @@ test "a piece may be named by one of the language's words" {
 }
 
 fn margin_with(ending: Str) -> Kg {
-  :piece(piece) =
-    parse_contracts("{heading} {ending} {delivery("a")}")[0].terms else panic("that's one piece")
+  :piece(piece) = parse_contracts("{finca_heading} {ending} {delivery("a")}")[0].terms
+    else panic("that's one piece")
   :delivery(signed) = piece.kind else panic("that's a delivery")
   signed.margin
 }
@@ -68,7 +66,8 @@ test "connecting words can't be mixed without braces" {
 
 test "a name means one thing" {
   expect mistake_in("{delivery("a")}\nthen {delivery("a")}") == "3: two pieces are named a"
-  expect mistake_in("nothing\n{heading} nothing") == "3: there's already a contract named finca"
+  expect mistake_in("nothing\n{finca_heading} nothing")
+    == "3: there's already a contract named finca"
   expect parse_contracts("contract a grower Luz buyer Luz") fails Mistake {
     line: 1,
     message: "Luz can't be both grower and buyer",

@@ -1,5 +1,5 @@
 import ./book { Book }
-import ./helpers { loma, reasons, remainder, report_on, story, unfolded }
+import ./helpers { loma, loma_with_fixing, reasons, remainder, report_on, story, unfolded }
 import ./report
 
 const right = "base: Luz fixes FNC plus 800 from 2026-10-01 by 2026-10-15"
@@ -71,7 +71,7 @@ test "a holder who fixes on a last day with no quote isn't blamed" {
     2026-10-14 market FNC 24,000
     2026-10-15 loma: Luz fixes base
     """
-  expect report_on(loma, events_text, "2026-10-17") == """
+  expect report_on(loma_with_fixing, events_text, "2026-10-17") == """
     As of 2026-10-17
 
     To do next
@@ -101,16 +101,13 @@ test "a holder who fixes on a last day with no quote isn't blamed" {
 }
 
 test "a fixing on a day with no quote uses up the right, and takes the next quote" {
-  contracts_text = """
-    contract loma
-      grower Luz
-      buyer Andes
-      signed 2026-09-01
-      payment within 10 days
-
+  contracts_text = loma(
+    """
       base: Luz fixes FNC plus 800 by 2026-10-15
       then first: Luz delivers 500 kg at base by 2026-10-31
-    """
+      """,
+    days_to_pay: 10,
+  )
   events_text = """
     2026-10-02 market FNC 25,000
     2026-10-03 loma: Luz fixes base

@@ -1,4 +1,4 @@
-import ./helpers { day, remainder, report_on, unfolded }
+import ./helpers { day, loma, remainder, report_on, unfolded }
 import ./model
 import ./parser
 import ./replay { SetAside }
@@ -109,16 +109,10 @@ test "the lists allow for an until that's sure to come first" {
 }
 
 test "a quote from before the signing hides no delivery" {
-  contracts_text = """
-    contract loma
-      grower Luz
-      buyer Andes
-      signed 2026-09-01
-      payment within 30 days
-
-      first: Luz delivers 500 kg at 24,000 by 2026-10-31
-      until FNC above 26,000
-    """
+  contracts_text = loma("""
+    first: Luz delivers 500 kg at 24,000 by 2026-10-31
+    until FNC above 26,000
+    """)
   events_text = """
     2026-08-31 market FNC 27,000
     """

@@ -1,17 +1,11 @@
 // Extending a deadline by agreement.
-import ../helpers { reasons, remainder, report_on, story, unfolded }
+import ../helpers { contract_named, delivery, loma, reasons, remainder, report_on, story, unfolded }
 import ../report
 
-const two_stages = """
-  contract loma
-    grower Luz
-    buyer Andes
-    signed 2026-09-01
-    payment within 30 days
-
-    first: Luz delivers 500 kg at 24,000 by 2026-10-31
-    then second: Luz delivers 750 kg at 25,000 from 2026-11-01 by 2026-11-15
-  """
+const two_stages = loma("""
+  first: Luz delivers 500 kg at 24,000 by 2026-10-31
+  then second: Luz delivers 750 kg at 25,000 from 2026-11-01 by 2026-11-15
+  """)
 
 test "an extended delivery is due on its new day, and nobody is named for the old one" {
   events_text = """
@@ -85,25 +79,11 @@ test "a delivery can be extended again, and is missed on its latest day" {
 }
 
 test "an extended fixing can be used until its new day, and lapses then" {
-  contracts_text = """
-    contract loma
-      grower Luz
-      buyer Andes
-      signed 2026-09-01
-      payment within 30 days
-
-      both base: Luz fixes FNC plus 800 by 2026-10-15
-      and first: Luz delivers 100 kg at base by 2026-10-31
-
-    contract vega
-      grower Luz
-      buyer Andes
-      signed 2026-09-01
-      payment within 30 days
-
-      both base: Luz fixes FNC plus 800 by 2026-10-15
-      and first: Luz delivers 100 kg at base by 2026-10-31
+  terms_text = """
+    both base: Luz fixes FNC plus 800 by 2026-10-15
+    and first: Luz delivers 100 kg at base by 2026-10-31
     """
+  contracts_text = loma(terms_text) + contract_named("vega", terms_text)
   events_text = """
     2026-10-05 loma: Luz delivers 100 kg for first
     2026-10-05 vega: Luz delivers 100 kg for first
@@ -159,17 +139,11 @@ test "an extended fixing can be used until its new day, and lapses then" {
 }
 
 test "an extension moves the last day for further lots, but no until, whatever the names" {
-  contracts_text = """
-    contract loma
-      grower Luz
-      buyer Andes
-      signed 2026-09-01
-      payment within 30 days
-      tolerance 2 percent
-
-      both extend: Luz delivers 500 kg at 24,000 by 2026-10-31
-      and \{ to: Luz delivers 200 kg at 25,000 by 2026-11-05 until 2026-11-02 }
-    """
+  contracts_text = loma("""
+    tolerance 2 percent
+    both extend: Luz delivers 500 kg at 24,000 by 2026-10-31
+    and \{ to: Luz delivers 200 kg at 25,000 by 2026-11-05 until 2026-11-02 }
+    """)
   events_text = """
     2026-10-25 loma: Luz and Andes extend extend to 2026-11-10
     2026-10-25 loma: Luz and Andes extend to to 2026-11-20
@@ -213,16 +187,10 @@ test "an extension moves the last day for further lots, but no until, whatever t
 }
 
 test "a late extension doesn't move a settled price" {
-  contracts_text = """
-    contract loma
-      grower Luz
-      buyer Andes
-      signed 2026-09-01
-      payment within 30 days
-
-      both base: Luz fixes FNC plus 800 by 2026-10-15
-      and first: Luz delivers 100 kg at base by 2026-10-31
-    """
+  contracts_text = loma("""
+    both base: Luz fixes FNC plus 800 by 2026-10-15
+    and first: Luz delivers 100 kg at base by 2026-10-31
+    """)
   events_text = """
     2026-10-15 market FNC 23,000
     2026-10-20 loma: Luz delivers 100 kg for first
@@ -304,19 +272,16 @@ test "an extension is set aside with the first reason that fits" {
 }
 
 test "a choice is extended before what it waits for, and an alternative once it's in force" {
-  contracts_text = """
-    contract mirador
-      grower Luz
-      buyer Andes
-      signed 2026-09-01
-      payment within 30 days
-
+  contracts_text = contract_named(
+    "mirador",
+    """
       sample: Luz delivers 5 kg at 30,000 by 2026-10-15
       then process: Andes chooses by 2026-10-20
         either washed \{ wet: Luz delivers 400 kg at 27,000 by 2027-01-20 }
         or natural \{ dry: Luz delivers 300 kg at 32,000 by 2026-12-20 }
         otherwise washed
-    """
+      """,
+  )
   events_text = """
     2026-10-14 mirador: Luz and Andes extend sample to 2026-10-25
     2026-10-14 mirador: Luz and Andes extend process to 2026-12-20
@@ -369,12 +334,10 @@ fn objections(terms_text: Str, extension: Str) -> List<Text> {
   reasons(unfolded(terms_text, events_text, "2026-09-01"))
 }
 
-fn stage(name: Str, deadline: Str) -> Text { "{name}: Luz delivers 1 kg at 100 by {deadline}" }
-
 test "a right has to end before the deadline of what waits for it" {
   right =
     each("fixes FNC by 2026-10-10", "chooses by 2026-10-10 either x \{ nothing } or y \{ nothing }")
-  terms_text = "a: Andes {right} then {stage("b", "2026-10-20")}"
+  terms_text = "a: Andes {right} then {delivery("b", "2026-10-20")}"
   expect objections(terms_text, "a to 2026-10-19") == []
   expect objections(terms_text, "a to 2026-10-20")
     == ["1: a would hold up b, which is due by 2026-10-20"]
@@ -382,10 +345,10 @@ test "a right has to end before the deadline of what waits for it" {
 
 test "the piece that's named is the one due earliest, and of those the first written" {
   terms_text = """
-    both {stage("beside", "2026-10-11")}
+    both {delivery("beside", "2026-10-11")}
     and \{
-      \{ \{ {stage("a", "2026-10-10")} until 2026-12-01 } then {stage("b", "2026-10-15")} }
-      then \{ both {stage("c", "2026-10-25")} and {stage("d", "2026-10-15")} and {stage("e", "2026-10-15")} }
+      \{ \{ {delivery("a", "2026-10-10")} until 2026-12-01 } then {delivery("b", "2026-10-15")} }
+      then \{ both {delivery("c", "2026-10-25")} and {delivery("d", "2026-10-15")} and {delivery("e", "2026-10-15")} }
     }
     """
   expect objections(terms_text, "a to 2026-10-15") == []
@@ -400,17 +363,20 @@ test "a choice's alternatives come before what follows it, even if they're sure 
   terms_text = """
     a: Luz chooses by 2026-10-10
       either x \{ nothing }
-      or y \{ {stage("b", "2026-10-20")} until 2026-10-12 }
-      or z \{ {stage("c", "2026-10-20")} }
-    then {stage("d", "2026-10-20")}
+      or y \{ {delivery("b", "2026-10-20")} until 2026-10-12 }
+      or z \{ {delivery("c", "2026-10-20")} }
+    then {delivery("d", "2026-10-20")}
     """
   expect objections(terms_text, "a to 2026-10-20")
     == ["1: a would hold up b, which is due by 2026-10-20"]
 }
 
 test "a closed delivery no longer stops an extension, but what waited behind it does" {
-  terms_text =
-    "{stage("a", "2026-10-10")} then {stage("b", "2026-10-15")} then {stage("c", "2026-10-20")}"
+  terms_text = """
+    {delivery("a", "2026-10-10")}
+    then {delivery("b", "2026-10-15")}
+    then {delivery("c", "2026-10-20")}
+    """
   events_text = """
     2026-10-01 finca: Luz and Andes close b
     2026-10-01 finca: Luz and Andes extend a to 2026-10-21
@@ -425,31 +391,31 @@ test "an overdue delivery keeps its miss, is no longer overdue, and can be misse
     2026-11-03 finca: Luz and Andes extend a to 2026-11-02
     2026-11-03 finca: Luz and Andes extend a to 2026-11-03
     """
-  terms_text = stage("a", "2026-10-31")
+  terms_text = delivery("a", "2026-10-31")
   same_day = unfolded(terms_text, events_text, "2026-11-03")
   expect reasons(same_day) == ["1: a can't be extended to 2026-11-02"]
-  expect report.text(same_day).contains("by 2026-11-03  finca: Luz must deliver 1 kg for a\n")
+  expect report.text(same_day).contains("by 2026-11-03  finca: Luz must deliver 100 kg for a\n")
   expect story(unfolded(terms_text, events_text, "2026-11-04")) == [
-    "2026-10-31 Luz missed the deadline for a, 1 kg short",
+    "2026-10-31 Luz missed the deadline for a, 100 kg short",
     "2026-11-03 Luz and Andes extended a from 2026-10-31 to 2026-11-03",
-    "2026-11-03 Luz missed the deadline for a, 1 kg short",
+    "2026-11-03 Luz missed the deadline for a, 100 kg short",
   ]
 }
 
 test "a delivery that was missed is still owed after an until, however often it's extended" {
-  terms_text = "{stage("a", "2026-10-31")} until {each("2026-11-10", "FNC above 100")}"
+  terms_text = "{delivery("a", "2026-10-31")} until {each("2026-11-10", "FNC above 100")}"
   events_text = """
     2026-11-02 finca: Luz and Andes extend a to 2026-11-08
     2026-11-03 finca: Luz and Andes extend a to 2026-11-20
     2026-11-10 market FNC 101
     """
   expect report.text(unfolded(terms_text, events_text, "2026-11-10"))
-    .contains("by 2026-11-20  finca: Luz must deliver 1 kg for a\n")
-  expect remainder(unfolded(terms_text, events_text, "2026-11-11")) == stage("a", "2026-11-20")
+    .contains("by 2026-11-20  finca: Luz must deliver 100 kg for a\n")
+  expect remainder(unfolded(terms_text, events_text, "2026-11-11")) == delivery("a", "2026-11-20")
 }
 
 test "an extension that's entered late clears a lapse and a miss, unless it undoes an event" {
-  terms_text = "both base: Luz fixes FNC by 2026-10-15 and {stage("a", "2026-10-31")}"
+  terms_text = "both base: Luz fixes FNC by 2026-10-15 and {delivery("a", "2026-10-31")}"
   events_text = """
     2026-10-22 market FNC 100
     2026-10-22 finca: Luz fixes base

@@ -1,21 +1,15 @@
-import ../helpers { reasons, report_on, stages_of_loma, unfolded }
+import ../helpers { loma, reasons, report_on, stages_of_loma, unfolded }
 
 test "each share of a lot has its own delivery's price and bonus" {
-  contracts_text = """
-    contract loma
-      grower Luz
-      buyer Andes
-      signed 2026-09-01
-      payment within 30 days
-      tolerance 2 percent
-
-      both base: Luz fixes FNC plus 800 by 2026-12-15
-      and \{
-        first: Luz delivers 500 kg at 24,000 by 2026-10-31 bonus 600 for score 84
-        then second: Luz delivers 750 kg at base by 2026-12-10 bonus 900 for score 86
-        then third: Luz delivers 300 kg at 26,000 by 2026-12-20
-      }
-    """
+  contracts_text = loma("""
+    tolerance 2 percent
+    both base: Luz fixes FNC plus 800 by 2026-12-15
+    and \{
+      first: Luz delivers 500 kg at 24,000 by 2026-10-31 bonus 600 for score 84
+      then second: Luz delivers 750 kg at base by 2026-12-10 bonus 900 for score 86
+      then third: Luz delivers 300 kg at 26,000 by 2026-12-20
+    }
+    """)
   events_text = """
     2026-10-20 loma: Luz delivers 700 kg for first then second score 86
     2026-11-02 market FNC 24,200
@@ -59,16 +53,10 @@ test "each share of a lot has its own delivery's price and bonus" {
 }
 
 test "if one share is refused, the whole line is" {
-  contracts_text = """
-    contract loma
-      grower Luz
-      buyer Andes
-      signed 2026-09-01
-      payment within 30 days
-
-      first: Luz delivers 500 kg at 24,000 by 2026-10-31
-      then second: Luz delivers 750 kg at 25,000 from 2026-10-25 by 2026-12-10
-    """
+  contracts_text = loma("""
+    first: Luz delivers 500 kg at 24,000 by 2026-10-31
+    then second: Luz delivers 750 kg at 25,000 from 2026-10-25 by 2026-12-10
+    """)
   events_text = """
     2026-10-20 loma: Luz delivers 502 kg for first
     2026-10-20 loma: Luz delivers 502 kg for first then second
@@ -145,7 +133,7 @@ test "a late lot may change how a later one is shared, but a late closing can't 
     """
 }
 
-const stages = """
+const stages_with_margins = """
   tolerance 10 percent
   a: Luz delivers 100 kg at 100 by 2026-10-31
   then b: Luz delivers 10 kg at 100 by 2026-10-31
@@ -156,7 +144,7 @@ const stages = """
 // The lots that the events give, and then the reasons for those that are set aside.
 fn outcome_of(actions: [Text]) -> List<Text> {
   events_text = actions.map(action => "2026-10-01 finca: {action}").join("\n")
-  book = unfolded(stages, events_text, "2026-10-01")
+  book = unfolded(stages_with_margins, events_text, "2026-10-01")
   lots = book.deals[0].account.bills.map(bill => "{bill.lot.delivery} {kg_text(bill.lot.kg)}")
   lots + reasons(book)
 }
