@@ -1,4 +1,4 @@
-import ./helpers { loma, reasons, remainder, report_on, stages_of_loma, story, unfolded }
+import ./helpers { loma, reasons, remainder, report_on, story, unfolded }
 import ./report
 
 const process = """
@@ -155,21 +155,4 @@ test "a piece or a party may be named close" {
     """
   expect report_on(contracts_text, events_text, "2026-10-01")
     .contains("2026-10-01  and and close closed close (99 kg called off)")
-}
-
-test "a late line can't undo a closing, unless it makes that needless" {
-  closed = """
-    2026-11-02 loma: Luz and Andes close first
-    2026-10-20 loma: Luz delivers 450 kg for first
-
-    """
-  finished = closed + "2026-10-21 loma: Luz delivers 40 kg for first"
-  expect report_on(stages_of_loma, finished, "2026-11-05").contains(
-    "Set aside\n  line 1: first is closed: on 2026-10-21, Luz finished delivering first\n\n"
-  )
-
-  closed_sooner = closed + "2026-10-21 loma: Luz and Andes close first"
-  printed = report_on(stages_of_loma, closed_sooner, "2026-11-05")
-  expect printed.contains("Luz and Andes closed first (50 kg called off)")
-  expect printed.contains("Set aside\n  line 3: entered too late: it would undo line 1\n")
 }

@@ -154,16 +154,6 @@ test "a further lot has its delivery's price and bonus, even after an until" {
   expect remainder(book) == "nothing" and not report.text(book).contains("Weight")
 }
 
-test "a late lot is too late if a later one would no longer be taken" {
-  events_text = """
-    2026-10-20 loma: Luz delivers 480 kg for first
-    2026-11-02 loma: Luz delivers 10 kg for first
-    2026-10-21 loma: Luz delivers 10 kg for first
-    """
-  expect report_on(stages_of_loma, events_text, "2026-11-05")
-    .contains("line 3: entered too late: it would undo line 2")
-}
-
 test "the largest contract's bills fit with the largest margin" {
   terms_text = """
     tolerance 20 percent

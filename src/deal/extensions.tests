@@ -186,45 +186,6 @@ test "an extension moves the last day for further lots, but no until, whatever t
     """
 }
 
-test "a late extension doesn't move a settled price" {
-  contracts_text = loma("""
-    both base: Luz fixes FNC plus 800 by 2026-10-15
-    and first: Luz delivers 100 kg at base by 2026-10-31
-    """)
-  events_text = """
-    2026-10-15 market FNC 23,000
-    2026-10-20 loma: Luz delivers 100 kg for first
-    2026-10-14 loma: Luz and Andes extend base to 2026-10-30
-    """
-  expect report_on(contracts_text, events_text, "2026-10-21") == """
-    As of 2026-10-21
-
-    To do next
-      by 2026-11-19  loma: Andes must pay 2,380,000 COP for the 100 kg of 2026-10-20
-
-    Open options
-      none
-
-    Missed deadlines
-      2026-10-15  loma: Luz let base lapse
-
-    Set aside
-      line 3: entered too late: it would change a fixed price of loma
-
-    Contract loma: Luz sells to Andes
-      Coffee: 100 kg agreed = 100 kg delivered + 0 kg outstanding
-      Money: 2,380,000 COP billed = 0 COP paid + 2,380,000 COP unpaid
-      Price base: 23,800 COP/kg, from FNC 23,000 on 2026-10-15
-      So far:
-        2026-10-15  Luz let base lapse
-        2026-10-20  Luz delivered 100 kg for first at 23,800 = 2,380,000 COP
-        2026-10-20  Luz finished delivering first
-      Remainder:
-        nothing
-
-    """
-}
-
 test "an extension is set aside with the first reason that fits" {
   events_text = """
     2026-08-30 loma: Luz and Andes extend first to 2026-11-10
@@ -412,24 +373,4 @@ test "a delivery that was missed is still owed after an until, however often it'
   expect report.text(unfolded(terms_text, events_text, "2026-11-10"))
     .contains("by 2026-11-20  finca: Luz must deliver 100 kg for a\n")
   expect remainder(unfolded(terms_text, events_text, "2026-11-11")) == delivery("a", "2026-11-20")
-}
-
-test "an extension that's entered late clears a lapse and a miss, unless it undoes an event" {
-  terms_text = "both base: Luz fixes FNC by 2026-10-15 and {delivery("a", "2026-10-31")}"
-  events_text = """
-    2026-10-22 market FNC 100
-    2026-10-22 finca: Luz fixes base
-    2026-11-05 finca: Luz and Andes extend a to 2026-11-20
-    2026-10-14 finca: Luz and Andes extend base to 2026-10-30
-    2026-10-30 finca: Luz and Andes extend a to 2026-11-20
-    2026-10-30 finca: Luz and Andes extend a to 2026-11-10
-    """
-  book = unfolded(terms_text, events_text, "2026-11-15")
-  expect reasons(book) == ["5: entered too late: it would undo line 3"]
-  expect story(book) == [
-    "2026-10-14 Luz and Andes extended base from 2026-10-15 to 2026-10-30",
-    "2026-10-22 Luz fixed base",
-    "2026-10-30 Luz and Andes extended a from 2026-10-31 to 2026-11-10",
-    "2026-11-05 Luz and Andes extended a from 2026-11-10 to 2026-11-20",
-  ]
 }

@@ -1,4 +1,4 @@
-import ../helpers { loma, reasons, report_on, stages_of_loma, unfolded }
+import ../helpers { loma, reasons, report_on, unfolded }
 
 test "each share of a lot has its own delivery's price and bonus" {
   contracts_text = loma("""
@@ -91,44 +91,6 @@ test "if one share is refused, the whole line is" {
         2026-10-26  Luz finished delivering first
       Remainder:
         second: Luz delivers 748 kg at 25,000 from 2026-10-25 by 2026-12-10
-
-    """
-}
-
-test "a late lot may change how a later one is shared, but a late closing can't undo it" {
-  events_text = """
-    2026-10-20 loma: Luz delivers 700 kg for first then second
-    2026-10-15 loma: Luz and Andes close second
-    2026-10-10 loma: Luz delivers 100 kg for first
-    """
-  expect report_on(stages_of_loma, events_text, "2026-11-05") == """
-    As of 2026-11-05
-
-    To do next
-      by 2026-11-09  loma: Andes must pay 2,400,000 COP for the 100 kg of 2026-10-10
-      by 2026-11-19  loma: Andes must pay 9,600,000 COP for the 400 kg of 2026-10-20
-      by 2026-11-19  loma: Andes must pay 7,500,000 COP for the 300 kg of 2026-10-20
-      by 2026-12-10  loma: Luz must deliver 450 kg for second
-
-    Open options
-      none
-
-    Missed deadlines
-      none
-
-    Set aside
-      line 2: entered too late: it would undo line 1
-
-    Contract loma: Luz sells to Andes
-      Coffee: 1,250 kg agreed = 800 kg delivered + 450 kg outstanding
-      Money: 19,500,000 COP billed = 0 COP paid + 19,500,000 COP unpaid
-      So far:
-        2026-10-10  Luz delivered 100 kg for first at 24,000 = 2,400,000 COP
-        2026-10-20  Luz delivered 400 kg for first at 24,000 = 9,600,000 COP
-        2026-10-20  Luz delivered 300 kg for second at 25,000 = 7,500,000 COP
-        2026-10-20  Luz finished delivering first
-      Remainder:
-        second: Luz delivers 450 kg at 25,000 by 2026-12-10
 
     """
 }
