@@ -44,6 +44,12 @@ pub const stages_from_october = """
   then second: Luz delivers 300 kg at 20,000 by 2026-11-30
   """
 
+pub const choice_of_process = """
+  process: Luz chooses from 2026-10-01 by 2026-10-15
+    either washed \{ wet: Luz delivers 500 kg at 20,000 by 2026-11-30 }
+    or natural \{ dry: Luz delivers 400 kg at 20,000 by 2026-12-31 }
+  """
+
 pub fn delivery(name: Str, deadline: Str = "2026-10-31") -> Text {
   "{name}: Luz delivers 100 kg at 20,000 by {deadline}"
 }
