@@ -76,3 +76,9 @@ pub fn reasons(state: Book) -> List<Text> {
 pub fn story(state: Book) -> List<Text> {
   state.deals[0].history.map(entry => "{entry.date} {entry.sentence()}")
 }
+
+// The lines of one section of a report.
+pub fn lines_under(title: Str, printed: Str) -> List<Text> {
+  body = printed.cut_text("\n{title}\n").1 else panic("the report has this section")
+  body.cut_text("\n\n").0.lines().map(line => "{line.trim()}").filter(line => line != "none")
+}

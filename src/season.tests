@@ -129,6 +129,21 @@ pub fn Season.mistyped(self, seed: u64) -> Season {
   mistyped
 }
 
+// The season up to the day, after which nobody acts and no quote passes an `until`'s limit.
+pub fn Season.calm_after(self, today: Int, is_quoted: Bool = true) -> Season {
+  var calm = Season { ..self, today, lines: @lines.filter(line => line.day <= today) }
+  if not is_quoted { return calm }
+  for day in today..100 {
+    for market in model.Market.all { calm.add(day, "{model.date(day)} market {market.name} 104") }
+  }
+
+  calm
+}
+
+pub fn Season.add(edit self, day: Int, event: Str) {
+  @lines.push(Line { day, subject: "", text: event, fate: :applied })
+}
+
 // Works out the fates and the models for the lines in the order that they arrived. This is slow.
 pub fn Season.judged(self) -> Season {
   var judged = copy self, kept = List<Int>(), made_needless = List<Int>()
