@@ -509,6 +509,50 @@ test "a market's earliest quote is too late if a limit was passed on both sides 
     == ["5: entered too late: it would change a fixed price of finca"]
 }
 
+test "a late quote may set off an until sooner, but only at the same price" {
+  contracts_text = loma("""
+    both \{
+      base: Luz fixes FNC plus 800 by 2026-12-15
+      until FNC below 21,000
+    }
+    and first: Luz delivers 500 kg at base by 2026-10-31
+    """)
+  events_text = """
+    2026-10-08 market FNC 20,000
+    2026-10-09 loma: Luz delivers 100 kg for first
+    2026-10-05 market FNC 20,999
+    2026-10-05 market FNC 21,000
+    2026-10-07 market FNC 20,000
+    """
+  expect report_on(contracts_text, events_text, "2026-10-10") == """
+    As of 2026-10-10
+
+    To do next
+      by 2026-10-31  loma: Luz must deliver 400 kg for first
+      by 2026-11-08  loma: Andes must pay 2,080,000 COP for the 100 kg of 2026-10-09
+
+    Open options
+      none
+
+    Missed deadlines
+      none
+
+    Set aside
+      line 3: entered too late: it would change a fixed price of loma
+
+    Contract loma: Luz sells to Andes
+      Coffee: 500 kg agreed = 100 kg delivered + 400 kg outstanding
+      Money: 2,080,000 COP billed = 0 COP paid + 2,080,000 COP unpaid
+      Price base: 20,800 COP/kg, from FNC 20,000 on 2026-10-07
+      So far:
+        2026-10-07  base ended, as it ran only until FNC below 21,000
+        2026-10-09  Luz delivered 100 kg for first at 20,800 = 2,080,000 COP
+      Remainder:
+        first: Luz delivers 400 kg at base by 2026-10-31
+
+    """
+}
+
 test "a late quote doesn't call off coffee that has been delivered" {
   events_text = """
     2026-10-05 finca: Luz delivers 500 kg for first
@@ -729,6 +773,44 @@ test "a late quote can make an agreement needless, whose day still counts" {
     "3: first is closed: on 2026-10-12, Luz finished delivering first",
     "6: entered too late: it would change a fixed price of finca",
   ]
+}
+
+test "a late quote that gives a refused lot its turn makes an extension needless" {
+  contracts_text = loma("""
+    \{ sample: Luz delivers 5 kg at 30,000 by 2026-10-25 until ICE above 90,000 }
+    then first: Luz delivers 500 kg at 24,000 by 2026-10-31
+    """)
+  events_text = """
+    2026-10-12 loma: Luz delivers 500 kg for first
+    2026-10-20 loma: Luz and Andes extend first to 2026-11-10
+    2026-10-10 market ICE 90,001
+    """
+  expect report_on(contracts_text, events_text, "2026-10-21") == """
+    As of 2026-10-21
+
+    To do next
+      by 2026-11-11  loma: Andes must pay 12,000,000 COP for the 500 kg of 2026-10-12
+
+    Open options
+      none
+
+    Missed deadlines
+      none
+
+    Set aside
+      line 2: first is closed: on 2026-10-12, Luz finished delivering first
+
+    Contract loma: Luz sells to Andes
+      Coffee: 500 kg agreed = 500 kg delivered + 0 kg outstanding
+      Money: 12,000,000 COP billed = 0 COP paid + 12,000,000 COP unpaid
+      So far:
+        2026-10-10  sample ended, as it ran only until ICE above 90,000 (5 kg called off)
+        2026-10-12  Luz delivered 500 kg for first at 24,000 = 12,000,000 COP
+        2026-10-12  Luz finished delivering first
+      Remainder:
+        nothing
+
+    """
 }
 
 test "punctual lots are all billed, whatever was agreed before their tickets came" (seed: u64) {

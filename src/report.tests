@@ -78,6 +78,44 @@ test "the lists allow for an until that's sure to come first" {
   ]
 }
 
+test "the lists allow for an until whose date is still ahead" {
+  contracts_text = loma("""
+    \{
+      both base: Luz fixes FNC by 2026-12-15
+      and first: Luz delivers 500 kg at base by 2026-10-31
+      and second: Luz delivers 750 kg at base from 2026-11-01 by 2026-11-30
+    }
+    until 2026-10-15
+    """)
+  expect report_on(contracts_text, "", "2026-10-01") == """
+    As of 2026-10-01
+
+    To do next
+      by 2026-10-31  loma: Luz must deliver 500 kg for first, called off unless begun by 2026-10-15
+
+    Open options
+      by 2026-10-15  loma: Luz may fix base at the day's FNC
+
+    Missed deadlines
+      none
+
+    Set aside
+      none
+
+    Contract loma: Luz sells to Andes
+      Coffee: 1,250 kg agreed = 0 kg delivered + 1,250 kg outstanding
+      Money: 0 COP billed = 0 COP paid + 0 COP unpaid
+      Remainder:
+        \{
+          both base: Luz fixes FNC by 2026-12-15
+          and first: Luz delivers 500 kg at base by 2026-10-31
+          and second: Luz delivers 750 kg at base from 2026-11-01 by 2026-11-30
+        }
+        until 2026-10-15
+
+    """
+}
+
 test "a quote from before the signing hides no delivery" {
   contracts_text = loma("""
     first: Luz delivers 500 kg at 24,000 by 2026-10-31

@@ -374,3 +374,46 @@ test "a delivery that was missed is still owed after an until, however often it'
     .contains("by 2026-11-20  finca: Luz must deliver 100 kg for a\n")
   expect remainder(unfolded(terms_text, events_text, "2026-11-11")) == delivery("a", "2026-11-20")
 }
+
+test "an until calls off a delivery that was extended in time, but not one that was overdue" {
+  contracts_text = loma("""
+    \{
+      both first: Luz delivers 500 kg at 24,000 by 2026-10-31
+      and second: Luz delivers 200 kg at 24,000 by 2026-10-31
+    }
+    until 2026-11-05
+    """)
+  events_text = """
+    2026-10-31 loma: Luz and Andes extend second to 2026-11-10
+    2026-11-01 loma: Luz and Andes extend first to 2026-11-10
+    """
+  expect report_on(contracts_text, events_text, "2026-11-12") == """
+    As of 2026-11-12
+
+    To do next
+      by 2026-11-10  loma: Luz must deliver 500 kg for first (2 days overdue)
+
+    Open options
+      none
+
+    Missed deadlines
+      2026-10-31  loma: Luz missed the deadline for first, 500 kg short
+      2026-11-10  loma: Luz missed the deadline for first, 500 kg short
+
+    Set aside
+      none
+
+    Contract loma: Luz sells to Andes
+      Coffee: 500 kg agreed = 0 kg delivered + 500 kg outstanding
+      Money: 0 COP billed = 0 COP paid + 0 COP unpaid
+      So far:
+        2026-10-31  Luz and Andes extended second from 2026-10-31 to 2026-11-10
+        2026-10-31  Luz missed the deadline for first, 500 kg short
+        2026-11-01  Luz and Andes extended first from 2026-10-31 to 2026-11-10
+        2026-11-05  second ended, as it ran only until 2026-11-05 (200 kg called off)
+        2026-11-10  Luz missed the deadline for first, 500 kg short
+      Remainder:
+        first: Luz delivers 500 kg at 24,000 by 2026-11-10
+
+    """
+}

@@ -135,6 +135,50 @@ test "a delivery that's named twice is finished the second time" {
     == ["1: a is closed: on 2026-10-01, Luz finished delivering a"]
 }
 
+test "a delivery that's named again takes up to its margin, at its own price and bonus" {
+  contracts_text = loma("""
+    tolerance 2 percent
+    first: Luz delivers 500 kg at 24,000 by 2026-10-31
+      bonus 600 for score 84
+    then second: Luz delivers 100 kg at 25,000 by 2026-11-15
+    """)
+  events_text = """
+    2026-10-20 loma: Luz delivers 610.01 kg for first then second then first score 85
+    2026-10-20 loma: Luz delivers 610 kg for first then second then first score 85
+    """
+  expect report_on(contracts_text, events_text, "2026-10-21") == """
+    As of 2026-10-21
+
+    To do next
+      by 2026-11-19  loma: Andes must pay 12,300,000 COP for the 500 kg of 2026-10-20
+      by 2026-11-19  loma: Andes must pay 2,500,000 COP for the 100 kg of 2026-10-20
+      by 2026-11-19  loma: Andes must pay 246,000 COP for the 10 kg of 2026-10-20
+
+    Open options
+      none
+
+    Missed deadlines
+      none
+
+    Set aside
+      line 1: first is closed: on 2026-10-20, Luz finished delivering first
+
+    Contract loma: Luz sells to Andes
+      Coffee: 610 kg agreed = 610 kg delivered + 0 kg outstanding
+      Money: 15,046,000 COP billed = 0 COP paid + 15,046,000 COP unpaid
+      Weight first: 510 kg delivered against 500 kg signed
+      So far:
+        2026-10-20  Luz delivered 500 kg for first at 24,000 + 600 bonus = 12,300,000 COP
+        2026-10-20  Luz delivered 100 kg for second at 25,000 = 2,500,000 COP
+        2026-10-20  Luz delivered 10 kg for first at 24,000 + 600 bonus = 246,000 COP
+        2026-10-20  Luz finished delivering first
+        2026-10-20  Luz finished delivering second
+      Remainder:
+        nothing
+
+    """
+}
+
 test "a line is set aside with the reason of its first share that's refused" {
   expect outcome_of([
     "Luz delivers 150 kg for a then c",
