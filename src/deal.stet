@@ -140,7 +140,7 @@ pub fn Deal.apply(edit self, event: Event, markets: Markets) fails Refusal {
 
   // Only the holder can exercise a right, once and within its window, and the holder always can.
   claim if event.action is :choose(name, _) | :fix(name) {
-    succeeds == ((old self).is_holder_in_window(name, event) and (old self).offers(name, event))
+    succeeds == ((old self).lets_act(name, event) and (old self).offers(name, event))
   }
 
   claim if succeeds and event.action is :choose(name, _) | :fix(name) { @is_removed(name) }
@@ -155,7 +155,7 @@ pub fn Deal.apply(edit self, event: Event, markets: Markets) fails Refusal {
   claim match event.action {
     :deliver(names, _, _) => @keeps_all_but(old self, names, event.date)
     :choose(name, _) | :fix(name) | :close(name, _) | :extend(name, _, _) =>
-      @keeps_the_rest(old self, name, event.date)
+      @keeps_all_but(old self, [name], event.date)
     :pay(_) => identical(@remainder, old @remainder) and identical(@history, old @history)
   }
 
@@ -263,22 +263,11 @@ spec fn allows(contract: Contract, name: Text, kg: Kg) -> Bool {
   }
 }
 
-pub spec fn Deal.keeps_the_rest(self, before: Deal, name: Str, today: Date) -> Bool {
-  opaque
-  terms.keeps_others(before.remainder, @remainder, name)
-    and (is_caught_up(@remainder, today) or not is_caught_up(before.remainder, today))
-    and misses(@history) == misses(before.history)
-}
-
-// The same, for an event that names several pieces.
+// Whether each piece but the named ones is still there and keeps its turn, no deadline has come in
+// that has already passed, and nobody more is blamed.
 spec fn Deal.keeps_all_but(self, before: Deal, names: [Text], today: Date) -> Bool {
   opaque
-  (every piece in in_force(before.remainder) {
-    names.has(piece.name) or in_force(@remainder).has(piece)
-  })
-    and (every piece in in_turn(before.remainder) {
-      names.has(piece.name) or in_turn(@remainder).has(piece)
-    })
+  terms.keeps_others(before.remainder, @remainder, names)
     and (is_caught_up(@remainder, today) or not is_caught_up(before.remainder, today))
     and misses(@history) == misses(before.history)
 }

@@ -8,7 +8,7 @@ fn Deal.close(edit self, name: Str, other_party: Text?, event: Event) {
       and terms.named(old @remainder, name) is some(piece)
       and piece.kind is :delivery(_))
   claim if succeeds { @has_called_off(old self, name) }
-  claim @keeps_the_rest(old self, name, event.date)
+  claim @keeps_all_but(old self, [name], event.date)
   claim @revives_nothing(old self, event.date)
 
   piece = @piece_for_both("closing", name, other_party, event)

@@ -7,7 +7,7 @@ fn Deal.extend(edit self, name: Str, other_party: Text?, new_day: Date, event: E
     == (is_by_both(@contract, event, other_party)
       and (old self).may_extend(name, new_day, event.date))
   claim if succeeds { @has_extended(old self, name, new_day) }
-  claim @keeps_the_rest(old self, name, event.date)
+  claim @keeps_all_but(old self, [name], event.date)
   claim @revives_nothing(old self, event.date)
 
   piece = @piece_for_both("extending", name, other_party, event)
@@ -33,7 +33,7 @@ fn Deal.move_deadline(edit self, piece: Piece, new_day: Date, date: Date) {
   }
 
   claim @has_extended(old self, piece.name, new_day)
-  claim @keeps_the_rest(old self, piece.name, date) and @revives_nothing(old self, date)
+  claim @keeps_all_but(old self, [piece.name], date) and @revives_nothing(old self, date)
 
   spec later = piece.extended_to(new_day)
   spec was = terms.as_agreed(piece)

@@ -37,7 +37,7 @@ fn Deal.take_lot(edit self, name: Text, kg: Weight, score: Score?, event: Event)
   claim if succeeds { @contract.grants(@extended, name, event.party, event.date) }
   claim if succeeds { @has_received(old self, name, kg, score, event.date) }
   claim if succeeds { @has_moved(old self, kg) }
-  claim @keeps_the_rest(old self, name, event.date) and @revives_nothing(old self, event.date)
+  claim @keeps_all_but(old self, [name], event.date) and @revives_nothing(old self, event.date)
 
   if @tops_up(name, kg, event) { return @top_up(name, kg, score, event.date) }
   piece = @piece_for(name, event)
@@ -73,7 +73,7 @@ fn Deal.reduce(edit self, piece: Piece, delivery: Delivery, kg: Weight, score: S
   proved require @is_open(piece, date) and piece.kind == :delivery(delivery)
   proved require delivery.outstanding - kg > delivery.margin
   claim @has_received(old self, piece.name, kg, score, date) and @has_moved(old self, kg)
-  claim @keeps_the_rest(old self, piece.name, date) and @revives_nothing(old self, date)
+  claim @keeps_all_but(old self, [piece.name], date) and @revives_nothing(old self, date)
 
   proof what_remains_is_outside_its_margin(self, piece, delivery)
   prove @contract.versions(@extended).has(terms.as_agreed(piece))
@@ -96,7 +96,7 @@ fn Deal.finish(edit self, piece: Piece, delivery: Delivery, kg: Weight, score: S
   proved require @is_open(piece, date) and piece.kind == :delivery(delivery)
   proved require -delivery.margin <= delivery.outstanding - kg <= delivery.margin
   claim @has_received(old self, piece.name, kg, score, date) and @has_moved(old self, kg)
-  claim @keeps_the_rest(old self, piece.name, date) and @revives_nothing(old self, date)
+  claim @keeps_all_but(old self, [piece.name], date) and @revives_nothing(old self, date)
 
   proof what_remains_is_outside_its_margin(self, piece, delivery)
   prove @contract.versions(@extended).has(terms.as_agreed(piece))
@@ -159,14 +159,10 @@ pub proof fn nothing_begun_ends_short(deal: Deal, name: Text) {
   terms.received_by_name(deal.remainder, name)
 }
 
-// Whether the named piece is the party's own delivery, open and in its turn, with room for that
-// much. It may be past its deadline.
+// Whether the party may act on the named piece, and it's a delivery with room for that much.
 spec fn Deal.awaits(self, name: Str, kg: Weight, event: Event) -> Bool {
-  not @is_removed(name)
-    and not terms.is_waiting(@remainder, name)
+  @lets_act(name, event)
     and terms.named(@remainder, name) is some(piece)
-    and piece.party == event.party
-    and piece.window.first <= event.date
     and piece.kind is :delivery(delivery)
     and kg <= delivery.outstanding + delivery.margin
 }

@@ -92,12 +92,14 @@ spec fn Deal.is_removed(self, name: Str) -> Bool {
   any entry in @history { entry.piece == name and entry.is_removal() }
 }
 
+// Whether the piece remains, with a window that includes the date. A delivery may be late.
 spec fn Deal.is_open(self, piece: Piece, date: Date) -> Bool {
   terms.named(@remainder, piece.name) == piece
     and piece.window.first <= date
     and (date <= piece.window.last or piece.kind is :delivery(_))
 }
 
+// Whether the named piece is the party's own, unused, open on the event's date and in its turn.
 spec fn Deal.lets_act(self, name: Str, event: Event) -> Bool {
   not @is_removed(name)
     and not terms.is_waiting(@remainder, name)

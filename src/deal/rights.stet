@@ -8,7 +8,7 @@ fn Deal.choose(edit self, piece: Piece, name: Str, date: Date, markets: Markets)
   claim if succeeds { @has_chosen(old self, piece.name, name, date) }
   claim if succeeds { @is_removed(piece.name) }
   claim is_permutation(@account.lots(), (old @account).lots())
-  claim @keeps_the_rest(old self, piece.name, date)
+  claim @keeps_all_but(old self, [piece.name], date)
   claim @revives_nothing(old self, date)
   claim if (old @prices).are_current(markets, date) { @prices.are_current(markets, date) }
 
@@ -48,7 +48,7 @@ fn Deal.fix(edit self, piece: Piece, date: Date, markets: Markets) {
   claim succeeds == (piece.kind is :fixing(_))
   claim if succeeds { @prices.is_fixed_from(piece.name, date, markets) }
   claim is_permutation(@account.lots(), (old @account).lots())
-  claim @keeps_the_rest(old self, piece.name, date)
+  claim @keeps_all_but(old self, [piece.name], date)
   claim @revives_nothing(old self, date)
   claim if (old @prices).are_current(markets, date) { @prices.are_current(markets, date) }
 
@@ -75,24 +75,14 @@ pub proof fn used_right_never_lapses(deal: Deal, used: Entry, other: Entry) {
   prove history.times_removed(deal.history, used.piece) <= 1
 }
 
-// Whether the event's party holds the named right, unused, with a window that includes its date.
-spec fn Deal.is_holder_in_window(self, name: Str, event: Event) -> Bool {
-  not @is_removed(name)
-    and terms.named(@remainder, name) is some(right)
-    and right.party == event.party
-    and right.window.first <= event.date <= right.window.last
-}
-
-// Whether the named piece isn't waiting, and offers what the event asks for.
+// Whether the named piece offers what the event asks for.
 spec fn Deal.offers(self, name: Str, event: Event) -> Bool {
-  not terms.is_waiting(@remainder, name)
-    and terms.named(@remainder, name) is some(right)
-    and match event.action {
-      :choose(_, wanted) =>
-        right.kind is :choice(choice) and choice.alternatives.any(each => each.name == wanted)
-      :fix(_) => right.kind is :fixing(_)
-      :deliver(_, _, _) | :pay(_) | :close(_, _) | :extend(_, _, _) => false
-    }
+  terms.named(@remainder, name) is some(right) and match event.action {
+    :choose(_, wanted) =>
+      right.kind is :choice(choice) and choice.alternatives.any(each => each.name == wanted)
+    :fix(_) => right.kind is :fixing(_)
+    :deliver(_, _, _) | :pay(_) | :close(_, _) | :extend(_, _, _) => false
+  }
 }
 
 spec fn Deal.has_chosen(self, before: Deal, name: Str, wanted: Str, date: Date) -> Bool {

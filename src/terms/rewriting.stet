@@ -30,7 +30,7 @@ pub fn Term.rewrite(edit self, name: Str, replacement: Term) -> Bool {
   }
 
   claim if not result { identical(self, old self) }
-  claim keeps_others(old self, self, name)
+  claim keeps_others(old self, self, [name])
   claim every date in end_dates(self) {
     end_dates(old self).has(date) or end_dates(replacement).has(date)
   }
@@ -91,9 +91,9 @@ fn tidied(take term: Term) -> Term {
 
 // The rest of this file defines the words that claims use, and never runs.
 
-// Whether each piece with another name is still there, and hasn't lost its turn.
-pub spec fn keeps_others(before: Term, after: Term, name: Str) -> Bool {
+// Whether each piece but the named ones is still there, and hasn't lost its turn.
+pub spec fn keeps_others(before: Term, after: Term, names: [Text]) -> Bool {
   opaque
-  (every piece in in_force(before) { piece.name == name or in_force(after).has(piece) })
-    and every piece in in_turn(before) { piece.name == name or in_turn(after).has(piece) }
+  (every piece in in_force(before) { names.has(piece.name) or in_force(after).has(piece) })
+    and every piece in in_turn(before) { names.has(piece.name) or in_turn(after).has(piece) }
 }
