@@ -39,94 +39,107 @@ fn Deal.take_lot(edit self, name: Text, kg: Weight, score: Score?, event: Event)
   claim if succeeds { @has_moved(old self, kg) }
   claim @keeps_all_but(old self, [name], event.date) and @revives_nothing(old self, event.date)
 
-  if @tops_up(name, kg, event) { return @top_up(name, kg, score, event.date) }
-  piece = @piece_for(name, event)
+  taker = @taker_for(name, event)
+  if not @has_room(taker, kg, event) { fail @no_room(name, taker) }
+  @record_lot(name, taker, kg, score, event.date)
+}
+
+// A delivery that a lot is offered to.
+type Taker = unfinished(Piece, Delivery) | finished(Finished)
+
+// Returns the named delivery, if it's finished or the event's party may act on it. It's as it will
+// be once the same lot's earlier shares have brought the `filled` ones to their signed weight.
+fn Deal.taker_for(self, name: Str, event: Event, filled: Set<Text> = Set()) -> Taker {
+  claim if filled.is_empty() { succeeds == (@finished.has(name) or @lets_act(name, event)) }
+  claim if succeeds and filled.is_empty() { @is_taker(name, result, event.date) }
+  claim if succeeds and not @finished.has(name) {
+    @contract.grants(@extended, name, event.party, event.date)
+  }
+
+  if @finished.get(name) is some(done) { return :finished(done) }
+  found = @find_own(name, event)
+  if found.is_waiting and (filled.is_empty() or not @remainder.has_turn_after(name, filled)) {
+    fail still_waiting(name)
+  }
+
+  piece = found.piece
   :delivery(delivery) = piece.kind else fail not_a_delivery(name)
-  if kg > delivery.room() { fail too_heavy(name, delivery) }
-  if delivery.outstanding - kg > delivery.margin {
-    @reduce(piece, delivery, kg, score, event.date)
-  } else {
-    @finish(piece, delivery, kg, score, event.date)
+  if not filled.has(name) { return :unfinished(piece, delivery) }
+  :finished(Finished(delivery, piece.window.last, delivery.outstanding, event.date))
+}
+
+// Whether the delivery takes all of that weight.
+fn Deal.has_room(self, taker: Taker, kg: Weight, event: Event) -> Bool {
+  match taker {
+    :unfinished(_, delivery) => kg <= delivery.room()
+    :finished(done) => event.party == @contract.grower and done.takes(kg, event.date)
   }
 }
 
-// Whether the lot is for a finished delivery that still takes it.
-fn Deal.tops_up(self, name: Str, kg: Weight, event: Event) -> Bool {
-  event.party == @contract.grower
-    and @finished.get(name) is some(done)
-    and done.takes(kg, event.date)
+fn Deal.no_room(self, name: Str, taker: Taker) -> Refusal {
+  match taker {
+    :unfinished(_, delivery) if delivery.margin == 0 => Refusal {
+      reason: "only {kg_text(delivery.room())} of {name} is outstanding",
+    }
+    :unfinished(_, delivery) => Refusal {
+      reason: "only {kg_text(delivery.room())} more fits in {name}",
+    }
+    :finished(done) => already_removed(Entry {
+      date: done.window.first,
+      piece: name,
+      party: @contract.grower,
+      outcome: :finished,
+    })
+  }
 }
 
-fn Deal.top_up(edit self, name: Text, kg: Weight, score: Score?, date: Date) {
-  proved require @finished.get(name) is some(done) and done.takes(kg, date)
+// Counts a lot that fits toward its delivery, and hands it to the account.
+fn Deal.record_lot(edit self, name: Text, taker: Taker, kg: Weight, score: Score?, date: Date) {
+  proved require @is_taker(name, taker, date)
+  proved require match taker {
+    :unfinished(_, delivery) => kg <= delivery.room()
+    :finished(done) => done.takes(kg, date)
+  }
+
   claim @has_received(old self, name, kg, score, date) and @has_moved(old self, kg)
+  claim @keeps_all_but(old self, [name], date) and @revives_nothing(old self, date)
 
-  edit done = @finished[name]
-  done.delivered += kg
-  @delivered += kg
-  lot = Lot(name, date, kg, score, done.rate, done.bonuses)
-  @account.receive(lot, @prices, date, is_day_over: false)
-}
+  match taker {
+    :finished(_) => @finished[name].delivered += kg
+    :unfinished(piece, delivery) if delivery.outstanding - kg > delivery.margin => {
+      proof what_remains_is_outside_its_margin(self, piece, delivery)
+      prove @contract.versions(@extended).has(terms.as_agreed(piece))
+      reduced = Delivery { ..delivery, outstanding: delivery.outstanding - kg }
+      rest: Term = :piece(Piece { ..piece, kind: :delivery(reduced) })
+      _ = @remainder.rewrite(name, rest)
+      prove every each in in_force(@remainder) {
+        in_force(old @remainder).has(each) or in_force(rest).has(each)
+      }
 
-// Takes a lot that leaves the delivery short by more than its margin.
-fn Deal.reduce(edit self, piece: Piece, delivery: Delivery, kg: Weight, score: Score?, date: Date) {
-  proved require @is_open(piece, date) and piece.kind == :delivery(delivery)
-  proved require delivery.outstanding - kg > delivery.margin
-  claim @has_received(old self, piece.name, kg, score, date) and @has_moved(old self, kg)
-  claim @keeps_all_but(old self, [piece.name], date) and @revives_nothing(old self, date)
-
-  proof what_remains_is_outside_its_margin(self, piece, delivery)
-  prove @contract.versions(@extended).has(terms.as_agreed(piece))
-  reduced = Delivery { ..delivery, outstanding: delivery.outstanding - kg }
-  rest: Term = :piece(Piece { ..piece, kind: :delivery(reduced) })
-  _ = @remainder.rewrite(piece.name, rest)
-  prove every each in in_force(@remainder) {
-    in_force(old @remainder).has(each) or in_force(rest).has(each)
+      prove if is_caught_up(old @remainder, date) { is_caught_up(@remainder, date) }
+    }
+    :unfinished(piece, delivery) => {
+      proof what_remains_is_outside_its_margin(self, piece, delivery)
+      prove @contract.versions(@extended).has(terms.as_agreed(piece))
+      done = Finished(delivery, piece.window.last, kg, date)
+      prove done.fits(name, terms.as_agreed(piece))
+      _ = @remainder.rewrite(name, :nothing)
+      @history.push(history.entry(piece, date, :finished))
+      prove misses(@history) == misses(old @history)
+      @finished[name] = done
+    }
   }
 
-  prove if is_caught_up(old @remainder, date) { is_caught_up(@remainder, date) }
   @delivered += kg
-  lot = Lot(piece.name, date, kg, score, delivery.rate, delivery.bonuses)
-  @account.receive(lot, @prices, date, is_day_over: false)
-  prove allows(@contract, piece.name, @account.kg_for(piece.name))
+  @account.receive(taker.lot(name, date, kg, score), @prices, date, is_day_over: false)
+  prove allows(@contract, name, @account.kg_for(name))
 }
 
-// Takes a lot that brings the delivery within its margin.
-fn Deal.finish(edit self, piece: Piece, delivery: Delivery, kg: Weight, score: Score?, date: Date) {
-  proved require @is_open(piece, date) and piece.kind == :delivery(delivery)
-  proved require -delivery.margin <= delivery.outstanding - kg <= delivery.margin
-  claim @has_received(old self, piece.name, kg, score, date) and @has_moved(old self, kg)
-  claim @keeps_all_but(old self, [piece.name], date) and @revives_nothing(old self, date)
-
-  proof what_remains_is_outside_its_margin(self, piece, delivery)
-  prove @contract.versions(@extended).has(terms.as_agreed(piece))
-  done = Finished {
-    signed_kg: delivery.signed_kg,
-    margin: delivery.margin,
-    rate: delivery.rate,
-    bonuses: delivery.bonuses,
-    delivered: delivery.signed_kg - delivery.outstanding + kg,
-    window: Window { first: date, last: max(date, piece.window.last) },
+fn Taker.lot(self, name: Text, date: Date, kg: Weight, score: Score?) -> Lot {
+  match self {
+    :unfinished(_, Delivery { rate, bonuses, .. }) | :finished(Finished { rate, bonuses, .. }) =>
+      Lot(name, date, kg, score, rate, bonuses)
   }
-
-  prove done.fits(piece.name, terms.as_agreed(piece))
-  _ = @remainder.rewrite(piece.name, :nothing)
-  @history.push(history.entry(piece, date, :finished))
-  prove misses(@history) == misses(old @history)
-  @finished[piece.name] = done
-  @delivered += kg
-  lot = Lot(piece.name, date, kg, score, delivery.rate, delivery.bonuses)
-  @account.receive(lot, @prices, date, is_day_over: false)
-  prove allows(@contract, piece.name, @account.kg_for(piece.name))
-}
-
-fn too_heavy(name: Str, delivery: Delivery) -> Refusal {
-  room = kg_text(delivery.room())
-  if delivery.margin == 0 {
-    return Refusal { reason: "only {room} of {name} is outstanding" }
-  }
-
-  Refusal { reason: "only {room} more fits in {name}" }
 }
 
 // The rest of this file states rules, and defines the words that claims use. It never runs.

@@ -1,33 +1,15 @@
 // Finds the piece that an event names, and checks who may act on it and when.
 part of deal
 
-// Returns the named piece, if the event's party may act on it on the event's date. It needn't wait
-// for the `filled` deliveries, which the same event is about to finish.
-fn Deal.piece_for(self, name: Str, event: Event, filled: Set<Text> = Set()) -> Piece {
+// Returns the named piece, if the event's party may act on it on the event's date.
+fn Deal.piece_for(self, name: Str, event: Event) -> Piece {
+  claim succeeds == @lets_act(name, event)
   claim if succeeds { terms.named(@remainder, name) == result }
-  claim if filled.is_empty() { succeeds == @lets_act(name, event) }
   claim if succeeds { @contract.grants(@extended, name, event.party, event.date) }
 
-  found = @find(name)
-  piece = found.piece
-  if event.party != piece.party {
-    fail Refusal { reason: "{name} belongs to {piece.party}, not to {event.party}" }
-  }
-
-  if event.date < piece.window.first {
-    fail Refusal { reason: "{name} doesn't open until {piece.window.first}" }
-  }
-
-  // A late delivery is still wanted, but a right ends with its window.
-  if event.date > piece.window.last and piece.kind is not :delivery(_) {
-    fail Refusal { reason: "{name} closed on {piece.window.last}" }
-  }
-
-  if found.is_waiting and (filled.is_empty() or not @remainder.has_turn_after(name, filled)) {
-    fail Refusal { reason: "{name} is waiting for an earlier piece" }
-  }
-
-  piece
+  found = @find_own(name, event)
+  if found.is_waiting { fail still_waiting(name) }
+  found.piece
 }
 
 // Returns the named piece, if the event is by the grower and the buyer, and they have signed.
@@ -50,6 +32,33 @@ fn Deal.piece_for_both(self, doing: Str, name: Str, other_party: Text?, event: E
 
   proof if terms.named(@remainder, name) is some(live) { remaining_piece_is_usable(self, live) }
   @find(name).piece
+}
+
+// Returns the named piece, if it's the party's own and is open, whatever its turn.
+fn Deal.find_own(self, name: Str, event: Event) -> Found {
+  claim succeeds == @is_open_to(name, event)
+  claim if succeeds {
+    terms.named(@remainder, name) == result.piece
+      and result.is_waiting == terms.is_waiting(@remainder, name)
+      and @contract.grants(@extended, name, event.party, event.date)
+  }
+
+  found = @find(name)
+  piece = found.piece
+  if event.party != piece.party {
+    fail Refusal { reason: "{name} belongs to {piece.party}, not to {event.party}" }
+  }
+
+  if event.date < piece.window.first {
+    fail Refusal { reason: "{name} doesn't open until {piece.window.first}" }
+  }
+
+  // A late delivery is still wanted, but a right ends with its window.
+  if event.date > piece.window.last and piece.kind is not :delivery(_) {
+    fail Refusal { reason: "{name} closed on {piece.window.last}" }
+  }
+
+  found
 }
 
 // Returns the named piece, if it's in force and hasn't been removed.
@@ -76,6 +85,10 @@ fn already_removed(entry: Entry) -> Refusal {
   Refusal { reason: "{entry.piece} is closed: on {entry.date}, {entry.sentence()}" }
 }
 
+fn still_waiting(name: Str) -> Refusal {
+  Refusal { reason: "{name} is waiting for an earlier piece" }
+}
+
 fn not_a_delivery(name: Str) -> Refusal { Refusal { reason: "{name} isn't a delivery" } }
 
 // The rest of this file states rules, and defines the words that claims use. It never runs.
@@ -99,13 +112,17 @@ spec fn Deal.is_open(self, piece: Piece, date: Date) -> Bool {
     and (date <= piece.window.last or piece.kind is :delivery(_))
 }
 
-// Whether the named piece is the party's own, unused, open on the event's date and in its turn.
-spec fn Deal.lets_act(self, name: Str, event: Event) -> Bool {
+// Whether the named piece is the party's own, unused and open on the event's date.
+spec fn Deal.is_open_to(self, name: Str, event: Event) -> Bool {
   not @is_removed(name)
-    and not terms.is_waiting(@remainder, name)
     and terms.named(@remainder, name) is some(piece)
     and piece.party == event.party
     and @is_open(piece, event.date)
+}
+
+// Whether the named piece is open to the party, and has its turn.
+spec fn Deal.lets_act(self, name: Str, event: Event) -> Bool {
+  @is_open_to(name, event) and not terms.is_waiting(@remainder, name)
 }
 
 // Whether the event names the grower and the buyer, in either order, once they have signed.

@@ -11,29 +11,14 @@ fn Deal.shares_of(self, names: Names, kg: Weight, event: Event) -> List<Share> {
   claim if succeeds { result.sum(share => share.kg) == kg }
   claim if succeeds { result.all(share => names.has(share.name)) }
 
-  // The deliveries in `filled` will have been finished by their shares, at just their signed
-  // weight.
   var shares = List<Share>(), filled = Set<Text>(), left = kg
   for index, name in names {
     invariant shares.sum(share => share.kg) + left == kg
 
-    is_last = index + 1 == names.size
-    if @tops_up(name, left, event) { return shares + [Share { name, kg: left }] }
-    if @finished.has(name) and not is_last { continue }
-
-    piece = @piece_for(name, event, filled)
-    :delivery(delivery) = piece.kind else fail not_a_delivery(name)
-    room = if filled.has(name) { delivery.margin } else { delivery.room() }
-    if left <= room { return shares + [Share { name, kg: left }] }
-    if filled.has(name) {
-      if is_last {
-        fail already_removed(history.entry(piece, event.date, :finished))
-      }
-
-      continue
-    }
-
-    if is_last { fail too_heavy(name, delivery) }
+    taker = @taker_for(name, event, filled)
+    if @has_room(taker, left, event) { return shares + [Share { name, kg: left }] }
+    if index + 1 == names.size { fail @no_room(name, taker) }
+    :unfinished(_, delivery) = taker else continue
     shares.push(Share { name, kg: delivery.outstanding })
     filled.add(name)
     left -= delivery.outstanding

@@ -10,6 +10,15 @@ pub proof fn remaining_piece_is_usable(deal: Deal, piece: Piece) {
   terms.found_by_name(deal.remainder, piece)
 }
 
+// Whether the taker is the named delivery as it stands, and is open if it's unfinished.
+spec fn Deal.is_taker(self, name: Str, taker: Taker, date: Date) -> Bool {
+  match taker {
+    :unfinished(piece, delivery) =>
+      piece.name == name and @is_open(piece, date) and piece.kind == :delivery(delivery)
+    :finished(done) => @finished.get(name) == done
+  }
+}
+
 // Whether the day has no signed deadline of the contract's, and no quote in any of its markets.
 pub spec fn is_quiet(contract: Contract, markets: Markets, day: Date) -> Bool {
   not contract.mentions.dates.has(day)
