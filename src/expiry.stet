@@ -4,8 +4,8 @@ import time { Date }
 import ./history { Entry, Miss, misses, times_removed }
 import ./market { Markets }
 import ./terms {
-  Delivery, End, Formula, Piece, Term, firm, in_force, in_turn, is_caught_up, is_due_after, is_past,
-  is_staged, keeps_order, outlives_no_until, owed, stems_from, times_named,
+  Delivery, End, Formula, Limit, Piece, Term, firm, in_force, in_turn, is_caught_up, is_due_after,
+  is_past, is_staged, keeps_order, outlives_no_until, owed, stems_from, times_named,
 }
 
 // The day on which pieces expire, and what that has caused so far.
@@ -19,8 +19,8 @@ pub data Expiry {
 spec fn is_reached(end: End, day: Date, markets: Markets) -> Bool {
   match end {
     :date(date) => date <= day
-    :above(market, limit) => (markets.quote(market, day) else limit) > limit
-    :below(market, limit) => (markets.quote(market, day) else limit) < limit
+    :limit(Limit { market, side: :above, price }) => (markets.quote(market, day) else price) > price
+    :limit(Limit { market, side: :below, price }) => (markets.quote(market, day) else price) < price
   }
 }
 
@@ -196,8 +196,7 @@ pub fn has_reached(end: End, day: Date, markets: Markets) -> Bool {
 
   match end {
     :date(date) => day >= date
-    :above(market, limit) => markets.quote(market, day) is some(quote) and quote > limit
-    :below(market, limit) => markets.quote(market, day) is some(quote) and quote < limit
+    :limit(limit) => markets.quote(limit.market, day) is some(quote) and limit.is_passed_by(quote)
   }
 }
 

@@ -4,8 +4,8 @@ part proofs/parser
 import time { Date }
 import ./amounts { Kg, PerKg, Tolerance, margin_of, max_kg }
 import ./terms {
-  Alternative, Bonus, Choice, Contract, Delivery, End, Formula, Kind, Mentions, Piece, Rate, Term,
-  Window, clauses, is_fresh, is_sound, times_named,
+  Alternative, Bonus, Choice, Contract, Delivery, End, Formula, Kind, Limit, Mentions, Piece, Rate,
+  Term, Window, clauses, is_fresh, is_sound, times_named,
 }
 import ./words { Mistake, Words }
 
@@ -117,8 +117,14 @@ fn parse_terms(edit input: Words, edit context: Context) -> Term {
 fn parse_end(edit input: Words, edit context: Context) -> End {
   if not input.is_name_next() { return :date(parse_date(edit input, edit context)) }
   market = parse_market(edit input, edit context)
-  if input.accept("above") { return :above(market, input.per_kg()) }
-  if input.accept("below") { return :below(market, input.per_kg()) }
+  if input.accept("above") {
+    return :limit(Limit { market, side: :above, price: input.per_kg() })
+  }
+
+  if input.accept("below") {
+    return :limit(Limit { market, side: :below, price: input.per_kg() })
+  }
+
   fail input.expected("`above` or `below`")
 }
 

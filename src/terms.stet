@@ -42,7 +42,19 @@ pub type Term =
   | until(Term, End)
 
 // What an `until` waits for. It takes effect at the end of the day.
-pub type End = date(Date) | above(market: Text, PerKg) | below(market: Text, PerKg)
+pub type End = date(Date) | limit(Limit)
+
+// A price that a market's quote has to go above, or below.
+pub data Limit { market: Text, side: Side, price: PerKg }
+
+pub type Side = above | below
+
+pub fn Limit.is_passed_by(self, quote: PerKg) -> Bool {
+  match @side {
+    :above => quote > @price
+    :below => quote < @price
+  }
+}
 
 // One thing that one party must or may do. No other piece of its contract has the same name.
 pub data Piece { name: Text, party: Text, window: Window, kind: Kind }

@@ -1,10 +1,9 @@
 // Finds the contracts that a late quote may matter to, which saves replaying them all for each one.
 // A quote can only price a right that's used or ends in its gap, or set off an `until`.
 import time { Date }
-import ./amounts { PerKg }
 import ./events { Event }
 import ./market { Markets, Quoted }
-import ./terms { Contract, Term }
+import ./terms { Contract, Limit, Term }
 
 // All that can end a right of one contract's, or bring in an alternative. It's gathered once, since
 // even a walk through each contract for each late quote takes seconds.
@@ -12,13 +11,6 @@ pub type Triggers {
   contract: read Contract,
   days: List<Date> = [],  // on which a right is used or due, or an `until` has its date
   limits: List<Limit> = [],
-}
-
-// What an `until` waits for in a market.
-data Limit { market: Text, price: PerKg, is_above: Bool }
-
-fn Limit.is_passed_by(self, quote: Quoted) -> Bool {
-  if @is_above { quote.price > @price } else { quote.price < @price }
 }
 
 pub fn Triggers.new(contract: Contract) -> Triggers {
@@ -46,8 +38,7 @@ fn Triggers.add_term(edit self, term: Term) {
       @add_term(inner)
       match end {
         :date(date) => @days.push(date)
-        :above(market, price) => @limits.push(Limit { market, price, is_above: true })
-        :below(market, price) => @limits.push(Limit { market, price, is_above: false })
+        :limit(limit) => @limits.push(limit)
       }
     }
   }
@@ -95,7 +86,7 @@ pub fn Gap.may_matter_to(self, triggers: Triggers) -> Bool {
 fn Gap.starts_for(self, limit: Limit) -> Span? {
   quotes = try @newest_first.get(limit.market)
   in_gap = quotes.partition_point(quote => @days.has(quote.date))
-  latest = try quotes[..in_gap].first_where(quote => limit.is_passed_by(quote))
-  before = quotes[in_gap..].first_where(quote => limit.is_passed_by(quote))
+  latest = try quotes[..in_gap].first_where(quote => limit.is_passed_by(quote.price))
+  before = quotes[in_gap..].first_where(quote => limit.is_passed_by(quote.price))
   Span { after: before?.date, last: latest.date }
 }

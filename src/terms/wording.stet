@@ -13,7 +13,6 @@ pub fn Formula.wording(self) -> Text {
 pub fn End.wording(self) -> Text {
   match self {
     :date(date) => "until {date}"
-    :above(market, limit) => "until {market} above {limit.with_commas()}"
-    :below(market, limit) => "until {market} below {limit.with_commas()}"
+    :limit(limit) => "until {limit.market} {limit.side.name} {limit.price.with_commas()}"
   }
 }
