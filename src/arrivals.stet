@@ -25,7 +25,7 @@ type Journal {
 // an agreement that was made needless, so that the prices which it settled stay settled.
 data Settled { day: Date, lines: Set<Int>, prices: Prices }
 
-// What a late quote would do to one contract.
+// What a late line would do to one contract.
 data Effect { contract: Text, harm: Harm?, made_needless: List<Int> }
 
 // Why a line is too late.
@@ -57,65 +57,16 @@ pub fn Arrivals.admit(edit self, line: Line) -> Harm? {
   claim if result is not none { identical(self, old self) }
 
   // A line is never too late unless it's back-dated.
-  claim if result is not none {
-    line.date() is some(date)
-      and any _, journal in old @journals { journal.events.any(event => date < event.date) }
-  }
+  claim if result is not none { (old self).is_back_dated(line) }
 
-  match line {
-    :blank => none
-    :quote(quote) => @admit_quote(quote)
-    :event(event) => {
-      edit journal = @journals.get(event.contract) else return none
-      journal.admit(event, @markets)
-    }
-  }
-}
-
-fn Journal.admit(edit self, event: Event, markets: Markets) -> Harm? {
-  proved require event.contract == @contract.name
-
-  if @settled_after(event.date, markets) is some(settled) {
-    after = as_of(settled.day, @contract, @events + [event], markets)
-    if settled.harm_in(after) is some(harm) { return harm }
-    @made_needless.extend(settled.needless_in(after))
-  }
-
-  @last_day = max(@last_day, event.date)
-  @triggers.add_event(event)
-  @events.push(event)
-  none
-}
-
-fn Arrivals.admit_quote(edit self, quote: Quote) -> Harm? {
-  effects = @effects_of(quote)
+  effects = @effects_of(line)
   if foremost(effects.filter_map(effect => effect.harm)) is some(harm) { return harm }
-  _ = @markets.publish(quote.market, quote.date, quote.price)
+  @record(line)
   for effect in effects {
     @journals[effect.contract].made_needless.extend(effect.made_needless)
   }
 
   none
-}
-
-// What the quote would do to the contracts that it's late for, in the order of the contracts file.
-fn Arrivals.effects_of(self, quote: Quote) -> List<Effect> {
-  claim result.is_empty()
-    or any _, journal in @journals { journal.events.any(event => quote.date < event.date) }
-
-  if @journals.all((_, journal) => journal.last_day <= quote.date) { return [] }
-  var quoted = copy @markets, effects = List<Effect>()
-  if not quoted.publish(quote.market, quote.date, quote.price) { return [] }
-  gap = Gap(quote.market, quote.date, quoted)
-  for name, journal in @journals {
-    if journal.last_day <= quote.date or not gap.may_matter_to(journal.triggers) { continue }
-    settled = journal.settled_after(quote.date, @markets) else continue
-    after = as_of(settled.day, journal.contract, journal.events, quoted)
-    made_needless = settled.needless_in(after)
-    effects.push(Effect { contract: name, harm: settled.harm_in(after), made_needless })
-  }
-
-  effects
 }
 
 // The lowest line that's undone, or else the first contract that's repriced.
@@ -126,18 +77,71 @@ fn foremost(harms: [Harm]) -> Harm? {
   if undone.min() is some(line) { :undoes(line) } else { harms.first() }
 }
 
-fn as_of(day: Date, contract: Contract, own: [Event], markets: Markets) -> Replay {
-  proved require every event in own { event.contract == contract.name }
-
-  Replay(contract, own.filter(event => event.date <= day), markets, day)
+fn Arrivals.record(edit self, line: Line) {
+  match line {
+    :blank => {}
+    :quote(quote) => _ = @markets.publish(quote.market, quote.date, quote.price)
+    :event(event) => if edit @journals.get(event.contract) is some(journal) { journal.add(event) }
+  }
 }
 
-spec fn accepts(replayed: Replay, line: Int) -> Bool {
-  replayed.set_aside.all(aside => aside.line != line)
+fn Journal.add(edit self, event: Event) {
+  proved require event.contract == @contract.name
+
+  @last_day = max(@last_day, event.date)
+  @triggers.add_event(event)
+  @events.push(event)
 }
 
-spec fn undoes(replayed: Replay, line: Int) -> Bool {
-  replayed.set_aside.any(aside => aside.line == line and not aside.is_needless)
+// What the line would do to the contracts that it's late for, in the order of the contracts file.
+fn Arrivals.effects_of(self, line: Line) -> List<Effect> {
+  claim result.is_empty() or @is_back_dated(line)
+
+  match line {
+    :blank => []
+    :quote(quote) => @effects_of_quote(quote)
+    :event(event) => {
+      journal = @journals.get(event.contract) else return []
+      effect = journal.effect_of(line, @markets, @markets) else return []
+      [effect]
+    }
+  }
+}
+
+fn Arrivals.effects_of_quote(self, quote: Quote) -> List<Effect> {
+  claim result.is_empty() or @is_back_dated(:quote(quote))
+
+  if @journals.all((_, journal) => journal.last_day <= quote.date) { return [] }
+  var quoted = copy @markets, effects = List<Effect>()
+  if not quoted.publish(quote.market, quote.date, quote.price) { return [] }
+  gap = Gap(quote.market, quote.date, quoted)
+  for _, journal in @journals {
+    if journal.last_day <= quote.date or not gap.may_matter_to(journal.triggers) { continue }
+    if journal.effect_of(:quote(quote), @markets, quoted) is some(effect) { effects.push(effect) }
+  }
+
+  effects
+}
+
+// Replays the contract with one more line, if that's late for it. The line is a quote or one of the
+// contract's own events, and the markets are as they stand without it and with it.
+fn Journal.effect_of(self, line: Line, without_line: Markets, with_line: Markets) -> Effect? {
+  proved require if line is :event(event) { event.contract == @contract.name }
+  claim if result is not none { @has_event_after(line) }
+
+  settled = try @settled_after(try line.date(), without_line)
+  var own = @events_up_to(settled.day)
+  if line is :event(event) { own.push(event) }
+  after = Replay(@contract, own, with_line, settled.day)
+  Effect {
+    contract: @contract.name,
+    harm: settled.harm_in(after),
+    made_needless: settled.needless_in(after),
+  }
+}
+
+fn Journal.events_up_to(self, day: Date) -> List<Event> {
+  @events.filter(event => event.date <= day)
 }
 
 // What the contract has settled, if its latest event is from after the date.
@@ -169,7 +173,10 @@ fn Journal.settled_after(self, date: Date, markets: Markets) -> Settled? {
   needless = @events.filter(event => @made_needless.has(event.line))
   day = try (accepted + needless).map(event => event.date).max()
   if day <= date { return none }
-  if day < @last_day { replayed = as_of(day, @contract, @events, markets) }
+  if day < @last_day {
+    replayed = Replay(@contract, @events_up_to(day), markets, day)
+  }
+
   Settled { day, lines: Set.of(accepted.map(event => event.line)), prices: replayed.deal.prices }
 }
 
@@ -205,4 +212,23 @@ fn Settled.needless_in(self, after: Replay) -> List<Int> {
   after.set_aside
     .filter(aside => @lines.has(aside.line) and aside.is_needless)
     .map(aside => aside.line)
+}
+
+// The rest of this file defines the words that claims use, and never runs.
+
+// Whether the line is dated before some event that's above it.
+spec fn Arrivals.is_back_dated(self, line: Line) -> Bool {
+  any _, journal in @journals { journal.has_event_after(line) }
+}
+
+spec fn Journal.has_event_after(self, line: Line) -> Bool {
+  line.date() is some(date) and @events.any(event => date < event.date)
+}
+
+spec fn accepts(replayed: Replay, line: Int) -> Bool {
+  replayed.set_aside.all(aside => aside.line != line)
+}
+
+spec fn undoes(replayed: Replay, line: Int) -> Bool {
+  replayed.set_aside.any(aside => aside.line == line and not aside.is_needless)
 }

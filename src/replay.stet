@@ -11,6 +11,10 @@ import ./terms { Contract, is_caught_up }
 // Where a contract stands on a day, and the events that it has refused.
 pub data Replay { deal: Deal, set_aside: List<SetAside> }
 
+// A line that isn't applied. It's needless if it extends or closes a delivery that its lots had
+// already finished. That's known only at the moment of the refusal, and it's kept for
+// arrivals.stet, which lets a late line make an agreement needless but not undo it. The report
+// doesn't use it.
 pub data SetAside { line: Int, reason: Text, is_needless: Bool = false }
 
 pub spec fn times_listed(listed: [Event], line: Int) -> Int {
