@@ -4,7 +4,7 @@ part proofs/book
 import time { Date }
 import ./arrivals { Arrivals }
 import ./deal { Deal }
-import ./events { Event }
+import ./events { Event, Line }
 import ./market { Markets }
 import ./replay { Replay, SetAside, is_up_to_date, times_listed, times_refused }
 import ./terms { Contract }
@@ -28,54 +28,8 @@ pub data Book {
 // A line that's more than `max_days_ahead` after today.
 pub data FarAhead { line: Int, date: Date }
 
-spec fn Book.times_applied(self, line: Int) -> Int {
-  @deals.sum(each => times_listed(each.applied, line))
-}
-
-// How often the line has been applied to a contract or a market, set aside, or counted as later.
-spec fn Book.times_handled(self, line: Int) -> Int {
-  @times_applied(line)
-    + @quote_lines.count_of(line)
-    + times_refused(@set_aside, line)
-    + @later_lines.count_of(line)
-}
-
 // The events up to today, sorted out by what they're about.
 data Inbox { markets: Markets, by_contract: Map<Text, List<Event>> }
-
-// Whether there's a line with this number, which is more than a comment or blank.
-spec fn has_event(lines: [Str], line: Int) -> Bool {
-  1 <= line <= lines.size and not (events.parse_line(lines[line - 1], line) returns :blank)
-}
-
-spec fn has_later_event(lines: [Str], line: Int, today: Date) -> Bool {
-  1 <= line <= lines.size and is_later(lines[line - 1], line, today)
-}
-
-spec fn is_later(text: Str, line: Int, today: Date) -> Bool {
-  events.parse_line(text, line) returns parsed and match parsed {
-    :blank => false
-    :quote(quote) => quote.date > today
-    :event(event) => event.date > today
-  }
-}
-
-// Whether each of the markets' quotes is on one of the lines.
-spec fn are_quoted_in(markets: Markets, lines: [Str]) -> Bool {
-  opaque
-  every market: Text {
-    every date: Date {
-      if markets.quote(market, date) is some(price) {
-        any index, text in lines {
-          events.parse_line(text, index + 1) returns :quote(quote)
-            and quote.market == market
-            and quote.date == date
-            and quote.price == price
-        }
-      }
-    }
-  }
-}
 
 pub fn unfold(take contracts: List<Contract>, events_text: Str, today: Date) -> Book {
   // Each line that isn't blank is applied, set aside or counted as later, exactly once.
@@ -162,6 +116,7 @@ fn Book.sort_out(edit self, lines: [Str], contracts: [Contract]) -> Inbox {
   inbox
 }
 
+// Decides whether a line is set aside, only counted, or filed. `above` has the lines before it.
 fn Book.sort_line(
   edit self,
   edit inbox: Inbox,
@@ -225,25 +180,28 @@ fn Book.sort_line(
     return
   }
 
-  if parsed.date() is some(date) and date > @today {
-    @later_events += 1
-    @later_lines = proof_only(@later_lines + [line])
+  date = parsed.date() else return
+  if time.days_between(@today, date) > max_days_ahead { return @count_far_ahead(line, date) }
 
-    // A near line has its say already, so that what's too late doesn't change when its day comes.
-    if time.days_between(@today, date) <= max_days_ahead {
-      _ = above.admit(parsed)
-    } else if @first_far_ahead is none {
-      @first_far_ahead = FarAhead { line, date }
-    }
+  // A nearer line has its say already, so that what's too late doesn't change when its day comes.
+  verdict = above.admit(parsed)
+  if date > @today { return @count_later(line) }
+  if verdict is some(harm) { return @refuse(line, harm.reason()) }
+  @file(edit inbox, parsed, line, followed)
+}
 
-    return
-  }
+fn Book.count_later(edit self, line: Int) {
+  @later_events += 1
+  @later_lines = proof_only(@later_lines + [line])
+}
 
-  if above.admit(parsed) is some(harm) {
-    @refuse(line, harm.reason())
-    return
-  }
+fn Book.count_far_ahead(edit self, line: Int, date: Date) {
+  @count_later(line)
+  if @first_far_ahead is none { @first_far_ahead = FarAhead { line, date } }
+}
 
+// Publishes a quote, or puts an event with its contract's others.
+fn Book.file(edit self, edit inbox: Inbox, take parsed: Line, line: Int, followed: Set<Text>) {
   match take parsed {
     :blank => {}
     :quote(quote) => if not followed.has(quote.market) {
@@ -275,4 +233,52 @@ fn Book.add(edit self, take replayed: Replay) {
   Replay { deal, set_aside } = take replayed
   @deals.push(deal)
   @set_aside += set_aside
+}
+
+// The rest of this file defines the words that claims use, and never runs.
+
+spec fn Book.times_applied(self, line: Int) -> Int {
+  @deals.sum(each => times_listed(each.applied, line))
+}
+
+// How often the line has been applied to a contract or a market, set aside, or counted as later.
+spec fn Book.times_handled(self, line: Int) -> Int {
+  @times_applied(line)
+    + @quote_lines.count_of(line)
+    + times_refused(@set_aside, line)
+    + @later_lines.count_of(line)
+}
+
+// Whether there's a line with this number, which is more than a comment or blank.
+spec fn has_event(lines: [Str], line: Int) -> Bool {
+  1 <= line <= lines.size and not (events.parse_line(lines[line - 1], line) returns :blank)
+}
+
+spec fn has_later_event(lines: [Str], line: Int, today: Date) -> Bool {
+  1 <= line <= lines.size and is_later(lines[line - 1], line, today)
+}
+
+spec fn is_later(text: Str, line: Int, today: Date) -> Bool {
+  events.parse_line(text, line) returns parsed and match parsed {
+    :blank => false
+    :quote(quote) => quote.date > today
+    :event(event) => event.date > today
+  }
+}
+
+// Whether each of the markets' quotes is on one of the lines.
+spec fn are_quoted_in(markets: Markets, lines: [Str]) -> Bool {
+  opaque
+  every market: Text {
+    every date: Date {
+      if markets.quote(market, date) is some(price) {
+        any index, text in lines {
+          events.parse_line(text, index + 1) returns :quote(quote)
+            and quote.market == market
+            and quote.date == date
+            and quote.price == price
+        }
+      }
+    }
+  }
 }
