@@ -1,5 +1,7 @@
 // Rewrites a remainder for what happens without anyone acting: deadlines pass, defaults apply and
 // an `until` takes effect.
+part proofs/expiry
+
 import time { Date }
 import ./history { Entry, Miss, misses, times_removed }
 import ./market { Markets }
@@ -14,126 +16,6 @@ pub data Expiry {
   markets: read Markets,
   entries: List<Entry> = [],
   to_fix: List<(Text, Formula)> = [],  // the rights to fix a price that have ended unused
-}
-
-spec fn is_reached(end: End, day: Date, markets: Markets) -> Bool {
-  match end {
-    :date(date) => date <= day
-    :limit(Limit { market, side: :above, price }) => (markets.quote(market, day) else price) > price
-    :limit(Limit { market, side: :below, price }) => (markets.quote(market, day) else price) < price
-  }
-}
-
-// The pieces inside an `until` that takes effect at the end of the day.
-pub spec fn cut_off(term: Term, day: Date, markets: Markets) -> [Piece] {
-  match term {
-    :nothing | :piece(_) => []
-    :both(left, right) | :then(left, right) =>
-      cut_off(left, day, markets) + cut_off(right, day, markets)
-    :until(inner, end) => if is_reached(end, day, markets) {
-      in_force(inner)
-    } else {
-      cut_off(inner, day, markets)
-    }
-  }
-}
-
-// The pieces in force that aren't inside an `until` with a date before the day.
-pub spec fn unexpired(term: Term, day: Date) -> [Piece] {
-  match term {
-    :nothing => []
-    :piece(piece) => [piece]
-    :both(left, right) | :then(left, right) => unexpired(left, day) + unexpired(right, day)
-    :until(_, :date(date)) if date < day => []
-    :until(inner, _) => unexpired(inner, day)
-  }
-}
-
-// Who misses a deadline when the day ends: whoever still owes a delivery that's due, or holds an
-// unused right that is. A right doesn't count if it's waiting or cut off, and nor does a delivery
-// that's cut off before it's begun or missed.
-pub spec fn at_fault(
-  term: Term,
-  day: Date,
-  markets: Markets,
-  is_waiting: Bool,
-  is_cut: Bool,
-) -> [Miss] {
-  claim if is_due_after(term, day) { result == [] }
-  claim every miss in result { miss.date == day }
-
-  match term {
-    :nothing => []
-    :piece(piece) => {
-      is_excused = match piece.kind {
-        :delivery(delivery) =>
-          is_cut and delivery.outstanding == delivery.signed_kg and not delivery.has_been_overdue
-        :choice(_) | :fixing(_) => is_waiting or is_cut
-      }
-
-      if piece.window.last != day or is_excused { return [] }
-      [Miss { date: day, piece: piece.name, party: piece.party, short: piece.outstanding() }]
-    }
-    :both(left, right) => at_fault(left, day, markets, is_waiting, is_cut)
-      + at_fault(right, day, markets, is_waiting, is_cut)
-    :then(first, second) => at_fault(first, day, markets, is_waiting, is_cut)
-      + at_fault(second, day, markets, true, is_cut)
-    :until(inner, end) =>
-      at_fault(inner, day, markets, is_waiting, is_cut or is_reached(end, day, markets))
-  }
-}
-
-// Whether each piece that isn't due or cut off is still there, and hasn't lost its turn.
-pub spec fn spares(before: Term, after: Term, day: Date, markets: Markets) -> Bool {
-  cut = cut_off(before, day, markets)
-  (every piece in in_force(before) {
-    piece.window.last <= day or cut.has(piece) or in_force(after).has(piece)
-  })
-    and every piece in in_turn(before) {
-      piece.window.last <= day or cut.has(piece) or in_turn(after).has(piece)
-    }
-}
-
-// Whether each delivery is still owed in full, unless it's cut off before it's begun or missed.
-pub spec fn keeps_deliveries(before: Term, after: Term, day: Date, markets: Markets) -> Bool {
-  opaque
-  every piece in in_force(before) {
-    piece.kind is not :delivery(_)
-      or (cut_off(before, day, markets).has(piece) and firm(:piece(piece)) == 0)
-      or in_force(after)
-        .any(rest => rest.name == piece.name and rest.outstanding() == piece.outstanding())
-  }
-}
-
-// Whether each right to fix that has left the term is to be fixed, and no other is.
-spec fn Expiry.fixes_ended(self, earlier: Expiry, before: Term, after: Term) -> Bool {
-  earlier.to_fix.is_prefix_of(@to_fix)
-    and (every each in @to_fix {
-      earlier.to_fix.has(each)
-        or (terms.has_fixing(before, each.0, each.1)
-          and history.is_removed_on(@entries, each.0, @day))
-    })
-    and every piece in in_force(before) {
-      if piece.kind is :fixing(formula) {
-        in_force(after).has(piece) or @to_fix.has((piece.name, formula))
-      }
-    }
-}
-
-// Whether the new entries account for the change from one term to the other: what's owed changes
-// only by what they record, and they record a removal only for a piece that has left it.
-spec fn Expiry.accounts_for(self, earlier: Expiry, before: Term, after: Term) -> Bool {
-  earlier.entries.is_prefix_of(@entries)
-    and owed(after) - history.added(@entries) == owed(before) - history.added(earlier.entries)
-    and (every entry in @entries { earlier.entries.has(entry) or entry.stems_from(before) })
-    and every name: Text {
-      times_named(after, name) + times_removed(@entries, name)
-        <= times_named(before, name) + times_removed(earlier.entries, name)
-    }
-}
-
-pub spec fn keeps_received(before: Term, after: Term) -> Bool {
-  every name: Text { terms.received(after, name) == terms.received(before, name) }
 }
 
 // `is_waiting` says whether the whole term is waiting for an earlier piece.
@@ -273,5 +155,96 @@ fn Expiry.expire(edit self, take piece: Piece, is_waiting: Bool) -> Term {
       @to_fix.push((piece.name, formula))
       :nothing
     }
+  }
+}
+
+// The rest of this file defines the words that claims use, and never runs.
+
+spec fn is_reached(end: End, day: Date, markets: Markets) -> Bool {
+  match end {
+    :date(date) => date <= day
+    :limit(Limit { market, side: :above, price }) => (markets.quote(market, day) else price) > price
+    :limit(Limit { market, side: :below, price }) => (markets.quote(market, day) else price) < price
+  }
+}
+
+// The pieces inside an `until` that takes effect at the end of the day.
+pub spec fn cut_off(term: Term, day: Date, markets: Markets) -> [Piece] {
+  match term {
+    :nothing | :piece(_) => []
+    :both(left, right) | :then(left, right) =>
+      cut_off(left, day, markets) + cut_off(right, day, markets)
+    :until(inner, end) => if is_reached(end, day, markets) {
+      in_force(inner)
+    } else {
+      cut_off(inner, day, markets)
+    }
+  }
+}
+
+// The pieces in force that aren't inside an `until` with a date before the day.
+pub spec fn unexpired(term: Term, day: Date) -> [Piece] {
+  match term {
+    :nothing => []
+    :piece(piece) => [piece]
+    :both(left, right) | :then(left, right) => unexpired(left, day) + unexpired(right, day)
+    :until(_, :date(date)) if date < day => []
+    :until(inner, _) => unexpired(inner, day)
+  }
+}
+
+// Who misses a deadline when the day ends: whoever still owes a delivery that's due, or holds an
+// unused right that is. A right doesn't count if it's waiting or cut off, and nor does a delivery
+// that's cut off before it's begun or missed.
+pub spec fn at_fault(
+  term: Term,
+  day: Date,
+  markets: Markets,
+  is_waiting: Bool,
+  is_cut: Bool,
+) -> [Miss] {
+  claim if is_due_after(term, day) { result == [] }
+  claim every miss in result { miss.date == day }
+
+  match term {
+    :nothing => []
+    :piece(piece) => {
+      is_excused = match piece.kind {
+        :delivery(delivery) =>
+          is_cut and delivery.outstanding == delivery.signed_kg and not delivery.has_been_overdue
+        :choice(_) | :fixing(_) => is_waiting or is_cut
+      }
+
+      if piece.window.last != day or is_excused { return [] }
+      [Miss { date: day, piece: piece.name, party: piece.party, short: piece.outstanding() }]
+    }
+    :both(left, right) => at_fault(left, day, markets, is_waiting, is_cut)
+      + at_fault(right, day, markets, is_waiting, is_cut)
+    :then(first, second) => at_fault(first, day, markets, is_waiting, is_cut)
+      + at_fault(second, day, markets, true, is_cut)
+    :until(inner, end) =>
+      at_fault(inner, day, markets, is_waiting, is_cut or is_reached(end, day, markets))
+  }
+}
+
+// Whether each piece that isn't due or cut off is still there, and hasn't lost its turn.
+pub spec fn spares(before: Term, after: Term, day: Date, markets: Markets) -> Bool {
+  cut = cut_off(before, day, markets)
+  (every piece in in_force(before) {
+    piece.window.last <= day or cut.has(piece) or in_force(after).has(piece)
+  })
+    and every piece in in_turn(before) {
+      piece.window.last <= day or cut.has(piece) or in_turn(after).has(piece)
+    }
+}
+
+// Whether each delivery is still owed in full, unless it's cut off before it's begun or missed.
+pub spec fn keeps_deliveries(before: Term, after: Term, day: Date, markets: Markets) -> Bool {
+  opaque
+  every piece in in_force(before) {
+    piece.kind is not :delivery(_)
+      or (cut_off(before, day, markets).has(piece) and firm(:piece(piece)) == 0)
+      or in_force(after)
+        .any(rest => rest.name == piece.name and rest.outstanding() == piece.outstanding())
   }
 }
