@@ -13,7 +13,7 @@ pub data Finished {
 } where signed_kg - margin <= delivered <= signed_kg + margin
 
 // The delivery once a lot of that weight and date has brought it within its margin.
-pub fn Finished.new(delivery: Delivery, deadline: Date, kg: Weight, date: Date) -> Finished {
+pub fn Finished.new(take delivery: Delivery, deadline: Date, kg: Weight, date: Date) -> Finished {
   require -delivery.margin <= delivery.outstanding - kg <= delivery.margin
 
   Finished {

@@ -94,7 +94,14 @@ fn Deal.no_room(self, name: Str, taker: Taker) -> Refusal {
 }
 
 // Counts a lot that fits toward its delivery, and hands it to the account.
-fn Deal.record_lot(edit self, name: Text, taker: Taker, kg: Weight, score: Score?, date: Date) {
+fn Deal.record_lot(
+  edit self,
+  name: Text,
+  take taker: Taker,
+  kg: Weight,
+  score: Score?,
+  date: Date,
+) {
   proved require @is_taker(name, taker, date)
   proved require match taker {
     :unfinished(_, delivery) => kg <= delivery.room()
@@ -104,7 +111,8 @@ fn Deal.record_lot(edit self, name: Text, taker: Taker, kg: Weight, score: Score
   claim @has_received(old self, name, kg, score, date) and @has_moved(old self, kg)
   claim @keeps_all_but(old self, [name], date) and @revives_nothing(old self, date)
 
-  match taker {
+  lot = taker.lot(name, date, kg, score)
+  match take taker {
     :finished(_) => @finished[name].delivered += kg
     :unfinished(piece, delivery) if delivery.outstanding - kg > delivery.margin => {
       proof what_remains_is_outside_its_margin(self, piece, delivery)
@@ -131,7 +139,7 @@ fn Deal.record_lot(edit self, name: Text, taker: Taker, kg: Weight, score: Score
   }
 
   @delivered += kg
-  @account.receive(taker.lot(name, date, kg, score), @prices, date, is_day_over: false)
+  @account.receive(lot, @prices, date, is_day_over: false)
   prove allows(@contract, name, @account.kg_for(name))
 }
 
