@@ -172,6 +172,7 @@ fn Journal.settled_after(self, date: Date, markets: Markets) -> Settled? {
   prove every event in @events { accepted.has(event) or not accepts(replayed, event.line) }
   needless = @events.filter(event => @made_needless.has(event.line))
   day = try (accepted + needless).map(event => event.date).max()
+  prove every event in accepted { event.date <= day }
   if day <= date { return none }
   if day < @last_day {
     replayed = Replay(@contract, @events_up_to(day), markets, day)

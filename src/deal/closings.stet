@@ -15,7 +15,9 @@ fn Deal.close(edit self, name: Str, other_party: Text?, event: Event) {
   :delivery(delivery) = piece.kind else fail not_a_delivery(name)
   entry = history.entry(piece, event.date, :closed_with(@contract.buyer, delivery.outstanding))
   _ = @remainder.rewrite(name, :nothing)
+  prove if is_caught_up(old @remainder, event.date) { is_caught_up(@remainder, event.date) }
   @history.push(entry)
+  prove misses(@history) == misses(old @history)
 }
 
 // The rest of this file defines the words that claims use, and never runs.

@@ -26,7 +26,9 @@ fn Deal.take_shares(edit self, names: Names, kg: Weight, score: Score?, event: E
     invariant @has_added_lots(old self, names, score, event)
     invariant @keeps_all_but(old self, names, event.date) and @revives_nothing(old self, event.date)
 
+    prove names.has(share.name)
     @take_lot(share.name, share.kg, score, event) catch _ { panic("each share was found to fit") }
+    prove terms.keeps_others(old @remainder, @remainder, names)
   }
 }
 
@@ -50,7 +52,12 @@ type Taker = unfinished(Piece, Delivery) | finished(Finished)
 // Returns the named delivery, if it's finished or the event's party may act on it. It's as it will
 // be once the same lot's earlier shares have brought the `filled` ones to their signed weight.
 fn Deal.taker_for(self, name: Str, event: Event, filled: Set<Text> = Set()) -> Taker {
-  claim if filled.is_empty() { succeeds == (@finished.has(name) or @lets_act(name, event)) }
+  claim if filled.is_empty() {
+    succeeds
+      == (@finished.has(name)
+        or (@lets_act(name, event) and terms.named(@remainder, name)?.kind is some(:delivery(_))))
+  }
+
   claim if succeeds and filled.is_empty() { @is_taker(name, result, event.date) }
   claim if succeeds and not @finished.has(name) {
     @contract.grants(@extended, name, event.party, event.date)
@@ -78,22 +85,25 @@ fn Deal.has_room(self, taker: Taker, kg: Weight, event: Event) -> Bool {
 
 fn Deal.no_room(self, name: Str, taker: Taker) -> Refusal {
   match taker {
-    :unfinished(_, delivery) if delivery.margin == 0 => Refusal {
-      reason: "only {kg_text(delivery.room())} of {name} is outstanding",
+    :unfinished(_, delivery) => too_heavy(name, delivery)
+    :finished(done) => {
+      date = done.window.first
+      already_removed(Entry { date, piece: name, party: @contract.grower, outcome: :finished })
     }
-    :unfinished(_, delivery) => Refusal {
-      reason: "only {kg_text(delivery.room())} more fits in {name}",
-    }
-    :finished(done) => already_removed(Entry {
-      date: done.window.first,
-      piece: name,
-      party: @contract.grower,
-      outcome: :finished,
-    })
   }
 }
 
-// Counts a lot that fits toward its delivery, and hands it to the account.
+fn too_heavy(name: Str, delivery: Delivery) -> Refusal {
+  room = kg_text(delivery.room())
+  if delivery.margin == 0 {
+    return Refusal { reason: "only {room} of {name} is outstanding" }
+  }
+
+  Refusal { reason: "only {room} more fits in {name}" }
+}
+
+// Takes a lot that fits. It tops up a finished delivery, reduces one that it leaves short by more
+// than the margin, and finishes any other.
 fn Deal.record_lot(
   edit self,
   name: Text,
@@ -112,6 +122,8 @@ fn Deal.record_lot(
   claim @keeps_all_but(old self, [name], date) and @revives_nothing(old self, date)
 
   lot = taker.lot(name, date, kg, score)
+  prove any clause in @contract.versions(@extended) { lot.fits(clause) }
+  prove any clause in clauses(@contract.terms) { lot.fits(clause) }
   match take taker {
     :finished(_) => @finished[name].delivered += kg
     :unfinished(piece, delivery) if delivery.outstanding - kg > delivery.margin => {
@@ -136,6 +148,13 @@ fn Deal.record_lot(
       prove misses(@history) == misses(old @history)
       @finished[name] = done
     }
+  }
+
+  prove terms.keeps_others(old @remainder, @remainder, [name])
+  prove if is_caught_up(old @remainder, date) { is_caught_up(@remainder, date) }
+  prove misses(@history) == misses(old @history)
+  prove if terms.outlives_no_until(old @remainder, date) {
+    terms.outlives_no_until(@remainder, date)
   }
 
   @delivered += kg
