@@ -1,54 +1,132 @@
 # Coffee Contracts That Unfold
 
-`unfold` reads a cooperative's coffee contracts and a file of dated events, and rewrites each contract
-into what remains owed. It prints who must do what next, which options are open, who missed a
-deadline and which events were set aside, and then each contract's totals and remainder.
+`unfold` is a command for a coffee cooperative. It reads a file of contracts and a file of dated events,
+such as deliveries, payments and market prices, and works out what remains owed under each contract. It
+prints who must do what next, which options are open and who missed a deadline. It changes no file.
 
-    stet build
-    tmp/main example/contracts.txt example/events.txt --on 2026-11-20
+## A first example
 
-That prints [example/report.txt](example/report.txt). Without `--on`, the report is as of today.
-Leave out the events file to check the contracts alone. The command changes no file.
-
-It exits with 0 after a report, 1 after a report that set aside an unreadable line, 2 for a mistake in
-the contracts or the command line or a file that can't be read, and 3 if the report couldn't be
-written, or 141 if its reader went away.
-
-## Contracts
+Luz sells coffee to Andes in two stages. The first is at 24,000 pesos a kilogram, with a bonus for
+quality. The second is at the price of the FNC market plus 800, on a day of her choosing. This is
+[example/small/contracts.txt](example/small/contracts.txt):
 
     contract esperanza
       grower Luz
       buyer Andes
       signed 2026-09-01
-      payment within 10 days
+      payment within 30 days
 
-      both base: Luz fixes FNC plus 800 from 2026-10-01 by 2026-12-15
+      both base: Luz fixes FNC plus 800 by 2026-12-15
       and {
-        first: Luz delivers 500 kg at base by 2026-10-31
+        first: Luz delivers 500 kg at 24,000 by 2026-10-31
           bonus 600 for score 84
-        then second: Luz delivers 750 kg at base from 2026-11-01 by 2026-12-10
+        then second: Luz delivers 750 kg at base by 2026-12-10
       }
 
-A file holds any number of contracts. Each has that heading, and then terms that are built from named
-pieces. Square brackets mark what may be left out.
+She brings part of the first stage. Then Andes tries to fix the price, which only she may do. This is
+[example/small/events.txt](example/small/events.txt):
+
+    2026-10-20 esperanza: Luz delivers 320 kg for first score 87
+    2026-11-03 market FNC 25,100
+    2026-11-03 esperanza: Andes fixes base
+
+In this folder, build the command, which is saved as tmp/main, and ask for the report of November 5:
+
+    stet build
+    tmp/main example/small/contracts.txt example/small/events.txt --on 2026-11-05
+
+It prints this, where COP stands for Colombian pesos:
+
+    As of 2026-11-05
+
+    To do next
+      by 2026-10-31  esperanza: Luz must deliver 180 kg for first (5 days overdue)
+      by 2026-11-19  esperanza: Andes must pay 7,872,000 COP for the 320 kg of 2026-10-20
+
+    Open options
+      by 2026-12-15  esperanza: Luz may fix base at the day's FNC plus 800
+
+    Missed deadlines
+      2026-10-31  esperanza: Luz missed the deadline for first, 180 kg short
+
+    Set aside
+      line 3: base belongs to Luz, not to Andes
+
+    Contract esperanza: Luz sells to Andes
+      Coffee: 1,250 kg agreed = 320 kg delivered + 930 kg outstanding
+      Money: 7,872,000 COP billed = 0 COP paid + 7,872,000 COP unpaid
+      So far:
+        2026-10-20  Luz delivered 320 kg for first at 24,000 + 600 bonus = 7,872,000 COP
+        2026-10-31  Luz missed the deadline for first, 180 kg short
+      Remainder:
+        both base: Luz fixes FNC plus 800 by 2026-12-15
+        and {
+          first: Luz delivers 180 kg at 24,000 by 2026-10-31
+            bonus 600 for score 84
+          then second: Luz delivers 750 kg at base by 2026-12-10
+        }
+
+The folder example/ also has a whole season, with [four contracts](example/contracts.txt),
+[their events](example/events.txt) and [the report](example/report.txt) for `--on 2026-11-20`.
+
+## Running the command
+
+    tmp/main CONTRACTS [EVENTS] [--on DATE]
+
+Square brackets mark what may be left out, here and below. Without `--on`, the report is as of today.
+Leave out the events file to check the contracts alone.
+
+| Exit code | What happened |
+|-|-|
+| 0 | The report was printed. |
+| 1 | The report was printed, but a line of the events can't be read. It's listed under "Set aside". |
+| 2 | There's no report, because the contracts or the command line have a mistake, or a file can't be read. |
+| 3 | The report couldn't be written. |
+| 141 | The program that was reading the report went away. |
+
+## The words that this page uses
+
+- A contract has two **parties**, a grower and a buyer. Only the grower delivers, and only the buyer pays.
+- A **piece** is one named thing that a party must or may do, such as `first` or `base` above. It's a
+  delivery, a choice or a fixing.
+- A **delivery** is a duty to bring a weight of coffee. A **lot** is the coffee that's handed over at one
+  time, so a delivery may be made in several lots. What's still to be brought is **outstanding**.
+- A **choice** lets a party pick one of several **alternatives**, each with terms of its own. A **fixing**
+  lets a party set a price from a **quote**, which is a market's price on one day. Both are **rights**,
+  which either party may hold, and the report lists them as options. A right **lapses** if its last day
+  ends before it's used.
+- A piece's **window** runs from the day that it **opens** to its **deadline**, and includes both.
+- A piece is **in force** from the signing until it's finished, used, lapsed or called off. One inside an
+  alternative comes into force only when that alternative applies.
+- A piece in force has its **turn** unless a `then` makes it **wait** for another, as `second` waits for
+  `first` above. A party can act on a piece only once it's open and has its turn.
+- The **remainder** is what's left of a contract's terms, written in the same language.
+- The **amount agreed** is the weight that was signed, plus any alternatives that have come into force,
+  less what was **called off** and so is no longer owed.
+- An event that fits no obligation is **set aside**: none of it is applied, and the report says why.
+
+## Writing contracts
+
+A file holds any number of contracts. Each begins with a heading like the example's first five lines,
+and goes on with terms that are built from pieces. No two contracts may share a name, and nor may two
+pieces of one contract. One mistake in this file stops the command.
 
 | Piece | Meaning |
 |-|-|
-| `NAME: GROWER delivers N kg at PRICE [from DATE] by DATE [bonus N for score S]…` | Coffee, in one lot or several. PRICE is a number, or the name of a piece that fixes one. A lot earns the best bonus that its cupping score reaches. |
-| `NAME: PARTY fixes MARKET [plus N] [from DATE] by DATE` | The right to fix a price at one day's quote. If it isn't used, its last day counts. A day with no quote takes the next one, even after the window. |
-| `NAME: PARTY chooses [from DATE] by DATE either X { … } or Y { … } [or …] [otherwise X]` | The right to pick one alternative. If it isn't used, the `otherwise` one applies, or else none does. |
+| `NAME: GROWER delivers N kg at PRICE [from DATE] by DATE [bonus N for score S]…` | The grower must bring this much coffee. PRICE is a number, or the name of a fixing. A lot earns the best bonus that its cupping score, a measure of quality, reaches. |
+| `NAME: PARTY fixes MARKET [plus N] [from DATE] by DATE` | The party may fix a price at one day's quote, plus a premium of N. If the right lapses, its last day counts. A day with no quote takes the next one, even after the window. |
+| `NAME: PARTY chooses [from DATE] by DATE either X { … } or Y { … } [or …] [otherwise X]` | The party may pick one alternative. If the right lapses, the `otherwise` one applies by default, or else none does. |
 | `nothing` | Nothing is owed. |
 
 | Joined as | Meaning |
 |-|-|
-| `both A and B [and …]` | All of them, in any order. |
+| `both A and B [and …]` | All of them apply, in any order. |
 | `A then B [then …]` | B waits until nothing remains of A. |
-| `A until DATE`, `A until MARKET above N`, `A until MARKET below N` | At the end of that day, A's choices are withdrawn, its prices are fixed, and its deliveries are called off, unless they're begun or have been overdue. |
+| `A until DATE`, `A until MARKET above N`, `A until MARKET below N` | At the end of that day, A's choices are withdrawn, its prices are fixed, and its deliveries are called off. A delivery that's begun, or has ever been overdue, stays owed in full. |
 
 To mix these, use braces, as in `both A and { B then C }`. Line breaks don't matter, and `#` begins a
-comment. A window includes both of its days, and opens at the signing if it has no `from`. Prices are
-whole pesos for a kilogram. Write numbers as `1,250.5` or `1250.5`: the point is for decimals, so
-`1.500` and `12,5` are refused.
+comment. A piece opens at the signing if it has no `from`. Prices are whole pesos for a kilogram. Write
+numbers as `1,250.5` or `1250.5`: the point is for decimals, so `1.500` and `12,5` are refused.
 
 ### Tolerance
 
@@ -69,10 +147,11 @@ Each delivery's **margin** is that share of its signed weight, rounded down to a
 A finished delivery counts in the amount agreed at its delivered weight. If that isn't what was signed,
 the report says so: `Weight first: 499.5 kg delivered against 500 kg signed`.
 
-## Events
+## Writing events
 
-One on each line, in the order that they arrive. They're applied by date, and those of one day in the
-order they're written.
+Write one event on each line, in the order that the news of them arrives. They're applied by date, and
+those of one day in the order they're written. The samples from here on are for the contracts in
+[example/contracts.txt](example/contracts.txt).
 
     2026-10-05 market FNC 23,400
     2026-10-05 esperanza: Luz delivers 320 kg for first score 87.25
@@ -81,8 +160,9 @@ order they're written.
     2026-10-12 mirador: Efraín delivers 5 kg for sample
     2026-11-02 mirador: Nórdica chooses natural for process
 
-The score may be left out. Each lot is billed when its price is known, and the days to pay count from
-then. A late delivery or payment is accepted, and the missed deadline stays on record.
+The score may be left out. Each lot gets a bill when its price is known, and the days to pay count from
+then. Payments go to the oldest bills first. An overdue delivery or payment is still accepted, and the
+missed deadline stays on record.
 
 ### One lot for several deliveries
 
@@ -99,38 +179,44 @@ shares were on consecutive lines. If any is refused, the whole line is set aside
 
     2026-11-19 loma: Inés and Andes close third
 
-This calls off what's outstanding of an unfinished delivery that's in force, even one that's waiting,
+A **closing** calls off what's outstanding of a delivery that's in force, even one that's waiting,
 overdue or not yet open. It needs both the grower and the buyer, in either order, and can't be dated
 before the signing. That weight leaves the amount agreed, the delivery takes no more lots, and what
-waited only for it gets its turn. Its lots, its bills and any miss on record stay.
+waited only for it gets its turn. Its lots, its bills and any missed deadline stay on record.
+
+The report's reasons use the word more widely. They say that a piece `is closed` once it's no longer in
+force for any cause, and then give the cause.
 
 ### Agreeing on more time
 
     2026-11-19 esperanza: Luz and Andes extend second to 2026-12-22
 
-This gives a new deadline to any delivery, choice or fixing that's in force, even one that's waiting or
+An **extension** gives a new deadline to any piece that's in force, even one that's waiting or
 not yet open, as often as the parties like. The names come in either order. Nothing else moves: no
 opening day, no other deadline and no `until`. The line is set aside with the first reason that fits:
 
 | If | The reason |
 |-|-|
 | it doesn't name both the grower and the buyer, as in `Andes extends first to DATE` | `extending first needs both Luz and Andes` |
-| it's dated before the signing, or the piece is closed or absent | the one that a closing gets |
+| it's dated before the signing, or the piece isn't in force | the one that a closing gets, such as `loma has no piece named fourth` |
 | the new day isn't after the present deadline, or is before the line's own date | `first can't be extended to 2026-10-20` |
 | the new day is after the deadline of a piece that waits for this one, or on it when this one is a choice or a fixing | `first would hold up second, which is due by 2026-11-15`, with the one that's due earliest, and of those the first written |
 
 So extend the last of several stages first. The pieces in a choice's alternatives wait for it too, and
 can't be extended until they're in force.
 
-**Agree by the old deadline.** A right that has lapsed is closed. An overdue delivery can still be
-extended, but its miss stays on record, no `until` calls it off, and it can be missed again.
+**Agree by the old deadline.** A right that has lapsed can't be extended. An overdue delivery still
+can be, but its miss stays on record, no `until` calls it off, and it can be missed again.
 
 ### Lines that are entered late
 
-A late line, such as a weighing ticket, counts as if it had been entered on time, unless it would
-rewrite what's settled. Each line is judged against those above it, leaving out any that were too late
-themselves or are dated more than 180 days ahead. An event or a quote is too late if it's dated before
-the latest event that a contract accepts from those lines, and in that contract it would do one of these:
+A line is **late** if it's entered below one with a later date, as a weighing ticket often is. It counts as
+if it had been entered on time, unless it would rewrite what's **settled**: the events that a contract has
+accepted, and the prices that were fixed by the latest of them.
+
+Each line is judged against those above it, leaving out any that were too late themselves or are dated
+more than 180 days after the report's day. An event or a quote is **too late** if it's dated before the
+latest event that a contract accepts from those lines, and in that contract it would do one of these:
 
 | It would | The reason |
 |-|-|
@@ -150,7 +236,7 @@ above, and a late ticket can make both count. An advance that's entered again af
 then shown as paid twice. A refused line can also make another too late. If a payment is mistyped as too
 much, a late lot that makes it fit would undo the correct payment, and so that lot is set aside.
 
-**The limit:** the command saves nothing, so a report settles nothing. A default, or a price that's
+**A report settles nothing,** because the command saves nothing. A default, or a price that's
 taken from a lapse, an `until` or a later quote, can still move until an event of that contract settles
 it as above. To correct something deliberately, edit its line or move it up.
 
@@ -173,120 +259,101 @@ below it too late, even another grower's quote, and it slows a very busy contrac
 
 ## What's proved
 
-Three limits apply to all of these rules:
-- They start from the files as they were read, and stop before the report is worded.
-- Each rule is about one run. That a price stays the same after more lines are added is only tested.
-- The rules on what's accepted are about an event that reaches its contract. A line that's entered too
-  late never does, even if it's dated in time. That no other event is held back is only tested.
+The compiler proves the rules in this section for every input. Each is about one run of the command, from
+the files as they were read until the report is worded. The rules on what's accepted are about an event
+that reaches its contract, and a line that's too late never does.
 
-**The contract**
-- No two pieces of a contract share a name, and only its grower has deliveries.
-- What remains has the parties, opening days, margins, prices and bonuses that were signed, and the
-  deadlines that were last agreed. No piece gets ahead of one that it was signed to wait for.
+### The four promises
 
-**Events**
-- Each line that isn't blank or a comment is applied, set aside or counted as later, exactly once. It's
-  counted as later just if it can be read and is dated after the report's day. An event is applied
-  only to the contract that it names.
-- An event that a contract refuses leaves that contract as it was.
-- A choice or a fixing is accepted exactly when it's from the holder, within its window as last agreed,
-  in its turn, and not already used or ended. A choice must also name one of its alternatives.
-- A choice brings in the alternative that was asked for, apart from what ran only until an earlier day.
-- No event brings in an `until` whose date has passed, provided that the earlier ones ended on time.
-  That they did is only tested.
-- A holder whose choice or fixing is accepted is never on record for letting that right lapse, and no
-  right lapses before a day that it was extended to.
-- An unused right stays open until its last day is over, unless an `until` around it takes effect.
-- A lot for one delivery is accepted exactly when it's the grower's, it keeps the delivery within its
-  signed weight plus its margin, and the delivery is either in force, open and in its turn, or finished
-  and still taking lots. A payment is accepted exactly when it's from the buyer, and that much is billed
-  and unpaid.
-- A closing is accepted exactly when it names the grower and the buyer, isn't before the signing, and is
-  for an unfinished delivery in force. It calls off just what's outstanding, and changes no lot, bill or
-  miss.
-- An extension is accepted exactly when it names the grower and the buyer, isn't before the signing, and
-  is for a piece in force, with a new day that's after its deadline, hasn't passed and holds up no piece
-  that waits for it.
-- An extension makes that day the deadline, and changes no other piece, lot, bill, price or miss. A
-  delivery that's begun or was overdue stays safe from an `until`.
-- A deadline moves only to a later day, which an event of that contract asks for in both parties' names.
+1. **Only the party who holds a choice can exercise it, once and within its window.** A choice or a fixing
+   is accepted exactly when it's the holder's, in force, in its turn and within its window as last agreed.
+   A choice must also name one of its alternatives.
+2. **Delivered and outstanding kilograms always add up to the amount agreed.** A finished delivery counts
+   at the weight of its lots, and an accepted lot adds exactly its weight to what's delivered.
+3. **A fixed price never changes** for the rest of the run. It's the signed premium plus the quote on the
+   day that its right was used or ended, or else the first quote after that.
+4. **An event that fits no obligation is set aside,** and leaves its contract as it was. Each line that
+   isn't blank or a comment is applied, set aside or counted as after the report's day, exactly once.
 
-**Late lines**
-- A line is too late only if it's dated before an event that's above it. It then reaches no contract and
-  no market, and has no say in how the lines below it are judged.
-- A late line mustn't undo an accepted event or change a settled price. Only the comparison is proved:
-  given a contract with and without the line, it finds any such change, and no other, leaving out the
-  events that are taken for needless. Finding the contracts and prices to compare, and setting the line
-  aside when it does harm, are only tested.
-- Only an extension or a closing of a delivery that its lots have finished is ever taken for needless.
-  That it's so just when the lots came first, and that its day keeps prices settled, are only tested.
-- A line that's dated more than 180 days after the report's day is only counted. It reaches no contract
-  and no market, and has no say in how other lines are judged. That the first is named, and that a nearer
-  line keeps its say, are only tested.
+### The other rules
 
-**Kilograms**
-- A contract's delivered and outstanding kilograms add up to the amount agreed. That's the amount
-  signed, plus the alternatives that came into force, less what was called off. A finished delivery
-  counts at the weight of its lots.
-- An accepted lot adds exactly its weight to what's delivered.
-- No delivery's lots come to more than its signed weight plus its margin.
-- A delivery remains, and so can miss its deadline, only while its lots are short by more than its margin.
-- A delivery that's begun is still owed, or within its margin, unless both parties have closed it.
-- The end of a day leaves each delivery owed in full, unless an `until` takes effect before it's begun
-  or missed.
-
-**Prices and bills**
-- Every quote comes from a line of the events, and a market's first quote for a day stands, leaving out
-  any that are too late.
-- A price is its signed premium plus its market's quote on the day that its right was used or ended, or
-  else the first quote after that. Once it's fixed, nothing later in the run changes it.
-- A line for one delivery adds one lot, with the weight and score that were reported. A line for several
-  adds lots that come to its weight, with its date and score, and only for deliveries that it names. Each
-  lot has its delivery's signed price, and the best bonus that its score reaches.
-- The kilograms that are billed or waiting for a price add up to those delivered, and a lot waits only
-  while its price is unknown. Each bill is its lot's weight times its price and bonus, to the nearest
-  peso.
-- Paid and unpaid add up to what's billed, no bill is overpaid, and the oldest are paid first.
-
-**Deadlines**
-- Every piece's deadline before the report's day takes effect on its own date, and no later one does.
-- The misses that are then put on record are exactly those of the parties who still owe a delivery
-  that's due, or let a right lapse in their turn, apart from what an `until` calls off. Nothing else
-  adds a miss, and none is removed.
-- A payment counts as in time just if it's made by the bill's due date, and a bill that's raised at the
-  end of a day isn't due on that day. That each bill gets the right due date is only tested.
-- The list of missed deadlines gets one item, with its date, for each miss on record and each bill that
-  wasn't paid in time.
+- **The contract is kept as it was agreed.** What remains has the signed parties, opening days, margins,
+  prices and bonuses. No piece gets ahead of one that it waits for, and an event is applied only to the
+  contract that it names.
+- **A right stays open** until its last day is over, unless it's used or an `until` ends it, and whoever
+  uses it is never on record for letting it lapse. A choice brings in the alternative that was asked for,
+  apart from what ran only until an earlier day.
+- **A lot for one delivery is accepted exactly when it fits.** It must be the grower's, and keep the
+  delivery within its signed weight plus its margin. The delivery must be open and in its turn, or
+  finished and still taking lots. A shared lot's shares add up to its weight, go only to the deliveries
+  that it names, and take none past its margin.
+- **A delivery that's begun is still owed, or is within its margin,** unless both parties close it. It can
+  miss its deadline only while it's short by more than its margin. The end of a day takes away a delivery
+  only if an `until` takes effect before it's begun or missed.
+- **Every kilogram that's delivered is billed once,** or waits while its price is unknown. A bill is its
+  lot's weight times its price and best bonus, to the nearest peso.
+- **A payment is accepted exactly when it's the buyer's, and that much is billed and unpaid.** Paid and
+  unpaid add up to what's billed, the oldest bills are paid first, and a payment is in time just if it's
+  made by the bill's due date.
+- **A closing or an extension takes both parties,** and is accepted exactly when its section above says so.
+  A closing calls off just what's outstanding, and an extension moves just one deadline, to a later day.
+  Neither changes a lot, a bill or a missed deadline, and nothing else moves a deadline.
+- **Whoever misses a deadline is on record, and nobody else is.** That's whoever still owes a delivery
+  that's due, or lets a right lapse in their turn, apart from what an `until` calls off. No miss is ever
+  removed. Each gets one item among the missed deadlines, and so does each bill that wasn't paid in time.
+- **A line is too late only if it's dated before an event above it.** Such a line reaches no contract and
+  no market, and has no say in how others are judged. The same is true of one that's more than 180 days
+  ahead.
+- **Comparing a contract with and without a late line** finds any event that's undone and any settled price
+  that's changed, and nothing else. Only an extension or a closing of a finished delivery is ever let off
+  as needless.
 
 ## What's only tested
 
-- Reading the files: where lines end, and that the words become the right terms and events. That
-  includes giving each delivery its contract's tolerance, though the margin's arithmetic is proved.
-- How a lot is split among several deliveries, and just when such a line is refused.
-- That each event is put to its contract just as it was read, and is set aside only if that contract
-  refuses it or it's too late.
-- That just the right lines are too late, with the right reasons. So it's tested, and not proved, that a
-  back-dated line that's appended undoes no accepted event, though it may make an agreement needless, and
-  changes no settled price, and that one that does neither counts as if it were on time.
-- That one day's events are applied in the order they're written, and that quotes are taken for just
-  the markets that some contract names.
-- That an `until` keeps the date or limit and the pieces that it was signed with, and removes all that
-  it should, that the right default comes into force, and that a waiting piece gets its turn as soon as
-  it should.
-- Which piece is named when an extension would hold up several that are due on the same day.
-- That a bill gets its own contract's days to pay, counted from the right day.
-- The reasons for setting a line aside, and the report's lists, order and wording, including the names
-  that it prints.
-- That what the report lists can be done on the day that it gives, unless a later quote ends it.
-- That a quote from before the signing ends nothing, and hides nothing from the report's lists.
-- That a report for a later day, on the same files, keeps each fixed price, bill and missed deadline,
-  provided that no line was more than 180 days ahead of the earlier one.
-- That parties who deliver and pay what each day's report asks aren't blamed for those.
+The rules in this section are tried on examples, and against a separate, plain model on made-up seasons.
+Those have up to three contracts and two markets, every kind of event, and lines that are late, shuffled,
+unreadable or mistyped.
 
-The tests compare the report with a separate, plain model on made-up seasons. Those have up to three
-contracts and two markets, lots at the edges of a margin, shared lots, closings, extensions, late and
-shuffled lines, second quotes, unreadable lines, events from before the signing and after the report's
-day, and dates that are mistyped to either side of 180 days ahead.
+- **The files are read correctly.** The words become the right terms and events, each delivery gets its
+  contract's tolerance, and quotes are taken for just the markets that some contract names.
+- **Each event reaches its contract as it was read,** unless it's too late, and one day's events are
+  applied in the order they're written.
+- **Just the right lines are too late.** A back-dated line that's appended undoes no accepted event and
+  changes no settled price, and one that does neither counts as if it were on time. An agreement is
+  needless just when the lots came first, and its day keeps prices settled. A line keeps its say up to 180
+  days ahead, and the first one beyond that is named.
+- **A report for a later day keeps each fixed price, bill and missed deadline,** if the files are the same
+  and no line was more than 180 days ahead of the earlier report.
+- **A lot is split among several deliveries as described above,** and is refused just when it should be.
+- **An `until` keeps what it was signed with, and removes all that it should on time.** A quote from before
+  the signing ends nothing and hides nothing. The right default comes into force, and a waiting piece
+  gets its turn as soon as it should.
+- **A bill gets the right due date,** from its own contract's days to pay.
+- **The report says the right things.** That covers its lists, their order, the names in them, and the
+  reason for each line that's set aside. What it lists can be done on the day that it gives, unless a
+  later quote ends it, and parties who deliver and pay what it asks aren't blamed for those.
 
-That the sums fit in 64 bits, that no two contracts share a name, and that each share that was worked out
-for a lot is accepted, are checked at run time.
+Three things are checked each time the command runs: that the sums fit in 64 bits, that no two contracts
+share a name, and that each share that was worked out for a lot is accepted.
+
+## Changing the program
+
+[SPEC.md](SPEC.md) is the owner's brief, and [NOTES.md](NOTES.md) has the rules that must always hold and
+the finer points. A change has to pass `stet prove --thorough` and `stet test --thorough --scripts`.
+
+| In src/ | What it does |
+|-|-|
+| main.stet | It reads the files and prints the report. |
+| parser.stet, events.stet | They read the contracts and the events. |
+| terms.stet, terms/ | They define the contract language, with a file for each thing that's done with terms. |
+| book.stet, arrivals.stet | They sort the lines out by contract, and judge which are too late. |
+| replay.stet | It takes one contract through its days. |
+| deal.stet, deal/ | They apply one event, with a file for each kind. |
+| expiry.stet | It applies deadlines, defaults and `until`. |
+| account.stet, prices.stet | They keep the bills and the fixed prices. |
+| report.stet, writer.stet | They word the report and the remainder. |
+| proofs/ | It has the steps that proofs need. The rules that users rely on are stated beside their code. |
+
+Each subject's tests are in the .tests file beside its code. whole_program.tests runs the program on the
+seasons that season.tests makes up, and compares it with the plain model in model.tests. That model and the
+spec functions repeat the code on purpose, so that one slip can't change both. Don't merge them with it.

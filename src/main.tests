@@ -85,6 +85,26 @@ test "the example gives its report" with scenarios {
   })
 }
 
+const readme: [u8] = embed "../README.md"
+const small_contracts: [u8] = embed "../example/small/contracts.txt"
+const small_events: [u8] = embed "../example/small/events.txt"
+
+fn is_shown_in_readme(text: Str) -> Bool {
+  block = text.lines().map(line => "{"    {line}".trim_end()}").join("\n")
+  readme.utf8_lossy().contains("\n\n{block}\n\n")
+}
+
+test "README.md's first example runs as it's shown" with scenarios {
+  with_tool(() => {
+    write_file("contracts", small_contracts)
+    write_file("events", small_events)
+    result = run_command("contracts events --on 2026-11-05")
+    expect result.exit_code == 0 and is_shown_in_readme(result.stdout)
+    expect is_shown_in_readme(small_contracts.utf8_lossy())
+    expect is_shown_in_readme(small_events.utf8_lossy())
+  })
+}
+
 // Ends each line with any of Unicode's line breaks, and some of them with a comment too.
 fn with_mixed_breaks(text: [u8], edit rng: random.Rng) -> Text {
   breaks = ["\n", "\r\n", "\r", "\u{b}", "\u{c}", "\u{85}", "\u{2028}", "\u{2029}"]
