@@ -24,6 +24,8 @@ fn Deal.take_shares(edit self, names: Names, kg: Weight, score: Score?, event: E
   for index, share in shares {
     invariant @has_moved(old self, shares[..index].sum(each => each.kg))
     invariant @has_added_lots(old self, names, score, event)
+
+    // Each share touches only its own delivery, which is among the names.
     invariant @keeps_all_but(old self, names, event.date) and @revives_nothing(old self, event.date)
 
     prove names.has(share.name)
