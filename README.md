@@ -99,7 +99,7 @@ Leave out the events file to check the contracts alone.
 - A piece is **in force** from the signing until it's finished, used, lapsed or called off. One inside an
   alternative comes into force only when that alternative applies.
 - A piece in force has its **turn** unless a `then` makes it **wait** for another, as `second` waits for
-  `first` above. A party can act on a piece only once it's open and has its turn.
+  `first` above. Coffee can be brought, or a right used, only once its piece is open and has its turn.
 - The **remainder** is what's left of a contract's terms, written in the same language.
 - The **amount agreed** is the weight that was signed, plus any alternatives that have come into force,
   less what was **called off** and so is no longer owed.
@@ -210,9 +210,9 @@ can be, but its miss stays on record, no `until` calls it off, and it can be mis
 
 ### Lines that are entered late
 
-A line is **late** if it's entered below one with a later date, as a weighing ticket often is. It counts as
-if it had been entered on time, unless it would rewrite what's **settled**: the events that a contract has
-accepted, and the prices that were fixed by the latest of them.
+A line is **late** if it's entered below one with a later date, as a weighing ticket often is. It counts
+as if it had been entered on time, unless it would rewrite what's **settled**: the events that a contract
+has accepted, and the prices that were fixed by the latest of them.
 
 Each line is judged against those above it, leaving out any that were too late themselves or are dated
 more than 180 days after the report's day. An event or a quote is **too late** if it's dated before the
@@ -301,9 +301,8 @@ that reaches its contract, and a line that's too late never does.
 - **Whoever misses a deadline is on record, and nobody else is.** That's whoever still owes a delivery
   that's due, or lets a right lapse in their turn, apart from what an `until` calls off. No miss is ever
   removed. Each gets one item among the missed deadlines, and so does each bill that wasn't paid in time.
-- **A line is too late only if it's dated before an event above it.** Such a line reaches no contract and
-  no market, and has no say in how others are judged. The same is true of one that's more than 180 days
-  ahead.
+- **A line is too late only if it's dated before an event above it.** A line that's too late, or more than
+  180 days ahead, reaches no contract and no market, and has no say in how others are judged.
 - **Comparing a contract with and without a late line** finds any event that's undone and any settled price
   that's changed, and nothing else. Only an extension or a closing of a finished delivery is ever let off
   as needless.
@@ -318,10 +317,10 @@ unreadable or mistyped.
   contract's tolerance, and quotes are taken for just the markets that some contract names.
 - **Each event reaches its contract as it was read,** unless it's too late, and one day's events are
   applied in the order they're written.
-- **Just the right lines are too late.** A back-dated line that's appended undoes no accepted event and
-  changes no settled price, and one that does neither counts as if it were on time. An agreement is
-  needless just when the lots came first, and its day keeps prices settled. A line keeps its say up to 180
-  days ahead, and the first one beyond that is named.
+- **Just the right lines are too late.** The right contracts and prices are compared, so a back-dated line
+  that's appended undoes no accepted event and changes no settled price, and one that does neither counts
+  as if it were on time. An agreement is needless just when the lots came first, and its day keeps prices
+  settled. A line keeps its say up to 180 days ahead, and the first one beyond that is named.
 - **A report for a later day keeps each fixed price, bill and missed deadline,** if the files are the same
   and no line was more than 180 days ahead of the earlier report.
 - **A lot is split among several deliveries as described above,** and is refused just when it should be.
@@ -355,5 +354,6 @@ the finer points. A change has to pass `stet prove --thorough` and `stet test --
 | proofs/ | It has the steps that proofs need. The rules that users rely on are stated beside their code. |
 
 Each subject's tests are in the .tests file beside its code. whole_program.tests runs the program on the
-seasons that season.tests makes up, and compares it with the plain model in model.tests. That model and the
-spec functions repeat the code on purpose, so that one slip can't change both. Don't merge them with it.
+seasons that season.tests makes up, and compares it with the plain model in model.tests. That model and
+the spec functions repeat the code on purpose, so that one slip can't change both. Don't merge them with
+it.
